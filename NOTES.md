@@ -1,0 +1,20 @@
+# Notes
+
+## Open questions about the spec
+- **How do links add to a score?** SPEC.md gives no formula. Each neighbor that a pair shares adds
+  its relation's weight, divided by the number of other entities that are linked to it in that way.
+  Links that two records don't share never count against them, so two large publishers that are a
+  candidate pair can merge over a few joint books. A lower weight, or declaring them distinct, stops that.
+- **Is a merge undone when its evidence later weakens?** No. SPEC.md judges a merge by the evidence
+  before it, so it stands even if the neighbor that it relied on turns out to be common.
+- **Can links alone merge two records?** Only if a candidate pair connects their entities. The
+  package proposes no pairs of its own.
+
+## Rules that must always hold
+1. Records of different kinds never end up together, even through other records.
+2. Records that I declared distinct never end up together, even through other records.
+3. Every merge meets my threshold, using only evidence that existed before it.
+4. Each of my records is in exactly one entity, and the account of merges says how it got there.
+5. Each of my links survives, between the entities that its two records ended up in.
+6. The strongest pair is merged first, and merging goes on until no pair qualifies.
+7. Links to very common records count for little.

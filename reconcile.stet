@@ -1,0 +1,4 @@
+// Resolves several kinds of linked record together, so that merging two papers strengthens the case
+// for merging their venues.
+
+pub module
