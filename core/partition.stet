@@ -1,0 +1,93 @@
+// Keeps track of which records are together, and refuses to join any that have to stay apart.
+
+// An entity goes by the number of one of its records.
+pub type Partition {
+  pub readonly kinds: List<Size>,
+  pub readonly distinct: ProofOnly<List<List<Size>>>,
+  // The entity of each record.
+  pub readonly entity_of: List<Size>,
+  // The records of each entity. One that was absorbed has none.
+  members: List<List<Size>>,
+  // For each entity, the lists of distinct records that it has a record from.
+  marks: List<Set<Size>>,
+}
+  claim @entity_of.size == @kinds.size and @members.size == @kinds.size
+  claim @marks.size == @kinds.size
+  claim every record, entity in @entity_of { entity < @kinds.size and @members[entity].has(record) }
+  claim every entity, records in @members {
+    every record in records { record < @kinds.size and @entity_of[record] == entity }
+  }
+  claim every mark, group in @distinct {
+    every record in group {
+      record < @kinds.size and @marks[@entity_of[record]].has(mark)
+    }
+  }
+  // Records of different kinds are never together.
+  claim every record, entity in @entity_of { @kinds[record] == @kinds[entity] }
+  // Nor are records that were declared distinct.
+  claim every group in @distinct {
+    every a in group {
+      every b in group { a == b or @entity_of[a] != @entity_of[b] }
+    }
+  }
+
+// Makes each record an entity of its own.
+pub fn Partition.new(kinds: [Size], distinct: [List<Size>]) -> Partition {
+  proved require every group in distinct {
+    every record in group { record < kinds.size }
+  }
+
+  claim result.kinds == kinds and result.distinct == distinct
+  claim every record, entity in result.entity_of { entity == record }
+
+  var marks = List.filled(kinds.size, Set<Size>())
+  for mark, group in distinct {
+    invariant every done in 0..mark {
+      every record in distinct[done] { marks[record].has(done) }
+    }
+
+    for at, record in group {
+      invariant every done in 0..mark {
+        every other in distinct[done] { marks[other].has(done) }
+      }
+
+      invariant every other in group[..at] { marks[other].has(mark) }
+
+      marks[record].add(mark)
+    }
+  }
+
+  Partition {
+    kinds,
+    distinct: proof_only(distinct),
+    entity_of: List.filled_by(kinds.size, record => record),
+    members: List.filled_by(kinds.size, record => [record]),
+    marks,
+  }
+}
+
+// This takes as long as the absorbed entity is large, and so does `join`.
+pub fn Partition.can_join(self, kept: Size, absorbed: Size) -> Bool {
+  kept != absorbed
+    and @kinds[kept] == @kinds[absorbed]
+    and not @marks[absorbed].any(mark => @marks[kept].has(mark))
+}
+
+// Moves the records of one entity into another.
+pub fn Partition.join(edit self, kept: Size, absorbed: Size) {
+  proved require kept < @kinds.size and absorbed < @kinds.size and @can_join(kept, absorbed)
+  claim @kinds == old @kinds and @distinct == old @distinct
+  claim every record, entity in old @entity_of {
+    @entity_of[record] == if entity == absorbed { kept } else { entity }
+  }
+
+  moved = replace(edit @members[absorbed], [])
+  for record in moved { @entity_of[record] = kept }
+  @members[kept].extend(moved)
+
+  marks = replace(edit @marks[absorbed], Set())
+  @marks[kept].add_all(marks)
+}
+
+// How much work it is to absorb this entity.
+pub fn Partition.bulk(self, entity: Size) -> Int { @members[entity].size + @marks[entity].size }
