@@ -2,3 +2,45 @@
 // for merging their venues.
 
 pub module
+
+import ./core/account
+import ./core/entities
+import ./core/input
+import ./core/numbered { Numbered }
+import ./core/search
+
+pub type Score = input.Score
+pub type Record = input.Record
+pub type Link = input.Link
+pub type Candidate = input.Candidate
+pub type Catalog = input.Catalog
+pub type Options = input.Options
+pub type InputError = input.InputError
+pub type Entity = entities.Entity
+pub type Merge = account.Merge
+
+pub type Resolution {
+  // These are in the order of their first records, and each has its records in the catalog's order.
+  pub readonly entities: List<Entity>,
+  // These are in the order that they were made.
+  pub readonly merges: List<Merge>,
+  ids: Set<Text>,
+  entity_by_record: List<Size>,
+}
+
+// Merges the strongest pair that meets the threshold and may be joined, until there is none.
+pub fn resolve(catalog: Catalog, options: Options = Options {}) -> Resolution fails InputError {
+  numbered = Numbered(catalog)
+  outcome = search.run(catalog, numbered, options)
+  entity_by_record = entities.renumber(outcome.partition.entity_of)
+
+  Resolution {
+    entities: entities.gather(catalog.records, entity_by_record),
+    merges: outcome.merges,
+    ids: numbered.ids,
+    entity_by_record,
+  }
+}
+
+// Returns the position in `entities` of a record's entity, or none if no record has this id.
+pub fn Resolution.entity_of(self, id: Str) -> Size? { @entity_by_record[try @ids.position(id)] }

@@ -20,6 +20,11 @@ pub data Catalog {
   distinct: List<List<Text>> = [],
 }
 
+pub data Options {
+  // A pair merges if its score is at least this.
+  threshold: Score = 0.8,
+}
+
 pub type InputError =
   | duplicate_id(Text)
   | unknown_id(Text)
