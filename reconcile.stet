@@ -17,11 +17,14 @@ pub type Catalog = input.Catalog
 pub type Options = input.Options
 pub type InputError = input.InputError
 pub type Entity = entities.Entity
+pub type EntityLink = entities.EntityLink
 pub type Merge = account.Merge
 
 pub type Resolution {
   // These are in the order of their first records, and each has its records in the catalog's order.
   pub readonly entities: List<Entity>,
+  // These are in the order of their first originals.
+  pub readonly links: List<EntityLink>,
   // These are in the order that they were made.
   pub readonly merges: List<Merge>,
   ids: Set<Text>,
@@ -36,6 +39,7 @@ pub fn resolve(catalog: Catalog, options: Options = Options {}) -> Resolution fa
 
   Resolution {
     entities: entities.gather(catalog.records, entity_by_record),
+    links: entities.relink(catalog.links, numbered.links, entity_by_record),
     merges: outcome.merges,
     ids: numbered.ids,
     entity_by_record,

@@ -1,7 +1,17 @@
-// Turns the final partition into the entities that a caller sees.
-import ./input { Record }
+// Turns the final partition into the entities and links that a caller sees.
+import ./input { Link, Record }
+import ./numbered
 
 pub data Entity { kind: Text, records: List<Text> }
+
+// The two ends are positions in the list of entities, and may be the same one.
+pub data EntityLink {
+  from: Size,
+  relation: Text,
+  to: Size,
+  // The positions in the catalog of the links that this one stands for.
+  originals: List<Size>,
+}
 
 // Renumbers the entities from 0, in the order of their first records.
 pub fn renumber(entity_of: [Size]) -> List<Size> {
@@ -25,4 +35,25 @@ pub fn gather(records: [Record], entity_of: [Size]) -> List<Entity> {
   }
 
   entities
+}
+
+// Moves each link's ends to their entities, and combines the links that then say the same thing.
+pub fn relink(
+  links: [Link],
+  numbered_links: [numbered.Link],
+  entity_of: [Size],
+) -> List<EntityLink> {
+  var positions = Map<(Size, Size, Size), Size>(), relinked = List<EntityLink>()
+  for at, link in numbered_links {
+    from = entity_of[link.from]
+    to = entity_of[link.to]
+    position = positions.get_or_insert((from, link.relation, to), relinked.size)
+    if position == relinked.size {
+      relinked.push(EntityLink { from, relation: links[at].relation, to, originals: [] })
+    }
+
+    relinked[position].originals.push(at)
+  }
+
+  relinked
 }

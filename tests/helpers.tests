@@ -1,8 +1,16 @@
-import reconcile { Candidate, Record, Resolution, Score }
+import reconcile { Candidate, Link, Record, Resolution, Score }
 
 // Makes a record of each word. Its first letter is its kind.
 pub fn records(ids: Str) -> List<Record> {
   ids.words().map(id => Record { id, kind: id.first_bytes(1) })
+}
+
+// Reads links such as "p1 in v1, p1 cites p2".
+pub fn links(text: Str) -> List<Link> {
+  text.split(',').map(part => {
+    [from, relation, to] = part.words().list() else panic("a link is three words")
+    Link { from, relation, to }
+  })
 }
 
 pub fn pair(left: Str, right: Str, score: Score) -> Candidate { Candidate { left, right, score } }
