@@ -19,6 +19,8 @@ pub type InputError = input.InputError
 pub type Entity = entities.Entity
 pub type EntityLink = entities.EntityLink
 pub type Merge = account.Merge
+pub type Evidence = account.Evidence
+pub type Direction = account.Direction
 
 pub type Resolution {
   // These are in the order of their first records, and each has its records in the catalog's order.
@@ -33,6 +35,7 @@ pub type Resolution {
 
 // Merges the strongest pair that meets the threshold and may be joined, until there is none.
 pub fn resolve(catalog: Catalog, options: Options = Options {}) -> Resolution fails InputError {
+  input.check_weights(options)
   numbered = Numbered(catalog)
   outcome = search.run(catalog, numbered, options)
   entity_by_record = entities.renumber(outcome.partition.entity_of)

@@ -23,6 +23,20 @@ pub data Catalog {
 pub data Options {
   // A pair merges if its score is at least this.
   threshold: Score = 0.8,
+  // What a pair gains from a neighbor that no other entity shares, from 0 to 1.
+  link_weight: Score = 0.25,
+  // These take the place of link_weight for the relations that they name.
+  relation_weights: Map<Text, Score> = Map(),
+}
+
+pub fn Options.weight_of(self, relation: Str) -> Score {
+  @relation_weights.get(relation) else @link_weight
+}
+
+pub fn check_weights(options: Options) {
+  for weight in [options.link_weight] + options.relation_weights.values() {
+    if not 0 <= weight <= 1 { fail InputError.weight_out_of_range(weight) }
+  }
 }
 
 pub type InputError =
@@ -30,6 +44,7 @@ pub type InputError =
   | unknown_id(Text)
   | distinct_from_itself(Text)
   | score_out_of_range(Candidate)
+  | weight_out_of_range(Score)
 
 InputError is Shown {
   fn text(self) -> Text {
@@ -39,6 +54,7 @@ InputError is Shown {
       :distinct_from_itself(id) => "\"{id}\" is declared distinct from itself"
       :score_out_of_range(Candidate { left, right, score }) =>
         "the score of \"{left}\" and \"{right}\" is {score}, which isn't from 0 to 1"
+      :weight_out_of_range(weight) => "the weight {weight} isn't from 0 to 1"
     }
   }
 }

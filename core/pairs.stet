@@ -57,6 +57,24 @@ pub fn Pairs.remove_entity(edit self, entity: Size) -> List<Size> {
   removed.values()
 }
 
+// Changes the support of each pair between an entity and one of the others.
+pub fn Pairs.credit(edit self, entity: Size, others: Map<Size, Size>, change: Score) {
+  if change == 0 { return }
+
+  for (_, candidate) in @pairs_with(entity, others) { @add_support(candidate, change) }
+}
+
+// Changes the support of each pair that lies among these entities.
+pub fn Pairs.credit_all(edit self, entities: Map<Size, Size>, change: Score) {
+  if change == 0 { return }
+
+  for entity, _ in entities {
+    for (partner, candidate) in @pairs_with(entity, entities) {
+      if entity < partner { @add_support(candidate, change) }
+    }
+  }
+}
+
 // Returns the strongest candidate that meets the threshold, and its score. The pair stays on record
 // and isn't queued again, so one that has to be refused doesn't come back with each new link.
 pub fn Pairs.pop_strongest(edit self) -> (Size, Score)? {
@@ -67,6 +85,25 @@ pub fn Pairs.pop_strongest(edit self) -> (Size, Score)? {
 
 // How much work it is to absorb this entity.
 pub fn Pairs.bulk(self, entity: Size) -> Int { @partners[entity].size }
+
+// Returns the entity's partners that are among the others, with the candidate for each. Either side
+// can be huge, so it goes through the smaller.
+fn Pairs.pairs_with(self, entity: Size, others: Map<Size, Size>) -> List<(Size, Size)> {
+  partners = @partners[entity]
+  if partners.size <= others.size {
+    partners.filter_map((partner, candidate) => if others.has(partner) {
+      (partner, candidate)
+    } else {
+      none
+    })
+  } else {
+    others.filter_map((other, _) => (other, try partners.get(other)))
+  }
+}
+
+fn Pairs.add_support(edit self, candidate: Size, change: Score) {
+  if @supports[candidate] is some(support) { @set_support(candidate, support + change) }
+}
 
 fn Pairs.set_support(edit self, candidate: Size, support: Score?) {
   if @queued_rank(candidate) is some(before) { _ = @queue.remove(before) }

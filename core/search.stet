@@ -1,7 +1,8 @@
 // Merges the strongest pair, again and again, until none qualifies.
-import ./account { Merge }
+import ./account { Evidence, Merge }
 import ./input { Catalog, Options }
-import ./numbered { Numbered }
+import ./neighbors { Neighbors }
+import ./numbered { Candidate, Numbered }
 import ./pairs { Pairs }
 import ./partition { Partition }
 
@@ -9,28 +10,71 @@ pub data Outcome { partition: Partition, merges: List<Merge> }
 
 pub fn run(catalog: Catalog, numbered: Numbered, options: Options) -> Outcome {
   var partition = Partition(numbered.kinds, numbered.distinct), merges = List<Merge>()
-  var pairs = Pairs(numbered.kinds.size, numbered.candidates.map(it => it.score), options.threshold)
-  for candidate, ends in numbered.candidates {
-    pairs.add(candidate, ends.left, ends.right, () => 0)
-  }
-
-  while pairs.pop_strongest() is some((candidate, score)) {
+  var scorer = Scorer(numbered, options, partition)
+  while scorer.pairs.pop_strongest() is some((candidate, score)) {
     left = partition.entity_of[numbered.candidates[candidate].left]
     right = partition.entity_of[numbered.candidates[candidate].right]
 
     // Moving the smaller entity keeps any one thing from being moved more than a few dozen times.
-    is_left_larger =
-      partition.bulk(left) + pairs.bulk(left) >= partition.bulk(right) + pairs.bulk(right)
+    is_left_larger = scorer.bulk(left, partition) >= scorer.bulk(right, partition)
     (kept, absorbed) = if is_left_larger { (left, right) } else { (right, left) }
     if not partition.can_join(kept, absorbed) { continue }
 
-    merges.push(Merge { index: merges.size, candidate: catalog.candidates[candidate], score })
+    evidence = scorer.neighbors.shared(left, right, partition.entity_of).map(tie => Evidence {
+      left_link: catalog.links[tie.left_link],
+      right_link: catalog.links[tie.right_link],
+      direction: tie.direction,
+      shared_by: tie.shared_by,
+      support: tie.support,
+    })
+
+    merges.push(Merge {
+      index: merges.size,
+      candidate: catalog.candidates[candidate],
+      evidence,
+      score,
+    })
+
     partition.join(kept, absorbed)
-    for moved in pairs.remove_entity(absorbed) {
-      ends = numbered.candidates[moved]
-      pairs.add(moved, partition.entity_of[ends.left], partition.entity_of[ends.right], () => 0)
-    }
+    scorer.absorb(kept, absorbed, partition)
   }
 
   Outcome { partition, merges }
+}
+
+// Keeps the score of every pair up to date.
+type Scorer { candidates: List<Candidate>, neighbors: Neighbors, pairs: Pairs }
+
+fn Scorer.new(numbered: Numbered, options: Options, partition: Partition) -> Scorer {
+  record_count = numbered.kinds.size
+  weights = numbered.relations.map(relation => options.weight_of(relation))
+  starting_scores = numbered.candidates.map(candidate => candidate.score)
+  var scorer = Scorer {
+    candidates: numbered.candidates,
+    neighbors: Neighbors(record_count, numbered.links, weights),
+    pairs: Pairs(record_count, starting_scores, options.threshold),
+  }
+
+  for candidate in 0..numbered.candidates.size { scorer.place(candidate, partition) }
+  scorer
+}
+
+// The partition has to show the merge already.
+fn Scorer.absorb(edit self, kept: Size, absorbed: Size, partition: Partition) {
+  displaced = @pairs.remove_entity(absorbed)
+  @neighbors.absorb(kept, absorbed, partition.entity_of, edit @pairs)
+  for candidate in displaced { @place(candidate, partition) }
+}
+
+// Puts a candidate between the entities that its records are now in.
+fn Scorer.place(edit self, candidate: Size, partition: Partition) {
+  left = partition.entity_of[@candidates[candidate].left]
+  right = partition.entity_of[@candidates[candidate].right]
+  @pairs.add(candidate, left, right, () => {
+    @neighbors.shared(left, right, partition.entity_of).sum(tie => tie.support)
+  })
+}
+
+fn Scorer.bulk(self, entity: Size, partition: Partition) -> Int {
+  partition.bulk(entity) + @neighbors.bulk(entity) + @pairs.bulk(entity)
 }
