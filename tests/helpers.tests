@@ -1,4 +1,5 @@
-import reconcile { Candidate, Link, Record, Resolution, Score }
+import random
+import reconcile { Candidate, Catalog, Link, Record, Resolution, Score }
 
 // Makes a record of each word. Its first letter is its kind.
 pub fn records(ids: Str) -> List<Record> {
@@ -28,4 +29,31 @@ pub fn steps(resolution: Resolution) -> Text {
       "{merge.candidate.left}+{merge.candidate.right}@{score}"
     })
     .join(" ")
+}
+
+// Makes a crowded catalog, with tied scores, loops, repeats and candidates of different kinds.
+pub fn random_catalog(edit rng: random.Rng, max_records: Int) -> Catalog {
+  count = 1 + rng.below(max_records)
+  kind_count = 1 + rng.below(3)
+  relation_count = 1 + rng.below(3)
+  var catalog = Catalog {
+    records: List.filled_by(count, n => Record { id: "{n}", kind: "k{rng.below(kind_count)}" }),
+  }
+
+  for _ in 0..rng.below(4 * count) {
+    relation = "r{rng.below(relation_count)}"
+    catalog.links.push(Link { from: "{rng.below(count)}", relation, to: "{rng.below(count)}" })
+  }
+
+  for _ in 0..rng.below(4 * count) {
+    score = Score.units(1000 * rng.below(11))
+    catalog.candidates.push(pair("{rng.below(count)}", "{rng.below(count)}", score))
+  }
+
+  for _ in 0..rng.below(1 + count / 2) {
+    ids = List.filled_by(rng.below(5), _ => "{rng.below(count)}")
+    catalog.distinct.push(Set.of(ids).keys())
+  }
+
+  catalog
 }

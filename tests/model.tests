@@ -1,0 +1,137 @@
+// Compares the package with a slow, plain version that scores every candidate afresh for each
+// merge.
+import random
+import reconcile {
+  Candidate, Catalog, Direction, Entity, EntityLink, Evidence, Link, Merge, Options, Score, resolve,
+}
+import ./helpers { random_catalog }
+
+type Model { catalog: Catalog, options: Options, group_of: Map<Text, Text>, merges: List<Merge> }
+
+fn Model.run(catalog: Catalog, options: Options) -> Model {
+  group_of = Map.of(catalog.records, record => (record.id, record.id))
+  var model = Model { catalog, options, group_of, merges: [] }
+  while model.strongest() is some(merge) {
+    model.group_of = model.groups_after(merge.candidate)
+    model.merges.push(merge)
+  }
+
+  model
+}
+
+fn Model.strongest(self) -> Merge? {
+  var merges = @catalog.candidates.filter(pair => @is_allowed(pair)).map(pair => @scored(pair))
+  merges.sort_with((a, b) => a.score > b.score)
+  merges.first_where(merge => merge.score >= @options.threshold)
+}
+
+fn Model.groups_after(self, pair: Candidate) -> Map<Text, Text> {
+  var after = copy @group_of
+  for _, edit group in after {
+    if group == @group_of[pair.right] { group = @group_of[pair.left] }
+  }
+
+  after
+}
+
+fn Model.is_allowed(self, pair: Candidate) -> Bool {
+  if @group_of[pair.left] == @group_of[pair.right] { return false }
+
+  after = @groups_after(pair)
+  merged = @catalog.records.filter(record => after[record.id] == after[pair.left])
+  merged.all(record => record.kind == merged[0].kind)
+    and @catalog.distinct.all(ids => merged.count(record => ids.has(record.id)) <= 1)
+}
+
+// The groups at a link's two ends, as it's seen in one direction.
+fn Model.ends(self, link: Link, direction: Direction) -> (Text, Text) {
+  (from, to) = (@group_of[link.from], @group_of[link.to])
+  if direction == :outgoing { (from, to) } else { (to, from) }
+}
+
+fn Model.scored(self, candidate: Candidate) -> Merge {
+  (left, right) = (@group_of[candidate.left], @group_of[candidate.right])
+  var evidence = List<Evidence>(), seen = List<(Text, Text, Direction)>()
+  for left_link in @catalog.links {
+    for direction in Direction.all {
+      (near, neighbor) = @ends(left_link, direction)
+      tie = (neighbor, left_link.relation, direction)
+      if near != left or neighbor == left or seen.has(tie) { continue }
+      seen.push(tie)
+
+      alike = @catalog.links.filter(link => {
+        (other, far) = @ends(link, direction)
+        link.relation == left_link.relation and far == neighbor and other != neighbor
+      })
+
+      right_link = alike.first_where(link => @ends(link, direction).0 == right) else continue
+      shared_by = Set.of(alike.map(link => @ends(link, direction).0)).size
+      weight = @options.relation_weights.get(left_link.relation) else @options.link_weight
+      support = Score.units(weight.units / (shared_by - 1))
+      if support > 0 {
+        evidence.push(Evidence { left_link, right_link, direction, shared_by, support })
+      }
+    }
+  }
+
+  score = candidate.score + evidence.sum(item => item.support)
+  Merge { index: @merges.size, candidate, evidence, score }
+}
+
+// The groups, in the order of their first records.
+fn Model.groups(self) -> Set<Text> { Set.of(@catalog.records.map(record => @group_of[record.id])) }
+
+fn Model.position(self, id: Str) -> Size {
+  @groups().position(@group_of[id]) else panic("every record has a group")
+}
+
+fn Model.entities(self) -> List<Entity> {
+  @groups().map(group => {
+    records = @catalog.records.filter(record => @group_of[record.id] == group)
+    Entity { kind: records[0].kind, records: records.map(record => record.id) }
+  })
+}
+
+fn Model.links(self) -> List<EntityLink> {
+  moved = @catalog.links.map(link => (@position(link.from), link.relation, @position(link.to)))
+  Set.of(moved).map(((from, relation, to)) => {
+    var originals = List<Size>()
+    for at, link in moved {
+      if link == (from, relation, to) { originals.push(at) }
+    }
+
+    EntityLink { from, relation, to, originals }
+  })
+}
+
+// Returns the merges, once it has compared them.
+fn compare(seed: u64, max_records: Int) -> List<Merge> {
+  var rng = random.new(seed)
+  catalog = random_catalog(edit rng, max_records)
+  options = Options {
+    threshold: Score.units(500 * rng.below(25)),
+    // The small weights round down to nothing once a few entities share a neighbor.
+    link_weight: Score.units([0, 2, 5, 1000, 2500, 10_000][rng.below(6)]),
+    relation_weights: Map.of_pairs([("r0", Score.units(1000 * rng.below(5)))]),
+  }
+
+  model = Model.run(catalog, options)
+  resolution = resolve(catalog, options)
+  expect resolution.merges == model.merges
+  expect resolution.entities == model.entities()
+  expect resolution.links == model.links()
+  expect catalog.records.all(record => resolution.entity_of(record.id) == model.position(record.id))
+  model.merges
+}
+
+test "any small catalog resolves as it does in the model" (seed: u64) { _ = compare(seed, 10) }
+
+test "larger catalogs do too, and many of their merges rest on evidence" {
+  set_time_limit(120s)
+  var supported = 0
+  for seed in 0..200 {
+    supported += compare(u64(seed), 40).count(merge => merge.evidence.size > 0)
+  }
+
+  expect supported > 300
+}
