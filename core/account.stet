@@ -12,7 +12,7 @@ pub fn Direction.opposite(self) -> Direction {
 }
 
 // Puts a link's two ends in order, with the neighbor's last.
-pub fn Direction.near_and_far(self, from: Size, to: Size) -> (Size, Size) {
+pub fn Direction.near_and_far<T>(self, take from: T, take to: T) -> (T, T) {
   match self {
     :outgoing => (from, to)
     :incoming => (to, from)
@@ -25,6 +25,9 @@ pub data Evidence {
   left_link: Link,
   right_link: Link,
   direction: Direction,
+  // The merge that had made the neighbor's ends of those links one entity. It's none if both links
+  // name the same record there.
+  earlier_merge: Size?,
   // How many entities were then linked to the neighbor in this way, counting these two.
   shared_by: Size,
   support: Score,
@@ -39,3 +42,25 @@ pub data Merge {
   // The candidate's starting score, plus the support of all the evidence.
   score: Score,
 }
+
+// A line for the merge, and an indented one for each piece of evidence.
+Merge is Shown {
+  fn text(self) -> Text {
+    Candidate { left, right, score } = @candidate
+    heading = "#{@index} {left} = {right}, scoring {brief(@score)} from a start of {brief(score)}"
+    ([heading] + @evidence.map(evidence => "  {evidence}")).join("\n")
+  }
+}
+
+Evidence is Shown {
+  fn text(self) -> Text {
+    var text = "+{brief(@support)} {describe(@left_link)}, and {describe(@right_link)}"
+    if @earlier_merge is some(index) { text.add(" (see #{index})") }
+    if @shared_by > 2 { text.add(" (shared by {@shared_by})") }
+    text
+  }
+}
+
+fn brief(score: Score) -> Text { score.text().without_trailing_zeros() }
+
+fn describe(link: Link) -> Text { "{link.from} {link.relation} {link.to}" }

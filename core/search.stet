@@ -1,7 +1,8 @@
 // Merges the strongest pair, again and again, until none qualifies.
 import ./account { Evidence, Merge }
+import ./history { History }
 import ./input { Catalog, Options }
-import ./neighbors { Neighbors }
+import ./neighbors { Neighbors, Shared }
 import ./numbered { Candidate, Numbered }
 import ./pairs { Pairs }
 import ./partition { Partition }
@@ -10,7 +11,7 @@ pub data Outcome { partition: Partition, merges: List<Merge> }
 
 pub fn run(catalog: Catalog, numbered: Numbered, options: Options) -> Outcome {
   var partition = Partition(numbered.kinds, numbered.distinct), merges = List<Merge>()
-  var scorer = Scorer(numbered, options, partition)
+  var scorer = Scorer(numbered, options, partition), history = History(numbered.kinds.size)
   while scorer.pairs.pop_strongest() is some((candidate, score)) {
     left = partition.entity_of[numbered.candidates[candidate].left]
     right = partition.entity_of[numbered.candidates[candidate].right]
@@ -20,14 +21,10 @@ pub fn run(catalog: Catalog, numbered: Numbered, options: Options) -> Outcome {
     (kept, absorbed) = if is_left_larger { (left, right) } else { (right, left) }
     if not partition.can_join(kept, absorbed) { continue }
 
-    evidence = scorer.neighbors.shared(left, right, partition.entity_of).map(tie => Evidence {
-      left_link: catalog.links[tie.left_link],
-      right_link: catalog.links[tie.right_link],
-      direction: tie.direction,
-      shared_by: tie.shared_by,
-      support: tie.support,
-    })
+    evidence = scorer.neighbors.shared(left, right, partition.entity_of)
+      .map(tie => evidence_for(tie, catalog, numbered, history))
 
+    history.add(kept, absorbed, merges.size)
     merges.push(Merge {
       index: merges.size,
       candidate: catalog.candidates[candidate],
@@ -40,6 +37,21 @@ pub fn run(catalog: Catalog, numbered: Numbered, options: Options) -> Outcome {
   }
 
   Outcome { partition, merges }
+}
+
+fn evidence_for(tie: Shared, catalog: Catalog, numbered: Numbered, history: History) -> Evidence {
+  (left, right) = (numbered.links[tie.left_link], numbered.links[tie.right_link])
+  (_, left_neighbor) = tie.direction.near_and_far(left.from, left.to)
+  (_, right_neighbor) = tie.direction.near_and_far(right.from, right.to)
+
+  Evidence {
+    left_link: catalog.links[tie.left_link],
+    right_link: catalog.links[tie.right_link],
+    direction: tie.direction,
+    earlier_merge: history.joining_merge(left_neighbor, right_neighbor),
+    shared_by: tie.shared_by,
+    support: tie.support,
+  }
 }
 
 // Keeps the score of every pair up to date.

@@ -6,7 +6,14 @@ import reconcile {
 }
 import ./helpers { random_catalog }
 
-type Model { catalog: Catalog, options: Options, group_of: Map<Text, Text>, merges: List<Merge> }
+type Model {
+  catalog: Catalog,
+  options: Options,
+  group_of: Map<Text, Text>,
+  merges: List<Merge>,
+  // What group_of was after each merge.
+  snapshots: List<Map<Text, Text>> = [],
+}
 
 fn Model.run(catalog: Catalog, options: Options) -> Model {
   group_of = Map.of(catalog.records, record => (record.id, record.id))
@@ -14,6 +21,7 @@ fn Model.run(catalog: Catalog, options: Options) -> Model {
   while model.strongest() is some(merge) {
     model.group_of = model.groups_after(merge.candidate)
     model.merges.push(merge)
+    model.snapshots.push(model.group_of)
   }
 
   model
@@ -68,9 +76,28 @@ fn Model.scored(self, candidate: Candidate) -> Merge {
       shared_by = Set.of(alike.map(link => @ends(link, direction).0)).size
       weight = @options.relation_weights.get(left_link.relation) else @options.link_weight
       support = Score.units(weight.units / (shared_by - 1))
-      if support > 0 {
-        evidence.push(Evidence { left_link, right_link, direction, shared_by, support })
+      if support == 0 { continue }
+
+      (a, b) = if direction == :outgoing {
+        (left_link.to, right_link.to)
+      } else {
+        (left_link.from, right_link.from)
       }
+
+      earlier_merge: Size? = if a == b {
+        none
+      } else {
+        @snapshots.find_where(then => then[a] == then[b])
+      }
+
+      evidence.push(Evidence {
+        left_link,
+        right_link,
+        direction,
+        earlier_merge,
+        shared_by,
+        support,
+      })
     }
   }
 

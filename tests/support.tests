@@ -28,6 +28,7 @@ test "merging two papers reveals that their venues are the same" {
       left_link: Link { from: "p1", relation: "in", to: "v1" },
       right_link: Link { from: "p2", relation: "in", to: "v2" },
       direction: :incoming,
+      earlier_merge: 0,
       shared_by: 2,
       support: 0.25,
     },
