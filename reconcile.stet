@@ -4,6 +4,7 @@
 pub module
 
 import ./core/account
+import ./core/chain { Forest }
 import ./core/entities
 import ./core/input
 import ./core/numbered { Numbered }
@@ -31,6 +32,7 @@ pub type Resolution {
   pub readonly merges: List<Merge>,
   ids: Set<Text>,
   entity_by_record: List<Size>,
+  forest: Forest,
 }
 
 // Merges the strongest pair that meets the threshold and may be joined, until there is none.
@@ -39,6 +41,7 @@ pub fn resolve(catalog: Catalog, options: Options = Options {}) -> Resolution fa
   numbered = Numbered(catalog)
   outcome = search.run(catalog, numbered, options)
   entity_by_record = entities.renumber(outcome.partition.entity_of)
+  forest = Forest(numbered.ids, outcome.merges)
 
   Resolution {
     entities: entities.gather(catalog.records, entity_by_record),
@@ -46,8 +49,17 @@ pub fn resolve(catalog: Catalog, options: Options = Options {}) -> Resolution fa
     merges: outcome.merges,
     ids: numbered.ids,
     entity_by_record,
+    forest,
   }
 }
 
 // Returns the position in `entities` of a record's entity, or none if no record has this id.
 pub fn Resolution.entity_of(self, id: Str) -> Size? { @entity_by_record[try @ids.position(id)] }
+
+// Returns the merges that connect two records, along with all those that their evidence rests on,
+// in the order that they were made. Returns none unless both ids are in the same entity.
+pub fn Resolution.explain(self, left: Str, right: Str) -> List<Merge>? {
+  if try @entity_of(left) != try @entity_of(right) { return none }
+
+  @forest.trace(@ids, @merges, left, right).map(index => @merges[index])
+}
