@@ -1,0 +1,141 @@
+// Resolves large catalogs, in the shapes that would make a careless search take quadratic time, and
+// checks each answer. An argument sets the number of duplicates in each.
+import reconcile { Candidate, Catalog, Link, Options, Record, Resolution, Score, resolve }
+
+data Wrong { shape: Text }
+
+// An id's first letter is its kind.
+fn add(edit catalog: Catalog, ids: [Text]) {
+  for id in ids { catalog.records.push(Record { id, kind: id.first_bytes(1) }) }
+}
+
+fn link(edit catalog: Catalog, from: Str, relation: Str, to: Str) {
+  catalog.links.push(Link { from, relation, to })
+}
+
+fn pair(edit catalog: Catalog, left: Str, right: Str, score: Score) {
+  catalog.candidates.push(Candidate { left, right, score })
+}
+
+// Two libraries list the same books. Only the books show which authors and publishers match, and
+// each author has an equally likely false match.
+fn two_libraries(count: Int) -> Bool {
+  (authors, publishers) = (count / 4, count / 100)
+  var catalog = Catalog { records: [] }
+  add(edit catalog, ["language"])
+  for side in ["x", "y"] {
+    add(edit catalog, List.filled_by(authors, n => "a{side}{n}"))
+    add(edit catalog, List.filled_by(publishers, n => "p{side}{n}"))
+    for n in 0..count {
+      book = "b{side}{n}"
+      add(edit catalog, [book])
+      link(edit catalog, book, "by", "a{side}{n % authors}")
+      link(edit catalog, book, "from", "p{side}{n % publishers}")
+      link(edit catalog, book, "in", "language")
+    }
+  }
+
+  for n in 0..count { pair(edit catalog, "bx{n}", "by{n}", 0.9) }
+  for n in 0..publishers { pair(edit catalog, "px{n}", "py{n}", 0.1) }
+  for n in 0..authors {
+    pair(edit catalog, "ax{n}", "ay{(n + 1) % authors}", 0.4)
+    pair(edit catalog, "ax{n}", "ay{n}", 0.4)
+  }
+
+  resolution = timed("two libraries", catalog)
+  resolution.entities.size == count + authors + publishers + 1
+    and resolution.links.size == 3 * count
+}
+
+// Each merge reveals the next one.
+fn cascade(count: Int) -> Bool {
+  var catalog = Catalog { records: [] }
+  for n in 0..count {
+    add(edit catalog, ["px{n}", "py{n}"])
+    pair(edit catalog, "px{n}", "py{n}", if n == 0 { 1 } else { 0.6 })
+    if n == 0 { continue }
+    for side in ["x", "y"] { link(edit catalog, "p{side}{n}", "cites", "p{side}{n - 1}") }
+  }
+
+  timed("cascade", catalog).explain("px{count - 1}", "py{count - 1}")?.size == count
+}
+
+// One venue has many spellings in a long chain, and each of its papers rests on all of that chain.
+fn one_huge_entity(count: Int) -> Bool {
+  var catalog = Catalog { records: [] }
+  add(edit catalog, ["ax", "ay"])
+  pair(edit catalog, "ax", "ay", 0)
+  for n in 0..count {
+    add(edit catalog, ["v{n}", "px{n}", "py{n}"])
+    if n > 0 { pair(edit catalog, "v{n}", "v{n - 1}", 1) }
+    pair(edit catalog, "px{n}", "py{n}", 0.9)
+    link(edit catalog, "px{n}", "in", "v{n}")
+    link(edit catalog, "py{n}", "in", "v{count - 1 - n}")
+    for side in ["x", "y"] { link(edit catalog, "p{side}{n}", "by", "a{side}") }
+  }
+
+  // The two authors gain a little support with every paper, and only qualify after 9,000.
+  options = Options { threshold: 0.9, relation_weights: Map.of_pairs([("by", Score(0.0001))]) }
+  resolution = timed("one huge entity", catalog, options)
+  resolution.entities.size == count + 2 and resolution.explain("ax", "ay") is not none
+}
+
+// Two distinct entities each take in many records, all of which resemble the other one too.
+fn two_rivals(count: Int) -> Bool {
+  var catalog = Catalog { records: [], distinct: [["px", "py"]] }
+  add(edit catalog, ["px", "py"])
+  for n in 0..count {
+    (own, other) = if n % 2 == 0 { ("px", "py") } else { ("py", "px") }
+    add(edit catalog, ["p{n}", "b{n}"])
+    link(edit catalog, "b{n}", "from", "p{n}")
+    link(edit catalog, "b{n}", "from", other)
+    pair(edit catalog, "p{n}", own, 1)
+    pair(edit catalog, "p{n}", other, 0.6)
+  }
+
+  timed("two rivals", catalog).entities.size == count + 2
+}
+
+// Neither library has duplicates of its own, so a chain of candidates breaks into pairs.
+fn long_distinct_lists(count: Int) -> Bool {
+  lists = ["x", "y"].map(side => List.filled_by(count, n => "b{side}{n}"))
+  var catalog = Catalog { records: [], distinct: lists }
+  for ids in lists { add(edit catalog, ids) }
+  for n in 0..count {
+    pair(edit catalog, "bx{n}", "by{n}", 1)
+    pair(edit catalog, "bx{n}", "by{(n + 1) % count}", 0.9)
+  }
+
+  timed("long distinct lists", catalog).entities.size == count
+}
+
+// Every two of these records are a candidate, and they all share three neighbors.
+fn every_pair(count: Int) -> Bool {
+  var catalog = Catalog { records: [] }
+  add(edit catalog, ["a0", "a1", "a2"])
+  for n in 0..(2 * count).isqrt() {
+    add(edit catalog, ["p{n}"])
+    for author in 0..3 { link(edit catalog, "p{n}", "by", "a{author}") }
+    for other in 0..n { pair(edit catalog, "p{other}", "p{n}", 0.9) }
+  }
+
+  timed("every pair", catalog).entities.size == 4
+}
+
+fn timed(shape: Str, catalog: Catalog, options: Options = Options {}) -> Resolution {
+  start = Clock.monotonic()
+  resolution = resolve(catalog, options)
+  sizes = "{catalog.records.size} records, {catalog.links.size} links, {catalog.candidates.size} candidates"
+  Console.print("{shape}: {sizes}, {resolution.merges.size} merges in {Clock.monotonic() - start}")
+  resolution
+}
+
+fn main() {
+  count = Env.args().first()?.to_int() else 20_000
+  if not two_libraries(count) { fail Wrong { shape: "two libraries" } }
+  if not cascade(count) { fail Wrong { shape: "cascade" } }
+  if not one_huge_entity(count) { fail Wrong { shape: "one huge entity" } }
+  if not two_rivals(count) { fail Wrong { shape: "two rivals" } }
+  if not long_distinct_lists(count) { fail Wrong { shape: "long distinct lists" } }
+  if not every_pair(count) { fail Wrong { shape: "every pair" } }
+}
