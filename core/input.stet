@@ -34,6 +34,8 @@ pub fn Options.weight_of(self, relation: Str) -> Score {
 }
 
 pub fn check_weights(options: Options) {
+  claim succeeds == options.is_well_formed()
+
   for weight in [options.link_weight] + options.relation_weights.values() {
     if not 0 <= weight <= 1 { fail InputError.weight_out_of_range(weight) }
   }
@@ -56,5 +58,38 @@ InputError is Shown {
         "the score of \"{left}\" and \"{right}\" is {score}, which isn't from 0 to 1"
       :weight_out_of_range(weight) => "the weight {weight} isn't from 0 to 1"
     }
+  }
+}
+
+// These say what input is accepted.
+
+pub spec fn Catalog.is_well_formed(self) -> Bool {
+  has_unique_ids(@records)
+    and (every link in @links { @has_id(link.from) and @has_id(link.to) })
+    and (every pair in @candidates {
+      @has_id(pair.left) and @has_id(pair.right) and 0 <= pair.score <= 1
+    })
+    and every group in @distinct {
+      has_no_repeats(group) and every id in group { @has_id(id) }
+    }
+}
+
+pub spec fn Options.is_well_formed(self) -> Bool {
+  0 <= @link_weight <= 1 and every weight in @relation_weights.values() { 0 <= weight <= 1 }
+}
+
+pub spec fn Catalog.has_id(self, id: Text) -> Bool {
+  any record in @records { record.id == id }
+}
+
+pub spec fn has_unique_ids(records: [Record]) -> Bool {
+  every b in 0..records.size {
+    every a in 0..b { records[a].id != records[b].id }
+  }
+}
+
+pub spec fn has_no_repeats(ids: [Text]) -> Bool {
+  every b in 0..ids.size {
+    every a in 0..b { ids[a] != ids[b] }
   }
 }

@@ -1,6 +1,6 @@
 // Checks a catalog, and replaces its ids with the records' positions, so that the search never
 // has to look at text. Every list keeps the catalog's order.
-import ./input { Catalog, InputError, Score }
+import ./input { Catalog, InputError, Record, Score, has_no_repeats, has_unique_ids }
 
 pub data Link { from: Size, relation: Size, to: Size }
 pub data Candidate { left: Size, right: Size, score: Score }
@@ -16,50 +16,154 @@ pub data Numbered {
 }
 
 pub fn Numbered.new(catalog: Catalog) -> Numbered {
-  var ids = Set<Text>()
-  for record in catalog.records {
-    if not ids.add(record.id) { fail InputError.duplicate_id(record.id) }
-  }
+  claim succeeds == catalog.is_well_formed()
+  claim if succeeds { result.stands_for(catalog) }
 
-  var kind_names = Set<Text>(), kinds = List<Size>()
-  for record in catalog.records { kinds.push(number_name(edit kind_names, record.kind)) }
+  ids = number_records(catalog.records)
+  prove every id: Text { ids.has(id) == catalog.has_id(id) }
 
-  var relations = Set<Text>(), links = List<Link>()
-  for link in catalog.links {
-    relation = number_name(edit relations, link.relation)
-    links.push(Link { from: number_of(ids, link.from), relation, to: number_of(ids, link.to) })
-  }
-
-  candidates = catalog.candidates.map(candidate => number_candidate(ids, candidate))
-  distinct = catalog.distinct.map(group => number_distinct(ids, group))
+  (_, kinds) = number_names(catalog.records.map(record => record.kind))
+  (relations, relation_numbers) = number_names(catalog.links.map(link => link.relation))
+  links = number_links(ids, catalog.links, relation_numbers)
+  candidates = number_candidates(ids, catalog.candidates)
+  distinct = number_distinct(ids, catalog.distinct)
   Numbered { ids, relations, kinds, links, candidates, distinct }
 }
 
-// Returns the name's position, adding it first if it's new.
-fn number_name(edit names: Set<Text>, name: Str) -> Size {
-  names.add(name)
-  names.position(name) else panic("the name was just added")
+fn number_records(records: [Record]) -> Set<Text> {
+  claim succeeds == has_unique_ids(records)
+  claim if succeeds { numbers_records(result, records) }
+  claim if succeeds {
+    every at, record in records { result.key_at(at) == record.id }
+  }
+
+  var ids = Set<Text>()
+  for at, record in records {
+    invariant numbers_records(ids, records[..at])
+
+    if not ids.add(record.id) { fail InputError.duplicate_id(record.id) }
+  }
+
+  ids
+}
+
+// Returns the different names, and the position of each name among them.
+fn number_names(names: [Text]) -> (Set<Text>, List<Size>) {
+  claim result.1.size == names.size
+  claim every at, name in names { result.0.position(name) == result.1[at] }
+
+  different = Set.of(names)
+  (different, names.map(name => different.position(name) else panic("every name is in the set")))
 }
 
 fn number_of(ids: Set<Text>, id: Str) -> Size {
   ids.position(id) else fail InputError.unknown_id(id)
 }
 
-fn number_candidate(ids: Set<Text>, candidate: input.Candidate) -> Candidate {
-  if not 0 <= candidate.score <= 1 { fail InputError.score_out_of_range(candidate) }
-
-  Candidate {
-    left: number_of(ids, candidate.left),
-    right: number_of(ids, candidate.right),
-    score: candidate.score,
+fn number_links(ids: Set<Text>, links: [input.Link], relations: [Size]) -> List<Link> {
+  require relations.size == links.size
+  claim succeeds == every link in links { ids.has(link.from) and ids.has(link.to) }
+  claim if succeeds { numbers_links(ids, links, result) }
+  claim if succeeds {
+    every at, link in result { link.relation == relations[at] }
   }
+
+  var numbered = List<Link>()
+  for at, link in links {
+    invariant numbers_links(ids, links[..at], numbered)
+    invariant every done, item in numbered { item.relation == relations[done] }
+
+    (from, to) = (number_of(ids, link.from), number_of(ids, link.to))
+    numbered.push(Link { from, relation: relations[at], to })
+  }
+
+  numbered
 }
 
-fn number_distinct(ids: Set<Text>, group: [Text]) -> List<Size> {
+fn number_candidates(ids: Set<Text>, candidates: [input.Candidate]) -> List<Candidate> {
+  claim succeeds == every pair in candidates {
+    ids.has(pair.left) and ids.has(pair.right) and 0 <= pair.score <= 1
+  }
+
+  claim if succeeds { numbers_candidates(ids, candidates, result) }
+
+  candidates.map(pair => {
+    if not 0 <= pair.score <= 1 { fail InputError.score_out_of_range(pair) }
+
+    Candidate {
+      left: number_of(ids, pair.left),
+      right: number_of(ids, pair.right),
+      score: pair.score,
+    }
+  })
+}
+
+fn number_distinct(ids: Set<Text>, groups: [List<Text>]) -> List<List<Size>> {
+  claim succeeds == every group in groups {
+    has_no_repeats(group) and every id in group { ids.has(id) }
+  }
+
+  claim if succeeds {
+    result.size == groups.size and every at, group in result { numbers_ids(ids, groups[at], group) }
+  }
+
+  groups.map(group => number_group(ids, group))
+}
+
+fn number_group(ids: Set<Text>, group: [Text]) -> List<Size> {
+  claim succeeds == (has_no_repeats(group) and every id in group { ids.has(id) })
+  claim if succeeds { numbers_ids(ids, group, result) }
+
   var seen = Set<Text>()
   for id in group {
     if not seen.add(id) { fail InputError.distinct_from_itself(id) }
   }
 
   group.map(id => number_of(ids, id))
+}
+
+// Every number here stands for what the catalog has in the same place.
+pub spec fn Numbered.stands_for(self, catalog: Catalog) -> Bool {
+  numbers_records(@ids, catalog.records)
+    and numbers_kinds(catalog.records, @kinds)
+    and numbers_links(@ids, catalog.links, @links)
+    and (every at, link in @links {
+      @relations.position(catalog.links[at].relation) == link.relation
+    })
+    and numbers_candidates(@ids, catalog.candidates, @candidates)
+    and @distinct.size == catalog.distinct.size
+    and every at, group in @distinct { numbers_ids(@ids, catalog.distinct[at], group) }
+}
+
+pub spec fn numbers_records(ids: Set<Text>, records: [Record]) -> Bool {
+  ids.size == records.size and every at, record in records { ids.position(record.id) == at }
+}
+
+pub spec fn numbers_kinds(records: [Record], kinds: [Size]) -> Bool {
+  kinds.size == records.size and every a in 0..kinds.size {
+    every b in 0..kinds.size {
+      (kinds[a] == kinds[b]) == (records[a].kind == records[b].kind)
+    }
+  }
+}
+
+pub spec fn numbers_links(ids: Set<Text>, links: [input.Link], numbered: [Link]) -> Bool {
+  numbered.size == links.size and every at, link in numbered {
+    ids.position(links[at].from) == link.from and ids.position(links[at].to) == link.to
+  }
+}
+
+spec fn numbers_candidates(
+  ids: Set<Text>,
+  candidates: [input.Candidate],
+  numbered: [Candidate],
+) -> Bool {
+  numbered.size == candidates.size and every at, pair in numbered {
+    ids.position(candidates[at].left) == pair.left
+      and ids.position(candidates[at].right) == pair.right
+  }
+}
+
+spec fn numbers_ids(ids: Set<Text>, group: [Text], numbered: [Size]) -> Bool {
+  numbered.size == group.size and every at, record in numbered { ids.position(group[at]) == record }
 }
