@@ -34,9 +34,16 @@ pub type Resolution {
   entity_by_record: List<Size>,
   forest: Forest,
 }
+  claim @entity_by_record.size == @ids.size
 
 // Merges the strongest pair that meets the threshold and may be joined, until there is none.
 pub fn resolve(catalog: Catalog, options: Options = Options {}) -> Resolution fails InputError {
+  claim succeeds == (catalog.is_well_formed() and options.is_well_formed())
+  claim if succeeds { result.partitions(catalog.records) }
+  claim if succeeds { result.keeps_kinds(catalog.records) }
+  claim if succeeds { result.keeps_apart(catalog.distinct) }
+  claim if succeeds { result.keeps_links(catalog.links) }
+
   input.check_weights(options)
   numbered = Numbered(catalog)
   outcome = search.run(catalog, numbered, options)
@@ -54,7 +61,11 @@ pub fn resolve(catalog: Catalog, options: Options = Options {}) -> Resolution fa
 }
 
 // Returns the position in `entities` of a record's entity, or none if no record has this id.
-pub fn Resolution.entity_of(self, id: Str) -> Size? { @entity_by_record[try @ids.position(id)] }
+pub fn Resolution.entity_of(self, id: Str) -> Size? {
+  claim never panics
+
+  @entity_by_record[try @ids.position(id)]
+}
 
 // Returns the merges that connect two records, along with all those that their evidence rests on,
 // in the order that they were made. Returns none unless both ids are in the same entity.
@@ -62,4 +73,52 @@ pub fn Resolution.explain(self, left: Str, right: Str) -> List<Merge>? {
   if try @entity_of(left) != try @entity_of(right) { return none }
 
   @forest.trace(@ids, @merges, left, right).map(index => @merges[index])
+}
+
+// The rules that `resolve` keeps.
+
+// Each record is listed once, in the entity that `entity_of` gives, and entities have nothing else.
+pub spec fn Resolution.partitions(self, records: [Record]) -> Bool {
+  (every record in records {
+    @entity_of(record.id) is some(at)
+      and at < @entities.size
+      and @entities[at].records.has(record.id)
+  })
+    and every at, entity in @entities {
+      entity.records.size > 0
+        and input.has_no_repeats(entity.records)
+        and every id in entity.records {
+          @entity_of(id) == at and any record in records { record.id == id }
+        }
+    }
+}
+
+// Each record is of its entity's kind.
+pub spec fn Resolution.keeps_kinds(self, records: [Record]) -> Bool {
+  every record in records {
+    @entity_of(record.id) is some(at) and at < @entities.size and @entities[at].kind == record.kind
+  }
+}
+
+pub spec fn Resolution.keeps_apart(self, distinct: [List<Text>]) -> Bool {
+  every group in distinct {
+    every a in group {
+      every b in group { a == b or @entity_of(a) != @entity_of(b) }
+    }
+  }
+}
+
+// Each link is among the originals of a resolved one, and no resolved link is made up or misplaced.
+pub spec fn Resolution.keeps_links(self, links: [Link]) -> Bool {
+  (every at in 0..links.size {
+    any link in @links { link.originals.has(at) }
+  })
+    and every link in @links {
+      link.originals.size > 0 and every at in link.originals {
+        links.get(at) is some(original)
+          and original.relation == link.relation
+          and @entity_of(original.from) == link.from
+          and @entity_of(original.to) == link.to
+      }
+    }
 }

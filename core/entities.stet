@@ -1,5 +1,5 @@
 // Turns the final partition into the entities and links that a caller sees.
-import ./input { Link, Record }
+import ./input { Link, Record, has_no_repeats, has_unique_ids }
 import ./numbered
 
 pub data Entity { kind: Text, records: List<Text> }
@@ -15,8 +15,23 @@ pub data EntityLink {
 
 // Renumbers the entities from 0, in the order of their first records.
 pub fn renumber(entity_of: [Size]) -> List<Size> {
+  claim result.size == entity_of.size
+  claim every a in 0..result.size {
+    every b in 0..result.size { (result[a] == result[b]) == (entity_of[a] == entity_of[b]) }
+  }
+
   var numbers = List<Size?>.filled(entity_of.size, none), count: Size = 0, renumbered = List<Size>()
-  for entity in entity_of {
+  for at, entity in entity_of {
+    invariant renumbered.size == at
+    invariant every done in 0..at { numbers[entity_of[done]] == renumbered[done] }
+    invariant every given in numbers {
+      if given is some(earlier) { earlier < count }
+    }
+
+    invariant every a in 0..numbers.size {
+      every b in 0..numbers.size { a == b or numbers[a] is none or numbers[a] != numbers[b] }
+    }
+
     number = numbers[entity] else count
     if number == count { count += 1 }
     numbers[entity] = number
@@ -28,8 +43,21 @@ pub fn renumber(entity_of: [Size]) -> List<Size> {
 
 // The entities have to be numbered as `renumber` leaves them.
 pub fn gather(records: [Record], entity_of: [Size]) -> List<Entity> {
+  proved require entity_of.size == records.size and has_unique_ids(records)
+  proved require every a in 0..records.size {
+    every b in 0..records.size {
+      entity_of[a] != entity_of[b] or records[a].kind == records[b].kind
+    }
+  }
+
+  claim has_every_record(result, records, entity_of, records.size)
+  claim has_nothing_else(result, records, entity_of, records.size)
+
   var entities = List<Entity>()
   for at, record in records {
+    invariant has_every_record(entities, records, entity_of, at)
+    invariant has_nothing_else(entities, records, entity_of, at)
+
     if entity_of[at] == entities.size { entities.push(Entity { kind: record.kind, records: [] }) }
     entities[entity_of[at]].records.push(record.id)
   }
@@ -43,11 +71,21 @@ pub fn relink(
   numbered_links: [numbered.Link],
   entity_of: [Size],
 ) -> List<EntityLink> {
-  var positions = Map<(Size, Size, Size), Size>(), relinked = List<EntityLink>()
+  claim carries_links(result, numbered_links, links, entity_of, numbered_links.size)
+
+  var positions = Map<(Size, Str, Size), Size>(), relinked = List<EntityLink>()
   for at, link in numbered_links {
+    invariant carries_links(relinked, numbered_links, links, entity_of, at)
+    invariant every key, known in positions {
+      known < relinked.size
+        and relinked[known].from == key.0
+        and relinked[known].relation == key.1
+        and relinked[known].to == key.2
+    }
+
     from = entity_of[link.from]
     to = entity_of[link.to]
-    position = positions.get_or_insert((from, link.relation, to), relinked.size)
+    position = positions.get_or_insert((from, links[at].relation, to), relinked.size)
     if position == relinked.size {
       relinked.push(EntityLink { from, relation: links[at].relation, to, originals: [] })
     }
@@ -56,4 +94,57 @@ pub fn relink(
   }
 
   relinked
+}
+
+// These describe the work on the first `count` records or links.
+
+pub spec fn has_every_record(
+  entities: [Entity],
+  records: [Record],
+  entity_of: [Size],
+  count: Int,
+) -> Bool {
+  require count <= records.size and count <= entity_of.size
+
+  every at in 0..count {
+    entities.get(entity_of[at]) is some(entity)
+      and entity.kind == records[at].kind
+      and entity.records.has(records[at].id)
+  }
+}
+
+pub spec fn has_nothing_else(
+  entities: [Entity],
+  records: [Record],
+  entity_of: [Size],
+  count: Int,
+) -> Bool {
+  require count <= records.size and count <= entity_of.size
+
+  every number, entity in entities {
+    entity.records.size > 0 and has_no_repeats(entity.records) and every id in entity.records {
+      any at in 0..count { records[at].id == id and entity_of[at] == number }
+    }
+  }
+}
+
+pub spec fn carries_links(
+  relinked: [EntityLink],
+  numbered_links: [numbered.Link],
+  links: [Link],
+  entity_of: [Size],
+  count: Int,
+) -> Bool {
+  (every at in 0..count {
+    any link in relinked { link.originals.has(at) }
+  })
+    and every link in relinked {
+      link.originals.size > 0 and every at in link.originals {
+        numbered_links.get(at) is some(ends)
+          and entity_of.get(ends.from) == link.from
+          and entity_of.get(ends.to) == link.to
+          and at < links.size
+          and links[at].relation == link.relation
+      }
+    }
 }

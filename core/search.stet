@@ -10,9 +10,14 @@ import ./partition { Partition }
 pub data Outcome { partition: Partition, merges: List<Merge> }
 
 pub fn run(catalog: Catalog, numbered: Numbered, options: Options) -> Outcome {
+  proved require numbered.stands_for(catalog)
+  claim result.partition.kinds == numbered.kinds and result.partition.distinct == numbered.distinct
+
   var partition = Partition(numbered.kinds, numbered.distinct), merges = List<Merge>()
   var scorer = Scorer(numbered, options, partition), history = History(numbered.kinds.size)
   while scorer.pairs.pop_strongest() is some((candidate, score)) {
+    invariant partition.kinds == numbered.kinds and partition.distinct == numbered.distinct
+
     left = partition.entity_of[numbered.candidates[candidate].left]
     right = partition.entity_of[numbered.candidates[candidate].right]
 
