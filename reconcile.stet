@@ -4,6 +4,7 @@
 pub module
 
 import ./core/account
+import ./core/audit
 import ./core/chain { Forest }
 import ./core/entities
 import ./core/input
@@ -43,6 +44,8 @@ pub fn resolve(catalog: Catalog, options: Options = Options {}) -> Resolution fa
   claim if succeeds { result.keeps_kinds(catalog.records) }
   claim if succeeds { result.keeps_apart(catalog.distinct) }
   claim if succeeds { result.keeps_links(catalog.links) }
+  claim if succeeds { result.follows_from_merges(catalog.records) }
+  claim if succeeds { audit.is_sound_account(result.merges, catalog, options) }
 
   input.check_weights(options)
   numbered = Numbered(catalog)
@@ -121,4 +124,13 @@ pub spec fn Resolution.keeps_links(self, links: [Link]) -> Bool {
           and @entity_of(original.to) == link.to
       }
     }
+}
+
+// Two records are together exactly when the account's merges connect them.
+pub spec fn Resolution.follows_from_merges(self, records: [Record]) -> Bool {
+  every a in records {
+    every b in records {
+      (@entity_of(a.id) == @entity_of(b.id)) == audit.joins(@merges, a.id, b.id)
+    }
+  }
 }

@@ -9,6 +9,10 @@ import ./pairs { Pairs }
 // Rounding down also bounds the work: the answer seldom changes for a common neighbor, so its many
 // pairs are seldom scored again.
 pub fn support_from(weight: Score, shared_by: Size) -> Score {
+  claim if weight >= 0 and shared_by >= 2 {
+    result >= 0 and result * (shared_by - 1) <= weight < (result + 0.0001) * (shared_by - 1)
+  }
+
   if shared_by < 2 { 0 } else { weight.div(shared_by - 1, :down) }
 }
 

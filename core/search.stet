@@ -1,5 +1,6 @@
 // Merges the strongest pair, again and again, until none qualifies.
 import ./account { Evidence, Merge }
+import ./audit { adds_up_to, holds_now, is_sound_account, one_more_merge, one_more_sound_merge }
 import ./history { History }
 import ./input { Catalog, Options }
 import ./neighbors { Neighbors, Shared }
@@ -12,11 +13,15 @@ pub data Outcome { partition: Partition, merges: List<Merge> }
 pub fn run(catalog: Catalog, numbered: Numbered, options: Options) -> Outcome {
   proved require numbered.stands_for(catalog)
   claim result.partition.kinds == numbered.kinds and result.partition.distinct == numbered.distinct
+  claim adds_up_to(result.merges, numbered.ids, result.partition.entity_of)
+  claim is_sound_account(result.merges, catalog, options)
 
   var partition = Partition(numbered.kinds, numbered.distinct), merges = List<Merge>()
   var scorer = Scorer(numbered, options, partition), history = History(numbered.kinds.size)
   while scorer.pairs.pop_strongest() is some((candidate, score)) {
     invariant partition.kinds == numbered.kinds and partition.distinct == numbered.distinct
+    invariant adds_up_to(merges, numbered.ids, partition.entity_of)
+    invariant is_sound_account(merges, catalog, options)
 
     left = partition.entity_of[numbered.candidates[candidate].left]
     right = partition.entity_of[numbered.candidates[candidate].right]
@@ -29,22 +34,28 @@ pub fn run(catalog: Catalog, numbered: Numbered, options: Options) -> Outcome {
     evidence = scorer.neighbors.shared(left, right, partition.entity_of)
       .map(tie => evidence_for(tie, catalog, numbered, history))
 
-    history.add(kept, absorbed, merges.size)
-    merges.push(Merge {
-      index: merges.size,
-      candidate: catalog.candidates[candidate],
-      evidence,
-      score,
-    })
+    merge = Merge { index: merges.size, candidate: catalog.candidates[candidate], evidence, score }
+    if not holds_now(merge, numbered.ids, partition.entity_of, options) {
+      panic("a queued score rests on evidence that's there")
+    }
 
+    spec before = partition.entity_of
+    spec earlier = merges
+    spec made = merge
+    history.add(kept, absorbed, merges.size)
+    merges.push(merge)
     partition.join(kept, absorbed)
     scorer.absorb(kept, absorbed, partition)
+    proof one_more_merge(earlier, made, numbered.ids, before, partition.entity_of, kept, absorbed)
+    proof one_more_sound_merge(earlier, made, catalog, options)
   }
 
   Outcome { partition, merges }
 }
 
 fn evidence_for(tie: Shared, catalog: Catalog, numbered: Numbered, history: History) -> Evidence {
+  claim catalog.links.has(result.left_link) and catalog.links.has(result.right_link)
+
   (left, right) = (numbered.links[tie.left_link], numbered.links[tie.right_link])
   (_, left_neighbor) = tie.direction.near_and_far(left.from, left.to)
   (_, right_neighbor) = tie.direction.near_and_far(right.from, right.to)
