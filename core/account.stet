@@ -4,7 +4,7 @@ import ./input { Candidate, Link, Score }
 // Whether links lead from the merged entities to their neighbor, or from the neighbor to them.
 pub type Direction = outgoing | incoming
 
-pub fn Direction.opposite(self) -> Direction {
+internal fn Direction.opposite(self) -> Direction {
   match self {
     :outgoing => :incoming
     :incoming => :outgoing
@@ -12,7 +12,7 @@ pub fn Direction.opposite(self) -> Direction {
 }
 
 // Puts a link's two ends in order, with the neighbor's last.
-pub fn Direction.near_and_far<T>(self, take from: T, take to: T) -> (T, T) {
+internal fn Direction.near_and_far<T>(self, take from: T, take to: T) -> (T, T) {
   match self {
     :outgoing => (from, to)
     :incoming => (to, from)

@@ -29,7 +29,7 @@ pub data Options {
   relation_weights: Map<Text, Score> = Map(),
 }
 
-pub fn Options.weight_of(self, relation: Str) -> Score {
+internal fn Options.weight_of(self, relation: Str) -> Score {
   @relation_weights.get(relation) else @link_weight
 }
 
