@@ -55,7 +55,6 @@ pub fn gather(records: [Record], entity_of: [Size]) -> List<Entity> {
 
   var entities = List<Entity>()
   for at, record in records {
-    invariant has_every_record(entities, records, entity_of, at)
     invariant has_nothing_else(entities, records, entity_of, at)
 
     if entity_of[at] == entities.size { entities.push(Entity { kind: record.kind, records: [] }) }

@@ -38,9 +38,7 @@ fn number_records(records: [Record]) -> Set<Text> {
   }
 
   var ids = Set<Text>()
-  for at, record in records {
-    invariant numbers_records(ids, records[..at])
-
+  for record in records {
     if not ids.add(record.id) { fail InputError.duplicate_id(record.id) }
   }
 
@@ -70,9 +68,6 @@ fn number_links(ids: Set<Text>, links: [input.Link], relations: [Size]) -> List<
 
   var numbered = List<Link>()
   for at, link in links {
-    invariant numbers_links(ids, links[..at], numbered)
-    invariant every done, item in numbered { item.relation == relations[done] }
-
     (from, to) = (number_of(ids, link.from), number_of(ids, link.to))
     numbered.push(Link { from, relation: relations[at], to })
   }

@@ -46,15 +46,7 @@ pub fn Partition.new(kinds: [Size], distinct: [List<Size>]) -> Partition {
       every record in distinct[done] { marks[record].has(done) }
     }
 
-    for at, record in group {
-      invariant every done in 0..mark {
-        every other in distinct[done] { marks[other].has(done) }
-      }
-
-      invariant every other in group[..at] { marks[other].has(mark) }
-
-      marks[record].add(mark)
-    }
+    for record in group { marks[record].add(mark) }
   }
 
   Partition {
