@@ -18,3 +18,15 @@
 5. Each of my links survives, between the entities that its two records ended up in.
 6. The strongest pair is merged first, and merging goes on until no pair qualifies.
 7. Links to very common records count for little.
+
+## Other rules
+- A candidate between different kinds, between distinct records or from a record to itself isn't an
+  error. It's never merged, and the account doesn't mention it.
+- Several candidates between two entities don't add up, and nor do repeated links to one neighbor.
+- A link within one entity survives as a loop, and is no evidence.
+- A neighbor whose support rounds down to 0 is left out of the evidence. At the default weight, that's
+  one that more than 2,501 entities share.
+- `explain` leaves out a merge that only helped by making a neighbor less common.
+- Entities are in the order of their first records, and links in the order of their first originals.
+- Ids, kinds and relations are compared exactly as they're spelled.
+- Any threshold is accepted, and so is a weight for a relation that no link has.

@@ -1,3 +1,98 @@
 # reconcile
 A Stet package that resolves several kinds of linked record together, so that merging two papers
-strengthens the case for merging their venues.
+strengthens the case for merging their venues. You supply typed records, their links, and candidate
+pairs with starting scores. It merges the strongest pair, scores the pairs linked to it again, and
+goes on until none qualifies. You get the entities, their links, and the evidence for each merge.
+
+Add it to your project with `stet add PATH/TO/THIS/FOLDER local/reconcile`.
+
+```stet
+import local/reconcile { Candidate, Catalog, Link, Options, Record }
+
+fn main() {
+  catalog = Catalog {
+    records: [
+      Record { id: "p1", kind: "paper" },
+      Record { id: "p2", kind: "paper" },
+      Record { id: "VLDB", kind: "venue" },
+      Record { id: "Very Large DBs", kind: "venue" },
+    ],
+    links: [
+      Link { from: "p1", relation: "appeared in", to: "VLDB" },
+      Link { from: "p2", relation: "appeared in", to: "Very Large DBs" },
+    ],
+    candidates: [
+      Candidate { left: "p1", right: "p2", score: 0.9 },
+      Candidate { left: "VLDB", right: "Very Large DBs", score: 0.6 },  // Too weak by itself.
+    ],
+  }
+
+  resolution = reconcile.resolve(catalog, Options { threshold: 0.8 })
+  for entity in resolution.entities { Console.print("{entity.kind}: {entity.records.join(", ")}") }
+  for merge in resolution.merges { Console.print("{merge}") }
+}
+```
+```text
+paper: p1, p2
+venue: VLDB, Very Large DBs
+#0 p1 = p2, scoring 0.9 from a start of 0.9
+#1 VLDB = Very Large DBs, scoring 0.85 from a start of 0.6
+  +0.25 p1 appeared in VLDB, and p2 appeared in Very Large DBs (see #0)
+```
+demo/main.stet is a longer example, in which books reveal a publisher and that reveals a city.
+
+## What goes in
+| | |
+|-|-|
+| `Catalog.records` | Each has a kind, and an id that's unique in the whole catalog. |
+| `Catalog.links` | Each has a relation and a direction. For a mutual one, such as "married to", give both directions and half the weight. |
+| `Catalog.candidates` | The pairs that may be the same, each with a starting score from 0 to 1. Only these can merge two entities. |
+| `Catalog.distinct` | Lists of ids, no two of which in one list are the same thing. A list can be a pair, or a whole source that has no duplicates. |
+| `Options.threshold` | The score that a pair needs, 0.8 by default. |
+| `Options.link_weight` | The most that one shared neighbor adds, from 0 to 1, and 0.25 by default. |
+| `Options.relation_weights` | Other weights for the relations that you name, as in `Map.of_pairs([("cites", Score(0.05))])`. |
+
+A `Score` is an exact decimal with four places, and `Score.from_float(x, :half_even)` converts a
+similarity. `resolve` fails with an `InputError` for a repeated or unknown id, a record that's
+distinct from itself, or a starting score or weight that isn't from 0 to 1.
+
+## How a pair is scored
+    score = the best starting score of any candidate between the two entities
+          + weight / (n - 1), rounded down, for each neighbor that they share
+
+A neighbor is shared if it's a third entity, and both are linked to it by the same relation in the
+same direction. n is the number of entities that are linked to it in that way, counting these two.
+So a book that only these two publishers issued adds the whole weight, and a city that has 101
+publishers adds a hundredth of it. A score can pass 1. The earlier candidate wins a tie.
+
+## What comes out
+| | |
+|-|-|
+| `entities` | Each has a kind and the ids of its records. A record that never merged is an entity too. |
+| `entity_of(id)` | The position of that record's entity, or none for an unknown id. |
+| `links` | The links between entities. Those that now say the same thing are combined, and `originals` has their positions in your catalog. |
+| `merges` | Every merge in order, with its candidate, score and evidence. Each piece of evidence has two of your links, what they added, and the `earlier_merge` that gave them a common neighbor. |
+| `explain(a, b)` | Just the merges that connect two records, with all those that their evidence rests on. It's none if they aren't together. |
+
+## What's proved
+For every catalog, whenever `resolve` ends without a panic:
+- It refuses the bad input that's listed above, and nothing else.
+- Records of different kinds never end up together, and nor do those declared distinct.
+- Each record is in exactly one entity, once, and entities hold nothing else.
+- Two records are together exactly when the listed merges connect them.
+- Every link survives, with its relation and direction, between the entities of its two records.
+  No link is made up.
+
+**Checked on every call:** each merge's score meets the threshold, and is its candidate's starting
+score plus its listed evidence, whose links were already joined at both ends by earlier merges. A
+merge that failed this would panic. It's proved that none gets into the result without passing.
+
+**Only tested,** mostly against a slow, plain model on random catalogs: that the strongest pair goes
+first, that merging ends, and only when no pair qualifies, that evidence is complete, counted once
+and weighed as above, that `earlier_merge` and `explain` are right, how links are combined, and that
+no call panics.
+
+## Speed
+Everything is held in memory. A catalog of 1.3 million records, 3 million links and 750,000
+candidates took about 11 seconds on one core, and about 2 GB. test/large.stet also tries long
+cascades, huge entities and very common records, whose time grows about in step with their size.
