@@ -1,35 +1,13 @@
 // Finds the neighbors that two entities share, and keeps each pair's support up to date as entities
 // merge. A merge only touches the absorbed entity's links, and the pairs whose support changes.
 import ./account { Direction }
+import ./circles { Circle, Circles, Tie }
 import ./input { Score }
 import ./numbered { Link }
 import ./pairs { Pairs }
 
-// What a neighbor adds to a pair's score, if `shared_by` entities are linked to it in the same way.
-// Rounding down also bounds the work: the answer seldom changes for a common neighbor, so its many
-// pairs are seldom scored again.
-pub fn support_from(weight: Score, shared_by: Size) -> Score {
-  claim if weight >= 0 and shared_by >= 2 {
-    result >= 0 and result * (shared_by - 1) <= weight < (result + 0.0001) * (shared_by - 1)
-  }
-
-  if shared_by < 2 { 0 } else { weight.div(shared_by - 1, :down) }
-}
-
 // A link, as seen from one of its ends.
-data Arm { link: Size, direction: Direction }
-
-// One way of being linked to a neighbor, such as "published this book".
-data Tie { neighbor: Size, relation: Size, direction: Direction }
-
-// The entities that have the same tie. The neighbor itself is never one of them.
-data Circle {
-  // Each entity, with its earliest link that makes the tie.
-  members: Map<Size, Size> = Map(),
-  // What each pair of members has been credited with. Between merges, it's what `support_from`
-  // says.
-  support: Score = 0,
-}
+pub data Arm { link: Size, direction: Direction }
 
 // A tie that two entities share, with a link from each that shows it.
 pub data Shared {
@@ -41,41 +19,93 @@ pub data Shared {
 }
 
 pub type Neighbors {
-  links: List<Link>,
-  // The weight of each relation.
-  weights: List<Score>,
+  pub readonly links: List<Link>,
+  // The entity of each record, as of the last merge.
+  pub readonly entity_of: ProofOnly<List<Size>>,
   // The links of each entity.
   arms: List<List<Arm>>,
-  circles: Map<Tie, Circle>,
+  pub readonly circles: Circles,
 }
+  claim @arms.size == @entity_of.size and are_in_range(@links, @entity_of, @circles.weights.size)
+  claim has_own_arms(@arms, @links, @entity_of)
+  claim every arm: Arm {
+    if is_between_entities(@links, @entity_of, arm) { is_listed(@arms, @links, @entity_of, arm) }
+  }
+  // The circles have exactly the ties that the links make, each with its earliest link.
+  claim every tie: Tie {
+    every entity: Size {
+      if @circles.link_of(tie, entity) is some(link) {
+        makes(@links, @entity_of, link, tie, entity)
+      }
+    }
+  }
+  claim every arm: Arm {
+    if is_between_entities(@links, @entity_of, arm) { covers(@circles, @links, @entity_of, arm) }
+  }
+  claim every tie: Tie { @circles.is_settled(tie) }
 
 // Each record starts as an entity of its own.
-pub fn Neighbors.new(record_count: Size, links: [Link], take weights: List<Score>) -> Neighbors {
-  var arms = List.filled(record_count, List<Arm>()), circles = Map<Tie, Circle>()
+pub fn Neighbors.new(entity_of: [Size], links: [Link], take weights: List<Score>) -> Neighbors {
+  proved require every record, entity in entity_of { entity == record }
+  proved require are_in_range(links, entity_of, weights.size)
+  proved require every weight in weights { 0 <= weight <= 1 }
+  claim result.links == links and result.entity_of == entity_of
+  claim result.circles.weights == weights
+
+  var arms = List.filled(entity_of.size, List<Arm>()), by_tie = Map<Tie, Circle>()
   for at, link in links {
+    invariant has_first_arms(arms, by_tie, links, entity_of, 2 * at)
+    invariant every tie, _ in by_tie { tie.relation < weights.size }
+
     if link.from == link.to { continue }
 
-    for direction in Direction.all {
+    for side, direction in Direction.all {
+      invariant has_first_arms(arms, by_tie, links, entity_of, 2 * at + side)
+      invariant every tie, _ in by_tie { tie.relation < weights.size }
+
       (near, far) = direction.near_and_far(link.from, link.to)
       arms[near].push(Arm { link: at, direction })
       tie = Tie { neighbor: far, relation: link.relation, direction }
-      _ = circles.get_or_insert(tie, Circle {}).members.get_or_insert(near, at)
+      _ = by_tie.get_or_insert(tie, Circle {}).members.get_or_insert(near, at)
     }
   }
 
-  for tie, edit circle in circles {
-    circle.support = support_from(weights[tie.relation], circle.members.size)
-  }
-
-  Neighbors { links, weights, arms, circles }
+  Neighbors { links, entity_of: proof_only(entity_of), arms, circles: Circles(weights, by_tie) }
 }
 
 // Returns the ties that support a pair, in the order of the left entity's links.
 pub fn Neighbors.shared(self, left: Size, right: Size, entity_of: [Size]) -> List<Shared> {
+  proved require entity_of == @entity_of and left < entity_of.size and right < entity_of.size
+  claim every item in result { @shows(item, left, right) }
+  claim result.all_distinct(item => (item.left_link, item.direction))
+  claim every tie, circle in @circles.by_tie {
+    if circle.support > 0 and circle.members.has(left) and circle.members.has(right) {
+      any item in result { @tie_behind(item) == tie }
+    }
+  }
+
   searched = if @arms[left].size <= @arms[right].size { left } else { right }
   var found = List<Shared>()
-  for arm in @arms[searched] {
-    circle = @circles.get(@tie_of(arm, entity_of)) else continue
+  for at, arm in @arms[searched] {
+    invariant every item in found {
+      @shows(item, left, right)
+        and any done in 0..at { @arms[searched][done] == arm_on(item, searched == left) }
+    }
+
+    invariant found.all_distinct(item => (item.left_link, item.direction))
+    invariant every done in 0..at {
+      earlier = @arms[searched][done]
+      tie = tie_made(@links, entity_of, earlier)
+      if @circles.by_tie.get(tie) is some(circle)
+          and circle.support > 0
+          and circle.members.get(searched) == earlier.link
+          and circle.members.has(left)
+          and circle.members.has(right) {
+        any item in found { @tie_behind(item) == tie }
+      }
+    }
+
+    circle = @circles.by_tie.get(tie_of(@links, entity_of, arm)) else continue
 
     // Several links can make the same tie, and it only counts once.
     if circle.support == 0 or circle.members.get(searched) != arm.link { continue }
@@ -87,6 +117,17 @@ pub fn Neighbors.shared(self, left: Size, right: Size, entity_of: [Size]) -> Lis
       shared_by: circle.members.size,
       support: circle.support,
     })
+  }
+
+  prove every tie, circle in @circles.by_tie {
+    if circle.support > 0 and circle.members.has(left) and circle.members.has(right) {
+      any item in found { @tie_behind(item) == tie }
+    }
+  } by {
+    if @circles.link_of(tie, searched) is some(link) {
+      prove makes(@links, entity_of, link, tie, searched)
+      prove is_listed(@arms, @links, entity_of, Arm { link, direction: tie.direction })
+    }
   }
 
   found.sort_by(tie => tie.left_link)
@@ -102,9 +143,44 @@ pub fn Neighbors.absorb(
   entity_of: [Size],
   edit pairs: Pairs,
 ) {
+  proved require is_joined(@entity_of, entity_of, kept, absorbed)
+  claim @entity_of == entity_of and @links == old @links
+  claim @circles.weights == old @circles.weights
+
+  spec before = @entity_of
+  moved = replace(edit @arms[absorbed], [])
   var changed = List<Tie>()
-  for arm in replace(edit @arms[absorbed], []) {
-    tie = @tie_of(arm, entity_of)
+  for at, arm in moved {
+    invariant @circles.weights == old @circles.weights and @arms.size == entity_of.size
+    invariant has_own_arms(@arms, @links, entity_of)
+    invariant every later in at..moved.size { not @arms[kept].has(moved[later]) }
+    invariant every other: Arm {
+      if is_between_entities(@links, entity_of, other) and not moved[at..].has(other) {
+        is_listed(@arms, @links, entity_of, other)
+      }
+    }
+
+    invariant every tie: Tie {
+      every entity: Size {
+        if @circles.link_of(tie, entity) is some(link) {
+          if entity == absorbed or tie.neighbor == absorbed {
+            makes(@links, before, link, tie, entity) and has_link(moved[at..], link)
+          } else {
+            makes(@links, entity_of, link, tie, entity)
+          }
+        }
+      }
+    }
+
+    invariant every other: Arm {
+      if is_between_entities(@links, entity_of, other) and not has_link(moved[at..], other.link) {
+        covers(@circles, @links, entity_of, other)
+      }
+    }
+
+    invariant every tie: Tie { @circles.is_settled(tie) or changed.has(tie) }
+
+    tie = tie_of(@links, entity_of, arm)
     old_back = Tie {
       neighbor: absorbed,
       relation: tie.relation,
@@ -113,52 +189,161 @@ pub fn Neighbors.absorb(
 
     new_back = Tie { ..old_back, neighbor: kept }
     changed.extend([tie, old_back, new_back])
-    @leave(tie, absorbed, edit pairs)
-    @leave(old_back, tie.neighbor, edit pairs)
+    @circles.leave(tie, absorbed, edit pairs)
+    @circles.leave(old_back, tie.neighbor, edit pairs)
 
     // A link within an entity is no evidence for anything.
     if tie.neighbor == kept { continue }
 
-    @enter(tie, kept, arm.link, edit pairs)
-    @enter(new_back, tie.neighbor, arm.link, edit pairs)
+    @circles.enter(tie, kept, arm.link, edit pairs)
+    @circles.enter(new_back, tie.neighbor, arm.link, edit pairs)
     @arms[kept].push(arm)
   }
 
   // This waits for the end, since most circles lose one member and gain another.
-  for tie in changed { @settle(tie, edit pairs) }
+  spec unsettled = @circles
+  for at, tie in changed {
+    invariant @circles.weights == unsettled.weights
+    invariant every other: Tie { @circles.is_settled(other) or changed[at..].has(other) }
+    invariant every other: Tie {
+      every entity: Size {
+        @circles.link_of(other, entity) == unsettled.link_of(other, entity)
+      }
+    }
+
+    @circles.settle(tie, edit pairs)
+  }
+
+  @entity_of = proof_only(entity_of)
 }
 
 // How much work it is to absorb this entity.
-pub fn Neighbors.bulk(self, entity: Size) -> Int { @arms[entity].size }
+pub fn Neighbors.bulk(self, entity: Size) -> Size { @arms[entity].size }
 
-fn Neighbors.tie_of(self, arm: Arm, entity_of: [Size]) -> Tie {
-  link = @links[arm.link]
+fn tie_of(links: [Link], entity_of: [Size], arm: Arm) -> Tie {
+  claim result == tie_made(links, entity_of, arm)
+
+  link = links[arm.link]
   (_, far) = arm.direction.near_and_far(link.from, link.to)
   Tie { neighbor: entity_of[far], relation: link.relation, direction: arm.direction }
 }
 
-fn Neighbors.enter(edit self, tie: Tie, entity: Size, link: Size, edit pairs: Pairs) {
-  edit circle = @circles.get_or_insert(tie, Circle {})
-  if edit circle.members.get(entity) is some(earliest) {
-    earliest = min(earliest, link)
-  } else {
-    pairs.credit(entity, circle.members, circle.support)
-    circle.members[entity] = link
+// These say what the links amount to, while the entities are as given.
+
+pub spec fn are_in_range(links: [Link], entity_of: [Size], relation_count: Int) -> Bool {
+  (every entity in entity_of { entity < entity_of.size }) and every link in links {
+    link.from < entity_of.size and link.to < entity_of.size and link.relation < relation_count
   }
 }
 
-fn Neighbors.leave(edit self, tie: Tie, entity: Size, edit pairs: Pairs) {
-  edit circle = @circles.get(tie) else return
-  if circle.members.swap_remove(entity) is not none {
-    pairs.credit(entity, circle.members, -circle.support)
+// The entity at an arm's own end.
+pub spec fn owner(links: [Link], entity_of: [Size], arm: Arm) -> Size {
+  link = links.get(arm.link) else return 0
+  entity_of.get(if arm.direction is :outgoing { link.from } else { link.to }) else 0
+}
+
+pub spec fn tie_made(links: [Link], entity_of: [Size], arm: Arm) -> Tie {
+  Tie {
+    neighbor: owner(links, entity_of, reversed(arm)),
+    relation: links.get(arm.link)?.relation else 0,
+    direction: arm.direction,
   }
 }
 
-// Brings a circle's support into line with its size.
-fn Neighbors.settle(edit self, tie: Tie, edit pairs: Pairs) {
-  edit circle = @circles.get(tie) else return
-  support = support_from(@weights[tie.relation], circle.members.size)
-  pairs.credit_all(circle.members, support - circle.support)
-  circle.support = support
-  if circle.members.is_empty() { @circles.swap_remove(tie) }
+pub spec fn reversed(arm: Arm) -> Arm {
+  Arm { link: arm.link, direction: if arm.direction is :outgoing { :incoming } else { :outgoing } }
+}
+
+pub spec fn is_between_entities(links: [Link], entity_of: [Size], arm: Arm) -> Bool {
+  arm.link < links.size and owner(links, entity_of, arm) != owner(links, entity_of, reversed(arm))
+}
+
+// Whether this link gives the entity the tie.
+pub spec fn makes(links: [Link], entity_of: [Size], link: Size, tie: Tie, entity: Size) -> Bool {
+  arm = Arm { link, direction: tie.direction }
+  is_between_entities(links, entity_of, arm)
+    and owner(links, entity_of, arm) == entity
+    and tie_made(links, entity_of, arm) == tie
+}
+
+// Whether an arm's owner is in the circle of its tie, by this link or an earlier one.
+pub spec fn covers(circles: Circles, links: [Link], entity_of: [Size], arm: Arm) -> Bool {
+  circles.link_of(tie_made(links, entity_of, arm), owner(links, entity_of, arm)) is some(link)
+    and link <= arm.link
+}
+
+spec fn has_own_arms(arms: [List<Arm>], links: [Link], entity_of: [Size]) -> Bool {
+  every entity, own in arms {
+    own.all_distinct(arm => arm) and every arm in own {
+      arm.link < links.size and owner(links, entity_of, arm) == entity
+    }
+  }
+}
+
+spec fn has_link(arms: [Arm], link: Size) -> Bool {
+  any arm in arms { arm.link == link }
+}
+
+spec fn is_listed(arms: [List<Arm>], links: [Link], entity_of: [Size], arm: Arm) -> Bool {
+  arms.get(owner(links, entity_of, arm)) is some(own) and own.has(arm)
+}
+
+pub spec fn is_joined(before: [Size], after: [Size], kept: Size, absorbed: Size) -> Bool {
+  kept != absorbed
+    and kept < before.size
+    and absorbed < before.size
+    and after.size == before.size
+    and every record, entity in before {
+      after[record] == if entity == absorbed { kept } else { entity }
+    }
+}
+
+pub spec fn Neighbors.tie_behind(self, item: Shared) -> Tie {
+  tie_made(@links, @entity_of, Arm { link: item.left_link, direction: item.direction })
+}
+
+// Whether an item is what the circle of its tie says about these two entities.
+pub spec fn Neighbors.shows(self, item: Shared, left: Size, right: Size) -> Bool {
+  @circles.by_tie.get(@tie_behind(item)) is some(circle)
+    and circle.members.get(left) == item.left_link
+    and circle.members.get(right) == item.right_link
+    and item.shared_by == circle.members.size
+    and item.support == circle.support
+    and item.support > 0
+}
+
+spec fn arm_on(item: Shared, is_left: Bool) -> Arm {
+  Arm { link: if is_left { item.left_link } else { item.right_link }, direction: item.direction }
+}
+
+// `Neighbors.new` adds the arms in this order.
+spec fn turn(arm: Arm) -> Int {
+  2 * arm.link + if arm.direction is :outgoing { 0 } else { 1 }
+}
+
+spec fn has_first_arms(
+  arms: [List<Arm>],
+  by_tie: Map<Tie, Circle>,
+  links: [Link],
+  entity_of: [Size],
+  count: Int,
+) -> Bool {
+  arms.size == entity_of.size
+    and has_own_arms(arms, links, entity_of)
+    and (every own in arms {
+      every arm in own { turn(arm) < count }
+    })
+    and (every tie, circle in by_tie {
+      every entity, link in circle.members {
+        2 * link <= count and makes(links, entity_of, link, tie, entity)
+      }
+    })
+    and every arm: Arm {
+      if turn(arm) < count and is_between_entities(links, entity_of, arm) {
+        is_listed(arms, links, entity_of, arm)
+          and by_tie.get(tie_made(links, entity_of, arm)) is some(circle)
+          and circle.members.get(owner(links, entity_of, arm)) is some(link)
+          and link <= arm.link
+      }
+    }
 }

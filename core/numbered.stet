@@ -130,6 +130,13 @@ pub spec fn Numbered.stands_for(self, catalog: Catalog) -> Bool {
     and every at, group in @distinct { numbers_ids(@ids, catalog.distinct[at], group) }
 }
 
+// Every number here is the position of a record or a relation.
+pub spec fn Numbered.is_in_range(self) -> Bool {
+  (every link in @links {
+    link.from < @kinds.size and link.to < @kinds.size and link.relation < @relations.size
+  }) and every pair in @candidates { pair.left < @kinds.size and pair.right < @kinds.size }
+}
+
 pub spec fn numbers_records(ids: Set<Text>, records: [Record]) -> Bool {
   ids.size == records.size and every at, record in records { ids.position(record.id) == at }
 }

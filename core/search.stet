@@ -3,7 +3,7 @@ import ./account { Evidence, Merge }
 import ./audit { adds_up_to, holds_now, is_sound_account, one_more_merge, one_more_sound_merge }
 import ./history { History }
 import ./input { Catalog, Options }
-import ./neighbors { Neighbors, Shared }
+import ./neighbors { Neighbors, Shared, is_joined }
 import ./numbered { Candidate, Numbered }
 import ./pairs { Pairs }
 import ./partition { Partition }
@@ -11,7 +11,7 @@ import ./partition { Partition }
 pub data Outcome { partition: Partition, merges: List<Merge> }
 
 pub fn run(catalog: Catalog, numbered: Numbered, options: Options) -> Outcome {
-  proved require numbered.stands_for(catalog)
+  proved require numbered.stands_for(catalog) and options.is_well_formed()
   claim result.partition.kinds == numbered.kinds and result.partition.distinct == numbered.distinct
   claim adds_up_to(result.merges, numbered.ids, result.partition.entity_of)
   claim is_sound_account(result.merges, catalog, options)
@@ -22,6 +22,7 @@ pub fn run(catalog: Catalog, numbered: Numbered, options: Options) -> Outcome {
     invariant partition.kinds == numbered.kinds and partition.distinct == numbered.distinct
     invariant adds_up_to(merges, numbered.ids, partition.entity_of)
     invariant is_sound_account(merges, catalog, options)
+    invariant scorer.neighbors.entity_of == partition.entity_of
 
     left = partition.entity_of[numbered.candidates[candidate].left]
     right = partition.entity_of[numbered.candidates[candidate].right]
@@ -74,12 +75,16 @@ fn evidence_for(tie: Shared, catalog: Catalog, numbered: Numbered, history: Hist
 type Scorer { candidates: List<Candidate>, neighbors: Neighbors, pairs: Pairs }
 
 fn Scorer.new(numbered: Numbered, options: Options, partition: Partition) -> Scorer {
+  proved require numbered.is_in_range() and options.is_well_formed()
+  proved require partition.entity_of == range_list(0, numbered.kinds.size)
+  claim result.neighbors.entity_of == partition.entity_of
+
   record_count = numbered.kinds.size
   weights = numbered.relations.map(relation => options.weight_of(relation))
   starting_scores = numbered.candidates.map(candidate => candidate.score)
   var scorer = Scorer {
     candidates: numbered.candidates,
-    neighbors: Neighbors(record_count, numbered.links, weights),
+    neighbors: Neighbors(partition.entity_of, numbered.links, weights),
     pairs: Pairs(record_count, starting_scores, options.threshold),
   }
 
@@ -89,6 +94,9 @@ fn Scorer.new(numbered: Numbered, options: Options, partition: Partition) -> Sco
 
 // The partition has to show the merge already.
 fn Scorer.absorb(edit self, kept: Size, absorbed: Size, partition: Partition) {
+  proved require is_joined(@neighbors.entity_of, partition.entity_of, kept, absorbed)
+  claim @neighbors.entity_of == partition.entity_of
+
   displaced = @pairs.remove_entity(absorbed)
   @neighbors.absorb(kept, absorbed, partition.entity_of, edit @pairs)
   for candidate in displaced { @place(candidate, partition) }
@@ -96,6 +104,9 @@ fn Scorer.absorb(edit self, kept: Size, absorbed: Size, partition: Partition) {
 
 // Puts a candidate between the entities that its records are now in.
 fn Scorer.place(edit self, candidate: Size, partition: Partition) {
+  proved require @neighbors.entity_of == partition.entity_of
+  claim identical(@neighbors, old @neighbors)
+
   left = partition.entity_of[@candidates[candidate].left]
   right = partition.entity_of[@candidates[candidate].right]
   @pairs.add(candidate, left, right, () => {

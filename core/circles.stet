@@ -1,0 +1,132 @@
+// Groups the entities that are linked to a neighbor in the same way, and credits each pair in such
+// a circle with its support.
+import ./account { Direction }
+import ./input { Score }
+import ./pairs { Pairs }
+
+// What a neighbor adds to a pair's score, if `shared_by` entities are linked to it in the same way.
+// Rounding down also bounds the work: the answer seldom changes for a common neighbor, so its many
+// pairs are seldom scored again.
+pub fn support_from(weight: Score, shared_by: Size) -> Score {
+  claim if weight >= 0 and shared_by >= 2 {
+    result >= 0 and result * (shared_by - 1) <= weight < (result + 0.0001) * (shared_by - 1)
+  }
+
+  claim if weight >= 0 {
+    0 <= result <= weight and result.units == share(weight, shared_by)
+  }
+
+  if shared_by < 2 { 0 } else { weight.div(shared_by - 1, :down) }
+}
+
+pub spec fn share(weight: Score, shared_by: Int) -> Int {
+  if shared_by < 2 { 0 } else { weight.units / (shared_by - 1) }
+}
+
+// One way of being linked to a neighbor, such as "published this book".
+pub data Tie { neighbor: Size, relation: Size, direction: Direction }
+
+// The entities that have the same tie. The neighbor itself is never one of them.
+pub data Circle {
+  // Each entity, with its earliest link that makes the tie.
+  members: Map<Size, Size> = Map(),
+  // What each pair of members has been credited with.
+  support: Score = 0,
+}
+
+pub type Circles {
+  // The weight of each relation.
+  pub readonly weights: List<Score>,
+  pub readonly by_tie: Map<Tie, Circle>,
+}
+  claim every weight in @weights { 0 <= weight <= 1 }
+  claim every tie, circle in @by_tie { tie.relation < @weights.size and 0 <= circle.support <= 1 }
+
+// The link by which an entity is in a circle.
+pub spec fn Circles.link_of(self, tie: Tie, entity: Size) -> Size? {
+  if @by_tie.get(tie) is some(circle) { circle.members.get(entity) } else { none }
+}
+
+// Whether a circle's support is in line with its size, as it is between merges.
+pub spec fn Circles.is_settled(self, tie: Tie) -> Bool {
+  if @by_tie.get(tie) is some(circle) {
+    @weights.get(tie.relation) is some(weight)
+      and circle.support.units == share(weight, circle.members.size)
+  } else {
+    true
+  }
+}
+
+pub fn Circles.new(take weights: List<Score>, take by_tie: Map<Tie, Circle>) -> Circles {
+  proved require every weight in weights { 0 <= weight <= 1 }
+  proved require every tie, _ in by_tie { tie.relation < weights.size }
+  claim result.weights == weights
+  claim every tie: Tie { result.is_settled(tie) }
+  claim every tie: Tie {
+    every entity: Size {
+      result.link_of(tie, entity)
+        == if by_tie.get(tie) is some(circle) { circle.members.get(entity) } else { none }
+    }
+  }
+
+  for tie, edit circle in by_tie {
+    circle.support = support_from(weights[tie.relation], circle.members.size)
+  }
+
+  Circles { weights, by_tie }
+}
+
+pub fn Circles.enter(edit self, tie: Tie, entity: Size, link: Size, edit pairs: Pairs) {
+  proved require tie.relation < @weights.size
+  claim @differs_only_at(old self, tie, entity)
+  claim @link_of(tie, entity) == min((old self).link_of(tie, entity) else link, link)
+
+  edit circle = @by_tie.get_or_insert(tie, Circle {})
+  if edit circle.members.get(entity) is some(earliest) {
+    earliest = min(earliest, link)
+  } else {
+    pairs.credit(entity, circle.members, circle.support)
+    circle.members[entity] = link
+  }
+}
+
+pub fn Circles.leave(edit self, tie: Tie, entity: Size, edit pairs: Pairs) {
+  claim @differs_only_at(old self, tie, entity)
+  claim @link_of(tie, entity) is none
+
+  edit circle = @by_tie.get(tie) else return
+  if circle.members.swap_remove(entity) is not none {
+    pairs.credit(entity, circle.members, -circle.support)
+  }
+}
+
+// Brings a circle's support into line with its size.
+pub fn Circles.settle(edit self, tie: Tie, edit pairs: Pairs) {
+  claim @weights == old @weights and @is_settled(tie)
+  claim every other: Tie {
+    if (old self).is_settled(other) { @is_settled(other) }
+  }
+
+  claim every other: Tie {
+    every entity: Size { @link_of(other, entity) == (old self).link_of(other, entity) }
+  }
+
+  edit circle = @by_tie.get(tie) else return
+  support = support_from(@weights[tie.relation], circle.members.size)
+  pairs.credit_all(circle.members, support - circle.support)
+  circle.support = support
+  if circle.members.is_empty() { @by_tie.swap_remove(tie) }
+}
+
+pub spec fn Circles.differs_only_at(self, before: Circles, tie: Tie, entity: Size) -> Bool {
+  @weights == before.weights
+    and (every other: Tie {
+      other == tie or @is_settled(other) == before.is_settled(other)
+    })
+    and every other: Tie {
+      every member: Size {
+        (other == tie and member == entity)
+          or @link_of(other, member) == before.link_of(other, member)
+      }
+    }
+}
