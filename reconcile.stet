@@ -130,7 +130,7 @@ pub spec fn Resolution.keeps_links(self, links: [Link]) -> Bool {
 pub spec fn Resolution.follows_from_merges(self, records: [Record]) -> Bool {
   every a in records {
     every b in records {
-      (@entity_of(a.id) == @entity_of(b.id)) == audit.joins(@merges, a.id, b.id)
+      (@entity_of(a.id) == @entity_of(b.id)) == account.joins(@merges, a.id, b.id)
     }
   }
 }

@@ -43,6 +43,16 @@ pub data Merge {
   score: Score,
 }
 
+// Whether these merges put two records together.
+pub spec fn joins(merges: [Merge], a: Text, b: Text) -> Bool {
+  last = merges.last() else return a == b
+  earlier = merges[..merges.size - 1]
+  (left, right) = (last.candidate.left, last.candidate.right)
+  joins(earlier, a, b)
+    or (joins(earlier, a, left) and joins(earlier, right, b))
+    or (joins(earlier, a, right) and joins(earlier, left, b))
+}
+
 // A line for the merge, and an indented one for each piece of evidence.
 Merge is Shown {
   fn text(self) -> Text {

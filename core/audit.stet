@@ -1,18 +1,8 @@
 // Says what makes an account sound, and checks each merge against that before it's made. The search
 // keeps its scores by running corrections, and this is what stops a slip there from merging
 // records.
-import ./account { Evidence, Merge }
+import ./account { Evidence, Merge, joins }
 import ./input { Catalog, Link, Options }
-
-// Whether these merges put two records together.
-pub spec fn joins(merges: [Merge], a: Text, b: Text) -> Bool {
-  last = merges.last() else return a == b
-  earlier = merges[..merges.size - 1]
-  (left, right) = (last.candidate.left, last.candidate.right)
-  joins(earlier, a, b)
-    or (joins(earlier, a, left) and joins(earlier, right, b))
-    or (joins(earlier, a, right) and joins(earlier, left, b))
-}
 
 // Each merge is justified by the catalog and the merges before it.
 pub spec fn is_sound_account(merges: [Merge], catalog: Catalog, options: Options) -> Bool {

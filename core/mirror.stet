@@ -1,0 +1,132 @@
+// Proves that the circles, which the search keeps in numbers, say what scoring.stet does.
+import ./circles { Circle }
+import ./neighbors { Arm, Neighbors, covers, is_between_entities, makes, owner, reversed, tie_made }
+import ./scoring { Stage, near }
+import ./sums { matched_sums }
+
+// The neighbors' links are the catalog's, and their entities are what the merges add up to.
+pub spec fn mirrors(neighbors: Neighbors, stage: Stage) -> Bool {
+  links = stage.catalog.links
+  neighbors.links.size == links.size
+    and (every at, link in neighbors.links {
+      neighbors.circles.weights.get(link.relation)?.units == stage.weight_of(links[at])
+    })
+    and (every a in 0..links.size {
+      every b in 0..links.size {
+        (links[a].relation == links[b].relation)
+          == (neighbors.links[a].relation == neighbors.links[b].relation)
+      }
+    })
+    and every arm: Arm {
+      if arm.link < links.size {
+        is_in(
+          neighbors,
+          stage,
+          near(links[arm.link], arm.direction),
+          owner(neighbors.links, neighbors.entity_of, arm),
+        )
+      }
+    }
+}
+
+// Whether an id is in the entity that has this number, as far as any link can tell.
+pub spec fn is_in(neighbors: Neighbors, stage: Stage, id: Text, entity: Size) -> Bool {
+  every arm: Arm {
+    if stage.catalog.links.get(arm.link) is some(link) {
+      stage.joins(near(link, arm.direction), id)
+        == (owner(neighbors.links, neighbors.entity_of, arm) == entity)
+    }
+  }
+}
+
+pub proof fn same_owner(neighbors: Neighbors, stage: Stage, a: Arm, b: Arm) {
+  spec links = stage.catalog.links
+
+  require mirrors(neighbors, stage), a.link < links.size, b.link < links.size
+
+  claim stage.joins(near(links[a.link], a.direction), near(links[b.link], b.direction))
+    == (owner(neighbors.links, neighbors.entity_of, a)
+      == owner(neighbors.links, neighbors.entity_of, b))
+}
+
+pub proof fn same_tie(neighbors: Neighbors, stage: Stage, a: Arm, b: Arm) {
+  spec links = stage.catalog.links
+
+  require mirrors(neighbors, stage), a.link < links.size, b.link < links.size
+  require a.direction == b.direction
+
+  claim stage.have_same_neighbor(links[a.link], links[b.link], a.direction)
+    == (tie_made(neighbors.links, neighbors.entity_of, a)
+      == tie_made(neighbors.links, neighbors.entity_of, b))
+
+  same_owner(neighbors, stage, reversed(a), reversed(b))
+}
+
+// A link counts exactly when it's the one that a circle has for its owner.
+pub proof fn counted_link(neighbors: Neighbors, stage: Stage, arm: Arm) {
+  spec tie = tie_made(neighbors.links, neighbors.entity_of, arm)
+  spec entity = owner(neighbors.links, neighbors.entity_of, arm)
+
+  require mirrors(neighbors, stage), arm.link < stage.catalog.links.size
+
+  claim stage.counts(arm.link) == (neighbors.circles.link_of(tie, entity) == arm.link)
+
+  (links, entity_of) = (neighbors.links, neighbors.entity_of)
+  link = stage.catalog.links[arm.link]
+  (out, back) = (Arm { ..arm, direction: :outgoing }, Arm { ..arm, direction: :incoming })
+  same_owner(neighbors, stage, out, back)
+  prove is_between_entities(links, entity_of, arm) == not stage.joins(link.from, link.to)
+  prove every other in 0..links.size {
+    makes(links, entity_of, other, tie, entity)
+      == (is_between_entities(links, entity_of, arm)
+        and stage.say_the_same(stage.catalog.links[other], link))
+  } by {
+    same_owner(neighbors, stage, Arm { ..out, link: other }, out)
+    same_owner(neighbors, stage, Arm { ..back, link: other }, back)
+  }
+
+  prove every other in 0..links.size {
+    if makes(links, entity_of, other, tie, entity) {
+      neighbors.circles.link_of(tie, entity) is some(first) and first <= other
+    }
+  } by {
+    prove covers(neighbors.circles, links, entity_of, Arm { ..arm, link: other })
+  }
+}
+
+// A circle's size and support are what the catalog says about any link that makes its tie.
+pub proof fn weighed_circle(neighbors: Neighbors, stage: Stage, arm: Arm, circle: Circle) {
+  spec tie = tie_made(neighbors.links, neighbors.entity_of, arm)
+
+  require mirrors(neighbors, stage), arm.link < stage.catalog.links.size
+  require identical(neighbors.circles.by_tie.get(tie), some(circle))
+
+  claim circle.members.size == stage.shared_by(stage.catalog.links[arm.link], arm.direction)
+  claim circle.support.units == stage.support_of(stage.catalog.links[arm.link], arm.direction)
+
+  (links, entity_of) = (neighbors.links, neighbors.entity_of)
+  link = stage.catalog.links[arm.link]
+  prove every at in 0..links.size {
+    stage.shares(at, link, arm.direction)
+      == (circle.members.get(owner(links, entity_of, Arm { ..arm, link: at })) == at)
+  } by {
+    other = Arm { ..arm, link: at }
+    counted_link(neighbors, stage, other)
+    same_tie(neighbors, stage, other, arm)
+    prove neighbors.circles.link_of(tie, owner(links, entity_of, other))
+      == circle.members.get(owner(links, entity_of, other))
+  }
+
+  prove every entity, at in circle.members { makes(links, entity_of, at, tie, entity) } by {
+    prove neighbors.circles.link_of(tie, entity) == at
+  }
+
+  matched_sums(
+    circle.members.entry_list(),
+    range_list(0, links.size),
+    _ => 1,
+    at => Int(stage.shares(at, link, arm.direction)),
+    entry => entry.value,
+  )
+  prove neighbors.circles.is_settled(tie)
+}

@@ -1,0 +1,55 @@
+// Says what links are worth, in terms of the input and a list of merges alone. None of this runs.
+// It's what the search's running scores are proved against, so it mustn't share their code.
+import ./account { Direction, Merge, joins }
+import ./input { Catalog, Link, Options }
+
+// The input, and the merges that have been made so far.
+pub spec data Stage { catalog: Catalog, options: Options, merges: List<Merge> }
+
+pub spec fn Stage.joins(self, a: Text, b: Text) -> Bool { joins(@merges, a, b) }
+
+// A link's end at the entity that's being scored.
+pub spec fn near(link: Link, direction: Direction) -> Text {
+  if direction is :outgoing { link.from } else { link.to }
+}
+
+// A link's end at the neighbor.
+pub spec fn far(link: Link, direction: Direction) -> Text {
+  if direction is :outgoing { link.to } else { link.from }
+}
+
+// A link counts unless it's within one entity, or an earlier link now says the same thing.
+pub spec fn Stage.counts(self, at: Int) -> Bool {
+  @catalog.links.get(at) is some(link)
+    and not @joins(link.from, link.to)
+    and every earlier in 0..at { not @say_the_same(@catalog.links[earlier], link) }
+}
+
+pub spec fn Stage.say_the_same(self, a: Link, b: Link) -> Bool {
+  a.relation == b.relation and @joins(a.from, b.from) and @joins(a.to, b.to)
+}
+
+pub spec fn Stage.have_same_neighbor(self, a: Link, b: Link, direction: Direction) -> Bool {
+  a.relation == b.relation and @joins(far(a, direction), far(b, direction))
+}
+
+// Whether the link at this position counts, and has the given one's neighbor.
+pub spec fn Stage.shares(self, at: Int, link: Link, direction: Direction) -> Bool {
+  @counts(at) and @have_same_neighbor(@catalog.links[at], link, direction)
+}
+
+// How many entities are linked to this link's neighbor in the same way.
+pub spec fn Stage.shared_by(self, link: Link, direction: Direction) -> Int {
+  range_list(0, @catalog.links.size).count(at => @shares(at, link, direction))
+}
+
+// Weights and supports are in a Score's units here, which are ten-thousandths.
+pub spec fn Stage.weight_of(self, link: Link) -> Int {
+  (@options.relation_weights.get(link.relation) else @options.link_weight).units
+}
+
+// What this link's neighbor adds to a pair that shares it.
+pub spec fn Stage.support_of(self, link: Link, direction: Direction) -> Int {
+  shared_by = @shared_by(link, direction)
+  if shared_by < 2 { 0 } else { @weight_of(link) / (shared_by - 1) }
+}
