@@ -2,68 +2,61 @@
 // keeps its scores by running corrections, and this is what stops a slip there from merging
 // records.
 import ./account { Evidence, Merge, joins }
-import ./input { Catalog, Link, Options }
+import ./input { Candidate, Catalog, Options }
+import ./scoring { Stage, far, near }
 
 // Each merge is justified by the catalog and the merges before it.
 pub spec fn is_sound_account(merges: [Merge], catalog: Catalog, options: Options) -> Bool {
-  every at, merge in merges { is_justified(merge, merges[..at], catalog, options) }
-}
-
-pub spec fn is_justified(
-  merge: Merge,
-  earlier: [Merge],
-  catalog: Catalog,
-  options: Options,
-) -> Bool {
-  merge.index == earlier.size
-    and catalog.candidates.has(merge.candidate)
-    and not joins(earlier, merge.candidate.left, merge.candidate.right)
-    and merge.score >= options.threshold
-    and merge.score.units
-      == merge.candidate.score.units + merge.evidence.sum(item => item.support.units)
-    and every item in merge.evidence {
-      catalog.links.has(item.left_link)
-        and catalog.links.has(item.right_link)
-        and existed(item, merge, earlier)
-    }
-}
-
-// The two links had the same relation, and already led from the two entities to one neighbor, or
-// from one neighbor to them.
-pub spec fn existed(evidence: Evidence, merge: Merge, earlier: [Merge]) -> Bool {
-  (first, second) = (evidence.left_link, evidence.right_link)
-  (left, right) = (merge.candidate.left, merge.candidate.right)
-  first.relation == second.relation and match evidence.direction {
-    :outgoing => joins(earlier, first.from, left)
-      and joins(earlier, second.from, right)
-      and joins(earlier, first.to, second.to)
-    :incoming => joins(earlier, first.to, left)
-      and joins(earlier, second.to, right)
-      and joins(earlier, first.from, second.from)
+  every at, merge in merges {
+    is_justified(merge, Stage { catalog, options, merges: merges[..at] })
   }
 }
 
-// Whether a merge meets the threshold on evidence that's there while the entities are as given.
-pub fn holds_now(merge: Merge, ids: Set<Text>, entity_of: [Size], options: Options) -> Bool {
+pub spec fn is_justified(merge: Merge, stage: Stage) -> Bool {
+  merge.index == stage.merges.size
+    and stage.catalog.candidates.has(merge.candidate)
+    and not stage.joins(merge.candidate.left, merge.candidate.right)
+    and merge.score >= stage.options.threshold
+    and merge.score.units
+      == merge.candidate.score.units + merge.evidence.sum(item => item.support.units)
+    and is_true_evidence(merge.evidence, merge.candidate, stage)
+}
+
+// Each item is true, and no two are about the same neighbor, relation and direction.
+pub spec fn is_true_evidence(evidence: [Evidence], candidate: Candidate, stage: Stage) -> Bool {
+  (every item in evidence { is_true_item(item, candidate, stage) })
+    and every b in 0..evidence.size {
+      every a in 0..b {
+        evidence[a].direction != evidence[b].direction
+          or not stage.have_same_neighbor(
+            evidence[a].left_link,
+            evidence[b].left_link,
+            evidence[a].direction,
+          )
+      }
+    }
+}
+
+// The two links already tied the candidate's two entities to a third in the same way, and the item
+// says just what that was worth.
+pub spec fn is_true_item(item: Evidence, candidate: Candidate, stage: Stage) -> Bool {
+  (first, second, direction) = (item.left_link, item.right_link, item.direction)
+  stage.has_counted(first)
+    and stage.has_counted(second)
+    and stage.joins(near(first, direction), candidate.left)
+    and stage.joins(near(second, direction), candidate.right)
+    and stage.have_same_neighbor(first, second, direction)
+    and not stage.joins(far(first, direction), candidate.left)
+    and not stage.joins(far(first, direction), candidate.right)
+    and item.shared_by == stage.shared_by(first, direction)
+    and item.support.units == stage.support_of(first, direction)
+    and item.support > 0
+}
+
+// Whether a merge meets the threshold, with a score that its evidence adds up to.
+pub fn adds_up(merge: Merge, options: Options) -> Bool {
   merge.score >= options.threshold
     and merge.score == merge.candidate.score + merge.evidence.sum(item => item.support)
-    and merge.evidence.all(item => is_there(item, merge, ids, entity_of))
-}
-
-fn is_there(evidence: Evidence, merge: Merge, ids: Set<Text>, entity_of: [Size]) -> Bool {
-  (first, second) = (evidence.left_link, evidence.right_link)
-  (left, left_neighbor) = evidence.direction.near_and_far(first.from[..], first.to[..])
-  (right, right_neighbor) = evidence.direction.near_and_far(second.from[..], second.to[..])
-  first.relation == second.relation
-    and are_together(ids, entity_of, left, merge.candidate.left)
-    and are_together(ids, entity_of, right, merge.candidate.right)
-    and are_together(ids, entity_of, left_neighbor, right_neighbor)
-}
-
-fn are_together(ids: Set<Text>, entity_of: [Size], a: Str, b: Str) -> Bool {
-  first = ids.position(a) else return false
-  second = ids.position(b) else return false
-  entity_of[first] == entity_of[second]
 }
 
 // The records share an entity exactly when the merges join them.
@@ -105,6 +98,6 @@ pub proof fn one_more_sound_merge(
   options: Options,
 ) {
   require is_sound_account(earlier, catalog, options),
-    is_justified(merge, earlier, catalog, options)
+    is_justified(merge, Stage { catalog, options, merges: earlier })
   claim is_sound_account(earlier + [merge], catalog, options)
 }

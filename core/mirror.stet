@@ -1,6 +1,8 @@
 // Proves that the circles, which the search keeps in numbers, say what scoring.stet does.
+import ./audit { adds_up_to }
 import ./circles { Circle }
 import ./neighbors { Arm, Neighbors, covers, is_between_entities, makes, owner, reversed, tie_made }
+import ./numbered { Numbered }
 import ./scoring { Stage, near }
 import ./sums { matched_sums }
 
@@ -37,6 +39,59 @@ pub spec fn is_in(neighbors: Neighbors, stage: Stage, id: Text, entity: Size) ->
         == (owner(neighbors.links, neighbors.entity_of, arm) == entity)
     }
   }
+}
+
+// Whether the neighbors were made from this input, and have been told of each of these merges.
+pub spec fn follows(neighbors: Neighbors, numbered: Numbered, stage: Stage) -> Bool {
+  numbered.stands_for(stage.catalog)
+    and neighbors.links == numbered.links
+    and numbered.has_weights(neighbors.circles.weights, stage.options)
+    and adds_up_to(stage.merges, numbered.ids, neighbors.entity_of)
+}
+
+pub proof fn following_mirrors(neighbors: Neighbors, numbered: Numbered, stage: Stage) {
+  require follows(neighbors, numbered, stage)
+  claim mirrors(neighbors, stage)
+
+  links = stage.catalog.links
+  prove every arm: Arm {
+    if arm.link < links.size {
+      is_in(
+        neighbors,
+        stage,
+        near(links[arm.link], arm.direction),
+        owner(neighbors.links, neighbors.entity_of, arm),
+      )
+    }
+  } by {
+    if arm.link < links.size {
+      link = numbered.links[arm.link]
+      record_is_in(
+        neighbors,
+        numbered,
+        stage,
+        near(links[arm.link], arm.direction),
+        if arm.direction is :outgoing { link.from } else { link.to },
+      )
+    }
+  }
+}
+
+pub proof fn record_is_in(
+  neighbors: Neighbors,
+  numbered: Numbered,
+  stage: Stage,
+  id: Text,
+  record: Size,
+) {
+  require follows(neighbors, numbered, stage), numbered.ids.position(id) == record
+  claim is_in(neighbors, stage, id, neighbors.entity_of[record])
+}
+
+pub proof fn one_end(neighbors: Neighbors, stage: Stage, arm: Arm, id: Text, entity: Size) {
+  require is_in(neighbors, stage, id, entity), arm.link < stage.catalog.links.size
+  claim stage.joins(near(stage.catalog.links[arm.link], arm.direction), id)
+    == (owner(neighbors.links, neighbors.entity_of, arm) == entity)
 }
 
 pub proof fn same_owner(neighbors: Neighbors, stage: Stage, a: Arm, b: Arm) {

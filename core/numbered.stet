@@ -1,6 +1,6 @@
 // Checks a catalog, and replaces its ids with the records' positions, so that the search never
 // has to look at text. Every list keeps the catalog's order.
-import ./input { Catalog, InputError, Record, Score, has_no_repeats, has_unique_ids }
+import ./input { Catalog, InputError, Options, Record, Score, has_no_repeats, has_unique_ids }
 
 pub data Link { from: Size, relation: Size, to: Size }
 pub data Candidate { left: Size, right: Size, score: Score }
@@ -135,6 +135,13 @@ pub spec fn Numbered.is_in_range(self) -> Bool {
   (every link in @links {
     link.from < @kinds.size and link.to < @kinds.size and link.relation < @relations.size
   }) and every pair in @candidates { pair.left < @kinds.size and pair.right < @kinds.size }
+}
+
+// Whether these are the weights of the relations, by their numbers.
+pub spec fn Numbered.has_weights(self, weights: [Score], options: Options) -> Bool {
+  weights.size == @relations.size and every at, weight in weights {
+    weight == (options.relation_weights.get(@relations.key_at(at)) else options.link_weight)
+  }
 }
 
 pub spec fn numbers_records(ids: Set<Text>, records: [Record]) -> Bool {

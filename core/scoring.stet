@@ -25,6 +25,11 @@ pub spec fn Stage.counts(self, at: Int) -> Bool {
     and every earlier in 0..at { not @say_the_same(@catalog.links[earlier], link) }
 }
 
+// Whether the catalog has this link, and it counts.
+pub spec fn Stage.has_counted(self, link: Link) -> Bool {
+  any at, other in @catalog.links { other == link and @counts(at) }
+}
+
 pub spec fn Stage.say_the_same(self, a: Link, b: Link) -> Bool {
   a.relation == b.relation and @joins(a.from, b.from) and @joins(a.to, b.to)
 }

@@ -1,12 +1,15 @@
 // Merges the strongest pair, again and again, until none qualifies.
-import ./account { Evidence, Merge }
-import ./audit { adds_up_to, holds_now, is_sound_account, one_more_merge, one_more_sound_merge }
+import ./account { Merge }
+import ./audit { adds_up, adds_up_to, is_sound_account, one_more_merge, one_more_sound_merge }
+import ./evidence
 import ./history { History }
 import ./input { Catalog, Options }
-import ./neighbors { Neighbors, Shared, is_joined }
+import ./mirror { following_mirrors, record_is_in }
+import ./neighbors { Neighbors, is_joined }
 import ./numbered { Candidate, Numbered }
 import ./pairs { Pairs }
 import ./partition { Partition }
+import ./scoring { Stage }
 
 pub data Outcome { partition: Partition, merges: List<Merge> }
 
@@ -23,6 +26,8 @@ pub fn run(catalog: Catalog, numbered: Numbered, options: Options) -> Outcome {
     invariant adds_up_to(merges, numbered.ids, partition.entity_of)
     invariant is_sound_account(merges, catalog, options)
     invariant scorer.neighbors.entity_of == partition.entity_of
+    invariant scorer.neighbors.links == numbered.links
+    invariant numbered.has_weights(scorer.neighbors.circles.weights, options)
 
     left = partition.entity_of[numbered.candidates[candidate].left]
     right = partition.entity_of[numbered.candidates[candidate].right]
@@ -32,12 +37,36 @@ pub fn run(catalog: Catalog, numbered: Numbered, options: Options) -> Outcome {
     (kept, absorbed) = if is_left_larger { (left, right) } else { (right, left) }
     if not partition.can_join(kept, absorbed) { continue }
 
-    evidence = scorer.neighbors.shared(left, right, partition.entity_of)
-      .map(tie => evidence_for(tie, catalog, numbered, history))
+    ties = scorer.neighbors.shared(left, right, partition.entity_of)
+    merge = Merge {
+      index: merges.size,
+      candidate: catalog.candidates[candidate],
+      evidence: evidence.from_ties(ties, catalog, numbered, history),
+      score,
+    }
 
-    merge = Merge { index: merges.size, candidate: catalog.candidates[candidate], evidence, score }
-    if not holds_now(merge, numbered.ids, partition.entity_of, options) {
-      panic("a queued score rests on evidence that's there")
+    if not adds_up(merge, options) { panic("a queued score is what its evidence adds up to") }
+
+    proof {
+      stage = Stage { catalog, options, merges }
+      following_mirrors(scorer.neighbors, numbered, stage)
+      record_is_in(
+        scorer.neighbors,
+        numbered,
+        stage,
+        merge.candidate.left,
+        numbered.candidates[candidate].left,
+      )
+      record_is_in(
+        scorer.neighbors,
+        numbered,
+        stage,
+        merge.candidate.right,
+        numbered.candidates[candidate].right,
+      )
+      evidence.ties_are_true(
+        scorer.neighbors, stage, merge.candidate, left, right, ties, merge.evidence,
+      )
     }
 
     spec before = partition.entity_of
@@ -54,23 +83,6 @@ pub fn run(catalog: Catalog, numbered: Numbered, options: Options) -> Outcome {
   Outcome { partition, merges }
 }
 
-fn evidence_for(tie: Shared, catalog: Catalog, numbered: Numbered, history: History) -> Evidence {
-  claim catalog.links.has(result.left_link) and catalog.links.has(result.right_link)
-
-  (left, right) = (numbered.links[tie.left_link], numbered.links[tie.right_link])
-  (_, left_neighbor) = tie.direction.near_and_far(left.from, left.to)
-  (_, right_neighbor) = tie.direction.near_and_far(right.from, right.to)
-
-  Evidence {
-    left_link: catalog.links[tie.left_link],
-    right_link: catalog.links[tie.right_link],
-    direction: tie.direction,
-    earlier_merge: history.joining_merge(left_neighbor, right_neighbor),
-    shared_by: tie.shared_by,
-    support: tie.support,
-  }
-}
-
 // Keeps the score of every pair up to date.
 type Scorer { candidates: List<Candidate>, neighbors: Neighbors, pairs: Pairs }
 
@@ -78,6 +90,8 @@ fn Scorer.new(numbered: Numbered, options: Options, partition: Partition) -> Sco
   proved require numbered.is_in_range() and options.is_well_formed()
   proved require partition.entity_of == range_list(0, numbered.kinds.size)
   claim result.neighbors.entity_of == partition.entity_of
+  claim result.neighbors.links == numbered.links
+  claim numbered.has_weights(result.neighbors.circles.weights, options)
 
   record_count = numbered.kinds.size
   weights = numbered.relations.map(relation => options.weight_of(relation))

@@ -1,0 +1,127 @@
+// Turns the ties that two entities share into evidence that a caller can read.
+import ./account { Evidence }
+import ./audit { is_true_evidence, is_true_item }
+import ./history { History }
+import ./input { Candidate, Catalog }
+import ./mirror { counted_link, is_in, mirrors, one_end, same_tie, weighed_circle }
+import ./neighbors { Arm, Neighbors, Shared, makes, reversed }
+import ./numbered { Numbered }
+import ./scoring { Stage }
+
+pub fn from_ties(
+  ties: [Shared],
+  catalog: Catalog,
+  numbered: Numbered,
+  history: History,
+) -> List<Evidence> {
+  claim describes(result, ties, catalog)
+
+  ties.map(tie => from_tie(tie, catalog, numbered, history))
+}
+
+fn from_tie(tie: Shared, catalog: Catalog, numbered: Numbered, history: History) -> Evidence {
+  claim describes_tie(result, tie, catalog)
+
+  (left, right) = (numbered.links[tie.left_link], numbered.links[tie.right_link])
+  (_, left_neighbor) = tie.direction.near_and_far(left.from, left.to)
+  (_, right_neighbor) = tie.direction.near_and_far(right.from, right.to)
+
+  Evidence {
+    left_link: catalog.links[tie.left_link],
+    right_link: catalog.links[tie.right_link],
+    direction: tie.direction,
+    earlier_merge: history.joining_merge(left_neighbor, right_neighbor),
+    shared_by: tie.shared_by,
+    support: tie.support,
+  }
+}
+
+pub spec fn describes(evidence: [Evidence], ties: [Shared], catalog: Catalog) -> Bool {
+  evidence.size == ties.size
+    and every at, item in evidence { describes_tie(item, ties[at], catalog) }
+}
+
+pub spec fn describes_tie(item: Evidence, tie: Shared, catalog: Catalog) -> Bool {
+  catalog.links.get(tie.left_link) == item.left_link
+    and catalog.links.get(tie.right_link) == item.right_link
+    and item.direction == tie.direction
+    and item.shared_by == tie.shared_by
+    and item.support == tie.support
+}
+
+// What the circles show about a candidate's entities is true of the catalog.
+pub proof fn ties_are_true(
+  neighbors: Neighbors,
+  stage: Stage,
+  candidate: Candidate,
+  left: Size,
+  right: Size,
+  ties: [Shared],
+  evidence: [Evidence],
+) {
+  require mirrors(neighbors, stage), describes(evidence, ties, stage.catalog)
+  require is_in(neighbors, stage, candidate.left, left),
+    is_in(neighbors, stage, candidate.right, right)
+  require every tie in ties { neighbors.shows(tie, left, right) }
+  require ties.all_distinct(tie => (tie.left_link, tie.direction))
+  claim is_true_evidence(evidence, candidate, stage)
+
+  prove every at, item in evidence { is_true_item(item, candidate, stage) } by {
+    tie_is_true(neighbors, stage, candidate, left, right, ties[at], item)
+  }
+
+  prove every b in 0..evidence.size {
+    every a in 0..b {
+      evidence[a].direction != evidence[b].direction
+        or not stage.have_same_neighbor(
+          evidence[a].left_link,
+          evidence[b].left_link,
+          evidence[a].direction,
+        )
+    }
+  } by {
+    if ties[a].direction == ties[b].direction {
+      same_tie(
+        neighbors,
+        stage,
+        Arm { link: ties[a].left_link, direction: ties[a].direction },
+        Arm { link: ties[b].left_link, direction: ties[b].direction },
+      )
+    }
+  }
+}
+
+proof fn tie_is_true(
+  neighbors: Neighbors,
+  stage: Stage,
+  candidate: Candidate,
+  left: Size,
+  right: Size,
+  tie: Shared,
+  item: Evidence,
+) {
+  require mirrors(neighbors, stage), describes_tie(item, tie, stage.catalog)
+  require is_in(neighbors, stage, candidate.left, left),
+    is_in(neighbors, stage, candidate.right, right)
+  require neighbors.shows(tie, left, right)
+  claim is_true_item(item, candidate, stage)
+
+  (links, entity_of) = (neighbors.links, neighbors.entity_of)
+  first = Arm { link: tie.left_link, direction: tie.direction }
+  second = Arm { link: tie.right_link, direction: tie.direction }
+  behind = neighbors.tie_behind(tie)
+  prove neighbors.circles.link_of(behind, left) == first.link
+  prove neighbors.circles.link_of(behind, right) == second.link
+  prove makes(links, entity_of, first.link, behind, left)
+  prove makes(links, entity_of, second.link, behind, right)
+  counted_link(neighbors, stage, first)
+  counted_link(neighbors, stage, second)
+  same_tie(neighbors, stage, first, second)
+  one_end(neighbors, stage, first, candidate.left, left)
+  one_end(neighbors, stage, second, candidate.right, right)
+  one_end(neighbors, stage, reversed(first), candidate.left, left)
+  one_end(neighbors, stage, reversed(first), candidate.right, right)
+  if neighbors.circles.by_tie.get(behind) is some(circle) {
+    weighed_circle(neighbors, stage, first, circle)
+  }
+}
