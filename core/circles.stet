@@ -78,7 +78,7 @@ pub fn Circles.new(take weights: List<Score>, take by_tie: Map<Tie, Circle>) -> 
 
 pub fn Circles.enter(edit self, tie: Tie, entity: Size, link: Size, edit pairs: Pairs) {
   proved require tie.relation < @weights.size
-  claim @differs_only_at(old self, tie, entity)
+  claim @differs_only_at(old self, tie, entity) and pairs.has_pairs_of(old pairs)
   claim @link_of(tie, entity) == min((old self).link_of(tie, entity) else link, link)
 
   edit circle = @by_tie.get_or_insert(tie, Circle {})
@@ -91,7 +91,7 @@ pub fn Circles.enter(edit self, tie: Tie, entity: Size, link: Size, edit pairs: 
 }
 
 pub fn Circles.leave(edit self, tie: Tie, entity: Size, edit pairs: Pairs) {
-  claim @differs_only_at(old self, tie, entity)
+  claim @differs_only_at(old self, tie, entity) and pairs.has_pairs_of(old pairs)
   claim @link_of(tie, entity) is none
 
   edit circle = @by_tie.get(tie) else return
@@ -102,7 +102,7 @@ pub fn Circles.leave(edit self, tie: Tie, entity: Size, edit pairs: Pairs) {
 
 // Brings a circle's support into line with its size.
 pub fn Circles.settle(edit self, tie: Tie, edit pairs: Pairs) {
-  claim @weights == old @weights and @is_settled(tie)
+  claim @weights == old @weights and @is_settled(tie) and pairs.has_pairs_of(old pairs)
   claim every other: Tie {
     if (old self).is_settled(other) { @is_settled(other) }
   }

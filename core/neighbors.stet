@@ -145,13 +145,14 @@ pub fn Neighbors.absorb(
 ) {
   proved require is_joined(@entity_of, entity_of, kept, absorbed)
   claim @entity_of == entity_of and @links == old @links
-  claim @circles.weights == old @circles.weights
+  claim @circles.weights == old @circles.weights and pairs.has_pairs_of(old pairs)
 
   spec before = @entity_of
   moved = replace(edit @arms[absorbed], [])
   var changed = List<Tie>()
   for at, arm in moved {
     invariant @circles.weights == old @circles.weights and @arms.size == entity_of.size
+    invariant pairs.has_pairs_of(old pairs)
     invariant has_own_arms(@arms, @links, entity_of)
     invariant every later in at..moved.size { not @arms[kept].has(moved[later]) }
     invariant every other: Arm {
@@ -203,7 +204,7 @@ pub fn Neighbors.absorb(
   // This waits for the end, since most circles lose one member and gain another.
   spec unsettled = @circles
   for at, tie in changed {
-    invariant @circles.weights == unsettled.weights
+    invariant @circles.weights == unsettled.weights and pairs.has_pairs_of(old pairs)
     invariant every other: Tie { @circles.is_settled(other) or changed[at..].has(other) }
     invariant every other: Tie {
       every entity: Size {

@@ -1,57 +1,128 @@
-// The pairs of entities that might merge, and a queue of those that meet the threshold.
+// The pairs of entities that might merge.
 //
 // Several candidates can come to lie between the same two entities. The best of them then stands
 // for the pair, and the pair goes by that candidate's number.
-import sorted { SortedSet }
 import ./input { Score }
-
-// The least rank is the strongest: the highest score, and then the earliest candidate.
-type Rank = (Int, Size)
-
-fn rank(score: Score, candidate: Size) -> Rank { (-score.units, candidate) }
+import ./queue { Queue }
 
 pub type Pairs {
-  threshold: Score,
-  starting_scores: List<Score>,
   // For each entity, the entities that it's paired with, and the candidate for each.
-  partners: List<Map<Size, Size>>,
-  // What links add to each candidate's score. It's none unless the candidate stands for a pair that
-  // may yet merge.
-  supports: List<Score?>,
-  queue: SortedSet<Rank>,
+  pub readonly partners: List<Map<Size, Size>>,
+  pub readonly queue: Queue,
+  // The two entities that each candidate was last put between.
+  pub readonly ends: ProofOnly<List<(Size, Size)>>,
 }
-
-pub fn Pairs.new(record_count: Size, take starting_scores: List<Score>, threshold: Score) -> Pairs {
-  supports = List<Score?>.filled(starting_scores.size, none)
-  partners = List.filled(record_count, Map<Size, Size>())
-  Pairs { threshold, starting_scores, partners, supports, queue: SortedSet.new() }
-}
-
-// Puts a candidate between two entities. `find_support` is only called if they weren't yet a pair.
-pub fn Pairs.add(edit self, candidate: Size, left: Size, right: Size, find_support: fn() -> Score) {
-  if left == right { return }
-
-  if @partners[left].get(right) is some(rival) {
-    if rank(@starting_scores[rival], rival) < rank(@starting_scores[candidate], candidate) {
-      return
+  claim @ends.size == @queue.supports.size
+  // Both entities know of their pair, and no candidate stands for two.
+  claim every a: Size {
+    every b: Size {
+      if @candidate_of(a, b) is some(candidate) {
+        a != b
+          and @candidate_of(b, a) == candidate
+          and @ends.get(candidate) is some((left, right))
+          and is_same_pair(a, b, left, right)
+      }
     }
-
-    @set_support(candidate, @supports[rival])
-    @set_support(rival, none)
-  } else {
-    @set_support(candidate, find_support())
+  }
+  claim every candidate, support in @queue.supports {
+    support is none or @candidate_of(@ends[candidate].0, @ends[candidate].1) == candidate
   }
 
+pub fn Pairs.new(record_count: Size, take starting_scores: List<Score>, threshold: Score) -> Pairs {
+  claim result.partners.size == record_count
+  claim result.queue.starting_scores == starting_scores and result.queue.threshold == threshold
+  claim every a: Size {
+    every b: Size { result.candidate_of(a, b) is none }
+  }
+
+  Pairs {
+    partners: List.filled(record_count, Map<Size, Size>()),
+    ends: proof_only(starting_scores.map(_ => (Size(0), Size(0)))),
+    queue: Queue(starting_scores, threshold),
+  }
+}
+
+pub fn Pairs.has(self, left: Size, right: Size) -> Bool {
+  claim result == (@candidate_of(left, right) is not none)
+
+  @partners[left].has(right)
+}
+
+// Makes a pair of two entities that weren't one.
+pub fn Pairs.add(edit self, candidate: Size, left: Size, right: Size, support: Score) {
+  proved require left != right and @candidate_of(left, right) is none
+  proved require @is_only_between(candidate, left, right)
+  claim @differs_only_at(old self, left, right)
+  claim @candidate_of(left, right) == candidate and @support_of(left, right) == support
+
+  @queue.set_support(candidate, support)
   @partners[left][right] = candidate
   @partners[right][left] = candidate
+  @ends = proof_only(@ends.with_item_at(candidate, (left, right)))
+}
+
+// Lets a candidate stand for a pair, if it's better than the one that does.
+pub fn Pairs.contest(edit self, candidate: Size, left: Size, right: Size) {
+  proved require @candidate_of(left, right) is not none
+  proved require @is_only_between(candidate, left, right)
+  claim @differs_only_at(old self, left, right)
+  claim @support_of(left, right) == (old self).support_of(left, right)
+  claim (old self).candidate_of(left, right) is some(rival)
+    and @candidate_of(left, right) == if @is_as_good(rival, candidate) { rival } else { candidate }
+
+  rival = @partners[left][right]
+  (score, rival_score) = (@queue.starting_scores[candidate], @queue.starting_scores[rival])
+  if rival_score > score or (rival_score == score and rival <= candidate) { return }
+
+  @queue.set_support(candidate, @queue.supports[rival])
+  @queue.set_support(rival, none)
+  @partners[left][right] = candidate
+  @partners[right][left] = candidate
+  @ends = proof_only(@ends.with_item_at(candidate, (left, right)))
 }
 
 // Removes all of an entity's pairs, and returns their candidates.
 pub fn Pairs.remove_entity(edit self, entity: Size) -> List<Size> {
+  spec before = old self
+  claim @has_setup_of(before)
+  claim every a: Size {
+    every b: Size {
+      if a == entity or b == entity {
+        @candidate_of(a, b) is none
+      } else {
+        @agrees_at(before, a, b)
+      }
+    }
+  }
+
+  claim every partner: Size {
+    if before.candidate_of(entity, partner) is some(candidate) { result.has(candidate) }
+  }
+
+  claim every candidate in result { candidate < @queue.supports.size }
+
   removed = replace(edit @partners[entity], Map())
   for partner, candidate in removed {
+    invariant @has_setup_of(before) and @ends == before.ends
+    invariant every a: Size {
+      every b: Size {
+        @candidate_of(a, b)
+          == if a == entity or (b == entity and not _rest.has(a)) {
+            none
+          } else {
+            before.candidate_of(a, b)
+          }
+      }
+    }
+
+    invariant every other, (left, right) in @ends {
+      is_dropped =
+        (left == entity and not _rest.has(right)) or (right == entity and not _rest.has(left))
+      @queue.supports[other] == if is_dropped { none } else { before.queue.supports[other] }
+    }
+
     @partners[partner].swap_remove(entity)
-    @set_support(candidate, none)
+    @queue.set_support(candidate, none)
   }
 
   removed.values()
@@ -59,59 +130,175 @@ pub fn Pairs.remove_entity(edit self, entity: Size) -> List<Size> {
 
 // Changes the support of each pair between an entity and one of the others.
 pub fn Pairs.credit(edit self, entity: Size, others: Map<Size, Size>, change: Score) {
+  claim @has_pairs_of(old self)
+  claim every a: Size {
+    every b: Size {
+      is_changed = (a == entity and others.has(b)) or (b == entity and others.has(a))
+      @has_gained(old self, a, b, if is_changed { change } else { 0 })
+    }
+  }
+
   if change == 0 { return }
 
-  for (_, candidate) in @pairs_with(entity, others) { @add_support(candidate, change) }
+  @add_support(@pairs_with(entity, others, 0), change)
 }
 
 // Changes the support of each pair that lies among these entities.
 pub fn Pairs.credit_all(edit self, entities: Map<Size, Size>, change: Score) {
+  claim @has_pairs_of(old self)
+  claim every a: Size {
+    every b: Size {
+      @has_gained(old self, a, b, if entities.has(a) and entities.has(b) { change } else { 0 })
+    }
+  }
+
   if change == 0 { return }
 
   for entity, _ in entities {
-    for (partner, candidate) in @pairs_with(entity, entities) {
-      if entity < partner { @add_support(candidate, change) }
+    invariant @has_pairs_of(old self)
+    invariant every a: Size {
+      every b: Size {
+        is_done = entities.has(a) and entities.has(b) and not _rest.has(min(a, b))
+        @has_gained(old self, a, b, if is_done { change } else { 0 })
+      }
     }
+
+    @add_support(@pairs_with(entity, entities, entity), change)
   }
 }
 
 // Returns the strongest candidate that meets the threshold, and its score. The pair stays on record
 // and isn't queued again, so one that has to be refused doesn't come back with each new link.
-pub fn Pairs.pop_strongest(edit self) -> (Size, Score)? {
-  (negated_score, candidate) = try @queue.pop_first()
-  @supports[candidate] = none
-  (candidate, Score.units(-negated_score))
-}
+pub fn Pairs.pop_strongest(edit self) -> (Size, Score)? { @queue.pop_strongest() }
 
 // How much work it is to absorb this entity.
-pub fn Pairs.bulk(self, entity: Size) -> Int { @partners[entity].size }
+pub fn Pairs.bulk(self, entity: Size) -> Size { @partners[entity].size }
 
-// Returns the entity's partners that are among the others, with the candidate for each. Either side
-// can be huge, so it goes through the smaller.
-fn Pairs.pairs_with(self, entity: Size, others: Map<Size, Size>) -> List<(Size, Size)> {
+// Returns the candidates that pair an entity with those of the others whose number is at least
+// `least`. Either side can be huge, so it goes through the smaller.
+fn Pairs.pairs_with(self, entity: Size, others: Map<Size, Size>, least: Size) -> List<Size> {
+  claim result.all_distinct(candidate => candidate)
+  claim every candidate in result { candidate < @queue.supports.size }
+  claim every a: Size {
+    every b: Size {
+      if @candidate_of(a, b) is some(candidate) {
+        result.has(candidate)
+          == ((a == entity and others.has(b) and b >= least)
+            or (b == entity and others.has(a) and a >= least))
+      }
+    }
+  }
+
   partners = @partners[entity]
-  if partners.size <= others.size {
-    partners.filter_map((partner, candidate) => if others.has(partner) {
-      (partner, candidate)
-    } else {
-      none
-    })
-  } else {
-    others.filter_map((other, _) => (other, try partners.get(other)))
+  fewer = if partners.size <= others.size { partners } else { others }
+  var found = List<Size>()
+  for other, _ in fewer {
+    invariant found.all_distinct(candidate => candidate)
+    invariant every candidate in found { candidate < @queue.supports.size }
+    invariant every a: Size {
+      every b: Size {
+        if @candidate_of(a, b) is some(candidate) {
+          found.has(candidate)
+            == ((a == entity and others.has(b) and b >= least and not _rest.has(b))
+              or (b == entity and others.has(a) and a >= least and not _rest.has(a)))
+        }
+      }
+    }
+
+    if other >= least and others.has(other) and partners.get(other) is some(candidate) {
+      found.push(candidate)
+    }
+  }
+
+  found
+}
+
+fn Pairs.add_support(edit self, candidates: [Size], change: Score) {
+  proved require candidates.all_distinct(candidate => candidate)
+  claim @has_pairs_of(old self)
+  claim every a: Size {
+    every b: Size {
+      is_changed = @candidate_of(a, b) is some(candidate) and candidates.has(candidate)
+      @has_gained(old self, a, b, if is_changed { change } else { 0 })
+    }
+  }
+
+  for at, candidate in candidates {
+    invariant @has_pairs_of(old self)
+    invariant every other, support in old @queue.supports {
+      is_gain(support, @queue.supports[other], if candidates[..at].has(other) { change } else { 0 })
+    }
+
+    if @queue.supports[candidate] is some(support) {
+      @queue.set_support(candidate, support + change)
+    }
   }
 }
 
-fn Pairs.add_support(edit self, candidate: Size, change: Score) {
-  if @supports[candidate] is some(support) { @set_support(candidate, support + change) }
+// These describe the pairs by their entities.
+
+pub spec fn Pairs.candidate_of(self, a: Size, b: Size) -> Size? {
+  if @partners.get(a) is some(partners) { partners.get(b) } else { none }
 }
 
-fn Pairs.set_support(edit self, candidate: Size, support: Score?) {
-  if @queued_rank(candidate) is some(before) { _ = @queue.remove(before) }
-  @supports[candidate] = support
-  if @queued_rank(candidate) is some(after) { _ = @queue.add(after) }
+// It's none unless the two are a pair that may yet merge.
+pub spec fn Pairs.support_of(self, a: Size, b: Size) -> Score? {
+  if @candidate_of(a, b) is some(candidate) and candidate < @queue.supports.size {
+    @queue.supports[candidate]
+  } else {
+    none
+  }
 }
 
-fn Pairs.queued_rank(self, candidate: Size) -> Rank? {
-  score = @starting_scores[candidate] + try @supports[candidate]
-  if score >= @threshold { rank(score, candidate) } else { none }
+// Whether a candidate starts higher than another, or as high and no later.
+pub spec fn Pairs.is_as_good(self, candidate: Size, other: Size) -> Bool {
+  @queue.starting_scores.get(candidate) is some(score)
+    and @queue.starting_scores.get(other) is some(other_score)
+    and (score > other_score or (score == other_score and candidate <= other))
+}
+
+pub spec fn is_same_pair(a: Size, b: Size, left: Size, right: Size) -> Bool {
+  (a == left and b == right) or (a == right and b == left)
+}
+
+pub spec fn Pairs.is_only_between(self, candidate: Size, left: Size, right: Size) -> Bool {
+  every a: Size {
+    every b: Size {
+      @candidate_of(a, b) != candidate or is_same_pair(a, b, left, right)
+    }
+  }
+}
+
+// These compare the pairs with what they were before a change.
+
+pub spec fn Pairs.has_setup_of(self, before: Pairs) -> Bool {
+  @partners.size == before.partners.size
+    and @queue.threshold == before.queue.threshold
+    and @queue.starting_scores == before.queue.starting_scores
+}
+
+pub spec fn Pairs.has_pairs_of(self, before: Pairs) -> Bool {
+  @has_setup_of(before) and identical(@partners, before.partners) and @ends == before.ends
+}
+
+pub spec fn Pairs.agrees_at(self, before: Pairs, a: Size, b: Size) -> Bool {
+  @candidate_of(a, b) == before.candidate_of(a, b) and @support_of(a, b) == before.support_of(a, b)
+}
+
+pub spec fn Pairs.differs_only_at(self, before: Pairs, left: Size, right: Size) -> Bool {
+  @has_setup_of(before) and every a: Size {
+    every b: Size { is_same_pair(a, b, left, right) or @agrees_at(before, a, b) }
+  }
+}
+
+pub spec fn Pairs.has_gained(self, before: Pairs, a: Size, b: Size, gain: Score) -> Bool {
+  is_gain(before.support_of(a, b), @support_of(a, b), gain)
+}
+
+pub spec fn is_gain(before: Score?, after: Score?, gain: Score) -> Bool {
+  if before is some(support) {
+    after is some(now) and now.units == support.units + gain.units
+  } else {
+    after is none
+  }
 }

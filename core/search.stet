@@ -7,7 +7,7 @@ import ./input { Catalog, Options }
 import ./mirror { following_mirrors, record_is_in }
 import ./neighbors { Neighbors, is_joined }
 import ./numbered { Candidate, Numbered }
-import ./pairs { Pairs }
+import ./pairs { Pairs, is_same_pair }
 import ./partition { Partition }
 import ./scoring { Stage }
 
@@ -26,7 +26,7 @@ pub fn run(catalog: Catalog, numbered: Numbered, options: Options) -> Outcome {
     invariant adds_up_to(merges, numbered.ids, partition.entity_of)
     invariant is_sound_account(merges, catalog, options)
     invariant scorer.neighbors.entity_of == partition.entity_of
-    invariant scorer.neighbors.links == numbered.links
+    invariant scorer.neighbors.links == numbered.links and scorer.has_pairs_in_place()
     invariant numbered.has_weights(scorer.neighbors.circles.weights, options)
 
     left = partition.entity_of[numbered.candidates[candidate].left]
@@ -90,7 +90,7 @@ fn Scorer.new(numbered: Numbered, options: Options, partition: Partition) -> Sco
   proved require numbered.is_in_range() and options.is_well_formed()
   proved require partition.entity_of == range_list(0, numbered.kinds.size)
   claim result.neighbors.entity_of == partition.entity_of
-  claim result.neighbors.links == numbered.links
+  claim result.neighbors.links == numbered.links and result.has_pairs_in_place()
   claim numbered.has_weights(result.neighbors.circles.weights, options)
 
   record_count = numbered.kinds.size
@@ -102,32 +102,65 @@ fn Scorer.new(numbered: Numbered, options: Options, partition: Partition) -> Sco
     pairs: Pairs(record_count, starting_scores, options.threshold),
   }
 
-  for candidate in 0..numbered.candidates.size { scorer.place(candidate, partition) }
+  spec neighbors = scorer.neighbors
+  for candidate in 0..numbered.candidates.size {
+    invariant identical(scorer.neighbors, neighbors) and scorer.has_pairs_in_place()
+
+    scorer.place(candidate, partition)
+  }
+
   scorer
 }
 
 // The partition has to show the merge already.
 fn Scorer.absorb(edit self, kept: Size, absorbed: Size, partition: Partition) {
   proved require is_joined(@neighbors.entity_of, partition.entity_of, kept, absorbed)
-  claim @neighbors.entity_of == partition.entity_of
+  proved require @has_pairs_in_place()
+  claim @neighbors.entity_of == partition.entity_of and @has_pairs_in_place()
 
   displaced = @pairs.remove_entity(absorbed)
   @neighbors.absorb(kept, absorbed, partition.entity_of, edit @pairs)
-  for candidate in displaced { @place(candidate, partition) }
+  spec neighbors = @neighbors
+  for candidate in displaced {
+    invariant identical(@neighbors, neighbors) and @has_pairs_in_place()
+
+    @place(candidate, partition)
+  }
 }
 
 // Puts a candidate between the entities that its records are now in.
 fn Scorer.place(edit self, candidate: Size, partition: Partition) {
-  proved require @neighbors.entity_of == partition.entity_of
-  claim identical(@neighbors, old @neighbors)
+  proved require @neighbors.entity_of == partition.entity_of and @has_pairs_in_place()
+  claim identical(@neighbors, old @neighbors) and @has_pairs_in_place()
 
   left = partition.entity_of[@candidates[candidate].left]
   right = partition.entity_of[@candidates[candidate].right]
-  @pairs.add(candidate, left, right, () => {
-    @neighbors.shared(left, right, partition.entity_of).sum(tie => tie.support)
-  })
+  if left == right { return }
+
+  if @pairs.has(left, right) {
+    @pairs.contest(candidate, left, right)
+  } else {
+    support = @neighbors.shared(left, right, partition.entity_of).sum(tie => tie.support)
+    @pairs.add(candidate, left, right, support)
+  }
 }
 
 fn Scorer.bulk(self, entity: Size, partition: Partition) -> Int {
   partition.bulk(entity) + @neighbors.bulk(entity) + @pairs.bulk(entity)
+}
+
+// Each pair's candidate has a record in each of its two entities.
+spec fn Scorer.has_pairs_in_place(self) -> Bool {
+  every a: Size {
+    every b: Size {
+      if @pairs.candidate_of(a, b) is some(candidate) { @lies_between(candidate, a, b) }
+    }
+  }
+}
+
+spec fn Scorer.lies_between(self, candidate: Size, a: Size, b: Size) -> Bool {
+  @candidates.get(candidate) is some(ends)
+    and @neighbors.entity_of.get(ends.left) is some(left)
+    and @neighbors.entity_of.get(ends.right) is some(right)
+    and is_same_pair(a, b, left, right)
 }

@@ -1,0 +1,89 @@
+// Keeps the candidates that meet the threshold in order of strength, as their support changes.
+import sorted { SortedMap }
+import ./input { Score }
+
+// The least rank is the strongest: the highest score, and then the earliest candidate.
+type Rank = (Int, Size)
+
+pub type Queue {
+  pub readonly threshold: Score,
+  pub readonly starting_scores: List<Score>,
+  // What links add to each candidate's score. It's none unless the candidate stands for a pair that
+  // may yet merge.
+  pub readonly supports: List<Score?>,
+  ranks: SortedMap<Rank, ()>,
+}
+  claim @supports.size == @starting_scores.size and @ranks.is_valid()
+  // It ranks exactly the candidates that meet the threshold, by their present scores.
+  claim every entry in @ranks.entries() {
+    @qualifies(entry.key.1) and @score_of(entry.key.1) == -entry.key.0
+  }
+  claim every candidate in 0..@supports.size {
+    if @qualifies(candidate) {
+      any entry in @ranks.entries() { entry.key.1 == candidate }
+    }
+  }
+
+pub fn Queue.new(take starting_scores: List<Score>, threshold: Score) -> Queue {
+  claim result.starting_scores == starting_scores and result.threshold == threshold
+  claim every support in result.supports { support is none }
+
+  supports = List<Score?>.filled(starting_scores.size, none)
+  Queue { threshold, starting_scores, supports, ranks: SortedMap.new() }
+}
+
+pub fn Queue.set_support(edit self, candidate: Size, support: Score?) {
+  claim @threshold == old @threshold and @starting_scores == old @starting_scores
+  claim candidate < @supports.size and @supports == (old @supports).with_item_at(candidate, support)
+
+  start = @starting_scores[candidate]
+  if rank(candidate, start, @supports[candidate], @threshold) is some(before) {
+    _ = @ranks.remove(before)
+  }
+
+  @supports[candidate] = support
+  if rank(candidate, start, support, @threshold) is some(after) { _ = @ranks.put(after, ()) }
+}
+
+// Returns the strongest candidate that meets the threshold, and its score, and drops its support.
+pub fn Queue.pop_strongest(edit self) -> (Size, Score)? {
+  spec before = old self
+  claim @threshold == before.threshold and @starting_scores == before.starting_scores
+  claim match result {
+    some((candidate, score)) => before.is_strongest(candidate)
+      and score.units == before.score_of(candidate)
+      and @supports == before.supports.with_item_at(candidate, none)
+    none => @supports == before.supports
+      and every other in 0..@supports.size { not before.qualifies(other) }
+  }
+
+  (negated_score, candidate) = (try @ranks.pop_first()).key
+  @supports[candidate] = none
+  (candidate, Score.units(-negated_score))
+}
+
+fn rank(candidate: Size, start: Score, support: Score?, threshold: Score) -> Rank? {
+  score = start + try support
+  if score >= threshold { (-score.units, candidate) } else { none }
+}
+
+// This is in a Score's units.
+pub spec fn Queue.score_of(self, candidate: Int) -> Int {
+  (@starting_scores.get(candidate)?.units else 0)
+    + ((@supports.get(candidate) else none)?.units else 0)
+}
+
+pub spec fn Queue.qualifies(self, candidate: Int) -> Bool {
+  0 <= candidate < @supports.size
+    and @supports[candidate] is not none
+    and @score_of(candidate) >= @threshold.units
+}
+
+pub spec fn Queue.is_strongest(self, candidate: Size) -> Bool {
+  @qualifies(candidate) and every other in 0..@supports.size {
+    if @qualifies(other) {
+      @score_of(other) < @score_of(candidate)
+        or (@score_of(other) == @score_of(candidate) and other >= candidate)
+    }
+  }
+}
