@@ -1,6 +1,4 @@
-// Says what makes an account sound, and checks each merge against that before it's made. The search
-// keeps its scores by running corrections, and this is what stops a slip there from merging
-// records.
+// Says what makes an account sound. None of this runs.
 import ./account { Evidence, Merge, joins }
 import ./input { Candidate, Catalog, Options }
 import ./scoring { Stage, far, near }
@@ -51,12 +49,6 @@ pub spec fn is_true_item(item: Evidence, candidate: Candidate, stage: Stage) -> 
     and item.shared_by == stage.shared_by(first, direction)
     and item.support.units == stage.support_of(first, direction)
     and item.support > 0
-}
-
-// Whether a merge meets the threshold, with a score that its evidence adds up to.
-pub fn adds_up(merge: Merge, options: Options) -> Bool {
-  merge.score >= options.threshold
-    and merge.score == merge.candidate.score + merge.evidence.sum(item => item.support)
 }
 
 // The records share an entity exactly when the merges join them.

@@ -57,6 +57,24 @@ pub spec fn Circles.is_settled(self, tie: Tie) -> Bool {
   }
 }
 
+// What the circles that have both entities add up to, in a Score's units.
+pub spec fn Circles.support_between(self, a: Size, b: Size) -> Int {
+  @by_tie.entry_list().sum(entry => entry.value.support_between(a, b))
+}
+
+pub spec fn Circle.support_between(self, a: Size, b: Size) -> Int {
+  if @members.has(a) and @members.has(b) { @support.units } else { 0 }
+}
+
+// Whether each pair that may yet merge has just the support that the circles give it.
+pub spec fn Circles.are_credited_to(self, pairs: Pairs) -> Bool {
+  every a: Size {
+    every b: Size {
+      if pairs.support_of(a, b) is some(support) { support.units == @support_between(a, b) }
+    }
+  }
+}
+
 pub fn Circles.new(take weights: List<Score>, take by_tie: Map<Tie, Circle>) -> Circles {
   proved require every weight in weights { 0 <= weight <= 1 }
   proved require every tie, _ in by_tie { tie.relation < weights.size }
@@ -78,7 +96,9 @@ pub fn Circles.new(take weights: List<Score>, take by_tie: Map<Tie, Circle>) -> 
 
 pub fn Circles.enter(edit self, tie: Tie, entity: Size, link: Size, edit pairs: Pairs) {
   proved require tie.relation < @weights.size
-  claim @differs_only_at(old self, tie, entity) and pairs.has_pairs_of(old pairs)
+  proved require @are_credited_to(pairs)
+  claim @are_credited_to(pairs) and pairs.has_pairs_of(old pairs)
+  claim @differs_only_at(old self, tie, entity)
   claim @link_of(tie, entity) == min((old self).link_of(tie, entity) else link, link)
 
   edit circle = @by_tie.get_or_insert(tie, Circle {})
@@ -91,7 +111,9 @@ pub fn Circles.enter(edit self, tie: Tie, entity: Size, link: Size, edit pairs: 
 }
 
 pub fn Circles.leave(edit self, tie: Tie, entity: Size, edit pairs: Pairs) {
-  claim @differs_only_at(old self, tie, entity) and pairs.has_pairs_of(old pairs)
+  proved require @are_credited_to(pairs)
+  claim @are_credited_to(pairs) and pairs.has_pairs_of(old pairs)
+  claim @differs_only_at(old self, tie, entity)
   claim @link_of(tie, entity) is none
 
   edit circle = @by_tie.get(tie) else return
@@ -102,7 +124,9 @@ pub fn Circles.leave(edit self, tie: Tie, entity: Size, edit pairs: Pairs) {
 
 // Brings a circle's support into line with its size.
 pub fn Circles.settle(edit self, tie: Tie, edit pairs: Pairs) {
-  claim @weights == old @weights and @is_settled(tie) and pairs.has_pairs_of(old pairs)
+  proved require @are_credited_to(pairs)
+  claim @are_credited_to(pairs) and pairs.has_pairs_of(old pairs)
+  claim @weights == old @weights and @is_settled(tie)
   claim every other: Tie {
     if (old self).is_settled(other) { @is_settled(other) }
   }

@@ -65,6 +65,7 @@ pub proof fn ties_are_true(
   require every tie in ties { neighbors.shows(tie, left, right) }
   require ties.all_distinct(tie => (tie.left_link, tie.direction))
   claim is_true_evidence(evidence, candidate, stage)
+  claim evidence.sum(item => item.support.units) == ties.sum(tie => tie.support.units)
 
   prove every at, item in evidence { is_true_item(item, candidate, stage) } by {
     tie_is_true(neighbors, stage, candidate, left, right, ties[at], item)

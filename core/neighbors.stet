@@ -5,6 +5,7 @@ import ./circles { Circle, Circles, Tie }
 import ./input { Score }
 import ./numbered { Link }
 import ./pairs { Pairs }
+import ./sums { matched_sums }
 
 // A link, as seen from one of its ends.
 pub data Arm { link: Size, direction: Direction }
@@ -78,11 +79,7 @@ pub fn Neighbors.shared(self, left: Size, right: Size, entity_of: [Size]) -> Lis
   proved require entity_of == @entity_of and left < entity_of.size and right < entity_of.size
   claim every item in result { @shows(item, left, right) }
   claim result.all_distinct(item => (item.left_link, item.direction))
-  claim every tie, circle in @circles.by_tie {
-    if circle.support > 0 and circle.members.has(left) and circle.members.has(right) {
-      any item in result { @tie_behind(item) == tie }
-    }
-  }
+  claim result.sum(item => item.support.units) == @circles.support_between(left, right)
 
   searched = if @arms[left].size <= @arms[right].size { left } else { right }
   var found = List<Shared>()
@@ -130,6 +127,14 @@ pub fn Neighbors.shared(self, left: Size, right: Size, entity_of: [Size]) -> Lis
     }
   }
 
+  proof matched_sums(
+    found,
+    @circles.by_tie.entry_list(),
+    item => item.support.units,
+    entry => entry.value.support_between(left, right),
+    item => @circles.by_tie.position(@tie_behind(item)) else -1,
+  )
+
   found.sort_by(tie => tie.left_link)
   found
 }
@@ -144,6 +149,8 @@ pub fn Neighbors.absorb(
   edit pairs: Pairs,
 ) {
   proved require is_joined(@entity_of, entity_of, kept, absorbed)
+  proved require @circles.are_credited_to(pairs)
+  claim @circles.are_credited_to(pairs)
   claim @entity_of == entity_of and @links == old @links
   claim @circles.weights == old @circles.weights and pairs.has_pairs_of(old pairs)
 
@@ -152,7 +159,7 @@ pub fn Neighbors.absorb(
   var changed = List<Tie>()
   for at, arm in moved {
     invariant @circles.weights == old @circles.weights and @arms.size == entity_of.size
-    invariant pairs.has_pairs_of(old pairs)
+    invariant @circles.are_credited_to(pairs) and pairs.has_pairs_of(old pairs)
     invariant has_own_arms(@arms, @links, entity_of)
     invariant every later in at..moved.size { not @arms[kept].has(moved[later]) }
     invariant every other: Arm {
@@ -204,7 +211,8 @@ pub fn Neighbors.absorb(
   // This waits for the end, since most circles lose one member and gain another.
   spec unsettled = @circles
   for at, tie in changed {
-    invariant @circles.weights == unsettled.weights and pairs.has_pairs_of(old pairs)
+    invariant @circles.weights == unsettled.weights
+    invariant @circles.are_credited_to(pairs) and pairs.has_pairs_of(old pairs)
     invariant every other: Tie { @circles.is_settled(other) or changed[at..].has(other) }
     invariant every other: Tie {
       every entity: Size {

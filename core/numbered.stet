@@ -170,6 +170,7 @@ spec fn numbers_candidates(
   numbered.size == candidates.size and every at, pair in numbered {
     ids.position(candidates[at].left) == pair.left
       and ids.position(candidates[at].right) == pair.right
+      and candidates[at].score == pair.score
   }
 }
 

@@ -278,7 +278,12 @@ pub spec fn Pairs.has_setup_of(self, before: Pairs) -> Bool {
 }
 
 pub spec fn Pairs.has_pairs_of(self, before: Pairs) -> Bool {
-  @has_setup_of(before) and identical(@partners, before.partners) and @ends == before.ends
+  @has_setup_of(before)
+    and identical(@partners, before.partners)
+    and @ends == before.ends
+    and every at, support in @queue.supports {
+      (support is none) == (before.queue.supports[at] is none)
+    }
 }
 
 pub spec fn Pairs.agrees_at(self, before: Pairs, a: Size, b: Size) -> Bool {
