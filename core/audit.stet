@@ -15,6 +15,7 @@ pub spec fn is_justified(merge: Merge, stage: Stage) -> Bool {
     and stage.catalog.candidates.has(merge.candidate)
     and not stage.joins(merge.candidate.left, merge.candidate.right)
     and merge.score >= stage.options.threshold
+    and merge.score.units == stage.score_of(merge.candidate)
     and merge.score.units
       == merge.candidate.score.units + merge.evidence.sum(item => item.support.units)
     and is_true_evidence(merge.evidence, merge.candidate, stage)

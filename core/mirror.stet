@@ -1,6 +1,8 @@
 // Proves that the circles, which the search keeps in numbers, say what scoring.stet does.
+import ./account { Direction }
 import ./audit { adds_up_to }
-import ./circles { Circle }
+import ./circles { Circle, Tie }
+import ./input { Candidate }
 import ./neighbors { Arm, Neighbors, covers, is_between_entities, makes, owner, reversed, tie_made }
 import ./numbered { Numbered }
 import ./scoring { Stage, near }
@@ -184,4 +186,118 @@ pub proof fn weighed_circle(neighbors: Neighbors, stage: Stage, arm: Arm, circle
     entry => entry.value,
   )
   prove neighbors.circles.is_settled(tie)
+}
+
+// The circles give two entities just the support that the catalog's links do.
+pub proof fn whole_support(
+  neighbors: Neighbors,
+  stage: Stage,
+  candidate: Candidate,
+  left: Size,
+  right: Size,
+) {
+  require mirrors(neighbors, stage)
+  require is_in(neighbors, stage, candidate.left, left),
+    is_in(neighbors, stage, candidate.right, right)
+  claim stage.score_of(candidate)
+    == candidate.score.units + neighbors.circles.support_between(left, right)
+
+  one_direction(neighbors, stage, candidate, left, right, :outgoing)
+  one_direction(neighbors, stage, candidate, left, right, :incoming)
+}
+
+spec fn part_toward(
+  direction: Direction,
+  entry: MapEntry<Tie, Circle>,
+  left: Size,
+  right: Size,
+) -> Int {
+  if entry.key.direction == direction { entry.value.support_between(left, right) } else { 0 }
+}
+
+proof fn one_direction(
+  neighbors: Neighbors,
+  stage: Stage,
+  candidate: Candidate,
+  left: Size,
+  right: Size,
+  direction: Direction,
+) {
+  spec entries = neighbors.circles.by_tie.entry_list()
+
+  require mirrors(neighbors, stage)
+  require is_in(neighbors, stage, candidate.left, left),
+    is_in(neighbors, stage, candidate.right, right)
+
+  claim stage.support_toward(direction, candidate)
+    == entries.sum(entry => part_toward(direction, entry, left, right))
+
+  (links, entity_of) = (neighbors.links, neighbors.entity_of)
+  prove every at in 0..links.size {
+    stage.support_at(at, direction, candidate)
+      == part_at(neighbors, Arm { link: at, direction }, left, right)
+  } by {
+    one_link(neighbors, stage, candidate, left, right, Arm { link: at, direction })
+  }
+
+  prove every tie, circle in neighbors.circles.by_tie {
+    if circle.members.get(left) is some(at) { makes(links, entity_of, at, tie, left) }
+  } by {
+    prove neighbors.circles.link_of(tie, left) == circle.members.get(left)
+  }
+
+  matched_sums(
+    neighbors.circles.by_tie.entry_list(),
+    range_list(0, links.size),
+    entry => part_toward(direction, entry, left, right),
+    at => stage.support_at(at, direction, candidate),
+    entry => entry.value.members.get(left) else -1,
+  )
+}
+
+// What a circle gives a pair, if the left entity is in it by this arm.
+spec fn part_at(neighbors: Neighbors, arm: Arm, left: Size, right: Size) -> Int {
+  circle =
+    neighbors.circles.by_tie.get(tie_made(neighbors.links, neighbors.entity_of, arm)) else return 0
+  if circle.members.get(left) == arm.link { circle.support_between(left, right) } else { 0 }
+}
+
+proof fn one_link(
+  neighbors: Neighbors,
+  stage: Stage,
+  candidate: Candidate,
+  left: Size,
+  right: Size,
+  arm: Arm,
+) {
+  require mirrors(neighbors, stage), arm.link < stage.catalog.links.size
+  require is_in(neighbors, stage, candidate.left, left),
+    is_in(neighbors, stage, candidate.right, right)
+  claim stage.support_at(arm.link, arm.direction, candidate) == part_at(neighbors, arm, left, right)
+
+  tie = tie_made(neighbors.links, neighbors.entity_of, arm)
+  link = stage.catalog.links[arm.link]
+  counted_link(neighbors, stage, arm)
+  one_end(neighbors, stage, arm, candidate.left, left)
+  prove (stage.counts(arm.link) and stage.joins(near(link, arm.direction), candidate.left))
+    == (neighbors.circles.link_of(tie, left) == arm.link)
+  prove every other, other_link in stage.catalog.links {
+    (stage.shares(other, link, arm.direction)
+        and stage.joins(near(other_link, arm.direction), candidate.right))
+      == (neighbors.circles.link_of(tie, right) == other)
+  } by {
+    counted_link(neighbors, stage, Arm { ..arm, link: other })
+    same_tie(neighbors, stage, Arm { ..arm, link: other }, arm)
+    one_end(neighbors, stage, Arm { ..arm, link: other }, candidate.right, right)
+  }
+
+  if neighbors.circles.link_of(tie, right) is some(other) {
+    prove other < stage.catalog.links.size
+      and stage.shares(other, link, arm.direction)
+      and stage.joins(near(stage.catalog.links[other], arm.direction), candidate.right)
+  }
+
+  if neighbors.circles.by_tie.get(tie) is some(circle) {
+    weighed_circle(neighbors, stage, arm, circle)
+  }
 }

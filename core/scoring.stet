@@ -1,7 +1,7 @@
-// Says what links are worth, in terms of the input and a list of merges alone. None of this runs.
+// Says what a pair scores, in terms of the input and a list of merges alone. None of this runs.
 // It's what the search's running scores are proved against, so it mustn't share their code.
 import ./account { Direction, Merge, joins }
-import ./input { Catalog, Link, Options }
+import ./input { Candidate, Catalog, Link, Options }
 
 // The input, and the merges that have been made so far.
 pub spec data Stage { catalog: Catalog, options: Options, merges: List<Merge> }
@@ -57,4 +57,27 @@ pub spec fn Stage.weight_of(self, link: Link) -> Int {
 pub spec fn Stage.support_of(self, link: Link, direction: Direction) -> Int {
   shared_by = @shared_by(link, direction)
   if shared_by < 2 { 0 } else { @weight_of(link) / (shared_by - 1) }
+}
+
+// What the link at this position adds to a candidate. It has to tie the left entity to a neighbor
+// that the right one has too.
+pub spec fn Stage.support_at(self, at: Int, direction: Direction, candidate: Candidate) -> Int {
+  link = @catalog.links.get(at) else return 0
+  is_shared = @counts(at)
+    and @joins(near(link, direction), candidate.left)
+    and any other, other_link in @catalog.links {
+      @shares(other, link, direction) and @joins(near(other_link, direction), candidate.right)
+    }
+
+  if is_shared { @support_of(link, direction) } else { 0 }
+}
+
+pub spec fn Stage.support_toward(self, direction: Direction, candidate: Candidate) -> Int {
+  range_list(0, @catalog.links.size).sum(at => @support_at(at, direction, candidate))
+}
+
+pub spec fn Stage.score_of(self, candidate: Candidate) -> Int {
+  candidate.score.units
+    + @support_toward(:outgoing, candidate)
+    + @support_toward(:incoming, candidate)
 }

@@ -4,7 +4,7 @@ import ./audit { adds_up_to, is_sound_account, one_more_merge, one_more_sound_me
 import ./evidence
 import ./history { History }
 import ./input { Catalog, Options }
-import ./mirror { following_mirrors, record_is_in }
+import ./mirror { following_mirrors, record_is_in, whole_support }
 import ./numbered { Numbered }
 import ./partition { Partition }
 import ./scorer { Scorer }
@@ -60,6 +60,7 @@ pub fn run(catalog: Catalog, numbered: Numbered, options: Options) -> Outcome {
         merge.candidate.right,
         numbered.candidates[candidate].right,
       )
+      whole_support(scorer.neighbors, stage, merge.candidate, left, right)
       evidence.ties_are_true(
         scorer.neighbors, stage, merge.candidate, left, right, ties, merge.evidence,
       )
