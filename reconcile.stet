@@ -46,6 +46,7 @@ pub fn resolve(catalog: Catalog, options: Options = Options {}) -> Resolution fa
   claim if succeeds { result.keeps_links(catalog.links) }
   claim if succeeds { result.follows_from_merges(catalog.records) }
   claim if succeeds { audit.is_sound_account(result.merges, catalog, options) }
+  claim if succeeds { audit.is_finished(result.merges, catalog, options) }
 
   input.check_weights(options)
   numbered = Numbered(catalog)

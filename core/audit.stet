@@ -3,22 +3,43 @@ import ./account { Evidence, Merge, joins }
 import ./input { Candidate, Catalog, Options }
 import ./scoring { Stage, far, near }
 
-// Each merge is justified by the catalog and the merges before it.
+// Each merge is justified by the catalog and the merges before it, and was the strongest one then.
 pub spec fn is_sound_account(merges: [Merge], catalog: Catalog, options: Options) -> Bool {
   every at, merge in merges {
-    is_justified(merge, Stage { catalog, options, merges: merges[..at] })
+    stage = Stage { catalog, options, merges: merges[..at] }
+    is_justified(merge, stage) and is_strongest(merge.candidate, stage)
   }
 }
 
 pub spec fn is_justified(merge: Merge, stage: Stage) -> Bool {
   merge.index == stage.merges.size
     and stage.catalog.candidates.has(merge.candidate)
-    and not stage.joins(merge.candidate.left, merge.candidate.right)
+    and stage.may_merge(merge.candidate)
     and merge.score >= stage.options.threshold
     and merge.score.units == stage.score_of(merge.candidate)
     and merge.score.units
       == merge.candidate.score.units + merge.evidence.sum(item => item.support.units)
     and is_true_evidence(merge.evidence, merge.candidate, stage)
+}
+
+// No candidate that may merge scores more, and no earlier one scores as much.
+pub spec fn is_strongest(candidate: Candidate, stage: Stage) -> Bool {
+  any at, chosen in stage.catalog.candidates {
+    chosen == candidate and every other, rival in stage.catalog.candidates {
+      if stage.may_merge(rival) {
+        stage.score_of(rival) < stage.score_of(chosen)
+          or (stage.score_of(rival) == stage.score_of(chosen) and other >= at)
+      }
+    }
+  }
+}
+
+// After these merges, no candidate that may merge meets the threshold.
+pub spec fn is_finished(merges: [Merge], catalog: Catalog, options: Options) -> Bool {
+  stage = Stage { catalog, options, merges }
+  every candidate in catalog.candidates {
+    if stage.may_merge(candidate) { stage.score_of(candidate) < options.threshold.units }
+  }
 }
 
 // Each item is true, and no two are about the same neighbor, relation and direction.
@@ -92,5 +113,6 @@ pub proof fn one_more_sound_merge(
 ) {
   require is_sound_account(earlier, catalog, options),
     is_justified(merge, Stage { catalog, options, merges: earlier })
+  require is_strongest(merge.candidate, Stage { catalog, options, merges: earlier })
   claim is_sound_account(earlier + [merge], catalog, options)
 }

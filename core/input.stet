@@ -82,6 +82,12 @@ pub spec fn Catalog.has_id(self, id: Text) -> Bool {
   any record in @records { record.id == id }
 }
 
+pub spec fn Catalog.differ_in_kind(self, left: Text, right: Text) -> Bool {
+  any a in @records {
+    any b in @records { a.id == left and b.id == right and a.kind != b.kind }
+  }
+}
+
 pub spec fn has_unique_ids(records: [Record]) -> Bool {
   every b in 0..records.size {
     every a in 0..b { records[a].id != records[b].id }

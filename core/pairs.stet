@@ -250,6 +250,11 @@ pub spec fn Pairs.support_of(self, a: Size, b: Size) -> Score? {
   }
 }
 
+// Whether the two are a pair that has been taken from the queue.
+pub spec fn Pairs.is_closed(self, a: Size, b: Size) -> Bool {
+  @candidate_of(a, b) is not none and @support_of(a, b) is none
+}
+
 // Whether a candidate starts higher than another, or as high and no later.
 pub spec fn Pairs.is_as_good(self, candidate: Size, other: Size) -> Bool {
   @queue.starting_scores.get(candidate) is some(score)

@@ -22,6 +22,11 @@ pub type Partition {
       record < @kinds.size and @marks[@entity_of[record]].has(mark)
     }
   }
+  claim every entity, marks in @marks {
+    every mark in marks {
+      mark < @distinct.size and @has_one_of(entity, @distinct[mark])
+    }
+  }
   // Records of different kinds are never together.
   claim every record, entity in @entity_of { @kinds[record] == @kinds[entity] }
   // Nor are records that were declared distinct.
@@ -46,6 +51,10 @@ pub fn Partition.new(kinds: [Size], distinct: [List<Size>]) -> Partition {
       every record in distinct[done] { marks[record].has(done) }
     }
 
+    invariant every record, own in marks {
+      every other in own { other < distinct.size and distinct[other].has(record) }
+    }
+
     for record in group { marks[record].add(mark) }
   }
 
@@ -60,6 +69,8 @@ pub fn Partition.new(kinds: [Size], distinct: [List<Size>]) -> Partition {
 
 // This takes as long as the absorbed entity is large, and so does `join`.
 pub fn Partition.can_join(self, kept: Size, absorbed: Size) -> Bool {
+  claim result == (kept != absorbed and not @clashes(kept, absorbed))
+
   kept != absorbed
     and @kinds[kept] == @kinds[absorbed]
     and not @marks[absorbed].any(mark => @marks[kept].has(mark))
@@ -73,6 +84,12 @@ pub fn Partition.join(edit self, kept: Size, absorbed: Size) {
     @entity_of[record] == if entity == absorbed { kept } else { entity }
   }
 
+  claim every a: Size {
+    every b: Size {
+      if a != absorbed and b != absorbed and (old self).clashes(a, b) { @clashes(a, b) }
+    }
+  }
+
   moved = replace(edit @members[absorbed], [])
   for record in moved { @entity_of[record] = kept }
   @members[kept].extend(moved)
@@ -83,3 +100,13 @@ pub fn Partition.join(edit self, kept: Size, absorbed: Size) {
 
 // How much work it is to absorb this entity.
 pub fn Partition.bulk(self, entity: Size) -> Int { @members[entity].size + @marks[entity].size }
+
+// Whether two entities are of different kinds, or have records that were declared distinct.
+pub spec fn Partition.clashes(self, a: Size, b: Size) -> Bool {
+  @kinds.get(a) != @kinds.get(b)
+    or any group in @distinct { @has_one_of(a, group) and @has_one_of(b, group) }
+}
+
+pub spec fn Partition.has_one_of(self, entity: Size, records: [Size]) -> Bool {
+  any record in records { @entity_of.get(record) == entity }
+}

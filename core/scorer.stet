@@ -33,6 +33,10 @@ pub fn Scorer.new(numbered: Numbered, options: Options, partition: Partition) ->
   proved require numbered.is_in_range() and options.is_well_formed()
   proved require partition.entity_of == range_list(0, numbered.kinds.size)
   claim result.is_for(numbered, options) and result.neighbors.entity_of == partition.entity_of
+  claim result.represents_all()
+  claim every a: Size {
+    every b: Size { not result.pairs.is_closed(a, b) }
+  }
 
   weights = numbered.relations.map(relation => options.weight_of(relation))
   starting_scores = numbered.candidates.map(candidate => candidate.score)
@@ -44,6 +48,10 @@ pub fn Scorer.new(numbered: Numbered, options: Options, partition: Partition) ->
 
   for candidate in 0..numbered.candidates.size {
     invariant scorer.is_for(numbered, options) and scorer.neighbors.entity_of == partition.entity_of
+    invariant every done in 0..candidate { scorer.represents(done) }
+    invariant every a: Size {
+      every b: Size { not scorer.pairs.is_closed(a, b) }
+    }
 
     scorer.place(candidate, partition)
   }
@@ -51,13 +59,43 @@ pub fn Scorer.new(numbered: Numbered, options: Options, partition: Partition) ->
   scorer
 }
 
-// Returns the strongest candidate that meets the threshold, and its score.
+// Returns the strongest open candidate that meets the threshold, and its score, and closes its
+// pair.
 pub fn Scorer.pop_strongest(edit self) -> (Size, Score)? {
-  claim @has_setup_of(old self) and identical(@neighbors, old @neighbors)
-  claim if result is some((candidate, score)) {
-    candidate < @candidates.size
-      and score.units == @score_of(candidate)
+  spec before = old self
+  proved require @represents_all()
+  claim @has_setup_of(before) and identical(@neighbors, before.neighbors) and @represents_all()
+  claim match result {
+    some((candidate, score)) => before.is_strongest(candidate)
+      and score.units == before.score_of(candidate)
       and score >= @pairs.queue.threshold
+    none => every candidate in 0..@candidates.size {
+      not before.is_open(candidate) or before.score_of(candidate) < @pairs.queue.threshold.units
+    }
+  }
+
+  claim every a: Size {
+    every b: Size {
+      if @pairs.is_closed(a, b) and not before.pairs.is_closed(a, b) {
+        result is some((candidate, _))
+          and is_same_pair(a, b, @left_of(candidate), @right_of(candidate))
+      }
+    }
+  }
+
+  prove every candidate in 0..@candidates.size {
+    if @is_open(candidate) {
+      @pairs.candidate_of(@left_of(candidate), @right_of(candidate)) is some(best)
+        and @pairs.is_as_good(best, candidate)
+        and @pairs.queue.supports[best] is not none
+        and @pairs.queue.score_of(best) - @candidates[best].score.units
+          == @score_of(candidate) - @candidates[candidate].score.units
+    }
+  }
+
+  prove every candidate, support in @pairs.queue.supports {
+    support is none
+      or (@is_open(candidate) and @pairs.queue.score_of(candidate) == @score_of(candidate))
   }
 
   @pairs.pop_strongest()
@@ -66,12 +104,21 @@ pub fn Scorer.pop_strongest(edit self) -> (Size, Score)? {
 // The partition has to show the merge already.
 pub fn Scorer.absorb(edit self, kept: Size, absorbed: Size, partition: Partition) {
   proved require is_joined(@neighbors.entity_of, partition.entity_of, kept, absorbed)
+  proved require @represents_all()
   claim @has_setup_of(old self) and @neighbors.entity_of == partition.entity_of
+  claim @represents_all() and @closes_nothing(old self, absorbed)
 
   displaced = @pairs.remove_entity(absorbed)
   @neighbors.absorb(kept, absorbed, partition.entity_of, edit @pairs)
-  for candidate in displaced {
+  for at, candidate in displaced {
     invariant @has_setup_of(old self) and @neighbors.entity_of == partition.entity_of
+    invariant @closes_nothing(old self, absorbed)
+    invariant every other in 0..@candidates.size {
+      @represents(other) or any waiting in displaced[at..] {
+        @pairs.is_as_good(waiting, other)
+          and is_same_pair(@left_of(waiting), @right_of(waiting), @left_of(other), @right_of(other))
+      }
+    }
 
     @place(candidate, partition)
   }
@@ -81,6 +128,14 @@ pub fn Scorer.absorb(edit self, kept: Size, absorbed: Size, partition: Partition
 fn Scorer.place(edit self, candidate: Size, partition: Partition) {
   proved require @neighbors.entity_of == partition.entity_of
   claim @has_setup_of(old self) and identical(@neighbors, old @neighbors)
+  claim @represents(candidate)
+  claim every other in 0..@candidates.size {
+    if (old self).represents(other) { @represents(other) }
+  }
+
+  claim every a: Size {
+    every b: Size { @pairs.is_closed(a, b) == (old @pairs).is_closed(a, b) }
+  }
 
   left = partition.entity_of[@candidates[candidate].left]
   right = partition.entity_of[@candidates[candidate].right]
@@ -112,6 +167,42 @@ pub spec fn Scorer.right_of(self, candidate: Size) -> Size {
 pub spec fn Scorer.score_of(self, candidate: Size) -> Int {
   (@candidates.get(candidate)?.score.units else 0)
     + @neighbors.circles.support_between(@left_of(candidate), @right_of(candidate))
+}
+
+// Whether a candidate is within one entity, or its pair goes by one that's at least as good.
+pub spec fn Scorer.represents(self, candidate: Size) -> Bool {
+  (left, right) = (@left_of(candidate), @right_of(candidate))
+  left == right
+    or (@pairs.candidate_of(left, right) is some(best) and @pairs.is_as_good(best, candidate))
+}
+
+pub spec fn Scorer.represents_all(self) -> Bool {
+  every candidate in 0..@candidates.size { @represents(candidate) }
+}
+
+pub spec fn Scorer.is_open(self, candidate: Size) -> Bool {
+  (left, right) = (@left_of(candidate), @right_of(candidate))
+  candidate < @candidates.size and left != right and not @pairs.is_closed(left, right)
+}
+
+pub spec fn Scorer.is_strongest(self, candidate: Size) -> Bool {
+  @is_open(candidate) and every other in 0..@candidates.size {
+    if @is_open(other) {
+      @score_of(other) < @score_of(candidate)
+        or (@score_of(other) == @score_of(candidate) and other >= candidate)
+    }
+  }
+}
+
+// Each closed pair was closed before, and isn't one of the absorbed entity's.
+pub spec fn Scorer.closes_nothing(self, before: Scorer, absorbed: Size) -> Bool {
+  every a: Size {
+    every b: Size {
+      if @pairs.is_closed(a, b) {
+        a != absorbed and b != absorbed and before.pairs.is_closed(a, b)
+      }
+    }
+  }
 }
 
 pub spec fn Scorer.is_for(self, numbered: Numbered, options: Options) -> Bool {

@@ -81,3 +81,14 @@ pub spec fn Stage.score_of(self, candidate: Candidate) -> Int {
     + @support_toward(:outgoing, candidate)
     + @support_toward(:incoming, candidate)
 }
+
+// Whether a candidate's entities are two of one kind, with no records that were declared distinct.
+pub spec fn Stage.may_merge(self, candidate: Candidate) -> Bool {
+  not @joins(candidate.left, candidate.right) and not @forbids(candidate.left, candidate.right)
+}
+
+pub spec fn Stage.forbids(self, left: Text, right: Text) -> Bool {
+  @catalog.differ_in_kind(left, right) or any group in @catalog.distinct {
+    (any id in group { @joins(id, left) }) and (any id in group { @joins(id, right) })
+  }
+}

@@ -1,10 +1,13 @@
 // Merges the strongest pair, again and again, until none qualifies.
 import ./account { Merge }
-import ./audit { adds_up_to, is_sound_account, one_more_merge, one_more_sound_merge }
-import ./evidence
+import ./audit {
+  adds_up_to, is_finished, is_justified, is_sound_account, is_strongest, one_more_merge,
+  one_more_sound_merge,
+}
+import ./choice { closes_only_clashes, is_in_step, none_is_overlooked, one_candidate }
+import ./evidence { ties_are_true }
 import ./history { History }
 import ./input { Catalog, Options }
-import ./mirror { following_mirrors, record_is_in, whole_support }
 import ./numbered { Numbered }
 import ./partition { Partition }
 import ./scorer { Scorer }
@@ -17,16 +20,19 @@ pub fn run(catalog: Catalog, numbered: Numbered, options: Options) -> Outcome {
   claim result.partition.kinds == numbered.kinds and result.partition.distinct == numbered.distinct
   claim adds_up_to(result.merges, numbered.ids, result.partition.entity_of)
   claim is_sound_account(result.merges, catalog, options)
+  claim is_finished(result.merges, catalog, options)
 
   var partition = Partition(numbered.kinds, numbered.distinct), merges = List<Merge>()
   var scorer = Scorer(numbered, options, partition), history = History(numbered.kinds.size)
-  while scorer.pop_strongest() is some((candidate, score)) {
-    invariant partition.kinds == numbered.kinds and partition.distinct == numbered.distinct
-    invariant adds_up_to(merges, numbered.ids, partition.entity_of)
+  loop {
+    invariant is_in_step(scorer, partition, numbered, Stage { catalog, options, merges })
+    invariant scorer.represents_all() and closes_only_clashes(scorer, partition)
     invariant is_sound_account(merges, catalog, options)
-    invariant scorer.neighbors.entity_of == partition.entity_of
-    invariant scorer.is_for(numbered, options)
 
+    spec stage = Stage { catalog, options, merges }
+    spec scored = scorer
+    proof none_is_overlooked(scorer, partition, numbered, stage)
+    (candidate, score) = scorer.pop_strongest() else break
     left = partition.entity_of[numbered.candidates[candidate].left]
     right = partition.entity_of[numbered.candidates[candidate].right]
 
@@ -43,38 +49,21 @@ pub fn run(catalog: Catalog, numbered: Numbered, options: Options) -> Outcome {
       score,
     }
 
-    proof {
-      stage = Stage { catalog, options, merges }
-      following_mirrors(scorer.neighbors, numbered, stage)
-      record_is_in(
-        scorer.neighbors,
-        numbered,
-        stage,
-        merge.candidate.left,
-        numbered.candidates[candidate].left,
-      )
-      record_is_in(
-        scorer.neighbors,
-        numbered,
-        stage,
-        merge.candidate.right,
-        numbered.candidates[candidate].right,
-      )
-      whole_support(scorer.neighbors, stage, merge.candidate, left, right)
-      evidence.ties_are_true(
-        scorer.neighbors, stage, merge.candidate, left, right, ties, merge.evidence,
-      )
-    }
+    proof one_candidate(scored, partition, numbered, stage, candidate)
+    proof ties_are_true(scorer.neighbors, stage, merge.candidate, left, right, ties, merge.evidence)
+    prove is_justified(merge, stage)
+    prove is_strongest(merge.candidate, stage)
 
     spec before = partition.entity_of
-    spec earlier = merges
     spec made = merge
     history.add(kept, absorbed, merges.size)
     merges.push(merge)
     partition.join(kept, absorbed)
     scorer.absorb(kept, absorbed, partition)
-    proof one_more_merge(earlier, made, numbered.ids, before, partition.entity_of, kept, absorbed)
-    proof one_more_sound_merge(earlier, made, catalog, options)
+    proof one_more_merge(
+      stage.merges, made, numbered.ids, before, partition.entity_of, kept, absorbed,
+    )
+    proof one_more_sound_merge(stage.merges, made, catalog, options)
   }
 
   Outcome { partition, merges }

@@ -1,0 +1,104 @@
+// Proves that what the scorer and the partition say about each candidate is what scoring.stet does.
+import ./audit { adds_up_to }
+import ./mirror { following_mirrors, follows, is_in, mirrors, record_is_in, whole_support }
+import ./numbered { Numbered }
+import ./partition { Partition }
+import ./scorer { Scorer }
+import ./scoring { Stage }
+
+// What the search keeps true between merges.
+pub spec fn is_in_step(
+  scorer: Scorer,
+  partition: Partition,
+  numbered: Numbered,
+  stage: Stage,
+) -> Bool {
+  follows(scorer.neighbors, numbered, stage)
+    and scorer.is_for(numbered, stage.options)
+    and scorer.neighbors.entity_of == partition.entity_of
+    and partition.kinds == numbered.kinds
+    and partition.distinct == numbered.distinct
+}
+
+// Only a pair that can never merge has been given up on.
+pub spec fn closes_only_clashes(scorer: Scorer, partition: Partition) -> Bool {
+  every a: Size {
+    every b: Size {
+      if scorer.pairs.is_closed(a, b) { partition.clashes(a, b) }
+    }
+  }
+}
+
+pub proof fn one_candidate(
+  scorer: Scorer,
+  partition: Partition,
+  numbered: Numbered,
+  stage: Stage,
+  at: Size,
+) {
+  spec candidate = stage.catalog.candidates[at]
+  spec left = scorer.left_of(at)
+  spec right = scorer.right_of(at)
+
+  require is_in_step(scorer, partition, numbered, stage), at < stage.catalog.candidates.size
+
+  claim mirrors(scorer.neighbors, stage)
+  claim is_in(scorer.neighbors, stage, candidate.left, left)
+  claim is_in(scorer.neighbors, stage, candidate.right, right)
+  claim stage.score_of(candidate) == scorer.score_of(at)
+  claim stage.may_merge(candidate) == (left != right and not partition.clashes(left, right))
+
+  ends = numbered.candidates[at]
+  following_mirrors(scorer.neighbors, numbered, stage)
+  record_is_in(scorer.neighbors, numbered, stage, candidate.left, ends.left)
+  record_is_in(scorer.neighbors, numbered, stage, candidate.right, ends.right)
+  whole_support(scorer.neighbors, stage, candidate, left, right)
+  same_clashes(partition, numbered, stage, candidate.left, candidate.right, ends.left, ends.right)
+}
+
+proof fn same_clashes(
+  partition: Partition,
+  numbered: Numbered,
+  stage: Stage,
+  left: Text,
+  right: Text,
+  first: Size,
+  second: Size,
+) {
+  require numbered.stands_for(stage.catalog),
+    adds_up_to(stage.merges, numbered.ids, partition.entity_of)
+  require partition.kinds == numbered.kinds, partition.distinct == numbered.distinct
+  require numbered.ids.position(left) == first, numbered.ids.position(right) == second
+  claim stage.forbids(left, right)
+    == partition.clashes(partition.entity_of[first], partition.entity_of[second])
+
+  records = stage.catalog.records
+  prove records[first].id == left and records[second].id == right
+  prove stage.catalog.differ_in_kind(left, right) == (records[first].kind != records[second].kind)
+  prove every at, group in stage.catalog.distinct {
+    (any id in group { stage.joins(id, left) })
+      == partition.has_one_of(partition.entity_of[first], numbered.distinct[at])
+  }
+
+  prove every at, group in stage.catalog.distinct {
+    (any id in group { stage.joins(id, right) })
+      == partition.has_one_of(partition.entity_of[second], numbered.distinct[at])
+  }
+}
+
+// A candidate that may merge is one that the scorer still considers, and at the same score.
+pub proof fn none_is_overlooked(
+  scorer: Scorer,
+  partition: Partition,
+  numbered: Numbered,
+  stage: Stage,
+) {
+  require is_in_step(scorer, partition, numbered, stage), closes_only_clashes(scorer, partition)
+  claim every at, candidate in stage.catalog.candidates {
+    if stage.may_merge(candidate) {
+      scorer.is_open(at) and stage.score_of(candidate) == scorer.score_of(at)
+    }
+  } by {
+    one_candidate(scorer, partition, numbered, stage, at)
+  }
+}
