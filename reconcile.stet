@@ -7,6 +7,7 @@ import ./core/account
 import ./core/audit
 import ./core/chain { Forest }
 import ./core/entities
+import ./core/harm
 import ./core/input
 import ./core/numbered { Numbered }
 import ./core/search
@@ -47,10 +48,14 @@ pub fn resolve(catalog: Catalog, options: Options = Options {}) -> Resolution fa
   claim if succeeds { result.follows_from_merges(catalog.records) }
   claim if succeeds { audit.is_sound_account(result.merges, catalog, options) }
   claim if succeeds { audit.is_finished(result.merges, catalog, options) }
+  claim if succeeds { harm.misses_no_sure_pair(result.merges, catalog, options) }
+  claim if succeeds { harm.discounts_crowds(result.merges, catalog, options) }
 
   input.check_weights(options)
   numbered = Numbered(catalog)
   outcome = search.run(catalog, numbered, options)
+  proof harm.no_sure_pair_is_missed(outcome.merges, catalog, options)
+  proof harm.crowds_are_discounted(outcome.merges, catalog, options)
   entity_by_record = entities.renumber(outcome.partition.entity_of)
   forest = Forest(numbered.ids, outcome.merges)
 

@@ -53,6 +53,23 @@ pub spec fn joins(merges: [Merge], a: Text, b: Text) -> Bool {
     or (joins(earlier, a, right) and joins(earlier, left, b))
 }
 
+pub proof fn joining_is_an_equivalence(merges: [Merge]) {
+  claim every a: Text { joins(merges, a, a) }
+  claim every a: Text {
+    every b: Text { joins(merges, a, b) == joins(merges, b, a) }
+  }
+
+  claim every a: Text {
+    every b: Text {
+      every c: Text {
+        if joins(merges, a, b) and joins(merges, b, c) { joins(merges, a, c) }
+      }
+    }
+  }
+
+  if merges.size > 0 { joining_is_an_equivalence(merges[..merges.size - 1]) }
+}
+
 // A line for the merge, and an indented one for each piece of evidence.
 Merge is Shown {
   fn text(self) -> Text {

@@ -1,0 +1,122 @@
+// Two things that a user would never want, whatever the formula for a score is. They're worded
+// without it, so a slip in scoring.stet that the search shared would still break one of them.
+import ./account { Direction, Evidence, Merge, joining_is_an_equivalence }
+import ./audit { is_finished, is_sound_account }
+import ./input { Catalog, Link, Options }
+import ./scoring { Stage, far, near }
+
+// Links never hold a pair back. One that meets the threshold by its starting score ends up
+// together, unless that would join different kinds or distinct records.
+pub spec fn misses_no_sure_pair(merges: [Merge], catalog: Catalog, options: Options) -> Bool {
+  end = Stage { catalog, options, merges }
+  every pair in catalog.candidates {
+    if pair.score >= options.threshold {
+      end.joins(pair.left, pair.right) or end.forbids(pair.left, pair.right)
+    }
+  }
+}
+
+// A common neighbor never counts for much. If some n entities were linked to it in the same way
+// when a merge was made, it added at most its weight over n - 1.
+pub spec fn discounts_crowds(merges: [Merge], catalog: Catalog, options: Options) -> Bool {
+  every at, merge in merges {
+    every item in merge.evidence {
+      is_discounted(item, Stage { catalog, options, merges: merges[..at] })
+    }
+  }
+}
+
+pub spec fn is_discounted(item: Evidence, stage: Stage) -> Bool {
+  every crowd: List<Link> {
+    if is_crowd(crowd, item.left_link, item.direction, stage) {
+      item.support.units * (crowd.size - 1) <= stage.weight_of(item.left_link)
+    }
+  }
+}
+
+// Whether these are links of the catalog that tie different entities to the given link's neighbor.
+pub spec fn is_crowd(crowd: [Link], link: Link, direction: Direction, stage: Stage) -> Bool {
+  (every other in crowd {
+    stage.catalog.links.has(other)
+      and other.relation == link.relation
+      and stage.joins(far(other, direction), far(link, direction))
+      and not stage.joins(other.from, other.to)
+  })
+    and every b in 0..crowd.size {
+      every a in 0..b {
+        not stage.joins(near(crowd[a], direction), near(crowd[b], direction))
+      }
+    }
+}
+
+pub proof fn no_sure_pair_is_missed(merges: [Merge], catalog: Catalog, options: Options) {
+  require options.is_well_formed(), is_finished(merges, catalog, options)
+  claim misses_no_sure_pair(merges, catalog, options)
+
+  end = Stage { catalog, options, merges }
+  prove every link in catalog.links { end.weight_of(link) >= 0 }
+  prove every pair in catalog.candidates { end.score_of(pair) >= pair.score.units }
+}
+
+pub proof fn crowds_are_discounted(merges: [Merge], catalog: Catalog, options: Options) {
+  require is_sound_account(merges, catalog, options)
+  claim discounts_crowds(merges, catalog, options)
+
+  prove every at, merge in merges {
+    every item in merge.evidence {
+      is_discounted(item, Stage { catalog, options, merges: merges[..at] })
+    }
+  } by {
+    item_is_discounted(item, Stage { catalog, options, merges: merges[..at] })
+  }
+}
+
+proof fn item_is_discounted(item: Evidence, stage: Stage) {
+  require item.support > 0, item.support.units == stage.support_of(item.left_link, item.direction)
+  claim is_discounted(item, stage)
+
+  prove every crowd: List<Link> {
+    if is_crowd(crowd, item.left_link, item.direction, stage) {
+      item.support.units * (crowd.size - 1) <= stage.weight_of(item.left_link)
+    }
+  } by {
+    crowd_is_counted(crowd, item.left_link, item.direction, stage)
+    shared_by = stage.shared_by(item.left_link, item.direction)
+    scaling_keeps_order(crowd.size - 1, shared_by - 1, item.support.units)
+  }
+}
+
+proof fn crowd_is_counted(crowd: [Link], link: Link, direction: Direction, stage: Stage) {
+  require is_crowd(crowd, link, direction, stage)
+  claim crowd.size <= stage.shared_by(link, direction)
+
+  links = stage.catalog.links
+  firsts = crowd.map(other => first_like(other, stage))
+  prove every at, first in firsts {
+    stage.shares(first, link, direction) and stage.say_the_same(links[first], crowd[at])
+  } by {
+    first_one_counts(crowd[at], link, direction, stage)
+  }
+
+  prove firsts.all_distinct(first => first) by { joining_is_an_equivalence(stage.merges) }
+  counted = range_list(0, links.size).filter(at => stage.shares(at, link, direction))
+  filter_is(range_list(0, links.size), at => stage.shares(at, link, direction))
+  prove every first in firsts {
+    range_list(0, links.size)[first] == first and counted.has(first)
+  }
+
+  pigeonhole(firsts, first => first, counted)
+}
+
+proof fn first_one_counts(other: Link, link: Link, direction: Direction, stage: Stage) {
+  require stage.catalog.links.has(other), not stage.joins(other.from, other.to)
+  require stage.have_same_neighbor(other, link, direction)
+  claim stage.shares(first_like(other, stage), link, direction)
+  claim stage.say_the_same(stage.catalog.links[first_like(other, stage)], other)
+
+  joining_is_an_equivalence(stage.merges)
+}
+
+spec fn first_like(link: Link, stage: Stage) -> Int {
+  stage.catalog.links.find_where(other => stage.say_the_same(other, link)) else -1
+}
