@@ -20,6 +20,7 @@ pub spec fn is_justified(merge: Merge, stage: Stage) -> Bool {
     and merge.score.units
       == merge.candidate.score.units + merge.evidence.sum(item => item.support.units)
     and is_true_evidence(merge.evidence, merge.candidate, stage)
+    and every item in merge.evidence { names_earlier_merge(item, stage.merges) }
 }
 
 // No candidate that may merge scores more, and no earlier one scores as much.
@@ -71,6 +72,13 @@ pub spec fn is_true_item(item: Evidence, candidate: Candidate, stage: Stage) -> 
     and item.shared_by == stage.shared_by(first, direction)
     and item.support.units == stage.support_of(first, direction)
     and item.support > 0
+}
+
+// `earlier_merge` is the one that joined the two links' ends at the neighbor.
+pub spec fn names_earlier_merge(item: Evidence, merges: [Merge]) -> Bool {
+  (a, b) = (far(item.left_link, item.direction), far(item.right_link, item.direction))
+  index = item.earlier_merge else return a == b
+  index < merges.size and joins(merges[..index + 1], a, b) and not joins(merges[..index], a, b)
 }
 
 // The records share an entity exactly when the merges join them.

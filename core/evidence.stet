@@ -1,6 +1,6 @@
 // Turns the ties that two entities share into evidence that a caller can read.
-import ./account { Evidence }
-import ./audit { is_true_evidence, is_true_item }
+import ./account { Direction, Evidence, Merge }
+import ./audit { adds_up_to, is_true_evidence, is_true_item, names_earlier_merge }
 import ./history { History }
 import ./input { Candidate, Catalog }
 import ./mirror { counted_link, is_in, mirrors, one_end, same_tie, weighed_circle }
@@ -14,13 +14,17 @@ pub fn from_ties(
   numbered: Numbered,
   history: History,
 ) -> List<Evidence> {
+  proved require every tie in ties { meets(tie, numbered.links, history) }
   claim describes(result, ties, catalog)
+  claim every at, item in result { has_joining_merge(item, ties[at], numbered.links, history) }
 
   ties.map(tie => from_tie(tie, catalog, numbered, history))
 }
 
 fn from_tie(tie: Shared, catalog: Catalog, numbered: Numbered, history: History) -> Evidence {
+  proved require meets(tie, numbered.links, history)
   claim describes_tie(result, tie, catalog)
+  claim has_joining_merge(result, tie, numbered.links, history)
 
   (left, right) = (numbered.links[tie.left_link], numbered.links[tie.right_link])
   (_, left_neighbor) = tie.direction.near_and_far(left.from, left.to)
@@ -47,6 +51,72 @@ pub spec fn describes_tie(item: Evidence, tie: Shared, catalog: Catalog) -> Bool
     and item.direction == tie.direction
     and item.shared_by == tie.shared_by
     and item.support == tie.support
+}
+
+// The record at the neighbor's end of a link.
+spec fn far_record(links: [numbered.Link], at: Size, direction: Direction) -> Size {
+  link = links.get(at) else return 0
+  if direction is :outgoing { link.to } else { link.from }
+}
+
+// Whether a tie's two links now lead to one entity.
+pub spec fn meets(tie: Shared, links: [numbered.Link], history: History) -> Bool {
+  tie.left_link < links.size
+    and tie.right_link < links.size
+    and history.are_together(
+      history.snapshots.size - 1,
+      far_record(links, tie.left_link, tie.direction),
+      far_record(links, tie.right_link, tie.direction),
+    )
+}
+
+pub spec fn has_joining_merge(
+  item: Evidence,
+  tie: Shared,
+  links: [numbered.Link],
+  history: History,
+) -> Bool {
+  history.joined_by(
+    item.earlier_merge,
+    far_record(links, tie.left_link, tie.direction),
+    far_record(links, tie.right_link, tie.direction),
+  )
+}
+
+// The history has a snapshot of what each beginning of the account adds up to.
+pub spec fn remembers(history: History, merges: [Merge], numbered: Numbered) -> Bool {
+  history.snapshots.size == merges.size + 1 and every time, snapshot in history.snapshots {
+    adds_up_to(merges[..time], numbered.ids, snapshot)
+  }
+}
+
+pub proof fn links_meet(
+  neighbors: Neighbors,
+  history: History,
+  left: Size,
+  right: Size,
+  ties: [Shared],
+) {
+  require history.latest() == neighbors.entity_of
+  require every tie in ties { neighbors.shows(tie, left, right) }
+  claim every tie in ties { meets(tie, neighbors.links, history) } by {
+    behind = neighbors.tie_behind(tie)
+    prove neighbors.circles.link_of(behind, left) == tie.left_link
+    prove neighbors.circles.link_of(behind, right) == tie.right_link
+  }
+}
+
+pub proof fn earlier_merges_are_right(
+  history: History,
+  numbered: Numbered,
+  stage: Stage,
+  ties: [Shared],
+  evidence: [Evidence],
+) {
+  require numbered.stands_for(stage.catalog), remembers(history, stage.merges, numbered)
+  require describes(evidence, ties, stage.catalog)
+  require every at, item in evidence { has_joining_merge(item, ties[at], numbered.links, history) }
+  claim every item in evidence { names_earlier_merge(item, stage.merges) }
 }
 
 // What the circles show about a candidate's entities is true of the catalog.

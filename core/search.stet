@@ -5,7 +5,7 @@ import ./audit {
   one_more_sound_merge,
 }
 import ./choice { closes_only_clashes, is_in_step, none_is_overlooked, one_candidate }
-import ./evidence { ties_are_true }
+import ./evidence { earlier_merges_are_right, links_meet, remembers, ties_are_true }
 import ./history { History }
 import ./input { Catalog, Options }
 import ./numbered { Numbered }
@@ -23,11 +23,12 @@ pub fn run(catalog: Catalog, numbered: Numbered, options: Options) -> Outcome {
   claim is_finished(result.merges, catalog, options)
 
   var partition = Partition(numbered.kinds, numbered.distinct), merges = List<Merge>()
-  var scorer = Scorer(numbered, options, partition), history = History(numbered.kinds.size)
+  var scorer = Scorer(numbered, options, partition), history = History(partition.entity_of)
   loop {
     invariant is_in_step(scorer, partition, numbered, Stage { catalog, options, merges })
     invariant scorer.represents_all() and closes_only_clashes(scorer, partition)
     invariant is_sound_account(merges, catalog, options)
+    invariant history.latest() == partition.entity_of and remembers(history, merges, numbered)
 
     spec stage = Stage { catalog, options, merges }
     spec scored = scorer
@@ -42,6 +43,7 @@ pub fn run(catalog: Catalog, numbered: Numbered, options: Options) -> Outcome {
     if not partition.can_join(kept, absorbed) { continue }
 
     ties = scorer.neighbors.shared(left, right, partition.entity_of)
+    proof links_meet(scorer.neighbors, history, left, right, ties)
     merge = Merge {
       index: merges.size,
       candidate: catalog.candidates[candidate],
@@ -51,14 +53,15 @@ pub fn run(catalog: Catalog, numbered: Numbered, options: Options) -> Outcome {
 
     proof one_candidate(scored, partition, numbered, stage, candidate)
     proof ties_are_true(scorer.neighbors, stage, merge.candidate, left, right, ties, merge.evidence)
+    proof earlier_merges_are_right(history, numbered, stage, ties, merge.evidence)
     prove is_justified(merge, stage)
     prove is_strongest(merge.candidate, stage)
 
     spec before = partition.entity_of
     spec made = merge
-    history.add(kept, absorbed, merges.size)
-    merges.push(merge)
     partition.join(kept, absorbed)
+    history.add(kept, absorbed, merges.size, partition.entity_of)
+    merges.push(merge)
     scorer.absorb(kept, absorbed, partition)
     proof one_more_merge(
       stage.merges, made, numbered.ids, before, partition.entity_of, kept, absorbed,
