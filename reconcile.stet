@@ -36,7 +36,14 @@ pub type Resolution {
   entity_by_record: List<Size>,
   forest: Forest,
 }
-  claim @entity_by_record.size == @ids.size
+  claim @entity_by_record.size == @ids.size and @forest.roots.size == @ids.size
+  // `explain` finds a path between any two records of one entity, and for all that it rests on.
+  claim @forest.can_trace(@ids, @merges)
+  claim every a in 0..@ids.size {
+    every b in 0..@ids.size {
+      if @entity_by_record[a] == @entity_by_record[b] { @forest.roots[a] == @forest.roots[b] }
+    }
+  }
 
 // Merges the strongest pair that meets the threshold and may be joined, until there is none.
 pub fn resolve(catalog: Catalog, options: Options = Options {}) -> Resolution fails InputError {
@@ -58,6 +65,16 @@ pub fn resolve(catalog: Catalog, options: Options = Options {}) -> Resolution fa
   proof harm.crowds_are_discounted(outcome.merges, catalog, options)
   entity_by_record = entities.renumber(outcome.partition.entity_of)
   forest = Forest(numbered.ids, outcome.merges)
+  proof chain.account_is_traceable(forest, numbered.ids, outcome.merges, catalog, options)
+  proof chain.joined_records_share_a_root(forest, numbered.ids, outcome.merges)
+  prove every a in 0..numbered.ids.size {
+    every b in 0..numbered.ids.size {
+      if entity_by_record[a] == entity_by_record[b] { forest.roots[a] == forest.roots[b] }
+    }
+  } by {
+    prove account.joins(outcome.merges, catalog.records[a].id, catalog.records[b].id)
+      == (entity_by_record[a] == entity_by_record[b])
+  }
 
   Resolution {
     entities: entities.gather(catalog.records, entity_by_record),
@@ -79,6 +96,11 @@ pub fn Resolution.entity_of(self, id: Str) -> Size? {
 // Returns the merges that connect two records, along with all those that their evidence rests on,
 // in the order that they were made. Returns none unless both ids are in the same entity.
 pub fn Resolution.explain(self, left: Str, right: Str) -> List<Merge>? {
+  claim never panics
+  claim terminates
+  claim (result is not none)
+    == (@entity_of(left) is not none and @entity_of(left) == @entity_of(right))
+
   if try @entity_of(left) != try @entity_of(right) { return none }
 
   @forest.trace(@ids, @merges, left, right).map(index => @merges[index])
