@@ -3,6 +3,12 @@
 
 pub module
 
+// This isn't `must not panic`, which rejects every call of `SortedMap.put`. Each function below
+// claims that it never panics, which covers the libraries too.
+must only panic explicitly
+must terminate
+must be proved
+
 import ./core/account
 import ./core/audit
 import ./core/chain { Forest }
@@ -47,6 +53,8 @@ pub type Resolution {
 
 // Merges the strongest pair that meets the threshold and may be joined, until there is none.
 pub fn resolve(catalog: Catalog, options: Options = Options {}) -> Resolution fails InputError {
+  claim never panics
+  claim terminates
   claim succeeds == (catalog.is_well_formed() and options.is_well_formed())
   claim if succeeds { result.partitions(catalog.records) }
   claim if succeeds { result.keeps_kinds(catalog.records) }

@@ -27,8 +27,6 @@ pub fn Forest.new(ids: Set<Text>, merges: [Merge]) -> Forest {
     ids.has(merge.candidate.left) and ids.has(merge.candidate.right)
   }
 
-  claim never panics
-  claim terminates
   claim result.roots.size == ids.size and result.merge_count == merges.size
   claim every merge in merges {
     result.connects(ids, merge.candidate.left, merge.candidate.right)
@@ -114,8 +112,6 @@ fn edges_of(ids: Set<Text>, merges: [Merge]) -> List<List<Edge>> {
 // those that they rest on.
 pub fn Forest.trace(self, ids: Set<Text>, merges: [Merge], left: Str, right: Str) -> List<Size> {
   proved require @can_trace(ids, merges) and @connects(ids, left, right)
-  claim never panics
-  claim terminates
   claim every index in result { index < merges.size }
 
   var chain = List<Size>(), pending: List<(Str, Str)> = [(left, right)]

@@ -95,12 +95,13 @@ pub fn Circles.new(take weights: List<Score>, take by_tie: Map<Tie, Circle>) -> 
 }
 
 pub fn Circles.enter(edit self, tie: Tie, entity: Size, link: Size, edit pairs: Pairs) {
-  proved require tie.relation < @weights.size
+  proved require tie.relation < @weights.size and entity < pairs.partners.size
   proved require @are_credited_to(pairs)
   claim @are_credited_to(pairs) and pairs.has_pairs_of(old pairs)
   claim @differs_only_at(old self, tie, entity)
   claim @link_of(tie, entity) == min((old self).link_of(tie, entity) else link, link)
 
+  proof support_is_bounded(self, tie)
   edit circle = @by_tie.get_or_insert(tie, Circle {})
   if edit circle.members.get(entity) is some(earliest) {
     earliest = min(earliest, link)
@@ -111,11 +112,13 @@ pub fn Circles.enter(edit self, tie: Tie, entity: Size, link: Size, edit pairs: 
 }
 
 pub fn Circles.leave(edit self, tie: Tie, entity: Size, edit pairs: Pairs) {
+  proved require entity < pairs.partners.size
   proved require @are_credited_to(pairs)
   claim @are_credited_to(pairs) and pairs.has_pairs_of(old pairs)
   claim @differs_only_at(old self, tie, entity)
   claim @link_of(tie, entity) is none
 
+  proof support_is_bounded(self, tie)
   edit circle = @by_tie.get(tie) else return
   if circle.members.swap_remove(entity) is not none {
     pairs.credit(entity, circle.members, -circle.support)
@@ -124,6 +127,10 @@ pub fn Circles.leave(edit self, tie: Tie, entity: Size, edit pairs: Pairs) {
 
 // Brings a circle's support into line with its size.
 pub fn Circles.settle(edit self, tie: Tie, edit pairs: Pairs) {
+  proved require every entity: Size {
+    @link_of(tie, entity) is none or entity < pairs.partners.size
+  }
+
   proved require @are_credited_to(pairs)
   claim @are_credited_to(pairs) and pairs.has_pairs_of(old pairs)
   claim @weights == old @weights and @is_settled(tie)
@@ -135,6 +142,7 @@ pub fn Circles.settle(edit self, tie: Tie, edit pairs: Pairs) {
     every entity: Size { @link_of(other, entity) == (old self).link_of(other, entity) }
   }
 
+  proof support_is_bounded(self, tie)
   edit circle = @by_tie.get(tie) else return
   support = support_from(@weights[tie.relation], circle.members.size)
   pairs.credit_all(circle.members, support - circle.support)
@@ -153,4 +161,19 @@ pub spec fn Circles.differs_only_at(self, before: Circles, tie: Tie, entity: Siz
           or @link_of(other, member) == before.link_of(other, member)
       }
     }
+}
+
+// A pair's support is at least what any one circle gives it, and at most a whole weight for each.
+pub proof fn support_is_bounded(circles: Circles, tie: Tie) {
+  claim every a: Size {
+    every b: Size {
+      (circles.by_tie.get(tie)?.support_between(a, b) else 0)
+        <= circles.support_between(a, b)
+        <= 10_000 * circles.by_tie.size
+    }
+  } by {
+    sum_bounds(circles.by_tie.entry_list(), entry => entry.value.support_between(a, b), 0, 10_000)
+  }
+
+  claim circles.by_tie.size < 1 << 48
 }

@@ -15,14 +15,16 @@ pub data EntityLink {
 
 // Renumbers the entities from 0, in the order of their first records.
 pub fn renumber(entity_of: [Size]) -> List<Size> {
-  claim result.size == entity_of.size
+  proved require every entity in entity_of { entity < entity_of.size }
+  claim result.size == entity_of.size and is_in_order(result)
   claim every a in 0..result.size {
     every b in 0..result.size { (result[a] == result[b]) == (entity_of[a] == entity_of[b]) }
   }
 
   var numbers = List<Size?>.filled(entity_of.size, none), count: Size = 0, renumbered = List<Size>()
   for at, entity in entity_of {
-    invariant renumbered.size == at
+    invariant renumbered.size == at and is_in_order(renumbered)
+    invariant count <= at and (count == 0 or renumbered.has(count - 1))
     invariant every done in 0..at { numbers[entity_of[done]] == renumbered[done] }
     invariant every given in numbers {
       if given is some(earlier) { earlier < count }
@@ -41,9 +43,9 @@ pub fn renumber(entity_of: [Size]) -> List<Size> {
   renumbered
 }
 
-// The entities have to be numbered as `renumber` leaves them.
 pub fn gather(records: [Record], entity_of: [Size]) -> List<Entity> {
   proved require entity_of.size == records.size and has_unique_ids(records)
+  proved require is_in_order(entity_of)
   proved require every a in 0..records.size {
     every b in 0..records.size {
       entity_of[a] != entity_of[b] or records[a].kind == records[b].kind
@@ -55,6 +57,7 @@ pub fn gather(records: [Record], entity_of: [Size]) -> List<Entity> {
 
   var entities = List<Entity>()
   for at, record in records {
+    invariant has_every_record(entities, records, entity_of, at)
     invariant has_nothing_else(entities, records, entity_of, at)
 
     if entity_of[at] == entities.size { entities.push(Entity { kind: record.kind, records: [] }) }
@@ -70,6 +73,8 @@ pub fn relink(
   numbered_links: [numbered.Link],
   entity_of: [Size],
 ) -> List<EntityLink> {
+  proved require links.size == numbered_links.size
+  proved require every link in numbered_links { max(link.from, link.to) < entity_of.size }
   claim carries_links(result, numbered_links, links, entity_of, numbered_links.size)
 
   var positions = Map<(Size, Str, Size), Size>(), relinked = List<EntityLink>()
@@ -93,6 +98,13 @@ pub fn relink(
   }
 
   relinked
+}
+
+// No number turns up before the one below it.
+pub spec fn is_in_order(numbers: [Size]) -> Bool {
+  every at, number in numbers {
+    number == 0 or any earlier in 0..at { numbers[earlier] == number - 1 }
+  }
 }
 
 // These describe the work on the first `count` records or links.

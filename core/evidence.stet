@@ -14,6 +14,7 @@ pub fn from_ties(
   numbered: Numbered,
   history: History,
 ) -> List<Evidence> {
+  proved require catalog.links.size == numbered.links.size
   proved require every tie in ties { meets(tie, numbered.links, history) }
   claim describes(result, ties, catalog)
   claim every at, item in result { has_joining_merge(item, ties[at], numbered.links, history) }
@@ -22,7 +23,7 @@ pub fn from_ties(
 }
 
 fn from_tie(tie: Shared, catalog: Catalog, numbered: Numbered, history: History) -> Evidence {
-  proved require meets(tie, numbered.links, history)
+  proved require catalog.links.size == numbered.links.size and meets(tie, numbered.links, history)
   claim describes_tie(result, tie, catalog)
   claim has_joining_merge(result, tie, numbered.links, history)
 

@@ -84,6 +84,8 @@ pub fn History.joining_merge(self, left: Size, right: Size) -> Size? {
 }
 
 fn History.absorbed_at(self, entity: Size) -> Int {
+  proved require entity < @absorptions.size
+
   @absorptions[entity]?.merge else Int.max_value()
 }
 

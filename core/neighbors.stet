@@ -139,6 +139,21 @@ pub fn Neighbors.shared(self, left: Size, right: Size, entity_of: [Size]) -> Lis
   found
 }
 
+pub fn total_support(ties: [Shared]) -> Score {
+  proved require every tie in ties { 0 <= tie.support <= 1 }
+  claim result.units == ties.sum(tie => tie.support.units)
+
+  var total = Score(0)
+  for at, tie in ties {
+    invariant total.units == ties[..at].sum(done => done.support.units)
+      and 0 <= total.units <= 10_000 * at
+
+    total += tie.support
+  }
+
+  total
+}
+
 // Gives the absorbed entity's links to the kept one, and corrects the support of the pairs that
 // this affects. `entity_of` has to show the merge already.
 pub fn Neighbors.absorb(
@@ -149,7 +164,7 @@ pub fn Neighbors.absorb(
   edit pairs: Pairs,
 ) {
   proved require is_joined(@entity_of, entity_of, kept, absorbed)
-  proved require @circles.are_credited_to(pairs)
+  proved require @circles.are_credited_to(pairs) and pairs.partners.size == entity_of.size
   claim @circles.are_credited_to(pairs)
   claim @entity_of == entity_of and @links == old @links
   claim @circles.weights == old @circles.weights and pairs.has_pairs_of(old pairs)
@@ -227,9 +242,14 @@ pub fn Neighbors.absorb(
 }
 
 // How much work it is to absorb this entity.
-pub fn Neighbors.bulk(self, entity: Size) -> Size { @arms[entity].size }
+pub fn Neighbors.bulk(self, entity: Size) -> Size {
+  proved require entity < @entity_of.size
+
+  @arms[entity].size
+}
 
 fn tie_of(links: [Link], entity_of: [Size], arm: Arm) -> Tie {
+  proved require links.get(arm.link) is some(ends) and max(ends.from, ends.to) < entity_of.size
   claim result == tie_made(links, entity_of, arm)
 
   link = links[arm.link]

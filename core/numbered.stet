@@ -51,7 +51,7 @@ fn number_names(names: [Text]) -> (Set<Text>, List<Size>) {
   claim every at, name in names { result.0.position(name) == result.1[at] }
 
   different = Set.of(names)
-  (different, names.map(name => different.position(name) else panic("every name is in the set")))
+  (different, names.map(name => different.position(name) else never))
 }
 
 fn number_of(ids: Set<Text>, id: Str) -> Size {
@@ -130,11 +130,14 @@ pub spec fn Numbered.stands_for(self, catalog: Catalog) -> Bool {
     and every at, group in @distinct { numbers_ids(@ids, catalog.distinct[at], group) }
 }
 
-// Every number here is the position of a record or a relation.
+// Every number here is the position of a record or a relation, and every score is from 0 to 1.
 pub spec fn Numbered.is_in_range(self) -> Bool {
   (every link in @links {
     link.from < @kinds.size and link.to < @kinds.size and link.relation < @relations.size
-  }) and every pair in @candidates { pair.left < @kinds.size and pair.right < @kinds.size }
+  })
+    and every pair in @candidates {
+      pair.left < @kinds.size and pair.right < @kinds.size and 0 <= pair.score <= 1
+    }
 }
 
 // Whether these are the weights of the relations, by their numbers.

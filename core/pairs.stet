@@ -3,7 +3,7 @@
 // Several candidates can come to lie between the same two entities. The best of them then stands
 // for the pair, and the pair goes by that candidate's number.
 import ./input { Score }
-import ./queue { Queue }
+import ./queue { Queue, is_in_bounds, max_support }
 
 pub type Pairs {
   // For each entity, the entities that it's paired with, and the candidate for each.
@@ -29,6 +29,7 @@ pub type Pairs {
   }
 
 pub fn Pairs.new(record_count: Size, take starting_scores: List<Score>, threshold: Score) -> Pairs {
+  proved require every score in starting_scores { 0 <= score <= 1 }
   claim result.partners.size == record_count
   claim result.queue.starting_scores == starting_scores and result.queue.threshold == threshold
   claim every a: Size {
@@ -43,6 +44,7 @@ pub fn Pairs.new(record_count: Size, take starting_scores: List<Score>, threshol
 }
 
 pub fn Pairs.has(self, left: Size, right: Size) -> Bool {
+  proved require left < @partners.size
   claim result == (@candidate_of(left, right) is not none)
 
   @partners[left].has(right)
@@ -50,6 +52,8 @@ pub fn Pairs.has(self, left: Size, right: Size) -> Bool {
 
 // Makes a pair of two entities that weren't one.
 pub fn Pairs.add(edit self, candidate: Size, left: Size, right: Size, support: Score) {
+  proved require left < @partners.size and right < @partners.size
+  proved require candidate < @queue.supports.size and is_in_bounds(support)
   proved require left != right and @candidate_of(left, right) is none
   proved require @is_only_between(candidate, left, right)
   claim @differs_only_at(old self, left, right)
@@ -63,7 +67,7 @@ pub fn Pairs.add(edit self, candidate: Size, left: Size, right: Size, support: S
 
 // Lets a candidate stand for a pair, if it's better than the one that does.
 pub fn Pairs.contest(edit self, candidate: Size, left: Size, right: Size) {
-  proved require @candidate_of(left, right) is not none
+  proved require candidate < @queue.supports.size and @candidate_of(left, right) is not none
   proved require @is_only_between(candidate, left, right)
   claim @differs_only_at(old self, left, right)
   claim @support_of(left, right) == (old self).support_of(left, right)
@@ -84,6 +88,7 @@ pub fn Pairs.contest(edit self, candidate: Size, left: Size, right: Size) {
 // Removes all of an entity's pairs, and returns their candidates.
 pub fn Pairs.remove_entity(edit self, entity: Size) -> List<Size> {
   spec before = old self
+  proved require entity < @partners.size
   claim @has_setup_of(before)
   claim every a: Size {
     every b: Size {
@@ -130,6 +135,8 @@ pub fn Pairs.remove_entity(edit self, entity: Size) -> List<Size> {
 
 // Changes the support of each pair between an entity and one of the others.
 pub fn Pairs.credit(edit self, entity: Size, others: Map<Size, Size>, change: Score) {
+  proved require entity < @partners.size
+  proved require every other, _ in others { @can_gain(entity, other, change) }
   claim @has_pairs_of(old self)
   claim every a: Size {
     every b: Size {
@@ -145,6 +152,10 @@ pub fn Pairs.credit(edit self, entity: Size, others: Map<Size, Size>, change: Sc
 
 // Changes the support of each pair that lies among these entities.
 pub fn Pairs.credit_all(edit self, entities: Map<Size, Size>, change: Score) {
+  proved require every a, _ in entities {
+    a < @partners.size and every b, _ in entities { @can_gain(a, b, change) }
+  }
+
   claim @has_pairs_of(old self)
   claim every a: Size {
     every b: Size {
@@ -172,11 +183,16 @@ pub fn Pairs.credit_all(edit self, entities: Map<Size, Size>, change: Score) {
 pub fn Pairs.pop_strongest(edit self) -> (Size, Score)? { @queue.pop_strongest() }
 
 // How much work it is to absorb this entity.
-pub fn Pairs.bulk(self, entity: Size) -> Size { @partners[entity].size }
+pub fn Pairs.bulk(self, entity: Size) -> Size {
+  proved require entity < @partners.size
+
+  @partners[entity].size
+}
 
 // Returns the candidates that pair an entity with those of the others whose number is at least
 // `least`. Either side can be huge, so it goes through the smaller.
 fn Pairs.pairs_with(self, entity: Size, others: Map<Size, Size>, least: Size) -> List<Size> {
+  proved require entity < @partners.size
   claim result.all_distinct(candidate => candidate)
   claim every candidate in result { candidate < @queue.supports.size }
   claim every a: Size {
@@ -215,6 +231,10 @@ fn Pairs.pairs_with(self, entity: Size, others: Map<Size, Size>, least: Size) ->
 
 fn Pairs.add_support(edit self, candidates: [Size], change: Score) {
   proved require candidates.all_distinct(candidate => candidate)
+  proved require every candidate in candidates {
+    candidate < @queue.supports.size and has_room(@queue.supports[candidate], change)
+  }
+
   claim @has_pairs_of(old self)
   claim every a: Size {
     every b: Size {
@@ -272,6 +292,14 @@ pub spec fn Pairs.is_only_between(self, candidate: Size, left: Size, right: Size
       @candidate_of(a, b) != candidate or is_same_pair(a, b, left, right)
     }
   }
+}
+
+pub spec fn Pairs.can_gain(self, a: Size, b: Size, gain: Score) -> Bool {
+  has_room(@support_of(a, b), gain)
+}
+
+spec fn has_room(support: Score?, gain: Score) -> Bool {
+  if support is some(amount) { 0 <= amount.units + gain.units <= max_support.units }
 }
 
 // These compare the pairs with what they were before a change.

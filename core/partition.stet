@@ -69,6 +69,7 @@ pub fn Partition.new(kinds: [Size], distinct: [List<Size>]) -> Partition {
 
 // This takes as long as the absorbed entity is large, and so does `join`.
 pub fn Partition.can_join(self, kept: Size, absorbed: Size) -> Bool {
+  proved require kept < @kinds.size and absorbed < @kinds.size
   claim result == (kept != absorbed and not @clashes(kept, absorbed))
 
   kept != absorbed
@@ -79,6 +80,8 @@ pub fn Partition.can_join(self, kept: Size, absorbed: Size) -> Bool {
 // Moves the records of one entity into another.
 pub fn Partition.join(edit self, kept: Size, absorbed: Size) {
   proved require kept < @kinds.size and absorbed < @kinds.size and @can_join(kept, absorbed)
+  proved require @entity_of.has(kept) and @entity_of.has(absorbed)
+  claim @count_entities() < (old self).count_entities()
   claim @kinds == old @kinds and @distinct == old @distinct
   claim every record, entity in old @entity_of {
     @entity_of[record] == if entity == absorbed { kept } else { entity }
@@ -99,7 +102,11 @@ pub fn Partition.join(edit self, kept: Size, absorbed: Size) {
 }
 
 // How much work it is to absorb this entity.
-pub fn Partition.bulk(self, entity: Size) -> Int { @members[entity].size + @marks[entity].size }
+pub fn Partition.bulk(self, entity: Size) -> Int {
+  proved require entity < @kinds.size
+
+  @members[entity].size + @marks[entity].size
+}
 
 // Whether two entities are of different kinds, or have records that were declared distinct.
 pub spec fn Partition.clashes(self, a: Size, b: Size) -> Bool {
@@ -110,3 +117,5 @@ pub spec fn Partition.clashes(self, a: Size, b: Size) -> Bool {
 pub spec fn Partition.has_one_of(self, entity: Size, records: [Size]) -> Bool {
   any record in records { @entity_of.get(record) == entity }
 }
+
+pub spec fn Partition.count_entities(self) -> Int { @members.count(records => records.size > 0) }

@@ -5,6 +5,9 @@ import ./input { Score }
 // The least rank is the strongest: the highest score, and then the earliest candidate.
 type Rank = (Int, Size)
 
+// No support comes near this, which keeps every sum far from overflow. It's 2^48 whole weights.
+pub const max_support: Score = 281_474_976_710_656
+
 pub type Queue {
   pub readonly threshold: Score,
   pub readonly starting_scores: List<Score>,
@@ -14,6 +17,8 @@ pub type Queue {
   ranks: SortedMap<Rank, ()>,
 }
   claim @supports.size == @starting_scores.size and @ranks.is_valid()
+  claim every score in @starting_scores { 0 <= score <= 1 }
+  claim every support in @supports { is_in_bounds(support) }
   // It ranks exactly the candidates that meet the threshold, by their present scores.
   claim every entry in @ranks.entries() {
     @qualifies(entry.key.1) and @score_of(entry.key.1) == -entry.key.0
@@ -25,6 +30,7 @@ pub type Queue {
   }
 
 pub fn Queue.new(take starting_scores: List<Score>, threshold: Score) -> Queue {
+  proved require every score in starting_scores { 0 <= score <= 1 }
   claim result.starting_scores == starting_scores and result.threshold == threshold
   claim every support in result.supports { support is none }
 
@@ -33,16 +39,26 @@ pub fn Queue.new(take starting_scores: List<Score>, threshold: Score) -> Queue {
 }
 
 pub fn Queue.set_support(edit self, candidate: Size, support: Score?) {
+  proved require candidate < @supports.size and is_in_bounds(support)
   claim @threshold == old @threshold and @starting_scores == old @starting_scores
-  claim candidate < @supports.size and @supports == (old @supports).with_item_at(candidate, support)
+  claim @supports == (old @supports).with_item_at(candidate, support)
 
   start = @starting_scores[candidate]
   if rank(candidate, start, @supports[candidate], @threshold) is some(before) {
     _ = @ranks.remove(before)
   }
 
+  // A SortedMap can fill up, but this one has an entry for each other candidate at most.
+  proof pigeonhole_in_range(
+    @ranks.entries().map(entry => entry.key.1) + [candidate],
+    number => number,
+    0,
+    @supports.size,
+  )
+  prove @ranks.size < @supports.size
+
   @supports[candidate] = support
-  if rank(candidate, start, support, @threshold) is some(after) { _ = @ranks.put(after, ()) }
+  if rank(candidate, start, support, @threshold) is some(after) { add_rank(edit @ranks, after) }
 }
 
 // Returns the strongest candidate that meets the threshold, and its score, and drops its support.
@@ -62,9 +78,22 @@ pub fn Queue.pop_strongest(edit self) -> (Size, Score)? {
   (candidate, Score.units(-negated_score))
 }
 
+// The plain `require` is what shows that `put` can't panic.
+fn add_rank(edit ranks: SortedMap<Rank, ()>, added: Rank) {
+  require ranks.size < Size.max_items()
+
+  _ = ranks.put(added, ())
+}
+
 fn rank(candidate: Size, start: Score, support: Score?, threshold: Score) -> Rank? {
+  proved require 0 <= start <= 1 and is_in_bounds(support)
+
   score = start + try support
   if score >= threshold { (-score.units, candidate) } else { none }
+}
+
+pub spec fn is_in_bounds(support: Score?) -> Bool {
+  if support is some(amount) { 0 <= amount <= max_support }
 }
 
 // This is in a Score's units.
@@ -72,6 +101,8 @@ pub spec fn Queue.score_of(self, candidate: Int) -> Int {
   (@starting_scores.get(candidate)?.units else 0)
     + ((@supports.get(candidate) else none)?.units else 0)
 }
+
+pub spec fn Queue.count_open(self) -> Int { @supports.count(support => support is not none) }
 
 pub spec fn Queue.qualifies(self, candidate: Int) -> Bool {
   0 <= candidate < @supports.size

@@ -1,6 +1,6 @@
 // Keeps the score of every pair up to date.
 import ./input { Options, Score }
-import ./neighbors { Neighbors, is_joined }
+import ./neighbors { Neighbors, is_joined, total_support }
 import ./numbered { Candidate, Numbered }
 import ./pairs { Pairs, is_same_pair }
 import ./partition { Partition }
@@ -65,6 +65,7 @@ pub fn Scorer.pop_strongest(edit self) -> (Size, Score)? {
   spec before = old self
   proved require @represents_all()
   claim @has_setup_of(before) and identical(@neighbors, before.neighbors) and @represents_all()
+  claim result is none or @pairs.queue.count_open() < before.pairs.queue.count_open()
   claim match result {
     some((candidate, score)) => before.is_strongest(candidate)
       and score.units == before.score_of(candidate)
@@ -126,7 +127,7 @@ pub fn Scorer.absorb(edit self, kept: Size, absorbed: Size, partition: Partition
 
 // Puts a candidate between the entities that its records are now in.
 fn Scorer.place(edit self, candidate: Size, partition: Partition) {
-  proved require @neighbors.entity_of == partition.entity_of
+  proved require @neighbors.entity_of == partition.entity_of and candidate < @candidates.size
   claim @has_setup_of(old self) and identical(@neighbors, old @neighbors)
   claim @represents(candidate)
   claim every other in 0..@candidates.size {
@@ -144,13 +145,19 @@ fn Scorer.place(edit self, candidate: Size, partition: Partition) {
   if @pairs.has(left, right) {
     @pairs.contest(candidate, left, right)
   } else {
-    support = @neighbors.shared(left, right, partition.entity_of).sum(tie => tie.support)
-    @pairs.add(candidate, left, right, support)
+    @pairs.add(
+      candidate,
+      left,
+      right,
+      total_support(@neighbors.shared(left, right, partition.entity_of)),
+    )
   }
 }
 
 // How much work it is to absorb this entity.
 pub fn Scorer.bulk(self, entity: Size, partition: Partition) -> Int {
+  proved require @neighbors.entity_of == partition.entity_of and entity < partition.entity_of.size
+
   partition.bulk(entity) + @neighbors.bulk(entity) + @pairs.bulk(entity)
 }
 

@@ -16,7 +16,9 @@ import ./scoring { Stage }
 pub data Outcome { partition: Partition, merges: List<Merge> }
 
 pub fn run(catalog: Catalog, numbered: Numbered, options: Options) -> Outcome {
-  proved require numbered.stands_for(catalog) and options.is_well_formed()
+  proved require numbered.stands_for(catalog)
+    and catalog.is_well_formed()
+    and options.is_well_formed()
   claim result.partition.kinds == numbered.kinds and result.partition.distinct == numbered.distinct
   claim adds_up_to(result.merges, numbered.ids, result.partition.entity_of)
   claim is_sound_account(result.merges, catalog, options)
@@ -29,6 +31,7 @@ pub fn run(catalog: Catalog, numbered: Numbered, options: Options) -> Outcome {
     invariant scorer.represents_all() and closes_only_clashes(scorer, partition)
     invariant is_sound_account(merges, catalog, options)
     invariant history.latest() == partition.entity_of and remembers(history, merges, numbered)
+    decreases (partition.count_entities(), scorer.pairs.queue.count_open())
 
     spec stage = Stage { catalog, options, merges }
     spec scored = scorer
