@@ -1,6 +1,6 @@
 import random
 import reconcile { Catalog, Merge, Options, Resolution, resolve }
-import ./helpers { links, pair, random_catalog, records }
+import ./helpers { catalog_with_hubs, links, pair, random_catalog, records }
 
 // Books reveal a publisher, which reveals a city. The merges of b3 and b4 have no part in that.
 fn cascade() -> Resolution {
@@ -75,17 +75,37 @@ fn stands_alone(merges: [Merge], left: Str, right: Str) -> Bool {
   are_joined(merges, left, right)
 }
 
+fn check_explanation(resolution: Resolution, left: Str, right: Str) -> Size {
+  merges = resolution.explain(left, right) else panic("they're in the same entity")
+  expect merges.is_sorted_by(merge => merge.index)
+  expect stands_alone(merges, left, right)
+  for at in 0..merges.size {
+    expect not stands_alone(merges[..at] + merges[at + 1..], left, right)
+  }
+
+  merges.size
+}
+
 test "an explanation stands alone, and needs every merge that it has" (seed: u64) {
   var rng = random.new(seed)
   resolution = resolve(random_catalog(edit rng, 14), Options { threshold: 0.7 })
   for entity in resolution.entities {
     left = entity.records[rng.below(entity.records.size)]
-    for right in entity.records {
-      merges = resolution.explain(left, right) else panic("they're in the same entity")
-      expect stands_alone(merges, left, right)
-      for at in 0..merges.size {
-        expect not stands_alone(merges[..at] + merges[at + 1..], left, right)
-      }
+    for right in entity.records { _ = check_explanation(resolution, left, right) }
+  }
+}
+
+test "so does a long one" {
+  set_time_limit(120s)
+  var longest = 0
+  for seed in 0..5 {
+    var rng = random.new(u64(seed))
+    resolution = resolve(catalog_with_hubs(edit rng, 80), Options { threshold: 0.4 })
+    for entity in resolution.entities {
+      ends = (entity.records[0], entity.records[entity.records.size - 1])
+      longest = max(longest, check_explanation(resolution, ends.0, ends.1))
     }
   }
+
+  expect longest >= 20
 }

@@ -57,3 +57,16 @@ pub fn random_catalog(edit rng: random.Rng, max_records: Int) -> Catalog {
 
   catalog
 }
+
+// Makes a catalog in which half of the links lead to one of four records, which may merge too.
+pub fn catalog_with_hubs(edit rng: random.Rng, count: Size) -> Catalog {
+  var catalog = Catalog { records: List.filled_by(count, n => Record { id: "{n}", kind: "k" }) }
+  for n in 0..count {
+    catalog.links.push(Link { from: "{n}", relation: "r0", to: "{rng.below(count)}" })
+    catalog.links.push(Link { from: "{n}", relation: "r1", to: "{rng.below(4)}" })
+    score = Score.units(1000 * rng.below(11))
+    catalog.candidates.push(pair("{n}", "{(n + 1 + rng.below(3)) % count}", score))
+  }
+
+  catalog
+}

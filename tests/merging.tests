@@ -1,4 +1,4 @@
-import reconcile { Catalog, Entity, InputError, Options, resolve }
+import reconcile { Catalog, Entity, InputError, Options, Score, resolve }
 import ./helpers { groups, pair, records, steps }
 
 test "an empty catalog resolves to nothing" {
@@ -26,6 +26,16 @@ test "a score that equals the threshold meets it" {
   }
 
   expect groups(resolve(catalog, Options { threshold: 0.6 })) == "p1+p2 p3 p4"
+}
+
+test "any threshold is accepted, however far it is from the scores" {
+  catalog = Catalog {
+    records: records("p1 p2 p3 p4"),
+    candidates: [pair("p1", "p2", 0), pair("p3", "p4", 1)],
+  }
+
+  (units, expected) = each((Int.min_value(), "p3+p4@1 p1+p2@0"), (Int.max_value(), ""))
+  expect steps(resolve(catalog, Options { threshold: Score.units(units) })) == expected
 }
 
 test "the strongest pair goes first, and the earlier candidate wins a tie" {

@@ -4,7 +4,7 @@ import random
 import reconcile {
   Candidate, Catalog, Direction, Entity, EntityLink, Evidence, Link, Merge, Options, Score, resolve,
 }
-import ./helpers { random_catalog }
+import ./helpers { catalog_with_hubs, random_catalog }
 
 type Model {
   catalog: Catalog,
@@ -132,9 +132,7 @@ fn Model.links(self) -> List<EntityLink> {
 }
 
 // Returns the merges, once it has compared them.
-fn compare(seed: u64, max_records: Int) -> List<Merge> {
-  var rng = random.new(seed)
-  catalog = random_catalog(edit rng, max_records)
+fn compare(catalog: Catalog, edit rng: random.Rng) -> List<Merge> {
   options = Options {
     threshold: Score.units(500 * rng.below(25)),
     // The small weights round down to nothing once a few entities share a neighbor.
@@ -151,14 +149,31 @@ fn compare(seed: u64, max_records: Int) -> List<Merge> {
   model.merges
 }
 
-test "any small catalog resolves as it does in the model" (seed: u64) { _ = compare(seed, 10) }
+test "any small catalog resolves as it does in the model" (seed: u64) {
+  var rng = random.new(seed)
+  _ = compare(random_catalog(edit rng, 10), edit rng)
+}
 
 test "larger catalogs do too, and many of their merges rest on evidence" {
   set_time_limit(120s)
   var supported = 0
   for seed in 0..200 {
-    supported += compare(u64(seed), 40).count(merge => merge.evidence.size > 0)
+    var rng = random.new(u64(seed))
+    supported += compare(random_catalog(edit rng, 40), edit rng)
+      .count(merge => merge.evidence.size > 0)
   }
 
   expect supported > 300
+}
+
+test "so do catalogs of 150 records, some of which are very common" {
+  set_time_limit(120s)
+  var crowded = 0
+  for seed in 0..6 {
+    var rng = random.new(u64(seed))
+    merges = compare(catalog_with_hubs(edit rng, 150), edit rng)
+    crowded += merges.count(merge => merge.evidence.any(item => item.shared_by > 20))
+  }
+
+  expect crowded > 10
 }
