@@ -79,9 +79,6 @@ pub fn resolve(catalog: Catalog, options: Options = Options {}) -> Resolution fa
     every b in 0..numbered.ids.size {
       if entity_by_record[a] == entity_by_record[b] { forest.roots[a] == forest.roots[b] }
     }
-  } by {
-    prove account.joins(outcome.merges, catalog.records[a].id, catalog.records[b].id)
-      == (entity_by_record[a] == entity_by_record[b])
   }
 
   Resolution {

@@ -1,6 +1,6 @@
 // Proves that what the scorer and the partition say about each candidate is what scoring.stet does.
 import ./audit { adds_up_to }
-import ./mirror { following_mirrors, follows, is_in, mirrors, record_is_in, whole_support }
+import ./mirror { following_mirrors, follows, is_in, mirrors, whole_support }
 import ./numbered { Numbered }
 import ./partition { Partition }
 import ./scorer { Scorer }
@@ -50,8 +50,6 @@ pub proof fn one_candidate(
 
   ends = numbered.candidates[at]
   following_mirrors(scorer.neighbors, numbered, stage)
-  record_is_in(scorer.neighbors, numbered, stage, candidate.left, ends.left)
-  record_is_in(scorer.neighbors, numbered, stage, candidate.right, ends.right)
   whole_support(scorer.neighbors, stage, candidate, left, right)
   same_clashes(partition, numbered, stage, candidate.left, candidate.right, ends.left, ends.right)
 }
@@ -71,19 +69,6 @@ proof fn same_clashes(
   require numbered.ids.position(left) == first, numbered.ids.position(right) == second
   claim stage.forbids(left, right)
     == partition.clashes(partition.entity_of[first], partition.entity_of[second])
-
-  records = stage.catalog.records
-  prove records[first].id == left and records[second].id == right
-  prove stage.catalog.differ_in_kind(left, right) == (records[first].kind != records[second].kind)
-  prove every at, group in stage.catalog.distinct {
-    (any id in group { stage.joins(id, left) })
-      == partition.has_one_of(partition.entity_of[first], numbered.distinct[at])
-  }
-
-  prove every at, group in stage.catalog.distinct {
-    (any id in group { stage.joins(id, right) })
-      == partition.has_one_of(partition.entity_of[second], numbered.distinct[at])
-  }
 }
 
 // A candidate that may merge is one that the scorer still considers, and at the same score.

@@ -171,8 +171,6 @@ pub proof fn support_is_bounded(circles: Circles, tie: Tie) {
         <= circles.support_between(a, b)
         <= 10_000 * circles.by_tie.size
     }
-  } by {
-    sum_bounds(circles.by_tie.entry_list(), entry => entry.value.support_between(a, b), 0, 10_000)
   }
 
   claim circles.by_tie.size < 1 << 48

@@ -24,7 +24,6 @@ pub fn renumber(entity_of: [Size]) -> List<Size> {
   var numbers = List<Size?>.filled(entity_of.size, none), count: Size = 0, renumbered = List<Size>()
   for at, entity in entity_of {
     invariant renumbered.size == at and is_in_order(renumbered)
-    invariant count <= at and (count == 0 or renumbered.has(count - 1))
     invariant every done in 0..at { numbers[entity_of[done]] == renumbered[done] }
     invariant every given in numbers {
       if given is some(earlier) { earlier < count }
@@ -57,7 +56,6 @@ pub fn gather(records: [Record], entity_of: [Size]) -> List<Entity> {
 
   var entities = List<Entity>()
   for at, record in records {
-    invariant has_every_record(entities, records, entity_of, at)
     invariant has_nothing_else(entities, records, entity_of, at)
 
     if entity_of[at] == entities.size { entities.push(Entity { kind: record.kind, records: [] }) }

@@ -100,11 +100,7 @@ pub proof fn links_meet(
 ) {
   require history.latest() == neighbors.entity_of
   require every tie in ties { neighbors.shows(tie, left, right) }
-  claim every tie in ties { meets(tie, neighbors.links, history) } by {
-    behind = neighbors.tie_behind(tie)
-    prove neighbors.circles.link_of(behind, left) == tie.left_link
-    prove neighbors.circles.link_of(behind, right) == tie.right_link
-  }
+  claim every tie in ties { meets(tie, neighbors.links, history) }
 }
 
 pub proof fn earlier_merges_are_right(

@@ -81,8 +81,6 @@ proof fn item_is_discounted(item: Evidence, stage: Stage) {
     }
   } by {
     crowd_is_counted(crowd, item.left_link, item.direction, stage)
-    shared_by = stage.shared_by(item.left_link, item.direction)
-    scaling_keeps_order(crowd.size - 1, shared_by - 1, item.support.units)
   }
 }
 
@@ -100,7 +98,6 @@ proof fn crowd_is_counted(crowd: [Link], link: Link, direction: Direction, stage
 
   prove firsts.all_distinct(first => first) by { joining_is_an_equivalence(stage.merges) }
   counted = range_list(0, links.size).filter(at => stage.shares(at, link, direction))
-  filter_is(range_list(0, links.size), at => stage.shares(at, link, direction))
   prove every first in firsts {
     range_list(0, links.size)[first] == first and counted.has(first)
   }

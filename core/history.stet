@@ -67,7 +67,6 @@ pub fn History.joining_merge(self, left: Size, right: Size) -> Size? {
     invariant first < @absorptions.size and second < @absorptions.size
     invariant since < @snapshots.size - 1
       and since <= min(@absorbed_at(first), @absorbed_at(second))
-    invariant if latest is none { first == left and second == right } else { left != right }
     invariant every time in 0..@snapshots.size {
       @are_together(time, left, right) == (time > since and @are_together(time, first, second))
     }

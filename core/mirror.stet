@@ -3,7 +3,7 @@ import ./account { Direction }
 import ./audit { adds_up_to }
 import ./circles { Circle, Tie }
 import ./input { Candidate }
-import ./neighbors { Arm, Neighbors, covers, is_between_entities, makes, owner, reversed, tie_made }
+import ./neighbors { Arm, Neighbors, is_between_entities, makes, owner, tie_made }
 import ./numbered { Numbered }
 import ./scoring { Stage, near }
 import ./sums { matched_sums }
@@ -54,56 +54,12 @@ pub spec fn follows(neighbors: Neighbors, numbered: Numbered, stage: Stage) -> B
 pub proof fn following_mirrors(neighbors: Neighbors, numbered: Numbered, stage: Stage) {
   require follows(neighbors, numbered, stage)
   claim mirrors(neighbors, stage)
-
-  links = stage.catalog.links
-  prove every arm: Arm {
-    if arm.link < links.size {
-      is_in(
-        neighbors,
-        stage,
-        near(links[arm.link], arm.direction),
-        owner(neighbors.links, neighbors.entity_of, arm),
-      )
-    }
-  } by {
-    if arm.link < links.size {
-      link = numbered.links[arm.link]
-      record_is_in(
-        neighbors,
-        numbered,
-        stage,
-        near(links[arm.link], arm.direction),
-        if arm.direction is :outgoing { link.from } else { link.to },
-      )
-    }
-  }
-}
-
-pub proof fn record_is_in(
-  neighbors: Neighbors,
-  numbered: Numbered,
-  stage: Stage,
-  id: Text,
-  record: Size,
-) {
-  require follows(neighbors, numbered, stage), numbered.ids.position(id) == record
-  claim is_in(neighbors, stage, id, neighbors.entity_of[record])
 }
 
 pub proof fn one_end(neighbors: Neighbors, stage: Stage, arm: Arm, id: Text, entity: Size) {
   require is_in(neighbors, stage, id, entity), arm.link < stage.catalog.links.size
   claim stage.joins(near(stage.catalog.links[arm.link], arm.direction), id)
     == (owner(neighbors.links, neighbors.entity_of, arm) == entity)
-}
-
-pub proof fn same_owner(neighbors: Neighbors, stage: Stage, a: Arm, b: Arm) {
-  spec links = stage.catalog.links
-
-  require mirrors(neighbors, stage), a.link < links.size, b.link < links.size
-
-  claim stage.joins(near(links[a.link], a.direction), near(links[b.link], b.direction))
-    == (owner(neighbors.links, neighbors.entity_of, a)
-      == owner(neighbors.links, neighbors.entity_of, b))
 }
 
 pub proof fn same_tie(neighbors: Neighbors, stage: Stage, a: Arm, b: Arm) {
@@ -115,8 +71,6 @@ pub proof fn same_tie(neighbors: Neighbors, stage: Stage, a: Arm, b: Arm) {
   claim stage.have_same_neighbor(links[a.link], links[b.link], a.direction)
     == (tie_made(neighbors.links, neighbors.entity_of, a)
       == tie_made(neighbors.links, neighbors.entity_of, b))
-
-  same_owner(neighbors, stage, reversed(a), reversed(b))
 }
 
 // A link counts exactly when it's the one that a circle has for its owner.
@@ -130,24 +84,10 @@ pub proof fn counted_link(neighbors: Neighbors, stage: Stage, arm: Arm) {
 
   (links, entity_of) = (neighbors.links, neighbors.entity_of)
   link = stage.catalog.links[arm.link]
-  (out, back) = (Arm { ..arm, direction: :outgoing }, Arm { ..arm, direction: :incoming })
-  same_owner(neighbors, stage, out, back)
-  prove is_between_entities(links, entity_of, arm) == not stage.joins(link.from, link.to)
   prove every other in 0..links.size {
     makes(links, entity_of, other, tie, entity)
       == (is_between_entities(links, entity_of, arm)
         and stage.say_the_same(stage.catalog.links[other], link))
-  } by {
-    same_owner(neighbors, stage, Arm { ..out, link: other }, out)
-    same_owner(neighbors, stage, Arm { ..back, link: other }, back)
-  }
-
-  prove every other in 0..links.size {
-    if makes(links, entity_of, other, tie, entity) {
-      neighbors.circles.link_of(tie, entity) is some(first) and first <= other
-    }
-  } by {
-    prove covers(neighbors.circles, links, entity_of, Arm { ..arm, link: other })
   }
 }
 
@@ -277,8 +217,6 @@ proof fn one_link(
 
   tie = tie_made(neighbors.links, neighbors.entity_of, arm)
   link = stage.catalog.links[arm.link]
-  counted_link(neighbors, stage, arm)
-  one_end(neighbors, stage, arm, candidate.left, left)
   prove (stage.counts(arm.link) and stage.joins(near(link, arm.direction), candidate.left))
     == (neighbors.circles.link_of(tie, left) == arm.link)
   prove every other, other_link in stage.catalog.links {

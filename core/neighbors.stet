@@ -296,7 +296,7 @@ pub spec fn makes(links: [Link], entity_of: [Size], link: Size, tie: Tie, entity
 }
 
 // Whether an arm's owner is in the circle of its tie, by this link or an earlier one.
-pub spec fn covers(circles: Circles, links: [Link], entity_of: [Size], arm: Arm) -> Bool {
+spec fn covers(circles: Circles, links: [Link], entity_of: [Size], arm: Arm) -> Bool {
   circles.link_of(tie_made(links, entity_of, arm), owner(links, entity_of, arm)) is some(link)
     and link <= arm.link
 }

@@ -244,7 +244,6 @@ fn Pairs.add_support(edit self, candidates: [Size], change: Score) {
   }
 
   for at, candidate in candidates {
-    invariant @has_pairs_of(old self)
     invariant every other, support in old @queue.supports {
       is_gain(support, @queue.supports[other], if candidates[..at].has(other) { change } else { 0 })
     }

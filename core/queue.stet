@@ -55,7 +55,6 @@ pub fn Queue.set_support(edit self, candidate: Size, support: Score?) {
     0,
     @supports.size,
   )
-  prove @ranks.size < @supports.size
 
   @supports[candidate] = support
   if rank(candidate, start, support, @threshold) is some(after) { add_rank(edit @ranks, after) }

@@ -47,11 +47,7 @@ pub fn Scorer.new(numbered: Numbered, options: Options, partition: Partition) ->
   }
 
   for candidate in 0..numbered.candidates.size {
-    invariant scorer.is_for(numbered, options) and scorer.neighbors.entity_of == partition.entity_of
     invariant every done in 0..candidate { scorer.represents(done) }
-    invariant every a: Size {
-      every b: Size { not scorer.pairs.is_closed(a, b) }
-    }
 
     scorer.place(candidate, partition)
   }
@@ -112,8 +108,6 @@ pub fn Scorer.absorb(edit self, kept: Size, absorbed: Size, partition: Partition
   displaced = @pairs.remove_entity(absorbed)
   @neighbors.absorb(kept, absorbed, partition.entity_of, edit @pairs)
   for at, candidate in displaced {
-    invariant @has_setup_of(old self) and @neighbors.entity_of == partition.entity_of
-    invariant @closes_nothing(old self, absorbed)
     invariant every other in 0..@candidates.size {
       @represents(other) or any waiting in displaced[at..] {
         @pairs.is_as_good(waiting, other)

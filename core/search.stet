@@ -1,8 +1,7 @@
 // Merges the strongest pair, again and again, until none qualifies.
 import ./account { Merge }
 import ./audit {
-  adds_up_to, is_finished, is_justified, is_sound_account, is_strongest, one_more_merge,
-  one_more_sound_merge,
+  adds_up_to, is_finished, is_sound_account, is_strongest, one_more_merge, one_more_sound_merge,
 }
 import ./choice { closes_only_clashes, is_in_step, none_is_overlooked, one_candidate }
 import ./evidence { earlier_merges_are_right, links_meet, remembers, ties_are_true }
@@ -28,9 +27,15 @@ pub fn run(catalog: Catalog, numbered: Numbered, options: Options) -> Outcome {
   var scorer = Scorer(numbered, options, partition), history = History(partition.entity_of)
   loop {
     invariant is_in_step(scorer, partition, numbered, Stage { catalog, options, merges })
+
+    // Every candidate has a pair, and only pairs that can never merge have been given up on.
     invariant scorer.represents_all() and closes_only_clashes(scorer, partition)
+
+    // Each merge so far was justified, and was the strongest.
     invariant is_sound_account(merges, catalog, options)
     invariant history.latest() == partition.entity_of and remembers(history, merges, numbered)
+
+    // Each pass either merges two entities or gives up on a pair.
     decreases (partition.count_entities(), scorer.pairs.queue.count_open())
 
     spec stage = Stage { catalog, options, merges }
@@ -57,7 +62,6 @@ pub fn run(catalog: Catalog, numbered: Numbered, options: Options) -> Outcome {
     proof one_candidate(scored, partition, numbered, stage, candidate)
     proof ties_are_true(scorer.neighbors, stage, merge.candidate, left, right, ties, merge.evidence)
     proof earlier_merges_are_right(history, numbered, stage, ties, merge.evidence)
-    prove is_justified(merge, stage)
     prove is_strongest(merge.candidate, stage)
 
     spec before = partition.entity_of
