@@ -75,22 +75,43 @@ publishers adds a hundredth of it. A score can pass 1. The earlier candidate win
 | `explain(a, b)` | Just the merges that connect two records, with all those that their evidence rests on. It's none if they aren't together. |
 
 ## What's proved
-For every catalog, whenever `resolve` ends without a panic:
-- It refuses the bad input that's listed above, and nothing else.
+These hold for every catalog and all options, short of running out of memory.
+
+**It always answers.** `resolve` and `explain` always end, and neither they nor `entity_of` can
+panic. `resolve` refuses the bad input that's listed above, and nothing else.
+
+**The entities**
 - Records of different kinds never end up together, and nor do those declared distinct.
 - Each record is in exactly one entity, once, and entities hold nothing else.
 - Two records are together exactly when the listed merges connect them.
 - Every link survives, with its relation and direction, between the entities of its two records.
   No link is made up.
 
-**Checked on every call:** each merge's score meets the threshold, and is its candidate's starting
-score plus its listed evidence, whose links were already joined at both ends by earlier merges. A
-merge that failed this would panic. It's proved that none gets into the result without passing.
+**Each merge,** judged by your input and the merges before it alone
+- Its score meets the threshold, and is exactly what the formula above gives. It's also its
+  candidate's starting score plus its listed evidence, so no support is hidden or left out.
+- Each piece of evidence is two of your links that already tied the two entities to a third in the
+  same way. No neighbor is listed twice for one relation and direction, and `shared_by`, `support`
+  and `earlier_merge` are right.
+- If n entities were linked to a neighbor in the same way, it added at most weight / (n - 1).
+- No candidate that was allowed to merge scored more, and no earlier one scored as much.
 
-**Only tested,** mostly against a slow, plain model on random catalogs: that the strongest pair goes
-first, that merging ends, and only when no pair qualifies, that evidence is complete, counted once
-and weighed as above, that `earlier_merge` and `explain` are right, how links are combined, and that
-no call panics.
+**At the end**
+- No candidate that's allowed to merge meets the threshold.
+- A candidate whose starting score meets the threshold has its records together, unless that would
+  join different kinds or distinct records.
+- `explain` has an answer exactly when both ids are in one entity.
+
+The claims are on the functions in reconcile.stet. core/scoring.stet defines a score for them, and
+core/audit.stet a sound account. The proofs take Stet's own libraries as given. None of these rules
+relies on a check at run time. `stet add` still reports a `panic` and some loops that may not end,
+because it doesn't read the claims that rule those out.
+
+**Only tested,** on examples and random catalogs, mostly against a slow, plain model:
+- which merges `explain` returns
+- that links which say the same thing are combined, and that each original is listed only once
+- the order of entities, records, links and evidence
+- which `InputError` you get, and how errors and merges are printed
 
 ## Speed
 Everything is held in memory. A catalog of 1.3 million records, 3 million links and 750,000
