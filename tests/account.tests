@@ -1,4 +1,4 @@
-import reconcile { Catalog, resolve }
+import reconcile { Catalog, Record, resolve }
 import ./helpers { links, pair, records }
 
 test "evidence names the merge that first joined its neighbors, and not a later one" {
@@ -29,4 +29,17 @@ test "a merge prints with its evidence" {
       +0.25 p2 in v2, and p1 in v1 (see #0)
       +0.125 p3 in v2, and p3 in v1 (shared by 3)
     """
+}
+
+test "a line break in an id can't pass for a line of evidence" {
+  id = "p2, scoring 1 from a start of 0.75\n  +0.25 p1 in v1, and p2 in v1"
+  resolution = resolve(Catalog {
+    records: [Record { id: "p1", kind: "p" }, Record { id, kind: "p" }],
+    candidates: [pair("p1", id, 0.8)],
+  })
+
+  expect "{resolution.merges[0]}".lines() == [
+    `#0 p1 = p2, scoring 1 from a start of 0.75\u{a}  +0.25 p1 in v1, and p2 in v1`
+      + ", scoring 0.8 from a start of 0.8",
+  ]
 }

@@ -98,3 +98,7 @@ test "a bad catalog is refused with a message that names the record" {
   expect resolve(catalog) fails InputError.unknown_id("p2")
   expect "{InputError.unknown_id("p2")}" == `no record has the id "p2"`
 }
+
+test "a message shows a stray carriage return in an id" {
+  expect "{InputError.unknown_id("p2\r")}" == `no record has the id "p2\u{d}"`
+}
