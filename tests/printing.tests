@@ -1,0 +1,30 @@
+// Whatever text a catalog has, a reader can trust the lines that are printed about it.
+import reconcile { Catalog, InputError, Link, Record, resolve }
+import ./helpers { pair }
+
+fn is_safe_line(line: Str) -> Bool { line.char_list().all(c => not c.is_unsafe_to_print()) }
+
+test "a merge prints one safe line, and one for each piece of evidence" (
+  name: Text,
+  relation: Text,
+) {
+  (left, right, book) = ("l{name}", "r{name}", "b{name}")
+  catalog = Catalog {
+    records: [left, right, book].map(id => Record { id, kind: "k" }),
+    links: [left, right].map(from => Link { from, relation, to: book }),
+    candidates: [pair(left, right, 0.75)],
+  }
+
+  printed = "{resolve(catalog).merges[0]}"
+  expect printed.split('\n').count() == 2 and printed.split('\n').all(line => is_safe_line(line))
+
+  // Ordinary text is printed as it's spelled.
+  if is_safe_line(name) and is_safe_line(relation) {
+    expect printed.lines() == [
+      "#0 {left} = {right}, scoring 1 from a start of 0.75",
+      "  +0.25 {left} {relation} {book}, and {right} {relation} {book}",
+    ]
+  }
+}
+
+test "an error prints as one safe line" (error: InputError) { expect is_safe_line("{error}") }
