@@ -29,4 +29,6 @@
 - `explain` leaves out a merge that only helped by making a neighbor less common.
 - Entities are in the order of their first records, and links in the order of their first originals.
 - Ids, kinds and relations are compared exactly as they're spelled.
+- A printed merge or error shows each line break, control character or direction mark in your text
+  as its code, such as `\u{a}`. The fields themselves keep your spelling.
 - Any threshold is accepted, and so is a weight for a relation that no link has.

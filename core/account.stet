@@ -1,5 +1,6 @@
 // What's recorded about each merge.
 import ./input { Candidate, Link, Score }
+import ./printing { safe_line }
 
 // Whether links lead from the merged entities to their neighbor, or from the neighbor to them.
 pub type Direction = outgoing | incoming
@@ -75,7 +76,7 @@ Merge is Shown {
   fn text(self) -> Text {
     Candidate { left, right, score } = @candidate
     heading = "#{@index} {left} = {right}, scoring {brief(@score)} from a start of {brief(score)}"
-    ([heading] + @evidence.map(evidence => "  {evidence}")).join("\n")
+    ([safe_line(heading)] + @evidence.map(evidence => "  {evidence}")).join("\n")
   }
 }
 
@@ -84,7 +85,7 @@ Evidence is Shown {
     var text = "+{brief(@support)} {describe(@left_link)}, and {describe(@right_link)}"
     if @earlier_merge is some(index) { text.add(" (see #{index})") }
     if @shared_by > 2 { text.add(" (shared by {@shared_by})") }
-    text
+    safe_line(text)
   }
 }
 

@@ -1,4 +1,5 @@
 // What a caller supplies.
+import ./printing { safe_line }
 
 // Scores are exact, so a sum that equals the threshold meets it, in whatever order it's added up.
 pub type Score = Decimal(4)
@@ -50,14 +51,14 @@ pub type InputError =
 
 InputError is Shown {
   fn text(self) -> Text {
-    match self {
+    safe_line(match self {
       :duplicate_id(id) => "two records have the id \"{id}\""
       :unknown_id(id) => "no record has the id \"{id}\""
       :distinct_from_itself(id) => "\"{id}\" is declared distinct from itself"
       :score_out_of_range(Candidate { left, right, score }) =>
         "the score of \"{left}\" and \"{right}\" is {score}, which isn't from 0 to 1"
       :weight_out_of_range(weight) => "the weight {weight} isn't from 0 to 1"
-    }
+    })
   }
 }
 
