@@ -82,10 +82,11 @@ panic. `resolve` refuses the bad input that's listed above, and nothing else.
 
 **The entities**
 - Records of different kinds never end up together, and nor do those declared distinct.
-- Each record is in exactly one entity, once, and entities hold nothing else.
+- Each record is in exactly one entity, once, and entities hold nothing else. `entity_of` is none
+  for any other id.
 - Two records are together exactly when the listed merges connect them.
 - Every link survives, with its relation and direction, between the entities of its two records.
-  No link is made up.
+  No link is made up, no two say the same thing, and each original is listed once.
 
 **Each merge,** judged by your input and the merges before it alone
 - Its score meets the threshold, and is exactly what the formula above gives. It's also its
@@ -109,7 +110,6 @@ because it doesn't read the claims that rule those out.
 
 **Only tested,** on examples and random catalogs, mostly against a slow, plain model:
 - which merges `explain` returns
-- that links which say the same thing are combined, and that each original is listed only once
 - the order of entities, records, links and evidence
 - which `InputError` you get, and how errors and merges are printed
 

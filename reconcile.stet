@@ -57,9 +57,11 @@ pub fn resolve(catalog: Catalog, options: Options = Options {}) -> Resolution fa
   claim terminates
   claim succeeds == (catalog.is_well_formed() and options.is_well_formed())
   claim if succeeds { result.partitions(catalog.records) }
+  claim if succeeds { result.knows_only(catalog) }
   claim if succeeds { result.keeps_kinds(catalog.records) }
   claim if succeeds { result.keeps_apart(catalog.distinct) }
   claim if succeeds { result.keeps_links(catalog.links) }
+  claim if succeeds { entities.are_combined(result.links) }
   claim if succeeds { result.follows_from_merges(catalog.records) }
   claim if succeeds { audit.is_sound_account(result.merges, catalog, options) }
   claim if succeeds { audit.is_finished(result.merges, catalog, options) }
@@ -127,6 +129,11 @@ pub spec fn Resolution.partitions(self, records: [Record]) -> Bool {
           @entity_of(id) == at and any record in records { record.id == id }
         }
     }
+}
+
+// An id that isn't in the catalog has no entity.
+pub spec fn Resolution.knows_only(self, catalog: Catalog) -> Bool {
+  every id: Text { @entity_of(id) is none or catalog.has_id(id) }
 }
 
 // Each record is of its entity's kind.

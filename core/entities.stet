@@ -74,10 +74,17 @@ pub fn relink(
   proved require links.size == numbered_links.size
   proved require every link in numbered_links { max(link.from, link.to) < entity_of.size }
   claim carries_links(result, numbered_links, links, entity_of, numbered_links.size)
+  claim are_combined(result)
 
   var positions = Map<(Size, Str, Size), Size>(), relinked = List<EntityLink>()
   for at, link in numbered_links {
     invariant carries_links(relinked, numbered_links, links, entity_of, at)
+    invariant every known, resolved in relinked {
+      positions.get((resolved.from, resolved.relation, resolved.to)) == known
+        and is_ascending(resolved.originals)
+        and every original in resolved.originals { original < at }
+    }
+
     invariant every key, known in positions {
       known < relinked.size
         and relinked[known].from == key.0
@@ -96,6 +103,18 @@ pub fn relink(
   }
 
   relinked
+}
+
+// No two links say the same thing, and each lists its originals once, in the catalog's order.
+pub spec fn are_combined(links: [EntityLink]) -> Bool {
+  links.all_distinct(link => (link.from, link.relation, link.to))
+    and every link in links { is_ascending(link.originals) }
+}
+
+pub spec fn is_ascending(numbers: [Size]) -> Bool {
+  every b in 0..numbers.size {
+    every a in 0..b { numbers[a] < numbers[b] }
+  }
 }
 
 // No number turns up before the one below it.
