@@ -101,15 +101,20 @@ panic. `resolve` refuses the bad input that's listed above, and nothing else.
 - No candidate that's allowed to merge meets the threshold.
 - A candidate whose starting score meets the threshold has its records together, unless that would
   join different kinds or distinct records.
-- `explain` has an answer exactly when both ids are in one entity.
 
-The claims are on the functions in reconcile.stet. core/scoring.stet defines a score for them, and
-core/audit.stet a sound account. The proofs take Stet's own libraries as given. None of these rules
-relies on a check at run time. `stet add` still reports a `panic` and some loops that may not end,
-because it doesn't read the claims that rule those out.
+**Each explanation**
+- `explain` has an answer exactly when both ids are in one entity.
+- It has only merges from the account, each once and in order, and they connect the two records.
+- For each piece of evidence in it, its own earlier merges tie the two links to the pair and to one
+  neighbor.
+
+The claims are on the functions in reconcile.stet. core/scoring.stet defines a score for them,
+core/audit.stet a sound account, and core/explanation.stet an explanation. The proofs take Stet's own
+libraries as given. None of these rules relies on a check at run time. `stet add` still reports a
+`panic` and some loops that may not end, because it doesn't read the claims that rule those out.
 
 **Only tested,** on examples and random catalogs, mostly against a slow, plain model:
-- which merges `explain` returns
+- that `explain` returns no merge that it could do without
 - the order of entities, records, links and evidence
 - which `InputError` you get, and how errors and merges are printed
 

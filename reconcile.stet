@@ -13,6 +13,7 @@ import ./core/account
 import ./core/audit
 import ./core/chain { Forest }
 import ./core/entities
+import ./core/explanation
 import ./core/harm
 import ./core/input
 import ./core/numbered { Numbered }
@@ -44,7 +45,8 @@ pub type Resolution {
 }
   claim @entity_by_record.size == @ids.size and @forest.roots.size == @ids.size
   // `explain` finds a path between any two records of one entity, and for all that it rests on.
-  claim @forest.can_trace(@ids, @merges)
+  claim @forest.can_trace(@ids, @merges) and @forest.is_made_of(@ids, @merges)
+  claim explanation.builds_up(@merges)
   claim every a in 0..@ids.size {
     every b in 0..@ids.size {
       if @entity_by_record[a] == @entity_by_record[b] { @forest.roots[a] == @forest.roots[b] }
@@ -75,6 +77,7 @@ pub fn resolve(catalog: Catalog, options: Options = Options {}) -> Resolution fa
   proof harm.crowds_are_discounted(outcome.merges, catalog, options)
   entity_by_record = entities.renumber(outcome.partition.entity_of)
   forest = Forest(numbered.ids, outcome.merges)
+  proof explanation.sound_account_builds_up(outcome.merges, catalog, options)
   proof chain.account_is_traceable(forest, numbered.ids, outcome.merges, catalog, options)
   proof chain.joined_records_share_a_root(forest, numbered.ids, outcome.merges)
   prove every a in 0..numbered.ids.size {
@@ -107,10 +110,11 @@ pub fn Resolution.explain(self, left: Str, right: Str) -> List<Merge>? {
   claim terminates
   claim (result is not none)
     == (@entity_of(left) is not none and @entity_of(left) == @entity_of(right))
+  claim if result is some(merges) { explanation.explains(merges, @merges, left, right) }
 
   if try @entity_of(left) != try @entity_of(right) { return none }
 
-  @forest.trace(@ids, @merges, left, right).map(index => @merges[index])
+  @forest.trace(@ids, @merges, left, right)
 }
 
 // The rules that `resolve` keeps.

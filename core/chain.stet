@@ -3,8 +3,10 @@
 // Each merge's candidate connects two records that weren't yet connected, so the candidates form a
 // tree over each entity, and there's exactly one path of merges between any two of its records.
 import ./account { Evidence, Merge, joins }
-import ./audit { is_sound_account, is_true_item }
+import ./audit { adds_up_to, is_sound_account, is_true_item, one_more_merge }
+import ./explanation { builds_up, closed_chain_explains, explains, more_merges_join_more }
 import ./input { Catalog, Options }
+import ./pairs { is_same_pair }
 import ./scoring { Stage, far, near }
 
 // A merge, and the record that it leads to.
@@ -28,6 +30,7 @@ pub fn Forest.new(ids: Set<Text>, merges: [Merge]) -> Forest {
   }
 
   claim result.roots.size == ids.size and result.merge_count == merges.size
+  claim result.is_made_of(ids, merges)
   claim every merge in merges {
     result.connects(ids, merge.candidate.left, merge.candidate.right)
   }
@@ -38,6 +41,7 @@ pub fn Forest.new(ids: Set<Text>, merges: [Merge]) -> Forest {
   spec var roots = List.filled(ids.size, Size(0))
   for root in 0..ids.size {
     invariant is_grown(edges, nodes, roots, is_reached, merges.size) and pending.is_empty()
+    invariant has_true_edges(nodes, ids, merges)
     invariant every record in 0..root { is_reached[record] }
     invariant every record in 0..ids.size { is_closed(edges, is_reached, record) }
 
@@ -48,6 +52,7 @@ pub fn Forest.new(ids: Set<Text>, merges: [Merge]) -> Forest {
     pending.push(root)
     while pending.pop() is some(record) {
       invariant is_grown(edges, nodes, roots, is_reached, merges.size)
+      invariant has_true_edges(nodes, ids, merges)
       invariant every other in 0..=root { is_reached[other] }
       invariant every other in pending {
         other < ids.size and is_reached[other] and roots[other] == root
@@ -62,6 +67,7 @@ pub fn Forest.new(ids: Set<Text>, merges: [Merge]) -> Forest {
       spec work = pending.size + count_unreached(is_reached)
       for at, edge in edges[record] {
         invariant is_grown(edges, nodes, roots, is_reached, merges.size)
+        invariant has_true_edges(nodes, ids, merges)
         invariant every other in 0..=root { is_reached[other] }
         invariant is_reached[record] and roots[record] == root
         invariant every other in pending {
@@ -108,31 +114,43 @@ fn edges_of(ids: Set<Text>, merges: [Merge]) -> List<List<Edge>> {
   edges
 }
 
-// Returns the positions, in order, of the merges that connect two records of one entity, and of all
-// those that they rest on.
-pub fn Forest.trace(self, ids: Set<Text>, merges: [Merge], left: Str, right: Str) -> List<Size> {
+// Returns the merges that connect two records of one entity, and all those that they rest on.
+pub fn Forest.trace(self, ids: Set<Text>, merges: [Merge], left: Str, right: Str) -> List<Merge> {
   proved require @can_trace(ids, merges) and @connects(ids, left, right)
-  claim every index in result { index < merges.size }
+  proved require builds_up(merges) and @is_made_of(ids, merges)
+  claim explains(result, merges, left, right)
 
   var chain = List<Size>(), pending: List<(Str, Str)> = [(left, right)]
 
   // The edges that are in the chain are skipped from then on, or long paths would be walked again
   // for each piece of evidence.
   var shortcuts = Map<Size, Size>()
+  spec var traced = Traced { merges: [], groups: List.filled_by(ids.size, record => Size(record)) }
   while pending.pop() is some((first, second)) {
-    invariant @lead_up(shortcuts) and every index in chain { index < merges.size }
+    invariant @lead_up(shortcuts) and @has_walked(shortcuts, chain)
     invariant every (a, b) in pending { @connects(ids, a, b) }
+    invariant traced.follows(ids, merges, chain) and stay_within(shortcuts, traced.groups)
+    invariant traced.owes_only(ids, pending, left, right)
     decreases (@nodes.size - shortcuts.size, pending.size)
 
     spec (skipped, waiting) = (shortcuts.size, pending.size)
-    var deeper = @skip(edit shortcuts, number(ids, first))
-    var other = @skip(edit shortcuts, number(ids, second))
+    spec (start, goal) = (number(ids, first), number(ids, second))
+    var deeper = @skip(edit shortcuts, number(ids, first), proof_only(traced.groups))
+    var other = @skip(edit shortcuts, number(ids, second), proof_only(traced.groups))
     while deeper != other {
-      invariant @lead_up(shortcuts) and every index in chain { index < merges.size }
+      invariant @lead_up(shortcuts) and @has_walked(shortcuts, chain)
       invariant every (a, b) in pending { @connects(ids, a, b) }
       invariant deeper < @nodes.size and other < @nodes.size and @roots[deeper] == @roots[other]
       invariant not shortcuts.has(deeper) and not shortcuts.has(other)
       invariant shortcuts.size > skipped or (shortcuts.size == skipped and pending.size == waiting)
+      invariant traced.follows(ids, merges, chain) and stay_within(shortcuts, traced.groups)
+      invariant traced.owes_only(ids, pending + [(first, second)], left, right)
+      invariant is_same_pair(
+        traced.groups[deeper],
+        traced.groups[other],
+        traced.groups[start],
+        traced.groups[goal],
+      )
       decreases @nodes[deeper].depth + @nodes[other].depth
 
       if @nodes[deeper].depth < @nodes[other].depth { swap(edit deeper, edit other) }
@@ -140,14 +158,34 @@ pub fn Forest.trace(self, ids: Set<Text>, merges: [Merge], left: Str, right: Str
       chain.push(up.merge)
       pending.extend(premises(merges[up.merge]))
       shortcuts[deeper] = up.record
-      deeper = @skip(edit shortcuts, deeper)
-      other = @skip(edit shortcuts, other)
+
+      spec before = traced
+      spec (kept, absorbed) = (traced.groups[up.record], traced.groups[deeper])
+      spec traced = Traced {
+        merges: before.merges + [merges[up.merge]],
+        groups: before.groups.map(group => if group == absorbed { kept } else { group }),
+      }
+
+      proof one_more_merge(
+        before.merges,
+        merges[up.merge],
+        ids,
+        before.groups,
+        traced.groups,
+        kept,
+        absorbed,
+      )
+      deeper = @skip(edit shortcuts, deeper, proof_only(traced.groups))
+      other = @skip(edit shortcuts, other, proof_only(traced.groups))
     }
 
     proof pigeonhole_in_range(shortcuts.keys(), record => record, 0, @nodes.size)
   }
 
-  chain.sorted()
+  in_order = chain.sorted().map(index => merges[index])
+  proof more_merges_join_more(traced.merges, in_order)
+  proof closed_chain_explains(in_order, merges, left, right)
+  in_order
 }
 
 // The pairs of records that had to be together already, for a merge's evidence to count.
@@ -155,6 +193,8 @@ fn premises(merge: Merge) -> List<(Str, Str)> {
   claim every (a, b) in result {
     any item in merge.evidence { is_premise(a, b, item, merge) }
   }
+
+  claim every item in merge.evidence { has_premises(result, item, merge) }
 
   var pairs = List<(Str, Str)>()
   for evidence in merge.evidence {
@@ -171,8 +211,14 @@ fn premises(merge: Merge) -> List<(Str, Str)> {
 }
 
 // Follows the shortcuts from a record to their end, and points each of them straight at it.
-fn Forest.skip(self, edit shortcuts: Map<Size, Size>, record: Size) -> Size {
-  proved require record < @nodes.size and @lead_up(shortcuts)
+fn Forest.skip(
+  self,
+  edit shortcuts: Map<Size, Size>,
+  record: Size,
+  groups: ProofOnly<List<Size>>,
+) -> Size {
+  proved require record < @nodes.size and @lead_up(shortcuts) and stay_within(shortcuts, groups)
+  claim stay_within(shortcuts, groups) and groups.get(result) == groups.get(record)
   claim @lead_up(shortcuts) and shortcuts.size == old shortcuts.size
   claim every other: Size { shortcuts.has(other) == (old shortcuts).has(other) }
   claim not shortcuts.has(result)
@@ -183,6 +229,7 @@ fn Forest.skip(self, edit shortcuts: Map<Size, Size>, record: Size) -> Size {
   while shortcuts.get(end) is some(next) {
     invariant end == record or (shortcuts.has(record) and @is_above(end, record))
     invariant path.has(record) and path.has(end)
+    invariant every step in path { groups.get(step) == groups.get(record) }
     invariant every step in path {
       step == end
         or (@is_above(end, step) and shortcuts.get(step) is some(after) and path.has(after))
@@ -196,7 +243,7 @@ fn Forest.skip(self, edit shortcuts: Map<Size, Size>, record: Size) -> Size {
 
   var at = record
   while at != end {
-    invariant at < @nodes.size and path.has(at)
+    invariant at < @nodes.size and path.has(at) and stay_within(shortcuts, groups)
     invariant every other: Size {
       @is_above(at, other) or shortcuts.get(other) == (old shortcuts).get(other)
     }
@@ -287,6 +334,24 @@ spec fn is_premise(a: Text, b: Text, item: Evidence, merge: Merge) -> Bool {
     or (a == far(item.left_link, item.direction) and b == far(item.right_link, item.direction))
 }
 
+// Each edge of the forest is the candidate of one of these merges.
+pub spec fn Forest.is_made_of(self, ids: Set<Text>, merges: [Merge]) -> Bool {
+  @nodes.size == ids.size and has_true_edges(@nodes, ids, merges)
+}
+
+spec fn has_true_edges(nodes: [Node], ids: Set<Text>, merges: [Merge]) -> Bool {
+  every record, node in nodes {
+    if node.up is some(up) { is_true_edge(up, record, ids, merges) }
+  }
+}
+
+spec fn is_true_edge(edge: Edge, record: Int, ids: Set<Text>, merges: [Merge]) -> Bool {
+  merges.get(edge.merge) is some(merge)
+    and ids.position(merge.candidate.left) is some(left)
+    and ids.position(merge.candidate.right) is some(right)
+    and ((left == record and right == edge.record) or (right == record and left == edge.record))
+}
+
 spec fn Forest.is_above(self, upper: Size, lower: Size) -> Bool {
   upper < @nodes.size
     and lower < @nodes.size
@@ -311,12 +376,70 @@ spec fn is_planted(nodes: [Node], roots: [Size], record: Int, merge_count: Int) 
     }
 }
 
+// These describe the work of `Forest.trace`.
+
+// The merges that have been found, and a number for each record that says which ones they join.
+spec data Traced { merges: List<Merge>, groups: List<Size> }
+
+spec fn Traced.follows(self, ids: Set<Text>, merges: [Merge], chain: [Size]) -> Bool {
+  adds_up_to(@merges, ids, @groups)
+    and @merges.size == chain.size
+    and every at, index in chain { merges.get(index) == @merges[at] }
+}
+
+// Each pair that has to be joined either is, or is pending.
+spec fn Traced.owes_only(
+  self,
+  ids: Set<Text>,
+  pending: [(Str, Str)],
+  left: Text,
+  right: Text,
+) -> Bool {
+  @covers(ids, pending, left, right) and every merge in @merges {
+    every item in merge.evidence {
+      (first, second, direction) = (item.left_link, item.right_link, item.direction)
+      @covers(ids, pending, near(first, direction), merge.candidate.left)
+        and @covers(ids, pending, near(second, direction), merge.candidate.right)
+        and @covers(ids, pending, far(first, direction), far(second, direction))
+    }
+  }
+}
+
+spec fn Traced.covers(self, ids: Set<Text>, pending: [(Str, Str)], a: Text, b: Text) -> Bool {
+  has_pair(pending, a, b)
+    or (ids.position(a) is some(first)
+      and ids.position(b) is some(second)
+      and @groups.get(first) == @groups.get(second))
+}
+
+spec fn has_premises(pairs: [(Str, Str)], item: Evidence, merge: Merge) -> Bool {
+  (first, second, direction) = (item.left_link, item.right_link, item.direction)
+  has_pair(pairs, near(first, direction), merge.candidate.left)
+    and has_pair(pairs, near(second, direction), merge.candidate.right)
+    and has_pair(pairs, far(first, direction), far(second, direction))
+}
+
+spec fn has_pair(pairs: [(Str, Str)], a: Text, b: Text) -> Bool {
+  any (first, second) in pairs { first == a and second == b }
+}
+
+spec fn stay_within(shortcuts: Map<Size, Size>, groups: [Size]) -> Bool {
+  every lower, upper in shortcuts { groups.get(lower) == groups.get(upper) }
+}
+
+// Each merge is in the chain once, as the edge up from a record that's skipped from then on.
+spec fn Forest.has_walked(self, shortcuts: Map<Size, Size>, chain: [Size]) -> Bool {
+  chain.all_distinct(index => index) and every index in chain {
+    any record, node in @nodes { node.up?.merge == index and shortcuts.has(record) }
+  }
+}
+
 // These describe the work of `Forest.new`.
 
 spec fn has_edges(edges: [List<Edge>], ids: Set<Text>, merges: [Merge]) -> Bool {
   (every record, own in edges {
     every edge in own {
-      edge.merge < merges.size and leads_to(edges, edge.record, record)
+      is_true_edge(edge, record, ids, merges) and leads_to(edges, edge.record, record)
     }
   })
     and every merge in merges {
