@@ -78,7 +78,8 @@ publishers adds a hundredth of it. A score can pass 1. The earlier candidate win
 These hold for every catalog and all options, short of running out of memory.
 
 **It always answers.** `resolve` and `explain` always end, and neither they nor `entity_of` can
-panic. `resolve` refuses the bad input that's listed above, and nothing else.
+panic. `resolve` refuses the bad input that's listed above, and nothing else. Its error names a
+fault that your input really has.
 
 **The entities**
 - Records of different kinds never end up together, and nor do those declared distinct.
@@ -116,7 +117,9 @@ libraries as given. None of these rules relies on a check at run time. `stet add
 **Only tested,** on examples and random catalogs, mostly against a slow, plain model:
 - that `explain` returns no merge that it could do without
 - the order of entities, records, links and evidence
-- which `InputError` you get, and how errors and merges are printed
+- how errors and merges are printed
+
+If your input has several faults, nothing says which one you're told about.
 
 ## Speed
 Everything is held in memory. A catalog of 1.3 million records, 3 million links and 750,000

@@ -58,6 +58,7 @@ pub fn resolve(catalog: Catalog, options: Options = Options {}) -> Resolution fa
   claim never panics
   claim terminates
   claim succeeds == (catalog.is_well_formed() and options.is_well_formed())
+  claim if fails InputError(error) { catalog.has_fault(error) or options.has_fault(error) }
   claim if succeeds { result.partitions(catalog.records) }
   claim if succeeds { result.knows_only(catalog) }
   claim if succeeds { result.keeps_kinds(catalog.records) }

@@ -36,6 +36,7 @@ internal fn Options.weight_of(self, relation: Str) -> Score {
 
 pub fn check_weights(options: Options) {
   claim succeeds == options.is_well_formed()
+  claim if fails InputError(error) { options.has_fault(error) }
 
   for weight in [options.link_weight] + options.relation_weights.values() {
     if not 0 <= weight <= 1 { fail InputError.weight_out_of_range(weight) }
@@ -77,6 +78,41 @@ pub spec fn Catalog.is_well_formed(self) -> Bool {
 
 pub spec fn Options.is_well_formed(self) -> Bool {
   0 <= @link_weight <= 1 and every weight in @relation_weights.values() { 0 <= weight <= 1 }
+}
+
+// Whether the catalog really has the fault that an error names.
+pub spec fn Catalog.has_fault(self, error: InputError) -> Bool {
+  match error {
+    :duplicate_id(id) => has_id_twice(@records, id)
+    :unknown_id(id) => @mentions(id) and not @has_id(id)
+    :distinct_from_itself(id) => any group in @distinct { has_twice(group, id) }
+    :score_out_of_range(pair) => @candidates.has(pair) and not 0 <= pair.score <= 1
+    :weight_out_of_range(_) => false
+  }
+}
+
+pub spec fn Options.has_fault(self, error: InputError) -> Bool {
+  error is :weight_out_of_range(weight)
+    and not 0 <= weight <= 1
+    and (weight == @link_weight or @relation_weights.values().has(weight))
+}
+
+pub spec fn Catalog.mentions(self, id: Text) -> Bool {
+  (any link in @links { link.from == id or link.to == id })
+    or (any pair in @candidates { pair.left == id or pair.right == id })
+    or any group in @distinct { group.has(id) }
+}
+
+pub spec fn has_id_twice(records: [Record], id: Text) -> Bool {
+  any b in 0..records.size {
+    any a in 0..b { records[a].id == id and records[b].id == id }
+  }
+}
+
+pub spec fn has_twice(ids: [Text], id: Text) -> Bool {
+  any b in 0..ids.size {
+    any a in 0..b { ids[a] == id and ids[b] == id }
+  }
 }
 
 pub spec fn Catalog.has_id(self, id: Text) -> Bool {

@@ -1,6 +1,9 @@
 // Checks a catalog, and replaces its ids with the records' positions, so that the search never
 // has to look at text. Every list keeps the catalog's order.
-import ./input { Catalog, InputError, Options, Record, Score, has_no_repeats, has_unique_ids }
+import ./input {
+  Catalog, InputError, Options, Record, Score, has_id_twice, has_no_repeats, has_twice,
+  has_unique_ids,
+}
 
 pub data Link { from: Size, relation: Size, to: Size }
 pub data Candidate { left: Size, right: Size, score: Score }
@@ -17,6 +20,7 @@ pub data Numbered {
 
 pub fn Numbered.new(catalog: Catalog) -> Numbered {
   claim succeeds == catalog.is_well_formed()
+  claim if fails InputError(error) { catalog.has_fault(error) }
   claim if succeeds { result.stands_for(catalog) }
 
   ids = number_records(catalog.records)
@@ -32,6 +36,8 @@ pub fn Numbered.new(catalog: Catalog) -> Numbered {
 
 fn number_records(records: [Record]) -> Set<Text> {
   claim succeeds == has_unique_ids(records)
+  claim if fails InputError(error) { error is :duplicate_id(id) and has_id_twice(records, id) }
+
   claim if succeeds { numbers_records(result, records) }
   claim if succeeds {
     every at, record in records { result.key_at(at) == record.id }
@@ -102,15 +108,22 @@ fn number_distinct(ids: Set<Text>, groups: [List<Text>]) -> List<List<Size>> {
     result.size == groups.size and every at, group in result { numbers_ids(ids, groups[at], group) }
   }
 
+  claim if fails InputError(error) {
+    any group in groups { group_has_fault(ids, group, error) }
+  }
+
   groups.map(group => number_group(ids, group))
 }
 
 fn number_group(ids: Set<Text>, group: [Text]) -> List<Size> {
   claim succeeds == (has_no_repeats(group) and every id in group { ids.has(id) })
   claim if succeeds { numbers_ids(ids, group, result) }
+  claim if fails InputError(error) { group_has_fault(ids, group, error) }
 
   var seen = Set<Text>()
-  for id in group {
+  for at, id in group {
+    invariant every known in seen { group[..at].has(known) }
+
     if not seen.add(id) { fail InputError.distinct_from_itself(id) }
   }
 
@@ -174,6 +187,14 @@ spec fn numbers_candidates(
     ids.position(candidates[at].left) == pair.left
       and ids.position(candidates[at].right) == pair.right
       and candidates[at].score == pair.score
+  }
+}
+
+spec fn group_has_fault(ids: Set<Text>, group: [Text], error: InputError) -> Bool {
+  match error {
+    :distinct_from_itself(id) => has_twice(group, id)
+    :unknown_id(id) => group.has(id) and not ids.has(id)
+    else => false
   }
 }
 
