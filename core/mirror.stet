@@ -225,8 +225,6 @@ proof fn one_link(
       == (neighbors.circles.link_of(tie, right) == other)
   } by {
     counted_link(neighbors, stage, Arm { ..arm, link: other })
-    same_tie(neighbors, stage, Arm { ..arm, link: other }, arm)
-    one_end(neighbors, stage, Arm { ..arm, link: other }, candidate.right, right)
   }
 
   if neighbors.circles.link_of(tie, right) is some(other) {
