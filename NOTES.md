@@ -1,10 +1,21 @@
 # Notes
 
 ## Open questions about the spec
-- **How do links add to a score?** SPEC.md gives no formula. Each neighbor that a pair shares adds
-  its relation's weight, divided by the number of other entities that are linked to it in that way.
-  Links that two records don't share never count against them, so two large publishers that are a
-  candidate pair can merge over a few joint books. A lower weight, or declaring them distinct, stops that.
+- **What makes a record "very common"?** SPEC.md gives no formula. A shared neighbor adds its
+  relation's weight, divided by the number of other entities that are linked to it *in that way*. So
+  rule 7 below holds for each relation and direction, and not for a record's links as a whole. Two
+  papers "about" a venue that a thousand others are "in" get the whole weight. Counting all its links
+  would stop that, but then a much-cited paper would no longer reveal its own venue.
+- **Should links that a pair doesn't share count against it?** They never do. Two venues with a
+  thousand papers each merge over four joint ones, even from a starting score of 0, though those are
+  links to very common records. A lower weight, or declaring them distinct, stops that. Scaling support
+  by the share of links in common would too, but a small duplicate of a large publisher could be missed.
+- **Should one neighbor count more than once?** It counts for each relation and direction. Two people
+  who both wrote, edited, illustrated and translated one book gain 1 from it, and a catalog that has both
+  "wrote" and "written by" counts each book twice. The alternative is to count only its strongest relation.
+- **Should `explain` include a merge that only made a neighbor less common?** It doesn't, even if the
+  pair would have missed the threshold without it. `merges` has it, but nothing points to it. Including
+  them would bring in the duplicates among all of a publisher's books, and all that those rest on.
 - **Is a merge undone when its evidence later weakens?** No. SPEC.md judges a merge by the evidence
   before it, so it stands even if the neighbor that it relied on turns out to be common.
 - **Can links alone merge two records?** Only if a candidate pair connects their entities. The
@@ -22,11 +33,10 @@
 ## Other rules
 - A candidate between different kinds, between distinct records or from a record to itself isn't an
   error. It's never merged, and the account doesn't mention it.
-- Several candidates between two entities don't add up, and nor do repeated links to one neighbor.
+- Several candidates between two entities don't add up, and nor do links that say the same thing.
 - A link within one entity survives as a loop, and is no evidence.
 - A neighbor whose support rounds down to 0 is left out of the evidence. At the default weight, that's
   one that more than 2,501 entities share.
-- `explain` leaves out a merge that only helped by making a neighbor less common.
 - Entities are in the order of their first records, and links in the order of their first originals.
 - Ids, kinds and relations are compared exactly as they're spelled.
 - A printed merge or error shows each line break, control character or direction mark in your text

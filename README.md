@@ -49,7 +49,7 @@ demo/main.stet is a longer example, in which books reveal a publisher and that r
 | `Catalog.candidates` | The pairs that may be the same, each with a starting score from 0 to 1. Only these can merge two entities. |
 | `Catalog.distinct` | Lists of ids, no two of which in one list are the same thing. A list can be a pair, or a whole source that has no duplicates. |
 | `Options.threshold` | The score that a pair needs, 0.8 by default. |
-| `Options.link_weight` | The most that one shared neighbor adds, from 0 to 1, and 0.25 by default. |
+| `Options.link_weight` | The most that a shared neighbor adds by one relation and direction, from 0 to 1, and 0.25 by default. |
 | `Options.relation_weights` | Other weights for the relations that you name, as in `Map.of_pairs([("cites", Score(0.05))])`. |
 
 A `Score` is an exact decimal with four places, and `Score.from_float(x, :half_even)` converts a
@@ -58,12 +58,15 @@ distinct from itself, or a starting score or weight that isn't from 0 to 1.
 
 ## How a pair is scored
     score = the best starting score of any candidate between the two entities
-          + weight / (n - 1), rounded down, for each neighbor that they share
+          + weight / (n - 1), rounded down, for each way that they share a neighbor
 
 A neighbor is shared if it's a third entity, and both are linked to it by the same relation in the
 same direction. n is the number of entities that are linked to it in that way, counting these two.
 So a book that only these two publishers issued adds the whole weight, and a city that has 101
 publishers adds a hundredth of it. A score can pass 1. The earlier candidate wins a tie.
+
+Each relation and direction counts separately, so give each fact once, and not as both "wrote" and
+"written by". Spell each relation one way, or a common record will look rare under its other name.
 
 ## What comes out
 | | |
@@ -72,7 +75,7 @@ publishers adds a hundredth of it. A score can pass 1. The earlier candidate win
 | `entity_of(id)` | The position of that record's entity, or none for an unknown id. |
 | `links` | The links between entities. Those that now say the same thing are combined, and `originals` has their positions in your catalog. |
 | `merges` | Every merge in order, with its candidate, score and evidence. Each piece of evidence has two of your links, what they added, and the `earlier_merge` that gave them a common neighbor. |
-| `explain(a, b)` | Just the merges that connect two records, with all those that their evidence rests on. It's none if they aren't together. |
+| `explain(a, b)` | Just the merges that connect two records, with those that made the links in their evidence meet. It leaves out merges that only made a neighbor less common, though a score may depend on them. It's none if they aren't together. |
 
 ## What's proved
 These hold for every catalog and all options, short of running out of memory.
@@ -95,7 +98,8 @@ fault that your input really has.
 - Each piece of evidence is two of your links that already tied the two entities to a third in the
   same way. No neighbor is listed twice for one relation and direction, and `shared_by`, `support`
   and `earlier_merge` are right.
-- If n entities were linked to a neighbor in the same way, it added at most weight / (n - 1).
+- If n entities were linked to a neighbor in the same way, that way added at most weight / (n - 1).
+  Links to it by other relations, or in the other direction, count separately.
 - No candidate that was allowed to merge scored more, and no earlier one scored as much.
 
 **At the end**
@@ -115,7 +119,7 @@ libraries as given. None of these rules relies on a check at run time. `stet add
 `panic` and some loops that may not end, because it doesn't read the claims that rule those out.
 
 **Only tested,** on examples and random catalogs, mostly against a slow, plain model:
-- that `explain` returns no merge that it could do without
+- that `explain` returns no other merges
 - the order of entities, records, links and evidence
 - how errors and merges are printed
 

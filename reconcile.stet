@@ -104,8 +104,9 @@ pub fn Resolution.entity_of(self, id: Str) -> Size? {
   @entity_by_record[try @ids.position(id)]
 }
 
-// Returns the merges that connect two records, along with all those that their evidence rests on,
-// in the order that they were made. Returns none unless both ids are in the same entity.
+// Returns the merges that connect two records, along with those that made the links in their
+// evidence meet, in the order that they were made. A merge that only made a neighbor less common is
+// left out. Returns none unless both ids are in the same entity.
 pub fn Resolution.explain(self, left: Str, right: Str) -> List<Merge>? {
   claim never panics
   claim terminates

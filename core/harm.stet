@@ -17,7 +17,7 @@ pub spec fn misses_no_sure_pair(merges: [Merge], catalog: Catalog, options: Opti
 }
 
 // A common neighbor never counts for much. If some n entities were linked to it in the same way
-// when a merge was made, it added at most its weight over n - 1.
+// when a merge was made, that way added at most its weight over n - 1.
 pub spec fn discounts_crowds(merges: [Merge], catalog: Catalog, options: Options) -> Bool {
   every at, merge in merges {
     every item in merge.evidence {

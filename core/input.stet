@@ -24,7 +24,7 @@ pub data Catalog {
 pub data Options {
   // A pair merges if its score is at least this.
   threshold: Score = 0.8,
-  // What a pair gains from a neighbor that no other entity shares, from 0 to 1.
+  // What a pair gains for each way of sharing a neighbor that no other entity has, from 0 to 1.
   link_weight: Score = 0.25,
   // These take the place of link_weight for the relations that they name.
   relation_weights: Map<Text, Score> = Map(),

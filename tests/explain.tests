@@ -39,6 +39,18 @@ test "an explanation shows how a link came to belong to the merged entity" {
   expect chain(resolution, "p2", "p3") == [0, 1]
 }
 
+// NOTES.md asks the owner about this.
+test "an explanation leaves out a merge that made a neighbor rarer, even if that was decisive" {
+  catalog = Catalog {
+    records: records("b1 p1 p2 p3 p4"),
+    links: links("b1 by p1, b1 by p2, b1 by p3, b1 by p4"),
+    candidates: [pair("p1", "p2", 0.7), pair("p3", "p4", 1)],
+  }
+
+  expect chain(resolve(catalog), "p1", "p2") == [1]
+  expect resolve(Catalog { ..catalog, candidates: [catalog.candidates[0]] }).merges.is_empty()
+}
+
 test "there's nothing to explain for one record, and no explanation for two that are apart" {
   expect chain(cascade(), "c3", "c3") == []
   (left, right) = each(("c1", "c3"), ("c1", "x"), ("x", "c1"), ("x", "x"))
