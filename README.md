@@ -129,3 +129,11 @@ If your input has several faults, nothing says which one you're told about.
 Everything is held in memory. A catalog of 1.3 million records, 3 million links and 750,000
 candidates took about 11 seconds on one core, and about 2 GB. test/large.stet also tries long
 cascades, huge entities and very common records, whose time grows about in step with their size.
+
+Two shapes take much longer than their size suggests. Both need many candidates for each record.
+- Scoring a candidate goes through the links of its smaller entity. With 800 publishers of 800 books
+  each, and every two a candidate, that took 4 seconds.
+- Whenever a merge changes a neighbor's support, every pair that shares it is scored again. If merges
+  keep moving it up and down, the time is merges × pairs. With 501 papers in one venue, every two a
+  candidate, and 32,000 spellings of the venue that each brought a duplicate paper, that took 100
+  seconds. With 500 papers the support rounds to the same value throughout, and it took 0.1.

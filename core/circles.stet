@@ -5,8 +5,8 @@ import ./input { Score }
 import ./pairs { Pairs }
 
 // What a neighbor adds to a pair's score, if `shared_by` entities are linked to it in the same way.
-// Rounding down also bounds the work: the answer seldom changes for a common neighbor, so its many
-// pairs are seldom scored again.
+// Rounding down also saves work: the answer seldom changes for a common neighbor, unless its count
+// keeps crossing one step. Each change scores all of its pairs again.
 pub fn support_from(weight: Score, shared_by: Size) -> Score {
   claim if weight >= 0 and shared_by >= 2 {
     result >= 0 and result * (shared_by - 1) <= weight < (result + 0.0001) * (shared_by - 1)
