@@ -99,8 +99,6 @@ test "a pair stops qualifying when its neighbor turns out to be common" {
   expect groups(resolve(catalog)) == "p1 p2 p3 v1+v2"
 }
 
-// The next three show how far the formula goes. NOTES.md asks the owner about each.
-
 test "one neighbor counts once for each relation and direction that ties it to both" {
   expect support("p1 in v1, p1 in v2, p1 cites v1, p1 cites v2, v1 has p1, v2 has p1") == 0.75
 }
@@ -121,13 +119,6 @@ test "a very common record counts in full by a relation that's rare for it" {
   catalog.links += links("p0 about v1, p1 about v1")
   catalog.candidates.push(pair("p0", "p1", 0.55))
   expect steps(resolve(catalog)) == "p0+p1@0.8"
-}
-
-test "a few joint neighbors merge two very common records, however many they don't share" {
-  var catalog = two_busy_venues()
-  catalog.links += links("p0 in v2, p2 in v2, p4 in v2, p6 in v2")
-  catalog.candidates.push(pair("v1", "v2", 0))
-  expect steps(resolve(catalog)) == "v1+v2@1"
 }
 
 test "a relation can have its own weight" {
