@@ -71,7 +71,7 @@ pub fn resolve(catalog: Catalog, options: Options = Options {}) -> Resolution fa
   claim if succeeds { harm.misses_no_sure_pair(result.merges, catalog, options) }
   claim if succeeds { harm.discounts_crowds(result.merges, catalog, options) }
 
-  input.check_weights(options)
+  input.check_options(options)
   numbered = Numbered(catalog)
   outcome = search.run(catalog, numbered, options)
   proof harm.no_sure_pair_is_missed(outcome.merges, catalog, options)

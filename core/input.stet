@@ -28,19 +28,24 @@ pub data Options {
   link_weight: Score = 0.25,
   // These take the place of link_weight for the relations that they name.
   relation_weights: Map<Text, Score> = Map(),
+  // A relation and direction only supports a pair if they share at least this much of their
+  // neighbors in it, going by the entity that has fewer. It's from 0 to 1.
+  min_overlap: Score = 0.2,
 }
 
 internal fn Options.weight_of(self, relation: Str) -> Score {
   @relation_weights.get(relation) else @link_weight
 }
 
-pub fn check_weights(options: Options) {
+pub fn check_options(options: Options) {
   claim succeeds == options.is_well_formed()
   claim if fails InputError(error) { options.has_fault(error) }
 
   for weight in [options.link_weight] + options.relation_weights.values() {
     if not 0 <= weight <= 1 { fail InputError.weight_out_of_range(weight) }
   }
+
+  if not 0 <= options.min_overlap <= 1 { fail InputError.overlap_out_of_range(options.min_overlap) }
 }
 
 pub type InputError =
@@ -49,6 +54,7 @@ pub type InputError =
   | distinct_from_itself(Text)
   | score_out_of_range(Candidate)
   | weight_out_of_range(Score)
+  | overlap_out_of_range(Score)
 
 InputError is Shown {
   fn text(self) -> Text {
@@ -59,6 +65,7 @@ InputError is Shown {
       :score_out_of_range(Candidate { left, right, score }) =>
         "the score of \"{left}\" and \"{right}\" is {score}, which isn't from 0 to 1"
       :weight_out_of_range(weight) => "the weight {weight} isn't from 0 to 1"
+      :overlap_out_of_range(overlap) => "the minimum overlap {overlap} isn't from 0 to 1"
     })
   }
 }
@@ -77,7 +84,9 @@ pub spec fn Catalog.is_well_formed(self) -> Bool {
 }
 
 pub spec fn Options.is_well_formed(self) -> Bool {
-  0 <= @link_weight <= 1 and every weight in @relation_weights.values() { 0 <= weight <= 1 }
+  0 <= @link_weight <= 1
+    and 0 <= @min_overlap <= 1
+    and every weight in @relation_weights.values() { 0 <= weight <= 1 }
 }
 
 // Whether the catalog really has the fault that an error names.
@@ -87,14 +96,17 @@ pub spec fn Catalog.has_fault(self, error: InputError) -> Bool {
     :unknown_id(id) => @mentions(id) and not @has_id(id)
     :distinct_from_itself(id) => any group in @distinct { has_twice(group, id) }
     :score_out_of_range(pair) => @candidates.has(pair) and not 0 <= pair.score <= 1
-    :weight_out_of_range(_) => false
+    :weight_out_of_range(_) | :overlap_out_of_range(_) => false
   }
 }
 
 pub spec fn Options.has_fault(self, error: InputError) -> Bool {
-  error is :weight_out_of_range(weight)
-    and not 0 <= weight <= 1
-    and (weight == @link_weight or @relation_weights.values().has(weight))
+  match error {
+    :weight_out_of_range(weight) =>
+      not 0 <= weight <= 1 and (weight == @link_weight or @relation_weights.values().has(weight))
+    :overlap_out_of_range(overlap) => not 0 <= overlap <= 1 and overlap == @min_overlap
+    else => false
+  }
 }
 
 pub spec fn Catalog.mentions(self, id: Text) -> Bool {

@@ -1,4 +1,4 @@
-import reconcile { Catalog, Link, Record, Score, resolve }
+import reconcile { Catalog, InputError, Link, Options, Record, Score, resolve }
 import ./helpers { pair, records, steps }
 
 // Venues vA and vB are the only candidate. Of their papers, j0, j1… are in both, and a0, a1… and
@@ -39,4 +39,15 @@ test "two libraries' publishers pair off, though 3% of their books are co-publis
   publishers = resolve(catalog).entities.filter(entity => entity.kind == "v")
   expect publishers.size == 61
   for n, publisher in publishers { expect publisher.records == ["vx{n}", "vy{n}"] }
+}
+
+test "the minimum overlap is from 0 to 1, even for an empty catalog" {
+  empty = Catalog { records: [] }
+  expect resolve(empty, Options { min_overlap: each(0, 1) }).entities.is_empty()
+
+  min_overlap: Score = each(-0.0001, 1.0001)
+  error = InputError.overlap_out_of_range(min_overlap)
+  expect resolve(empty, Options { min_overlap }) fails InputError.overlap_out_of_range(named)
+    and named == min_overlap
+  expect "{error}" == "the minimum overlap {min_overlap} isn't from 0 to 1"
 }
