@@ -70,6 +70,7 @@ pub fn resolve(catalog: Catalog, options: Options = Options {}) -> Resolution fa
   claim if succeeds { audit.is_finished(result.merges, catalog, options) }
   claim if succeeds { harm.misses_no_sure_pair(result.merges, catalog, options) }
   claim if succeeds { harm.discounts_crowds(result.merges, catalog, options) }
+  claim if succeeds { harm.needs_overlap(result.merges, catalog, options) }
 
   input.check_options(options)
   numbered = Numbered(catalog)

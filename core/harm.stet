@@ -1,4 +1,4 @@
-// Two things that a user would never want, whatever the formula for a score is. They're worded
+// Things that a user would never want, whatever the formula for a score is. They're worded
 // without it, so a slip in scoring.stet that the search shared would still break one of them.
 import ./account { Direction, Evidence, Merge, joining_is_an_equivalence }
 import ./audit { is_finished, is_sound_account }
@@ -47,6 +47,56 @@ pub spec fn is_crowd(crowd: [Link], link: Link, direction: Direction, stage: Sta
         not stage.joins(near(crowd[a], direction), near(crowd[b], direction))
       }
     }
+}
+
+// A few joint neighbors never support two entities that each have many others. If a way of being
+// linked gave evidence, and both had some n neighbors in that way, they shared at least the minimum
+// overlap times n.
+pub spec fn needs_overlap(merges: [Merge], catalog: Catalog, options: Options) -> Bool {
+  every at, merge in merges {
+    every item in merge.evidence {
+      has_overlap(item, Stage { catalog, options, merges: merges[..at] })
+    }
+  }
+}
+
+pub spec fn has_overlap(item: Evidence, stage: Stage) -> Bool {
+  every lefts: List<Link> {
+    every rights: List<Link> {
+      every joint: List<Text> {
+        if are_neighbors(lefts, rights, item, stage) and has_all_joint(joint, item, stage) {
+          10_000 * joint.size >= stage.options.min_overlap.units * min(lefts.size, rights.size)
+        }
+      }
+    }
+  }
+}
+
+// Whether these links tie each of an item's two entities to different neighbors, in the item's way.
+pub spec fn are_neighbors(lefts: [Link], rights: [Link], item: Evidence, stage: Stage) -> Bool {
+  back: Direction = if item.direction is :outgoing { :incoming } else { :outgoing }
+  is_crowd(lefts, item.left_link, back, stage) and is_crowd(rights, item.right_link, back, stage)
+}
+
+// Whether there's an id here from each third entity that both are linked to in the item's way.
+pub spec fn has_all_joint(joint: [Text], item: Evidence, stage: Stage) -> Bool {
+  direction = item.direction
+  every a in stage.catalog.links {
+    every b in stage.catalog.links {
+      if is_alongside(a, item.left_link, direction, stage)
+          and is_alongside(b, item.right_link, direction, stage)
+          and stage.joins(far(a, direction), far(b, direction)) {
+        any id in joint { stage.joins(far(a, direction), id) }
+      }
+    }
+  }
+}
+
+// Whether a link ties the given one's entity to any other, by the same relation.
+pub spec fn is_alongside(other: Link, link: Link, direction: Direction, stage: Stage) -> Bool {
+  other.relation == link.relation
+    and stage.joins(near(other, direction), near(link, direction))
+    and not stage.joins(other.from, other.to)
 }
 
 pub proof fn no_sure_pair_is_missed(merges: [Merge], catalog: Catalog, options: Options) {

@@ -70,3 +70,28 @@ pub fn catalog_with_hubs(edit rng: random.Rng, count: Size) -> Catalog {
 
   catalog
 }
+
+// Makes a few venues that start just short of 0.5, with papers that start at about 0.5. So a pair
+// of venues tends to be judged first, and again as the papers merge.
+pub fn catalog_of_venues(edit rng: random.Rng) -> Catalog {
+  (venues, papers) = (2 + rng.below(4), 6 + rng.below(14))
+  var catalog = Catalog { records: List.filled_by(venues, n => Record { id: "v{n}", kind: "v" }) }
+  for n in 0..venues {
+    for other in 0..n {
+      catalog.candidates.push(pair("v{other}", "v{n}", [Score(0.3), 0.45, 0.4999][rng.below(3)]))
+    }
+  }
+
+  for n in 0..papers {
+    catalog.records.push(Record { id: "p{n}", kind: "p" })
+    for _ in 0..1 + rng.below(3) {
+      relation = if rng.below(4) == 0 { "about" } else { "in" }
+      catalog.links.push(Link { from: "p{n}", relation, to: "v{rng.below(venues)}" })
+    }
+
+    score = [Score(0.4), 0.4999, 0.5, 0.5][rng.below(4)]
+    catalog.candidates.push(pair("p{n}", "p{rng.below(papers)}", score))
+  }
+
+  catalog
+}

@@ -4,7 +4,7 @@ import random
 import reconcile {
   Candidate, Catalog, Direction, Entity, EntityLink, Evidence, Link, Merge, Options, Score, resolve,
 }
-import ./helpers { catalog_with_hubs, random_catalog }
+import ./helpers { catalog_of_venues, catalog_with_hubs, random_catalog }
 
 type Model {
   catalog: Catalog,
@@ -57,6 +57,23 @@ fn Model.ends(self, link: Link, direction: Direction) -> (Text, Text) {
   if direction == :outgoing { (from, to) } else { (to, from) }
 }
 
+// The groups that a group is linked to in one way.
+fn Model.neighbors(self, group: Str, relation: Str, direction: Direction) -> Set<Text> {
+  var found = Set<Text>()
+  for link in @catalog.links {
+    if link.relation != relation { continue }
+    (near, far) = @ends(link, direction)
+    if near == group and far != group { found.add(far) }
+  }
+
+  found
+}
+
+fn Model.overlaps(self, left: Str, right: Str, relation: Str, direction: Direction) -> Bool {
+  (a, b) = (@neighbors(left, relation, direction), @neighbors(right, relation, direction))
+  Score(a.intersection(b).size) >= @options.min_overlap * min(a.size, b.size)
+}
+
 fn Model.scored(self, candidate: Candidate) -> Merge {
   (left, right) = (@group_of[candidate.left], @group_of[candidate.right])
   var evidence = List<Evidence>(), seen = List<(Text, Text, Direction)>()
@@ -76,7 +93,7 @@ fn Model.scored(self, candidate: Candidate) -> Merge {
       shared_by = Set.of(alike.map(link => @ends(link, direction).0)).size
       weight = @options.relation_weights.get(left_link.relation) else @options.link_weight
       support = Score.units(weight.units / (shared_by - 1))
-      if support == 0 { continue }
+      if support == 0 or not @overlaps(left, right, left_link.relation, direction) { continue }
 
       (a, b) = if direction == :outgoing {
         (left_link.to, right_link.to)
@@ -138,8 +155,13 @@ fn compare(catalog: Catalog, edit rng: random.Rng) -> List<Merge> {
     // The small weights round down to nothing once a few entities share a neighbor.
     link_weight: Score.units([0, 2, 5, 1000, 2500, 10_000][rng.below(6)]),
     relation_weights: Map.of_pairs([("r0", Score.units(1000 * rng.below(5)))]),
+    min_overlap: Score.units([0, 2000, 3333, 3334, 5000, 10_000][rng.below(6)]),
   }
 
+  compare_at(catalog, options)
+}
+
+fn compare_at(catalog: Catalog, options: Options) -> List<Merge> {
   model = Model.run(catalog, options)
   resolution = resolve(catalog, options)
   expect resolution.merges == model.merges
@@ -176,4 +198,32 @@ test "so do catalogs of 150 records, some of which are very common" {
   }
 
   expect crowded > 10
+}
+
+test "so do venues with many papers, whose overlaps rise and fall as they merge" (seed: u64) {
+  var rng = random.new(seed)
+  _ = compare_at(catalog_of_venues(edit rng), demanding_options(edit rng))
+}
+
+test "and in most such catalogs, the minimum overlap changes the answer" {
+  set_time_limit(120s)
+  var changed = 0
+  for seed in 0..200 {
+    var rng = random.new(u64(seed))
+    (catalog, options) = (catalog_of_venues(edit rng), demanding_options(edit rng))
+    if compare_at(catalog, options) != compare_at(catalog, Options { ..options, min_overlap: 0 }) {
+      changed += 1
+    }
+  }
+
+  expect changed > 100
+}
+
+// At the smallest weight, a neighbor of three entities adds nothing, but is still a shared one.
+fn demanding_options(edit rng: random.Rng) -> Options {
+  Options {
+    threshold: 0.5,
+    link_weight: Score.units([1, 500, 2500][rng.below(3)]),
+    min_overlap: Score.units([4000, 5000, 6667, 10_000][rng.below(4)]),
+  }
 }
