@@ -58,8 +58,8 @@ pub spec fn is_true_evidence(evidence: [Evidence], candidate: Candidate, stage: 
     }
 }
 
-// The two links already tied the candidate's two entities to a third in the same way, and the item
-// says just what that was worth.
+// The two links already tied the candidate's two entities to a third in the same way, the two had
+// the minimum overlap in that way, and the item says just what the neighbor was worth.
 pub spec fn is_true_item(item: Evidence, candidate: Candidate, stage: Stage) -> Bool {
   (first, second, direction) = (item.left_link, item.right_link, item.direction)
   stage.has_counted(first)
@@ -69,6 +69,7 @@ pub spec fn is_true_item(item: Evidence, candidate: Candidate, stage: Stage) -> 
     and stage.have_same_neighbor(first, second, direction)
     and not stage.joins(far(first, direction), candidate.left)
     and not stage.joins(far(first, direction), candidate.right)
+    and not stage.falls_short(first.relation, direction, candidate)
     and item.shared_by == stage.shared_by(first, direction)
     and item.support.units == stage.support_of(first, direction)
     and item.support > 0

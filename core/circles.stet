@@ -1,8 +1,13 @@
 // Groups the entities that are linked to a neighbor in the same way, and credits each pair in such
-// a circle with its support.
+// a circle with its support, unless that way is held for the pair.
+
+part overlap
+
 import ./account { Direction }
+import ./holds { Holds, Side, Way }
 import ./input { Score }
-import ./pairs { Pairs }
+import ./pairs { Pairs, is_same_pair }
+import ./sums { matched_sums }
 
 // What a neighbor adds to a pair's score, if `shared_by` entities are linked to it in the same way.
 // Rounding down also saves work: the answer seldom changes for a common neighbor, unless its count
@@ -26,6 +31,8 @@ pub spec fn share(weight: Score, shared_by: Int) -> Int {
 // One way of being linked to a neighbor, such as "published this book".
 pub data Tie { neighbor: Size, relation: Size, direction: Direction }
 
+pub fn Tie.way(self) -> Way { Way { relation: @relation, direction: @direction } }
+
 // The entities that have the same tie. The neighbor itself is never one of them.
 pub data Circle {
   // Each entity, with its earliest link that makes the tie.
@@ -37,10 +44,27 @@ pub data Circle {
 pub type Circles {
   // The weight of each relation.
   pub readonly weights: List<Score>,
+  pub readonly min_overlap: Score,
   pub readonly by_tie: Map<Tie, Circle>,
+  pub readonly holds: Holds,
+  // The sides that may have a hold to release, since they lost a neighbor or came to share one.
+  pub readonly unchecked: List<Side> = [],
 }
-  claim every weight in @weights { 0 <= weight <= 1 }
+  claim 0 <= @min_overlap <= 1 and every weight in @weights { 0 <= weight <= 1 }
   claim every tie, circle in @by_tie { tie.relation < @weights.size and 0 <= circle.support <= 1 }
+  // Each hold has the right count, and still falls short unless it's waiting to be checked.
+  claim every way: Way {
+    every a: Size {
+      every b: Size {
+        if @holds.shared_of(a, b, way) is some(shared) {
+          side = Side { entity: a, way }
+          a != b
+            and shared == @shared_count(a, b, way)
+            and (shared < @needed_by(side) or @unchecked.has(side))
+        }
+      }
+    }
+  }
 
 // The link by which an entity is in a circle.
 pub spec fn Circles.link_of(self, tie: Tie, entity: Size) -> Size? {
@@ -57,9 +81,14 @@ pub spec fn Circles.is_settled(self, tie: Tie) -> Bool {
   }
 }
 
-// What the circles that have both entities add up to, in a Score's units.
+// What the circles that have both entities add up to in the ways that aren't held, in a Score's
+// units.
 pub spec fn Circles.support_between(self, a: Size, b: Size) -> Int {
-  @by_tie.entry_list().sum(entry => entry.value.support_between(a, b))
+  @by_tie.entry_list().sum(entry => unheld_support(entry, @holds, a, b))
+}
+
+pub spec fn unheld_support(entry: MapEntry<Tie, Circle>, holds: Holds, a: Size, b: Size) -> Int {
+  if holds.has(a, b, entry.key.way()) { 0 } else { entry.value.support_between(a, b) }
 }
 
 pub spec fn Circle.support_between(self, a: Size, b: Size) -> Int {
@@ -75,10 +104,15 @@ pub spec fn Circles.are_credited_to(self, pairs: Pairs) -> Bool {
   }
 }
 
-pub fn Circles.new(take weights: List<Score>, take by_tie: Map<Tie, Circle>) -> Circles {
-  proved require every weight in weights { 0 <= weight <= 1 }
+pub fn Circles.new(
+  take weights: List<Score>,
+  min_overlap: Score,
+  take by_tie: Map<Tie, Circle>,
+) -> Circles {
+  proved require 0 <= min_overlap <= 1 and every weight in weights { 0 <= weight <= 1 }
   proved require every tie, _ in by_tie { tie.relation < weights.size }
-  claim result.weights == weights
+  claim result.weights == weights and result.min_overlap == min_overlap
+  claim result.unchecked.is_empty()
   claim every tie: Tie { result.is_settled(tie) }
   claim every tie: Tie {
     every entity: Size {
@@ -91,7 +125,7 @@ pub fn Circles.new(take weights: List<Score>, take by_tie: Map<Tie, Circle>) -> 
     circle.support = support_from(weights[tie.relation], circle.members.size)
   }
 
-  Circles { weights, by_tie }
+  Circles { weights, min_overlap, by_tie, holds: Holds.new() }
 }
 
 pub fn Circles.enter(edit self, tie: Tie, entity: Size, link: Size, edit pairs: Pairs) {
@@ -106,7 +140,12 @@ pub fn Circles.enter(edit self, tie: Tie, entity: Size, link: Size, edit pairs: 
   if edit circle.members.get(entity) is some(earliest) {
     earliest = min(earliest, link)
   } else {
-    pairs.credit(entity, circle.members, circle.support)
+    side = Side { entity, way: tie.way() }
+    pairs.credit(entity, circle.members, circle.support, side.way, @holds)
+    for partner in @holds.recount(side, circle.members, 1) {
+      @unchecked.extend([side, Side { ..side, entity: partner }])
+    }
+
     circle.members[entity] = link
   }
 }
@@ -121,7 +160,10 @@ pub fn Circles.leave(edit self, tie: Tie, entity: Size, edit pairs: Pairs) {
   proof support_is_bounded(self, tie)
   edit circle = @by_tie.get(tie) else return
   if circle.members.swap_remove(entity) is not none {
-    pairs.credit(entity, circle.members, -circle.support)
+    side = Side { entity, way: tie.way() }
+    pairs.credit(entity, circle.members, -circle.support, side.way, @holds)
+    _ = @holds.recount(side, circle.members, -1)
+    @unchecked.push(side_of(tie))
   }
 }
 
@@ -133,7 +175,7 @@ pub fn Circles.settle(edit self, tie: Tie, edit pairs: Pairs) {
 
   proved require @are_credited_to(pairs)
   claim @are_credited_to(pairs) and pairs.has_pairs_of(old pairs)
-  claim @weights == old @weights and @is_settled(tie)
+  claim @has_setup_of(old self) and @is_settled(tie)
   claim every other: Tie {
     if (old self).is_settled(other) { @is_settled(other) }
   }
@@ -145,13 +187,17 @@ pub fn Circles.settle(edit self, tie: Tie, edit pairs: Pairs) {
   proof support_is_bounded(self, tie)
   edit circle = @by_tie.get(tie) else return
   support = support_from(@weights[tie.relation], circle.members.size)
-  pairs.credit_all(circle.members, support - circle.support)
+  pairs.credit_all(circle.members, support - circle.support, tie.way(), @holds)
   circle.support = support
   if circle.members.is_empty() { @by_tie.swap_remove(tie) }
 }
 
+pub spec fn Circles.has_setup_of(self, before: Circles) -> Bool {
+  @weights == before.weights and @min_overlap == before.min_overlap
+}
+
 pub spec fn Circles.differs_only_at(self, before: Circles, tie: Tie, entity: Size) -> Bool {
-  @weights == before.weights
+  @has_setup_of(before)
     and (every other: Tie {
       other == tie or @is_settled(other) == before.is_settled(other)
     })
@@ -167,7 +213,8 @@ pub spec fn Circles.differs_only_at(self, before: Circles, tie: Tie, entity: Siz
 pub proof fn support_is_bounded(circles: Circles, tie: Tie) {
   claim every a: Size {
     every b: Size {
-      (circles.by_tie.get(tie)?.support_between(a, b) else 0)
+      part = circles.by_tie.get(tie)?.support_between(a, b) else 0
+      (if circles.holds.has(a, b, tie.way()) { 0 } else { part })
         <= circles.support_between(a, b)
         <= 10_000 * circles.by_tie.size
     }

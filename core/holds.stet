@@ -74,9 +74,34 @@ pub fn Holds.set(edit self, left: Size, right: Size, way: Way, shared: Size?) {
   @by_side.get_or_insert(Side { entity: right, way }, Held {}).set(left, shared)
 }
 
+// Changes the count of each hold between a side and one of the others, and returns those others.
+pub fn Holds.recount(edit self, side: Side, others: Map<Size, Size>, change: Int) -> List<Size> {
+  spec before = old self
+  proved require -1 <= change <= 1 and not others.has(side.entity)
+  proved require every other, _ in others {
+    if @shared_of(side.entity, other, side.way) is some(shared) { shared + change >= 0 }
+  }
+
+  claim every other: Size {
+    result.has(other) == (others.has(other) and before.has(side.entity, other, side.way))
+  }
+
+  claim @is_recounted(before, side, result, change)
+
+  partners = @partners_among(side, others)
+  for at, partner in partners {
+    invariant @is_recounted(before, side, partners[..at], change)
+
+    shared = @shared_of(side.entity, partner, side.way) else never
+    @set(side.entity, partner, side.way, shared + change)
+  }
+
+  partners
+}
+
 // Returns those of the others that have a hold with this side. Either can be huge, so it goes
 // through the smaller.
-pub fn Holds.partners_among(self, side: Side, others: Map<Size, Size>) -> List<Size> {
+fn Holds.partners_among(self, side: Side, others: Map<Size, Size>) -> List<Size> {
   claim result.all_distinct(partner => partner)
   claim every other: Size {
     result.has(other) == (others.has(other) and @has(side.entity, other, side.way))
@@ -104,4 +129,27 @@ pub fn Holds.partners_sharing(self, side: Side, least: Size) -> List<Size> {
   }
 
   found
+}
+
+// Whether the same ways are held, and only the counts between a side and these partners changed.
+pub spec fn Holds.is_recounted(
+  self,
+  before: Holds,
+  side: Side,
+  partners: [Size],
+  change: Int,
+) -> Bool {
+  every way: Way {
+    every a: Size {
+      every b: Size {
+        is_changed = way == side.way
+          and ((a == side.entity and partners.has(b)) or (b == side.entity and partners.has(a)))
+        if before.shared_of(a, b, way) is some(was) {
+          @shared_of(a, b, way) is some(now) and now == was + if is_changed { change } else { 0 }
+        } else {
+          @shared_of(a, b, way) is none
+        }
+      }
+    }
+  }
 }

@@ -1,7 +1,8 @@
 // Finds the neighbors that two entities share, and keeps each pair's support up to date as entities
 // merge. A merge only touches the absorbed entity's links, and the pairs whose support changes.
 import ./account { Direction }
-import ./circles { Circle, Circles, Tie }
+import ./circles { Circle, Circles, Tie, unheld_support }
+import ./holds { Way }
 import ./input { Score }
 import ./numbered { Link }
 import ./pairs { Pairs }
@@ -43,15 +44,20 @@ pub type Neighbors {
   claim every arm: Arm {
     if is_between_entities(@links, @entity_of, arm) { covers(@circles, @links, @entity_of, arm) }
   }
-  claim every tie: Tie { @circles.is_settled(tie) }
+  claim @circles.unchecked.is_empty() and every tie: Tie { @circles.is_settled(tie) }
 
 // Each record starts as an entity of its own.
-pub fn Neighbors.new(entity_of: [Size], links: [Link], take weights: List<Score>) -> Neighbors {
+pub fn Neighbors.new(
+  entity_of: [Size],
+  links: [Link],
+  take weights: List<Score>,
+  min_overlap: Score,
+) -> Neighbors {
   proved require every record, entity in entity_of { entity == record }
   proved require are_in_range(links, entity_of, weights.size)
-  proved require every weight in weights { 0 <= weight <= 1 }
+  proved require 0 <= min_overlap <= 1 and every weight in weights { 0 <= weight <= 1 }
   claim result.links == links and result.entity_of == entity_of
-  claim result.circles.weights == weights
+  claim result.circles.weights == weights and result.circles.min_overlap == min_overlap
 
   var arms = List.filled(entity_of.size, List<Arm>()), by_tie = Map<Tie, Circle>()
   for at, link in links {
@@ -71,17 +77,19 @@ pub fn Neighbors.new(entity_of: [Size], links: [Link], take weights: List<Score>
     }
   }
 
-  Neighbors { links, entity_of: proof_only(entity_of), arms, circles: Circles(weights, by_tie) }
+  circles = Circles(weights, min_overlap, by_tie)
+  Neighbors { links, entity_of: proof_only(entity_of), arms, circles }
 }
 
-// Returns the ties that support a pair, in the order of the left entity's links.
+// Returns the ties that support a pair in the ways that aren't held, in the order of the left
+// entity's links.
 pub fn Neighbors.shared(self, left: Size, right: Size, entity_of: [Size]) -> List<Shared> {
   proved require entity_of == @entity_of and left < entity_of.size and right < entity_of.size
   claim every item in result { @shows(item, left, right) }
   claim result.all_distinct(item => (item.left_link, item.direction))
   claim result.sum(item => item.support.units) == @circles.support_between(left, right)
 
-  searched = if @arms[left].size <= @arms[right].size { left } else { right }
+  searched = @less_linked(left, right)
   var found = List<Shared>()
   for at, arm in @arms[searched] {
     invariant every item in found {
@@ -97,12 +105,14 @@ pub fn Neighbors.shared(self, left: Size, right: Size, entity_of: [Size]) -> Lis
           and circle.support > 0
           and circle.members.get(searched) == earlier.link
           and circle.members.has(left)
-          and circle.members.has(right) {
+          and circle.members.has(right)
+          and not @circles.holds.has(left, right, tie.way()) {
         any item in found { @tie_behind(item) == tie }
       }
     }
 
     circle = @circles.by_tie.get(tie_of(@links, entity_of, arm)) else continue
+    if @circles.holds.has(left, right, way_of(@links, arm)) { continue }
 
     // Several links can make the same tie, and it only counts once.
     if circle.support == 0 or circle.members.get(searched) != arm.link { continue }
@@ -117,7 +127,7 @@ pub fn Neighbors.shared(self, left: Size, right: Size, entity_of: [Size]) -> Lis
   }
 
   prove every tie, circle in @circles.by_tie {
-    if circle.support > 0 and circle.members.has(left) and circle.members.has(right) {
+    if circle.support_between(left, right) > 0 and not @circles.holds.has(left, right, tie.way()) {
       any item in found { @tie_behind(item) == tie }
     }
   } by {
@@ -131,12 +141,34 @@ pub fn Neighbors.shared(self, left: Size, right: Size, entity_of: [Size]) -> Lis
     found,
     @circles.by_tie.entry_list(),
     item => item.support.units,
-    entry => entry.value.support_between(left, right),
+    entry => unheld_support(entry, @circles.holds, left, right),
     item => @circles.by_tie.position(@tie_behind(item)) else -1,
   )
 
   found.sort_by(tie => tie.left_link)
   found
+}
+
+// Whether any of these ties is in a way in which the pair falls short.
+pub fn Neighbors.any_fall_short(self, ties: [Shared], left: Size, right: Size) -> Bool {
+  proved require every item in ties { @shows(item, left, right) }
+  claim result == any item in ties { @circles.falls_short(left, right, @tie_behind(item).way()) }
+
+  ways = Set.of(ties.map(item => way_of(@links, Arm {
+    link: item.left_link,
+    direction: item.direction,
+  })))
+
+  ways.any(way => @circles.too_few_shared(left, right, way) is not none)
+}
+
+// Holds every way in which a pair falls short. That includes those that add nothing yet, or each
+// could bring the pair back for another look.
+pub fn Neighbors.hold_short_ways(edit self, left: Size, right: Size) {
+  proved require left != right and left < @entity_of.size and right < @entity_of.size
+
+  ways = Set.of(@arms[@less_linked(left, right)].map(arm => way_of(@links, arm)))
+  for way in ways { @circles.hold_if_short(left, right, way) }
 }
 
 pub fn total_support(ties: [Shared]) -> Score {
@@ -167,13 +199,13 @@ pub fn Neighbors.absorb(
   proved require @circles.are_credited_to(pairs) and pairs.partners.size == entity_of.size
   claim @circles.are_credited_to(pairs)
   claim @entity_of == entity_of and @links == old @links
-  claim @circles.weights == old @circles.weights and pairs.has_pairs_of(old pairs)
+  claim @circles.has_setup_of(old @circles) and pairs.has_pairs_of(old pairs)
 
   spec before = @entity_of
   moved = replace(edit @arms[absorbed], [])
   var changed = List<Tie>()
   for at, arm in moved {
-    invariant @circles.weights == old @circles.weights and @arms.size == entity_of.size
+    invariant @circles.has_setup_of(old @circles) and @arms.size == entity_of.size
     invariant @circles.are_credited_to(pairs) and pairs.has_pairs_of(old pairs)
     invariant has_own_arms(@arms, @links, entity_of)
     invariant every later in at..moved.size { not @arms[kept].has(moved[later]) }
@@ -226,7 +258,7 @@ pub fn Neighbors.absorb(
   // This waits for the end, since most circles lose one member and gain another.
   spec unsettled = @circles
   for at, tie in changed {
-    invariant @circles.weights == unsettled.weights
+    invariant @circles.has_setup_of(unsettled)
     invariant @circles.are_credited_to(pairs) and pairs.has_pairs_of(old pairs)
     invariant every other: Tie { @circles.is_settled(other) or changed[at..].has(other) }
     invariant every other: Tie {
@@ -238,6 +270,7 @@ pub fn Neighbors.absorb(
     @circles.settle(tie, edit pairs)
   }
 
+  @circles.check_holds(edit pairs)
   @entity_of = proof_only(entity_of)
 }
 
@@ -246,6 +279,18 @@ pub fn Neighbors.bulk(self, entity: Size) -> Size {
   proved require entity < @entity_of.size
 
   @arms[entity].size
+}
+
+fn Neighbors.less_linked(self, left: Size, right: Size) -> Size {
+  proved require left < @entity_of.size and right < @entity_of.size
+
+  if @arms[left].size <= @arms[right].size { left } else { right }
+}
+
+fn way_of(links: [Link], arm: Arm) -> Way {
+  proved require arm.link < links.size
+
+  Way { relation: links[arm.link].relation, direction: arm.direction }
 }
 
 fn tie_of(links: [Link], entity_of: [Size], arm: Arm) -> Tie {
@@ -339,6 +384,7 @@ pub spec fn Neighbors.shows(self, item: Shared, left: Size, right: Size) -> Bool
     and item.shared_by == circle.members.size
     and item.support == circle.support
     and item.support > 0
+    and not @circles.holds.has(left, right, @tie_behind(item).way())
 }
 
 spec fn arm_on(item: Shared, is_left: Bool) -> Arm {

@@ -2,6 +2,7 @@
 //
 // Several candidates can come to lie between the same two entities. The best of them then stands
 // for the pair, and the pair goes by that candidate's number.
+import ./holds { Holds, Way }
 import ./input { Score }
 import ./queue { Queue, is_in_bounds, max_support }
 
@@ -133,33 +134,76 @@ pub fn Pairs.remove_entity(edit self, entity: Size) -> List<Size> {
   removed.values()
 }
 
-// Changes the support of each pair between an entity and one of the others.
-pub fn Pairs.credit(edit self, entity: Size, others: Map<Size, Size>, change: Score) {
-  proved require entity < @partners.size
-  proved require every other, _ in others { @can_gain(entity, other, change) }
+// Queues a pair again that was taken from the queue.
+pub fn Pairs.reopen(edit self, left: Size, right: Size, support: Score) {
+  proved require @is_closed(left, right) and is_in_bounds(support)
+  claim @differs_only_at(old self, left, right) and identical(@partners, old @partners)
+  claim @support_of(left, right) == support
+  claim @queue.backlog() == (old @queue).backlog() + support.units + 1
+
+  @queue.set_support(@partners[left][right], support)
+}
+
+// Changes the support of two entities, if they're a pair.
+pub fn Pairs.credit_one(edit self, left: Size, right: Size, change: Score) {
+  proved require @can_gain(left, right, change)
   claim @has_pairs_of(old self)
   claim every a: Size {
     every b: Size {
-      is_changed = (a == entity and others.has(b)) or (b == entity and others.has(a))
+      @has_gained(old self, a, b, if is_same_pair(a, b, left, right) { change } else { 0 })
+    }
+  }
+
+  if @partners.get(left)?.get(right) is some(candidate) { @add_support([candidate], change) }
+}
+
+// Changes the support of each pair between an entity and one of the others, unless the way that it
+// comes from is held for that pair.
+pub fn Pairs.credit(
+  edit self,
+  entity: Size,
+  others: Map<Size, Size>,
+  change: Score,
+  way: Way,
+  holds: Holds,
+) {
+  proved require entity < @partners.size
+  proved require every other, _ in others {
+    holds.has(entity, other, way) or @can_gain(entity, other, change)
+  }
+
+  claim @has_pairs_of(old self)
+  claim every a: Size {
+    every b: Size {
+      is_changed = not holds.has(a, b, way)
+        and ((a == entity and others.has(b)) or (b == entity and others.has(a)))
       @has_gained(old self, a, b, if is_changed { change } else { 0 })
     }
   }
 
   if change == 0 { return }
 
-  @add_support(@pairs_with(entity, others, 0), change)
+  @add_support(@pairs_with(entity, others, 0, way, holds), change)
 }
 
-// Changes the support of each pair that lies among these entities.
-pub fn Pairs.credit_all(edit self, entities: Map<Size, Size>, change: Score) {
+// Changes the support of each pair that lies among these entities, with the same exception.
+pub fn Pairs.credit_all(
+  edit self,
+  entities: Map<Size, Size>,
+  change: Score,
+  way: Way,
+  holds: Holds,
+) {
   proved require every a, _ in entities {
-    a < @partners.size and every b, _ in entities { @can_gain(a, b, change) }
+    a < @partners.size
+      and every b, _ in entities { holds.has(a, b, way) or @can_gain(a, b, change) }
   }
 
   claim @has_pairs_of(old self)
   claim every a: Size {
     every b: Size {
-      @has_gained(old self, a, b, if entities.has(a) and entities.has(b) { change } else { 0 })
+      is_changed = entities.has(a) and entities.has(b) and not holds.has(a, b, way)
+      @has_gained(old self, a, b, if is_changed { change } else { 0 })
     }
   }
 
@@ -170,11 +214,11 @@ pub fn Pairs.credit_all(edit self, entities: Map<Size, Size>, change: Score) {
     invariant every a: Size {
       every b: Size {
         is_done = entities.has(a) and entities.has(b) and not _rest.has(min(a, b))
-        @has_gained(old self, a, b, if is_done { change } else { 0 })
+        @has_gained(old self, a, b, if is_done and not holds.has(a, b, way) { change } else { 0 })
       }
     }
 
-    @add_support(@pairs_with(entity, entities, entity), change)
+    @add_support(@pairs_with(entity, entities, entity, way, holds), change)
   }
 }
 
@@ -190,8 +234,15 @@ pub fn Pairs.bulk(self, entity: Size) -> Size {
 }
 
 // Returns the candidates that pair an entity with those of the others whose number is at least
-// `least`. Either side can be huge, so it goes through the smaller.
-fn Pairs.pairs_with(self, entity: Size, others: Map<Size, Size>, least: Size) -> List<Size> {
+// `least`, where the way isn't held. Either side can be huge, so it goes through the smaller.
+fn Pairs.pairs_with(
+  self,
+  entity: Size,
+  others: Map<Size, Size>,
+  least: Size,
+  way: Way,
+  holds: Holds,
+) -> List<Size> {
   proved require entity < @partners.size
   claim result.all_distinct(candidate => candidate)
   claim every candidate in result { candidate < @queue.supports.size }
@@ -199,8 +250,9 @@ fn Pairs.pairs_with(self, entity: Size, others: Map<Size, Size>, least: Size) ->
     every b: Size {
       if @candidate_of(a, b) is some(candidate) {
         result.has(candidate)
-          == ((a == entity and others.has(b) and b >= least)
-            or (b == entity and others.has(a) and a >= least))
+          == (not holds.has(a, b, way)
+            and ((a == entity and others.has(b) and b >= least)
+              or (b == entity and others.has(a) and a >= least)))
       }
     }
   }
@@ -215,13 +267,17 @@ fn Pairs.pairs_with(self, entity: Size, others: Map<Size, Size>, least: Size) ->
       every b: Size {
         if @candidate_of(a, b) is some(candidate) {
           found.has(candidate)
-            == ((a == entity and others.has(b) and b >= least and not _rest.has(b))
-              or (b == entity and others.has(a) and a >= least and not _rest.has(a)))
+            == (not holds.has(a, b, way)
+              and ((a == entity and others.has(b) and b >= least and not _rest.has(b))
+                or (b == entity and others.has(a) and a >= least and not _rest.has(a))))
         }
       }
     }
 
-    if other >= least and others.has(other) and partners.get(other) is some(candidate) {
+    if other >= least
+        and others.has(other)
+        and partners.get(other) is some(candidate)
+        and not holds.has(entity, other, way) {
       found.push(candidate)
     }
   }

@@ -101,7 +101,10 @@ pub spec fn Queue.score_of(self, candidate: Int) -> Int {
     + ((@supports.get(candidate) else none)?.units else 0)
 }
 
-pub spec fn Queue.count_open(self) -> Int { @supports.count(support => support is not none) }
+// This falls whenever a candidate is taken from the queue, even if it's put back with less support.
+pub spec fn Queue.backlog(self) -> Int {
+  @supports.sum(support => if support is some(amount) { amount.units + 1 } else { 0 })
+}
 
 pub spec fn Queue.qualifies(self, candidate: Int) -> Bool {
   0 <= candidate < @supports.size

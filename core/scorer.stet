@@ -1,4 +1,5 @@
-// Keeps the score of every pair up to date.
+// Keeps a running score for every pair. That's its true score, or more if it falls short in a way
+// that isn't held yet.
 import ./input { Options, Score }
 import ./neighbors { Neighbors, is_joined, total_support }
 import ./numbered { Candidate, Numbered }
@@ -42,7 +43,7 @@ pub fn Scorer.new(numbered: Numbered, options: Options, partition: Partition) ->
   starting_scores = numbered.candidates.map(candidate => candidate.score)
   var scorer = Scorer {
     candidates: numbered.candidates,
-    neighbors: Neighbors(partition.entity_of, numbered.links, weights),
+    neighbors: Neighbors(partition.entity_of, numbered.links, weights, options.min_overlap),
     pairs: Pairs(numbered.kinds.size, starting_scores, options.threshold),
   }
 
@@ -61,7 +62,13 @@ pub fn Scorer.pop_strongest(edit self) -> (Size, Score)? {
   spec before = old self
   proved require @represents_all()
   claim @has_setup_of(before) and identical(@neighbors, before.neighbors) and @represents_all()
-  claim result is none or @pairs.queue.count_open() < before.pairs.queue.count_open()
+  claim if result is some((candidate, _)) {
+    (left, right) = (@left_of(candidate), @right_of(candidate))
+    @pairs.is_closed(left, right)
+      and @pairs.queue.backlog() + @neighbors.circles.support_between(left, right)
+        < before.pairs.queue.backlog()
+  }
+
   claim match result {
     some((candidate, score)) => before.is_strongest(candidate)
       and score.units == before.score_of(candidate)
@@ -96,6 +103,14 @@ pub fn Scorer.pop_strongest(edit self) -> (Size, Score)? {
   }
 
   @pairs.pop_strongest()
+}
+
+// Queues a pair again at its true score, after it was found to fall short in some way.
+pub fn Scorer.put_back(edit self, left: Size, right: Size, partition: Partition) {
+  proved require @neighbors.entity_of == partition.entity_of and @pairs.is_closed(left, right)
+
+  @neighbors.hold_short_ways(left, right)
+  @pairs.reopen(left, right, total_support(@neighbors.shared(left, right, partition.entity_of)))
 }
 
 // The partition has to show the merge already.
@@ -210,12 +225,13 @@ pub spec fn Scorer.is_for(self, numbered: Numbered, options: Options) -> Bool {
   @candidates == numbered.candidates
     and @neighbors.links == numbered.links
     and numbered.has_weights(@neighbors.circles.weights, options)
+    and @neighbors.circles.min_overlap == options.min_overlap
     and @pairs.queue.threshold == options.threshold
 }
 
 pub spec fn Scorer.has_setup_of(self, before: Scorer) -> Bool {
   @candidates == before.candidates
     and @neighbors.links == before.neighbors.links
-    and @neighbors.circles.weights == before.neighbors.circles.weights
+    and @neighbors.circles.has_setup_of(before.neighbors.circles)
     and @pairs.queue.threshold == before.pairs.queue.threshold
 }

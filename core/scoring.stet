@@ -59,17 +59,50 @@ pub spec fn Stage.support_of(self, link: Link, direction: Direction) -> Int {
   if shared_by < 2 { 0 } else { @weight_of(link) / (shared_by - 1) }
 }
 
-// What the link at this position adds to a candidate. It has to tie the left entity to a neighbor
-// that the right one has too.
-pub spec fn Stage.support_at(self, at: Int, direction: Direction, candidate: Candidate) -> Int {
-  link = @catalog.links.get(at) else return 0
-  is_shared = @counts(at)
+// Whether the link at this position counts, and ties this id's entity to a neighbor in this way.
+pub spec fn Stage.is_own(self, at: Int, relation: Text, direction: Direction, id: Text) -> Bool {
+  @counts(at)
+    and @catalog.links[at].relation == relation
+    and @joins(near(@catalog.links[at], direction), id)
+}
+
+// Whether the link at this position ties the left entity to a neighbor that the right one has too.
+pub spec fn Stage.is_joint(self, at: Int, direction: Direction, candidate: Candidate) -> Bool {
+  link = @catalog.links.get(at) else return false
+  @counts(at)
     and @joins(near(link, direction), candidate.left)
     and any other, other_link in @catalog.links {
       @shares(other, link, direction) and @joins(near(other_link, direction), candidate.right)
     }
+}
 
-  if is_shared { @support_of(link, direction) } else { 0 }
+pub spec fn Stage.neighbor_count(self, relation: Text, direction: Direction, id: Text) -> Int {
+  range_list(0, @catalog.links.size).count(at => @is_own(at, relation, direction, id))
+}
+
+pub spec fn Stage.joint_count(self, relation: Text, direction: Direction, pair: Candidate) -> Int {
+  range_list(0, @catalog.links.size)
+    .count(at => @is_joint(at, direction, pair) and @catalog.links.get(at)?.relation == relation)
+}
+
+// Whether a pair shares less than the minimum overlap of its neighbors in this way.
+pub spec fn Stage.falls_short(self, relation: Text, direction: Direction, pair: Candidate) -> Bool {
+  fewer = min(
+    @neighbor_count(relation, direction, pair.left),
+    @neighbor_count(relation, direction, pair.right),
+  )
+
+  10_000 * @joint_count(relation, direction, pair) < @options.min_overlap.units * fewer
+}
+
+// What the link at this position adds to a candidate.
+pub spec fn Stage.support_at(self, at: Int, direction: Direction, candidate: Candidate) -> Int {
+  link = @catalog.links.get(at) else return 0
+  if @is_joint(at, direction, candidate) and not @falls_short(link.relation, direction, candidate) {
+    @support_of(link, direction)
+  } else {
+    0
+  }
 }
 
 pub spec fn Stage.support_toward(self, direction: Direction, candidate: Candidate) -> Int {

@@ -35,8 +35,8 @@ pub fn run(catalog: Catalog, numbered: Numbered, options: Options) -> Outcome {
     invariant is_sound_account(merges, catalog, options)
     invariant history.latest() == partition.entity_of and remembers(history, merges, numbered)
 
-    // Each pass either merges two entities or gives up on a pair.
-    decreases (partition.count_entities(), scorer.pairs.queue.count_open())
+    // Each pass merges two entities, gives up on a pair or lowers its running score.
+    decreases (partition.count_entities(), scorer.pairs.queue.backlog())
 
     spec stage = Stage { catalog, options, merges }
     spec scored = scorer
@@ -51,6 +51,11 @@ pub fn run(catalog: Catalog, numbered: Numbered, options: Options) -> Outcome {
     if not partition.can_join(kept, absorbed) { continue }
 
     ties = scorer.neighbors.shared(left, right, partition.entity_of)
+    if scorer.neighbors.any_fall_short(ties, left, right) {
+      scorer.put_back(left, right, partition)
+      continue
+    }
+
     proof links_meet(scorer.neighbors, history, left, right, ties)
     merge = Merge {
       index: merges.size,
