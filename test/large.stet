@@ -122,6 +122,86 @@ fn every_pair(count: Int) -> Bool {
   timed("every pair", catalog).entities.size == 4
 }
 
+fn add_book(edit catalog: Catalog, book: Str, publishers: [Text]) {
+  add(edit catalog, [book])
+  for publisher in publishers { link(edit catalog, book, "from", publisher) }
+}
+
+// One publisher is a candidate with many small ones, and gains a book with each merge.
+fn growing_publisher(count: Int) -> Bool {
+  var catalog = Catalog { records: [] }
+  add(edit catalog, ["p"])
+  for n in 0..count {
+    add(edit catalog, ["p{n}"])
+    add_book(edit catalog, "b{n}", ["p{n}"])
+    add_book(edit catalog, "bj{n}", ["p", "p{n}"])
+    pair(edit catalog, "p", "p{n}", 0.6)
+  }
+
+  timed("growing publisher", catalog).merges.size == count
+}
+
+// One publisher has a joint book with each of many small ones, which is too few. It then gains and
+// loses books by turns, and at last each small one's duplicates make its joint book enough.
+fn many_partners(count: Int) -> Bool {
+  var catalog = Catalog { records: [] }
+  add(edit catalog, ["p"])
+  for n in 0..count {
+    add(edit catalog, ["p{n}", "px{n}"])
+    add_book(edit catalog, "bj{n}", ["p", "p{n}"])
+    for own in 0..5 { add_book(edit catalog, "b{n}-{own}", ["p{n}"]) }
+    pair(edit catalog, "p", "p{n}", 0.7)
+    add_book(edit catalog, "bx{n}", ["px{n}"])
+    pair(edit catalog, "p", "px{n}", 0.9)
+    if n > 0 { pair(edit catalog, "bx{n}", "bx{n - 1}", 0.9) }
+    pair(edit catalog, "b{n}-0", "b{n}-1", 0.8)
+  }
+
+  timed("many partners", catalog).merges.size == 4 * count - 1
+}
+
+// Two large publishers stay one joint book short while their books merge, until the last merge.
+fn almost_enough(count: Int) -> Bool {
+  var catalog = Catalog { records: [] }
+  add(edit catalog, ["px", "py"])
+  pair(edit catalog, "px", "py", 0)
+  for n in 0..5 * count {
+    if n < count - 1 {
+      add_book(edit catalog, "bj{n}", ["px", "py"])
+    } else {
+      for side in ["x", "y"] { add_book(edit catalog, "b{side}{n}", ["p{side}"]) }
+    }
+  }
+
+  for n in 0..count - 1 {
+    add_book(edit catalog, "b{n}", [])
+    pair(edit catalog, "b{n}", "bj{n}", 0.9)
+  }
+
+  pair(edit catalog, "bx{count}", "by{count}", 0.8)
+  resolution = timed("almost enough", catalog)
+  resolution.merges.size == count + 1 and resolution.merges[count].evidence.size == count
+}
+
+// Two large publishers fall short in very many ways, each of which a merge brings to light.
+fn many_relations(count: Int) -> Bool {
+  var catalog = Catalog { records: [] }
+  add(edit catalog, ["px", "py"])
+  pair(edit catalog, "px", "py", 0.7)
+  for n in 0..count / 2 {
+    for side in ["x", "y"] {
+      for own in 0..6 {
+        add(edit catalog, ["b{side}{n}-{own}"])
+        link(edit catalog, "b{side}{n}-{own}", "r{n}", "p{side}")
+      }
+    }
+
+    pair(edit catalog, "bx{n}-0", "by{n}-0", 0.9)
+  }
+
+  timed("many relations", catalog).merges.size == count / 2
+}
+
 fn timed(shape: Str, catalog: Catalog, options: Options = Options {}) -> Resolution {
   start = Clock.monotonic()
   resolution = resolve(catalog, options)
@@ -138,4 +218,8 @@ fn main() {
   if not two_rivals(count) { fail Wrong { shape: "two rivals" } }
   if not long_distinct_lists(count) { fail Wrong { shape: "long distinct lists" } }
   if not every_pair(count) { fail Wrong { shape: "every pair" } }
+  if not growing_publisher(count) { fail Wrong { shape: "growing publisher" } }
+  if not many_partners(count) { fail Wrong { shape: "many partners" } }
+  if not almost_enough(count) { fail Wrong { shape: "almost enough" } }
+  if not many_relations(count) { fail Wrong { shape: "many relations" } }
 }
