@@ -77,6 +77,7 @@ pub fn resolve(catalog: Catalog, options: Options = Options {}) -> Resolution fa
   outcome = search.run(catalog, numbered, options)
   proof harm.no_sure_pair_is_missed(outcome.merges, catalog, options)
   proof harm.crowds_are_discounted(outcome.merges, catalog, options)
+  proof harm.overlap_is_needed(outcome.merges, catalog, options)
   entity_by_record = entities.renumber(outcome.partition.entity_of)
   forest = Forest(numbered.ids, outcome.merges)
   proof explanation.sound_account_builds_up(outcome.merges, catalog, options)

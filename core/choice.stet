@@ -1,5 +1,6 @@
 // Proves that what the scorer and the partition say about each candidate is what scoring.stet does.
 import ./audit { adds_up_to }
+import ./circles { holds_fall_short }
 import ./mirror { following_mirrors, follows, is_in, mirrors, whole_support }
 import ./numbered { Numbered }
 import ./partition { Partition }
@@ -45,12 +46,15 @@ pub proof fn one_candidate(
   claim mirrors(scorer.neighbors, stage)
   claim is_in(scorer.neighbors, stage, candidate.left, left)
   claim is_in(scorer.neighbors, stage, candidate.right, right)
-  claim stage.score_of(candidate) == scorer.score_of(at)
+  claim stage.score_of(candidate)
+    == candidate.score.units + scorer.neighbors.circles.true_support(left, right)
+  claim stage.score_of(candidate) <= scorer.score_of(at)
   claim stage.may_merge(candidate) == (left != right and not partition.clashes(left, right))
 
   ends = numbered.candidates[at]
   following_mirrors(scorer.neighbors, numbered, stage)
   whole_support(scorer.neighbors, stage, candidate, left, right)
+  holds_fall_short(scorer.neighbors.circles, left, right)
   same_clashes(partition, numbered, stage, candidate.left, candidate.right, ends.left, ends.right)
 }
 
@@ -71,7 +75,7 @@ proof fn same_clashes(
     == partition.clashes(partition.entity_of[first], partition.entity_of[second])
 }
 
-// A candidate that may merge is one that the scorer still considers, and at the same score.
+// A candidate that may merge is one that the scorer still considers, and at no lower a score.
 pub proof fn none_is_overlooked(
   scorer: Scorer,
   partition: Partition,
@@ -81,7 +85,7 @@ pub proof fn none_is_overlooked(
   require is_in_step(scorer, partition, numbered, stage), closes_only_clashes(scorer, partition)
   claim every at, candidate in stage.catalog.candidates {
     if stage.may_merge(candidate) {
-      scorer.is_open(at) and stage.score_of(candidate) == scorer.score_of(at)
+      scorer.is_open(at) and stage.score_of(candidate) <= scorer.score_of(at)
     }
   } by {
     one_candidate(scorer, partition, numbered, stage, at)

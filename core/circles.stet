@@ -136,17 +136,25 @@ pub fn Circles.enter(edit self, tie: Tie, entity: Size, link: Size, edit pairs: 
   claim @link_of(tie, entity) == min((old self).link_of(tie, entity) else link, link)
 
   proof support_is_bounded(self, tie)
-  edit circle = @by_tie.get_or_insert(tie, Circle {})
+  spec before = old self
+  edit circle = @by_tie.get(tie) else {
+    @by_tie[tie] = Circle { members: Map.of_pairs([(entity, link)]) }
+    return
+  }
+
   if edit circle.members.get(entity) is some(earliest) {
     earliest = min(earliest, link)
   } else {
     side = Side { entity, way: tie.way() }
     pairs.credit(entity, circle.members, circle.support, side.way, @holds)
-    for partner in @holds.recount(side, circle.members, 1) {
-      @unchecked.extend([side, Side { ..side, entity: partner }])
-    }
-
+    partners = @holds.recount(side, circle.members, 1)
+    @unchecked.push(side)
+    @unchecked += partners.map(partner => Side { ..side, entity: partner })
     circle.members[entity] = link
+    proof same_holds_same_support(@by_tie, before.holds, @holds)
+    prove every other: Side { @neighbor_count(other) >= before.neighbor_count(other) }
+    prove every other: Side { @needed_by(other) >= before.needed_by(other) }
+    prove every partner in partners { @unchecked.has(Side { ..side, entity: partner }) }
   }
 }
 
@@ -221,4 +229,19 @@ pub proof fn support_is_bounded(circles: Circles, tie: Tie) {
   }
 
   claim circles.by_tie.size < 1 << 48
+}
+
+proof fn same_holds_same_support(by_tie: Map<Tie, Circle>, before: Holds, after: Holds) {
+  require every way: Way {
+    every a: Size {
+      every b: Size { after.has(a, b, way) == before.has(a, b, way) }
+    }
+  }
+
+  claim every a: Size {
+    every b: Size {
+      by_tie.entry_list().sum(entry => unheld_support(entry, after, a, b))
+        == by_tie.entry_list().sum(entry => unheld_support(entry, before, a, b))
+    }
+  }
 }

@@ -3,7 +3,7 @@ import ./account { Direction, Evidence, Merge }
 import ./audit { adds_up_to, is_true_evidence, is_true_item, names_earlier_merge }
 import ./history { History }
 import ./input { Candidate, Catalog }
-import ./mirror { counted_link, is_in, mirrors, one_end, same_tie, weighed_circle }
+import ./mirror { counted_link, is_in, mirrors, one_end, same_tie, same_verdict, weighed_circle }
 import ./neighbors { Arm, Neighbors, Shared, makes, reversed }
 import ./numbered { Numbered }
 import ./scoring { Stage }
@@ -130,6 +130,10 @@ pub proof fn ties_are_true(
   require is_in(neighbors, stage, candidate.left, left),
     is_in(neighbors, stage, candidate.right, right)
   require every tie in ties { neighbors.shows(tie, left, right) }
+  require every tie in ties {
+    not neighbors.circles.falls_short(left, right, neighbors.tie_behind(tie).way())
+  }
+
   require ties.all_distinct(tie => (tie.left_link, tie.direction))
   claim is_true_evidence(evidence, candidate, stage)
   claim evidence.sum(item => item.support.units) == ties.sum(tie => tie.support.units)
@@ -172,6 +176,7 @@ proof fn tie_is_true(
   require is_in(neighbors, stage, candidate.left, left),
     is_in(neighbors, stage, candidate.right, right)
   require neighbors.shows(tie, left, right)
+  require not neighbors.circles.falls_short(left, right, neighbors.tie_behind(tie).way())
   claim is_true_item(item, candidate, stage)
 
   (links, entity_of) = (neighbors.links, neighbors.entity_of)
@@ -185,6 +190,7 @@ proof fn tie_is_true(
   counted_link(neighbors, stage, first)
   counted_link(neighbors, stage, second)
   same_tie(neighbors, stage, first, second)
+  same_verdict(neighbors, stage, candidate, left, right, first)
   one_end(neighbors, stage, first, candidate.left, left)
   one_end(neighbors, stage, second, candidate.right, right)
   one_end(neighbors, stage, reversed(first), candidate.left, left)

@@ -1,8 +1,8 @@
 // Things that a user would never want, whatever the formula for a score is. They're worded
 // without it, so a slip in scoring.stet that the search shared would still break one of them.
 import ./account { Direction, Evidence, Merge, joining_is_an_equivalence }
-import ./audit { is_finished, is_sound_account }
-import ./input { Catalog, Link, Options }
+import ./audit { is_finished, is_sound_account, is_true_item }
+import ./input { Candidate, Catalog, Link, Options }
 import ./scoring { Stage, far, near }
 
 // Links never hold a pair back. One that meets the threshold by its starting score ends up
@@ -74,7 +74,7 @@ pub spec fn has_overlap(item: Evidence, stage: Stage) -> Bool {
 
 // Whether these links tie each of an item's two entities to different neighbors, in the item's way.
 pub spec fn are_neighbors(lefts: [Link], rights: [Link], item: Evidence, stage: Stage) -> Bool {
-  back: Direction = if item.direction is :outgoing { :incoming } else { :outgoing }
+  back = if item.direction is :outgoing { Direction.incoming } else { Direction.outgoing }
   is_crowd(lefts, item.left_link, back, stage) and is_crowd(rights, item.right_link, back, stage)
 }
 
@@ -166,4 +166,83 @@ proof fn first_one_counts(other: Link, link: Link, direction: Direction, stage: 
 
 spec fn first_like(link: Link, stage: Stage) -> Int {
   stage.catalog.links.find_where(other => stage.say_the_same(other, link)) else -1
+}
+
+pub proof fn overlap_is_needed(merges: [Merge], catalog: Catalog, options: Options) {
+  require options.is_well_formed(), is_sound_account(merges, catalog, options)
+  claim needs_overlap(merges, catalog, options)
+
+  prove every at, merge in merges {
+    every item in merge.evidence {
+      has_overlap(item, Stage { catalog, options, merges: merges[..at] })
+    }
+  } by {
+    item_has_overlap(item, merge.candidate, Stage { catalog, options, merges: merges[..at] })
+  }
+}
+
+proof fn item_has_overlap(item: Evidence, pair: Candidate, stage: Stage) {
+  require stage.options.min_overlap >= 0, is_true_item(item, pair, stage)
+  claim has_overlap(item, stage)
+
+  prove every lefts: List<Link> {
+    every rights: List<Link> {
+      every joint: List<Text> {
+        if are_neighbors(lefts, rights, item, stage) and has_all_joint(joint, item, stage) {
+          10_000 * joint.size >= stage.options.min_overlap.units * min(lefts.size, rights.size)
+        }
+      }
+    }
+  } by {
+    neighbors_are_counted(lefts, item.left_link, item.direction, pair.left, stage)
+    neighbors_are_counted(rights, item.right_link, item.direction, pair.right, stage)
+    joint_are_listed(joint, item, pair, stage)
+  }
+}
+
+proof fn neighbors_are_counted(
+  own: [Link],
+  link: Link,
+  direction: Direction,
+  id: Text,
+  stage: Stage,
+) {
+  spec back = direction.opposite()
+
+  require is_crowd(own, link, back, stage), stage.joins(near(link, direction), id)
+
+  claim own.size <= stage.neighbor_count(link.relation, direction, id)
+
+  crowd_is_counted(own, link, back, stage)
+  joining_is_an_equivalence(stage.merges)
+  prove every at in 0..stage.catalog.links.size {
+    stage.shares(at, link, back) == stage.is_own(at, link.relation, direction, id)
+  }
+}
+
+proof fn joint_are_listed(joint: [Text], item: Evidence, pair: Candidate, stage: Stage) {
+  spec relation = item.left_link.relation
+  spec direction = item.direction
+
+  require has_all_joint(joint, item, stage), item.right_link.relation == relation
+  require stage.joins(near(item.left_link, direction), pair.left)
+  require stage.joins(near(item.right_link, direction), pair.right)
+
+  claim stage.joint_count(relation, direction, pair) <= joint.size
+
+  links = stage.catalog.links
+  counted = range_list(0, links.size)
+    .filter(at => stage.is_joint(at, direction, pair) and links.get(at)?.relation == relation)
+  joining_is_an_equivalence(stage.merges)
+  prove every at in counted {
+    any id in joint { stage.joins(far(links[at], direction), id) }
+  }
+
+  prove counted.all_distinct(at => listed_at(joint, at, direction, stage))
+  pigeonhole_in_range(counted, at => listed_at(joint, at, direction, stage), 0, joint.size)
+}
+
+spec fn listed_at(joint: [Text], at: Int, direction: Direction, stage: Stage) -> Int {
+  link = stage.catalog.links.get(at) else return -1
+  joint.find_where(id => stage.joins(far(link, direction), id)) else -1
 }

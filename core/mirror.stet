@@ -1,9 +1,10 @@
 // Proves that the circles, which the search keeps in numbers, say what scoring.stet does.
 import ./account { Direction }
 import ./audit { adds_up_to }
-import ./circles { Circle, Tie }
+import ./circles { Circle, Tie, is_joint, tie_to }
+import ./holds { Side }
 import ./input { Candidate }
-import ./neighbors { Arm, Neighbors, is_between_entities, makes, owner, tie_made }
+import ./neighbors { Arm, Neighbors, is_between_entities, makes, owner, reversed, tie_made }
 import ./numbered { Numbered }
 import ./scoring { Stage, near }
 import ./sums { matched_sums }
@@ -12,6 +13,7 @@ import ./sums { matched_sums }
 pub spec fn mirrors(neighbors: Neighbors, stage: Stage) -> Bool {
   links = stage.catalog.links
   neighbors.links.size == links.size
+    and neighbors.circles.min_overlap == stage.options.min_overlap
     and (every at, link in neighbors.links {
       neighbors.circles.weights.get(link.relation)?.units == stage.weight_of(links[at])
     })
@@ -48,6 +50,7 @@ pub spec fn follows(neighbors: Neighbors, numbered: Numbered, stage: Stage) -> B
   numbered.stands_for(stage.catalog)
     and neighbors.links == numbered.links
     and numbered.has_weights(neighbors.circles.weights, stage.options)
+    and neighbors.circles.min_overlap == stage.options.min_overlap
     and adds_up_to(stage.merges, numbered.ids, neighbors.entity_of)
 }
 
@@ -140,19 +143,20 @@ pub proof fn whole_support(
   require is_in(neighbors, stage, candidate.left, left),
     is_in(neighbors, stage, candidate.right, right)
   claim stage.score_of(candidate)
-    == candidate.score.units + neighbors.circles.support_between(left, right)
+    == candidate.score.units + neighbors.circles.true_support(left, right)
 
   one_direction(neighbors, stage, candidate, left, right, :outgoing)
   one_direction(neighbors, stage, candidate, left, right, :incoming)
 }
 
 spec fn part_toward(
+  neighbors: Neighbors,
   direction: Direction,
   entry: MapEntry<Tie, Circle>,
   left: Size,
   right: Size,
 ) -> Int {
-  if entry.key.direction == direction { entry.value.support_between(left, right) } else { 0 }
+  if entry.key.direction == direction { neighbors.circles.true_part(entry, left, right) } else { 0 }
 }
 
 proof fn one_direction(
@@ -170,7 +174,7 @@ proof fn one_direction(
     is_in(neighbors, stage, candidate.right, right)
 
   claim stage.support_toward(direction, candidate)
-    == entries.sum(entry => part_toward(direction, entry, left, right))
+    == entries.sum(entry => part_toward(neighbors, direction, entry, left, right))
 
   (links, entity_of) = (neighbors.links, neighbors.entity_of)
   prove every at in 0..links.size {
@@ -189,7 +193,7 @@ proof fn one_direction(
   matched_sums(
     neighbors.circles.by_tie.entry_list(),
     range_list(0, links.size),
-    entry => part_toward(direction, entry, left, right),
+    entry => part_toward(neighbors, direction, entry, left, right),
     at => stage.support_at(at, direction, candidate),
     entry => entry.value.members.get(left) else -1,
   )
@@ -197,8 +201,9 @@ proof fn one_direction(
 
 // What a circle gives a pair, if the left entity is in it by this arm.
 spec fn part_at(neighbors: Neighbors, arm: Arm, left: Size, right: Size) -> Int {
-  circle =
-    neighbors.circles.by_tie.get(tie_made(neighbors.links, neighbors.entity_of, arm)) else return 0
+  tie = tie_made(neighbors.links, neighbors.entity_of, arm)
+  circle = neighbors.circles.by_tie.get(tie) else return 0
+  if neighbors.circles.falls_short(left, right, tie.way()) { return 0 }
   if circle.members.get(left) == arm.link { circle.support_between(left, right) } else { 0 }
 }
 
@@ -215,7 +220,34 @@ proof fn one_link(
     is_in(neighbors, stage, candidate.right, right)
   claim stage.support_at(arm.link, arm.direction, candidate) == part_at(neighbors, arm, left, right)
 
+  joint_link(neighbors, stage, candidate, left, right, arm)
+  same_verdict(neighbors, stage, candidate, left, right, arm)
   tie = tie_made(neighbors.links, neighbors.entity_of, arm)
+  if neighbors.circles.by_tie.get(tie) is some(circle) {
+    weighed_circle(neighbors, stage, arm, circle)
+  }
+}
+
+// A link is a joint one exactly when the left entity is in a circle by it, and the right one is
+// too.
+proof fn joint_link(
+  neighbors: Neighbors,
+  stage: Stage,
+  candidate: Candidate,
+  left: Size,
+  right: Size,
+  arm: Arm,
+) {
+  spec tie = tie_made(neighbors.links, neighbors.entity_of, arm)
+
+  require mirrors(neighbors, stage), arm.link < stage.catalog.links.size
+  require is_in(neighbors, stage, candidate.left, left),
+    is_in(neighbors, stage, candidate.right, right)
+
+  claim stage.is_joint(arm.link, arm.direction, candidate)
+    == (neighbors.circles.link_of(tie, left) == arm.link
+      and neighbors.circles.link_of(tie, right) is not none)
+
   link = stage.catalog.links[arm.link]
   prove (stage.counts(arm.link) and stage.joins(near(link, arm.direction), candidate.left))
     == (neighbors.circles.link_of(tie, left) == arm.link)
@@ -232,8 +264,111 @@ proof fn one_link(
       and stage.shares(other, link, arm.direction)
       and stage.joins(near(stage.catalog.links[other], arm.direction), candidate.right)
   }
+}
+
+// The circles and the catalog agree on whether a pair falls short in an arm's way.
+pub proof fn same_verdict(
+  neighbors: Neighbors,
+  stage: Stage,
+  candidate: Candidate,
+  left: Size,
+  right: Size,
+  arm: Arm,
+) {
+  spec way = tie_made(neighbors.links, neighbors.entity_of, arm).way()
+
+  require mirrors(neighbors, stage), arm.link < stage.catalog.links.size
+  require is_in(neighbors, stage, candidate.left, left),
+    is_in(neighbors, stage, candidate.right, right)
+
+  claim stage.falls_short(stage.catalog.links[arm.link].relation, arm.direction, candidate)
+    == neighbors.circles.falls_short(left, right, way)
+
+  same_neighbor_count(neighbors, stage, candidate.left, left, arm)
+  same_neighbor_count(neighbors, stage, candidate.right, right, arm)
+  same_joint_count(neighbors, stage, candidate, left, right, arm)
+}
+
+proof fn same_neighbor_count(neighbors: Neighbors, stage: Stage, id: Text, entity: Size, arm: Arm) {
+  spec side = Side { entity, way: tie_made(neighbors.links, neighbors.entity_of, arm).way() }
+
+  require mirrors(neighbors, stage), arm.link < stage.catalog.links.size
+  require is_in(neighbors, stage, id, entity)
+
+  claim stage.neighbor_count(stage.catalog.links[arm.link].relation, arm.direction, id)
+    == neighbors.circles.neighbor_count(side)
+
+  (links, entity_of) = (neighbors.links, neighbors.entity_of)
+  (tie, relation) = (tie_to(side), stage.catalog.links[arm.link].relation)
+  prove every at in 0..links.size {
+    stage.is_own(at, relation, arm.direction, id)
+      == (neighbors.circles.link_of(tie, owner(links, entity_of, reversed(Arm { ..arm, link: at })))
+        == at)
+  } by {
+    other = Arm { ..arm, link: at }
+    counted_link(neighbors, stage, reversed(other))
+    one_end(neighbors, stage, other, id, entity)
+  }
 
   if neighbors.circles.by_tie.get(tie) is some(circle) {
-    weighed_circle(neighbors, stage, arm, circle)
+    prove every neighbor, at in circle.members { makes(links, entity_of, at, tie, neighbor) } by {
+      prove neighbors.circles.link_of(tie, neighbor) == at
+    }
+
+    matched_sums(
+      circle.members.entry_list(),
+      range_list(0, links.size),
+      _ => 1,
+      at => Int(stage.is_own(at, relation, arm.direction, id)),
+      entry => entry.value,
+    )
   }
+}
+
+proof fn same_joint_count(
+  neighbors: Neighbors,
+  stage: Stage,
+  candidate: Candidate,
+  left: Size,
+  right: Size,
+  arm: Arm,
+) {
+  spec way = tie_made(neighbors.links, neighbors.entity_of, arm).way()
+
+  require mirrors(neighbors, stage), arm.link < stage.catalog.links.size
+  require is_in(neighbors, stage, candidate.left, left),
+    is_in(neighbors, stage, candidate.right, right)
+
+  claim stage.joint_count(stage.catalog.links[arm.link].relation, arm.direction, candidate)
+    == neighbors.circles.shared_count(left, right, way)
+
+  (links, entity_of) = (neighbors.links, neighbors.entity_of)
+  relation = stage.catalog.links[arm.link].relation
+  prove every at in 0..links.size {
+    tie = tie_made(links, entity_of, Arm { ..arm, link: at })
+    (stage.is_joint(at, arm.direction, candidate)
+        and stage.catalog.links.get(at)?.relation == relation)
+      == (tie.way() == way
+        and neighbors.circles.link_of(tie, left) == at
+        and neighbors.circles.link_of(tie, right) is not none)
+  } by {
+    joint_link(neighbors, stage, candidate, left, right, Arm { ..arm, link: at })
+  }
+
+  prove every tie, circle in neighbors.circles.by_tie {
+    if circle.members.get(left) is some(at) { makes(links, entity_of, at, tie, left) }
+  } by {
+    prove neighbors.circles.link_of(tie, left) == circle.members.get(left)
+  }
+
+  matched_sums(
+    neighbors.circles.by_tie.entry_list(),
+    range_list(0, links.size),
+    entry => Int(is_joint(entry, left, right, way)),
+    at => Int(
+      stage.is_joint(at, arm.direction, candidate)
+        and stage.catalog.links.get(at)?.relation == relation
+    ),
+    entry => entry.value.members.get(left) else -1,
+  )
 }

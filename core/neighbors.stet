@@ -1,11 +1,11 @@
 // Finds the neighbors that two entities share, and keeps each pair's support up to date as entities
 // merge. A merge only touches the absorbed entity's links, and the pairs whose support changes.
 import ./account { Direction }
-import ./circles { Circle, Circles, Tie, unheld_support }
-import ./holds { Way }
+import ./circles { Circle, Circles, Tie, holds_fall_short, tie_to, unheld_support }
+import ./holds { Side, Way }
 import ./input { Score }
 import ./numbered { Link }
-import ./pairs { Pairs }
+import ./pairs { Pairs, is_same_pair }
 import ./sums { matched_sums }
 
 // A link, as seen from one of its ends.
@@ -88,6 +88,7 @@ pub fn Neighbors.shared(self, left: Size, right: Size, entity_of: [Size]) -> Lis
   claim every item in result { @shows(item, left, right) }
   claim result.all_distinct(item => (item.left_link, item.direction))
   claim result.sum(item => item.support.units) == @circles.support_between(left, right)
+  claim @has_all_shared(result, left, right)
 
   searched = @less_linked(left, right)
   var found = List<Shared>()
@@ -154,10 +155,15 @@ pub fn Neighbors.any_fall_short(self, ties: [Shared], left: Size, right: Size) -
   proved require every item in ties { @shows(item, left, right) }
   claim result == any item in ties { @circles.falls_short(left, right, @tie_behind(item).way()) }
 
+  proof circles_are_mutual(self)
   ways = Set.of(ties.map(item => way_of(@links, Arm {
     link: item.left_link,
     direction: item.direction,
   })))
+
+  prove every way in ways {
+    any item in ties { @tie_behind(item).way() == way }
+  }
 
   ways.any(way => @circles.too_few_shared(left, right, way) is not none)
 }
@@ -166,9 +172,47 @@ pub fn Neighbors.any_fall_short(self, ties: [Shared], left: Size, right: Size) -
 // could bring the pair back for another look.
 pub fn Neighbors.hold_short_ways(edit self, left: Size, right: Size) {
   proved require left != right and left < @entity_of.size and right < @entity_of.size
+  claim @links == old @links and @entity_of == old @entity_of
+  claim @circles.has_circles_of(old @circles)
+  claim every a: Size {
+    every b: Size {
+      is_same_pair(a, b, left, right)
+        or @circles.support_between(a, b) == (old @circles).support_between(a, b)
+    }
+  }
 
-  ways = Set.of(@arms[@less_linked(left, right)].map(arm => way_of(@links, arm)))
-  for way in ways { @circles.hold_if_short(left, right, way) }
+  claim @circles.support_between(left, right) == (old @circles).true_support(left, right)
+
+  proof circles_are_mutual(self)
+  spec before = @circles
+  searched = @less_linked(left, right)
+  ways = Set.of(@arms[searched].map(arm => way_of(@links, arm)))
+  for way in ways {
+    invariant @circles.has_circles_of(before) and @circles.unchecked.is_empty()
+    invariant every other: Way {
+      every a: Size {
+        every b: Size {
+          is_new = ways.has(other)
+            and not _rest.has(other)
+            and is_same_pair(a, b, left, right)
+            and before.falls_short(left, right, other)
+          @circles.holds.has(a, b, other) == (is_new or before.holds.has(a, b, other))
+        }
+      }
+    }
+
+    @circles.hold_if_short(left, right, way)
+  }
+
+  proof holds_fall_short(before, left, right)
+  prove every tie, circle in before.by_tie {
+    if circle.members.has(searched) { ways.has(tie.way()) }
+  } by {
+    if before.link_of(tie, searched) is some(link) {
+      prove makes(@links, @entity_of, link, tie, searched)
+      prove is_listed(@arms, @links, @entity_of, Arm { link, direction: tie.direction })
+    }
+  }
 }
 
 pub fn total_support(ties: [Shared]) -> Score {
@@ -270,6 +314,7 @@ pub fn Neighbors.absorb(
     @circles.settle(tie, edit pairs)
   }
 
+  proof ties_are_mutual(@circles, @links, entity_of)
   @circles.check_holds(edit pairs)
   @entity_of = proof_only(entity_of)
 }
@@ -287,7 +332,7 @@ fn Neighbors.less_linked(self, left: Size, right: Size) -> Size {
   if @arms[left].size <= @arms[right].size { left } else { right }
 }
 
-fn way_of(links: [Link], arm: Arm) -> Way {
+pub fn way_of(links: [Link], arm: Arm) -> Way {
   proved require arm.link < links.size
 
   Way { relation: links[arm.link].relation, direction: arm.direction }
@@ -385,6 +430,67 @@ pub spec fn Neighbors.shows(self, item: Shared, left: Size, right: Size) -> Bool
     and item.support == circle.support
     and item.support > 0
     and not @circles.holds.has(left, right, @tie_behind(item).way())
+}
+
+// Whether there's an item for each tie that supports the pair in a way that isn't held.
+pub spec fn Neighbors.has_all_shared(self, ties: [Shared], left: Size, right: Size) -> Bool {
+  every tie, circle in @circles.by_tie {
+    if circle.support_between(left, right) > 0 and not @circles.holds.has(left, right, tie.way()) {
+      any item in ties { @tie_behind(item) == tie }
+    }
+  }
+}
+
+// A running score is too high exactly when one of its ties falls short.
+pub proof fn overrated_by_short_ties(
+  neighbors: Neighbors,
+  ties: [Shared],
+  left: Size,
+  right: Size,
+) {
+  spec circles = neighbors.circles
+
+  require neighbors.has_all_shared(ties, left, right)
+  require every item in ties { neighbors.shows(item, left, right) }
+
+  claim if any item in ties {
+    circles.falls_short(left, right, neighbors.tie_behind(item).way())
+  } {
+    circles.true_support(left, right) < circles.support_between(left, right)
+  } else {
+    circles.true_support(left, right) == circles.support_between(left, right)
+  }
+
+  holds_fall_short(circles, left, right)
+}
+
+proof fn circles_are_mutual(neighbors: Neighbors) {
+  claim neighbors.circles.are_mutual()
+
+  ties_are_mutual(neighbors.circles, neighbors.links, neighbors.entity_of)
+}
+
+proof fn ties_are_mutual(circles: Circles, links: [Link], entity_of: [Size]) {
+  require every tie: Tie {
+    every entity: Size {
+      if circles.link_of(tie, entity) is some(link) { makes(links, entity_of, link, tie, entity) }
+    }
+  }
+
+  require every arm: Arm {
+    if is_between_entities(links, entity_of, arm) { covers(circles, links, entity_of, arm) }
+  }
+
+  claim circles.are_mutual()
+
+  prove every tie: Tie {
+    every entity: Size {
+      if circles.link_of(tie, entity) is some(link) {
+        covers(circles, links, entity_of, reversed(Arm { link, direction: tie.direction }))
+          and circles.link_of(tie_to(Side { entity, way: tie.way() }), tie.neighbor) is not none
+      }
+    }
+  }
 }
 
 spec fn arm_on(item: Shared, is_left: Bool) -> Arm {

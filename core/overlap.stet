@@ -30,6 +30,8 @@ fn Circles.needed_by(self, side: Side) -> Size {
 fn Circles.joint_ties(self, a: Size, b: Size, way: Way) -> List<Tie> {
   proved require @are_mutual()
   claim result.size == @shared_count(a, b, way)
+  claim every tie in result { @by_tie.has(tie) }
+  claim result.sum(tie => @by_tie.get(tie)?.support.units else 0) == @support_in(a, b, way)
 
   (left, right) = (Side { entity: a, way }, Side { entity: b, way })
   (fewer, other) = if @neighbor_count(left) <= @neighbor_count(right) {
@@ -38,16 +40,51 @@ fn Circles.joint_ties(self, a: Size, b: Size, way: Way) -> List<Tie> {
     (right, a)
   }
 
-  neighbors = @by_tie.get(tie_to(fewer)) else return []
-  neighbors.members
-    .map((neighbor, _) => Tie { neighbor, relation: way.relation, direction: way.direction })
+  neighbors = @by_tie.get(tie_to(fewer))?.members.keys() else []
+  ties = neighbors
+    .map(neighbor => Tie { neighbor, relation: way.relation, direction: way.direction })
     .filter(tie => @by_tie.get(tie) is some(circle) and circle.members.has(other))
+
+  prove every tie in ties {
+    tie.way() == way and @link_of(tie, a) is not none and @link_of(tie, b) is not none
+  }
+
+  prove every tie, circle in @by_tie {
+    if tie.way() == way and circle.members.has(a) and circle.members.has(b) { ties.has(tie) }
+  } by {
+    prove @link_of(tie, fewer.entity) is not none
+    prove @link_of(tie_to(fewer), tie.neighbor) is not none
+    prove neighbors.has(tie.neighbor)
+  }
+
+  prove ties.all_distinct(tie => tie)
+  proof matched_sums(
+    ties,
+    @by_tie.entry_list(),
+    _ => 1,
+    entry => Int(is_joint(entry, a, b, way)),
+    tie => @by_tie.position(tie) else -1,
+  )
+  proof matched_sums(
+    ties,
+    @by_tie.entry_list(),
+    tie => @by_tie.get(tie)?.support.units else 0,
+    entry => if entry.key.way() == way { entry.value.support_between(a, b) } else { 0 },
+    tie => @by_tie.position(tie) else -1,
+  )
+
+  ties
 }
 
 // Returns how many neighbors a pair shares in this way if that falls short, and otherwise none.
 pub fn Circles.too_few_shared(self, a: Size, b: Size, way: Way) -> Size? {
   proved require @are_mutual()
   claim (result is not none) == @falls_short(a, b, way)
+  claim if result is some(shared) {
+    shared == @shared_count(a, b, way)
+      and shared < @needed_by(Side { entity: a, way })
+      and shared < @needed_by(Side { entity: b, way })
+  }
 
   shared = @joint_ties(a, b, way).size
   needed = min(@needed_by(Side { entity: a, way }), @needed_by(Side { entity: b, way }))
@@ -58,6 +95,17 @@ pub fn Circles.too_few_shared(self, a: Size, b: Size, way: Way) -> Size? {
 // queue, and be scored afresh.
 pub fn Circles.hold_if_short(edit self, left: Size, right: Size, way: Way) {
   proved require @are_mutual() and left != right
+  claim @has_circles_of(old self) and @unchecked == old @unchecked
+  claim every other: Way {
+    every a: Size {
+      every b: Size {
+        is_new = other == way
+          and is_same_pair(a, b, left, right)
+          and (old self).falls_short(left, right, way)
+        @holds.has(a, b, other) == (is_new or (old @holds).has(a, b, other))
+      }
+    }
+  }
 
   if @too_few_shared(left, right, way) is some(shared) { @holds.set(left, right, way, shared) }
 }
@@ -66,10 +114,25 @@ pub fn Circles.hold_if_short(edit self, left: Size, right: Size, way: Way) {
 pub fn Circles.check_holds(edit self, edit pairs: Pairs) {
   proved require @are_mutual() and @are_credited_to(pairs)
   claim @are_credited_to(pairs) and pairs.has_pairs_of(old pairs)
-  claim @has_setup_of(old self) and identical(@by_tie, old @by_tie) and @unchecked.is_empty()
+  claim @has_circles_of(old self) and @unchecked.is_empty()
 
   while @unchecked.last() is some(side) {
-    for partner in @holds.partners_sharing(side, @needed_by(side)) {
+    invariant @has_circles_of(old self)
+    invariant @are_credited_to(pairs) and pairs.has_pairs_of(old pairs)
+    decreases @unchecked.size
+
+    spec waiting = @unchecked
+    needed = @needed_by(side)
+    due = @holds.partners_sharing(side, needed)
+    for at, partner in due {
+      invariant @has_circles_of(old self) and @unchecked == waiting
+      invariant @are_credited_to(pairs) and pairs.has_pairs_of(old pairs)
+      invariant every other: Size {
+        if @holds.shared_of(side.entity, other, side.way) is some(shared) {
+          shared < needed or due[at..].has(other)
+        }
+      }
+
       @release(side.entity, partner, side.way, edit pairs)
     }
 
@@ -78,12 +141,37 @@ pub fn Circles.check_holds(edit self, edit pairs: Pairs) {
 }
 
 fn Circles.release(edit self, left: Size, right: Size, way: Way, edit pairs: Pairs) {
-  proved require @are_mutual() and @are_credited_to(pairs) and @holds.has(left, right, way)
+  proved require @are_mutual() and @are_credited_to(pairs)
   claim @are_credited_to(pairs) and pairs.has_pairs_of(old pairs)
+  claim @has_circles_of(old self) and @unchecked == old @unchecked
+  claim not @holds.has(left, right, way)
+  claim every other: Size {
+    other == right or @holds.shared_of(left, other, way) == (old @holds).shared_of(left, other, way)
+  }
+
+  if not @holds.has(left, right, way) { return }
 
   support = @joint_ties(left, right, way).sum(tie => @by_tie[tie].support)
+  spec before = self
   pairs.credit_one(left, right, support)
   @holds.set(left, right, way, none)
+  prove every a: Size {
+    every b: Size {
+      @support_between(a, b)
+        == before.support_between(a, b)
+          + if is_same_pair(a, b, left, right) { support.units } else { 0 }
+    }
+  } by {
+    cases is_same_pair(a, b, left, right)
+    if is_same_pair(a, b, left, right) {
+      prove before.support_in(a, b, way) == support.units
+      prove @support_between(a, b) == before.support_between(a, b) + before.support_in(a, b, way)
+    }
+  }
+}
+
+pub spec fn Circles.has_circles_of(self, before: Circles) -> Bool {
+  @has_setup_of(before) and identical(@by_tie, before.by_tie)
 }
 
 // Whether each entity is a neighbor of its neighbors, as it is between merges.
@@ -108,4 +196,29 @@ pub spec fn is_joint(entry: MapEntry<Tie, Circle>, a: Size, b: Size, way: Way) -
 pub spec fn Circles.falls_short(self, a: Size, b: Size, way: Way) -> Bool {
   fewer = min(@neighbor_count(Side { entity: a, way }), @neighbor_count(Side { entity: b, way }))
   10_000 * @shared_count(a, b, way) < @min_overlap.units * fewer
+}
+
+// What the circles of one way give two entities, held or not. This is in a Score's units.
+spec fn Circles.support_in(self, a: Size, b: Size, way: Way) -> Int {
+  @by_tie.entry_list()
+    .sum(entry => if entry.key.way() == way { entry.value.support_between(a, b) } else { 0 })
+}
+
+// What they give in all the ways in which the two don't fall short.
+pub spec fn Circles.true_support(self, a: Size, b: Size) -> Int {
+  @by_tie.entry_list().sum(entry => @true_part(entry, a, b))
+}
+
+pub spec fn Circles.true_part(self, entry: MapEntry<Tie, Circle>, a: Size, b: Size) -> Int {
+  if @falls_short(a, b, entry.key.way()) { 0 } else { entry.value.support_between(a, b) }
+}
+
+// Between merges, only a way that falls short is held, so no running score is too low.
+pub proof fn holds_fall_short(circles: Circles, a: Size, b: Size) {
+  require circles.unchecked.is_empty()
+  claim every way: Way {
+    if circles.holds.has(a, b, way) { circles.falls_short(a, b, way) }
+  }
+
+  claim circles.true_support(a, b) <= circles.support_between(a, b)
 }

@@ -103,6 +103,8 @@ pub spec fn Queue.score_of(self, candidate: Int) -> Int {
 
 // This falls whenever a candidate is taken from the queue, even if it's put back with less support.
 pub spec fn Queue.backlog(self) -> Int {
+  claim result >= 0
+
   @supports.sum(support => if support is some(amount) { amount.units + 1 } else { 0 })
 }
 

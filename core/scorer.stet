@@ -108,6 +108,18 @@ pub fn Scorer.pop_strongest(edit self) -> (Size, Score)? {
 // Queues a pair again at its true score, after it was found to fall short in some way.
 pub fn Scorer.put_back(edit self, left: Size, right: Size, partition: Partition) {
   proved require @neighbors.entity_of == partition.entity_of and @pairs.is_closed(left, right)
+  claim @has_setup_of(old self) and @neighbors.entity_of == partition.entity_of
+  claim if (old self).represents_all() { @represents_all() }
+  claim every a: Size {
+    every b: Size {
+      if @pairs.is_closed(a, b) {
+        (old @pairs).is_closed(a, b) and not is_same_pair(a, b, left, right)
+      }
+    }
+  }
+
+  claim @pairs.queue.backlog()
+    == (old @pairs).queue.backlog() + (old @neighbors).circles.true_support(left, right) + 1
 
   @neighbors.hold_short_ways(left, right)
   @pairs.reopen(left, right, total_support(@neighbors.shared(left, right, partition.entity_of)))

@@ -7,6 +7,7 @@ import ./choice { closes_only_clashes, is_in_step, none_is_overlooked, one_candi
 import ./evidence { earlier_merges_are_right, links_meet, remembers, ties_are_true }
 import ./history { History }
 import ./input { Catalog, Options }
+import ./neighbors { overrated_by_short_ties }
 import ./numbered { Numbered }
 import ./partition { Partition }
 import ./scorer { Scorer }
@@ -48,9 +49,12 @@ pub fn run(catalog: Catalog, numbered: Numbered, options: Options) -> Outcome {
     // Moving the smaller entity keeps any one thing from being moved more than a few dozen times.
     is_left_larger = scorer.bulk(left, partition) >= scorer.bulk(right, partition)
     (kept, absorbed) = if is_left_larger { (left, right) } else { (right, left) }
+    prove scorer.neighbors.circles.support_between(left, right) >= 0
+    prove scorer.pairs.queue.backlog() < scored.pairs.queue.backlog()
     if not partition.can_join(kept, absorbed) { continue }
 
     ties = scorer.neighbors.shared(left, right, partition.entity_of)
+    proof overrated_by_short_ties(scorer.neighbors, ties, left, right)
     if scorer.neighbors.any_fall_short(ties, left, right) {
       scorer.put_back(left, right, partition)
       continue
