@@ -4,7 +4,7 @@
 part overlap
 
 import ./account { Direction }
-import ./holds { Holds, Side, Way }
+import ./holds { Holds, Side, Tally, Way }
 import ./input { Score }
 import ./pairs { Pairs, is_same_pair }
 import ./sums { matched_sums }
@@ -52,16 +52,18 @@ pub type Circles {
 }
   claim 0 <= @min_overlap <= 1 and every weight in @weights { 0 <= weight <= 1 }
   claim every tie, circle in @by_tie { tie.relation < @weights.size and 0 <= circle.support <= 1 }
-  // Each hold has the right count, and still falls short unless it's waiting to be checked.
+  // Each tally is right, and a held way still falls short unless it's waiting to be checked.
   claim every way: Way {
     every a: Size {
       every b: Size {
-        if @holds.shared_of(a, b, way) is some(shared) {
-          side = Side { entity: a, way }
-          a != b
-            and shared == @shared_count(a, b, way)
-            and (shared < @needed_by(side) or @unchecked.has(side))
-        }
+        if @holds.tally_of(a, b, way) is some(tally) { a != b and @is_true(tally, a, b, way) }
+      }
+    }
+  }
+  claim every side: Side {
+    every partner: Size {
+      if @holds.tally_of(side.entity, partner, side.way) is some(tally) and tally.is_held {
+        tally.shared < @needed_by(side) or @unchecked.has(side)
       }
     }
   }
@@ -139,22 +141,63 @@ pub fn Circles.enter(edit self, tie: Tie, entity: Size, link: Size, edit pairs: 
   spec before = old self
   edit circle = @by_tie.get(tie) else {
     @by_tie[tie] = Circle { members: Map.of_pairs([(entity, link)]) }
+    prove every way: Way {
+      every a: Size {
+        every b: Size {
+          a == b
+            or (@shared_count(a, b, way) == before.shared_count(a, b, way)
+              and @support_in(a, b, way) == before.support_in(a, b, way))
+        }
+      }
+    }
+
+    prove every other: Side { @neighbor_count(other) >= before.neighbor_count(other) }
+    prove every other: Side { @needed_by(other) >= before.needed_by(other) }
     return
   }
 
   if edit circle.members.get(entity) is some(earliest) {
     earliest = min(earliest, link)
+    prove every other: Side { @neighbor_count(other) == before.neighbor_count(other) }
+    proof one_circle_changes(before, @by_tie, @holds, tie)
   } else {
     side = Side { entity, way: tie.way() }
     pairs.credit(entity, circle.members, circle.support, side.way, @holds)
-    partners = @holds.recount(side, circle.members, 1)
-    @unchecked.push(side)
-    @unchecked += partners.map(partner => Side { ..side, entity: partner })
+    partners = @holds.partners_among(side, circle.members)
+    @holds.add(side, partners, 1, circle.support)
+    add_sides(edit @unchecked, side, partners)
     circle.members[entity] = link
-    proof same_holds_same_support(@by_tie, before.holds, @holds)
+    proof one_circle_changes(before, @by_tie, @holds, tie)
+    prove every a: Size {
+      every b: Size {
+        if before.holds.tally_of(a, b, side.way) is not none {
+          ((a == entity and partners.has(b)) or (b == entity and partners.has(a)))
+            == (@by_tie[tie].members.has(a)
+              and @by_tie[tie].members.has(b)
+              and not (before.by_tie[tie].members.has(a) and before.by_tie[tie].members.has(b)))
+        }
+      }
+    }
+
+    prove every way: Way {
+      every a: Size {
+        every b: Size {
+          if @holds.tally_of(a, b, way) is some(tally) { a != b and @is_true(tally, a, b, way) }
+        }
+      }
+    }
+
     prove every other: Side { @neighbor_count(other) >= before.neighbor_count(other) }
     prove every other: Side { @needed_by(other) >= before.needed_by(other) }
-    prove every partner in partners { @unchecked.has(Side { ..side, entity: partner }) }
+    prove every other: Side {
+      every partner: Size {
+        @unchecked.has(other)
+          or @holds.tally_of(other.entity, partner, other.way)
+            == before.holds.tally_of(other.entity, partner, other.way)
+      }
+    }
+
+    prove every other in before.unchecked { @unchecked.has(other) }
   }
 }
 
@@ -170,8 +213,9 @@ pub fn Circles.leave(edit self, tie: Tie, entity: Size, edit pairs: Pairs) {
   if circle.members.swap_remove(entity) is not none {
     side = Side { entity, way: tie.way() }
     pairs.credit(entity, circle.members, -circle.support, side.way, @holds)
-    _ = @holds.recount(side, circle.members, -1)
+    @holds.add(side, @holds.partners_among(side, circle.members), -1, -circle.support)
     @unchecked.push(side_of(tie))
+    proof one_circle_changes(old self, @by_tie, @holds, tie)
   }
 }
 
@@ -196,7 +240,9 @@ pub fn Circles.settle(edit self, tie: Tie, edit pairs: Pairs) {
   edit circle = @by_tie.get(tie) else return
   support = support_from(@weights[tie.relation], circle.members.size)
   pairs.credit_all(circle.members, support - circle.support, tie.way(), @holds)
+  @holds.add_among(tie.way(), circle.members, support - circle.support)
   circle.support = support
+  proof one_circle_changes(old self, @by_tie, @holds, tie)
   if circle.members.is_empty() { @by_tie.swap_remove(tie) }
 }
 
@@ -228,20 +274,63 @@ pub proof fn support_is_bounded(circles: Circles, tie: Tie) {
     }
   }
 
+  claim every a: Size {
+    every b: Size {
+      (circles.by_tie.get(tie)?.support_between(a, b) else 0)
+        <= circles.support_in(a, b, tie.way())
+        <= 10_000 * circles.by_tie.size
+    }
+  }
+
   claim circles.by_tie.size < 1 << 48
 }
 
-proof fn same_holds_same_support(by_tie: Map<Tie, Circle>, before: Holds, after: Holds) {
+// How a change to one circle changes what any two entities share, if the same ways stay held.
+proof fn one_circle_changes(before: Circles, by_tie: Map<Tie, Circle>, holds: Holds, tie: Tie) {
+  spec was = before.by_tie[tie]
+  spec now = by_tie[tie]
+
+  require by_tie.has(tie)
+  require before.by_tie.position(tie) is some(at)
+    and identical(
+      by_tie.entry_list(),
+      before.by_tie.entry_list().with_item_at(at, MapEntry { key: tie, value: now }),
+    )
   require every way: Way {
     every a: Size {
-      every b: Size { after.has(a, b, way) == before.has(a, b, way) }
+      every b: Size { holds.has(a, b, way) == before.holds.has(a, b, way) }
     }
   }
 
   claim every a: Size {
     every b: Size {
-      by_tie.entry_list().sum(entry => unheld_support(entry, after, a, b))
-        == by_tie.entry_list().sum(entry => unheld_support(entry, before, a, b))
+      gain = now.support_between(a, b) - was.support_between(a, b)
+      by_tie.entry_list().sum(entry => unheld_support(entry, holds, a, b))
+        == before.support_between(a, b) + if holds.has(a, b, tie.way()) { 0 } else { gain }
+    }
+  } by {
+    prove by_tie.entry_list().sum(entry => unheld_support(entry, holds, a, b))
+      == by_tie.entry_list().sum(entry => unheld_support(entry, before.holds, a, b))
+  }
+
+  claim every way: Way {
+    every a: Size {
+      every b: Size {
+        gain = now.support_between(a, b) - was.support_between(a, b)
+        by_tie.entry_list().sum(entry => part_in(entry, a, b, way))
+          == before.support_in(a, b, way) + if way == tie.way() { gain } else { 0 }
+      }
+    }
+  }
+
+  claim every way: Way {
+    every a: Size {
+      every b: Size {
+        gain = Int(now.members.has(a) and now.members.has(b))
+          - Int(was.members.has(a) and was.members.has(b))
+        by_tie.entry_list().count(entry => is_joint(entry, a, b, way))
+          == before.shared_count(a, b, way) + if way == tie.way() { gain } else { 0 }
+      }
     }
   }
 }

@@ -1,6 +1,8 @@
 // Remembers the ways in which a pair was found to fall short of the minimum overlap. Such a way is
 // "held": it adds nothing to the pair's score until it's released.
 import ./account { Direction }
+import ./input { Score }
+import ./queue { max_support }
 
 // A way of being linked, such as "published".
 pub data Way { relation: Size, direction: Direction }
@@ -8,148 +10,239 @@ pub data Way { relation: Size, direction: Direction }
 // One entity's end of all its holds in one way.
 pub data Side { entity: Size, way: Way }
 
-type Held {
-  // Each partner, with the number of neighbors that the two share.
-  shared: Map<Size, Size> = Map(),
-  // The partners that share no neighbors, those that share one, and so on. An entity can have very
-  // many holds, and this finds the ones to release without a look at the rest.
+// How many neighbors a pair shares in one way, and what they add unless it's held. This is still
+// kept up to date after a release, since the pair may fall short again.
+pub data Tally { shared: Size, support: Score, is_held: Bool }
+
+type Partners {
+  tallies: Map<Size, Tally> = Map(),
+  // The held ones that share no neighbors, those that share one, and so on. An entity can have very
+  // many, and this finds the ones to release without a look at the rest.
   by_shared: List<Set<Size>> = [],
 }
-  claim every partner, count in @shared {
-    count < @by_shared.size and @by_shared[count].has(partner)
+  claim every partner, tally in @tallies {
+    if tally.is_held {
+      tally.shared < @by_shared.size and @by_shared[tally.shared].has(partner)
+    }
   }
 
-fn Held.set(edit self, partner: Size, count: Size?) {
+fn Partners.set(edit self, partner: Size, tally: Tally) {
   claim every other: Size {
-    @shared.get(other) == if other == partner { count } else { (old @shared).get(other) }
+    @tallies.get(other) == if other == partner { some(tally) } else { (old @tallies).get(other) }
   }
 
-  if @shared.swap_remove(partner) is some(before) { @by_shared[before].swap_remove(partner) }
-  if count is some(now) {
-    while @by_shared.size <= now { @by_shared.push(Set()) }
-    @by_shared[now].add(partner)
-    @shared[partner] = now
+  if @tallies.put(partner, tally) is some(before) and before.is_held {
+    @by_shared[before.shared].swap_remove(partner)
+  }
+
+  if tally.is_held {
+    while @by_shared.size <= tally.shared { @by_shared.push(Set()) }
+    @by_shared[tally.shared].add(partner)
   }
 
   while @by_shared.last() is some(partners) and partners.is_empty() { _ = @by_shared.pop() }
 }
 
-pub type Holds { by_side: Map<Side, Held> }
-  // Both entities know of their hold.
+pub type Holds {
+  by_side: Map<Side, Partners>,
+  // Each pair's released ways, by its lower entity and then its higher one.
+  released: Map<(Size, Size), Set<Way>>,
+}
+  // Both entities know of their tally.
   claim every way: Way {
     every a: Size {
-      every b: Size { @shared_of(a, b, way) == @shared_of(b, a, way) }
+      every b: Size { @tally_of(a, b, way) == @tally_of(b, a, way) }
     }
   }
 
 pub fn Holds.new() -> Holds {
   claim every way: Way {
     every a: Size {
-      every b: Size { result.shared_of(a, b, way) is none }
+      every b: Size { result.tally_of(a, b, way) is none }
     }
   }
 
-  Holds { by_side: Map() }
+  Holds { by_side: Map(), released: Map() }
 }
 
-// How many neighbors two entities share in this way, or none unless it's held.
-pub fn Holds.shared_of(self, a: Size, b: Size, way: Way) -> Size? {
-  (try @by_side.get(Side { entity: a, way })).shared.get(b)
+// It's none if the way was never held for these two.
+pub fn Holds.tally_of(self, a: Size, b: Size, way: Way) -> Tally? {
+  (try @by_side.get(Side { entity: a, way })).tallies.get(b)
 }
 
-pub fn Holds.has(self, a: Size, b: Size, way: Way) -> Bool { @shared_of(a, b, way) is not none }
+pub fn Holds.has(self, a: Size, b: Size, way: Way) -> Bool {
+  @tally_of(a, b, way) is some(tally) and tally.is_held
+}
 
-// Holds a way for a pair that shares this many neighbors in it, or releases it if that's none.
-pub fn Holds.set(edit self, left: Size, right: Size, way: Way, shared: Size?) {
+pub fn Holds.released_ways(self, a: Size, b: Size) -> Set<Way> {
+  @released.get((min(a, b), max(a, b))) else Set()
+}
+
+pub fn Holds.set(edit self, left: Size, right: Size, way: Way, tally: Tally) {
+  claim @is_set(old self, left, right, way, tally)
+
+  @by_side.get_or_insert(Side { entity: left, way }, Partners {}).set(right, tally)
+  @by_side.get_or_insert(Side { entity: right, way }, Partners {}).set(left, tally)
+  pair = (min(left, right), max(left, right))
+  if not tally.is_held {
+    @released.get_or_insert(pair, Set()).add(way)
+  } else if edit @released.get(pair) is some(ways) {
+    ways.swap_remove(way)
+  }
+}
+
+// Adds to the tally between a side and each of these partners.
+pub fn Holds.add(edit self, side: Side, partners: [Size], shared: Int, support: Score) {
+  spec before = old self
+  proved require -1 <= shared <= 1 and partners.all_distinct(partner => partner)
+  proved require every partner in partners {
+    partner != side.entity and has_room(@tally_of(side.entity, partner, side.way), shared, support)
+  }
+
+  claim @has_added(before, side, partners, shared, support)
+
+  for at, partner in partners {
+    invariant @has_added(before, side, partners[..at], shared, support)
+
+    tally = @tally_of(side.entity, partner, side.way) else continue
+    sum = Tally { ..tally, shared: tally.shared + shared, support: tally.support + support }
+    @set(side.entity, partner, side.way, sum)
+  }
+}
+
+// Adds support to each tally in this way that lies among these entities.
+pub fn Holds.add_among(edit self, way: Way, entities: Map<Size, Size>, support: Score) {
+  spec before = old self
+  proved require every a, _ in entities {
+    every b, _ in entities { has_room(@tally_of(a, b, way), 0, support) }
+  }
+
   claim every other: Way {
     every a: Size {
       every b: Size {
-        is_set = other == way and ((a == left and b == right) or (a == right and b == left))
-        @shared_of(a, b, other) == if is_set { shared } else { (old self).shared_of(a, b, other) }
+        is_changed = other == way and a != b and entities.has(a) and entities.has(b)
+        is_sum(before.tally_of(a, b, other), @tally_of(a, b, other), is_changed, 0, support)
       }
     }
   }
 
-  @by_side.get_or_insert(Side { entity: left, way }, Held {}).set(right, shared)
-  @by_side.get_or_insert(Side { entity: right, way }, Held {}).set(left, shared)
+  if support == 0 { return }
+
+  for entity, _ in entities {
+    invariant every other: Way {
+      every a: Size {
+        every b: Size {
+          is_done = other == way
+            and a != b
+            and entities.has(a)
+            and entities.has(b)
+            and not _rest.has(min(a, b))
+          is_sum(before.tally_of(a, b, other), @tally_of(a, b, other), is_done, 0, support)
+        }
+      }
+    }
+
+    side = Side { entity, way }
+    @add(side, @partners_among(side, entities).filter(partner => partner > entity), 0, support)
+  }
 }
 
-// Changes the count of each hold between a side and one of the others, and returns those others.
-pub fn Holds.recount(edit self, side: Side, others: Map<Size, Size>, change: Int) -> List<Size> {
-  spec before = old self
-  proved require -1 <= change <= 1 and not others.has(side.entity)
-  proved require every other, _ in others {
-    if @shared_of(side.entity, other, side.way) is some(shared) { shared + change >= 0 }
-  }
-
-  claim every other: Size {
-    result.has(other) == (others.has(other) and before.has(side.entity, other, side.way))
-  }
-
-  claim @is_recounted(before, side, result, change)
-
-  partners = @partners_among(side, others)
-  for at, partner in partners {
-    invariant @is_recounted(before, side, partners[..at], change)
-
-    shared = @shared_of(side.entity, partner, side.way) else never
-    @set(side.entity, partner, side.way, shared + change)
-  }
-
-  partners
-}
-
-// Returns those of the others that have a hold with this side. Either can be huge, so it goes
+// Returns those of the others that have a tally with this side. Either can be huge, so it goes
 // through the smaller.
-fn Holds.partners_among(self, side: Side, others: Map<Size, Size>) -> List<Size> {
+pub fn Holds.partners_among(self, side: Side, others: Map<Size, Size>) -> List<Size> {
   claim result.all_distinct(partner => partner)
   claim every other: Size {
-    result.has(other) == (others.has(other) and @has(side.entity, other, side.way))
+    result.has(other) == (others.has(other) and @tally_of(side.entity, other, side.way) is not none)
   }
 
-  held = @by_side.get(side) else return []
-  fewer = if held.shared.size <= others.size { held.shared } else { others }
-  fewer.keys().filter(other => others.has(other) and held.shared.has(other))
+  partners = @by_side.get(side) else return []
+  fewer = if partners.tallies.size <= others.size { partners.tallies.keys() } else { others.keys() }
+  fewer.filter(other => others.has(other) and partners.tallies.has(other))
 }
 
-// Returns the partners that share at least this many neighbors with this side.
+// Returns the held partners that share at least this many neighbors with this side.
 pub fn Holds.partners_sharing(self, side: Side, least: Size) -> List<Size> {
   claim every other: Size {
-    if @shared_of(side.entity, other, side.way) is some(shared) and shared >= least {
+    if @tally_of(side.entity, other, side.way) is some(tally)
+        and tally.is_held
+        and tally.shared >= least {
       result.has(other)
     }
   }
 
-  held = @by_side.get(side) else return []
+  partners = @by_side.get(side) else return []
   var found = List<Size>()
-  for shared in least..held.by_shared.size {
-    invariant every other, count in held.shared { found.has(other) or not least <= count < shared }
+  for shared in least..partners.by_shared.size {
+    invariant every other, tally in partners.tallies {
+      if tally.is_held and least <= tally.shared < shared { found.has(other) }
+    }
 
-    found.extend(held.by_shared[shared].keys())
+    found.extend(partners.by_shared[shared].keys())
   }
 
   found
 }
 
-// Whether the same ways are held, and only the counts between a side and these partners changed.
-pub spec fn Holds.is_recounted(
+// These compare the holds with what they were before a change.
+
+pub spec fn Holds.is_set(
+  self,
+  before: Holds,
+  left: Size,
+  right: Size,
+  way: Way,
+  tally: Tally,
+) -> Bool {
+  every other: Way {
+    every a: Size {
+      every b: Size {
+        is_changed = other == way and ((a == left and b == right) or (a == right and b == left))
+        @tally_of(a, b, other)
+          == if is_changed { some(tally) } else { before.tally_of(a, b, other) }
+      }
+    }
+  }
+}
+
+pub spec fn Holds.has_added(
   self,
   before: Holds,
   side: Side,
   partners: [Size],
-  change: Int,
+  shared: Int,
+  support: Score,
 ) -> Bool {
   every way: Way {
     every a: Size {
       every b: Size {
         is_changed = way == side.way
           and ((a == side.entity and partners.has(b)) or (b == side.entity and partners.has(a)))
-        if before.shared_of(a, b, way) is some(was) {
-          @shared_of(a, b, way) is some(now) and now == was + if is_changed { change } else { 0 }
-        } else {
-          @shared_of(a, b, way) is none
-        }
+        is_sum(before.tally_of(a, b, way), @tally_of(a, b, way), is_changed, shared, support)
       }
     }
+  }
+}
+
+pub spec fn is_sum(
+  before: Tally?,
+  after: Tally?,
+  is_changed: Bool,
+  shared: Int,
+  support: Score,
+) -> Bool {
+  if is_changed and before is some(was) {
+    after is some(now)
+      and now.shared == was.shared + shared
+      and now.support.units == was.support.units + support.units
+      and now.is_held == was.is_held
+  } else {
+    after == before
+  }
+}
+
+pub spec fn has_room(tally: Tally?, shared: Int, support: Score) -> Bool {
+  if tally is some(was) {
+    0 <= was.shared + shared <= 1 << 48
+      and 0 <= was.support.units + support.units <= max_support.units
   }
 }

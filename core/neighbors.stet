@@ -1,11 +1,13 @@
 // Finds the neighbors that two entities share, and keeps each pair's support up to date as entities
 // merge. A merge only touches the absorbed entity's links, and the pairs whose support changes.
 import ./account { Direction }
-import ./circles { Circle, Circles, Tie, holds_fall_short, tie_to, unheld_support }
+import ./circles {
+  Circle, Circles, Tie, holds_fall_short, support_is_bounded, tie_to, unheld_support,
+}
 import ./holds { Side, Way }
 import ./input { Score }
 import ./numbered { Link }
-import ./pairs { Pairs, is_same_pair }
+import ./pairs { Pairs }
 import ./sums { matched_sums }
 
 // A link, as seen from one of its ends.
@@ -150,69 +152,65 @@ pub fn Neighbors.shared(self, left: Size, right: Size, entity_of: [Size]) -> Lis
   found
 }
 
-// Whether any of these ties is in a way in which the pair falls short.
-pub fn Neighbors.any_fall_short(self, ties: [Shared], left: Size, right: Size) -> Bool {
-  proved require every item in ties { @shows(item, left, right) }
-  claim result == any item in ties { @circles.falls_short(left, right, @tie_behind(item).way()) }
+pub fn Neighbors.ways_behind(self, ties: [Shared]) -> Set<Way> {
+  proved require every item in ties { item.left_link < @links.size }
+  claim every item in ties { result.has(@tie_behind(item).way()) }
 
-  proof circles_are_mutual(self)
-  ways = Set.of(ties.map(item => way_of(@links, Arm {
-    link: item.left_link,
-    direction: item.direction,
-  })))
-
-  prove every way in ways {
-    any item in ties { @tie_behind(item).way() == way }
-  }
-
-  ways.any(way => @circles.too_few_shared(left, right, way) is not none)
+  Set.of(ties.map(item => way_of(@links, Arm { link: item.left_link, direction: item.direction })))
 }
 
-// Holds every way in which a pair falls short. That includes those that add nothing yet, or each
-// could bring the pair back for another look.
-pub fn Neighbors.hold_short_ways(edit self, left: Size, right: Size) {
-  proved require left != right and left < @entity_of.size and right < @entity_of.size
-  claim @links == old @links and @entity_of == old @entity_of
-  claim @circles.has_circles_of(old @circles)
-  claim every a: Size {
-    every b: Size {
-      is_same_pair(a, b, left, right)
-        or @circles.support_between(a, b) == (old @circles).support_between(a, b)
-    }
+// Returns at least the ways in which both entities are linked to anything.
+pub fn Neighbors.ways_of(self, left: Size, right: Size) -> Set<Way> {
+  proved require left < @entity_of.size and right < @entity_of.size
+  claim every way: Way {
+    if @circles.support_in(left, right, way) > 0 { result.has(way) }
   }
 
-  claim @circles.support_between(left, right) == (old @circles).true_support(left, right)
-
-  proof circles_are_mutual(self)
-  spec before = @circles
   searched = @less_linked(left, right)
   ways = Set.of(@arms[searched].map(arm => way_of(@links, arm)))
-  for way in ways {
-    invariant @circles.has_circles_of(before) and @circles.unchecked.is_empty()
-    invariant every other: Way {
-      every a: Size {
-        every b: Size {
-          is_new = ways.has(other)
-            and not _rest.has(other)
-            and is_same_pair(a, b, left, right)
-            and before.falls_short(left, right, other)
-          @circles.holds.has(a, b, other) == (is_new or before.holds.has(a, b, other))
-        }
-      }
-    }
-
-    @circles.hold_if_short(left, right, way)
-  }
-
-  proof holds_fall_short(before, left, right)
-  prove every tie, circle in before.by_tie {
+  prove every tie, circle in @circles.by_tie {
     if circle.members.has(searched) { ways.has(tie.way()) }
   } by {
-    if before.link_of(tie, searched) is some(link) {
+    if @circles.link_of(tie, searched) is some(link) {
       prove makes(@links, @entity_of, link, tie, searched)
       prove is_listed(@arms, @links, @entity_of, Arm { link, direction: tie.direction })
     }
   }
+
+  ways
+}
+
+// Holds each of these ways in which a pair falls short, and returns what's left of its support.
+pub fn Neighbors.hold_short_ways(
+  edit self,
+  left: Size,
+  right: Size,
+  ways: Set<Way>,
+  support: Score,
+) -> Score {
+  spec before = old @circles
+  proved require left != right and support.units == @circles.support_between(left, right)
+  claim @links == old @links and @entity_of == old @entity_of and @circles.has_circles_of(before)
+  claim @circles.supports_others_as(before, left, right)
+  claim result.units == @circles.support_between(left, right)
+  claim if any way in ways { before.overrates(left, right, way) } { result < support }
+
+  proof circles_are_mutual(self)
+  var left_over = support
+  for way in ways {
+    invariant @circles.has_circles_of(before) and @circles.unchecked.is_empty()
+    invariant @circles.supports_others_as(before, left, right)
+    invariant left_over.units == @circles.support_between(left, right) and left_over <= support
+    invariant left_over < support or every other in ways {
+      if before.overrates(left, right, other) {
+        _rest.has(other) and @circles.overrates(left, right, other)
+      }
+    }
+
+    @circles.hold_if_short(left, right, way, edit left_over)
+  }
+
+  left_over
 }
 
 pub fn total_support(ties: [Shared]) -> Score {
@@ -314,7 +312,6 @@ pub fn Neighbors.absorb(
     @circles.settle(tie, edit pairs)
   }
 
-  proof ties_are_mutual(@circles, @links, entity_of)
   @circles.check_holds(edit pairs)
   @entity_of = proof_only(entity_of)
 }
@@ -332,7 +329,7 @@ fn Neighbors.less_linked(self, left: Size, right: Size) -> Size {
   if @arms[left].size <= @arms[right].size { left } else { right }
 }
 
-pub fn way_of(links: [Link], arm: Arm) -> Way {
+fn way_of(links: [Link], arm: Arm) -> Way {
   proved require arm.link < links.size
 
   Way { relation: links[arm.link].relation, direction: arm.direction }
@@ -441,48 +438,34 @@ pub spec fn Neighbors.has_all_shared(self, ties: [Shared], left: Size, right: Si
   }
 }
 
-// A running score is too high exactly when one of its ties falls short.
-pub proof fn overrated_by_short_ties(
-  neighbors: Neighbors,
-  ties: [Shared],
-  left: Size,
-  right: Size,
-) {
+// A running score is the true one, if none of the ways that it comes from overrates the pair.
+pub proof fn score_is_true(neighbors: Neighbors, ties: [Shared], left: Size, right: Size) {
   spec circles = neighbors.circles
 
   require neighbors.has_all_shared(ties, left, right)
-  require every item in ties { neighbors.shows(item, left, right) }
-
-  claim if any item in ties {
-    circles.falls_short(left, right, neighbors.tie_behind(item).way())
-  } {
-    circles.true_support(left, right) < circles.support_between(left, right)
-  } else {
-    circles.true_support(left, right) == circles.support_between(left, right)
+  require every item in ties {
+    neighbors.shows(item, left, right)
+      and not circles.overrates(left, right, neighbors.tie_behind(item).way())
   }
+
+  claim every item in ties {
+    not circles.falls_short(left, right, neighbors.tie_behind(item).way())
+  }
+
+  claim circles.true_support(left, right) == circles.support_between(left, right)
 
   holds_fall_short(circles, left, right)
+  prove every item in ties {
+    not circles.falls_short(left, right, neighbors.tie_behind(item).way())
+  } by {
+    support_is_bounded(circles, neighbors.tie_behind(item))
+  }
 }
 
-proof fn circles_are_mutual(neighbors: Neighbors) {
+pub proof fn circles_are_mutual(neighbors: Neighbors) {
   claim neighbors.circles.are_mutual()
 
-  ties_are_mutual(neighbors.circles, neighbors.links, neighbors.entity_of)
-}
-
-proof fn ties_are_mutual(circles: Circles, links: [Link], entity_of: [Size]) {
-  require every tie: Tie {
-    every entity: Size {
-      if circles.link_of(tie, entity) is some(link) { makes(links, entity_of, link, tie, entity) }
-    }
-  }
-
-  require every arm: Arm {
-    if is_between_entities(links, entity_of, arm) { covers(circles, links, entity_of, arm) }
-  }
-
-  claim circles.are_mutual()
-
+  (circles, links, entity_of) = (neighbors.circles, neighbors.links, neighbors.entity_of)
   prove every tie: Tie {
     every entity: Size {
       if circles.link_of(tie, entity) is some(link) {

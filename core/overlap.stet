@@ -17,6 +17,18 @@ pub fn tie_to(side: Side) -> Tie {
   Tie { neighbor: side.entity, relation, direction: direction.opposite() }
 }
 
+// Adds both ends of the holds between a side and these partners.
+fn add_sides(edit sides: List<Side>, side: Side, partners: [Size]) {
+  claim every other: Side {
+    if other == side or (other.way == side.way and partners.has(other.entity)) { sides.has(other) }
+  }
+
+  claim every other in old sides { sides.has(other) }
+
+  sides.push(side)
+  sides += partners.map(entity => Side { entity, way: side.way })
+}
+
 pub fn Circles.neighbor_count(self, side: Side) -> Size {
   @by_tie.get(tie_to(side))?.members.size else 0
 }
@@ -69,50 +81,73 @@ fn Circles.joint_ties(self, a: Size, b: Size, way: Way) -> List<Tie> {
     ties,
     @by_tie.entry_list(),
     tie => @by_tie.get(tie)?.support.units else 0,
-    entry => if entry.key.way() == way { entry.value.support_between(a, b) } else { 0 },
+    entry => part_in(entry, a, b, way),
     tie => @by_tie.position(tie) else -1,
   )
 
   ties
 }
 
-// Returns how many neighbors a pair shares in this way if that falls short, and otherwise none.
-pub fn Circles.too_few_shared(self, a: Size, b: Size, way: Way) -> Size? {
+fn Circles.tally(self, a: Size, b: Size, way: Way) -> Tally {
   proved require @are_mutual()
-  claim (result is not none) == @falls_short(a, b, way)
-  claim if result is some(shared) {
-    shared == @shared_count(a, b, way)
-      and shared < @needed_by(Side { entity: a, way })
-      and shared < @needed_by(Side { entity: b, way })
-  }
+  claim @is_true(result, a, b, way) and result.is_held == @holds.has(a, b, way)
 
-  shared = @joint_ties(a, b, way).size
-  needed = min(@needed_by(Side { entity: a, way }), @needed_by(Side { entity: b, way }))
-  if shared < needed { shared } else { none }
+  if @holds.tally_of(a, b, way) is some(tally) { return tally }
+
+  proof support_is_bounded(self, Tie {
+    neighbor: a,
+    relation: way.relation,
+    direction: way.direction,
+  })
+
+  ties = @joint_ties(a, b, way)
+  Tally { shared: ties.size, support: ties.sum(tie => @by_tie[tie].support), is_held: false }
 }
 
-// Holds a way if the pair falls short in it. This credits nothing, so the pair has to be out of the
-// queue, and be scored afresh.
-pub fn Circles.hold_if_short(edit self, left: Size, right: Size, way: Way) {
-  proved require @are_mutual() and left != right
-  claim @has_circles_of(old self) and @unchecked == old @unchecked
-  claim every other: Way {
-    every a: Size {
-      every b: Size {
-        is_new = other == way
-          and is_same_pair(a, b, left, right)
-          and (old self).falls_short(left, right, way)
-        @holds.has(a, b, other) == (is_new or (old @holds).has(a, b, other))
-      }
-    }
+fn Circles.should_hold(self, tally: Tally, a: Size, b: Size, way: Way) -> Bool {
+  needed = min(@needed_by(Side { entity: a, way }), @needed_by(Side { entity: b, way }))
+  not tally.is_held and tally.shared < needed
+}
+
+// Whether a pair's running score has support from any of these ways, though it falls short in it.
+pub fn Circles.any_overrate(self, ways: Set<Way>, a: Size, b: Size) -> Bool {
+  proved require @are_mutual()
+  claim result == any way in ways { @overrates(a, b, way) }
+
+  ways.any(way => {
+    tally = @tally(a, b, way)
+    tally.support > 0 and @should_hold(tally, a, b, way)
+  })
+}
+
+// Holds a way if the pair falls short in it, and takes what it added from the pair's support. This
+// credits nothing, so the pair has to be out of the queue.
+pub fn Circles.hold_if_short(edit self, left: Size, right: Size, way: Way, edit support: Score) {
+  spec before = old self
+  proved require @are_mutual() and left != right and support.units == @support_between(left, right)
+  claim @has_circles_of(before) and @unchecked == before.unchecked
+  claim @supports_others_as(before, left, right) and support.units == @support_between(left, right)
+  claim if before.overrates(left, right, way) {
+    support < old support
+  } else {
+    support == old support
   }
 
-  if @too_few_shared(left, right, way) is some(shared) { @holds.set(left, right, way, shared) }
+  claim every other: Way {
+    other == way or @holds.has(left, right, other) == before.holds.has(left, right, other)
+  }
+
+  tally = @tally(left, right, way)
+  if not @should_hold(tally, left, right, way) { return }
+
+  @holds.set(left, right, way, Tally { ..tally, is_held: true })
+  proof one_way_changes(self, before, left, right, way)
+  support -= tally.support
 }
 
 // Releases each hold whose pair no longer falls short.
 pub fn Circles.check_holds(edit self, edit pairs: Pairs) {
-  proved require @are_mutual() and @are_credited_to(pairs)
+  proved require @are_credited_to(pairs)
   claim @are_credited_to(pairs) and pairs.has_pairs_of(old pairs)
   claim @has_circles_of(old self) and @unchecked.is_empty()
 
@@ -128,8 +163,8 @@ pub fn Circles.check_holds(edit self, edit pairs: Pairs) {
       invariant @has_circles_of(old self) and @unchecked == waiting
       invariant @are_credited_to(pairs) and pairs.has_pairs_of(old pairs)
       invariant every other: Size {
-        if @holds.shared_of(side.entity, other, side.way) is some(shared) {
-          shared < needed or due[at..].has(other)
+        if @holds.tally_of(side.entity, other, side.way) is some(tally) and tally.is_held {
+          tally.shared < needed or due[at..].has(other)
         }
       }
 
@@ -141,31 +176,35 @@ pub fn Circles.check_holds(edit self, edit pairs: Pairs) {
 }
 
 fn Circles.release(edit self, left: Size, right: Size, way: Way, edit pairs: Pairs) {
-  proved require @are_mutual() and @are_credited_to(pairs)
+  spec before = old self
+  proved require @are_credited_to(pairs)
   claim @are_credited_to(pairs) and pairs.has_pairs_of(old pairs)
-  claim @has_circles_of(old self) and @unchecked == old @unchecked
+  claim @has_circles_of(before) and @unchecked == before.unchecked
   claim not @holds.has(left, right, way)
   claim every other: Size {
-    other == right or @holds.shared_of(left, other, way) == (old @holds).shared_of(left, other, way)
+    other == right or @holds.tally_of(left, other, way) == before.holds.tally_of(left, other, way)
   }
 
-  if not @holds.has(left, right, way) { return }
+  tally = @holds.tally_of(left, right, way) else return
+  if not tally.is_held { return }
 
-  support = @joint_ties(left, right, way).sum(tie => @by_tie[tie].support)
-  spec before = self
-  pairs.credit_one(left, right, support)
-  @holds.set(left, right, way, none)
-  prove every a: Size {
+  @holds.set(left, right, way, Tally { ..tally, is_held: false })
+  proof one_way_changes(before, self, left, right, way)
+  pairs.credit_one(left, right, tally.support)
+}
+
+pub spec fn Circles.is_true(self, tally: Tally, a: Size, b: Size, way: Way) -> Bool {
+  tally.shared == @shared_count(a, b, way) and tally.support.units == @support_in(a, b, way)
+}
+
+pub spec fn Circles.overrates(self, a: Size, b: Size, way: Way) -> Bool {
+  @falls_short(a, b, way) and @support_in(a, b, way) > 0 and not @holds.has(a, b, way)
+}
+
+pub spec fn Circles.supports_others_as(self, before: Circles, left: Size, right: Size) -> Bool {
+  every a: Size {
     every b: Size {
-      @support_between(a, b)
-        == before.support_between(a, b)
-          + if is_same_pair(a, b, left, right) { support.units } else { 0 }
-    }
-  } by {
-    cases is_same_pair(a, b, left, right)
-    if is_same_pair(a, b, left, right) {
-      prove before.support_in(a, b, way) == support.units
-      prove @support_between(a, b) == before.support_between(a, b) + before.support_in(a, b, way)
+      is_same_pair(a, b, left, right) or @support_between(a, b) == before.support_between(a, b)
     }
   }
 }
@@ -199,9 +238,12 @@ pub spec fn Circles.falls_short(self, a: Size, b: Size, way: Way) -> Bool {
 }
 
 // What the circles of one way give two entities, held or not. This is in a Score's units.
-spec fn Circles.support_in(self, a: Size, b: Size, way: Way) -> Int {
-  @by_tie.entry_list()
-    .sum(entry => if entry.key.way() == way { entry.value.support_between(a, b) } else { 0 })
+pub spec fn Circles.support_in(self, a: Size, b: Size, way: Way) -> Int {
+  @by_tie.entry_list().sum(entry => part_in(entry, a, b, way))
+}
+
+spec fn part_in(entry: MapEntry<Tie, Circle>, a: Size, b: Size, way: Way) -> Int {
+  if entry.key.way() == way { entry.value.support_between(a, b) } else { 0 }
 }
 
 // What they give in all the ways in which the two don't fall short.
@@ -221,4 +263,25 @@ pub proof fn holds_fall_short(circles: Circles, a: Size, b: Size) {
   }
 
   claim circles.true_support(a, b) <= circles.support_between(a, b)
+}
+
+// Holding one way for one pair takes just that way's support from it.
+proof fn one_way_changes(held: Circles, free: Circles, left: Size, right: Size, way: Way) {
+  require held.has_circles_of(free), not free.holds.has(left, right, way)
+  require every other: Way {
+    every a: Size {
+      every b: Size {
+        held.holds.has(a, b, other)
+          == (free.holds.has(a, b, other) or (other == way and is_same_pair(a, b, left, right)))
+      }
+    }
+  }
+
+  claim held.supports_others_as(free, left, right)
+  claim free.support_between(left, right)
+    == held.support_between(left, right) + free.support_in(left, right, way)
+  claim held.support_between(right, left) == held.support_between(left, right)
+  claim free.support_between(right, left) == free.support_between(left, right)
+  claim held.support_between(left, right) >= 0 and free.support_in(left, right, way) >= 0
+  claim free.support_between(left, right) <= 10_000 * free.by_tie.size
 }

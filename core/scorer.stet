@@ -1,5 +1,6 @@
 // Keeps a running score for every pair. That's its true score, or more if it falls short in a way
 // that isn't held yet.
+import ./holds { Way }
 import ./input { Options, Score }
 import ./neighbors { Neighbors, is_joined, total_support }
 import ./numbered { Candidate, Numbered }
@@ -105,11 +106,15 @@ pub fn Scorer.pop_strongest(edit self) -> (Size, Score)? {
   @pairs.pop_strongest()
 }
 
-// Queues a pair again at its true score, after it was found to fall short in some way.
-pub fn Scorer.put_back(edit self, left: Size, right: Size, partition: Partition) {
-  proved require @neighbors.entity_of == partition.entity_of and @pairs.is_closed(left, right)
-  claim @has_setup_of(old self) and @neighbors.entity_of == partition.entity_of
+// Queues a pair again that has just been taken with this support, less what it had from any of
+// these ways in which it falls short.
+pub fn Scorer.put_back(edit self, left: Size, right: Size, support: Score, ways: Set<Way>) {
+  proved require @pairs.is_closed(left, right)
+  proved require support.units == @neighbors.circles.support_between(left, right)
+  proved require any way in ways { @neighbors.circles.overrates(left, right, way) }
+  claim @has_setup_of(old self) and @neighbors.entity_of == old @neighbors.entity_of
   claim if (old self).represents_all() { @represents_all() }
+  claim @pairs.queue.backlog() <= (old @pairs).queue.backlog() + support.units
   claim every a: Size {
     every b: Size {
       if @pairs.is_closed(a, b) {
@@ -118,11 +123,11 @@ pub fn Scorer.put_back(edit self, left: Size, right: Size, partition: Partition)
     }
   }
 
-  claim @pairs.queue.backlog()
-    == (old @pairs).queue.backlog() + (old @neighbors).circles.true_support(left, right) + 1
-
-  @neighbors.hold_short_ways(left, right)
-  @pairs.reopen(left, right, total_support(@neighbors.shared(left, right, partition.entity_of)))
+  left_over = @neighbors.hold_short_ways(left, right, ways, support)
+  prove @neighbors.circles.support_between(right, left)
+    == @neighbors.circles.support_between(left, right)
+  @pairs.reopen(left, right, left_over)
+  prove @pairs.support_of(right, left) == left_over
 }
 
 // The partition has to show the merge already.

@@ -7,7 +7,7 @@ import ./choice { closes_only_clashes, is_in_step, none_is_overlooked, one_candi
 import ./evidence { earlier_merges_are_right, links_meet, remembers, ties_are_true }
 import ./history { History }
 import ./input { Catalog, Options }
-import ./neighbors { overrated_by_short_ties }
+import ./neighbors { circles_are_mutual, score_is_true }
 import ./numbered { Numbered }
 import ./partition { Partition }
 import ./scorer { Scorer }
@@ -53,13 +53,23 @@ pub fn run(catalog: Catalog, numbered: Numbered, options: Options) -> Outcome {
     prove scorer.pairs.queue.backlog() < scored.pairs.queue.backlog()
     if not partition.can_join(kept, absorbed) { continue }
 
-    ties = scorer.neighbors.shared(left, right, partition.entity_of)
-    proof overrated_by_short_ties(scorer.neighbors, ties, left, right)
-    if scorer.neighbors.any_fall_short(ties, left, right) {
-      scorer.put_back(left, right, partition)
+    // A way that has fallen short before is quick to judge again, so those go first.
+    support = score - numbered.candidates[candidate].score
+    released = scorer.neighbors.circles.holds.released_ways(left, right)
+    proof circles_are_mutual(scorer.neighbors)
+    if scorer.neighbors.circles.any_overrate(released, left, right) {
+      scorer.put_back(left, right, support, released)
       continue
     }
 
+    ties = scorer.neighbors.shared(left, right, partition.entity_of)
+    if scorer.neighbors.circles.any_overrate(scorer.neighbors.ways_behind(ties), left, right) {
+      // Ways that add nothing yet are held too, or each could bring the pair back for another look.
+      scorer.put_back(left, right, support, scorer.neighbors.ways_of(left, right))
+      continue
+    }
+
+    proof score_is_true(scorer.neighbors, ties, left, right)
     proof links_meet(scorer.neighbors, history, left, right, ties)
     merge = Merge {
       index: merges.size,

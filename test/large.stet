@@ -202,6 +202,34 @@ fn many_relations(count: Int) -> Bool {
   timed("many relations", catalog).merges.size == count / 2
 }
 
+// Two large publishers share one of their few cities. Each merge tips that overlap the other way,
+// and reveals the next one just in time to keep them apart.
+fn seesaw(count: Int) -> Bool {
+  var catalog = Catalog { records: [] }
+  add(edit catalog, ["px", "py", "c"])
+  pair(edit catalog, "px", "py", 0.6)
+  for (side, own) in [("x", 4), ("y", 5)] {
+    link(edit catalog, "p{side}", "in", "c")
+    for n in 0..own {
+      add(edit catalog, ["c{side}{n}"])
+      link(edit catalog, "p{side}", "in", "c{side}{n}")
+    }
+  }
+
+  link(edit catalog, "px", "near", "cx0")
+  for n in 0..count {
+    for side in ["x", "y"] { add_book(edit catalog, "b{side}{n}", ["p{side}"]) }
+    add(edit catalog, ["p{n}", "c{n}"])
+    link(edit catalog, "p{n}", "in", "c{n}")
+    link(edit catalog, "p{n}", "near", if n == 0 { "cx0" } else { "c{n - 1}" })
+    pair(edit catalog, "px", "p{n}", 0.7)
+    pair(edit catalog, "cx0", "c{n}", 0.75)
+  }
+
+  merges = timed("seesaw", catalog).merges
+  merges.size == 2 * count + 1 and merges[2 * count].candidate.right == "py"
+}
+
 fn timed(shape: Str, catalog: Catalog, options: Options = Options {}) -> Resolution {
   start = Clock.monotonic()
   resolution = resolve(catalog, options)
@@ -222,4 +250,5 @@ fn main() {
   if not many_partners(count) { fail Wrong { shape: "many partners" } }
   if not almost_enough(count) { fail Wrong { shape: "almost enough" } }
   if not many_relations(count) { fail Wrong { shape: "many relations" } }
+  if not seesaw(count) { fail Wrong { shape: "seesaw" } }
 }
