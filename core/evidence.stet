@@ -183,7 +183,6 @@ proof fn tie_is_true(
   first = Arm { link: tie.left_link, direction: tie.direction }
   second = Arm { link: tie.right_link, direction: tie.direction }
   behind = neighbors.tie_behind(tie)
-  prove neighbors.circles.link_of(behind, left) == first.link
   prove neighbors.circles.link_of(behind, right) == second.link
   prove makes(links, entity_of, first.link, behind, left)
   prove makes(links, entity_of, second.link, behind, right)
@@ -191,10 +190,7 @@ proof fn tie_is_true(
   counted_link(neighbors, stage, second)
   same_tie(neighbors, stage, first, second)
   same_verdict(neighbors, stage, candidate, left, right, first)
-  one_end(neighbors, stage, first, candidate.left, left)
-  one_end(neighbors, stage, second, candidate.right, right)
   one_end(neighbors, stage, reversed(first), candidate.left, left)
-  one_end(neighbors, stage, reversed(first), candidate.right, right)
   if neighbors.circles.by_tie.get(behind) is some(circle) {
     weighed_circle(neighbors, stage, first, circle)
   }

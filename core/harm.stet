@@ -105,7 +105,6 @@ pub proof fn no_sure_pair_is_missed(merges: [Merge], catalog: Catalog, options: 
 
   end = Stage { catalog, options, merges }
   prove every link in catalog.links { end.weight_of(link) >= 0 }
-  prove every pair in catalog.candidates { end.score_of(pair) >= pair.score.units }
 }
 
 pub proof fn crowds_are_discounted(merges: [Merge], catalog: Catalog, options: Options) {
@@ -215,9 +214,6 @@ proof fn neighbors_are_counted(
 
   crowd_is_counted(own, link, back, stage)
   joining_is_an_equivalence(stage.merges)
-  prove every at in 0..stage.catalog.links.size {
-    stage.shares(at, link, back) == stage.is_own(at, link.relation, direction, id)
-  }
 }
 
 proof fn joint_are_listed(joint: [Text], item: Evidence, pair: Candidate, stage: Stage) {

@@ -249,8 +249,6 @@ proof fn joint_link(
       and neighbors.circles.link_of(tie, right) is not none)
 
   link = stage.catalog.links[arm.link]
-  prove (stage.counts(arm.link) and stage.joins(near(link, arm.direction), candidate.left))
-    == (neighbors.circles.link_of(tie, left) == arm.link)
   prove every other, other_link in stage.catalog.links {
     (stage.shares(other, link, arm.direction)
         and stage.joins(near(other_link, arm.direction), candidate.right))
@@ -284,6 +282,7 @@ pub proof fn same_verdict(
   claim stage.falls_short(stage.catalog.links[arm.link].relation, arm.direction, candidate)
     == neighbors.circles.falls_short(left, right, way)
 
+  // The verdict goes by three counts, and each agrees.
   same_neighbor_count(neighbors, stage, candidate.left, left, arm)
   same_neighbor_count(neighbors, stage, candidate.right, right, arm)
   same_joint_count(neighbors, stage, candidate, left, right, arm)

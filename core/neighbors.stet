@@ -1,10 +1,8 @@
 // Finds the neighbors that two entities share, and keeps each pair's support up to date as entities
 // merge. A merge only touches the absorbed entity's links, and the pairs whose support changes.
 import ./account { Direction }
-import ./circles {
-  Circle, Circles, Tie, holds_fall_short, support_is_bounded, tie_to, unheld_support,
-}
-import ./holds { Side, Way }
+import ./circles { Circle, Circles, Tie, holds_fall_short, support_is_bounded, unheld_support }
+import ./holds { Way }
 import ./input { Score }
 import ./numbered { Link }
 import ./pairs { Pairs }
@@ -173,7 +171,6 @@ pub fn Neighbors.ways_of(self, left: Size, right: Size) -> Set<Way> {
   } by {
     if @circles.link_of(tie, searched) is some(link) {
       prove makes(@links, @entity_of, link, tie, searched)
-      prove is_listed(@arms, @links, @entity_of, Arm { link, direction: tie.direction })
     }
   }
 
@@ -198,8 +195,6 @@ pub fn Neighbors.hold_short_ways(
   proof circles_are_mutual(self)
   var left_over = support
   for way in ways {
-    invariant @circles.has_circles_of(before) and @circles.unchecked.is_empty()
-    invariant @circles.supports_others_as(before, left, right)
     invariant left_over.units == @circles.support_between(left, right) and left_over <= support
     invariant left_over < support or every other in ways {
       if before.overrates(left, right, other) {
@@ -462,19 +457,7 @@ pub proof fn score_is_true(neighbors: Neighbors, ties: [Shared], left: Size, rig
   }
 }
 
-pub proof fn circles_are_mutual(neighbors: Neighbors) {
-  claim neighbors.circles.are_mutual()
-
-  (circles, links, entity_of) = (neighbors.circles, neighbors.links, neighbors.entity_of)
-  prove every tie: Tie {
-    every entity: Size {
-      if circles.link_of(tie, entity) is some(link) {
-        covers(circles, links, entity_of, reversed(Arm { link, direction: tie.direction }))
-          and circles.link_of(tie_to(Side { entity, way: tie.way() }), tie.neighbor) is not none
-      }
-    }
-  }
-}
+pub proof fn circles_are_mutual(neighbors: Neighbors) { claim neighbors.circles.are_mutual() }
 
 spec fn arm_on(item: Shared, is_left: Bool) -> Arm {
   Arm { link: if is_left { item.left_link } else { item.right_link }, direction: item.direction }

@@ -156,12 +156,9 @@ pub fn Circles.check_holds(edit self, edit pairs: Pairs) {
     invariant @are_credited_to(pairs) and pairs.has_pairs_of(old pairs)
     decreases @unchecked.size
 
-    spec waiting = @unchecked
     needed = @needed_by(side)
     due = @holds.partners_sharing(side, needed)
     for at, partner in due {
-      invariant @has_circles_of(old self) and @unchecked == waiting
-      invariant @are_credited_to(pairs) and pairs.has_pairs_of(old pairs)
       invariant every other: Size {
         if @holds.tally_of(side.entity, other, side.way) is some(tally) and tally.is_held {
           tally.shared < needed or due[at..].has(other)
