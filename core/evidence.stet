@@ -188,9 +188,7 @@ proof fn tie_is_true(
   prove makes(links, entity_of, second.link, behind, right)
   counted_link(neighbors, stage, first)
   counted_link(neighbors, stage, second)
-  same_tie(neighbors, stage, first, second)
   same_verdict(neighbors, stage, candidate, left, right, first)
-  one_end(neighbors, stage, reversed(first), candidate.left, left)
   if neighbors.circles.by_tie.get(behind) is some(circle) {
     weighed_circle(neighbors, stage, first, circle)
   }

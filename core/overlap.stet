@@ -153,7 +153,6 @@ pub fn Circles.check_holds(edit self, edit pairs: Pairs) {
 
   while @unchecked.last() is some(side) {
     invariant @has_circles_of(old self)
-    invariant @are_credited_to(pairs) and pairs.has_pairs_of(old pairs)
     decreases @unchecked.size
 
     needed = @needed_by(side)
