@@ -107,8 +107,9 @@ pub fn Resolution.entity_of(self, id: Str) -> Size? {
 }
 
 // Returns the merges that connect two records, along with those that made the links in their
-// evidence meet, in the order that they were made. A merge that only made a neighbor less common is
-// left out. Returns none unless both ids are in the same entity.
+// evidence meet, in the order that they were made. A merge that only changed a count, as by making
+// a neighbor less common or an overlap larger, is left out. Returns none unless both ids are in the
+// same entity.
 pub fn Resolution.explain(self, left: Str, right: Str) -> List<Merge>? {
   claim never panics
   claim terminates

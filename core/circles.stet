@@ -264,6 +264,7 @@ pub spec fn Circles.differs_only_at(self, before: Circles, tie: Tie, entity: Siz
 }
 
 // A pair's support is at least what any one circle gives it, and at most a whole weight for each.
+// The same goes for its support in that circle's way.
 pub proof fn support_is_bounded(circles: Circles, tie: Tie) {
   claim every a: Size {
     every b: Size {

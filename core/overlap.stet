@@ -7,11 +7,16 @@
 
 part of circles
 
+fn tie_in(way: Way, neighbor: Size) -> Tie {
+  Tie { neighbor, relation: way.relation, direction: way.direction }
+}
+
 // A circle's members are its neighbor's own neighbors, in the opposite direction.
 fn side_of(tie: Tie) -> Side {
   Side { entity: tie.neighbor, way: Way { ..tie.way(), direction: tie.direction.opposite() } }
 }
 
+// The tie whose circle has this side's neighbors.
 pub fn tie_to(side: Side) -> Tie {
   Way { relation, direction } = side.way
   Tie { neighbor: side.entity, relation, direction: direction.opposite() }
@@ -54,7 +59,7 @@ fn Circles.joint_ties(self, a: Size, b: Size, way: Way) -> List<Tie> {
 
   neighbors = @by_tie.get(tie_to(fewer))?.members.keys() else []
   ties = neighbors
-    .map(neighbor => Tie { neighbor, relation: way.relation, direction: way.direction })
+    .map(neighbor => tie_in(way, neighbor))
     .filter(tie => @by_tie.get(tie) is some(circle) and circle.members.has(other))
 
   prove every tie in ties {
@@ -94,12 +99,7 @@ fn Circles.tally(self, a: Size, b: Size, way: Way) -> Tally {
 
   if @holds.tally_of(a, b, way) is some(tally) { return tally }
 
-  proof support_is_bounded(self, Tie {
-    neighbor: a,
-    relation: way.relation,
-    direction: way.direction,
-  })
-
+  proof support_is_bounded(self, tie_in(way, a))
   ties = @joint_ties(a, b, way)
   Tally { shared: ties.size, support: ties.sum(tie => @by_tie[tie].support), is_held: false }
 }
@@ -193,6 +193,7 @@ pub spec fn Circles.is_true(self, tally: Tally, a: Size, b: Size, way: Way) -> B
   tally.shared == @shared_count(a, b, way) and tally.support.units == @support_in(a, b, way)
 }
 
+// Whether the pair's running score has support from this way that its true score doesn't.
 pub spec fn Circles.overrates(self, a: Size, b: Size, way: Way) -> Bool {
   @falls_short(a, b, way) and @support_in(a, b, way) > 0 and not @holds.has(a, b, way)
 }
@@ -228,6 +229,7 @@ pub spec fn is_joint(entry: MapEntry<Tie, Circle>, a: Size, b: Size, way: Way) -
   entry.key.way() == way and entry.value.members.has(a) and entry.value.members.has(b)
 }
 
+// Whether the two share less than the minimum overlap of the smaller one's neighbors in this way.
 pub spec fn Circles.falls_short(self, a: Size, b: Size, way: Way) -> Bool {
   fewer = min(@neighbor_count(Side { entity: a, way }), @neighbor_count(Side { entity: b, way }))
   10_000 * @shared_count(a, b, way) < @min_overlap.units * fewer

@@ -57,8 +57,8 @@ pub fn Scorer.new(numbered: Numbered, options: Options, partition: Partition) ->
   scorer
 }
 
-// Returns the strongest open candidate that meets the threshold, and its score, and closes its
-// pair.
+// Returns the strongest open candidate that meets the threshold, going by running scores, and its
+// score. That closes its pair.
 pub fn Scorer.pop_strongest(edit self) -> (Size, Score)? {
   spec before = old self
   proved require @represents_all()
@@ -196,7 +196,7 @@ pub spec fn Scorer.right_of(self, candidate: Size) -> Size {
   @neighbors.entity_of.get(@candidates.get(candidate)?.right else 0) else 0
 }
 
-// This is in a Score's units.
+// The running score, in a Score's units.
 pub spec fn Scorer.score_of(self, candidate: Size) -> Int {
   (@candidates.get(candidate)?.score.units else 0)
     + @neighbors.circles.support_between(@left_of(candidate), @right_of(candidate))
