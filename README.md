@@ -51,19 +51,35 @@ demo/main.stet is a longer example, in which books reveal a publisher and that r
 | `Options.threshold` | The score that a pair needs, 0.8 by default. |
 | `Options.link_weight` | The most that a shared neighbor adds by one relation and direction, from 0 to 1, and 0.25 by default. |
 | `Options.relation_weights` | Other weights for the relations that you name, as in `Map.of_pairs([("cites", Score(0.05))])`. |
+| `Options.min_overlap` | How much of their neighbors two entities have to share by one relation and direction, for those to add anything. It's from 0 to 1, and 0.2 by default. |
 
 A `Score` is an exact decimal with four places, and `Score.from_float(x, :half_even)` converts a
 similarity. `resolve` fails with an `InputError` for a repeated or unknown id, a record that's
-distinct from itself, or a starting score or weight that isn't from 0 to 1.
+distinct from itself, or a starting score, weight or minimum overlap that isn't from 0 to 1.
 
 ## How a pair is scored
     score = the best starting score of any candidate between the two entities
-          + weight / (n - 1), rounded down, for each way that they share a neighbor
+          + weight / (n - 1), rounded down, for each way that they share a neighbor,
+            if they have the minimum overlap in that way
 
 A neighbor is shared if it's a third entity, and both are linked to it by the same relation in the
 same direction. n is the number of entities that are linked to it in that way, counting these two.
 So a book that only these two publishers issued adds the whole weight, and a city that has 101
 publishers adds a hundredth of it. A score can pass 1. The earlier candidate wins a tie.
+
+A way is a relation and a direction. Two entities have the minimum overlap in a way if
+
+    the neighbors that they share >= min_overlap × the neighbors of the one that has fewer
+
+Otherwise that way adds nothing, and gives no evidence. So 4 joint books support two publishers if
+either has 20 books or fewer, but not if each has 1,000. Neighbors are entities as they stand just
+before the merge, so other merges can raise or lower a score. A loop gives no neighbor, the pair's
+other entity can be one but is never shared, and a shared one counts even if it's too common to add
+anything. With a minimum overlap of 0, every way has enough.
+
+Counts can't always tell. A press whose only book was co-published still looks like its partner, so
+declare the two distinct if you know better. And if your sources have little in common, lower the
+minimum overlap, or a publisher that's in both may share too few of its books to be recognized.
 
 Each relation and direction counts separately, so give each fact once, and not as both "wrote" and
 "written by". Spell each relation one way, or a common record will look rare under its other name.
@@ -75,7 +91,7 @@ Each relation and direction counts separately, so give each fact once, and not a
 | `entity_of(id)` | The position of that record's entity, or none for an unknown id. |
 | `links` | The links between entities. Those that now say the same thing are combined, and `originals` has their positions in your catalog. |
 | `merges` | Every merge in order, with its candidate, score and evidence. Each piece of evidence has two of your links, what they added, and the `earlier_merge` that gave them a common neighbor. |
-| `explain(a, b)` | Just the merges that connect two records, with those that made the links in their evidence meet. It leaves out merges that only made a neighbor less common, though a score may depend on them. It's none if they aren't together. |
+| `explain(a, b)` | Just the merges that connect two records, with those that made the links in their evidence meet. It leaves out merges that only changed a count, such as how common a neighbor is or how many a pair has or shares, though a score may depend on them. It's none if they aren't together. |
 
 ## What's proved
 These hold for every catalog and all options, short of running out of memory.
@@ -100,6 +116,7 @@ fault that your input really has.
   and `earlier_merge` are right.
 - If n entities were linked to a neighbor in the same way, that way added at most weight / (n - 1).
   Links to it by other relations, or in the other direction, count separately.
+- It has no evidence from a way in which the pair fell short of the minimum overlap.
 - No candidate that was allowed to merge scored more, and no earlier one scored as much.
 
 **At the end**
@@ -128,12 +145,21 @@ If your input has several faults, nothing says which one you're told about.
 ## Speed
 Everything is held in memory. A catalog of 1.3 million records, 3 million links and 750,000
 candidates took about 11 seconds on one core, and about 2 GB. test/large.stet also tries long
-cascades, huge entities and very common records, whose time grows about in step with their size.
+cascades, huge entities, very common records and overlaps that keep changing, whose time grows about
+in step with their size. One publisher that took in 200,000 small ones, and gained a book with each,
+took 1 second.
 
-Two shapes take much longer than their size suggests. Both need many candidates for each record.
+Four shapes take much longer than their size suggests. The first three need many candidates for a
+record.
 - Scoring a candidate goes through the links of its smaller entity. With 800 publishers of 800 books
-  each, and every two a candidate, that took 4 seconds.
+  each, and every two a candidate, that took 4 seconds. It's done again for a pair that turns out to
+  fall short of the minimum overlap. With a joint book for every two, so that all do, it took 100.
 - Whenever a merge changes a neighbor's support, every pair that shares it is scored again. If merges
   keep moving it up and down, the time is merges × pairs. With 501 papers in one venue, every two a
   candidate, and 32,000 spellings of the venue that each brought a duplicate paper, that took 100
   seconds. With 500 papers the support rounds to the same value throughout, and it took 0.1.
+- If a chain of merges keeps tipping many pairs' overlaps back and forth, each time just before those
+  pairs would merge, the time is merges × pairs again. With 20,000 merges and 1,000 pairs, that took
+  3 seconds.
+- A pair's links are gone through again whenever merges give it a new way in which it falls short.
+  With 5,000 different relations and 60,000 links, that took 2 seconds.
