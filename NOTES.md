@@ -1,27 +1,34 @@
 # Notes
 
 ## Open questions about the spec
-- **Is it acceptable that two contrived shapes are slow because of the minimum overlap?** Catalogs
-  that were fast without it have to stay fast. Those that I tried do, except for the last two shapes
-  in README.md's Speed section. One needs a chain of merges that keeps tipping a thousand pairs'
-  overlaps back and forth, and the other needs thousands of different relations.
+None.
 
 ## Rules that must always hold
 1. Records of different kinds never end up together, even through other records.
 2. Records that I declared distinct never end up together, even through other records.
-3. Every merge meets my threshold, using only evidence that existed before it.
+3. Every merge that I didn't confirm meets my threshold, using only evidence that existed before it.
 4. Each of my records is in exactly one entity, and the account of merges says how it got there.
 5. Each of my links survives, between the entities that its two records ended up in.
-6. The strongest pair is merged first, and merging goes on until no pair qualifies.
+6. My confirmed pairs are joined first, in my order. After them the strongest pair is merged first,
+   and merging goes on until no pair qualifies.
 7. Links to very common records count for little. A record is common or rare for each relation and
    direction separately.
 8. No merge gets any support from a way of being linked in which the pair falls short of my minimum
    overlap, going by the counts just before that merge.
 9. Links never hold back a pair whose starting score meets the threshold.
 10. Each score is its start plus its listed evidence.
+11. Records that I confirmed always end up together, unless the catalog is refused.
+12. The near misses and the blocked pairs hide nothing and invent nothing: each pair that belongs in
+    one of those lists is there once, with its true score.
+13. Setting a review floor never changes the entities, the links or the account.
 
 ## Other rules
-- Only a supplied candidate merges two entities. The package proposes no pairs of its own.
+- Only a supplied candidate or a confirmed pair merges two entities. The package proposes no pairs
+  of its own, even for review.
+- A confirmed merge has my pair as its candidate, with a start and a score of 1, even if I also
+  supplied a candidate for it.
+- If a confirmed pair would join both different kinds and distinct records, the error names the
+  kinds. If it would join several distinct records, it names the two of the earliest list.
 - A merge is never undone, even if its evidence later weakens.
 - One neighbor counts once for each relation and direction.
 - An explanation leaves out merges that only changed a count: how common a neighbor is, or how many
@@ -34,6 +41,7 @@
   one that more than 2,501 entities share. It still counts toward the overlap.
 - Entities are in the order of their first records, and links in the order of their first originals.
 - Ids, kinds and relations are compared exactly as they're spelled.
-- A printed merge or error shows each line break, control character or direction mark in your text
-  as its code, such as `\u{a}`. The fields themselves keep your spelling.
-- Any threshold is accepted, and so is a weight for a relation that no link has.
+- A printed merge, near miss, blocked pair or error shows each line break, control character or
+  direction mark in your text as its code, such as `\u{a}`. The fields themselves keep your spelling.
+- Any threshold or review floor is accepted, and so is a weight for a relation that no link has.
+- The two contrived shapes that the minimum overlap made slow may stay slow.
