@@ -8,8 +8,8 @@ pub type Partition {
   pub readonly entity_of: List<Size>,
   // The records of each entity. One that was absorbed has none.
   members: List<List<Size>>,
-  // For each entity, the lists of distinct records that it has a record from.
-  marks: List<Set<Size>>,
+  // For each entity, the lists of distinct records that it has a record from, and that record.
+  marks: List<Map<Size, Size>>,
 }
   claim @entity_of.size == @kinds.size and @members.size == @kinds.size
   claim @marks.size == @kinds.size
@@ -23,8 +23,8 @@ pub type Partition {
     }
   }
   claim every entity, marks in @marks {
-    every mark in marks {
-      mark < @distinct.size and @has_one_of(entity, @distinct[mark])
+    every mark, record in marks {
+      mark < @distinct.size and @distinct[mark].has(record) and @entity_of.get(record) == entity
     }
   }
   // Records of different kinds are never together.
@@ -45,17 +45,19 @@ pub fn Partition.new(kinds: [Size], distinct: [List<Size>]) -> Partition {
   claim result.kinds == kinds and result.distinct == distinct
   claim every record, entity in result.entity_of { entity == record }
 
-  var marks = List.filled(kinds.size, Set<Size>())
+  var marks = List.filled(kinds.size, Map<Size, Size>())
   for mark, group in distinct {
     invariant every done in 0..mark {
       every record in distinct[done] { marks[record].has(done) }
     }
 
     invariant every record, own in marks {
-      every other in own { other < distinct.size and distinct[other].has(record) }
+      every other, marked in own {
+        marked == record and other < distinct.size and distinct[other].has(record)
+      }
     }
 
-    for record in group { marks[record].add(mark) }
+    for record in group { marks[record][mark] = record }
   }
 
   Partition {
@@ -74,7 +76,7 @@ pub fn Partition.can_join(self, kept: Size, absorbed: Size) -> Bool {
 
   kept != absorbed
     and @kinds[kept] == @kinds[absorbed]
-    and not @marks[absorbed].any(mark => @marks[kept].has(mark))
+    and not @marks[absorbed].any((mark, _) => @marks[kept].has(mark))
 }
 
 // Moves the records of one entity into another.
@@ -97,8 +99,27 @@ pub fn Partition.join(edit self, kept: Size, absorbed: Size) {
   for record in moved { @entity_of[record] = kept }
   @members[kept].extend(moved)
 
-  marks = replace(edit @marks[absorbed], Set())
-  @marks[kept].add_all(marks)
+  marks = replace(edit @marks[absorbed], Map())
+  for mark, record in marks { @marks[kept][mark] = record }
+}
+
+// Returns a record of each entity, from the earliest distinct list that has both. One entity can be
+// in very many lists, so this goes through those of the other.
+pub fn Partition.kept_apart_by(self, left: Size, right: Size) -> (Size, Size)? {
+  proved require left < @kinds.size and right < @kinds.size
+
+  (fewer, more) = if @marks[left].size <= @marks[right].size {
+    (left, right)
+  } else {
+    (right, left)
+  }
+
+  var earliest: Size? = none
+  for mark, _ in @marks[fewer] {
+    if @marks[more].has(mark) { earliest = min(earliest else mark, mark) }
+  }
+
+  (@marks[left][try earliest], @marks[right][try earliest])
 }
 
 // How much work it is to absorb this entity.

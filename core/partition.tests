@@ -22,3 +22,11 @@ test "distinct records can't be joined through others" {
 test "being distinct from the same record doesn't keep two others apart" {
   expect Partition([0, 0, 0], [[0, 1], [1, 2]]).can_join(0, 2)
 }
+
+test "the earliest list that keeps two entities apart is named, in the order that's asked" {
+  var partition = Partition([0, 0, 0, 0, 0], [[4, 0], [3, 4, 0], [1, 2]])
+  partition.join(1, 0)
+  partition.join(2, 3)
+  expect partition.kept_apart_by(1, 2) == (0, 3) and partition.kept_apart_by(2, 1) == (3, 0)
+  expect Partition([0, 0, 0], [[0, 1], [1, 2]]).kept_apart_by(0, 2) is none
+}
