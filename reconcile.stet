@@ -12,6 +12,7 @@ must be proved
 import ./core/account
 import ./core/audit
 import ./core/chain { Forest }
+import ./core/confirmed
 import ./core/entities
 import ./core/explanation
 import ./core/harm
@@ -23,6 +24,7 @@ pub type Score = input.Score
 pub type Record = input.Record
 pub type Link = input.Link
 pub type Candidate = input.Candidate
+pub type Pair = input.Pair
 pub type Catalog = input.Catalog
 pub type Options = input.Options
 pub type InputError = input.InputError
@@ -53,7 +55,8 @@ pub type Resolution {
     }
   }
 
-// Merges the strongest pair that meets the threshold and may be joined, until there is none.
+// Joins the confirmed pairs, and then merges the strongest pair that meets the threshold and may be
+// joined, until there is none.
 pub fn resolve(catalog: Catalog, options: Options = Options {}) -> Resolution fails InputError {
   claim never panics
   claim terminates
@@ -74,7 +77,7 @@ pub fn resolve(catalog: Catalog, options: Options = Options {}) -> Resolution fa
 
   input.check_options(options)
   numbered = Numbered(catalog)
-  outcome = search.run(catalog, numbered, options)
+  outcome = search.run(catalog, numbered, options, confirmed.join_all(catalog, numbered))
   proof harm.no_sure_pair_is_missed(outcome.merges, catalog, options)
   proof harm.crowds_are_discounted(outcome.merges, catalog, options)
   proof harm.overlap_is_needed(outcome.merges, catalog, options)

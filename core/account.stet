@@ -42,6 +42,8 @@ pub data Merge {
   evidence: List<Evidence>,
   // The candidate's starting score, plus the support of all the evidence.
   score: Score,
+  // A confirmed pair has no evidence, and stands as its own candidate, with a score of 1.
+  is_confirmed: Bool = false,
 }
 
 // Whether these merges put two records together.
@@ -75,6 +77,8 @@ pub proof fn joining_is_an_equivalence(merges: [Merge]) {
 Merge is Shown {
   fn text(self) -> Text {
     Candidate { left, right, score } = @candidate
+    if @is_confirmed { return safe_line("#{@index} {left} = {right}, confirmed") }
+
     heading = "#{@index} {left} = {right}, scoring {brief(@score)} from a start of {brief(score)}"
     ([safe_line(heading)] + @evidence.map(evidence => "  {evidence}")).join("\n")
   }

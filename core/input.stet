@@ -13,12 +13,17 @@ pub data Link { from: Text, relation: Text, to: Text }
 // Two records that may be the same thing, with a starting score from 0 to 1.
 pub data Candidate { left: Text, right: Text, score: Score }
 
+// The ids of two records.
+pub data Pair { left: Text, right: Text }
+
 pub data Catalog {
   records: List<Record>,
   links: List<Link> = [],
   candidates: List<Candidate> = [],
   // No two of the ids in any one of these lists are the same thing.
   distinct: List<List<Text>> = [],
+  // These are known to be the same thing. They're joined first, in order, whatever the threshold.
+  confirmed: List<Pair> = [],
 }
 
 pub data Options {
@@ -55,6 +60,10 @@ pub type InputError =
   | score_out_of_range(Candidate)
   | weight_out_of_range(Score)
   | overlap_out_of_range(Score)
+  // A confirmed pair, and the kinds of its left and right records.
+  | joins_kinds(Pair, Text, Text)
+  // A confirmed pair, and two distinct records that it would join, the one on its left first.
+  | joins_distinct(Pair, Pair)
 
 InputError is Shown {
   fn text(self) -> Text {
@@ -66,9 +75,15 @@ InputError is Shown {
         "the score of \"{left}\" and \"{right}\" is {score}, which isn't from 0 to 1"
       :weight_out_of_range(weight) => "the weight {weight} isn't from 0 to 1"
       :overlap_out_of_range(overlap) => "the minimum overlap {overlap} isn't from 0 to 1"
+      :joins_kinds(pair, left, right) =>
+        "{confirming(pair)} would join the kinds \"{left}\" and \"{right}\""
+      :joins_distinct(pair, Pair { left, right }) =>
+        "{confirming(pair)} would join \"{left}\" and \"{right}\", which are distinct"
     })
   }
 }
+
+fn confirming(pair: Pair) -> Text { "confirming \"{pair.left}\" and \"{pair.right}\"" }
 
 // These say what input is accepted.
 
@@ -78,6 +93,7 @@ pub spec fn Catalog.is_well_formed(self) -> Bool {
     and (every pair in @candidates {
       @has_id(pair.left) and @has_id(pair.right) and 0 <= pair.score <= 1
     })
+    and (every pair in @confirmed { @has_id(pair.left) and @has_id(pair.right) })
     and every group in @distinct {
       has_no_repeats(group) and every id in group { @has_id(id) }
     }
@@ -96,7 +112,7 @@ pub spec fn Catalog.has_fault(self, error: InputError) -> Bool {
     :unknown_id(id) => @mentions(id) and not @has_id(id)
     :distinct_from_itself(id) => any group in @distinct { has_twice(group, id) }
     :score_out_of_range(pair) => @candidates.has(pair) and not 0 <= pair.score <= 1
-    :weight_out_of_range(_) | :overlap_out_of_range(_) => false
+    else => false
   }
 }
 
@@ -112,6 +128,7 @@ pub spec fn Options.has_fault(self, error: InputError) -> Bool {
 pub spec fn Catalog.mentions(self, id: Text) -> Bool {
   (any link in @links { link.from == id or link.to == id })
     or (any pair in @candidates { pair.left == id or pair.right == id })
+    or (any pair in @confirmed { pair.left == id or pair.right == id })
     or any group in @distinct { group.has(id) }
 }
 

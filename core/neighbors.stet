@@ -46,14 +46,12 @@ pub type Neighbors {
   }
   claim @circles.unchecked.is_empty() and every tie: Tie { @circles.is_settled(tie) }
 
-// Each record starts as an entity of its own.
 pub fn Neighbors.new(
   entity_of: [Size],
   links: [Link],
   take weights: List<Score>,
   min_overlap: Score,
 ) -> Neighbors {
-  proved require every record, entity in entity_of { entity == record }
   proved require are_in_range(links, entity_of, weights.size)
   proved require 0 <= min_overlap <= 1 and every weight in weights { 0 <= weight <= 1 }
   claim result.links == links and result.entity_of == entity_of
@@ -64,13 +62,14 @@ pub fn Neighbors.new(
     invariant has_first_arms(arms, by_tie, links, entity_of, 2 * at)
     invariant every tie, _ in by_tie { tie.relation < weights.size }
 
-    if link.from == link.to { continue }
+    (from, to) = (entity_of[link.from], entity_of[link.to])
+    if from == to { continue }
 
     for side, direction in Direction.all {
       invariant has_first_arms(arms, by_tie, links, entity_of, 2 * at + side)
       invariant every tie, _ in by_tie { tie.relation < weights.size }
 
-      (near, far) = direction.near_and_far(link.from, link.to)
+      (near, far) = direction.near_and_far(from, to)
       arms[near].push(Arm { link: at, direction })
       tie = Tie { neighbor: far, relation: link.relation, direction }
       _ = by_tie.get_or_insert(tie, Circle {}).members.get_or_insert(near, at)

@@ -1,7 +1,7 @@
 // Checks a catalog, and replaces its ids with the records' positions, so that the search never
 // has to look at text. Every list keeps the catalog's order.
 import ./input {
-  Catalog, InputError, Options, Record, Score, has_id_twice, has_no_repeats, has_twice,
+  Catalog, InputError, Options, Pair, Record, Score, has_id_twice, has_no_repeats, has_twice,
   has_unique_ids,
 }
 
@@ -16,6 +16,7 @@ pub data Numbered {
   links: List<Link>,
   candidates: List<Candidate>,
   distinct: List<List<Size>>,
+  confirmed: List<(Size, Size)>,
 }
 
 pub fn Numbered.new(catalog: Catalog) -> Numbered {
@@ -31,7 +32,8 @@ pub fn Numbered.new(catalog: Catalog) -> Numbered {
   links = number_links(ids, catalog.links, relation_numbers)
   candidates = number_candidates(ids, catalog.candidates)
   distinct = number_distinct(ids, catalog.distinct)
-  Numbered { ids, relations, kinds, links, candidates, distinct }
+  confirmed = number_pairs(ids, catalog.confirmed)
+  Numbered { ids, relations, kinds, links, candidates, distinct, confirmed }
 }
 
 fn number_records(records: [Record]) -> Set<Text> {
@@ -99,6 +101,13 @@ fn number_candidates(ids: Set<Text>, candidates: [input.Candidate]) -> List<Cand
   })
 }
 
+fn number_pairs(ids: Set<Text>, pairs: [Pair]) -> List<(Size, Size)> {
+  claim succeeds == every pair in pairs { ids.has(pair.left) and ids.has(pair.right) }
+  claim if succeeds { numbers_pairs(ids, pairs, result) }
+
+  pairs.map(pair => (number_of(ids, pair.left), number_of(ids, pair.right)))
+}
+
 fn number_distinct(ids: Set<Text>, groups: [List<Text>]) -> List<List<Size>> {
   claim succeeds == every group in groups {
     has_no_repeats(group) and every id in group { ids.has(id) }
@@ -139,6 +148,7 @@ pub spec fn Numbered.stands_for(self, catalog: Catalog) -> Bool {
       @relations.position(catalog.links[at].relation) == link.relation
     })
     and numbers_candidates(@ids, catalog.candidates, @candidates)
+    and numbers_pairs(@ids, catalog.confirmed, @confirmed)
     and @distinct.size == catalog.distinct.size
     and every at, group in @distinct { numbers_ids(@ids, catalog.distinct[at], group) }
 }
@@ -187,6 +197,12 @@ spec fn numbers_candidates(
     ids.position(candidates[at].left) == pair.left
       and ids.position(candidates[at].right) == pair.right
       and candidates[at].score == pair.score
+  }
+}
+
+spec fn numbers_pairs(ids: Set<Text>, pairs: [Pair], numbered: [(Size, Size)]) -> Bool {
+  numbered.size == pairs.size and every at, (left, right) in numbered {
+    ids.position(pairs[at].left) == left and ids.position(pairs[at].right) == right
   }
 }
 

@@ -33,7 +33,7 @@ pub type Scorer {
 
 pub fn Scorer.new(numbered: Numbered, options: Options, partition: Partition) -> Scorer {
   proved require numbered.is_in_range() and options.is_well_formed()
-  proved require partition.entity_of == range_list(0, numbered.kinds.size)
+  proved require partition.entity_of.size == numbered.kinds.size
   claim result.is_for(numbered, options) and result.neighbors.entity_of == partition.entity_of
   claim result.represents_all()
   claim every a: Size {

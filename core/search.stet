@@ -4,8 +4,8 @@ import ./audit {
   adds_up_to, is_finished, is_sound_account, is_strongest, one_more_merge, one_more_sound_merge,
 }
 import ./choice { closes_only_clashes, is_in_step, none_is_overlooked, one_candidate }
+import ./confirmed { Progress }
 import ./evidence { earlier_merges_are_right, links_meet, remembers, ties_are_true }
-import ./history { History }
 import ./input { Catalog, Options }
 import ./neighbors { circles_are_mutual, score_is_true }
 import ./numbered { Numbered }
@@ -15,7 +15,12 @@ import ./scoring { Stage }
 
 pub data Outcome { partition: Partition, merges: List<Merge> }
 
-pub fn run(catalog: Catalog, numbered: Numbered, options: Options) -> Outcome {
+pub fn run(
+  catalog: Catalog,
+  numbered: Numbered,
+  options: Options,
+  take start: Progress,
+) -> Outcome {
   proved require numbered.stands_for(catalog)
     and catalog.is_well_formed()
     and options.is_well_formed()
@@ -24,8 +29,8 @@ pub fn run(catalog: Catalog, numbered: Numbered, options: Options) -> Outcome {
   claim is_sound_account(result.merges, catalog, options)
   claim is_finished(result.merges, catalog, options)
 
-  var partition = Partition(numbered.kinds, numbered.distinct), merges = List<Merge>()
-  var scorer = Scorer(numbered, options, partition), history = History(partition.entity_of)
+  var merges = take start.merges, partition = take start.partition, history = take start.history
+  var scorer = Scorer(numbered, options, partition)
   loop {
     invariant is_in_step(scorer, partition, numbered, Stage { catalog, options, merges })
 

@@ -1,6 +1,6 @@
 import random
 import reconcile { Catalog, Merge, Options, Resolution, resolve }
-import ./helpers { catalog_with_hubs, links, pair, random_catalog, records }
+import ./helpers { catalog_with_hubs, links, pair, random_catalog, records, with_confirmed }
 
 // Books reveal a publisher, which reveals a city. The merges of b3 and b4 have no part in that.
 fn cascade() -> Resolution {
@@ -100,10 +100,13 @@ fn check_explanation(resolution: Resolution, left: Str, right: Str) -> Size {
 
 test "an explanation stands alone, and needs every merge that it has" (seed: u64) {
   var rng = random.new(seed)
-  resolution = resolve(random_catalog(edit rng, 14), Options { threshold: 0.7 })
-  for entity in resolution.entities {
-    left = entity.records[rng.below(entity.records.size)]
-    for right in entity.records { _ = check_explanation(resolution, left, right) }
+  plain = random_catalog(edit rng, 14)
+  for catalog in [plain, with_confirmed(edit rng, plain)] {
+    resolution = resolve(catalog, Options { threshold: 0.7 })
+    for entity in resolution.entities {
+      left = entity.records[rng.below(entity.records.size)]
+      for right in entity.records { _ = check_explanation(resolution, left, right) }
+    }
   }
 }
 

@@ -1,5 +1,5 @@
 import random
-import reconcile { Candidate, Catalog, Link, Record, Resolution, Score }
+import reconcile { Candidate, Catalog, InputError, Link, Pair, Record, Resolution, Score, resolve }
 
 // Makes a record of each word. Its first letter is its kind.
 pub fn records(ids: Str) -> List<Record> {
@@ -15,6 +15,19 @@ pub fn links(text: Str) -> List<Link> {
 }
 
 pub fn pair(left: Str, right: Str, score: Score) -> Candidate { Candidate { left, right, score } }
+
+// Reads pairs such as "p1 p2, v1 v2".
+pub fn pairs(text: Str) -> List<Pair> {
+  text.split(',').map(part => {
+    [left, right] = part.words().list() else panic("a pair is two words")
+    Pair { left, right }
+  })
+}
+
+pub fn failure(catalog: Catalog) -> InputError? {
+  _ = resolve(catalog) catch error { return error }
+  none
+}
 
 // Lists the entities, as in "p1+p2 v1".
 pub fn groups(resolution: Resolution) -> Text {
@@ -53,6 +66,26 @@ pub fn random_catalog(edit rng: random.Rng, max_records: Int) -> Catalog {
   for _ in 0..rng.below(1 + count / 2) {
     ids = List.filled_by(rng.below(5), _ => "{rng.below(count)}")
     catalog.distinct.push(Set.of(ids).keys())
+  }
+
+  catalog
+}
+
+// Draws up to this many pairs of any records, so some are repeats and some can't be joined.
+pub fn random_pairs(edit rng: random.Rng, records: [Record], most: Int) -> List<Pair> {
+  List.filled_by(rng.below(most + 1), _ => Pair {
+    left: records[rng.below(records.size)].id,
+    right: records[rng.below(records.size)].id,
+  })
+}
+
+// Confirms some pairs, leaving out those that would be refused.
+pub fn with_confirmed(edit rng: random.Rng, take catalog: Catalog) -> Catalog {
+  for drawn in random_pairs(edit rng, catalog.records, catalog.records.size) {
+    catalog.confirmed.push(drawn)
+    if failure(Catalog { ..catalog, links: [], candidates: [] }) is not none {
+      _ = catalog.confirmed.pop()
+    }
   }
 
   catalog

@@ -2,9 +2,12 @@
 // merge.
 import random
 import reconcile {
-  Candidate, Catalog, Direction, Entity, EntityLink, Evidence, Link, Merge, Options, Score, resolve,
+  Candidate, Catalog, Direction, Entity, EntityLink, Evidence, InputError, Link, Merge, Options,
+  Pair, Score, resolve,
 }
-import ./helpers { catalog_of_venues, catalog_with_hubs, random_catalog }
+import ./helpers {
+  catalog_of_venues, catalog_with_hubs, failure, random_catalog, random_pairs, with_confirmed,
+}
 
 type Model {
   catalog: Catalog,
@@ -18,13 +21,39 @@ type Model {
 fn Model.run(catalog: Catalog, options: Options) -> Model {
   group_of = Map.of(catalog.records, record => (record.id, record.id))
   var model = Model { catalog, options, group_of, merges: [] }
-  while model.strongest() is some(merge) {
-    model.group_of = model.groups_after(merge.candidate)
-    model.merges.push(merge)
-    model.snapshots.push(model.group_of)
+  for pair in catalog.confirmed { model.confirm(pair) }
+  while model.strongest() is some(merge) { model.add(merge) }
+  model
+}
+
+fn Model.add(edit self, merge: Merge) {
+  @group_of = @groups_after(merge.candidate)
+  @merges.push(merge)
+  @snapshots.push(@group_of)
+}
+
+fn Model.confirm(edit self, pair: Pair) {
+  if @group_of[pair.left] == @group_of[pair.right] { return }
+
+  candidate = Candidate { left: pair.left, right: pair.right, score: 1 }
+  (left_kind, right_kind) = (@kind_of(pair.left), @kind_of(pair.right))
+  if left_kind != right_kind { fail InputError.joins_kinds(pair, left_kind, right_kind) }
+  if @kept_apart_by(candidate) is some(records) { fail InputError.joins_distinct(pair, records) }
+  @add(Merge { index: @merges.size, candidate, evidence: [], score: 1, is_confirmed: true })
+}
+
+fn Model.kind_of(self, id: Str) -> Text {
+  @catalog.records.first_where(record => record.id == id)?.kind else panic("the id is known")
+}
+
+fn Model.kept_apart_by(self, pair: Candidate) -> Pair? {
+  for ids in @catalog.distinct {
+    left = ids.first_where(id => @group_of[id] == @group_of[pair.left]) else continue
+    right = ids.first_where(id => @group_of[id] == @group_of[pair.right]) else continue
+    return Pair { left, right }
   }
 
-  model
+  none
 }
 
 fn Model.strongest(self) -> Merge? {
@@ -217,6 +246,23 @@ test "and in most such catalogs, the minimum overlap changes the answer" {
   }
 
   expect changed > 100
+}
+
+test "so do catalogs with confirmed pairs" (seed: u64) {
+  var rng = random.new(seed)
+  _ = compare(with_confirmed(edit rng, random_catalog(edit rng, 14)), edit rng)
+  _ = compare_at(with_confirmed(edit rng, catalog_of_venues(edit rng)), demanding_options(edit rng))
+}
+
+test "confirmed pairs are refused just when the model refuses them, with its error" (seed: u64) {
+  var rng = random.new(seed), catalog = random_catalog(edit rng, 10)
+  catalog.confirmed = random_pairs(edit rng, catalog.records, 6)
+  _ = Model.run(catalog, Options {}) catch error {
+    expect failure(catalog) == error
+    return
+  }
+
+  expect failure(catalog) is none
 }
 
 // At the smallest weight, a neighbor of three entities adds nothing, but is still a shared one.

@@ -1,5 +1,5 @@
 // Whatever text a catalog has, a reader can trust the lines that are printed about it.
-import reconcile { Catalog, InputError, Link, Record, resolve }
+import reconcile { Catalog, InputError, Link, Pair, Record, resolve }
 import ./helpers { pair }
 
 fn is_safe_line(line: Str) -> Bool { line.char_list().all(c => not c.is_unsafe_to_print()) }
@@ -25,6 +25,16 @@ test "a merge prints one safe line, and one for each piece of evidence" (
       "  +0.25 {left} {relation} {book}, and {right} {relation} {book}",
     ]
   }
+}
+
+test "a confirmed merge prints as one safe line" (name: Text) {
+  (left, right) = ("l{name}", "r{name}")
+  catalog = Catalog {
+    records: [left, right].map(id => Record { id, kind: "k" }),
+    confirmed: [Pair { left, right }],
+  }
+
+  expect is_safe_line("{resolve(catalog).merges[0]}")
 }
 
 test "an error prints as one safe line" (error: InputError) { expect is_safe_line("{error}") }
