@@ -1,5 +1,8 @@
 // Finds the neighbors that two entities share, and keeps each pair's support up to date as entities
 // merge. A merge only touches the absorbed entity's links, and the pairs whose support changes.
+
+part joint
+
 import ./account { Direction }
 import ./circles { Circle, Circles, Tie, holds_fall_short, support_is_bounded, unheld_support }
 import ./holds { Way }

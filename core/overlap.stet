@@ -43,6 +43,11 @@ fn Circles.needed_by(self, side: Side) -> Size {
   (@min_overlap.units * @neighbor_count(side)).ceil_div(10_000)
 }
 
+// The fewest neighbors that two entities have to share in this way, for those to add anything.
+pub fn Circles.needed(self, a: Size, b: Size, way: Way) -> Size {
+  min(@needed_by(Side { entity: a, way }), @needed_by(Side { entity: b, way }))
+}
+
 // Returns the ties that both entities have in this way, however little they add.
 fn Circles.joint_ties(self, a: Size, b: Size, way: Way) -> List<Tie> {
   proved require @are_mutual()
@@ -105,8 +110,7 @@ fn Circles.tally(self, a: Size, b: Size, way: Way) -> Tally {
 }
 
 fn Circles.should_hold(self, tally: Tally, a: Size, b: Size, way: Way) -> Bool {
-  needed = min(@needed_by(Side { entity: a, way }), @needed_by(Side { entity: b, way }))
-  not tally.is_held and tally.shared < needed
+  not tally.is_held and tally.shared < @needed(a, b, way)
 }
 
 // Whether a pair's running score has support from any of these ways, though it falls short in it.
