@@ -18,6 +18,7 @@ import ./core/explanation
 import ./core/harm
 import ./core/input
 import ./core/numbered { Numbered }
+import ./core/review { Review }
 import ./core/search
 
 pub type Score = input.Score
@@ -31,6 +32,7 @@ pub type InputError = input.InputError
 pub type Entity = entities.Entity
 pub type EntityLink = entities.EntityLink
 pub type Merge = account.Merge
+pub type NearMiss = account.NearMiss
 pub type Evidence = account.Evidence
 pub type Direction = account.Direction
 
@@ -41,6 +43,9 @@ pub type Resolution {
   pub readonly links: List<EntityLink>,
   // These are in the order that they were made.
   pub readonly merges: List<Merge>,
+  // This is empty unless there's a review floor. It has the highest score first, and the earlier
+  // candidate first on a tie.
+  pub readonly near_misses: List<NearMiss>,
   ids: Set<Text>,
   entity_by_record: List<Size>,
   forest: Forest,
@@ -81,6 +86,12 @@ pub fn resolve(catalog: Catalog, options: Options = Options {}) -> Resolution fa
   proof harm.no_sure_pair_is_missed(outcome.merges, catalog, options)
   proof harm.crowds_are_discounted(outcome.merges, catalog, options)
   proof harm.overlap_is_needed(outcome.merges, catalog, options)
+  Review { near_misses } = if options.review_floor is some(floor) {
+    review.gather(catalog, numbered, floor, outcome)
+  } else {
+    Review {}
+  }
+
   entity_by_record = entities.renumber(outcome.partition.entity_of)
   forest = Forest(numbered.ids, outcome.merges)
   proof explanation.sound_account_builds_up(outcome.merges, catalog, options)
@@ -96,6 +107,7 @@ pub fn resolve(catalog: Catalog, options: Options = Options {}) -> Resolution fa
     entities: entities.gather(catalog.records, entity_by_record),
     links: entities.relink(catalog.links, numbered.links, entity_by_record),
     merges: outcome.merges,
+    near_misses,
     ids: numbered.ids,
     entity_by_record,
     forest,

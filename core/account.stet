@@ -1,4 +1,4 @@
-// What's recorded about each merge.
+// What's recorded about each merge, and each pair to review.
 import ./input { Candidate, Link, Score }
 import ./printing { safe_line }
 
@@ -46,6 +46,10 @@ pub data Merge {
   is_confirmed: Bool = false,
 }
 
+// Two final entities that are allowed to merge, and score at least the review floor. The fields are
+// as in a merge.
+pub data NearMiss { candidate: Candidate, evidence: List<Evidence>, score: Score }
+
 // Whether these merges put two records together.
 pub spec fn joins(merges: [Merge], a: Text, b: Text) -> Bool {
   last = merges.last() else return a == b
@@ -73,15 +77,18 @@ pub proof fn joining_is_an_equivalence(merges: [Merge]) {
   if merges.size > 0 { joining_is_an_equivalence(merges[..merges.size - 1]) }
 }
 
-// A line for the merge, and an indented one for each piece of evidence.
 Merge is Shown {
   fn text(self) -> Text {
-    Candidate { left, right, score } = @candidate
-    if @is_confirmed { return safe_line("#{@index} {left} = {right}, confirmed") }
-
-    heading = "#{@index} {left} = {right}, scoring {brief(@score)} from a start of {brief(score)}"
-    ([safe_line(heading)] + @evidence.map(evidence => "  {evidence}")).join("\n")
+    if @is_confirmed {
+      lines("#{@index} {@candidate.left} = {@candidate.right}, confirmed", [])
+    } else {
+      lines("#{@index} {scored(@candidate, @score)}", @evidence)
+    }
   }
+}
+
+NearMiss is Shown {
+  fn text(self) -> Text { lines("near miss: {scored(@candidate, @score)}", @evidence) }
 }
 
 Evidence is Shown {
@@ -91,6 +98,15 @@ Evidence is Shown {
     if @shared_by > 2 { text.add(" (shared by {@shared_by})") }
     safe_line(text)
   }
+}
+
+// A line for the heading, and an indented one for each piece of evidence.
+fn lines(heading: Str, evidence: [Evidence]) -> Text {
+  ([safe_line(heading)] + evidence.map(item => "  {item}")).join("\n")
+}
+
+fn scored(pair: Candidate, score: Score) -> Text {
+  "{pair.left} = {pair.right}, scoring {brief(score)} from a start of {brief(pair.score)}"
 }
 
 fn brief(score: Score) -> Text { score.text().without_trailing_zeros() }

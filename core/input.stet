@@ -36,6 +36,8 @@ pub data Options {
   // A relation and direction only supports a pair if they share at least this much of their
   // neighbors in it, going by the entity that has fewer. It's from 0 to 1.
   min_overlap: Score = 0.2,
+  // The least score of a near miss. Unless it's set, nothing is listed for review.
+  review_floor: Score? = none,
 }
 
 internal fn Options.weight_of(self, relation: Str) -> Score {

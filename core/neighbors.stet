@@ -320,7 +320,7 @@ pub fn Neighbors.bulk(self, entity: Size) -> Size {
   @arms[entity].size
 }
 
-fn Neighbors.less_linked(self, left: Size, right: Size) -> Size {
+pub fn Neighbors.less_linked(self, left: Size, right: Size) -> Size {
   proved require left < @entity_of.size and right < @entity_of.size
 
   if @arms[left].size <= @arms[right].size { left } else { right }

@@ -6,14 +6,20 @@ import ./audit {
 import ./choice { closes_only_clashes, is_in_step, none_is_overlooked, one_candidate }
 import ./confirmed { Progress }
 import ./evidence { earlier_merges_are_right, links_meet, remembers, ties_are_true }
+import ./history { History }
 import ./input { Catalog, Options }
-import ./neighbors { circles_are_mutual, score_is_true }
+import ./neighbors { Neighbors, circles_are_mutual, score_is_true }
 import ./numbered { Numbered }
 import ./partition { Partition }
 import ./scorer { Scorer }
 import ./scoring { Stage }
 
-pub data Outcome { partition: Partition, merges: List<Merge> }
+pub data Outcome {
+  merges: List<Merge>,
+  partition: Partition,
+  history: History,
+  neighbors: Neighbors,
+}
 
 pub fn run(
   catalog: Catalog,
@@ -100,5 +106,5 @@ pub fn run(
     proof one_more_sound_merge(stage.merges, made, catalog, options)
   }
 
-  Outcome { partition, merges }
+  Outcome { merges, partition, history, neighbors: scorer.neighbors }
 }

@@ -36,12 +36,11 @@ pub fn groups(resolution: Resolution) -> Text {
 
 // Lists the merges, as in "p1+p2@0.9 v1+v2@0.85".
 pub fn steps(resolution: Resolution) -> Text {
-  resolution.merges
-    .map(merge => {
-      score = merge.score.text().without_trailing_zeros()
-      "{merge.candidate.left}+{merge.candidate.right}@{score}"
-    })
-    .join(" ")
+  resolution.merges.map(merge => scored(merge.candidate, merge.score)).join(" ")
+}
+
+pub fn scored(candidate: Candidate, score: Score) -> Text {
+  "{candidate.left}+{candidate.right}@{score.text().without_trailing_zeros()}"
 }
 
 // Makes a crowded catalog, with tied scores, loops, repeats and candidates of different kinds.

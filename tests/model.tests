@@ -2,8 +2,8 @@
 // merge.
 import random
 import reconcile {
-  Candidate, Catalog, Direction, Entity, EntityLink, Evidence, InputError, Link, Merge, Options,
-  Pair, Score, resolve,
+  Candidate, Catalog, Direction, Entity, EntityLink, Evidence, InputError, Link, Merge, NearMiss,
+  Options, Pair, Score, resolve,
 }
 import ./helpers {
   catalog_of_venues, catalog_with_hubs, failure, random_catalog, random_pairs, with_confirmed,
@@ -151,6 +151,29 @@ fn Model.scored(self, candidate: Candidate) -> Merge {
   Merge { index: @merges.size, candidate, evidence, score }
 }
 
+// Scores each pair of groups of one kind by its best candidate, and puts the strongest first.
+fn Model.final_pairs(self) -> List<Merge> {
+  var scored = @catalog.candidates
+    .filter(pair => @group_of[pair.left] != @group_of[pair.right])
+    .filter(pair => @kind_of(pair.left) == @kind_of(pair.right))
+    .map(pair => @scored(pair))
+  scored.sort_with((a, b) => a.score > b.score)
+
+  var seen = Set<List<Text>>(), best = List<Merge>()
+  for merge in scored {
+    groups: List<Text> = [@group_of[merge.candidate.left], @group_of[merge.candidate.right]]
+    if seen.add(groups.sorted()) { best.push(merge) }
+  }
+
+  best
+}
+
+fn Model.near_misses(self, floor: Score) -> List<NearMiss> {
+  @final_pairs()
+    .filter(pair => @is_allowed(pair.candidate) and pair.score >= floor)
+    .map(pair => NearMiss { candidate: pair.candidate, evidence: pair.evidence, score: pair.score })
+}
+
 // The groups, in the order of their first records.
 fn Model.groups(self) -> Set<Text> { Set.of(@catalog.records.map(record => @group_of[record.id])) }
 
@@ -197,6 +220,16 @@ fn compare_at(catalog: Catalog, options: Options) -> List<Merge> {
   expect resolution.entities == model.entities()
   expect resolution.links == model.links()
   expect catalog.records.all(record => resolution.entity_of(record.id) == model.position(record.id))
+  expect resolution.near_misses.is_empty()
+
+  // At the first floor every pair is listed, and the second cuts the list short.
+  for floor in [Score(0), options.threshold - 0.1] {
+    reviewed = resolve(catalog, Options { ..options, review_floor: floor })
+    expect reviewed.merges == resolution.merges and reviewed.links == resolution.links
+    expect reviewed.entities == resolution.entities
+    expect reviewed.near_misses == model.near_misses(floor)
+  }
+
   model.merges
 }
 

@@ -1,5 +1,5 @@
 // Whatever text a catalog has, a reader can trust the lines that are printed about it.
-import reconcile { Catalog, InputError, Link, Pair, Record, resolve }
+import reconcile { Catalog, InputError, Link, Options, Pair, Record, resolve }
 import ./helpers { pair }
 
 fn is_safe_line(line: Str) -> Bool { line.char_list().all(c => not c.is_unsafe_to_print()) }
@@ -35,6 +35,18 @@ test "a confirmed merge prints as one safe line" (name: Text) {
   }
 
   expect is_safe_line("{resolve(catalog).merges[0]}")
+}
+
+test "a pair to review prints as safely as a merge" (name: Text, relation: Text) {
+  (left, right, book) = ("l{name}", "r{name}", "b{name}")
+  catalog = Catalog {
+    records: [left, right, book].map(id => Record { id, kind: "k" }),
+    links: [left, right].map(from => Link { from, relation, to: book }),
+    candidates: [pair(left, right, 0.5)],
+  }
+
+  printed = "{resolve(catalog, Options { review_floor: 0 }).near_misses[0]}"
+  expect printed.split('\n').count() == 2 and printed.split('\n').all(line => is_safe_line(line))
 }
 
 test "an error prints as one safe line" (error: InputError) { expect is_safe_line("{error}") }

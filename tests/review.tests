@@ -1,0 +1,78 @@
+import reconcile { Catalog, Options, Resolution, Score, resolve }
+import ./helpers { groups, links, pair, pairs, records, scored }
+
+fn reviewed(catalog: Catalog, floor: Score = 0.6) -> Resolution {
+  resolve(catalog, Options { review_floor: floor })
+}
+
+// Lists the near misses, as in "p1+p2@0.7 v1+v2@0.65".
+fn near_misses(resolution: Resolution) -> Text {
+  resolution.near_misses.map(miss => scored(miss.candidate, miss.score)).join(" ")
+}
+
+fn two_venues() -> Catalog {
+  Catalog {
+    records: records("p1 p2 V1 V2"),
+    links: links("p1 in V1, p2 in V2"),
+    candidates: [pair("p1", "p2", 0.9), pair("V1", "V2", 0.5)],
+  }
+}
+
+test "a pair that ends at the floor is a near miss, with its evidence" {
+  resolution = reviewed(two_venues(), 0.75)
+  expect groups(resolution) == "p1+p2 V1 V2"
+  expect resolution.near_misses.map(miss => "{miss}") == [
+    "near miss: V1 = V2, scoring 0.75 from a start of 0.5\n  +0.25 p1 in V1, and p2 in V2 (see #0)",
+  ]
+}
+
+test "there's nothing to review below the floor, or without one" {
+  resolution = each(reviewed(two_venues(), 0.7501), resolve(two_venues()))
+  expect resolution.near_misses.is_empty()
+}
+
+test "any floor is accepted, however far it is from the scores" {
+  (units, expected) = each((Int.min_value(), "V1+V2@0.75"), (Int.max_value(), ""))
+  expect near_misses(reviewed(two_venues(), Score.units(units))) == expected
+}
+
+fn many_doubts() -> Catalog {
+  Catalog {
+    records: records("pa pb pc pd pe pf pg V"),
+    candidates: [
+      pair("pa", "pb", 0.9),
+      pair("pa", "pc", 0.6),
+      pair("pd", "pe", 0.7),
+      pair("pc", "pb", 0.7),
+      pair("pa", "pc", 0.7),
+      pair("pf", "pg", 0.75),
+      pair("pa", "V", 0.79),
+      pair("pc", "pc", 0.79),
+    ],
+  }
+}
+
+test "each pair is listed once with its best candidate, by score and then by candidate" {
+  resolution = reviewed(many_doubts())
+  expect groups(resolution) == "pa+pb pc pd pe pf pg V"
+  expect near_misses(resolution) == "pf+pg@0.75 pd+pe@0.7 pc+pb@0.7"
+}
+
+test "a pair that has been answered isn't asked about again" {
+  answered = Catalog { ..many_doubts(), confirmed: pairs("pf pg"), distinct: [["pa", "pc"]] }
+  expect near_misses(reviewed(answered)) == "pd+pe@0.7"
+}
+
+test "a near miss is scored on the final entities, where its overlap may fall short" {
+  catalog = Catalog {
+    records: records("vA vB vC p0 p1 p2 p3 p4 p5 p6 p7 p8 p9 pc"),
+    links: links("p0 in vA, p1 in vA, p2 in vA, p3 in vA, p4 in vA, pc in vC")
+      + links("p4 in vB, p5 in vB, p6 in vB, p7 in vB, p8 in vB, p9 in vB"),
+    candidates: [pair("vA", "vB", 0.6), pair("vA", "vC", 0.9)],
+  }
+
+  expect reviewed(catalog).near_misses.map(miss => "{miss}")
+    == ["near miss: vA = vB, scoring 0.6 from a start of 0.6"]
+  expect reviewed(catalog, 0.61).near_misses.is_empty()
+  expect resolve(Catalog { ..catalog, candidates: [catalog.candidates[0]] }).merges[0].score == 0.85
+}
