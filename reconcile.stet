@@ -33,6 +33,7 @@ pub type Entity = entities.Entity
 pub type EntityLink = entities.EntityLink
 pub type Merge = account.Merge
 pub type NearMiss = account.NearMiss
+pub type BlockedPair = account.BlockedPair
 pub type Evidence = account.Evidence
 pub type Direction = account.Direction
 
@@ -43,9 +44,10 @@ pub type Resolution {
   pub readonly links: List<EntityLink>,
   // These are in the order that they were made.
   pub readonly merges: List<Merge>,
-  // This is empty unless there's a review floor. It has the highest score first, and the earlier
-  // candidate first on a tie.
+  // These two are empty unless there's a review floor. Each has the highest score first, and the
+  // earlier candidate first on a tie.
   pub readonly near_misses: List<NearMiss>,
+  pub readonly blocked: List<BlockedPair>,
   ids: Set<Text>,
   entity_by_record: List<Size>,
   forest: Forest,
@@ -86,8 +88,8 @@ pub fn resolve(catalog: Catalog, options: Options = Options {}) -> Resolution fa
   proof harm.no_sure_pair_is_missed(outcome.merges, catalog, options)
   proof harm.crowds_are_discounted(outcome.merges, catalog, options)
   proof harm.overlap_is_needed(outcome.merges, catalog, options)
-  Review { near_misses } = if options.review_floor is some(floor) {
-    review.gather(catalog, numbered, floor, outcome)
+  Review { near_misses, blocked } = if options.review_floor is some(floor) {
+    review.gather(catalog, numbered, floor, options.threshold, outcome)
   } else {
     Review {}
   }
@@ -108,6 +110,7 @@ pub fn resolve(catalog: Catalog, options: Options = Options {}) -> Resolution fa
     links: entities.relink(catalog.links, numbered.links, entity_by_record),
     merges: outcome.merges,
     near_misses,
+    blocked,
     ids: numbered.ids,
     entity_by_record,
     forest,

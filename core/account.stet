@@ -1,5 +1,5 @@
 // What's recorded about each merge, and each pair to review.
-import ./input { Candidate, Link, Score }
+import ./input { Candidate, Link, Pair, Score }
 import ./printing { safe_line }
 
 // Whether links lead from the merged entities to their neighbor, or from the neighbor to them.
@@ -50,6 +50,15 @@ pub data Merge {
 // as in a merge.
 pub data NearMiss { candidate: Candidate, evidence: List<Evidence>, score: Score }
 
+// Two final entities that score at least the threshold, but hold records that are distinct.
+pub data BlockedPair {
+  candidate: Candidate,
+  evidence: List<Evidence>,
+  score: Score,
+  // The record of each entity that's in the earliest distinct list to have one of both.
+  kept_apart_by: Pair,
+}
+
 // Whether these merges put two records together.
 pub spec fn joins(merges: [Merge], a: Text, b: Text) -> Bool {
   last = merges.last() else return a == b
@@ -89,6 +98,13 @@ Merge is Shown {
 
 NearMiss is Shown {
   fn text(self) -> Text { lines("near miss: {scored(@candidate, @score)}", @evidence) }
+}
+
+BlockedPair is Shown {
+  fn text(self) -> Text {
+    Pair { left, right } = @kept_apart_by
+    lines("blocked: {scored(@candidate, @score)}, kept apart by {left} and {right}", @evidence)
+  }
 }
 
 Evidence is Shown {

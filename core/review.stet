@@ -1,32 +1,47 @@
 // Finds the pairs of final entities that a person should look at. It only reads what the search
 // left, and scores each pair afresh, since a running score may be too high.
-import ./account { NearMiss }
+import ./account { BlockedPair, NearMiss }
 import ./evidence
-import ./input { Catalog, Score }
+import ./input { Catalog, Pair, Score }
 import ./neighbors { Shared, total_support }
 import ./numbered { Numbered }
+import ./partition { Partition }
 import ./search { Outcome }
 
-pub data Review { near_misses: List<NearMiss> = [] }
+pub data Review { near_misses: List<NearMiss> = [], blocked: List<BlockedPair> = [] }
 
 // A pair that belongs in the review, with the position of its best candidate.
-data Doubt { candidate: Size, ties: List<Shared>, score: Score }
+data Doubt { candidate: Size, ties: List<Shared>, score: Score, kept_apart_by: (Size, Size)? }
 
-pub fn gather(catalog: Catalog, numbered: Numbered, floor: Score, outcome: Outcome) -> Review {
-  var doubts = find_doubts(numbered, floor, outcome), review = Review {}
+pub fn gather(
+  catalog: Catalog,
+  numbered: Numbered,
+  floor: Score,
+  threshold: Score,
+  outcome: Outcome,
+) -> Review {
+  var doubts = find_doubts(numbered, floor, threshold, outcome), review = Review {}
   doubts.sort_by(doubt => (-doubt.score.units, doubt.candidate))
   for doubt in doubts {
-    review.near_misses.push(NearMiss {
-      candidate: catalog.candidates[doubt.candidate],
-      evidence: evidence.from_ties(doubt.ties, catalog, numbered, outcome.history),
-      score: doubt.score,
-    })
+    (candidate, score) = (catalog.candidates[doubt.candidate], doubt.score)
+    items = evidence.from_ties(doubt.ties, catalog, numbered, outcome.history)
+    if doubt.kept_apart_by is some((left, right)) {
+      kept_apart_by = Pair { left: catalog.records[left].id, right: catalog.records[right].id }
+      review.blocked.push(BlockedPair { candidate, evidence: items, score, kept_apart_by })
+    } else {
+      review.near_misses.push(NearMiss { candidate, evidence: items, score })
+    }
   }
 
   review
 }
 
-fn find_doubts(numbered: Numbered, floor: Score, outcome: Outcome) -> List<Doubt> {
+fn find_doubts(
+  numbered: Numbered,
+  floor: Score,
+  threshold: Score,
+  outcome: Outcome,
+) -> List<Doubt> {
   Outcome { partition, neighbors, .. } = outcome
   var doubts = List<Doubt>()
   for entity, partners in best_candidates(numbered, outcome) {
@@ -36,8 +51,9 @@ fn find_doubts(numbered: Numbered, floor: Score, outcome: Outcome) -> List<Doubt
       (left, right) = (partition.entity_of[pair.left], partition.entity_of[pair.right])
       ties = neighbors.supporting(left, right, joint.get(partner) else [])
       score = pair.score + total_support(ties)
-      if score >= floor and partition.kept_apart_by(left, right) is none {
-        doubts.push(Doubt { candidate, ties, score })
+      kept_apart_by = partition.kept_apart_by(left, right)
+      if score >= if kept_apart_by is none { floor } else { threshold } {
+        doubts.push(Doubt { candidate, ties, score, kept_apart_by })
       }
     }
   }
@@ -45,15 +61,14 @@ fn find_doubts(numbered: Numbered, floor: Score, outcome: Outcome) -> List<Doubt
   doubts
 }
 
-// Returns the best candidate between each two entities of one kind, by the one that has fewer links
-// and then the other.
+// Returns the best open candidate between each two entities, by the one that has fewer links and
+// then the other.
 fn best_candidates(numbered: Numbered, outcome: Outcome) -> Map<Size, Map<Size, Size>> {
+  entity_of = outcome.partition.entity_of
   var best = Map<Size, Map<Size, Size>>()
-  for at, pair in numbered.candidates {
-    (left, right) =
-      (outcome.partition.entity_of[pair.left], outcome.partition.entity_of[pair.right])
-    if left == right or numbered.kinds[left] != numbered.kinds[right] { continue }
-
+  for at in open_candidates(numbered, entity_of) {
+    pair = numbered.candidates[at]
+    (left, right) = (entity_of[pair.left], entity_of[pair.right])
     entity = outcome.neighbors.less_linked(min(left, right), max(left, right))
     partner = if entity == left { right } else { left }
     edit rival = best.get_or_insert(entity, Map()).get_or_insert(partner, at)
@@ -61,4 +76,27 @@ fn best_candidates(numbered: Numbered, outcome: Outcome) -> Map<Size, Map<Size, 
   }
 
   best
+}
+
+// Returns the candidates that lie between two entities of one kind, unless their own two records
+// are in one distinct list.
+fn open_candidates(numbered: Numbered, entity_of: [Size]) -> List<Size> {
+  unmerged = Partition(numbered.kinds, numbered.distinct)
+
+  // Two records may be in very many lists, and be a candidate very many times.
+  var answered = Map<(Size, Size), Bool>(), open = List<Size>()
+  for at, pair in numbered.candidates {
+    (left, right) = (pair.left, pair.right)
+    if entity_of[left] == entity_of[right] or numbered.kinds[left] != numbered.kinds[right] {
+      continue
+    }
+
+    is_answered = answered.get_or_insert_by(
+      (left, right),
+      () => unmerged.kept_apart_by(left, right) is not none,
+    )
+    if not is_answered { open.push(at) }
+  }
+
+  open
 }

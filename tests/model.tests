@@ -2,8 +2,8 @@
 // merge.
 import random
 import reconcile {
-  Candidate, Catalog, Direction, Entity, EntityLink, Evidence, InputError, Link, Merge, NearMiss,
-  Options, Pair, Score, resolve,
+  BlockedPair, Candidate, Catalog, Direction, Entity, EntityLink, Evidence, InputError, Link, Merge,
+  NearMiss, Options, Pair, Score, resolve,
 }
 import ./helpers {
   catalog_of_venues, catalog_with_hubs, failure, random_catalog, random_pairs, with_confirmed,
@@ -156,6 +156,7 @@ fn Model.final_pairs(self) -> List<Merge> {
   var scored = @catalog.candidates
     .filter(pair => @group_of[pair.left] != @group_of[pair.right])
     .filter(pair => @kind_of(pair.left) == @kind_of(pair.right))
+    .filter(pair => not @catalog.distinct.any(ids => ids.has(pair.left) and ids.has(pair.right)))
     .map(pair => @scored(pair))
   scored.sort_with((a, b) => a.score > b.score)
 
@@ -172,6 +173,15 @@ fn Model.near_misses(self, floor: Score) -> List<NearMiss> {
   @final_pairs()
     .filter(pair => @is_allowed(pair.candidate) and pair.score >= floor)
     .map(pair => NearMiss { candidate: pair.candidate, evidence: pair.evidence, score: pair.score })
+}
+
+fn Model.blocked(self) -> List<BlockedPair> {
+  @final_pairs().filter(pair => pair.score >= @options.threshold).filter_map(pair => BlockedPair {
+    candidate: pair.candidate,
+    evidence: pair.evidence,
+    score: pair.score,
+    kept_apart_by: try @kept_apart_by(pair.candidate),
+  })
 }
 
 // The groups, in the order of their first records.
@@ -220,14 +230,14 @@ fn compare_at(catalog: Catalog, options: Options) -> List<Merge> {
   expect resolution.entities == model.entities()
   expect resolution.links == model.links()
   expect catalog.records.all(record => resolution.entity_of(record.id) == model.position(record.id))
-  expect resolution.near_misses.is_empty()
+  expect resolution.near_misses.is_empty() and resolution.blocked.is_empty()
 
   // At the first floor every pair is listed, and the second cuts the list short.
   for floor in [Score(0), options.threshold - 0.1] {
     reviewed = resolve(catalog, Options { ..options, review_floor: floor })
     expect reviewed.merges == resolution.merges and reviewed.links == resolution.links
     expect reviewed.entities == resolution.entities
-    expect reviewed.near_misses == model.near_misses(floor)
+    expect reviewed.near_misses == model.near_misses(floor) and reviewed.blocked == model.blocked()
   }
 
   model.merges
@@ -296,6 +306,23 @@ test "confirmed pairs are refused just when the model refuses them, with its err
   }
 
   expect failure(catalog) is none
+}
+
+test "so do catalogs with many distinct lists, in which many pairs are blocked" {
+  set_time_limit(120s)
+  var blocked = 0
+  for seed in 0..100 {
+    var rng = random.new(u64(seed)), catalog = random_catalog(edit rng, 20)
+    for drawn in random_pairs(edit rng, catalog.records, 30) {
+      if drawn.left != drawn.right { catalog.distinct.push([drawn.left, drawn.right]) }
+    }
+
+    catalog = with_confirmed(edit rng, catalog)
+    _ = compare_at(catalog, Options { threshold: 0.5 })
+    blocked += resolve(catalog, Options { threshold: 0.5, review_floor: 0 }).blocked.size
+  }
+
+  expect blocked > 100
 }
 
 // At the smallest weight, a neighbor of three entities adds nothing, but is still a shared one.

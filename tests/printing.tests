@@ -38,15 +38,25 @@ test "a confirmed merge prints as one safe line" (name: Text) {
 }
 
 test "a pair to review prints as safely as a merge" (name: Text, relation: Text) {
-  (left, right, book) = ("l{name}", "r{name}", "b{name}")
+  (left, right, rival, book) = ("l{name}", "r{name}", "x{name}", "b{name}")
   catalog = Catalog {
-    records: [left, right, book].map(id => Record { id, kind: "k" }),
+    records: [left, right, rival, book].map(id => Record { id, kind: "k" }),
     links: [left, right].map(from => Link { from, relation, to: book }),
     candidates: [pair(left, right, 0.5)],
   }
 
-  printed = "{resolve(catalog, Options { review_floor: 0 }).near_misses[0]}"
-  expect printed.split('\n').count() == 2 and printed.split('\n').all(line => is_safe_line(line))
+  rivaled = Catalog {
+    ..catalog,
+    distinct: [[rival, right]],
+    confirmed: [Pair { left, right: rival }],
+  }
+
+  for printed in [
+    "{resolve(catalog, Options { review_floor: 0 }).near_misses[0]}",
+    "{resolve(rivaled, Options { threshold: 0, review_floor: 0 }).blocked[0]}",
+  ] {
+    expect printed.split('\n').count() == 2 and printed.split('\n').all(line => is_safe_line(line))
+  }
 }
 
 test "an error prints as one safe line" (error: InputError) { expect is_safe_line("{error}") }

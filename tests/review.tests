@@ -1,4 +1,4 @@
-import reconcile { Catalog, Options, Resolution, Score, resolve }
+import reconcile { Catalog, Options, Pair, Resolution, Score, resolve }
 import ./helpers { groups, links, pair, pairs, records, scored }
 
 fn reviewed(catalog: Catalog, floor: Score = 0.6) -> Resolution {
@@ -8,6 +8,16 @@ fn reviewed(catalog: Catalog, floor: Score = 0.6) -> Resolution {
 // Lists the near misses, as in "p1+p2@0.7 v1+v2@0.65".
 fn near_misses(resolution: Resolution) -> Text {
   resolution.near_misses.map(miss => scored(miss.candidate, miss.score)).join(" ")
+}
+
+// Lists the blocked pairs and what blocks them, as in "p1+p2@0.9 by p3,p2".
+fn blocked(resolution: Resolution) -> Text {
+  resolution.blocked
+    .map(entry => {
+      Pair { left, right } = entry.kept_apart_by
+      "{scored(entry.candidate, entry.score)} by {left},{right}"
+    })
+    .join(" ")
 }
 
 fn two_venues() -> Catalog {
@@ -28,7 +38,7 @@ test "a pair that ends at the floor is a near miss, with its evidence" {
 
 test "there's nothing to review below the floor, or without one" {
   resolution = each(reviewed(two_venues(), 0.7501), resolve(two_venues()))
-  expect resolution.near_misses.is_empty()
+  expect resolution.near_misses.is_empty() and resolution.blocked.is_empty()
 }
 
 test "any floor is accepted, however far it is from the scores" {
@@ -60,7 +70,7 @@ test "each pair is listed once with its best candidate, by score and then by can
 
 test "a pair that has been answered isn't asked about again" {
   answered = Catalog { ..many_doubts(), confirmed: pairs("pf pg"), distinct: [["pa", "pc"]] }
-  expect near_misses(reviewed(answered)) == "pd+pe@0.7"
+  expect near_misses(reviewed(answered)) == "pd+pe@0.7" and blocked(reviewed(answered)) == ""
 }
 
 test "a near miss is scored on the final entities, where its overlap may fall short" {
@@ -75,4 +85,53 @@ test "a near miss is scored on the final entities, where its overlap may fall sh
     == ["near miss: vA = vB, scoring 0.6 from a start of 0.6"]
   expect reviewed(catalog, 0.61).near_misses.is_empty()
   expect resolve(Catalog { ..catalog, candidates: [catalog.candidates[0]] }).merges[0].score == 0.85
+}
+
+test "a strong pair that a confirmed one rules out is blocked, with its evidence" {
+  catalog = Catalog {
+    records: records("pa pb pc px"),
+    links: links("pa cites px, pb cites px"),
+    candidates: [pair("pa", "pb", 1)],
+    distinct: [["pb", "pc"]],
+    confirmed: pairs("pa pc"),
+  }
+
+  resolution = reviewed(catalog)
+  expect groups(resolution) == "pa+pc pb px" and resolution.near_misses.is_empty()
+  expect resolution.blocked.map(entry => "{entry}") == [
+    "blocked: pa = pb, scoring 1.25 from a start of 1, kept apart by pc and pb\n"
+      + "  +0.25 pa cites px, and pb cites px",
+  ]
+  expect resolve(catalog).blocked.is_empty()
+}
+
+fn two_rivals(score: Score) -> Catalog {
+  Catalog {
+    records: records("px py pz"),
+    candidates: [pair("py", "pz", 0.95), pair("px", "py", 0.85), pair("px", "pz", score)],
+    distinct: [["py", "pz"]],
+  }
+}
+
+test "a record's other rival is blocked whatever the floor, by a candidate that's unanswered" {
+  resolution = reviewed(two_rivals(0.85), each(0.6, 5))
+  expect groups(resolution) == "px+py pz" and resolution.near_misses.is_empty()
+  expect blocked(resolution) == "px+pz@0.85 by py,pz"
+}
+
+test "a rival that's below the threshold, or has been answered, is in neither list" {
+  answered = Catalog { ..two_rivals(0.85), distinct: [["py", "pz"], ["px", "pz"]] }
+  resolution = reviewed(each(two_rivals(0.7), answered))
+  expect resolution.near_misses.is_empty() and resolution.blocked.is_empty()
+}
+
+test "a blocked pair names the records of the earliest list, the left entity's first" {
+  resolution = reviewed(Catalog {
+    records: records("pa pb pc pd pe"),
+    candidates: [pair("pa", "pb", 0.9), pair("pc", "pd", 0.9), pair("pa", "pc", 0.85)],
+    distinct: [["pd", "pe", "pa"], ["pb", "pc"]],
+  })
+
+  expect groups(resolution) == "pa+pb pc+pd pe"
+  expect blocked(resolution) == "pa+pc@0.85 by pa,pd"
 }
