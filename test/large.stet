@@ -1,6 +1,6 @@
 // Resolves large catalogs, in the shapes that would make a careless search take quadratic time, and
 // checks each answer. An argument sets the number of duplicates in each.
-import reconcile { Candidate, Catalog, Link, Options, Record, Resolution, Score, resolve }
+import reconcile { Candidate, Catalog, Link, Options, Pair, Record, Resolution, Score, resolve }
 
 data Wrong { shape: Text }
 
@@ -230,11 +230,123 @@ fn seesaw(count: Int) -> Bool {
   merges.size == 2 * count + 1 and merges[2 * count].candidate.right == "py"
 }
 
+// One venue's spellings are confirmed in a chain, with the large entity on the left or the right.
+// Each spelling has a paper, and is a near miss with one other venue.
+fn confirmed_chain(count: Int, is_reversed: Bool) -> Bool {
+  var catalog = Catalog { records: [] }
+  add(edit catalog, ["vx", "v{count}"])
+  for n in 0..count {
+    add(edit catalog, ["v{n}", "p{n}"])
+    link(edit catalog, "p{n}", "in", "v{n}")
+    pair(edit catalog, "v{n}", "vx", 0.7)
+    (left, right) = if is_reversed { (n + 1, n) } else { (n, n + 1) }
+    catalog.confirmed.push(Pair { left: "v{left}", right: "v{right}" })
+  }
+
+  resolution = timed("confirmed chain", catalog)
+  resolution.explain("v0", "v{count}")?.size == count and resolution.near_misses.size == 1
+}
+
+// One publisher has a joint book with each of many small ones.
+fn publisher_and_presses(count: Int, score: Score) -> Catalog {
+  var catalog = Catalog { records: [] }
+  add(edit catalog, ["p"])
+  for n in 0..count {
+    add(edit catalog, ["p{n}"])
+    add_book(edit catalog, "b{n}", ["p", "p{n}"])
+    if n % 2 == 0 {
+      pair(edit catalog, "p", "p{n}", score)
+    } else {
+      pair(edit catalog, "p{n}", "p", score)
+    }
+  }
+
+  catalog
+}
+
+fn many_near_misses(count: Int) -> Bool {
+  misses = timed("many near misses", publisher_and_presses(count, 0.5)).near_misses
+  misses.size == count and misses.all(miss => miss.score == 0.75 and miss.evidence.size == 1)
+}
+
+// The publisher's other name is distinct from each small one, by one long list or many short ones.
+fn many_blocked(count: Int, is_one_list: Bool) -> Bool {
+  var catalog = publisher_and_presses(count, 0.6)
+  add(edit catalog, ["px"])
+  catalog.confirmed.push(Pair { left: "p", right: "px" })
+  presses = List.filled_by(count, n => "p{n}")
+  catalog.distinct = if is_one_list { [presses + ["px"]] } else { presses.map(id => [id, "px"]) }
+  blocked = timed("many blocked", catalog).blocked
+  blocked.size == count and blocked.all(entry => entry.score == 0.85 and entry.evidence.size == 1)
+}
+
+// Publishers take in many imprints, each with a book. Every two of them have a joint book too,
+// which is too few, and are a near miss.
+fn grown_publishers(count: Int, is_confirmed: Bool) -> Bool {
+  var catalog = Catalog { records: [] }
+  publishers = count.isqrt()
+  for n in 0..publishers {
+    add(edit catalog, ["p{n}"])
+    for other in 0..publishers {
+      imprint = "p{n}-{other}"
+      add(edit catalog, [imprint])
+      pair(edit catalog, "p{n}", imprint, 1)
+      if is_confirmed { catalog.confirmed.push(Pair { left: "p{n}", right: imprint }) }
+      add_book(edit catalog, "b{n}-{other}", [imprint])
+      if other >= n { continue }
+      add_book(edit catalog, "bj{n}-{other}", [imprint, "p{other}-{n}"])
+      pair(edit catalog, "p{n}", "p{other}", 0.5)
+    }
+  }
+
+  misses = timed("grown publishers", catalog).near_misses
+  misses.size == publishers * (publishers - 1) / 2 and misses.all(miss => miss.score == 0.5)
+}
+
+// Two records that are each in very many distinct lists are a candidate very many times.
+fn repeated_candidate(count: Int) -> Bool {
+  var catalog = Catalog { records: [] }
+  add(edit catalog, ["px", "py"])
+  for n in 0..count {
+    add(edit catalog, ["p{n}"])
+    for side in ["x", "y"] { catalog.distinct.push(["p{side}", "p{n}"]) }
+    pair(edit catalog, "px", "py", 0.7)
+  }
+
+  timed("repeated candidate", catalog).near_misses.size == 1
+}
+
+// Every two of these records are a candidate, and a reviewer has answered no to each.
+fn all_answered(count: Int) -> Bool {
+  var catalog = Catalog { records: [] }
+  for n in 0..(2 * count).isqrt() {
+    add(edit catalog, ["p{n}"])
+    for other in 0..n {
+      pair(edit catalog, "p{other}", "p{n}", 0.7)
+      catalog.distinct.push(["p{other}", "p{n}"])
+    }
+  }
+
+  timed("all answered", catalog).near_misses.is_empty()
+}
+
+// Resolves a catalog without a review floor, and then with one that lets every near miss through.
 fn timed(shape: Str, catalog: Catalog, options: Options = Options {}) -> Resolution {
   start = Clock.monotonic()
-  resolution = resolve(catalog, options)
+  plain = resolve(catalog, options)
+  middle = Clock.monotonic()
+  resolution = resolve(catalog, Options { ..options, review_floor: 0 })
+  end = Clock.monotonic()
+  if resolution.merges != plain.merges
+      or resolution.entities != plain.entities
+      or resolution.links != plain.links {
+    fail Wrong { shape }
+  }
+
+  listed = resolution.near_misses.size + resolution.blocked.size
   sizes = "{catalog.records.size} records, {catalog.links.size} links, {catalog.candidates.size} candidates"
-  Console.print("{shape}: {sizes}, {resolution.merges.size} merges in {Clock.monotonic() - start}")
+  Console.print("{shape}: {sizes}, {resolution.merges.size} merges in {middle - start}")
+  Console.print("  with {listed} pairs to review in {end - middle}")
   resolution
 }
 
@@ -251,4 +363,13 @@ fn main() {
   if not almost_enough(count) { fail Wrong { shape: "almost enough" } }
   if not many_relations(count) { fail Wrong { shape: "many relations" } }
   if not seesaw(count) { fail Wrong { shape: "seesaw" } }
+  for flag in [false, true] {
+    if not confirmed_chain(count, flag) { fail Wrong { shape: "confirmed chain" } }
+    if not many_blocked(count, flag) { fail Wrong { shape: "many blocked" } }
+    if not grown_publishers(count, flag) { fail Wrong { shape: "grown publishers" } }
+  }
+
+  if not many_near_misses(count) { fail Wrong { shape: "many near misses" } }
+  if not repeated_candidate(count) { fail Wrong { shape: "repeated candidate" } }
+  if not all_answered(count) { fail Wrong { shape: "all answered" } }
 }
