@@ -19,7 +19,7 @@ import ./core/harm
 import ./core/input
 import ./core/numbered { Numbered }
 import ./core/review { Review }
-import ./core/search
+import ./core/search { Outcome }
 
 pub type Score = input.Score
 pub type Record = input.Record
@@ -84,21 +84,18 @@ pub fn resolve(catalog: Catalog, options: Options = Options {}) -> Resolution fa
 
   input.check_options(options)
   numbered = Numbered(catalog)
-  outcome = search.run(catalog, numbered, options, confirmed.join_all(catalog, numbered))
-  proof harm.no_sure_pair_is_missed(outcome.merges, catalog, options)
-  proof harm.crowds_are_discounted(outcome.merges, catalog, options)
-  proof harm.overlap_is_needed(outcome.merges, catalog, options)
-  Review { near_misses, blocked } = if options.review_floor is some(floor) {
-    review.gather(catalog, numbered, floor, options.threshold, outcome)
-  } else {
-    Review {}
-  }
-
-  entity_by_record = entities.renumber(outcome.partition.entity_of)
-  forest = Forest(numbered.ids, outcome.merges)
-  proof explanation.sound_account_builds_up(outcome.merges, catalog, options)
-  proof chain.account_is_traceable(forest, numbered.ids, outcome.merges, catalog, options)
-  proof chain.joined_records_share_a_root(forest, numbered.ids, outcome.merges)
+  Outcome { merges, partition, history, neighbors } =
+    search.run(catalog, numbered, options, confirmed.join_all(catalog, numbered))
+  proof harm.no_sure_pair_is_missed(merges, catalog, options)
+  proof harm.crowds_are_discounted(merges, catalog, options)
+  proof harm.overlap_is_needed(merges, catalog, options)
+  Review { near_misses, blocked } =
+    review.gather(catalog, numbered, options, partition, history, neighbors)
+  entity_by_record = entities.renumber(partition.entity_of)
+  forest = Forest(numbered.ids, merges)
+  proof explanation.sound_account_builds_up(merges, catalog, options)
+  proof chain.account_is_traceable(forest, numbered.ids, merges, catalog, options)
+  proof chain.joined_records_share_a_root(forest, numbered.ids, merges)
   prove every a in 0..numbered.ids.size {
     every b in 0..numbered.ids.size {
       if entity_by_record[a] == entity_by_record[b] { forest.roots[a] == forest.roots[b] }
@@ -108,7 +105,7 @@ pub fn resolve(catalog: Catalog, options: Options = Options {}) -> Resolution fa
   Resolution {
     entities: entities.gather(catalog.records, entity_by_record),
     links: entities.relink(catalog.links, numbered.links, entity_by_record),
-    merges: outcome.merges,
+    merges,
     near_misses,
     blocked,
     ids: numbered.ids,

@@ -2,29 +2,33 @@
 // left, and scores each pair afresh, since a running score may be too high.
 import ./account { BlockedPair, NearMiss }
 import ./evidence
-import ./input { Catalog, Pair, Score }
-import ./neighbors { Shared, total_support }
+import ./history { History }
+import ./input { Catalog, Options, Pair, Score }
+import ./neighbors { Neighbors, Shared, total_support }
 import ./numbered { Numbered }
 import ./partition { Partition }
-import ./search { Outcome }
 
 pub data Review { near_misses: List<NearMiss> = [], blocked: List<BlockedPair> = [] }
 
 // A pair that belongs in the review, with the position of its best candidate.
 data Doubt { candidate: Size, ties: List<Shared>, score: Score, kept_apart_by: (Size, Size)? }
 
+// This takes the history and the neighbors, so that they're freed before the result is built.
 pub fn gather(
   catalog: Catalog,
   numbered: Numbered,
-  floor: Score,
-  threshold: Score,
-  outcome: Outcome,
+  options: Options,
+  partition: Partition,
+  take history: History,
+  take neighbors: Neighbors,
 ) -> Review {
-  var doubts = find_doubts(numbered, floor, threshold, outcome), review = Review {}
+  floor = options.review_floor else return Review {}
+  var doubts = find_doubts(numbered, floor, options.threshold, partition, neighbors)
+  var review = Review {}
   doubts.sort_by(doubt => (-doubt.score.units, doubt.candidate))
   for doubt in doubts {
     (candidate, score) = (catalog.candidates[doubt.candidate], doubt.score)
-    items = evidence.from_ties(doubt.ties, catalog, numbered, outcome.history)
+    items = evidence.from_ties(doubt.ties, catalog, numbered, history)
     if doubt.kept_apart_by is some((left, right)) {
       kept_apart_by = Pair { left: catalog.records[left].id, right: catalog.records[right].id }
       review.blocked.push(BlockedPair { candidate, evidence: items, score, kept_apart_by })
@@ -40,11 +44,11 @@ fn find_doubts(
   numbered: Numbered,
   floor: Score,
   threshold: Score,
-  outcome: Outcome,
+  partition: Partition,
+  neighbors: Neighbors,
 ) -> List<Doubt> {
-  Outcome { partition, neighbors, .. } = outcome
   var doubts = List<Doubt>()
-  for entity, partners in best_candidates(numbered, outcome) {
+  for entity, partners in best_candidates(numbered, neighbors, partition.entity_of) {
     joint = neighbors.joint_ties(entity, partners, partition.entity_of)
     for partner, candidate in partners {
       pair = numbered.candidates[candidate]
@@ -63,13 +67,16 @@ fn find_doubts(
 
 // Returns the best open candidate between each two entities, by the one that has fewer links and
 // then the other.
-fn best_candidates(numbered: Numbered, outcome: Outcome) -> Map<Size, Map<Size, Size>> {
-  entity_of = outcome.partition.entity_of
+fn best_candidates(
+  numbered: Numbered,
+  neighbors: Neighbors,
+  entity_of: [Size],
+) -> Map<Size, Map<Size, Size>> {
   var best = Map<Size, Map<Size, Size>>()
   for at in open_candidates(numbered, entity_of) {
     pair = numbered.candidates[at]
     (left, right) = (entity_of[pair.left], entity_of[pair.right])
-    entity = outcome.neighbors.less_linked(min(left, right), max(left, right))
+    entity = neighbors.less_linked(min(left, right), max(left, right))
     partner = if entity == left { right } else { left }
     edit rival = best.get_or_insert(entity, Map()).get_or_insert(partner, at)
     if pair.score > numbered.candidates[rival].score { rival = at }

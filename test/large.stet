@@ -291,7 +291,10 @@ fn grown_publishers(count: Int, is_confirmed: Bool) -> Bool {
       imprint = "p{n}-{other}"
       add(edit catalog, [imprint])
       pair(edit catalog, "p{n}", imprint, 1)
-      if is_confirmed { catalog.confirmed.push(Pair { left: "p{n}", right: imprint }) }
+      if is_confirmed {
+        catalog.confirmed.push(Pair { left: "p{n}", right: imprint })
+      }
+
       add_book(edit catalog, "b{n}-{other}", [imprint])
       if other >= n { continue }
       add_book(edit catalog, "bj{n}-{other}", [imprint, "p{other}-{n}"])
