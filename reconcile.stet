@@ -12,6 +12,7 @@ must be proved
 import ./core/account
 import ./core/audit
 import ./core/chain { Forest }
+import ./core/confirmation
 import ./core/confirmed
 import ./core/entities
 import ./core/explanation
@@ -67,12 +68,19 @@ pub type Resolution {
 pub fn resolve(catalog: Catalog, options: Options = Options {}) -> Resolution fails InputError {
   claim never panics
   claim terminates
-  claim succeeds == (catalog.is_well_formed() and options.is_well_formed())
-  claim if fails InputError(error) { catalog.has_fault(error) or options.has_fault(error) }
+  claim succeeds
+    == (catalog.is_well_formed()
+      and options.is_well_formed()
+      and confirmation.refuses_none(catalog))
+  claim if fails InputError(error) {
+    catalog.has_fault(error) or options.has_fault(error) or confirmation.has_fault(catalog, error)
+  }
+
   claim if succeeds { result.partitions(catalog.records) }
   claim if succeeds { result.knows_only(catalog) }
   claim if succeeds { result.keeps_kinds(catalog.records) }
   claim if succeeds { result.keeps_apart(catalog.distinct) }
+  claim if succeeds { result.keeps_together(catalog.confirmed) }
   claim if succeeds { result.keeps_links(catalog.links) }
   claim if succeeds { entities.are_combined(result.links) }
   claim if succeeds { result.follows_from_merges(catalog.records) }
@@ -86,6 +94,7 @@ pub fn resolve(catalog: Catalog, options: Options = Options {}) -> Resolution fa
   numbered = Numbered(catalog)
   Outcome { merges, partition, history, neighbors } =
     search.run(catalog, numbered, options, confirmed.join_all(catalog, numbered))
+  proof harm.confirmed_pairs_are_joined(merges, catalog, options)
   proof harm.no_sure_pair_is_missed(merges, catalog, options)
   proof harm.crowds_are_discounted(merges, catalog, options)
   proof harm.overlap_is_needed(merges, catalog, options)
@@ -172,6 +181,12 @@ pub spec fn Resolution.keeps_apart(self, distinct: [List<Text>]) -> Bool {
     every a in group {
       every b in group { a == b or @entity_of(a) != @entity_of(b) }
     }
+  }
+}
+
+pub spec fn Resolution.keeps_together(self, confirmed: [Pair]) -> Bool {
+  every pair in confirmed {
+    @entity_of(pair.left) is not none and @entity_of(pair.left) == @entity_of(pair.right)
   }
 }
 

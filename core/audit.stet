@@ -1,18 +1,34 @@
 // Says what makes an account sound. None of this runs.
 import ./account { Evidence, Merge, joins }
-import ./input { Candidate, Catalog, Options }
+import ./confirmation { merges_of }
+import ./input { Candidate, Catalog, Options, Pair }
 import ./scoring { Stage, far, near }
 
-// Each merge is justified by the catalog and the merges before it, and was the strongest one then.
+// The confirmed merges come first. Each other one is justified by the catalog and the merges before
+// it, and was the strongest one then.
 pub spec fn is_sound_account(merges: [Merge], catalog: Catalog, options: Options) -> Bool {
-  every at, merge in merges {
+  confirmed = merges_of(catalog.confirmed)
+  confirmed.size <= merges.size and every at, merge in merges {
     stage = Stage { catalog, options, merges: merges[..at] }
-    is_justified(merge, stage) and is_strongest(merge.candidate, stage)
+    if at < confirmed.size {
+      merge == confirmed[at] and is_confirmation(merge, stage)
+    } else {
+      is_justified(merge, stage) and is_strongest(merge.candidate, stage)
+    }
   }
+}
+
+pub spec fn is_confirmation(merge: Merge, stage: Stage) -> Bool {
+  Candidate { left, right, .. } = merge.candidate
+  merge.index == stage.merges.size
+    and merge.evidence.is_empty()
+    and stage.catalog.confirmed.has(Pair { left, right })
+    and not stage.joins(left, right)
 }
 
 pub spec fn is_justified(merge: Merge, stage: Stage) -> Bool {
   merge.index == stage.merges.size
+    and not merge.is_confirmed
     and stage.catalog.candidates.has(merge.candidate)
     and stage.may_merge(merge.candidate)
     and merge.score >= stage.options.threshold

@@ -1,6 +1,7 @@
 // Proves that what the scorer and the partition say about each candidate is what scoring.stet does.
 import ./audit { adds_up_to }
 import ./circles { holds_fall_short }
+import ./input { Pair }
 import ./mirror { following_mirrors, follows, is_in, mirrors, whole_support }
 import ./numbered { Numbered }
 import ./partition { Partition }
@@ -58,7 +59,7 @@ pub proof fn one_candidate(
   same_clashes(partition, numbered, stage, candidate.left, candidate.right, ends.left, ends.right)
 }
 
-proof fn same_clashes(
+pub proof fn same_clashes(
   partition: Partition,
   numbered: Numbered,
   stage: Stage,
@@ -73,6 +74,31 @@ proof fn same_clashes(
   require numbered.ids.position(left) == first, numbered.ids.position(right) == second
   claim stage.forbids(left, right)
     == partition.clashes(partition.entity_of[first], partition.entity_of[second])
+}
+
+// The records that the partition says keep two entities apart are the ones that the catalog does.
+pub proof fn same_rivals(
+  partition: Partition,
+  numbered: Numbered,
+  stage: Stage,
+  pair: Pair,
+  a: Size,
+  b: Size,
+) {
+  spec records = stage.catalog.records
+
+  require numbered.stands_for(stage.catalog),
+    adds_up_to(stage.merges, numbered.ids, partition.entity_of)
+  require partition.distinct == numbered.distinct
+  require numbered.ids.position(pair.left) is some(first)
+    and numbered.ids.position(pair.right) is some(second)
+    and partition.is_kept_apart_by(a, b, partition.entity_of[first], partition.entity_of[second])
+
+  claim stage.is_kept_apart_by(
+    Pair { left: records[a].id, right: records[b].id },
+    pair.left,
+    pair.right,
+  )
 }
 
 // A candidate that may merge is one that the scorer still considers, and at no lower a score.

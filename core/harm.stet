@@ -1,7 +1,9 @@
 // Things that a user would never want, whatever the formula for a score is. They're worded
 // without it, so a slip in scoring.stet that the search shared would still break one of them.
-import ./account { Direction, Evidence, Merge, joining_is_an_equivalence }
+import ./account { Direction, Evidence, Merge, joining_is_an_equivalence, joins }
 import ./audit { is_finished, is_sound_account, is_true_item }
+import ./confirmation { merges_join_their_pairs, merges_of }
+import ./explanation { more_merges_join_more }
 import ./input { Candidate, Catalog, Link, Options }
 import ./scoring { Stage, far, near }
 
@@ -97,6 +99,14 @@ pub spec fn is_alongside(other: Link, link: Link, direction: Direction, stage: S
   other.relation == link.relation
     and stage.joins(near(other, direction), near(link, direction))
     and not stage.joins(other.from, other.to)
+}
+
+pub proof fn confirmed_pairs_are_joined(merges: [Merge], catalog: Catalog, options: Options) {
+  require is_sound_account(merges, catalog, options)
+  claim every pair in catalog.confirmed { joins(merges, pair.left, pair.right) }
+
+  merges_join_their_pairs(catalog.confirmed)
+  more_merges_join_more(merges_of(catalog.confirmed), merges)
 }
 
 pub proof fn no_sure_pair_is_missed(merges: [Merge], catalog: Catalog, options: Options) {

@@ -100,26 +100,39 @@ pub fn Partition.join(edit self, kept: Size, absorbed: Size) {
   @members[kept].extend(moved)
 
   marks = replace(edit @marks[absorbed], Map())
-  for mark, record in marks { @marks[kept][mark] = record }
+  add_marks(edit @marks[kept], marks)
+}
+
+fn add_marks(edit marks: Map<Size, Size>, added: Map<Size, Size>) {
+  claim every mark: Size {
+    marks.get(mark) == if added.has(mark) { added.get(mark) } else { (old marks).get(mark) }
+  }
+
+  for mark, record in added { marks[mark] = record }
 }
 
 // Returns a record of each entity, from the earliest distinct list that has both. One entity can be
 // in very many lists, so this goes through those of the other.
 pub fn Partition.kept_apart_by(self, left: Size, right: Size) -> (Size, Size)? {
   proved require left < @kinds.size and right < @kinds.size
-
-  (fewer, more) = if @marks[left].size <= @marks[right].size {
-    (left, right)
-  } else {
-    (right, left)
+  claim match result {
+    some((a, b)) => @is_kept_apart_by(a, b, left, right)
+    none => every group in @distinct { not @spans(group, left, right) }
   }
 
-  var earliest: Size? = none
-  for mark, _ in @marks[fewer] {
-    if @marks[more].has(mark) { earliest = min(earliest else mark, mark) }
+  ours = @marks[left]
+  theirs = @marks[right]
+  fewer = if ours.size <= theirs.size { ours } else { theirs }
+  both = fewer.keys().filter(mark => ours.has(mark) and theirs.has(mark))
+  prove every mark, group in @distinct {
+    if @spans(group, left, right) { both.has(mark) }
   }
 
-  (@marks[left][try earliest], @marks[right][try earliest])
+  earliest = try both.min()
+  prove ours.has(earliest) and theirs.has(earliest) and earliest < @distinct.size
+  prove @distinct[earliest].has(ours[earliest]) and @distinct[earliest].has(theirs[earliest])
+  prove every earlier in 0..earliest { not @spans(@distinct[earlier], left, right) }
+  (ours[earliest], theirs[earliest])
 }
 
 // How much work it is to absorb this entity.
@@ -131,8 +144,21 @@ pub fn Partition.bulk(self, entity: Size) -> Int {
 
 // Whether two entities are of different kinds, or have records that were declared distinct.
 pub spec fn Partition.clashes(self, a: Size, b: Size) -> Bool {
-  @kinds.get(a) != @kinds.get(b)
-    or any group in @distinct { @has_one_of(a, group) and @has_one_of(b, group) }
+  @kinds.get(a) != @kinds.get(b) or any group in @distinct { @spans(group, a, b) }
+}
+
+// Whether a is in the left entity and b in the right one, and the earliest list to span them has
+// both.
+pub spec fn Partition.is_kept_apart_by(self, a: Size, b: Size, left: Size, right: Size) -> Bool {
+  @entity_of.get(a) == left and @entity_of.get(b) == right and any mark, group in @distinct {
+    group.has(a)
+      and group.has(b)
+      and every earlier in 0..mark { not @spans(@distinct[earlier], left, right) }
+  }
+}
+
+pub spec fn Partition.spans(self, group: [Size], a: Size, b: Size) -> Bool {
+  @has_one_of(a, group) and @has_one_of(b, group)
 }
 
 pub spec fn Partition.has_one_of(self, entity: Size, records: [Size]) -> Bool {

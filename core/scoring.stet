@@ -1,7 +1,7 @@
 // Says what a pair scores, in terms of the input and a list of merges alone. None of this runs.
 // It's what the search's running scores are proved against, so it mustn't share their code.
 import ./account { Direction, Merge, joins }
-import ./input { Candidate, Catalog, Link, Options }
+import ./input { Candidate, Catalog, Link, Options, Pair }
 
 // The input, and the merges that have been made so far.
 pub spec data Stage { catalog: Catalog, options: Options, merges: List<Merge> }
@@ -121,7 +121,22 @@ pub spec fn Stage.may_merge(self, candidate: Candidate) -> Bool {
 }
 
 pub spec fn Stage.forbids(self, left: Text, right: Text) -> Bool {
-  @catalog.differ_in_kind(left, right) or any group in @catalog.distinct {
-    (any id in group { @joins(id, left) }) and (any id in group { @joins(id, right) })
-  }
+  @catalog.differ_in_kind(left, right)
+    or any group in @catalog.distinct { @spans(group, left, right) }
+}
+
+// Whether these records are in the left entity and the right one, and in the earliest distinct list
+// that has a record of each.
+pub spec fn Stage.is_kept_apart_by(self, records: Pair, left: Text, right: Text) -> Bool {
+  @joins(records.left, left)
+    and @joins(records.right, right)
+    and any at, group in @catalog.distinct {
+      group.has(records.left)
+        and group.has(records.right)
+        and every earlier in 0..at { not @spans(@catalog.distinct[earlier], left, right) }
+    }
+}
+
+pub spec fn Stage.spans(self, group: [Text], left: Text, right: Text) -> Bool {
+  (any id in group { @joins(id, left) }) and (any id in group { @joins(id, right) })
 }

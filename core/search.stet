@@ -1,10 +1,9 @@
 // Merges the strongest pair, again and again, until none qualifies.
 import ./account { Merge }
-import ./audit {
-  adds_up_to, is_finished, is_sound_account, is_strongest, one_more_merge, one_more_sound_merge,
-}
+import ./audit { is_finished, is_sound_account, is_strongest, one_more_merge, one_more_sound_merge }
 import ./choice { closes_only_clashes, is_in_step, none_is_overlooked, one_candidate }
-import ./confirmed { Progress }
+import ./confirmation { merges_join_their_pairs, merges_of }
+import ./confirmed { Progress, is_up_to_date }
 import ./evidence { earlier_merges_are_right, links_meet, remembers, ties_are_true }
 import ./history { History }
 import ./input { Catalog, Options }
@@ -30,13 +29,15 @@ pub fn run(
   proved require numbered.stands_for(catalog)
     and catalog.is_well_formed()
     and options.is_well_formed()
-  claim result.partition.kinds == numbered.kinds and result.partition.distinct == numbered.distinct
-  claim adds_up_to(result.merges, numbered.ids, result.partition.entity_of)
+  proved require start.merges == merges_of(catalog.confirmed)
+  proved require is_up_to_date(start.merges, start.partition, start.history, numbered)
+  claim is_up_to_date(result.merges, result.partition, result.history, numbered)
   claim is_sound_account(result.merges, catalog, options)
   claim is_finished(result.merges, catalog, options)
 
   var merges = take start.merges, partition = take start.partition, history = take start.history
   var scorer = Scorer(numbered, options, partition)
+  proof merges_join_their_pairs(catalog.confirmed)
   loop {
     invariant is_in_step(scorer, partition, numbered, Stage { catalog, options, merges })
 
