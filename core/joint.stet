@@ -11,14 +11,39 @@ pub fn Neighbors.joint_ties(
   entity_of: [Size],
 ) -> Map<Size, List<Tie>> {
   proved require entity_of == @entity_of and entity < entity_of.size
+  claim every partner, _ in partners { @are_joint(ties_with(result, partner), entity, partner) }
 
   var joint = Map<Size, List<Tie>>()
-  for arm in @arms[entity] {
+  spec var added = List<Tie>()
+  for at, arm in @arms[entity] {
+    invariant every partner, _ in partners {
+      ties_with(joint, partner) == added.filter(tie => @circles.link_of(tie, partner) is not none)
+    }
+
+    invariant added.all_distinct(tie => tie)
+    invariant every tie: Tie {
+      added.has(tie)
+        == (@circles.link_of(tie, entity) is some(link)
+          and @arms[entity][..at].has(Arm { link, direction: tie.direction }))
+    }
+
     tie = tie_of(@links, entity_of, arm)
     circle = @circles.by_tie.get(tie) else continue
 
     // Several links can make the same tie, and it only counts once.
-    if circle.members.get(entity) == arm.link { add_tie(edit joint, tie, circle.members, partners) }
+    if circle.members.get(entity) != arm.link { continue }
+
+    add_tie(edit joint, tie, circle.members, partners)
+    spec added = added + [tie]
+  }
+
+  prove every tie: Tie {
+    added.has(tie) == (@circles.link_of(tie, entity) is not none)
+  } by {
+    if @circles.link_of(tie, entity) is some(link) {
+      prove makes(@links, entity_of, link, tie, entity)
+      prove is_listed(@arms, @links, entity_of, Arm { link, direction: tie.direction })
+    }
   }
 
   joint
@@ -30,8 +55,20 @@ fn add_tie(
   members: Map<Size, Size>,
   partners: Map<Size, Size>,
 ) {
+  claim every other: Size {
+    was = ties_with(old joint, other)
+    ties_with(joint, other)
+      == if partners.has(other) and members.has(other) { was + [tie] } else { was }
+  }
+
   fewer = if partners.size <= members.size { partners } else { members }
   for other, _ in fewer {
+    invariant every done: Size {
+      was = ties_with(old joint, done)
+      is_added = partners.has(done) and members.has(done) and not _rest.has(done)
+      ties_with(joint, done) == if is_added { was + [tie] } else { was }
+    }
+
     if partners.has(other) and members.has(other) { joint.get_or_insert(other, []).push(tie) }
   }
 }
@@ -39,15 +76,43 @@ fn add_tie(
 // Given all of a pair's joint ties, returns those that support it, in the order of the left
 // entity's links.
 pub fn Neighbors.supporting(self, left: Size, right: Size, joint: [Tie]) -> List<Shared> {
+  proved require @are_joint(joint, left, right)
+  claim @truly_support(result, left, right)
+
   var counts = Map<Way, Int>()
-  for tie in joint { counts.increment(tie.way()) }
+  for at, tie in joint {
+    invariant every way: Way {
+      (counts.get(way) else 0) == joint[..at].count(done => done.way() == way)
+    }
+
+    counts.increment(tie.way())
+  }
+
+  prove every tie in joint {
+    counts.get(tie.way()) == @circles.shared_count(left, right, tie.way())
+  } by {
+    joint_ties_are_counted(self, joint, left, right, tie.way())
+  }
 
   var found = List<Shared>()
-  for tie in joint {
-    circle = @circles.by_tie[tie]
-    if circle.support == 0 or counts[tie.way()] < @circles.needed(left, right, tie.way()) {
-      continue
+  for at, tie in joint {
+    invariant every item in found {
+      @shows(item, left, right)
+        and not @circles.falls_short(left, right, @tie_behind(item).way())
+        and joint[..at].has(@tie_behind(item))
     }
+
+    invariant found.all_distinct(item => (item.left_link, item.direction))
+    invariant found.sum(item => item.support.units)
+      == joint[..at].sum(done => @true_share(done, left, right))
+
+    prove @circles.link_of(tie, left) is some(link) and makes(@links, @entity_of, link, tie, left)
+    prove @circles.link_of(tie, right) is not none
+    proof holds_fall_short(@circles, left, right)
+    circle = @circles.by_tie[tie]
+    is_short = counts[tie.way()] < @circles.needed(left, right, tie.way())
+    prove is_short == @circles.falls_short(left, right, tie.way())
+    if circle.support == 0 or is_short { continue }
 
     found.push(Shared {
       left_link: circle.members[left],
@@ -58,6 +123,84 @@ pub fn Neighbors.supporting(self, left: Size, right: Size, joint: [Tie]) -> List
     })
   }
 
+  proof joint_ties_add_up(self, joint, left, right)
   found.sort_by(item => item.left_link)
   found
+}
+
+pub spec fn ties_with(joint: Map<Size, List<Tie>>, partner: Size) -> [Tie] {
+  joint.get(partner) else []
+}
+
+// Whether these are the ties that both entities have, each once.
+pub spec fn Neighbors.are_joint(self, ties: [Tie], a: Size, b: Size) -> Bool {
+  ties.all_distinct(tie => tie) and every tie: Tie {
+    ties.has(tie) == (@circles.link_of(tie, a) is not none and @circles.link_of(tie, b) is not none)
+  }
+}
+
+// Whether each item is true and counts once, and they add up to the pair's true support.
+pub spec fn Neighbors.truly_support(self, ties: [Shared], left: Size, right: Size) -> Bool {
+  (every item in ties {
+    @shows(item, left, right) and not @circles.falls_short(left, right, @tie_behind(item).way())
+  })
+    and ties.all_distinct(item => (item.left_link, item.direction))
+    and ties.sum(item => item.support.units) == @circles.true_support(left, right)
+}
+
+// What a joint tie adds to a pair's true score, in a Score's units.
+spec fn Neighbors.true_share(self, tie: Tie, a: Size, b: Size) -> Int {
+  if @circles.falls_short(a, b, tie.way()) {
+    0
+  } else {
+    @circles.by_tie.get(tie)?.support.units else 0
+  }
+}
+
+proof fn joint_ties_are_counted(neighbors: Neighbors, joint: [Tie], a: Size, b: Size, way: Way) {
+  spec circles = neighbors.circles
+
+  require neighbors.are_joint(joint, a, b)
+
+  claim joint.count(tie => tie.way() == way) == circles.shared_count(a, b, way)
+
+  prove every tie in joint {
+    circles.link_of(tie, a) is not none and circles.link_of(tie, b) is not none
+  }
+
+  prove every tie, circle in circles.by_tie {
+    if circle.members.has(a) and circle.members.has(b) { joint.has(tie) }
+  }
+
+  matched_sums(
+    joint,
+    circles.by_tie.entry_list(),
+    tie => Int(tie.way() == way),
+    entry => Int(is_joint(entry, a, b, way)),
+    tie => circles.by_tie.position(tie) else -1,
+  )
+}
+
+proof fn joint_ties_add_up(neighbors: Neighbors, joint: [Tie], a: Size, b: Size) {
+  spec circles = neighbors.circles
+
+  require neighbors.are_joint(joint, a, b)
+
+  claim joint.sum(tie => neighbors.true_share(tie, a, b)) == circles.true_support(a, b)
+
+  prove every tie in joint {
+    circles.link_of(tie, a) is not none and circles.link_of(tie, b) is not none
+  }
+
+  prove every tie, circle in circles.by_tie {
+    if circle.members.has(a) and circle.members.has(b) { joint.has(tie) }
+  }
+
+  matched_sums(
+    joint,
+    circles.by_tie.entry_list(),
+    tie => neighbors.true_share(tie, a, b),
+    entry => circles.true_part(entry, a, b),
+    tie => circles.by_tie.position(tie) else -1,
+  )
 }

@@ -4,7 +4,9 @@
 part joint
 
 import ./account { Direction }
-import ./circles { Circle, Circles, Tie, holds_fall_short, support_is_bounded, unheld_support }
+import ./circles {
+  Circle, Circles, Tie, holds_fall_short, is_joint, support_is_bounded, unheld_support,
+}
 import ./holds { Way }
 import ./input { Score }
 import ./numbered { Link }
