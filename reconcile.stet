@@ -14,12 +14,14 @@ import ./core/audit
 import ./core/chain { Forest }
 import ./core/confirmation
 import ./core/confirmed
+import ./core/doubts
 import ./core/entities
 import ./core/explanation
 import ./core/harm
 import ./core/input
 import ./core/numbered { Numbered }
 import ./core/review { Review }
+import ./core/scoring { Stage }
 import ./core/search { Outcome }
 
 pub type Score = input.Score
@@ -89,6 +91,13 @@ pub fn resolve(catalog: Catalog, options: Options = Options {}) -> Resolution fa
   claim if succeeds { harm.misses_no_sure_pair(result.merges, catalog, options) }
   claim if succeeds { harm.discounts_crowds(result.merges, catalog, options) }
   claim if succeeds { harm.needs_overlap(result.merges, catalog, options) }
+  claim if succeeds {
+    doubts.are_the_lists(result.near_misses, result.blocked, Stage {
+      catalog,
+      options,
+      merges: result.merges,
+    })
+  }
 
   input.check_options(options)
   numbered = Numbered(catalog)
@@ -99,7 +108,7 @@ pub fn resolve(catalog: Catalog, options: Options = Options {}) -> Resolution fa
   proof harm.crowds_are_discounted(merges, catalog, options)
   proof harm.overlap_is_needed(merges, catalog, options)
   Review { near_misses, blocked } =
-    review.gather(catalog, numbered, options, partition, history, neighbors)
+    review.gather(catalog, numbered, options, partition, history, neighbors, proof_only(merges))
   entity_by_record = entities.renumber(partition.entity_of)
   forest = Forest(numbered.ids, merges)
   proof explanation.sound_account_builds_up(merges, catalog, options)

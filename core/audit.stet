@@ -1,7 +1,7 @@
 // Says what makes an account sound. None of this runs.
 import ./account { Evidence, Merge, joins }
 import ./confirmation { merges_of }
-import ./input { Candidate, Catalog, Options, Pair }
+import ./input { Candidate, Catalog, Options, Pair, Score }
 import ./scoring { Stage, far, near }
 
 // The confirmed merges come first. Each other one is justified by the catalog and the merges before
@@ -32,11 +32,20 @@ pub spec fn is_justified(merge: Merge, stage: Stage) -> Bool {
     and stage.catalog.candidates.has(merge.candidate)
     and stage.may_merge(merge.candidate)
     and merge.score >= stage.options.threshold
-    and merge.score.units == stage.score_of(merge.candidate)
-    and merge.score.units
-      == merge.candidate.score.units + merge.evidence.sum(item => item.support.units)
-    and is_true_evidence(merge.evidence, merge.candidate, stage)
-    and every item in merge.evidence { names_earlier_merge(item, stage.merges) }
+    and has_true_score(merge.candidate, merge.evidence, merge.score, stage)
+}
+
+// The score is what the formula gives, and is the starting score plus true evidence.
+pub spec fn has_true_score(
+  candidate: Candidate,
+  evidence: [Evidence],
+  score: Score,
+  stage: Stage,
+) -> Bool {
+  score.units == stage.score_of(candidate)
+    and score.units == candidate.score.units + evidence.sum(item => item.support.units)
+    and is_true_evidence(evidence, candidate, stage)
+    and every item in evidence { names_earlier_merge(item, stage.merges) }
 }
 
 // No candidate that may merge scores more, and no earlier one scores as much.

@@ -413,6 +413,8 @@ pub spec fn is_joined(before: [Size], after: [Size], kept: Size, absorbed: Size)
     }
 }
 
+pub spec fn Neighbors.link_count(self, entity: Size) -> Int { @arms.get(entity)?.size else 0 }
+
 pub spec fn Neighbors.tie_behind(self, item: Shared) -> Tie {
   tie_made(@links, @entity_of, Arm { link: item.left_link, direction: item.direction })
 }

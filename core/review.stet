@@ -1,12 +1,29 @@
 // Finds the pairs of final entities that a person should look at. It only reads what the search
 // left, and scores each pair afresh, since a running score may be too high.
-import ./account { BlockedPair, NearMiss }
-import ./evidence
+
+part review_proofs
+
+import ./account { BlockedPair, Evidence, Merge, NearMiss }
+import ./audit { has_true_score }
+import ./choice { same_clashes, same_rivals }
+import ./circles { Tie }
+import ./confirmed { is_up_to_date }
+import ./doubts {
+  are_the_blocked, are_the_near_misses, belongs, have_same_entities, is_best, is_open, lists_just,
+  outranks, position,
+}
+import ./evidence {
+  describes, earlier_merges_are_right, has_joining_merge, links_meet, remembers, ties_are_true,
+}
 import ./history { History }
-import ./input { Catalog, Options, Pair, Score }
-import ./neighbors { Neighbors, Shared, total_support }
+import ./holds { Way }
+import ./input { Candidate, Catalog, Options, Pair, Score }
+import ./mirror { following_mirrors, follows, is_in, mirrors, whole_support }
+import ./neighbors { Neighbors, Shared, ties_with, total_support }
 import ./numbered { Numbered }
+import ./pairs { is_same_pair }
 import ./partition { Partition }
+import ./scoring { Stage }
 
 pub data Review { near_misses: List<NearMiss> = [], blocked: List<BlockedPair> = [] }
 
@@ -21,23 +38,106 @@ pub fn gather(
   partition: Partition,
   take history: History,
   take neighbors: Neighbors,
+  merges: ProofOnly<List<Merge>>,
 ) -> Review {
+  spec stage = Stage { catalog, options, merges }
+  proved require catalog.is_well_formed() and is_up_to_date(merges, partition, history, numbered)
+  proved require follows(neighbors, numbered, stage) and neighbors.entity_of == partition.entity_of
+  claim doubts.are_the_lists(result.near_misses, result.blocked, stage)
+
   floor = options.review_floor else return Review {}
-  var doubts = find_doubts(numbered, floor, options.threshold, partition, neighbors)
+  spec end = End { numbered, partition, neighbors }
+  prove end.stands_for(stage)
+  found = find_doubts(numbered, floor, options.threshold, partition, neighbors)
+  (allowed, refused) = (ranked(found, false), ranked(found, true))
+  proof is_one_list(end, found, allowed, false, floor, options.threshold)
+  proof is_one_list(end, found, refused, true, floor, options.threshold)
+
   var review = Review {}
-  doubts.sort_by(doubt => (-doubt.score.units, doubt.candidate))
-  for doubt in doubts {
-    (candidate, score) = (catalog.candidates[doubt.candidate], doubt.score)
-    items = evidence.from_ties(doubt.ties, catalog, numbered, history)
-    if doubt.kept_apart_by is some((left, right)) {
-      kept_apart_by = Pair { left: catalog.records[left].id, right: catalog.records[right].id }
-      review.blocked.push(BlockedPair { candidate, evidence: items, score, kept_apart_by })
-    } else {
-      review.near_misses.push(NearMiss { candidate, evidence: items, score })
+  for at, doubt in allowed {
+    invariant review.near_misses.size == at
+    invariant every done, miss in review.near_misses {
+      catalog.candidates.get(allowed[done].candidate) == miss.candidate
+        and has_true_score(miss.candidate, miss.evidence, miss.score, stage)
     }
+
+    proof links_meet(
+      neighbors,
+      history,
+      end.left_of(doubt.candidate),
+      end.right_of(doubt.candidate),
+      doubt.ties,
+    )
+    items = evidence.from_ties(doubt.ties, catalog, numbered, history)
+    proof same_score(end, stage, history, doubt, items)
+    review.near_misses.push(NearMiss {
+      candidate: catalog.candidates[doubt.candidate],
+      evidence: items,
+      score: doubt.score,
+    })
   }
 
+  proof same_list(end, stage, allowed, review.near_misses.map(miss => miss.candidate), false, floor)
+  prove are_the_near_misses(review.near_misses, floor, stage)
+  for at, doubt in refused {
+    invariant review.blocked.size == at
+    invariant every done, pair in review.blocked {
+      catalog.candidates.get(refused[done].candidate) == pair.candidate
+        and has_true_score(pair.candidate, pair.evidence, pair.score, stage)
+        and stage.is_kept_apart_by(pair.kept_apart_by, pair.candidate.left, pair.candidate.right)
+    }
+
+    proof links_meet(
+      neighbors,
+      history,
+      end.left_of(doubt.candidate),
+      end.right_of(doubt.candidate),
+      doubt.ties,
+    )
+    items = evidence.from_ties(doubt.ties, catalog, numbered, history)
+    proof same_score(end, stage, history, doubt, items)
+    candidate = catalog.candidates[doubt.candidate]
+    (left, right) = doubt.kept_apart_by else never
+    proof same_rivals(
+      partition,
+      numbered,
+      stage,
+      Pair { left: candidate.left, right: candidate.right },
+      left,
+      right,
+    )
+    kept_apart_by = Pair { left: catalog.records[left].id, right: catalog.records[right].id }
+    review.blocked.push(BlockedPair {
+      candidate,
+      evidence: items,
+      score: doubt.score,
+      kept_apart_by,
+    })
+  }
+
+  proof same_list(
+    end,
+    stage,
+    refused,
+    review.blocked.map(pair => pair.candidate),
+    true,
+    options.threshold,
+  )
+  prove are_the_blocked(review.blocked, stage)
   review
+}
+
+// Returns the doubts that are blocked, or those that aren't, with the strongest first.
+fn ranked(found: [Doubt], is_blocked: Bool) -> List<Doubt> {
+  proved require found.all_distinct(doubt => doubt.candidate)
+    and every doubt in found { doubt.score >= 0 }
+  claim is_ranked(result) and is_selection(result, found, is_blocked)
+
+  var chosen = found.filter(doubt => (doubt.kept_apart_by is not none) == is_blocked)
+  prove chosen.all_distinct(doubt => doubt.candidate)
+  chosen.sort_by(doubt => (-doubt.score.units, doubt.candidate))
+  prove chosen.all_distinct(doubt => doubt.candidate)
+  chosen
 }
 
 fn find_doubts(
@@ -47,39 +147,108 @@ fn find_doubts(
   partition: Partition,
   neighbors: Neighbors,
 ) -> List<Doubt> {
-  var doubts = List<Doubt>()
-  for entity, partners in best_candidates(numbered, neighbors, partition.entity_of) {
+  spec end = End { numbered, partition, neighbors }
+  proved require end.is_sound()
+  claim end.are_true(result, floor, threshold) and end.are_all(result, floor, threshold)
+
+  best = best_candidates(numbered, partition, neighbors)
+  var found = List<Doubt>()
+  spec var judged = List<Size>()
+  for entity, partners in best {
+    invariant end.are_true(found, floor, threshold) and end.cover(found, judged, floor, threshold)
+    invariant every a: Size {
+      every b: Size {
+        if filed(best, a, b) is some(at) { judged.has(at) == not _rest.has(a) }
+      }
+    }
+
+    spec earlier = judged
     joint = neighbors.joint_ties(entity, partners, partition.entity_of)
     for partner, candidate in partners {
-      pair = numbered.candidates[candidate]
-      (left, right) = (partition.entity_of[pair.left], partition.entity_of[pair.right])
-      ties = neighbors.supporting(left, right, joint.get(partner) else [])
-      score = pair.score + total_support(ties)
-      kept_apart_by = partition.kept_apart_by(left, right)
-      if score >= if kept_apart_by is none { floor } else { threshold } {
-        doubts.push(Doubt { candidate, ties, score, kept_apart_by })
+      invariant end.are_true(found, floor, threshold) and end.cover(found, judged, floor, threshold)
+      invariant every a: Size {
+        every b: Size {
+          if filed(best, a, b) is some(at) {
+            judged.has(at) == if a == entity { not _rest.has(b) } else { earlier.has(at) }
+          }
+        }
       }
+
+      prove filed(best, entity, partner) == candidate
+      prove neighbors.are_joint(
+        ties_with(joint, partner),
+        end.left_of(candidate),
+        end.right_of(candidate),
+      )
+      doubt = judge(candidate, joint.get(partner) else [], numbered, partition, neighbors)
+      if doubt.score >= if doubt.kept_apart_by is none { floor } else { threshold } {
+        found.push(doubt)
+      }
+
+      spec judged = judged + [candidate]
     }
   }
 
-  doubts
+  proof best_ones_are_enough(end, best, found, judged, floor, threshold)
+  found
+}
+
+fn judge(
+  candidate: Size,
+  joint: [Tie],
+  numbered: Numbered,
+  partition: Partition,
+  neighbors: Neighbors,
+) -> Doubt {
+  spec end = End { numbered, partition, neighbors }
+  proved require end.is_sound() and end.is_best(candidate)
+  proved require neighbors.are_joint(joint, end.left_of(candidate), end.right_of(candidate))
+  claim result.candidate == candidate and end.is_true(result)
+
+  pair = numbered.candidates[candidate]
+  (left, right) = (partition.entity_of[pair.left], partition.entity_of[pair.right])
+  ties = neighbors.supporting(left, right, joint)
+  score = pair.score + total_support(ties)
+  Doubt { candidate, ties, score, kept_apart_by: partition.kept_apart_by(left, right) }
 }
 
 // Returns the best open candidate between each two entities, by the one that has fewer links and
 // then the other.
 fn best_candidates(
   numbered: Numbered,
+  partition: Partition,
   neighbors: Neighbors,
-  entity_of: [Size],
 ) -> Map<Size, Map<Size, Size>> {
+  spec end = End { numbered, partition, neighbors }
+  proved require end.is_sound()
+  claim end.has_best(result)
+
+  open = open_candidates(numbered, partition.entity_of)
+  prove every at: Size { open.has(at) == end.is_open(at) }
   var best = Map<Size, Map<Size, Size>>()
-  for at in open_candidates(numbered, entity_of) {
+  for done, at in open {
+    invariant end.has_filed(best, open[..done])
+
     pair = numbered.candidates[at]
-    (left, right) = (entity_of[pair.left], entity_of[pair.right])
+    (left, right) = (partition.entity_of[pair.left], partition.entity_of[pair.right])
     entity = neighbors.less_linked(min(left, right), max(left, right))
     partner = if entity == left { right } else { left }
-    edit rival = best.get_or_insert(entity, Map()).get_or_insert(partner, at)
-    if pair.score > numbered.candidates[rival].score { rival = at }
+    prove end.is_open(at) and end.is_filed(entity, partner) and end.is_between(at, entity, partner)
+    spec before = best
+    edit partners = best.get_or_insert(entity, Map())
+    if partners.get(partner) is some(rival) {
+      prove filed(before, entity, partner) == rival
+      rival_score = numbered.candidates[rival].score
+      if rival_score > pair.score or (rival_score == pair.score and rival <= at) { continue }
+    }
+
+    partners[partner] = at
+    prove every a: Size {
+      every b: Size {
+        filed(best, a, b)
+          == if a == entity and b == partner { some(at) } else { filed(before, a, b) }
+      }
+    }
   }
 
   best
@@ -88,21 +257,32 @@ fn best_candidates(
 // Returns the candidates that lie between two entities of one kind, unless their own two records
 // are in one distinct list.
 fn open_candidates(numbered: Numbered, entity_of: [Size]) -> List<Size> {
+  proved require numbered.is_in_range() and entity_of.size == numbered.kinds.size
+  proved require every group in numbered.distinct {
+    every record in group { record < numbered.kinds.size }
+  }
+
+  claim every at: Size { result.has(at) == is_open_at(numbered, entity_of, at) }
+
   unmerged = Partition(numbered.kinds, numbered.distinct)
 
   // Two records may be in very many lists, and be a candidate very many times.
-  var answered = Map<(Size, Size), Bool>(), open = List<Size>()
+  var answers = Map<(Size, Size), Bool>(), open = List<Size>()
   for at, pair in numbered.candidates {
+    invariant every (a, b), answer in answers { answer == is_answered(numbered, a, b) }
+    invariant every other: Size {
+      open.has(other) == (other < at and is_open_at(numbered, entity_of, other))
+    }
+
     (left, right) = (pair.left, pair.right)
     if entity_of[left] == entity_of[right] or numbered.kinds[left] != numbered.kinds[right] {
       continue
     }
 
-    is_answered = answered.get_or_insert_by(
-      (left, right),
-      () => unmerged.kept_apart_by(left, right) is not none,
-    )
-    if not is_answered { open.push(at) }
+    answer = answers.get((left, right)) else (unmerged.kept_apart_by(left, right) is not none)
+    prove answer == is_answered(numbered, left, right)
+    answers[(left, right)] = answer
+    if not answer { open.push(at) }
   }
 
   open

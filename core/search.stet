@@ -7,6 +7,7 @@ import ./confirmed { Progress, is_up_to_date }
 import ./evidence { earlier_merges_are_right, links_meet, remembers, ties_are_true }
 import ./history { History }
 import ./input { Catalog, Options }
+import ./mirror { follows }
 import ./neighbors { Neighbors, circles_are_mutual, score_is_true }
 import ./numbered { Numbered }
 import ./partition { Partition }
@@ -32,6 +33,8 @@ pub fn run(
   proved require start.merges == merges_of(catalog.confirmed)
   proved require is_up_to_date(start.merges, start.partition, start.history, numbered)
   claim is_up_to_date(result.merges, result.partition, result.history, numbered)
+  claim follows(result.neighbors, numbered, Stage { catalog, options, merges: result.merges })
+  claim result.neighbors.entity_of == result.partition.entity_of
   claim is_sound_account(result.merges, catalog, options)
   claim is_finished(result.merges, catalog, options)
 

@@ -1,0 +1,388 @@
+// Proves that what the review finds in numbers is what doubts.stet asks for.
+
+part of review
+
+// The final entities, in numbers.
+spec data End { numbered: Numbered, partition: Partition, neighbors: Neighbors }
+
+spec fn End.is_sound(self) -> Bool {
+  @numbered.is_in_range()
+    and @partition.kinds == @numbered.kinds
+    and @partition.distinct == @numbered.distinct
+    and @neighbors.entity_of == @partition.entity_of
+}
+
+spec fn End.stands_for(self, stage: Stage) -> Bool {
+  @is_sound() and follows(@neighbors, @numbered, stage)
+}
+
+// The entities that a candidate's records are in.
+spec fn End.left_of(self, at: Size) -> Size {
+  @partition.entity_of.get(@numbered.candidates.get(at)?.left else 0) else 0
+}
+
+spec fn End.right_of(self, at: Size) -> Size {
+  @partition.entity_of.get(@numbered.candidates.get(at)?.right else 0) else 0
+}
+
+spec fn End.start_of(self, at: Size) -> Int { @numbered.candidates.get(at)?.score.units else 0 }
+
+spec fn End.score_of(self, at: Size) -> Int {
+  @start_of(at) + @neighbors.circles.true_support(@left_of(at), @right_of(at))
+}
+
+spec fn End.is_open(self, at: Size) -> Bool { is_open_at(@numbered, @partition.entity_of, at) }
+
+spec fn is_open_at(numbered: Numbered, entity_of: [Size], at: Size) -> Bool {
+  numbered.candidates.get(at) is some(pair)
+    and entity_of.get(pair.left) != entity_of.get(pair.right)
+    and numbered.kinds.get(pair.left) == numbered.kinds.get(pair.right)
+    and not is_answered(numbered, pair.left, pair.right)
+}
+
+spec fn is_answered(numbered: Numbered, left: Size, right: Size) -> Bool {
+  any group in numbered.distinct { group.has(left) and group.has(right) }
+}
+
+spec fn End.is_between(self, at: Size, a: Size, b: Size) -> Bool {
+  is_same_pair(a, b, @left_of(at), @right_of(at))
+}
+
+spec fn End.is_as_good(self, at: Size, other: Size) -> Bool {
+  @start_of(at) > @start_of(other) or (@start_of(at) == @start_of(other) and at <= other)
+}
+
+spec fn End.is_best(self, at: Size) -> Bool {
+  @is_open(at) and every other in 0..@numbered.candidates.size {
+    if @is_open(other) and @is_between(other, @left_of(at), @right_of(at)) {
+      @is_as_good(at, other)
+    }
+  }
+}
+
+spec fn End.is_blocked(self, at: Size) -> Bool { @partition.clashes(@left_of(at), @right_of(at)) }
+
+spec fn End.reaches(self, at: Size, floor: Score, threshold: Score) -> Bool {
+  @score_of(at) >= if @is_blocked(at) { threshold.units } else { floor.units }
+}
+
+// Which of two entities their pair is filed under.
+spec fn End.is_filed(self, a: Size, b: Size) -> Bool {
+  (first, second) = (@neighbors.link_count(a), @neighbors.link_count(b))
+  first < second or (first == second and a < b)
+}
+
+spec fn filed(best: Map<Size, Map<Size, Size>>, entity: Size, partner: Size) -> Size? {
+  if best.get(entity) is some(partners) { partners.get(partner) } else { none }
+}
+
+// Each of these candidates' pairs is filed once, with one that's at least as good.
+spec fn End.has_filed(self, best: Map<Size, Map<Size, Size>>, candidates: [Size]) -> Bool {
+  (every entity, _ in best { entity < @numbered.kinds.size })
+    and (every a: Size {
+      every b: Size {
+        if filed(best, a, b) is some(at) {
+          @is_open(at) and @is_between(at, a, b) and @is_filed(a, b)
+        }
+      }
+    })
+    and every at in candidates {
+      (left, right) = (@left_of(at), @right_of(at))
+      chosen = if @is_filed(left, right) {
+        filed(best, left, right)
+      } else {
+        filed(best, right, left)
+      }
+
+      chosen is some(other) and @is_as_good(other, at)
+    }
+}
+
+// Each pair with an open candidate is filed once, with its best one.
+spec fn End.has_best(self, best: Map<Size, Map<Size, Size>>) -> Bool {
+  (every entity, _ in best { entity < @numbered.kinds.size })
+    and (every a: Size {
+      every b: Size {
+        if filed(best, a, b) is some(at) {
+          @is_best(at) and @is_between(at, a, b) and @is_filed(a, b)
+        }
+      }
+    })
+    and every at in 0..@numbered.candidates.size {
+      if @is_open(at) {
+        filed(best, @left_of(at), @right_of(at)) is not none
+          or filed(best, @right_of(at), @left_of(at)) is not none
+      }
+    }
+}
+
+spec fn End.is_true(self, doubt: Doubt) -> Bool {
+  (left, right) = (@left_of(doubt.candidate), @right_of(doubt.candidate))
+  @is_best(doubt.candidate)
+    and @neighbors.truly_support(doubt.ties, left, right)
+    and doubt.score.units == @score_of(doubt.candidate)
+    and doubt.score >= 0
+    and (doubt.kept_apart_by is not none) == @is_blocked(doubt.candidate)
+    and if doubt.kept_apart_by is some((a, b)) { @partition.is_kept_apart_by(a, b, left, right) }
+}
+
+// Each doubt is true and reaches its mark, and no two have the same candidate.
+spec fn End.are_true(self, doubts: [Doubt], floor: Score, threshold: Score) -> Bool {
+  doubts.all_distinct(doubt => doubt.candidate) and every doubt in doubts {
+    @is_true(doubt) and @reaches(doubt.candidate, floor, threshold)
+  }
+}
+
+spec fn End.has_pair(self, doubts: [Doubt], at: Size) -> Bool {
+  any doubt in doubts { @is_between(doubt.candidate, @left_of(at), @right_of(at)) }
+}
+
+spec fn End.are_all(self, doubts: [Doubt], floor: Score, threshold: Score) -> Bool {
+  every at in 0..@numbered.candidates.size {
+    if @is_open(at) and @reaches(at, floor, threshold) { @has_pair(doubts, at) }
+  }
+}
+
+// The doubts are of the candidates that have been judged, and of each that reaches its mark.
+spec fn End.cover(self, doubts: [Doubt], judged: [Size], floor: Score, threshold: Score) -> Bool {
+  (every doubt in doubts { judged.has(doubt.candidate) }) and every at in judged {
+    if @reaches(at, floor, threshold) {
+      any doubt in doubts { doubt.candidate == at }
+    }
+  }
+}
+
+spec fn is_selection(chosen: [Doubt], doubts: [Doubt], is_blocked: Bool) -> Bool {
+  (every doubt in chosen {
+    doubts.has(doubt) and (doubt.kept_apart_by is not none) == is_blocked
+  })
+    and every doubt in doubts {
+      if (doubt.kept_apart_by is not none) == is_blocked { chosen.has(doubt) }
+    }
+}
+
+// These are just the doubts of one list, in its order.
+spec fn End.is_list(self, doubts: [Doubt], is_blocked: Bool, least: Score) -> Bool {
+  (every doubt in doubts {
+    @is_true(doubt) and @is_blocked(doubt.candidate) == is_blocked and doubt.score >= least
+  })
+    and (every at in 0..@numbered.candidates.size {
+      if @is_open(at) and @is_blocked(at) == is_blocked and @score_of(at) >= least.units {
+        @has_pair(doubts, at)
+      }
+    })
+    and is_ranked(doubts)
+}
+
+spec fn is_ranked(doubts: [Doubt]) -> Bool {
+  every b in 0..doubts.size {
+    every a in 0..b {
+      doubts[a].score > doubts[b].score
+        or (doubts[a].score == doubts[b].score and doubts[a].candidate < doubts[b].candidate)
+    }
+  }
+}
+
+// Two candidates between the same entities only differ in their starting scores.
+proof fn same_entities(end: End, at: Size, other: Size) {
+  require end.is_between(other, end.left_of(at), end.right_of(at))
+  claim end.score_of(at) - end.start_of(at) == end.score_of(other) - end.start_of(other)
+  claim end.is_blocked(at) == end.is_blocked(other)
+
+  (left, right) = (end.left_of(at), end.right_of(at))
+  circles = end.neighbors.circles
+  prove every way: Way {
+    circles.shared_count(left, right, way) == circles.shared_count(right, left, way)
+  }
+
+  prove circles.true_support(left, right) == circles.true_support(right, left)
+}
+
+// A pair that reaches its mark by any candidate does so by its best one.
+proof fn best_ones_are_enough(
+  end: End,
+  best: Map<Size, Map<Size, Size>>,
+  doubts: [Doubt],
+  judged: [Size],
+  floor: Score,
+  threshold: Score,
+) {
+  require end.has_best(best), end.cover(doubts, judged, floor, threshold)
+  require every a: Size {
+    every b: Size {
+      if filed(best, a, b) is some(at) { judged.has(at) }
+    }
+  }
+
+  claim end.are_all(doubts, floor, threshold)
+
+  prove every at in 0..end.numbered.candidates.size {
+    if end.is_open(at) and end.reaches(at, floor, threshold) { end.has_pair(doubts, at) }
+  } by {
+    (left, right) = (end.left_of(at), end.right_of(at))
+    if (filed(best, left, right) else filed(best, right, left)) is some(other) {
+      same_entities(end, at, other)
+      prove end.is_as_good(other, at) and judged.has(other) and end.reaches(other, floor, threshold)
+    }
+  }
+}
+
+proof fn is_one_list(
+  end: End,
+  doubts: [Doubt],
+  chosen: [Doubt],
+  is_blocked: Bool,
+  floor: Score,
+  threshold: Score,
+) {
+  spec least = if is_blocked { threshold } else { floor }
+
+  require end.are_true(doubts, floor, threshold), end.are_all(doubts, floor, threshold)
+  require is_ranked(chosen), is_selection(chosen, doubts, is_blocked)
+
+  claim end.is_list(chosen, is_blocked, least)
+
+  prove every at in 0..end.numbered.candidates.size {
+    if end.is_open(at) and end.is_blocked(at) == is_blocked and end.score_of(at) >= least.units {
+      end.has_pair(chosen, at)
+    }
+  } by {
+    if doubts.find_where(
+      doubt => end.is_between(doubt.candidate, end.left_of(at), end.right_of(at))
+    ) is some(found) {
+      same_entities(end, at, doubts[found].candidate)
+      prove chosen.has(doubts[found])
+    }
+  }
+}
+
+proof fn same_candidate(end: End, stage: Stage, at: Size) {
+  spec pair = stage.catalog.candidates[at]
+
+  require end.stands_for(stage), at < stage.catalog.candidates.size
+
+  claim mirrors(end.neighbors, stage)
+  claim is_in(end.neighbors, stage, pair.left, end.left_of(at))
+  claim is_in(end.neighbors, stage, pair.right, end.right_of(at))
+  claim stage.score_of(pair) == end.score_of(at)
+  claim stage.forbids(pair.left, pair.right) == end.is_blocked(at)
+  claim is_open(pair, stage) == end.is_open(at)
+
+  ends = end.numbered.candidates[at]
+  following_mirrors(end.neighbors, end.numbered, stage)
+  whole_support(end.neighbors, stage, pair, end.left_of(at), end.right_of(at))
+  same_clashes(end.partition, end.numbered, stage, pair.left, pair.right, ends.left, ends.right)
+  prove stage.catalog.differ_in_kind(pair.left, pair.right)
+    == (end.numbered.kinds[ends.left] != end.numbered.kinds[ends.right])
+  prove is_answered(end.numbered, ends.left, ends.right)
+    == any group in stage.catalog.distinct { group.has(pair.left) and group.has(pair.right) }
+}
+
+proof fn same_pair(end: End, stage: Stage, at: Size, other: Size) {
+  spec pairs = stage.catalog.candidates
+
+  require end.stands_for(stage), at < pairs.size, other < pairs.size
+
+  claim have_same_entities(pairs[other], pairs[at], stage)
+    == end.is_between(other, end.left_of(at), end.right_of(at))
+}
+
+// A best candidate is the first of any that are alike, and outranks its rivals.
+proof fn same_best(end: End, stage: Stage, at: Size) {
+  spec pairs = stage.catalog.candidates
+
+  require end.stands_for(stage), end.is_best(at)
+
+  claim position(pairs[at], stage) == at
+  claim is_best(pairs[at], stage)
+
+  prove every other in 0..at { pairs[other] != pairs[at] } by {
+    prove if pairs[other] == pairs[at] {
+      end.numbered.candidates[other] == end.numbered.candidates[at] and end.is_open(other)
+    }
+  }
+
+  same_candidate(end, stage, at)
+  prove every rival in pairs {
+    if rival != pairs[at]
+        and is_open(rival, stage)
+        and have_same_entities(rival, pairs[at], stage) {
+      outranks(pairs[at], rival, stage)
+    }
+  } by {
+    if pairs.find(rival) is some(other) {
+      same_candidate(end, stage, other)
+      same_pair(end, stage, at, other)
+      same_entities(end, at, other)
+    }
+  }
+}
+
+proof fn same_list(
+  end: End,
+  stage: Stage,
+  doubts: [Doubt],
+  listed: [Candidate],
+  is_blocked: Bool,
+  least: Score,
+) {
+  spec pairs = stage.catalog.candidates
+
+  require end.stands_for(stage), end.is_list(doubts, is_blocked, least)
+  require listed.size == doubts.size,
+    every at, doubt in doubts { pairs.get(doubt.candidate) == listed[at] }
+
+  claim lists_just(listed, is_blocked, least, stage)
+
+  prove every at, pair in listed {
+    pairs.has(pair)
+      and belongs(pair, is_blocked, least, stage)
+      and is_best(pair, stage)
+      and position(pair, stage) == doubts[at].candidate
+      and stage.score_of(pair) == doubts[at].score.units
+  } by {
+    same_candidate(end, stage, doubts[at].candidate)
+    same_best(end, stage, doubts[at].candidate)
+  }
+
+  prove every at, pair in pairs {
+    if belongs(pair, is_blocked, least, stage) {
+      any other in listed { have_same_entities(other, pair, stage) }
+    }
+  } by {
+    same_candidate(end, stage, at)
+    if doubts.find_where(
+      doubt => end.is_between(doubt.candidate, end.left_of(at), end.right_of(at))
+    ) is some(found) {
+      same_pair(end, stage, at, doubts[found].candidate)
+      prove have_same_entities(listed[found], pair, stage)
+    }
+  }
+
+  prove every b in 0..listed.size {
+    every a in 0..b {
+      outranks(listed[a], listed[b], stage) and not have_same_entities(listed[a], listed[b], stage)
+    }
+  } by {
+    same_pair(end, stage, doubts[b].candidate, doubts[a].candidate)
+    prove end.is_best(doubts[a].candidate) and end.is_best(doubts[b].candidate)
+    prove doubts[a].candidate != doubts[b].candidate
+  }
+}
+
+proof fn same_score(end: End, stage: Stage, history: History, doubt: Doubt, items: [Evidence]) {
+  spec pair = stage.catalog.candidates[doubt.candidate]
+
+  require end.stands_for(stage), end.is_true(doubt), remembers(history, stage.merges, end.numbered)
+  require describes(items, doubt.ties, stage.catalog)
+  require every at, item in items {
+    has_joining_merge(item, doubt.ties[at], end.numbered.links, history)
+  }
+
+  claim has_true_score(pair, items, doubt.score, stage)
+
+  (left, right) = (end.left_of(doubt.candidate), end.right_of(doubt.candidate))
+  same_candidate(end, stage, doubt.candidate)
+  ties_are_true(end.neighbors, stage, pair, left, right, doubt.ties, items)
+  earlier_merges_are_right(history, end.numbered, stage, doubt.ties, items)
+}
