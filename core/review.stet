@@ -130,12 +130,13 @@ pub fn gather(
 // Returns the doubts that are blocked, or those that aren't, with the strongest first.
 fn ranked(found: [Doubt], is_blocked: Bool) -> List<Doubt> {
   proved require found.all_distinct(doubt => doubt.candidate)
-    and every doubt in found { doubt.score >= 0 }
   claim is_ranked(result) and is_selection(result, found, is_blocked)
 
   var chosen = found.filter(doubt => (doubt.kept_apart_by is not none) == is_blocked)
   prove chosen.all_distinct(doubt => doubt.candidate)
-  chosen.sort_by(doubt => (-doubt.score.units, doubt.candidate))
+  chosen.sort_with(
+    (a, b) => a.score > b.score or (a.score == b.score and a.candidate < b.candidate)
+  )
   prove chosen.all_distinct(doubt => doubt.candidate)
   chosen
 }

@@ -121,7 +121,6 @@ spec fn End.is_true(self, doubt: Doubt) -> Bool {
   @is_best(doubt.candidate)
     and @neighbors.truly_support(doubt.ties, left, right)
     and doubt.score.units == @score_of(doubt.candidate)
-    and doubt.score >= 0
     and (doubt.kept_apart_by is not none) == @is_blocked(doubt.candidate)
     and if doubt.kept_apart_by is some((a, b)) { @partition.is_kept_apart_by(a, b, left, right) }
 }
