@@ -68,6 +68,8 @@ pub type Resolution {
 // Joins the confirmed pairs, and then merges the strongest pair that meets the threshold and may be
 // joined, until there is none.
 pub fn resolve(catalog: Catalog, options: Options = Options {}) -> Resolution fails InputError {
+  // The search is never told the floor, so these are the options that its account goes by.
+  spec rules = input.without_floor(options)
   claim never panics
   claim terminates
   claim succeeds
@@ -86,33 +88,45 @@ pub fn resolve(catalog: Catalog, options: Options = Options {}) -> Resolution fa
   claim if succeeds { result.keeps_links(catalog.links) }
   claim if succeeds { entities.are_combined(result.links) }
   claim if succeeds { result.follows_from_merges(catalog.records) }
-  claim if succeeds { audit.is_sound_account(result.merges, catalog, options) }
-  claim if succeeds { audit.is_finished(result.merges, catalog, options) }
-  claim if succeeds { harm.misses_no_sure_pair(result.merges, catalog, options) }
-  claim if succeeds { harm.discounts_crowds(result.merges, catalog, options) }
-  claim if succeeds { harm.needs_overlap(result.merges, catalog, options) }
+  claim if succeeds { audit.is_sound_account(result.merges, catalog, rules) }
+  claim if succeeds { audit.is_finished(result.merges, catalog, rules) }
+  claim if succeeds { harm.misses_no_sure_pair(result.merges, catalog, rules) }
+  claim if succeeds { harm.discounts_crowds(result.merges, catalog, rules) }
+  claim if succeeds { harm.needs_overlap(result.merges, catalog, rules) }
   claim if succeeds {
-    doubts.are_the_lists(result.near_misses, result.blocked, Stage {
+    doubts.are_the_lists(result.near_misses, result.blocked, options.review_floor, Stage {
       catalog,
-      options,
+      options: rules,
       merges: result.merges,
     })
   }
 
   input.check_options(options)
   numbered = Numbered(catalog)
-  Outcome { merges, partition, history, neighbors } =
-    search.run(catalog, numbered, options, confirmed.join_all(catalog, numbered))
-  proof harm.confirmed_pairs_are_joined(merges, catalog, options)
-  proof harm.no_sure_pair_is_missed(merges, catalog, options)
-  proof harm.crowds_are_discounted(merges, catalog, options)
-  proof harm.overlap_is_needed(merges, catalog, options)
-  Review { near_misses, blocked } =
-    review.gather(catalog, numbered, options, partition, history, neighbors, proof_only(merges))
+  Outcome { merges, partition, history, neighbors } = search.run(
+    catalog,
+    numbered,
+    input.without_floor(options),
+    confirmed.join_all(catalog, numbered),
+  )
+  proof harm.confirmed_pairs_are_joined(merges, catalog, rules)
+  proof harm.no_sure_pair_is_missed(merges, catalog, rules)
+  proof harm.crowds_are_discounted(merges, catalog, rules)
+  proof harm.overlap_is_needed(merges, catalog, rules)
+  Review { near_misses, blocked } = review.gather(
+    catalog,
+    numbered,
+    input.without_floor(options),
+    options.review_floor,
+    partition,
+    history,
+    neighbors,
+    proof_only(merges),
+  )
   entity_by_record = entities.renumber(partition.entity_of)
   forest = Forest(numbered.ids, merges)
-  proof explanation.sound_account_builds_up(merges, catalog, options)
-  proof chain.account_is_traceable(forest, numbered.ids, merges, catalog, options)
+  proof explanation.sound_account_builds_up(merges, catalog, rules)
+  proof chain.account_is_traceable(forest, numbered.ids, merges, catalog, rules)
   proof chain.joined_records_share_a_root(forest, numbered.ids, merges)
   prove every a in 0..numbered.ids.size {
     every b in 0..numbered.ids.size {
@@ -156,6 +170,16 @@ pub fn Resolution.explain(self, left: Str, right: Str) -> List<Merge>? {
 }
 
 // The rules that `resolve` keeps.
+
+// A review floor never changes the entities, the links or the account.
+pub proof fn floor_only_adds_lists(catalog: Catalog, options: Options, floor: Score?) {
+  claim if resolve(catalog, options) returns plain
+      and resolve(catalog, Options { ..options, review_floor: floor }) returns reviewed {
+    plain.merges == reviewed.merges
+      and plain.entities == reviewed.entities
+      and plain.links == reviewed.links
+  }
+}
 
 // Each record is listed once, in the entity that `entity_of` gives, and entities have nothing else.
 pub spec fn Resolution.partitions(self, records: [Record]) -> Bool {

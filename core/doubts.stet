@@ -4,8 +4,13 @@ import ./audit { has_true_score }
 import ./input { Candidate, Score }
 import ./scoring { Stage }
 
-pub spec fn are_the_lists(near_misses: [NearMiss], blocked: [BlockedPair], end: Stage) -> Bool {
-  floor = end.options.review_floor else return near_misses.is_empty() and blocked.is_empty()
+pub spec fn are_the_lists(
+  near_misses: [NearMiss],
+  blocked: [BlockedPair],
+  review_floor: Score?,
+  end: Stage,
+) -> Bool {
+  floor = review_floor else return near_misses.is_empty() and blocked.is_empty()
   are_the_near_misses(near_misses, floor, end) and are_the_blocked(blocked, end)
 }
 

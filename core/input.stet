@@ -44,6 +44,8 @@ internal fn Options.weight_of(self, relation: Str) -> Score {
   @relation_weights.get(relation) else @link_weight
 }
 
+pub fn without_floor(options: Options) -> Options { Options { ..options, review_floor: none } }
+
 pub fn check_options(options: Options) {
   claim succeeds == options.is_well_formed()
   claim if fails InputError(error) { options.has_fault(error) }

@@ -118,10 +118,13 @@ pub fn Circles.any_overrate(self, ways: Set<Way>, a: Size, b: Size) -> Bool {
   proved require @are_mutual()
   claim result == any way in ways { @overrates(a, b, way) }
 
-  ways.any(way => {
+  // With `ways.any` here, the prover can't tell that two equal searches give the same answer.
+  for way in ways {
     tally = @tally(a, b, way)
-    tally.support > 0 and @should_hold(tally, a, b, way)
-  })
+    if tally.support > 0 and @should_hold(tally, a, b, way) { return true }
+  }
+
+  false
 }
 
 // Holds a way if the pair falls short in it, and takes what it added from the pair's support. This

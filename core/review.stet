@@ -35,6 +35,7 @@ pub fn gather(
   catalog: Catalog,
   numbered: Numbered,
   options: Options,
+  review_floor: Score?,
   partition: Partition,
   take history: History,
   take neighbors: Neighbors,
@@ -43,9 +44,9 @@ pub fn gather(
   spec stage = Stage { catalog, options, merges }
   proved require catalog.is_well_formed() and is_up_to_date(merges, partition, history, numbered)
   proved require follows(neighbors, numbered, stage) and neighbors.entity_of == partition.entity_of
-  claim doubts.are_the_lists(result.near_misses, result.blocked, stage)
+  claim doubts.are_the_lists(result.near_misses, result.blocked, review_floor, stage)
 
-  floor = options.review_floor else return Review {}
+  floor = review_floor else return Review {}
   spec end = End { numbered, partition, neighbors }
   prove end.stands_for(stage)
   found = find_doubts(numbered, floor, options.threshold, partition, neighbors)
