@@ -164,14 +164,6 @@ proof fn joint_ties_are_counted(neighbors: Neighbors, joint: [Tie], a: Size, b: 
 
   claim joint.count(tie => tie.way() == way) == circles.shared_count(a, b, way)
 
-  prove every tie in joint {
-    circles.link_of(tie, a) is not none and circles.link_of(tie, b) is not none
-  }
-
-  prove every tie, circle in circles.by_tie {
-    if circle.members.has(a) and circle.members.has(b) { joint.has(tie) }
-  }
-
   matched_sums(
     joint,
     circles.by_tie.entry_list(),
@@ -187,10 +179,6 @@ proof fn joint_ties_add_up(neighbors: Neighbors, joint: [Tie], a: Size, b: Size)
   require neighbors.are_joint(joint, a, b)
 
   claim joint.sum(tie => neighbors.true_share(tie, a, b)) == circles.true_support(a, b)
-
-  prove every tie in joint {
-    circles.link_of(tie, a) is not none and circles.link_of(tie, b) is not none
-  }
 
   prove every tie, circle in circles.by_tie {
     if circle.members.has(a) and circle.members.has(b) { joint.has(tie) }

@@ -129,9 +129,7 @@ pub fn Partition.kept_apart_by(self, left: Size, right: Size) -> (Size, Size)? {
   }
 
   earliest = try both.min()
-  prove ours.has(earliest) and theirs.has(earliest) and earliest < @distinct.size
   prove @distinct[earliest].has(ours[earliest]) and @distinct[earliest].has(theirs[earliest])
-  prove every earlier in 0..earliest { not @spans(@distinct[earlier], left, right) }
   (ours[earliest], theirs[earliest])
 }
 

@@ -18,7 +18,7 @@ import ./evidence {
 import ./history { History }
 import ./holds { Way }
 import ./input { Candidate, Catalog, Options, Pair, Score }
-import ./mirror { following_mirrors, follows, is_in, mirrors, whole_support }
+import ./mirror { follows, is_in, mirrors, whole_support }
 import ./neighbors { Neighbors, Shared, ties_with, total_support }
 import ./numbered { Numbered }
 import ./pairs { is_same_pair }
@@ -48,7 +48,6 @@ pub fn gather(
 
   floor = review_floor else return Review {}
   spec end = End { numbered, partition, neighbors }
-  prove end.stands_for(stage)
   found = find_doubts(numbered, floor, options.threshold, partition, neighbors)
   (allowed, refused) = (ranked(found, false), ranked(found, true))
   proof is_one_list(end, found, allowed, false, floor, options.threshold)
@@ -79,7 +78,6 @@ pub fn gather(
   }
 
   proof same_list(end, stage, allowed, review.near_misses.map(miss => miss.candidate), false, floor)
-  prove are_the_near_misses(review.near_misses, floor, stage)
   for at, doubt in refused {
     invariant review.blocked.size == at
     invariant every done, pair in review.blocked {
@@ -124,7 +122,6 @@ pub fn gather(
     true,
     options.threshold,
   )
-  prove are_the_blocked(review.blocked, stage)
   review
 }
 
@@ -134,11 +131,9 @@ fn ranked(found: [Doubt], is_blocked: Bool) -> List<Doubt> {
   claim is_ranked(result) and is_selection(result, found, is_blocked)
 
   var chosen = found.filter(doubt => (doubt.kept_apart_by is not none) == is_blocked)
-  prove chosen.all_distinct(doubt => doubt.candidate)
   chosen.sort_with(
     (a, b) => a.score > b.score or (a.score == b.score and a.candidate < b.candidate)
   )
-  prove chosen.all_distinct(doubt => doubt.candidate)
   chosen
 }
 

@@ -193,8 +193,6 @@ proof fn same_entities(end: End, at: Size, other: Size) {
   prove every way: Way {
     circles.shared_count(left, right, way) == circles.shared_count(right, left, way)
   }
-
-  prove circles.true_support(left, right) == circles.true_support(right, left)
 }
 
 // A pair that reaches its mark by any candidate does so by its best one.
@@ -240,19 +238,6 @@ proof fn is_one_list(
   require is_ranked(chosen), is_selection(chosen, doubts, is_blocked)
 
   claim end.is_list(chosen, is_blocked, least)
-
-  prove every at in 0..end.numbered.candidates.size {
-    if end.is_open(at) and end.is_blocked(at) == is_blocked and end.score_of(at) >= least.units {
-      end.has_pair(chosen, at)
-    }
-  } by {
-    if doubts.find_where(
-      doubt => end.is_between(doubt.candidate, end.left_of(at), end.right_of(at))
-    ) is some(found) {
-      same_entities(end, at, doubts[found].candidate)
-      prove chosen.has(doubts[found])
-    }
-  }
 }
 
 proof fn same_candidate(end: End, stage: Stage, at: Size) {
@@ -268,22 +253,12 @@ proof fn same_candidate(end: End, stage: Stage, at: Size) {
   claim is_open(pair, stage) == end.is_open(at)
 
   ends = end.numbered.candidates[at]
-  following_mirrors(end.neighbors, end.numbered, stage)
   whole_support(end.neighbors, stage, pair, end.left_of(at), end.right_of(at))
   same_clashes(end.partition, end.numbered, stage, pair.left, pair.right, ends.left, ends.right)
   prove stage.catalog.differ_in_kind(pair.left, pair.right)
     == (end.numbered.kinds[ends.left] != end.numbered.kinds[ends.right])
   prove is_answered(end.numbered, ends.left, ends.right)
     == any group in stage.catalog.distinct { group.has(pair.left) and group.has(pair.right) }
-}
-
-proof fn same_pair(end: End, stage: Stage, at: Size, other: Size) {
-  spec pairs = stage.catalog.candidates
-
-  require end.stands_for(stage), at < pairs.size, other < pairs.size
-
-  claim have_same_entities(pairs[other], pairs[at], stage)
-    == end.is_between(other, end.left_of(at), end.right_of(at))
 }
 
 // A best candidate is the first of any that are alike, and outranks its rivals.
@@ -295,11 +270,7 @@ proof fn same_best(end: End, stage: Stage, at: Size) {
   claim position(pairs[at], stage) == at
   claim is_best(pairs[at], stage)
 
-  prove every other in 0..at { pairs[other] != pairs[at] } by {
-    prove if pairs[other] == pairs[at] {
-      end.numbered.candidates[other] == end.numbered.candidates[at] and end.is_open(other)
-    }
-  }
+  prove every other in 0..at { pairs[other] != pairs[at] }
 
   same_candidate(end, stage, at)
   prove every rival in pairs {
@@ -311,7 +282,6 @@ proof fn same_best(end: End, stage: Stage, at: Size) {
   } by {
     if pairs.find(rival) is some(other) {
       same_candidate(end, stage, other)
-      same_pair(end, stage, at, other)
       same_entities(end, at, other)
     }
   }
@@ -350,22 +320,6 @@ proof fn same_list(
     }
   } by {
     same_candidate(end, stage, at)
-    if doubts.find_where(
-      doubt => end.is_between(doubt.candidate, end.left_of(at), end.right_of(at))
-    ) is some(found) {
-      same_pair(end, stage, at, doubts[found].candidate)
-      prove have_same_entities(listed[found], pair, stage)
-    }
-  }
-
-  prove every b in 0..listed.size {
-    every a in 0..b {
-      outranks(listed[a], listed[b], stage) and not have_same_entities(listed[a], listed[b], stage)
-    }
-  } by {
-    same_pair(end, stage, doubts[b].candidate, doubts[a].candidate)
-    prove end.is_best(doubts[a].candidate) and end.is_best(doubts[b].candidate)
-    prove doubts[a].candidate != doubts[b].candidate
   }
 }
 
