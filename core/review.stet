@@ -23,6 +23,7 @@ import ./neighbors { Neighbors, Shared, ties_with, total_support }
 import ./numbered { Numbered }
 import ./pairs { is_same_pair }
 import ./partition { Partition }
+import ./rivals { are_rivals }
 import ./scoring { Stage }
 
 pub data Review { near_misses: List<NearMiss> = [], blocked: List<BlockedPair> = [] }
@@ -149,6 +150,7 @@ fn find_doubts(
   claim end.are_true(result, floor, threshold) and end.are_all(result, floor, threshold)
 
   best = best_candidates(numbered, partition, neighbors)
+  blocks = rivals.find(numbered, partition)
   var found = List<Doubt>()
   spec var judged = List<Size>()
   for entity, partners in best {
@@ -177,7 +179,7 @@ fn find_doubts(
         end.left_of(candidate),
         end.right_of(candidate),
       )
-      doubt = judge(candidate, joint.get(partner) else [], numbered, partition, neighbors)
+      doubt = judge(candidate, joint.get(partner) else [], blocks, numbered, partition, neighbors)
       if doubt.score >= if doubt.kept_apart_by is none { floor } else { threshold } {
         found.push(doubt)
       }
@@ -193,12 +195,15 @@ fn find_doubts(
 fn judge(
   candidate: Size,
   joint: [Tie],
+  blocks: [(Size, Size)?],
   numbered: Numbered,
   partition: Partition,
   neighbors: Neighbors,
 ) -> Doubt {
   spec end = End { numbered, partition, neighbors }
-  proved require end.is_sound() and end.is_best(candidate)
+  proved require end.is_sound()
+    and end.is_best(candidate)
+    and are_rivals(blocks, numbered, partition)
   proved require neighbors.are_joint(joint, end.left_of(candidate), end.right_of(candidate))
   claim result.candidate == candidate and end.is_true(result)
 
@@ -206,7 +211,7 @@ fn judge(
   (left, right) = (partition.entity_of[pair.left], partition.entity_of[pair.right])
   ties = neighbors.supporting(left, right, joint)
   score = pair.score + total_support(ties)
-  Doubt { candidate, ties, score, kept_apart_by: partition.kept_apart_by(left, right) }
+  Doubt { candidate, ties, score, kept_apart_by: blocks[candidate] }
 }
 
 // Returns the best open candidate between each two entities, by the one that has fewer links and
@@ -261,25 +266,20 @@ fn open_candidates(numbered: Numbered, entity_of: [Size]) -> List<Size> {
 
   claim every at: Size { result.has(at) == is_open_at(numbered, entity_of, at) }
 
-  unmerged = Partition(numbered.kinds, numbered.distinct)
-
-  // Two records may be in very many lists, and be a candidate very many times.
-  var answers = Map<(Size, Size), Bool>(), open = List<Size>()
+  answers = rivals.find(numbered, Partition(numbered.kinds, numbered.distinct))
+  var open = List<Size>()
   for at, pair in numbered.candidates {
-    invariant every (a, b), answer in answers { answer == is_answered(numbered, a, b) }
     invariant every other: Size {
       open.has(other) == (other < at and is_open_at(numbered, entity_of, other))
     }
 
     (left, right) = (pair.left, pair.right)
-    if entity_of[left] == entity_of[right] or numbered.kinds[left] != numbered.kinds[right] {
-      continue
+    prove (answers[at] is not none) == is_answered(numbered, left, right)
+    if entity_of[left] != entity_of[right]
+        and numbered.kinds[left] == numbered.kinds[right]
+        and answers[at] is none {
+      open.push(at)
     }
-
-    answer = answers.get((left, right)) else (unmerged.kept_apart_by(left, right) is not none)
-    prove answer == is_answered(numbered, left, right)
-    answers[(left, right)] = answer
-    if not answer { open.push(at) }
   }
 
   open
