@@ -1,4 +1,4 @@
-// Finds the ties that truly support pairs of entities, whatever their running scores are.
+// Scores an entity against all of its partners at once, without their running scores.
 
 part of neighbors
 
@@ -71,6 +71,36 @@ fn add_tie(
 
     if partners.has(other) and members.has(other) { joint.get_or_insert(other, []).push(tie) }
   }
+}
+
+// Given all of a pair's joint ties, returns what they add in the ways that aren't held.
+pub fn Neighbors.running_support(self, left: Size, right: Size, joint: [Tie]) -> Score {
+  proved require @are_joint(joint, left, right)
+  claim result.units == @circles.support_between(left, right)
+    and 0 <= result.units <= 10_000 * joint.size
+
+  var total = Score(0)
+  for at, tie in joint {
+    invariant total.units == joint[..at].sum(done => @running_share(done, left, right))
+      and 0 <= total.units <= 10_000 * at
+
+    prove @circles.link_of(tie, left) is not none
+    if not @circles.holds.has(left, right, tie.way()) { total += @circles.by_tie[tie].support }
+  }
+
+  prove every tie, circle in @circles.by_tie {
+    if circle.members.has(left) and circle.members.has(right) { joint.has(tie) }
+  }
+
+  proof matched_sums(
+    joint,
+    @circles.by_tie.entry_list(),
+    tie => @running_share(tie, left, right),
+    entry => unheld_support(entry, @circles.holds, left, right),
+    tie => @circles.by_tie.position(tie) else -1,
+  )
+
+  total
 }
 
 // Given all of a pair's joint ties, returns those that support it, in the order of the left
@@ -151,6 +181,14 @@ pub spec fn Neighbors.truly_support(self, ties: [Shared], left: Size, right: Siz
 // What a joint tie adds to a pair's true score, in a Score's units.
 spec fn Neighbors.true_share(self, tie: Tie, a: Size, b: Size) -> Int {
   if @circles.falls_short(a, b, tie.way()) {
+    0
+  } else {
+    @circles.by_tie.get(tie)?.support.units else 0
+  }
+}
+
+spec fn Neighbors.running_share(self, tie: Tie, a: Size, b: Size) -> Int {
+  if @circles.holds.has(a, b, tie.way()) {
     0
   } else {
     @circles.by_tie.get(tie)?.support.units else 0

@@ -2,10 +2,13 @@
 // that isn't held yet.
 import ./holds { Way }
 import ./input { Options, Score }
-import ./neighbors { Neighbors, is_joined, total_support }
+import ./neighbors { Neighbors, is_joined, ties_with, total_support }
 import ./numbered { Candidate, Numbered }
 import ./pairs { Pairs, is_same_pair }
 import ./partition { Partition }
+
+// Up to this many links, it's quicker to go through them again for each of an entity's pairs.
+const few_links = 32
 
 pub type Scorer {
   pub readonly candidates: List<Candidate>,
@@ -48,6 +51,7 @@ pub fn Scorer.new(numbered: Numbered, options: Options, partition: Partition) ->
     pairs: Pairs(numbered.kinds.size, starting_scores, options.threshold),
   }
 
+  scorer.place_large(partition)
   for candidate in 0..numbered.candidates.size {
     invariant every done in 0..candidate { scorer.represents(done) }
 
@@ -180,6 +184,57 @@ fn Scorer.place(edit self, candidate: Size, partition: Partition) {
   }
 }
 
+// Makes a pair of each two entities that have a candidate, and many links each. Confirmed pairs can
+// make many such entities at once, and `place` would go through their links for each partner.
+fn Scorer.place_large(edit self, partition: Partition) {
+  proved require @neighbors.entity_of == partition.entity_of
+  claim @has_setup_of(old self) and identical(@neighbors, old @neighbors)
+  claim every a: Size {
+    every b: Size { @pairs.is_closed(a, b) == (old @pairs).is_closed(a, b) }
+  }
+
+  for entity, partners in @large_pairs(partition) {
+    invariant @has_setup_of(old self) and identical(@neighbors, old @neighbors)
+    invariant every a: Size {
+      every b: Size { @pairs.is_closed(a, b) == (old @pairs).is_closed(a, b) }
+    }
+
+    joint = @neighbors.joint_ties(entity, partners, partition.entity_of)
+    for partner, candidate in partners {
+      invariant @has_setup_of(old self) and identical(@neighbors, old @neighbors)
+      invariant every a: Size {
+        every b: Size { @pairs.is_closed(a, b) == (old @pairs).is_closed(a, b) }
+      }
+
+      if @pairs.has(entity, partner) { continue }
+
+      prove @neighbors.are_joint(ties_with(joint, partner), entity, partner)
+      support = @neighbors.running_support(entity, partner, joint.get(partner) else [])
+      prove @neighbors.circles.support_between(partner, entity) == support.units
+      @pairs.add(candidate, entity, partner, support)
+    }
+  }
+}
+
+// Returns a candidate for each such pair, by the entity that has fewer links and then the other.
+fn Scorer.large_pairs(self, partition: Partition) -> Map<Size, Map<Size, Size>> {
+  proved require @neighbors.entity_of == partition.entity_of
+  claim @lie_between(result)
+
+  var large = Map<Size, Map<Size, Size>>()
+  for candidate, pair in @candidates {
+    invariant @lie_between(large)
+
+    (left, right) = (partition.entity_of[pair.left], partition.entity_of[pair.right])
+    entity = @neighbors.less_linked(left, right)
+    if left == right or @neighbors.bulk(entity) <= few_links { continue }
+
+    large.get_or_insert(entity, Map())[if entity == left { right } else { left }] = candidate
+  }
+
+  large
+}
+
 // How much work it is to absorb this entity.
 pub fn Scorer.bulk(self, entity: Size, partition: Partition) -> Int {
   proved require @neighbors.entity_of == partition.entity_of and entity < partition.entity_of.size
@@ -194,6 +249,17 @@ pub spec fn Scorer.left_of(self, candidate: Size) -> Size {
 
 pub spec fn Scorer.right_of(self, candidate: Size) -> Size {
   @neighbors.entity_of.get(@candidates.get(candidate)?.right else 0) else 0
+}
+
+// Whether each candidate here lies between the two entities that it's filed under.
+spec fn Scorer.lie_between(self, filed: Map<Size, Map<Size, Size>>) -> Bool {
+  every entity, partners in filed {
+    entity < @neighbors.entity_of.size and every partner, candidate in partners {
+      candidate < @candidates.size
+        and entity != partner
+        and is_same_pair(entity, partner, @left_of(candidate), @right_of(candidate))
+    }
+  }
 }
 
 // The running score, in a Score's units.

@@ -325,6 +325,23 @@ test "so do catalogs with many distinct lists, in which many pairs are blocked" 
   expect blocked > 100
 }
 
+test "so do entities that confirmed pairs have given many links each" {
+  set_time_limit(120s)
+  var supported = 0
+  for seed in 0..10 {
+    var rng = random.new(u64(seed)), catalog = catalog_with_hubs(edit rng, 120)
+    for n in 8..120 {
+      catalog.confirmed.push(Pair { left: "{n % 8}", right: "{n}" })
+    }
+
+    catalog.candidates.truncate(20)
+    supported += compare_at(catalog, Options { threshold: 1.2 })
+      .count(merge => merge.evidence.size > 0)
+  }
+
+  expect supported > 10
+}
+
 // At the smallest weight, a neighbor of three entities adds nothing, but is still a shared one.
 fn demanding_options(edit rng: random.Rng) -> Options {
   Options {
