@@ -37,11 +37,12 @@ None.
   error. It's never merged, and the account doesn't mention it.
 - Several candidates between two entities don't add up, and nor do links that say the same thing.
 - A link within one entity survives as a loop, and is no evidence.
-- A neighbor whose support rounds down to 0 is left out of the evidence. At the default weight, that's
-  one that more than 2,501 entities share. It still counts toward the overlap.
+- A neighbor whose support rounds down to 0 is left out of the evidence. At the default weight,
+  that's one that more than 2,501 entities share. It still counts toward the overlap.
 - Entities are in the order of their first records, and links in the order of their first originals.
 - Ids, kinds and relations are compared exactly as they're spelled.
 - A printed merge, near miss, blocked pair or error shows each line break, control character or
-  direction mark in your text as its code, such as `\u{a}`. The fields themselves keep your spelling.
+  direction mark in your text as its code, such as `\u{a}`. The fields themselves keep your
+  spelling.
 - Any threshold or review floor is accepted, and so is a weight for a relation that no link has.
 - The two contrived shapes that the minimum overlap made slow may stay slow.

@@ -3,6 +3,7 @@ A Stet package that resolves several kinds of linked record together, so that me
 strengthens the case for merging their venues. You supply typed records, their links, and candidate
 pairs with starting scores. It merges the strongest pair, scores the pairs linked to it again, and
 goes on until none qualifies. You get the entities, their links, and the evidence for each merge.
+It can also list the doubtful pairs for a person to review, and take their answers back.
 
 Add it to your project with `stet add PATH/TO/THIS/FOLDER local/reconcile`.
 
@@ -46,16 +47,21 @@ demo/main.stet is a longer example, in which books reveal a publisher and that r
 |-|-|
 | `Catalog.records` | Each has a kind, and an id that's unique in the whole catalog. |
 | `Catalog.links` | Each has a relation and a direction. For a mutual one, such as "married to", give both directions and half the weight. |
-| `Catalog.candidates` | The pairs that may be the same, each with a starting score from 0 to 1. Only these can merge two entities. |
+| `Catalog.candidates` | The pairs that may be the same, each with a starting score from 0 to 1. Only these, and confirmed pairs, can merge two entities. |
 | `Catalog.distinct` | Lists of ids, no two of which in one list are the same thing. A list can be a pair, or a whole source that has no duplicates. |
+| `Catalog.confirmed` | Each is a `Pair` of ids that you know to be the same thing. They needn't be candidates, and are joined first, in your order, whatever the threshold. |
 | `Options.threshold` | The score that a pair needs, 0.8 by default. |
 | `Options.link_weight` | The most that a shared neighbor adds by one relation and direction, from 0 to 1, and 0.25 by default. |
 | `Options.relation_weights` | Other weights for the relations that you name, as in `Map.of_pairs([("cites", Score(0.05))])`. |
 | `Options.min_overlap` | How much of their neighbors two entities have to share by one relation and direction, for those to add anything. It's from 0 to 1, and 0.2 by default. |
+| `Options.review_floor` | The least score of a near miss. It's any score, and unless it's set, nothing is listed for review. |
 
 A `Score` is an exact decimal with four places, and `Score.from_float(x, :half_even)` converts a
 similarity. `resolve` fails with an `InputError` for a repeated or unknown id, a record that's
-distinct from itself, or a starting score, weight or minimum overlap that isn't from 0 to 1.
+distinct from itself, or a starting score, weight or minimum overlap that isn't from 0 to 1. It
+also fails for the first confirmed pair that would join different kinds (`joins_kinds`) or distinct
+records (`joins_distinct`), even through earlier pairs. That error names the pair, and the two kinds
+or records.
 
 ## How a pair is scored
     score = the best starting score of any candidate between the two entities
@@ -90,25 +96,91 @@ Each relation and direction counts separately, so give each fact once, and not a
 | `entities` | Each has a kind and the ids of its records. A record that never merged is an entity too. |
 | `entity_of(id)` | The position of that record's entity, or none for an unknown id. |
 | `links` | The links between entities. Those that now say the same thing are combined, and `originals` has their positions in your catalog. |
-| `merges` | Every merge in order, with its candidate, score and evidence. Each piece of evidence has two of your links, what they added, and the `earlier_merge` that gave them a common neighbor. |
+| `merges` | Every merge in order, with its candidate, score and evidence. Each piece of evidence has two of your links, what they added, and the `earlier_merge` that gave them a common neighbor. A confirmed pair that joins two entities is a merge with `is_confirmed` set. It has no evidence, and stands as its own candidate, with a score of 1. |
+| `near_misses` | The pairs of final entities that are allowed to merge, and score at least the review floor. |
+| `blocked` | The pairs that score at least the threshold, whatever the floor is set to, but hold records that you declared distinct. `kept_apart_by` has two of those, from the earliest such list, the left entity's first. |
 | `explain(a, b)` | Just the merges that connect two records, with those that made the links in their evidence meet. It leaves out merges that only changed a count, such as how common a neighbor is or how many a pair has or shares, though a score may depend on them. It's none if they aren't together. |
+
+## Reviewing the doubtful pairs
+Set a review floor to get `near_misses` and `blocked`. A blocked pair shows where a record may have
+gone to the wrong one of two rivals. Both lists hold pairs of final entities that are of one kind
+and have a candidate between them, scored as those entities stand at the end. A candidate whose own
+two records are in one distinct list is ignored, since you've answered it. Each pair is listed once,
+with its best `candidate`, `score` and `evidence`. The highest score is first, and the earlier
+candidate wins a tie.
+
+Answer yes by confirming a pair, or no by declaring it distinct, and resolve again. This is
+demo/review.stet:
+
+```stet
+import local/reconcile { Candidate, Catalog, Link, Options, Pair, Record }
+
+// This stands in for the person, who knows that p3 is another paper.
+fn says_yes(pair: Candidate) -> Bool { pair.right != "p3" }
+
+fn main() {
+  var catalog = Catalog {
+    records: ["p1", "p2", "p3"].map(id => Record { id, kind: "paper" })
+      + ["V1", "V2"].map(id => Record { id, kind: "venue" }),
+    links: [
+      Link { from: "p1", relation: "appeared in", to: "V1" },
+      Link { from: "p2", relation: "appeared in", to: "V2" },
+    ],
+    candidates: [
+      Candidate { left: "p1", right: "p2", score: 0.7 },
+      Candidate { left: "p1", right: "p3", score: 0.65 },
+      Candidate { left: "V1", right: "V2", score: 0.55 },
+    ],
+  }
+
+  options = Options { review_floor: 0.6 }
+  for miss in reconcile.resolve(catalog, options).near_misses {
+    Console.print("{miss}")
+    Candidate { left, right, .. } = miss.candidate
+    if says_yes(miss.candidate) {
+      catalog.confirmed.push(Pair { left, right })
+    } else {
+      catalog.distinct.push([left, right])
+    }
+  }
+
+  resolution = reconcile.resolve(catalog, options)
+  for merge in resolution.merges { Console.print("{merge}") }
+  Console.print("{resolution.near_misses.size + resolution.blocked.size} left to review")
+}
+```
+```text
+near miss: p1 = p2, scoring 0.7 from a start of 0.7
+near miss: p1 = p3, scoring 0.65 from a start of 0.65
+#0 p1 = p2, confirmed
+#1 V1 = V2, scoring 0.8 from a start of 0.55
+  +0.25 p1 appeared in V1, and p2 appeared in V2 (see #0)
+0 left to review
+```
+A blocked pair prints as `blocked: a = b, scoring 1.25 from a start of 1, kept apart by c and b`.
+If you confirm one, your pair is joined before the merges that blocked it. But if only your own
+confirmed pairs and distinct lists keep it apart, the catalog is refused until you take one back.
 
 ## What's proved
 These hold for every catalog and all options, short of running out of memory.
 
 **It always answers.** `resolve` and `explain` always end, and neither they nor `entity_of` can
 panic. `resolve` refuses the bad input that's listed above, and nothing else. Its error names a
-fault that your input really has.
+fault that your input really has. For a confirmed pair, that's the first one that can't be joined.
 
 **The entities**
 - Records of different kinds never end up together, and nor do those declared distinct.
+- Records that you confirmed always end up together.
 - Each record is in exactly one entity, once, and entities hold nothing else. `entity_of` is none
   for any other id.
 - Two records are together exactly when the listed merges connect them.
 - Every link survives, with its relation and direction, between the entities of its two records.
   No link is made up, no two say the same thing, and each original is listed once.
 
-**Each merge,** judged by your input and the merges before it alone
+**The confirmed merges** begin the account, in your order. There's one for each pair that wasn't
+together already. They have no evidence, and no other merge is marked as confirmed.
+
+**Each other merge,** judged by your input and the merges before it alone
 - Its score meets the threshold, and is exactly what the formula above gives. It's also its
   candidate's starting score plus its listed evidence, so no support is hidden or left out.
 - Each piece of evidence is two of your links that already tied the two entities to a third in the
@@ -124,6 +196,15 @@ fault that your input really has.
 - A candidate whose starting score meets the threshold has its records together, unless that would
   join different kinds or distinct records.
 
+**The review**
+- Each pair that belongs in `near_misses` or `blocked` is there once, with its best candidate, in
+  the order given above. No other pair is, and both are empty without a floor.
+- Each score is exactly what the formula gives for the final entities. It's also its candidate's
+  starting score plus its listed evidence, which is true in the same way as a merge's.
+- `kept_apart_by` has a record of each entity, the left one's first, from the earliest distinct list
+  that has a record of both.
+- Setting a floor never changes the entities, the links or the account.
+
 **Each explanation**
 - `explain` has an answer exactly when both ids are in one entity.
 - It has only merges from the account, each once and in order, and they connect the two records.
@@ -131,16 +212,18 @@ fault that your input really has.
   neighbor.
 
 The claims are on the functions in reconcile.stet. core/scoring.stet defines a score for them,
-core/audit.stet a sound account, and core/explanation.stet an explanation. The proofs take Stet's own
-libraries as given. None of these rules relies on a check at run time. `stet add` still reports a
-`panic` and some loops that may not end, because it doesn't read the claims that rule those out.
+core/audit.stet a sound account, core/confirmation.stet the confirmed merges, core/doubts.stet the
+review, and core/explanation.stet an explanation. The proofs take Stet's own libraries as given.
+None of these rules relies on a check at run time. `stet add` still reports a `panic` and some loops
+that may not end, because it doesn't read the claims that rule those out.
 
 **Only tested,** on examples and random catalogs, mostly against a slow, plain model:
 - that `explain` returns no other merges
 - the order of entities, records, links and evidence
-- how errors and merges are printed
+- that a confirmed pair that's both of different kinds and distinct is refused for its kinds
+- how errors, merges and pairs to review are printed
 
-If your input has several faults, nothing says which one you're told about.
+If your input has several faults, nothing else says which one you're told about.
 
 ## Speed
 Everything is held in memory. A catalog of 1.3 million records, 3 million links and 750,000
@@ -149,17 +232,22 @@ cascades, huge entities, very common records and overlaps that keep changing, wh
 in step with their size. One publisher that took in 200,000 small ones, and gained a book with each,
 took 1 second.
 
+A review floor added little to those times. 200,000 confirmed pairs in one chain took half a
+second. One publisher of 200,000 books that was a near miss, or blocked, with each of 200,000 small
+ones took 1 second. The review's time also grows with the neighbors that each pair shares, whether
+or not the pair is listed.
+
 Four shapes take much longer than their size suggests. The first three need many candidates for a
 record.
-- Scoring a candidate goes through the links of its smaller entity. With 800 publishers of 800 books
-  each, and every two a candidate, that took 4 seconds. It's done again for a pair that turns out to
-  fall short of the minimum overlap. With a joint book for every two, so that all do, it took 100.
-- Whenever a merge changes a neighbor's support, every pair that shares it is scored again. If merges
-  keep moving it up and down, the time is merges × pairs. With 501 papers in one venue, every two a
-  candidate, and 32,000 spellings of the venue that each brought a duplicate paper, that took 100
-  seconds. With 500 papers the support rounds to the same value throughout, and it took 0.1.
-- If a chain of merges keeps tipping many pairs' overlaps back and forth, each time just before those
-  pairs would merge, the time is merges × pairs again. With 20,000 merges and 1,000 pairs, that took
-  3 seconds.
+- Judging a pair that's about to merge goes through the links of its smaller entity. With 800
+  publishers, and every two a candidate with one joint book, so that all turn out to fall short of
+  the minimum overlap, that took 70 seconds.
+- Whenever a merge changes a neighbor's support, every pair that shares it is scored again. If
+  merges keep moving it up and down, the time is merges × pairs. With 501 papers in one venue, every
+  two a candidate, and 32,000 spellings of the venue that each brought a duplicate paper, that took
+  100 seconds. With 500 papers the support rounds to the same value throughout, and it took 0.1.
+- If a chain of merges keeps tipping many pairs' overlaps back and forth, each time just before
+  those pairs would merge, the time is merges × pairs again. With 20,000 merges and 1,000 pairs,
+  that took 3 seconds.
 - A pair's links are gone through again whenever merges give it a new way in which it falls short.
   With 5,000 different relations and 60,000 links, that took 2 seconds.
