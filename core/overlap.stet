@@ -159,7 +159,6 @@ pub fn Circles.check_holds(edit self, edit pairs: Pairs) {
   claim @has_circles_of(old self) and @unchecked.is_empty()
 
   while @unchecked.last() is some(side) {
-    invariant @has_circles_of(old self)
     decreases @unchecked.size
 
     needed = @needed_by(side)

@@ -274,6 +274,8 @@ fn open_candidates(numbered: Numbered, entity_of: [Size]) -> List<Size> {
     }
 
     (left, right) = (pair.left, pair.right)
+
+    // Before any merge, a list keeps two records apart just when it has both.
     prove (answers[at] is not none) == is_answered(numbered, left, right)
     if entity_of[left] != entity_of[right]
         and numbered.kinds[left] == numbered.kinds[right]
