@@ -1,16 +1,23 @@
 # Notes
 
 ## Open questions about the spec
-None.
+What should happen when two records have the same identifier, but joining them would put together
+different kinds or distinct records? The ticket says to join them, and rules 1 and 2 say never to.
+Those rules win: that join is left out, and the catalog isn't refused. The record is joined to the
+first one with its identifier that it's allowed to join, if there is one. Nothing reports the join
+that was left out, unless the pair is a candidate that belongs in `blocked`. Would you rather have
+such joins listed, or the catalog refused, as it is for a confirmed pair?
 
 ## Rules that must always hold
 1. Records of different kinds never end up together, even through other records.
 2. Records that I declared distinct never end up together, even through other records.
-3. Every merge that I didn't confirm meets my threshold, using only evidence that existed before it.
+3. Every merge that isn't confirmed or made by an identifier meets my threshold, using only evidence
+   that existed before it.
 4. Each of my records is in exactly one entity, and the account of merges says how it got there.
 5. Each of my links survives, between the entities that its two records ended up in.
-6. My confirmed pairs are joined first, in my order. After them the strongest pair is merged first,
-   and merging goes on until no pair qualifies.
+6. My confirmed pairs are joined first, in my order, and then records with the same identifier, in
+   the catalog's order. After them the strongest pair is merged first, and merging goes on until no
+   pair qualifies.
 7. Links to very common records count for little. A record is common or rare for each relation and
    direction separately.
 8. No merge gets any support from a way of being linked in which the pair falls short of my minimum
@@ -21,12 +28,16 @@ None.
 12. The near misses and the blocked pairs hide nothing and invent nothing: each pair that belongs in
     one of those lists is there once, with its true score.
 13. Setting a review floor never changes the entities, the links or the account.
+14. Records with the same identifier end up together, unless rule 1 or 2 forbids it. Different
+    identifiers say nothing against a pair.
+15. A merge that names an identifier joins two records that both really have it.
+16. A catalog with no identifiers gets the answer that it got before records could have them.
 
 ## Other rules
-- Only a supplied candidate or a confirmed pair merges two entities. The package proposes no pairs
-  of its own, even for review.
-- A confirmed merge has my pair as its candidate, with a start and a score of 1, even if I also
-  supplied a candidate for it.
+- Only a supplied candidate, a confirmed pair or a shared identifier merges two entities. The package
+  proposes no pairs of its own, even for review.
+- A confirmed merge, or one made by an identifier, has its two records as its candidate, with a start
+  and a score of 1, even if I also supplied a candidate for them.
 - If a confirmed pair would join both different kinds and distinct records, the error names the
   kinds. If it would join several distinct records, it names the two of the earliest list.
 - A merge is never undone, even if its evidence later weakens.
@@ -40,7 +51,8 @@ None.
 - A neighbor whose support rounds down to 0 is left out of the evidence. At the default weight,
   that's one that more than 2,501 entities share. It still counts toward the overlap.
 - Entities are in the order of their first records, and links in the order of their first originals.
-- Ids, kinds and relations are compared exactly as they're spelled.
+- Ids, kinds, relations and identifiers are compared exactly as they're spelled. An empty identifier
+  counts as none, but one of only spaces is an identifier like any other.
 - A printed merge, near miss, blocked pair or error shows each line break, control character or
   direction mark in your text as its code, such as `\u{a}`. The fields themselves keep your
   spelling.
