@@ -7,7 +7,6 @@ import ./account { BlockedPair, Evidence, Merge, NearMiss }
 import ./audit { has_true_score }
 import ./choice { same_clashes, same_rivals }
 import ./circles { Tie }
-import ./confirmed { is_up_to_date }
 import ./doubts {
   are_the_blocked, are_the_near_misses, belongs, have_same_entities, is_best, is_open, lists_just,
   outranks, position,
@@ -23,6 +22,7 @@ import ./neighbors { Neighbors, Shared, ties_with, total_support }
 import ./numbered { Numbered }
 import ./pairs { is_same_pair }
 import ./partition { Partition }
+import ./progress { is_up_to_date }
 import ./rivals { are_rivals }
 import ./scoring { Stage }
 

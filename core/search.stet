@@ -3,7 +3,6 @@ import ./account { Merge }
 import ./audit { is_finished, is_sound_account, is_strongest, one_more_merge, one_more_sound_merge }
 import ./choice { closes_only_clashes, is_in_step, none_is_overlooked, one_candidate }
 import ./confirmation { merges_join_their_pairs, merges_of }
-import ./confirmed { Progress, is_up_to_date }
 import ./evidence { earlier_merges_are_right, links_meet, remembers, ties_are_true }
 import ./history { History }
 import ./input { Catalog, Options }
@@ -11,6 +10,7 @@ import ./mirror { follows }
 import ./neighbors { Neighbors, circles_are_mutual, score_is_true }
 import ./numbered { Numbered }
 import ./partition { Partition }
+import ./progress { Progress, is_up_to_date }
 import ./scorer { Scorer }
 import ./scoring { Stage }
 
