@@ -18,6 +18,7 @@ import ./core/doubts
 import ./core/entities
 import ./core/explanation
 import ./core/harm
+import ./core/identifiers
 import ./core/input
 import ./core/numbered { Numbered }
 import ./core/review { Review }
@@ -65,8 +66,8 @@ pub type Resolution {
     }
   }
 
-// Joins the confirmed pairs, and then merges the strongest pair that meets the threshold and may be
-// joined, until there is none.
+// Joins the confirmed pairs, and then the records that have the same identifier. After that it
+// merges the strongest pair that meets the threshold and may be joined, until there is none.
 pub fn resolve(catalog: Catalog, options: Options = Options {}) -> Resolution fails InputError {
   // The search is never told the floor, so these are the options that its account goes by.
   spec rules = input.without_floor(options)
@@ -107,7 +108,7 @@ pub fn resolve(catalog: Catalog, options: Options = Options {}) -> Resolution fa
     catalog,
     numbered,
     input.without_floor(options),
-    confirmed.join_all(catalog, numbered),
+    identifiers.join_all(catalog, numbered, confirmed.join_all(catalog, numbered)),
   )
   proof harm.confirmed_pairs_are_joined(merges, catalog, rules)
   proof harm.no_sure_pair_is_missed(merges, catalog, rules)

@@ -44,6 +44,9 @@ pub data Merge {
   score: Score,
   // A confirmed pair has no evidence, and stands as its own candidate, with a score of 1.
   is_confirmed: Bool = false,
+  // The identifier that made this merge, if one did. Its two records then stand as the candidate in
+  // the same way.
+  identifier: Text? = none,
 }
 
 // Two final entities that are allowed to merge, and score at least the review floor. The fields are
@@ -90,6 +93,8 @@ Merge is Shown {
   fn text(self) -> Text {
     if @is_confirmed {
       lines("#{@index} {@candidate.left} = {@candidate.right}, confirmed", [])
+    } else if @identifier is some(identifier) {
+      lines("#{@index} {@candidate.left} = {@candidate.right}, same identifier {identifier}", [])
     } else {
       lines("#{@index} {scored(@candidate, @score)}", @evidence)
     }

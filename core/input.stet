@@ -4,8 +4,13 @@ import ./printing { safe_line }
 // Scores are exact, so a sum that equals the threshold meets it, in whatever order it's added up.
 pub type Score = Decimal(4)
 
-// The id has to be unique in the whole catalog, and not just within its kind.
-pub data Record { id: Text, kind: Text }
+pub data Record {
+  // This has to be unique in the whole catalog, and not just within its kind.
+  id: Text,
+  kind: Text,
+  // An outside one, such as an ISBN. Records that have the same one are joined, unless it's empty.
+  identifier: Text? = none,
+}
 
 // A link has a direction, so "a cites b" isn't "b cites a".
 pub data Link { from: Text, relation: Text, to: Text }

@@ -1,7 +1,5 @@
-import reconcile { Catalog, InputError, Merge, Options, Pair, resolve }
-import ./helpers { failure, groups, links, pair, pairs, records, steps }
-
-fn lines(merges: [Merge]) -> List<Text> { merges.map(merge => "{merge}") }
+import reconcile { Catalog, InputError, Options, Pair, resolve }
+import ./helpers { failure, groups, lines, links, pair, pairs, records, steps }
 
 fn two_venues() -> Catalog {
   Catalog {

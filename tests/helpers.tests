@@ -1,5 +1,7 @@
 import random
-import reconcile { Candidate, Catalog, InputError, Link, Pair, Record, Resolution, Score, resolve }
+import reconcile {
+  Candidate, Catalog, InputError, Link, Merge, Pair, Record, Resolution, Score, resolve,
+}
 
 // Makes a record of each word. Its first letter is its kind.
 pub fn records(ids: Str) -> List<Record> {
@@ -38,6 +40,8 @@ pub fn groups(resolution: Resolution) -> Text {
 pub fn steps(resolution: Resolution) -> Text {
   resolution.merges.map(merge => scored(merge.candidate, merge.score)).join(" ")
 }
+
+pub fn lines(merges: [Merge]) -> List<Text> { merges.map(merge => "{merge}") }
 
 pub fn scored(candidate: Candidate, score: Score) -> Text {
   "{candidate.left}+{candidate.right}@{score.text().without_trailing_zeros()}"

@@ -37,6 +37,13 @@ test "a confirmed merge prints as one safe line" (name: Text) {
   expect is_safe_line("{resolve(catalog).merges[0]}")
 }
 
+test "so does an identifier's merge, whatever the identifier is" (name: Text, identifier: Text) {
+  records = ["l{name}", "r{name}"].map(id => Record { id, kind: "k", identifier })
+  merges = resolve(Catalog { records }).merges
+  expect merges.size == if identifier.is_empty() { 0 } else { 1 }
+  expect merges.all(merge => is_safe_line("{merge}") and merge.identifier == identifier)
+}
+
 test "a pair to review prints as safely as a merge" (name: Text, relation: Text) {
   (left, right, rival, book) = ("l{name}", "r{name}", "x{name}", "b{name}")
   catalog = Catalog {
