@@ -1,6 +1,8 @@
 import random
 import reconcile { Catalog, Merge, Options, Resolution, resolve }
-import ./helpers { catalog_with_hubs, links, pair, random_catalog, records, with_confirmed }
+import ./helpers {
+  catalog_with_hubs, links, pair, random_catalog, records, with_confirmed, with_identifiers,
+}
 
 // Books reveal a publisher, which reveals a city. The merges of b3 and b4 have no part in that.
 fn cascade() -> Resolution {
@@ -101,7 +103,7 @@ fn check_explanation(resolution: Resolution, left: Str, right: Str) -> Size {
 test "an explanation stands alone, and needs every merge that it has" (seed: u64) {
   var rng = random.new(seed)
   plain = random_catalog(edit rng, 14)
-  for catalog in [plain, with_confirmed(edit rng, plain)] {
+  for catalog in [plain, with_confirmed(edit rng, plain), with_identifiers(edit rng, plain)] {
     resolution = resolve(catalog, Options { threshold: 0.7 })
     for entity in resolution.entities {
       left = entity.records[rng.below(entity.records.size)]

@@ -94,6 +94,20 @@ pub fn with_confirmed(edit rng: random.Rng, take catalog: Catalog) -> Catalog {
   catalog
 }
 
+// Gives most of the records one of a few identifiers, whatever their kinds and distinct lists.
+pub fn with_identifiers(edit rng: random.Rng, take catalog: Catalog) -> Catalog {
+  count = 1 + rng.below(catalog.records.size)
+  for edit record in catalog.records {
+    record.identifier = match rng.below(8) {
+      0 => none
+      1 => ""
+      else => "i{rng.below(count)}"
+    }
+  }
+
+  catalog
+}
+
 // Makes a catalog in which half of the links lead to one of four records, which may merge too.
 pub fn catalog_with_hubs(edit rng: random.Rng, count: Size) -> Catalog {
   var catalog = Catalog { records: List.filled_by(count, n => Record { id: "{n}", kind: "k" }) }

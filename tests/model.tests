@@ -3,10 +3,11 @@
 import random
 import reconcile {
   BlockedPair, Candidate, Catalog, Direction, Entity, EntityLink, Evidence, InputError, Link, Merge,
-  NearMiss, Options, Pair, Score, resolve,
+  NearMiss, Options, Pair, Record, Score, resolve,
 }
 import ./helpers {
   catalog_of_venues, catalog_with_hubs, failure, random_catalog, random_pairs, with_confirmed,
+  with_identifiers,
 }
 
 type Model {
@@ -22,6 +23,7 @@ fn Model.run(catalog: Catalog, options: Options) -> Model {
   group_of = Map.of(catalog.records, record => (record.id, record.id))
   var model = Model { catalog, options, group_of, merges: [] }
   for pair in catalog.confirmed { model.confirm(pair) }
+  for at in 0..catalog.records.size { model.identify(at) }
   while model.strongest() is some(merge) { model.add(merge) }
   model
 }
@@ -40,6 +42,23 @@ fn Model.confirm(edit self, pair: Pair) {
   if left_kind != right_kind { fail InputError.joins_kinds(pair, left_kind, right_kind) }
   if @kept_apart_by(candidate) is some(records) { fail InputError.joins_distinct(pair, records) }
   @add(Merge { index: @merges.size, candidate, evidence: [], score: 1, is_confirmed: true })
+}
+
+fn Model.identify(edit self, at: Size) {
+  record = @catalog.records[at]
+  if record.identifier is none or record.identifier == "" { return }
+
+  for earlier in copy @catalog.records[..at] {
+    if earlier.identifier != record.identifier { continue }
+    if @group_of[earlier.id] == @group_of[record.id] { return }
+
+    candidate = Candidate { left: earlier.id, right: record.id, score: 1 }
+    if not @is_allowed(candidate) { continue }
+
+    identifier = record.identifier
+    @add(Merge { index: @merges.size, candidate, evidence: [], score: 1, identifier })
+    return
+  }
 }
 
 fn Model.kind_of(self, id: Str) -> Text {
@@ -340,6 +359,40 @@ test "so do entities that confirmed pairs have given many links each" {
   }
 
   expect supported > 10
+}
+
+test "so do catalogs with identifiers, alone or after confirmed pairs" (seed: u64) {
+  var rng = random.new(seed)
+  catalog = with_identifiers(edit rng, random_catalog(edit rng, 14))
+  _ = compare(catalog, edit rng)
+  _ = compare(with_confirmed(edit rng, catalog), edit rng)
+  venues = with_identifiers(edit rng, catalog_of_venues(edit rng))
+  _ = compare_at(venues, demanding_options(edit rng))
+}
+
+test "so do records of two identifiers that long and short distinct lists keep apart" {
+  set_time_limit(120s)
+  var diverted = 0
+  for seed in 0..400 {
+    var rng = random.new(u64(seed))
+    ids = List.filled_by(20, n => "{n}")
+    records = ids.map(id => Record { id, kind: "k", identifier: "i{rng.below(2)}" })
+    var catalog = Catalog { records }
+    for _ in 0..1 + rng.below(5) {
+      tenths = 1 + rng.below(9)
+      catalog.distinct.push(ids.filter(_ => rng.below(10) < tenths))
+    }
+
+    _ = compare_at(with_confirmed(edit rng, catalog), Options {})
+
+    // These merges passed over the first record that has their identifier.
+    diverted += compare_at(catalog, Options {}).count(merge => {
+      records.first_where(record => record.identifier == merge.identifier) is some(first)
+        and first.id != merge.candidate.left
+    })
+  }
+
+  expect diverted > 200
 }
 
 // At the smallest weight, a neighbor of three entities adds nothing, but is still a shared one.
