@@ -247,6 +247,28 @@ fn confirmed_chain(count: Int, is_reversed: Bool) -> Bool {
   resolution.explain("v0", "v{count}")?.size == count and resolution.near_misses.size == 1
 }
 
+// Two libraries list the same books, which have this many identifiers between them.
+fn identified_books(count: Int, identifiers: Int) -> Catalog {
+  var catalog = Catalog { records: [] }
+  for side in ["x", "y"] {
+    for n in 0..count {
+      catalog.records.push(Record { id: "b{side}{n}", kind: "b", identifier: "{n % identifiers}" })
+    }
+  }
+
+  catalog
+}
+
+fn own_identifiers(count: Int) -> Bool {
+  merges = timed("own identifiers", identified_books(count, count)).merges
+  merges.size == count and merges.all(merge => merge.candidate.left == "bx{merge.index}")
+}
+
+fn one_identifier(count: Int) -> Bool {
+  resolution = timed("one identifier", identified_books(count / 2, 1))
+  resolution.entities.size == 1 and resolution.merges.all(merge => merge.candidate.left == "bx0")
+}
+
 // One publisher has a joint book with each of many small ones.
 fn publisher_and_presses(count: Int, score: Score) -> Catalog {
   var catalog = Catalog { records: [] }
@@ -372,6 +394,8 @@ fn main() {
     if not grown_publishers(count, flag) { fail Wrong { shape: "grown publishers" } }
   }
 
+  if not own_identifiers(count) { fail Wrong { shape: "own identifiers" } }
+  if not one_identifier(count) { fail Wrong { shape: "one identifier" } }
   if not many_near_misses(count) { fail Wrong { shape: "many near misses" } }
   if not repeated_candidate(count) { fail Wrong { shape: "repeated candidate" } }
   if not all_answered(count) { fail Wrong { shape: "all answered" } }
