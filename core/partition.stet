@@ -133,6 +133,20 @@ pub fn Partition.kept_apart_by(self, left: Size, right: Size) -> (Size, Size)? {
   (ours[earliest], theirs[earliest])
 }
 
+// Returns any distinct list that has a record of both entities. Unlike `kept_apart_by`, this stops
+// at the first that it finds.
+pub fn Partition.shared_mark(self, a: Size, b: Size) -> Size? {
+  (fewer, more) = if @marks[a].size <= @marks[b].size { (a, b) } else { (b, a) }
+  for mark, _ in @marks[fewer] {
+    if @has_mark(more, mark) { return mark }
+  }
+
+  none
+}
+
+// Whether this distinct list has a record of the entity.
+pub fn Partition.has_mark(self, entity: Size, mark: Size) -> Bool { @marks[entity].has(mark) }
+
 // How much work it is to absorb this entity.
 pub fn Partition.bulk(self, entity: Size) -> Int {
   proved require entity < @kinds.size

@@ -269,6 +269,35 @@ fn one_identifier(count: Int) -> Bool {
   resolution.entities.size == 1 and resolution.merges.all(merge => merge.candidate.left == "bx0")
 }
 
+// Every book has the same stand-in for an identifier, but neither library has duplicates of its
+// own.
+fn one_identifier_in_long_lists(count: Int) -> Bool {
+  var catalog = identified_books(count / 2, 1)
+  catalog.distinct = ["x", "y"].map(side => List.filled_by(count / 2, n => "b{side}{n}"))
+  merges = timed("one identifier in long lists", catalog).merges
+  merges.size == count / 2 and merges.all(merge => merge.candidate.left == "bx{merge.index}")
+}
+
+// Or each book is only distinct from its copy, and each library's books may be confirmed as one.
+fn one_identifier_in_short_lists(count: Int, is_confirmed: Bool) -> Bool {
+  var catalog = identified_books(count / 2, 1)
+  for n in 0..count / 2 {
+    catalog.distinct.push(["bx{n}", "by{n}"])
+    if not is_confirmed { continue }
+    for side in ["x", "y"] {
+      catalog.confirmed.push(Pair { left: "b{side}0", right: "b{side}{n}" })
+    }
+  }
+
+  timed("one identifier in short lists", catalog).entities.size == 2
+}
+
+fn one_identifier_of_many_kinds(count: Int) -> Bool {
+  var catalog = identified_books(count / 2, 1)
+  for at, edit record in catalog.records { record.kind = "k{at % (count / 2)}" }
+  timed("one identifier of many kinds", catalog).entities.size == count / 2
+}
+
 // One publisher has a joint book with each of many small ones.
 fn publisher_and_presses(count: Int, score: Score) -> Catalog {
   var catalog = Catalog { records: [] }
@@ -392,10 +421,13 @@ fn main() {
     if not confirmed_chain(count, flag) { fail Wrong { shape: "confirmed chain" } }
     if not many_blocked(count, flag) { fail Wrong { shape: "many blocked" } }
     if not grown_publishers(count, flag) { fail Wrong { shape: "grown publishers" } }
+    if not one_identifier_in_short_lists(count, flag) { fail Wrong { shape: "short lists" } }
   }
 
   if not own_identifiers(count) { fail Wrong { shape: "own identifiers" } }
   if not one_identifier(count) { fail Wrong { shape: "one identifier" } }
+  if not one_identifier_in_long_lists(count) { fail Wrong { shape: "long lists" } }
+  if not one_identifier_of_many_kinds(count) { fail Wrong { shape: "many kinds" } }
   if not many_near_misses(count) { fail Wrong { shape: "many near misses" } }
   if not repeated_candidate(count) { fail Wrong { shape: "repeated candidate" } }
   if not all_answered(count) { fail Wrong { shape: "all answered" } }
