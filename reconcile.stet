@@ -92,6 +92,8 @@ pub fn resolve(catalog: Catalog, options: Options = Options {}) -> Resolution fa
   claim if succeeds { audit.is_sound_account(result.merges, catalog, rules) }
   claim if succeeds { audit.is_finished(result.merges, catalog, rules) }
   claim if succeeds { harm.misses_no_sure_pair(result.merges, catalog, rules) }
+  claim if succeeds { harm.misses_no_identifier(result.merges, catalog, rules) }
+  claim if succeeds { harm.invents_no_identifier(result.merges, catalog) }
   claim if succeeds { harm.discounts_crowds(result.merges, catalog, rules) }
   claim if succeeds { harm.needs_overlap(result.merges, catalog, rules) }
   claim if succeeds {
@@ -111,6 +113,7 @@ pub fn resolve(catalog: Catalog, options: Options = Options {}) -> Resolution fa
     identifiers.join_all(catalog, numbered, confirmed.join_all(catalog, numbered)),
   )
   proof harm.confirmed_pairs_are_joined(merges, catalog, rules)
+  proof harm.identifiers_are_kept(merges, catalog, rules)
   proof harm.no_sure_pair_is_missed(merges, catalog, rules)
   proof harm.crowds_are_discounted(merges, catalog, rules)
   proof harm.overlap_is_needed(merges, catalog, rules)

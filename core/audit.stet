@@ -1,17 +1,21 @@
 // Says what makes an account sound. None of this runs.
 import ./account { Evidence, Merge, joins }
 import ./confirmation { merges_of }
+import ./identification { names_true_identifier, unscored_merges }
 import ./input { Candidate, Catalog, Options, Pair, Score }
 import ./scoring { Stage, far, near }
 
-// The confirmed merges come first. Each other one is justified by the catalog and the merges before
-// it, and was the strongest one then.
+// The confirmed merges come first, and then those that identifiers made. Each other one is
+// justified by the catalog and the merges before it, and was the strongest one then.
 pub spec fn is_sound_account(merges: [Merge], catalog: Catalog, options: Options) -> Bool {
   confirmed = merges_of(catalog.confirmed)
-  confirmed.size <= merges.size and every at, merge in merges {
+  unscored = unscored_merges(catalog)
+  confirmed.size <= unscored.size <= merges.size and every at, merge in merges {
     stage = Stage { catalog, options, merges: merges[..at] }
     if at < confirmed.size {
       merge == confirmed[at] and is_confirmation(merge, stage)
+    } else if at < unscored.size {
+      merge == unscored[at] and is_identification(merge, stage)
     } else {
       is_justified(merge, stage) and is_strongest(merge.candidate, stage)
     }
@@ -22,13 +26,23 @@ pub spec fn is_confirmation(merge: Merge, stage: Stage) -> Bool {
   Candidate { left, right, .. } = merge.candidate
   merge.index == stage.merges.size
     and merge.evidence.is_empty()
+    and merge.identifier is none
     and stage.catalog.confirmed.has(Pair { left, right })
     and not stage.joins(left, right)
+}
+
+pub spec fn is_identification(merge: Merge, stage: Stage) -> Bool {
+  merge.index == stage.merges.size
+    and merge.evidence.is_empty()
+    and not merge.is_confirmed
+    and names_true_identifier(merge, stage.catalog.records)
+    and not stage.joins(merge.candidate.left, merge.candidate.right)
 }
 
 pub spec fn is_justified(merge: Merge, stage: Stage) -> Bool {
   merge.index == stage.merges.size
     and not merge.is_confirmed
+    and merge.identifier is none
     and stage.catalog.candidates.has(merge.candidate)
     and stage.may_merge(merge.candidate)
     and merge.score >= stage.options.threshold

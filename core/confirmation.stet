@@ -1,6 +1,6 @@
 // Says what the confirmed pairs amount to, and when they're refused. None of this runs.
 import ./account { Merge, joining_is_an_equivalence, joins }
-import ./input { Candidate, Catalog, InputError, Options, Pair, Record }
+import ./input { Candidate, Catalog, InputError, Options, Pair }
 import ./scoring { Stage }
 
 // There's a merge for each pair, in order, unless the ones before it have joined it already.
@@ -44,8 +44,8 @@ pub spec fn names_clash(error: InputError, pair: Pair, stage: Stage) -> Bool {
   match error {
     :joins_kinds(named, left, right) => named == pair
       and left != right
-      and stage.catalog.records.has(Record { id: pair.left, kind: left })
-      and stage.catalog.records.has(Record { id: pair.right, kind: right })
+      and stage.catalog.has_kind(pair.left, left)
+      and stage.catalog.has_kind(pair.right, right)
     :joins_distinct(named, records) =>
       named == pair and stage.is_kept_apart_by(records, pair.left, pair.right)
     else => false
@@ -62,6 +62,7 @@ pub proof fn merges_join_their_pairs(pairs: [Pair]) {
   claim every pair in pairs { joins(merges, pair.left, pair.right) }
   claim every at, merge in merges {
     merge.index == at
+      and merge.identifier is none
       and merge.evidence.is_empty()
       and not joins(merges[..at], merge.candidate.left, merge.candidate.right)
       and pairs.has(Pair { left: merge.candidate.left, right: merge.candidate.right })

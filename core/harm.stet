@@ -4,6 +4,7 @@ import ./account { Direction, Evidence, Merge, joining_is_an_equivalence, joins 
 import ./audit { is_finished, is_sound_account, is_true_item }
 import ./confirmation { merges_join_their_pairs, merges_of }
 import ./explanation { more_merges_join_more }
+import ./identification { identifiers_follow_confirmed, none_is_left_over, unscored_merges }
 import ./input { Candidate, Catalog, Link, Options }
 import ./scoring { Stage, far, near }
 
@@ -14,6 +15,31 @@ pub spec fn misses_no_sure_pair(merges: [Merge], catalog: Catalog, options: Opti
   every pair in catalog.candidates {
     if pair.score >= options.threshold {
       end.joins(pair.left, pair.right) or end.forbids(pair.left, pair.right)
+    }
+  }
+}
+
+// A merge that names an identifier joins two records that both really have it.
+pub spec fn invents_no_identifier(merges: [Merge], catalog: Catalog) -> Bool {
+  every merge in merges {
+    every record in catalog.records {
+      if merge.identifier is some(identifier)
+          and (record.id == merge.candidate.left or record.id == merge.candidate.right) {
+        record.identifier == identifier and identifier.size > 0
+      }
+    }
+  }
+}
+
+// Two records with the same identifier end up together, unless that would join different kinds or
+// distinct records.
+pub spec fn misses_no_identifier(merges: [Merge], catalog: Catalog, options: Options) -> Bool {
+  end = Stage { catalog, options, merges }
+  every a in catalog.records {
+    every b in catalog.records {
+      if a.identifier is some(identifier) and identifier.size > 0 and b.identifier == identifier {
+        end.joins(a.id, b.id) or end.forbids(a.id, b.id)
+      }
     }
   }
 }
@@ -107,6 +133,15 @@ pub proof fn confirmed_pairs_are_joined(merges: [Merge], catalog: Catalog, optio
 
   merges_join_their_pairs(catalog.confirmed)
   more_merges_join_more(merges_of(catalog.confirmed), merges)
+}
+
+pub proof fn identifiers_are_kept(merges: [Merge], catalog: Catalog, options: Options) {
+  require catalog.is_well_formed(), is_sound_account(merges, catalog, options)
+  claim invents_no_identifier(merges, catalog) and misses_no_identifier(merges, catalog, options)
+
+  identifiers_follow_confirmed(catalog, catalog.records.size)
+  none_is_left_over(catalog, catalog.records.size)
+  more_merges_join_more(unscored_merges(catalog), merges)
 }
 
 pub proof fn no_sure_pair_is_missed(merges: [Merge], catalog: Catalog, options: Options) {

@@ -1,20 +1,51 @@
 // Joins the records that have the same identifier. Like the confirmed pairs, that's done before
 // anything is scored.
 import ./account { Merge }
-import ./holders { Holders }
-import ./input { Candidate, Catalog }
+import ./audit { adds_up_to }
+import ./choice { same_clashes }
+import ./confirmation { merges_of }
+import ./holders { Holders, is_placed, runs_outlast_merges, share_a_list }
+import ./identification {
+  merges_through, none_is_left_over, partner_of, should_join, stage_before, unscored_merges,
+}
+import ./input { Candidate, Catalog, Record }
 import ./numbered { Numbered }
-import ./progress { Progress }
+import ./partition { Partition }
+import ./progress { Progress, is_up_to_date, keeps_together }
 
 // Joins each record to the first one with its identifier that it's allowed to join.
 pub fn join_all(catalog: Catalog, numbered: Numbered, take start: Progress) -> Progress {
+  proved require numbered.stands_for(catalog) and catalog.is_well_formed()
+  proved require start.merges == merges_of(catalog.confirmed)
+  proved require is_up_to_date(start.merges, start.partition, start.history, numbered)
+  claim result.merges == unscored_merges(catalog)
+  claim is_up_to_date(result.merges, result.partition, result.history, numbered)
+
   var progress = start, holders_of = Map<(Str, Size), Holders>()
   for at, record in catalog.records {
+    invariant progress.merges == merges_through(catalog, at)
+    invariant is_up_to_date(progress.merges, progress.partition, progress.history, numbered)
+    invariant every key, holders in holders_of {
+      stand_for(holders, key, at, catalog.records, progress.partition)
+    }
+
+    invariant every earlier in 0..at {
+      if catalog.records[earlier].identifier is some(identifier) and identifier.size > 0 {
+        holders_of.has((identifier, numbered.kinds[earlier]))
+      }
+    }
+
     identifier = record.identifier else continue
     if identifier.is_empty() { continue }
 
-    edit holders = holders_of.get_or_insert((identifier, numbered.kinds[at]), Holders())
-    first = holders.place(at, progress.partition) else continue
+    key: (Str, Size) = (identifier, numbered.kinds[at])
+    edit holders = holders_of.get_or_insert(key, Holders())
+    spec before = holders
+    spec partition = progress.partition
+    prove stand_for(before, key, at, catalog.records, partition)
+    found = holders.place(at, progress.partition)
+    proof partner_is_found(catalog, numbered, partition, key, at, found, before, holders)
+    first = found else continue
     merge = Merge {
       index: progress.merges.size,
       candidate: Candidate { left: catalog.records[first].id, right: record.id, score: 1 },
@@ -24,7 +55,121 @@ pub fn join_all(catalog: Catalog, numbered: Numbered, take start: Progress) -> P
     }
 
     progress.add(merge, first, at, numbered)
+    prove every other, kept in holders_of {
+      stand_for(kept, other, at + 1, catalog.records, progress.partition)
+    } by {
+      still_stand_for(kept, other, at, catalog.records, partition, progress.partition)
+    }
   }
 
   progress
+}
+
+// The holders are in order, and are among the first so many records that have this identifier and
+// kind. Each of those is together with a holder that's no later.
+spec fn stand_for(
+  holders: Holders,
+  key: (Str, Size),
+  count: Int,
+  records: [Record],
+  partition: Partition,
+) -> Bool {
+  holders.fits(partition)
+    and (every holder in holders.records {
+      holder < count and has_key(holder, key, records, partition)
+    })
+    and (every b in 0..holders.records.size {
+      every a in 0..b { holders.records[a] < holders.records[b] }
+    })
+    and every at in 0..count {
+      if has_key(at, key, records, partition) {
+        any holder in holders.records {
+          holder <= at and partition.entity_of.get(holder) == partition.entity_of.get(at)
+        }
+      }
+    }
+}
+
+spec fn has_key(at: Int, key: (Str, Size), records: [Record], partition: Partition) -> Bool {
+  records.get(at) is some(record)
+    and record.identifier == key.0
+    and key.0.size > 0
+    and partition.kinds.get(at) == key.1
+}
+
+// The holders are enough to find a record's partner among all the records before it.
+proof fn partner_is_found(
+  catalog: Catalog,
+  numbered: Numbered,
+  partition: Partition,
+  key: (Str, Size),
+  at: Size,
+  found: Size?,
+  before: Holders,
+  after: Holders,
+) {
+  spec records = catalog.records
+  spec stage = stage_before(catalog, at)
+
+  require numbered.stands_for(catalog), catalog.is_well_formed()
+  require adds_up_to(stage.merges, numbered.ids, partition.entity_of)
+  require partition.kinds == numbered.kinds, partition.distinct == numbered.distinct
+  require has_key(at, key, records, partition), stand_for(before, key, at, records, partition)
+  require is_placed(at, found, before.records, after.records, partition), after.fits(partition)
+
+  claim partner_of(at, stage) == found
+  claim if found is none { stand_for(after, key, at + 1, records, partition) }
+
+  prove every b in 0..=at {
+    every a in 0..at {
+      if has_key(b, key, records, partition) {
+        should_join(records[a], records[b], stage) == is_open(a, b, key, records, partition)
+      }
+    }
+  } by {
+    same_clashes(partition, numbered, stage, records[a].id, records[b].id, a, b)
+  }
+
+  if found is some(first) {
+    prove is_open(first, at, key, records, partition)
+    prove every a in 0..first { not is_open(a, at, key, records, partition) }
+  } else {
+    none_is_left_over(catalog, at)
+    prove every holder in before.records {
+      every a in 0..at { not is_open(a, holder, key, records, partition) }
+    }
+
+    prove every a in 0..at { not is_open(a, at, key, records, partition) }
+  }
+}
+
+// Whether record a has this identifier and kind, and is neither with b nor kept apart from it.
+spec fn is_open(
+  a: Size,
+  b: Size,
+  key: (Str, Size),
+  records: [Record],
+  partition: Partition,
+) -> Bool {
+  has_key(a, key, records, partition)
+    and partition.entity_of.get(a) != partition.entity_of.get(b)
+    and not share_a_list(a, b, partition)
+}
+
+proof fn still_stand_for(
+  holders: Holders,
+  key: (Str, Size),
+  at: Size,
+  records: [Record],
+  before: Partition,
+  after: Partition,
+) {
+  require stand_for(holders, key, at, records, before), keeps_together(before, after)
+  require if has_key(at, key, records, before) {
+    any holder in holders.records { after.entity_of.get(holder) == after.entity_of.get(at) }
+  }
+
+  claim stand_for(holders, key, at + 1, records, after)
+
+  runs_outlast_merges(holders, before, after)
 }

@@ -157,6 +157,10 @@ pub spec fn Catalog.has_id(self, id: Text) -> Bool {
   any record in @records { record.id == id }
 }
 
+pub spec fn Catalog.has_kind(self, id: Text, kind: Text) -> Bool {
+  any record in @records { record.id == id and record.kind == kind }
+}
+
 pub spec fn Catalog.differ_in_kind(self, left: Text, right: Text) -> Bool {
   any a in @records {
     any b in @records { a.id == left and b.id == right and a.kind != b.kind }

@@ -136,6 +136,12 @@ pub fn Partition.kept_apart_by(self, left: Size, right: Size) -> (Size, Size)? {
 // Returns any distinct list that has a record of both entities. Unlike `kept_apart_by`, this stops
 // at the first that it finds.
 pub fn Partition.shared_mark(self, a: Size, b: Size) -> Size? {
+  proved require a < @kinds.size and b < @kinds.size
+  claim match result {
+    some(mark) => @is_listed(a, mark) and @is_listed(b, mark)
+    none => every group in @distinct { not @spans(group, a, b) }
+  }
+
   (fewer, more) = if @marks[a].size <= @marks[b].size { (a, b) } else { (b, a) }
   for mark, _ in @marks[fewer] {
     if @has_mark(more, mark) { return mark }
@@ -145,7 +151,12 @@ pub fn Partition.shared_mark(self, a: Size, b: Size) -> Size? {
 }
 
 // Whether this distinct list has a record of the entity.
-pub fn Partition.has_mark(self, entity: Size, mark: Size) -> Bool { @marks[entity].has(mark) }
+pub fn Partition.has_mark(self, entity: Size, mark: Size) -> Bool {
+  proved require entity < @kinds.size
+  claim result == @is_listed(entity, mark)
+
+  @marks[entity].has(mark)
+}
 
 // How much work it is to absorb this entity.
 pub fn Partition.bulk(self, entity: Size) -> Int {
@@ -171,6 +182,10 @@ pub spec fn Partition.is_kept_apart_by(self, a: Size, b: Size, left: Size, right
 
 pub spec fn Partition.spans(self, group: [Size], a: Size, b: Size) -> Bool {
   @has_one_of(a, group) and @has_one_of(b, group)
+}
+
+pub spec fn Partition.is_listed(self, entity: Size, mark: Size) -> Bool {
+  mark < @distinct.size and @has_one_of(entity, @distinct[mark])
 }
 
 pub spec fn Partition.has_one_of(self, entity: Size, records: [Size]) -> Bool {

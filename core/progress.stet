@@ -18,6 +18,8 @@ pub fn Progress.add(edit self, take merge: Merge, first: Size, second: Size, num
     and not @partition.clashes(@partition.entity_of[first], @partition.entity_of[second])
   claim @merges == old @merges + [old merge]
   claim is_up_to_date(@merges, @partition, @history, numbered)
+  claim keeps_together(old @partition, @partition)
+  claim @partition.entity_of[first] == @partition.entity_of[second]
 
   (left, right) = (@partition.entity_of[first], @partition.entity_of[second])
   is_left_larger = @partition.bulk(left) >= @partition.bulk(right)
@@ -27,6 +29,17 @@ pub fn Progress.add(edit self, take merge: Merge, first: Size, second: Size, num
   @history.add(kept, absorbed, @merges.size, @partition.entity_of)
   proof one_more_merge(@merges, merge, numbered.ids, before, @partition.entity_of, kept, absorbed)
   @merges.push(merge)
+}
+
+// Whether the records that were together before still are.
+pub spec fn keeps_together(before: Partition, after: Partition) -> Bool {
+  after.kinds == before.kinds
+    and after.distinct == before.distinct
+    and every a in 0..before.kinds.size {
+      every b in 0..before.kinds.size {
+        if before.entity_of[a] == before.entity_of[b] { after.entity_of[a] == after.entity_of[b] }
+      }
+    }
 }
 
 // Whether the partition and the history are of this input, and have been told of each merge.

@@ -2,9 +2,10 @@
 import ./account { Merge }
 import ./audit { is_finished, is_sound_account, is_strongest, one_more_merge, one_more_sound_merge }
 import ./choice { closes_only_clashes, is_in_step, none_is_overlooked, one_candidate }
-import ./confirmation { merges_join_their_pairs, merges_of }
+import ./confirmation { merges_join_their_pairs }
 import ./evidence { earlier_merges_are_right, links_meet, remembers, ties_are_true }
 import ./history { History }
+import ./identification { identifiers_follow_confirmed, unscored_merges }
 import ./input { Catalog, Options }
 import ./mirror { follows }
 import ./neighbors { Neighbors, circles_are_mutual, score_is_true }
@@ -30,7 +31,7 @@ pub fn run(
   proved require numbered.stands_for(catalog)
     and catalog.is_well_formed()
     and options.is_well_formed()
-  proved require start.merges == merges_of(catalog.confirmed)
+  proved require start.merges == unscored_merges(catalog)
   proved require is_up_to_date(start.merges, start.partition, start.history, numbered)
   claim is_up_to_date(result.merges, result.partition, result.history, numbered)
   claim follows(result.neighbors, numbered, Stage { catalog, options, merges: result.merges })
@@ -41,6 +42,7 @@ pub fn run(
   var merges = take start.merges, partition = take start.partition, history = take start.history
   var scorer = Scorer(numbered, options, partition)
   proof merges_join_their_pairs(catalog.confirmed)
+  proof identifiers_follow_confirmed(catalog, catalog.records.size)
   loop {
     invariant is_in_step(scorer, partition, numbered, Stage { catalog, options, merges })
 
