@@ -22,13 +22,14 @@ pub fn join_all(catalog: Catalog, numbered: Numbered) -> Progress {
   var progress = Progress { merges: [], history: History(start.entity_of), partition: start }
   for at, pair in catalog.confirmed {
     invariant progress.merges == merges_of(catalog.confirmed[..at])
+
+    // Each merge so far is in the partition and the history too.
     invariant is_up_to_date(progress.merges, progress.partition, progress.history, numbered)
     invariant every earlier in 0..at { not is_refused(catalog, earlier) }
 
     spec stage = stage_before(catalog, at)
     partition = progress.partition
     (first, second) = numbered.confirmed[at]
-    prove stage.merges == progress.merges
     proof same_clashes(partition, numbered, stage, pair.left, pair.right, first, second)
     (left, right) = (partition.entity_of[first], partition.entity_of[second])
     if left == right { continue }

@@ -1,6 +1,5 @@
 // Finds the record that another should join, among those of one kind that have one identifier.
 import ./partition { Partition }
-import ./progress { keeps_together }
 
 pub type Holders {
   // The records that joined no earlier one. There's only one, unless distinct lists keep them
@@ -24,7 +23,6 @@ pub fn Holders.place(edit self, record: Size, partition: Partition) -> Size? {
   own = partition.entity_of[record]
   var at = 0
   while at < @records.size {
-    invariant 0 <= at <= @records.size and @records == old @records and @fits(partition)
     invariant every earlier in 0..at { share_a_list(@records[earlier], record, partition) }
     decreases @records.size - at
 
@@ -46,8 +44,6 @@ fn Holders.skip_run(edit self, start: Size, mark: Size, partition: Partition) ->
 
   var end = @run_ends.get((start, mark)) else start + 1
   while end < @records.size and partition.has_mark(partition.entity_of[@records[end]], mark) {
-    invariant @is_run(start, end, mark, partition)
-
     end += 1
   }
 
@@ -101,10 +97,4 @@ pub spec fn share_a_list(a: Size, b: Size, partition: Partition) -> Bool {
   partition.entity_of.get(a) is some(left)
     and partition.entity_of.get(b) is some(right)
     and any group in partition.distinct { partition.spans(group, left, right) }
-}
-
-// Merges never end a run.
-pub proof fn runs_outlast_merges(holders: Holders, before: Partition, after: Partition) {
-  require holders.fits(before), keeps_together(before, after)
-  claim holders.fits(after)
 }

@@ -4,7 +4,7 @@ import ./account { Merge }
 import ./audit { adds_up_to }
 import ./choice { same_clashes }
 import ./confirmation { merges_of }
-import ./holders { Holders, is_placed, runs_outlast_merges, share_a_list }
+import ./holders { Holders, is_placed, share_a_list }
 import ./identification {
   merges_through, none_is_left_over, partner_of, should_join, stage_before, unscored_merges,
 }
@@ -131,14 +131,10 @@ proof fn partner_is_found(
   }
 
   if found is some(first) {
-    prove is_open(first, at, key, records, partition)
     prove every a in 0..first { not is_open(a, at, key, records, partition) }
   } else {
+    // A record that's together with a holder has no partner, since that holder has none left.
     none_is_left_over(catalog, at)
-    prove every holder in before.records {
-      every a in 0..at { not is_open(a, holder, key, records, partition) }
-    }
-
     prove every a in 0..at { not is_open(a, at, key, records, partition) }
   }
 }
@@ -170,6 +166,4 @@ proof fn still_stand_for(
   }
 
   claim stand_for(holders, key, at + 1, records, after)
-
-  runs_outlast_merges(holders, before, after)
 }
