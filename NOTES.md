@@ -34,10 +34,10 @@ such joins listed, or the catalog refused, as it is for a confirmed pair?
 16. A catalog with no identifiers gets the answer that it got before records could have them.
 
 ## Other rules
-- Only a supplied candidate, a confirmed pair or a shared identifier merges two entities. The package
-  proposes no pairs of its own, even for review.
-- A confirmed merge, or one made by an identifier, has its two records as its candidate, with a start
-  and a score of 1, even if I also supplied a candidate for them.
+- Only a supplied candidate, a confirmed pair or a shared identifier merges two entities. The
+  package proposes no pairs of its own, even for review.
+- A confirmed merge, or one made by an identifier, has its two records as its candidate, with a
+  start and a score of 1, even if I also supplied a candidate for them.
 - If a confirmed pair would join both different kinds and distinct records, the error names the
   kinds. If it would join several distinct records, it names the two of the earliest list.
 - A merge is never undone, even if its evidence later weakens.

@@ -3,7 +3,8 @@ A Stet package that resolves several kinds of linked record together, so that me
 strengthens the case for merging their venues. You supply typed records, their links, and candidate
 pairs with starting scores. It merges the strongest pair, scores the pairs linked to it again, and
 goes on until none qualifies. You get the entities, their links, and the evidence for each merge.
-It can also list the doubtful pairs for a person to review, and take their answers back.
+It can also join records by an ISBN or a DOI, list the doubtful pairs for a person to review, and
+take their answers back.
 
 Add it to your project with `stet add PATH/TO/THIS/FOLDER local/reconcile`.
 
@@ -45,9 +46,9 @@ demo/main.stet is a longer example, in which books reveal a publisher and that r
 ## What goes in
 | | |
 |-|-|
-| `Catalog.records` | Each has a kind, and an id that's unique in the whole catalog. |
+| `Catalog.records` | Each has a kind, and an id that's unique in the whole catalog. It may have an outside `identifier` too. |
 | `Catalog.links` | Each has a relation and a direction. For a mutual one, such as "married to", give both directions and half the weight. |
-| `Catalog.candidates` | The pairs that may be the same, each with a starting score from 0 to 1. Only these, and confirmed pairs, can merge two entities. |
+| `Catalog.candidates` | The pairs that may be the same, each with a starting score from 0 to 1. Only these, confirmed pairs and identifiers can merge two entities. |
 | `Catalog.distinct` | Lists of ids, no two of which in one list are the same thing. A list can be a pair, or a whole source that has no duplicates. |
 | `Catalog.confirmed` | Each is a `Pair` of ids that you know to be the same thing. They needn't be candidates, and are joined first, in your order, whatever the threshold. |
 | `Options.threshold` | The score that a pair needs, 0.8 by default. |
@@ -62,6 +63,41 @@ distinct from itself, or a starting score, weight or minimum overlap that isn't 
 also fails for the first confirmed pair that would join different kinds (`joins_kinds`) or distinct
 records (`joins_distinct`), even through earlier pairs. That error names the pair, and the two kinds
 or records.
+
+## Joining by an identifier
+If a record has an ISBN, a DOI or the like, give it as the `identifier`:
+
+```stet
+import local/reconcile { Catalog, Record }
+
+fn main() {
+  catalog = Catalog {
+    records: [
+      Record { id: "b1", kind: "book", identifier: "9780262510875" },
+      Record { id: "b2", kind: "book" },
+      Record { id: "b3", kind: "book", identifier: "9780262510875" },
+    ],
+  }
+
+  for merge in reconcile.resolve(catalog).merges { Console.print("{merge}") }
+}
+```
+```text
+#0 b1 = b3, same identifier 9780262510875
+```
+Records with the same identifier are joined whatever the threshold, and needn't be candidates. That
+comes after your confirmed pairs, and before any scored merge. In the catalog's order, each record
+is joined to the first that has its identifier, unless they're together already. Different
+identifiers say nothing against a pair.
+
+An identifier is any text, and an empty one counts as none. They're compared exactly as they're
+spelled, so write them all one way, and leave out a stand-in such as "unknown".
+
+An identifier never joins different kinds or distinct records, even through other records. Such a
+join is left out with no error, and the record goes to the first earlier one with its identifier
+that it's allowed to join, if there is one. So you can overrule a wrong ISBN by declaring two
+records distinct. To find the joins that were left out, look for records that have the same
+identifier but a different `entity_of`.
 
 ## How a pair is scored
     score = the best starting score of any candidate between the two entities
@@ -96,7 +132,7 @@ Each relation and direction counts separately, so give each fact once, and not a
 | `entities` | Each has a kind and the ids of its records. A record that never merged is an entity too. |
 | `entity_of(id)` | The position of that record's entity, or none for an unknown id. |
 | `links` | The links between entities. Those that now say the same thing are combined, and `originals` has their positions in your catalog. |
-| `merges` | Every merge in order, with its candidate, score and evidence. Each piece of evidence has two of your links, what they added, and the `earlier_merge` that gave them a common neighbor. A confirmed pair that joins two entities is a merge with `is_confirmed` set. It has no evidence, and stands as its own candidate, with a score of 1. |
+| `merges` | Every merge in order, with its candidate, score and evidence. Each piece of evidence has two of your links, what they added, and the `earlier_merge` that gave them a common neighbor. A confirmed pair that joins two entities is a merge with `is_confirmed` set. It has no evidence, and stands as its own candidate, with a score of 1. So does a merge that an identifier made, which has that `identifier` set instead. |
 | `near_misses` | The pairs of final entities that are allowed to merge, and score at least the review floor. |
 | `blocked` | The pairs that score at least the threshold, whatever the floor is set to, but hold records that you declared distinct. `kept_apart_by` has two of those, from the earliest such list, the left entity's first. |
 | `explain(a, b)` | Just the merges that connect two records, with those that made the links in their evidence meet. It leaves out merges that only changed a count, such as how common a neighbor is or how many a pair has or shares, though a score may depend on them. It's none if they aren't together. |
@@ -171,6 +207,8 @@ fault that your input really has. For a confirmed pair, that's the first one tha
 **The entities**
 - Records of different kinds never end up together, and nor do those declared distinct.
 - Records that you confirmed always end up together.
+- Records with the same identifier end up together, unless that would join different kinds or
+  distinct records.
 - Each record is in exactly one entity, once, and entities hold nothing else. `entity_of` is none
   for any other id.
 - Two records are together exactly when the listed merges connect them.
@@ -179,6 +217,11 @@ fault that your input really has. For a confirmed pair, that's the first one tha
 
 **The confirmed merges** begin the account, in your order. There's one for each pair that wasn't
 together already. They have no evidence, and no other merge is marked as confirmed.
+
+**The identifiers' merges** come next, in the catalog's order. There's one for each record that
+could then merge with an earlier one that has its identifier, and the first of those is on its left.
+They have no evidence. Each names an identifier that isn't empty and that both its records really
+have, and no other merge names one. So a catalog with no identifiers has none of these merges.
 
 **Each other merge,** judged by your input and the merges before it alone
 - Its score meets the threshold, and is exactly what the formula above gives. It's also its
@@ -212,10 +255,11 @@ together already. They have no evidence, and no other merge is marked as confirm
   neighbor.
 
 The claims are on the functions in reconcile.stet. core/scoring.stet defines a score for them,
-core/audit.stet a sound account, core/confirmation.stet the confirmed merges, core/doubts.stet the
-review, and core/explanation.stet an explanation. The proofs take Stet's own libraries as given.
-None of these rules relies on a check at run time. `stet add` still reports a `panic` and some loops
-that may not end, because it doesn't read the claims that rule those out.
+core/audit.stet a sound account, core/confirmation.stet the confirmed merges,
+core/identification.stet the identifiers' merges, core/doubts.stet the review, and
+core/explanation.stet an explanation. The proofs take Stet's own libraries as given. None of these
+rules relies on a check at run time. `stet add` still reports a `panic` and some loops that may not
+end, because it doesn't read the claims that rule those out.
 
 **Only tested,** on examples and random catalogs, mostly against a slow, plain model:
 - that `explain` returns no other merges
@@ -237,7 +281,10 @@ second. One publisher of 200,000 books that was a near miss, or blocked, with ea
 ones took 1 second. The review's time also grows with the neighbors that each pair shares, whether
 or not the pair is listed.
 
-Four shapes take much longer than their size suggests. The first three need many candidates for a
+200,000 records with one identifier, or 200,000 pairs that each have their own, took no longer than
+that chain of confirmed pairs. Nor did 200,000 with one identifier in two long distinct lists.
+
+Six shapes take much longer than their size suggests. The first three need many candidates for a
 record.
 - Judging a pair that's about to merge goes through the links of its smaller entity. With 800
   publishers, and every two a candidate with one joint book, so that all turn out to fall short of
@@ -251,3 +298,9 @@ record.
   that took 3 seconds.
 - A pair's links are gone through again whenever merges give it a new way in which it falls short.
   With 5,000 different relations and 60,000 links, that took 2 seconds.
+- If many records have one identifier, and several long distinct lists keep them apart by turns,
+  each is tried against all the earlier ones. With 20,000 records, each in two of three lists, that
+  took 4 seconds.
+- If two entities are each in very many distinct lists, and only a late one keeps them apart, those
+  lists are gone through for each record whose identifier would join them. With 10,000 records and
+  10,000 lists for each, that took 0.3 seconds.
