@@ -198,11 +198,14 @@ If you confirm one, your pair is joined before the merges that blocked it. But i
 confirmed pairs and distinct lists keep it apart, the catalog is refused until you take one back.
 
 ## What's proved
-These hold for every catalog and all options, short of running out of memory.
+These hold for every catalog and all options, short of running out of memory. The rules about scores
+share one gap: they're proved for a copy of your options. That the copy has your threshold, weights
+and minimum overlap is only tested.
 
 **It always answers.** `resolve` and `explain` always end, and neither they nor `entity_of` can
 panic. `resolve` refuses the bad input that's listed above, and nothing else. Its error names a
-fault that your input really has. For a confirmed pair, that's the first one that can't be joined.
+fault that your input really has. If it names a confirmed pair, that's the first that can't be
+joined.
 
 **The entities**
 - Records of different kinds never end up together, and nor do those declared distinct.
@@ -218,20 +221,21 @@ fault that your input really has. For a confirmed pair, that's the first one tha
 **The confirmed merges** begin the account, in your order. There's one for each pair that wasn't
 together already. They have no evidence, and no other merge is marked as confirmed.
 
-**The identifiers' merges** come next, in the catalog's order. There's one for each record that
-could then merge with an earlier one that has its identifier, and the first of those is on its left.
-They have no evidence. Each names an identifier that isn't empty and that both its records really
-have, and no other merge names one. So a catalog with no identifiers has none of these merges.
+**The identifiers' merges** come next, in the catalog's order. Each record is joined to the first
+earlier one that has its identifier, isn't together with it yet, and is allowed to join it. That
+earlier record is on the left. These merges have no evidence. Each names an identifier that isn't
+empty and that both its records really have, and no other merge names one.
 
-**Each other merge,** judged by your input and the merges before it alone
+**Each scored merge,** going only by your input and the merges before it
 - Its score meets the threshold, and is exactly what the formula above gives. It's also its
   candidate's starting score plus its listed evidence, so no support is hidden or left out.
 - Each piece of evidence is two of your links that already tied the two entities to a third in the
   same way. No neighbor is listed twice for one relation and direction, and `shared_by`, `support`
   and `earlier_merge` are right.
-- If n entities were linked to a neighbor in the same way, that way added at most weight / (n - 1).
-  Links to it by other relations, or in the other direction, count separately.
-- It has no evidence from a way in which the pair fell short of the minimum overlap.
+- A neighbor that n entities were linked to added at most weight / (n - 1). That limit is for each
+  neighbor, relation and direction separately, so together they can add much more.
+- It has no evidence from a relation and direction in which the pair fell short of the minimum
+  overlap.
 - No candidate that was allowed to merge scored more, and no earlier one scored as much.
 
 **At the end**
@@ -251,8 +255,9 @@ have, and no other merge names one. So a catalog with no identifiers has none of
 **Each explanation**
 - `explain` has an answer exactly when both ids are in one entity.
 - It has only merges from the account, each once and in order, and they connect the two records.
-- For each piece of evidence in it, its own earlier merges tie the two links to the pair and to one
-  neighbor.
+- It has the earlier merges that its evidence needs, to show that both links belong to the pair and
+  lead to one neighbor. It needn't have those that only changed a count, even if they decided a
+  merge.
 
 The claims are on the functions in reconcile.stet. core/scoring.stet defines a score for them,
 core/audit.stet a sound account, core/confirmation.stet the confirmed merges,
