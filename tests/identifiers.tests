@@ -73,6 +73,38 @@ test "identifiers are compared as they're spelled, and an empty one is none" {
   expect resolve(Catalog { records: papers("a:X b:x c: d: e f") }).merges.is_empty()
 }
 
+// Makes the books a, b and so on, with these identifiers.
+fn books(identifiers: [Text]) -> List<Record> {
+  List.filled_by(identifiers.size, at => Record {
+    id: "abc"[at..at + 1],
+    kind: "book",
+    identifier: identifiers[at],
+  })
+}
+
+test "an identifier that's only white space joins nothing" {
+  blank: Text = each(" ", "   ", "\t", "\r\n", "\u{a0}", "\u{3000}", "\u{200b}")
+  expect resolve(Catalog { records: books([blank, blank, blank]) }).merges.is_empty()
+}
+
+test "records with blank identifiers are scored and reviewed like any others" {
+  records = books([" ", " "])
+  weak =
+    resolve(Catalog { records, candidates: [pair("a", "b", 0.7)] }, Options { review_floor: 0.6 })
+  expect weak.merges.is_empty()
+  expect weak.near_misses.map(miss => scored(miss.candidate, miss.score)) == ["a+b@0.7"]
+
+  merges = resolve(Catalog { records, candidates: [pair("a", "b", 0.9)] }).merges
+  expect lines(merges) == ["#0 a = b, scoring 0.9 from a start of 0.9"]
+  expect merges[0].identifier is none
+}
+
+test "any other identifier keeps its white space" {
+  resolution = resolve(Catalog { records: books([" X", "X", " X"]) })
+  expect lines(resolution.merges) == ["#0 a = c, same identifier  X"]
+  expect resolution.merges[0].identifier == " X" and groups(resolution) == "a+c b"
+}
+
 test "different identifiers say nothing against a pair" {
   resolution =
     resolve(Catalog { records: papers("a:X b:Y c:Y"), candidates: [pair("a", "b", 0.9)] })
