@@ -28,10 +28,11 @@ such joins listed, or the catalog refused, as it is for a confirmed pair?
 12. The near misses and the blocked pairs hide nothing and invent nothing: each pair that belongs in
     one of those lists is there once, with its true score.
 13. Setting a review floor never changes the entities, the links or the account.
-14. Records with the same identifier end up together, unless rule 1 or 2 forbids it. Different
-    identifiers say nothing against a pair.
+14. Records with the same identifier end up together, unless it's blank, or rule 1 or 2 forbids it.
+    Different identifiers say nothing against a pair.
 15. A merge that names an identifier joins two records that both really have it.
 16. A catalog with no identifiers gets the answer that it got before records could have them.
+17. A blank identifier never joins anything: the answer is the same as if that record had none.
 
 ## Other rules
 - Only a supplied candidate, a confirmed pair or a shared identifier merges two entities. The
@@ -51,8 +52,9 @@ such joins listed, or the catalog refused, as it is for a confirmed pair?
 - A neighbor whose support rounds down to 0 is left out of the evidence. At the default weight,
   that's one that more than 2,501 entities share. It still counts toward the overlap.
 - Entities are in the order of their first records, and links in the order of their first originals.
-- Ids, kinds, relations and identifiers are compared exactly as they're spelled. An empty identifier
-  counts as none, but one of only spaces is an identifier like any other.
+- Ids, kinds, relations and identifiers are compared exactly as they're spelled.
+- The zero-width spaces that a blank identifier may have are U+200B to U+200D, U+2060 and U+FEFF.
+  Other invisible characters, such as direction marks and soft hyphens, aren't white space.
 - A printed merge, near miss, blocked pair or error shows each line break, control character or
   direction mark in your text as its code, such as `\u{a}`. The fields themselves keep your
   spelling.

@@ -90,8 +90,9 @@ comes after your confirmed pairs, and before any scored merge. In the catalog's 
 is joined to the first that has its identifier, unless they're together already. Different
 identifiers say nothing against a pair.
 
-An identifier is any text, and an empty one counts as none. They're compared exactly as they're
-spelled, so write them all one way, and leave out a stand-in such as "unknown".
+An identifier is any text. A blank one counts as none: that's one that's empty, or has nothing but
+Unicode spaces, tabs, line breaks and zero-width spaces. The others are compared exactly as they're
+spelled, with no trimming, so write them all one way, and leave out a stand-in such as "unknown".
 
 An identifier never joins different kinds or distinct records, even through other records. Such a
 join is left out with no error, and the record goes to the first earlier one with its identifier
@@ -210,8 +211,8 @@ joined.
 **The entities**
 - Records of different kinds never end up together, and nor do those declared distinct.
 - Records that you confirmed always end up together.
-- Records with the same identifier end up together, unless that would join different kinds or
-  distinct records.
+- Records with the same identifier end up together, unless it's blank, or that would join different
+  kinds or distinct records.
 - Each record is in exactly one entity, once, and entities hold nothing else. `entity_of` is none
   for any other id.
 - Two records are together exactly when the listed merges connect them.
@@ -224,7 +225,7 @@ together already. They have no evidence, and no other merge is marked as confirm
 **The identifiers' merges** come next, in the catalog's order. Each record is joined to the first
 earlier one that has its identifier, isn't together with it yet, and is allowed to join it. That
 earlier record is on the left. These merges have no evidence. Each names an identifier that isn't
-empty and that both its records really have, and no other merge names one.
+blank and that both its records really have, and no other merge names one.
 
 **Each scored merge,** going only by your input and the merges before it
 - Its score meets the threshold, and is exactly what the formula above gives. It's also its
@@ -268,6 +269,7 @@ end, because it doesn't read the claims that rule those out.
 
 **Only tested,** on examples and random catalogs, mostly against a slow, plain model:
 - that `explain` returns no other merges
+- that taking out the blank identifiers leaves the whole answer the same
 - the order of entities, records, links and evidence
 - that a confirmed pair that's both of different kinds and distinct is refused for its kinds
 - how errors, merges and pairs to review are printed

@@ -19,25 +19,27 @@ pub spec fn misses_no_sure_pair(merges: [Merge], catalog: Catalog, options: Opti
   }
 }
 
-// A merge that names an identifier joins two records that both really have it.
+// A merge that names an identifier joins two records that both really have it, and it isn't blank.
 pub spec fn invents_no_identifier(merges: [Merge], catalog: Catalog) -> Bool {
   every merge in merges {
     every record in catalog.records {
       if merge.identifier is some(identifier)
           and (record.id == merge.candidate.left or record.id == merge.candidate.right) {
-        record.identifier == identifier and identifier.size > 0
+        record.identifier == identifier and not identifier.is_blank()
       }
     }
   }
 }
 
-// Two records with the same identifier end up together, unless that would join different kinds or
-// distinct records.
+// Two records with the same identifier end up together, unless it's blank, or that would join
+// different kinds or distinct records.
 pub spec fn misses_no_identifier(merges: [Merge], catalog: Catalog, options: Options) -> Bool {
   end = Stage { catalog, options, merges }
   every a in catalog.records {
     every b in catalog.records {
-      if a.identifier is some(identifier) and identifier.size > 0 and b.identifier == identifier {
+      if a.identifier is some(identifier)
+          and not identifier.is_blank()
+          and b.identifier == identifier {
         end.joins(a.id, b.id) or end.forbids(a.id, b.id)
       }
     }

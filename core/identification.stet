@@ -5,7 +5,7 @@ import ./input { Candidate, Catalog, Options, Record, has_unique_ids }
 import ./scoring { Stage }
 
 pub spec fn share_identifier(a: Record, b: Record) -> Bool {
-  a.identifier is some(identifier) and identifier.size > 0 and b.identifier == identifier
+  a.identifier is some(identifier) and not identifier.is_blank() and b.identifier == identifier
 }
 
 // The confirmed merges, and then one for each of the first so many records that has a partner.
@@ -45,7 +45,7 @@ pub spec fn should_join(a: Record, b: Record, stage: Stage) -> Bool {
 // Whether this merge names an identifier, and its two records both have that.
 pub spec fn names_true_identifier(merge: Merge, records: [Record]) -> Bool {
   merge.identifier is some(identifier)
-    and identifier.size > 0
+    and not identifier.is_blank()
     and (any record in records {
       record.id == merge.candidate.left and record.identifier == identifier
     })

@@ -30,13 +30,13 @@ pub fn join_all(catalog: Catalog, numbered: Numbered, take start: Progress) -> P
     }
 
     invariant every earlier in 0..at {
-      if catalog.records[earlier].identifier is some(identifier) and identifier.size > 0 {
+      if catalog.records[earlier].identifier is some(identifier) and not identifier.is_blank() {
         holders_of.has((identifier, numbered.kinds[earlier]))
       }
     }
 
     identifier = record.identifier else continue
-    if identifier.is_empty() { continue }
+    if identifier.is_blank() { continue }
 
     key: (Str, Size) = (identifier, numbered.kinds[at])
     edit holders = holders_of.get_or_insert(key, Holders())
@@ -93,7 +93,7 @@ spec fn stand_for(
 spec fn has_key(at: Int, key: (Str, Size), records: [Record], partition: Partition) -> Bool {
   records.get(at) is some(record)
     and record.identifier == key.0
-    and key.0.size > 0
+    and not key.0.is_blank()
     and partition.kinds.get(at) == key.1
 }
 

@@ -8,7 +8,7 @@ pub data Record {
   // This has to be unique in the whole catalog, and not just within its kind.
   id: Text,
   kind: Text,
-  // An outside one, such as an ISBN. Records that have the same one are joined, unless it's empty.
+  // An outside one, such as an ISBN. Records that have the same one are joined, unless it's blank.
   identifier: Text? = none,
 }
 

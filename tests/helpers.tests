@@ -94,13 +94,16 @@ pub fn with_confirmed(edit rng: random.Rng, take catalog: Catalog) -> Catalog {
   catalog
 }
 
-// Gives most of the records one of a few identifiers, whatever their kinds and distinct lists.
+// Gives most of the records one of a few identifiers, whatever their kinds and distinct lists. Some
+// are blank, and some are padded.
 pub fn with_identifiers(edit rng: random.Rng, take catalog: Catalog) -> Catalog {
   count = 1 + rng.below(catalog.records.size)
   for edit record in catalog.records {
-    record.identifier = match rng.below(8) {
+    record.identifier = match rng.below(10) {
       0 => none
       1 => ""
+      2 => [" ", "\t\r\n", "\u{a0}\u{200b}"][rng.below(3)]
+      3 => " i{rng.below(count)}"
       else => "i{rng.below(count)}"
     }
   }

@@ -1,5 +1,6 @@
+import random
 import reconcile { Catalog, Options, Record, Score, resolve }
-import ./helpers { groups, lines, links, pair, pairs, scored }
+import ./helpers { groups, lines, links, pair, pairs, random_catalog, scored, with_identifiers }
 
 // Reads papers such as "a:X b", of which a has the identifier X and b has none.
 fn papers(text: Str) -> List<Record> {
@@ -97,6 +98,21 @@ test "records with blank identifiers are scored and reviewed like any others" {
   merges = resolve(Catalog { records, candidates: [pair("a", "b", 0.9)] }).merges
   expect lines(merges) == ["#0 a = b, scoring 0.9 from a start of 0.9"]
   expect merges[0].identifier is none
+}
+
+test "any catalog gets the same answer as it would without its blank identifiers" (seed: u64) {
+  var rng = random.new(seed)
+  catalog = with_identifiers(edit rng, random_catalog(edit rng, 20))
+  var cleared = copy catalog
+  for edit record in cleared.records {
+    if not (record.identifier else "").contains("i") { record.identifier = none }
+  }
+
+  options = Options { review_floor: 0 }
+  (given, expected) = (resolve(catalog, options), resolve(cleared, options))
+  expect given.merges == expected.merges and given.entities == expected.entities
+  expect given.links == expected.links
+  expect given.near_misses == expected.near_misses and given.blocked == expected.blocked
 }
 
 test "any other identifier keeps its white space" {

@@ -46,7 +46,7 @@ fn Model.confirm(edit self, pair: Pair) {
 
 fn Model.identify(edit self, at: Size) {
   record = @catalog.records[at]
-  if record.identifier is none or record.identifier == "" { return }
+  if (record.identifier else "").chars.all(c => c.is_space() or c == '\u{200b}') { return }
 
   for earlier in copy @catalog.records[..at] {
     if earlier.identifier != record.identifier { continue }

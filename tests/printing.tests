@@ -40,7 +40,7 @@ test "a confirmed merge prints as one safe line" (name: Text) {
 test "so does an identifier's merge, whatever the identifier is" (name: Text, identifier: Text) {
   records = ["l{name}", "r{name}"].map(id => Record { id, kind: "k", identifier })
   merges = resolve(Catalog { records }).merges
-  expect merges.size == if identifier.is_empty() { 0 } else { 1 }
+  expect merges.size == if identifier.is_blank() { 0 } else { 1 }
   expect merges.all(merge => is_safe_line("{merge}") and merge.identifier == identifier)
 }
 
