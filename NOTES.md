@@ -1,12 +1,7 @@
 # Notes
 
 ## Open questions about the spec
-What should happen when two records have the same identifier, but joining them would put together
-different kinds or distinct records? The ticket says to join them, and rules 1 and 2 say never to.
-Those rules win: that join is left out, and the catalog isn't refused. The record is joined to the
-first one with its identifier that it's allowed to join, if there is one. Nothing reports the join
-that was left out, unless the pair is a candidate that belongs in `blocked`. Would you rather have
-such joins listed, or the catalog refused, as it is for a confirmed pair?
+None.
 
 ## Rules that must always hold
 1. Records of different kinds never end up together, even through other records.

@@ -96,9 +96,16 @@ spelled, with no trimming, so write them all one way, and leave out a stand-in s
 
 An identifier never joins different kinds or distinct records, even through other records. Such a
 join is left out with no error, and the record goes to the first earlier one with its identifier
-that it's allowed to join, if there is one. So you can overrule a wrong ISBN by declaring two
-records distinct. To find the joins that were left out, look for records that have the same
-identifier but a different `entity_of`.
+that it's allowed to join, if there is one. To find the joins that were left out, look for records
+that have the same identifier but a different `entity_of`.
+
+To overrule a wrong ISBN, remove that record's identifier, or declare it distinct from each other
+record that has it, with a list of two for each. One such pair isn't enough, since it doesn't say
+whose identifier is wrong. If w, b and c all have X, and only w and b are distinct, w joins c.
+
+Where distinct lists leave a choice, the catalog's order decides, whatever the candidates score. So
+if two libraries are each a distinct list, and their volumes share a set's ISBN, those are paired in
+the order that they're listed. Leave that ISBN out, or confirm the right pairs.
 
 ## How a pair is scored
     score = the best starting score of any candidate between the two entities

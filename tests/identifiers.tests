@@ -147,8 +147,6 @@ test "a line break in an identifier prints as its code, and is kept in the field
   expect lines(merges) == [`#0 a = b, same identifier X\u{a}Y`] and merges[0].identifier == "X\nY"
 }
 
-// NOTES.md asks the owner about the rest.
-
 test "an identifier never joins different kinds, but still joins the records of each" {
   resolution = resolve(Catalog { records: venues("v:X") + papers("a:X b:X") + venues("w:X") })
   expect lines(resolution.merges) == ["#0 a = b, same identifier X", "#1 v = w, same identifier X"]
@@ -172,4 +170,31 @@ test "nor through confirmed pairs and other identifiers, and such a candidate is
   resolution = resolve(catalog, Options { review_floor: 0 })
   expect groups(resolution) == "a+b+c d"
   expect resolution.blocked.map(entry => entry.kept_apart_by) == pairs("a d")
+}
+
+test "a wrong identifier is overruled by removing it, or by a list with each other record" {
+  catalog = each(
+    Catalog { records: papers("w b:X c:X") },
+    Catalog { records: papers("w:X b:X c:X"), distinct: [["w", "b"], ["w", "c"]] },
+  )
+
+  expect lines(resolve(catalog).merges) == ["#0 b = c, same identifier X"]
+}
+
+test "a list with only one of them leaves the choice to the catalog's order, and lists nothing" {
+  catalog = Catalog { records: papers("w:X b:X c:X"), distinct: [["w", "b"]] }
+  resolution = resolve(catalog, Options { review_floor: 0 })
+  expect lines(resolution.merges) == ["#0 w = c, same identifier X"]
+  expect resolution.near_misses.is_empty() and resolution.blocked.is_empty()
+}
+
+test "volumes that share a set's identifier are paired in order, unless their pairs are confirmed" {
+  catalog = Catalog {
+    records: papers("x1:X x2:X y2:X y1:X"),
+    candidates: [pair("x1", "y1", 1), pair("x2", "y2", 1)],
+    distinct: [["x1", "x2"], ["y1", "y2"]],
+  }
+
+  expect groups(resolve(catalog)) == "x1+y2 x2+y1"
+  expect groups(resolve(Catalog { ..catalog, confirmed: pairs("x1 y1, x2 y2") })) == "x1+y1 x2+y2"
 }
