@@ -1,21 +1,7 @@
 // Resolves large catalogs, in the shapes that would make a careless search take quadratic time, and
 // checks each answer. An argument sets the number of duplicates in each.
-import reconcile { Candidate, Catalog, Link, Options, Pair, Record, Resolution, Score, resolve }
-
-data Wrong { shape: Text }
-
-// An id's first letter is its kind.
-fn add(edit catalog: Catalog, ids: [Text]) {
-  for id in ids { catalog.records.push(Record { id, kind: id.first_bytes(1) }) }
-}
-
-fn link(edit catalog: Catalog, from: Str, relation: Str, to: Str) {
-  catalog.links.push(Link { from, relation, to })
-}
-
-fn pair(edit catalog: Catalog, left: Str, right: Str, score: Score) {
-  catalog.candidates.push(Candidate { left, right, score })
-}
+import reconcile { Catalog, Options, Pair, Record, Resolution, Score, resolve }
+import ./shapes { Wrong, add, link, pair }
 
 // Two libraries list the same books. Only the books show which authors and publishers match, and
 // each author has an equally likely false match.

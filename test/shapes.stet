@@ -1,0 +1,33 @@
+// Builds the catalogs that the scripts here share.
+import reconcile { Candidate, Catalog, Link, Record, Score }
+
+pub data Wrong { shape: Text }
+
+// An id's first letter is its kind.
+pub fn add(edit catalog: Catalog, ids: [Text]) {
+  for id in ids { catalog.records.push(Record { id, kind: id.first_bytes(1) }) }
+}
+
+pub fn link(edit catalog: Catalog, from: Str, relation: Str, to: Str) {
+  catalog.links.push(Link { from, relation, to })
+}
+
+pub fn pair(edit catalog: Catalog, left: Str, right: Str, score: Score) {
+  catalog.candidates.push(Candidate { left, right, score })
+}
+
+// Each paper's copies all cite the same works, and every two of them are a candidate at 0.9.
+pub fn copied_papers(papers: Int, copies: Int, works: Int) -> Catalog {
+  var catalog = Catalog { records: [] }
+  for n in 0..papers {
+    for work in 0..works { add(edit catalog, ["w{n}-{work}"]) }
+    for own in 0..copies {
+      paper = "p{n}-{own}"
+      add(edit catalog, [paper])
+      for work in 0..works { link(edit catalog, paper, "cites", "w{n}-{work}") }
+      for other in own + 1..copies { pair(edit catalog, paper, "p{n}-{other}", 0.9) }
+    }
+  }
+
+  catalog
+}
