@@ -3,9 +3,7 @@
 
 pub module
 
-// This isn't `must not panic`, which rejects every call of `SortedMap.put`. Each function below
-// claims that it never panics, which covers the libraries too.
-must only panic explicitly
+must not panic
 must terminate
 must be proved
 

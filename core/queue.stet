@@ -1,9 +1,6 @@
 // Keeps the candidates that meet the threshold in order of strength, as their support changes.
-import sorted { SortedMap }
 import ./input { Score }
-
-// The least rank is the strongest: the highest score, and then the earliest candidate.
-type Rank = (Int, Size)
+import ./tournament { Rank, Tournament }
 
 // No support comes near this, which keeps every sum far from overflow. It's 2^48 whole weights.
 pub const max_support: Score = 281_474_976_710_656
@@ -14,19 +11,14 @@ pub type Queue {
   // What links add to each candidate's score. It's none unless the candidate stands for a pair that
   // may yet merge.
   pub readonly supports: List<Score?>,
-  ranks: SortedMap<Rank, ()>,
+  ranks: Tournament,
 }
-  claim @supports.size == @starting_scores.size and @ranks.is_valid()
+  claim @supports.size == @starting_scores.size and @ranks.size == @supports.size
   claim every score in @starting_scores { 0 <= score <= 1 }
   claim every support in @supports { is_in_bounds(support) }
   // It ranks exactly the candidates that meet the threshold, by their present scores.
-  claim every entry in @ranks.entries() {
-    @qualifies(entry.key.1) and @score_of(entry.key.1) == -entry.key.0
-  }
-  claim every candidate in 0..@supports.size {
-    if @qualifies(candidate) {
-      any entry in @ranks.entries() { entry.key.1 == candidate }
-    }
+  claim every candidate, support in @supports {
+    @ranks.rank_at(candidate) == rank(candidate, @starting_scores[candidate], support, @threshold)
   }
 
 pub fn Queue.new(take starting_scores: List<Score>, threshold: Score) -> Queue {
@@ -35,7 +27,8 @@ pub fn Queue.new(take starting_scores: List<Score>, threshold: Score) -> Queue {
   claim every support in result.supports { support is none }
 
   supports = List<Score?>.filled(starting_scores.size, none)
-  Queue { threshold, starting_scores, supports, ranks: SortedMap.new() }
+  ranks = Tournament(supports.size)
+  Queue { threshold, starting_scores, supports, ranks }
 }
 
 pub fn Queue.set_support(edit self, candidate: Size, support: Score?) {
@@ -43,21 +36,8 @@ pub fn Queue.set_support(edit self, candidate: Size, support: Score?) {
   claim @threshold == old @threshold and @starting_scores == old @starting_scores
   claim @supports == (old @supports).with_item_at(candidate, support)
 
-  start = @starting_scores[candidate]
-  if rank(candidate, start, @supports[candidate], @threshold) is some(before) {
-    _ = @ranks.remove(before)
-  }
-
-  // A SortedMap can fill up, but this one has an entry for each other candidate at most.
-  proof pigeonhole_in_range(
-    @ranks.entries().map(entry => entry.key.1) + [candidate],
-    number => number,
-    0,
-    @supports.size,
-  )
-
   @supports[candidate] = support
-  if rank(candidate, start, support, @threshold) is some(after) { add_rank(edit @ranks, after) }
+  @ranks.set(candidate, rank(candidate, @starting_scores[candidate], support, @threshold))
 }
 
 // Returns the strongest candidate that meets the threshold, and its score, and drops its support.
@@ -72,18 +52,12 @@ pub fn Queue.pop_strongest(edit self) -> (Size, Score)? {
       and every other in 0..@supports.size { not before.qualifies(other) }
   }
 
-  (negated_score, candidate) = (try @ranks.pop_first()).key
-  @supports[candidate] = none
+  (negated_score, candidate) = try @ranks.least()
+  @set_support(candidate, none)
   (candidate, Score.units(-negated_score))
 }
 
-// The plain `require` is what shows that `put` can't panic.
-fn add_rank(edit ranks: SortedMap<Rank, ()>, added: Rank) {
-  require ranks.size < Size.max_items()
-
-  _ = ranks.put(added, ())
-}
-
+// The least rank is the strongest: the highest score, and then the earliest candidate.
 fn rank(candidate: Size, start: Score, support: Score?, threshold: Score) -> Rank? {
   proved require 0 <= start <= 1 and is_in_bounds(support)
 
