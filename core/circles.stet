@@ -7,6 +7,7 @@ import ./account { Direction }
 import ./holds { Holds, Side, Tally, Way }
 import ./input { Score }
 import ./pairs { Pairs, is_same_pair }
+import ./shifts { Shift, are_in_range, total_gain }
 import ./sums { matched_sums }
 
 // What a neighbor adds to a pair's score, if `shared_by` entities are linked to it in the same way.
@@ -219,31 +220,80 @@ pub fn Circles.leave(edit self, tie: Tie, entity: Size, edit pairs: Pairs) {
   }
 }
 
-// Brings a circle's support into line with its size.
-pub fn Circles.settle(edit self, tie: Tie, edit pairs: Pairs) {
-  proved require every entity: Size {
-    @link_of(tie, entity) is none or entity < pairs.partners.size
+// Brings the support of these circles into line with their sizes.
+pub fn Circles.settle_all(edit self, ties: [Tie], edit pairs: Pairs) {
+  spec before = old self
+  proved require every tie: Tie {
+    every entity: Size {
+      @link_of(tie, entity) is none or entity < pairs.partners.size
+    }
   }
 
-  proved require @are_credited_to(pairs)
+  proved require @are_credited_to(pairs) and every tie: Tie { @is_settled(tie) or ties.has(tie) }
   claim @are_credited_to(pairs) and pairs.has_pairs_of(old pairs)
-  claim @has_setup_of(old self) and @is_settled(tie)
-  claim every other: Tie {
-    if (old self).is_settled(other) { @is_settled(other) }
+  claim @has_members_of(before) and every tie: Tie { @is_settled(tie) }
+
+  var shifts = List<Shift>()
+  for at, tie in ties {
+    invariant @has_members_of(before) and are_in_range(shifts, pairs.partners.size)
+    invariant every other: Tie { @is_settled(other) or ties[at..].has(other) }
+    invariant @holds.holds_the_same(before.holds)
+    invariant every a: Size {
+      every b: Size {
+        a == b
+          or @support_between(a, b)
+            == before.support_between(a, b) + total_gain(shifts, before.holds, a, b)
+      }
+    }
+
+    if @settle(tie) is some(shift) { shifts.push(shift) }
   }
 
+  proof support_is_bounded(self, Tie { neighbor: 0, relation: 0, direction: :outgoing })
+  pairs.credit_all(shifts, @holds)
+}
+
+// Returns the change in a circle's support, if that could matter to a pair. This credits nothing.
+fn Circles.settle(edit self, tie: Tie) -> Shift? {
+  spec before = old self
+  claim @has_members_of(before) and @holds.holds_the_same(before.holds)
   claim every other: Tie {
-    every entity: Size { @link_of(other, entity) == (old self).link_of(other, entity) }
+    if other == tie or before.is_settled(other) { @is_settled(other) }
+  }
+
+  claim if result is some(shift) {
+    -1 <= shift.change <= 1
+      and every member, _ in shift.members { @link_of(tie, member) is not none }
+  }
+
+  claim every a: Size {
+    every b: Size {
+      a == b
+        or @support_between(a, b)
+          == before.support_between(a, b) + (result?.gain(before.holds, a, b) else 0)
+    }
   }
 
   proof support_is_bounded(self, tie)
-  edit circle = @by_tie.get(tie) else return
-  support = support_from(@weights[tie.relation], circle.members.size)
-  pairs.credit_all(circle.members, support - circle.support, tie.way(), @holds)
-  @holds.add_among(tie.way(), circle.members, support - circle.support)
-  circle.support = support
-  proof one_circle_changes(old self, @by_tie, @holds, tie)
+  edit circle = try @by_tie.get(tie)
+  change = support_from(@weights[tie.relation], circle.members.size) - circle.support
+  shift: Shift? = if change != 0 and circle.members.size > 1 {
+    Shift { members: circle.members, way: tie.way(), change }
+  } else {
+    none
+  }
+
+  @holds.add_among(tie.way(), circle.members, change)
+  circle.support += change
+  proof one_circle_changes(before, @by_tie, @holds, tie)
   if circle.members.is_empty() { @by_tie.swap_remove(tie) }
+  shift
+}
+
+spec fn Circles.has_members_of(self, before: Circles) -> Bool {
+  @has_setup_of(before) and every tie: Tie {
+    every entity: Size { @link_of(tie, entity) == before.link_of(tie, entity) }
+  }
 }
 
 pub spec fn Circles.has_setup_of(self, before: Circles) -> Bool {
@@ -297,11 +347,7 @@ proof fn one_circle_changes(before: Circles, by_tie: Map<Tie, Circle>, holds: Ho
       by_tie.entry_list(),
       before.by_tie.entry_list().with_item_at(at, MapEntry { key: tie, value: now }),
     )
-  require every way: Way {
-    every a: Size {
-      every b: Size { holds.has(a, b, way) == before.holds.has(a, b, way) }
-    }
-  }
+  require holds.holds_the_same(before.holds)
 
   claim every a: Size {
     every b: Size {

@@ -74,6 +74,13 @@ pub fn Holds.has(self, a: Size, b: Size, way: Way) -> Bool {
   @tally_of(a, b, way) is some(tally) and tally.is_held
 }
 
+// Whether this side's way was ever held, with any partner.
+pub fn Holds.has_tallies(self, side: Side) -> Bool {
+  claim every other: Size { result or @tally_of(side.entity, other, side.way) is none }
+
+  @by_side.has(side)
+}
+
 pub fn Holds.released_ways(self, a: Size, b: Size) -> Set<Way> {
   @released.get((min(a, b), max(a, b))) else Set()
 }
@@ -184,6 +191,14 @@ pub fn Holds.partners_sharing(self, side: Side, least: Size) -> List<Size> {
 }
 
 // These compare the holds with what they were before a change.
+
+pub spec fn Holds.holds_the_same(self, before: Holds) -> Bool {
+  every way: Way {
+    every a: Size {
+      every b: Size { @has(a, b, way) == before.has(a, b, way) }
+    }
+  }
+}
 
 pub spec fn Holds.is_set(
   self,

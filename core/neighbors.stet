@@ -297,20 +297,7 @@ pub fn Neighbors.absorb(
   }
 
   // This waits for the end, since most circles lose one member and gain another.
-  spec unsettled = @circles
-  for at, tie in changed {
-    invariant @circles.has_setup_of(unsettled)
-    invariant @circles.are_credited_to(pairs) and pairs.has_pairs_of(old pairs)
-    invariant every other: Tie { @circles.is_settled(other) or changed[at..].has(other) }
-    invariant every other: Tie {
-      every entity: Size {
-        @circles.link_of(other, entity) == unsettled.link_of(other, entity)
-      }
-    }
-
-    @circles.settle(tie, edit pairs)
-  }
-
+  @circles.settle_all(changed, edit pairs)
   @circles.check_holds(edit pairs)
   @entity_of = proof_only(entity_of)
 }

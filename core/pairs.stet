@@ -5,6 +5,9 @@
 import ./holds { Holds, Way }
 import ./input { Score }
 import ./queue { Queue, is_in_bounds, max_support }
+import ./shifts {
+  Gain, Shift, Totals, amount_for, are_in_range, are_of, by_member, gain_is_mutual, total_gain,
+}
 
 pub type Pairs {
   // For each entity, the entities that it's paired with, and the candidate for each.
@@ -12,8 +15,9 @@ pub type Pairs {
   pub readonly queue: Queue,
   // The two entities that each candidate was last put between.
   pub readonly ends: ProofOnly<List<(Size, Size)>>,
+  totals: Totals,
 }
-  claim @ends.size == @queue.supports.size
+  claim @ends.size == @queue.supports.size and @totals.amounts.size == @partners.size
   // Both entities know of their pair, and no candidate stands for two.
   claim every a: Size {
     every b: Size {
@@ -41,6 +45,7 @@ pub fn Pairs.new(record_count: Size, take starting_scores: List<Score>, threshol
     partners: List.filled(record_count, Map<Size, Size>()),
     ends: proof_only(starting_scores.map(_ => (Size(0), Size(0)))),
     queue: Queue(starting_scores, threshold),
+    totals: Totals(record_count),
   }
 }
 
@@ -146,11 +151,11 @@ pub fn Pairs.reopen(edit self, left: Size, right: Size, support: Score) {
 
 // Changes the support of two entities, if they're a pair.
 pub fn Pairs.credit_one(edit self, left: Size, right: Size, change: Score) {
-  proved require @can_gain(left, right, change)
+  proved require @can_gain(left, right, change.units)
   claim @has_pairs_of(old self)
   claim every a: Size {
     every b: Size {
-      @has_gained(old self, a, b, if is_same_pair(a, b, left, right) { change } else { 0 })
+      @has_gained(old self, a, b, if is_same_pair(a, b, left, right) { change.units } else { 0 })
     }
   }
 
@@ -169,7 +174,7 @@ pub fn Pairs.credit(
 ) {
   proved require entity < @partners.size
   proved require every other, _ in others {
-    holds.has(entity, other, way) or @can_gain(entity, other, change)
+    holds.has(entity, other, way) or @can_gain(entity, other, change.units)
   }
 
   claim @has_pairs_of(old self)
@@ -177,48 +182,87 @@ pub fn Pairs.credit(
     every b: Size {
       is_changed = not holds.has(a, b, way)
         and ((a == entity and others.has(b)) or (b == entity and others.has(a)))
-      @has_gained(old self, a, b, if is_changed { change } else { 0 })
+      @has_gained(old self, a, b, if is_changed { change.units } else { 0 })
     }
   }
 
   if change == 0 { return }
 
-  @add_support(@pairs_with(entity, others, 0, way, holds), change)
+  @add_support(@pairs_with(entity, others, way, holds), change)
 }
 
-// Changes the support of each pair that lies among these entities, with the same exception.
-pub fn Pairs.credit_all(
-  edit self,
-  entities: Map<Size, Size>,
-  change: Score,
-  way: Way,
-  holds: Holds,
-) {
-  proved require every a, _ in entities {
-    a < @partners.size
-      and every b, _ in entities { holds.has(a, b, way) or @can_gain(a, b, change) }
+// Changes the support of each pair that lies among a shift's members, with the same exception.
+pub fn Pairs.credit_all(edit self, shifts: [Shift], holds: Holds) {
+  proved require are_in_range(shifts, @partners.size)
+  proved require every a: Size {
+    every b: Size { @can_gain(a, b, total_gain(shifts, holds, a, b)) }
+  }
+
+  claim @has_pairs_of(old self)
+  claim every a: Size {
+    every b: Size { @has_gained(old self, a, b, total_gain(shifts, holds, a, b)) }
+  }
+
+  found = by_member(shifts, @partners)
+  prove every a: Size {
+    every b: Size {
+      if @candidate_of(a, b) is not none and not found.has(min(a, b)) {
+        total_gain(shifts, holds, a, b) == 0
+      }
+    }
+  }
+
+  for entity, positions in found {
+    invariant @has_pairs_of(old self)
+    invariant every a: Size {
+      every b: Size {
+        is_done = not _rest.has(min(a, b))
+        @has_gained(old self, a, b, if is_done { total_gain(shifts, holds, a, b) } else { 0 })
+      }
+    }
+
+    gains = @totals.gains(entity, @partners[entity], positions, shifts, holds)
+    prove every a: Size {
+      every b: Size {
+        if @candidate_of(a, b) is not none {
+          gain_between(entity, gains, a, b)
+            == if min(a, b) == entity { total_gain(shifts, holds, a, b) } else { 0 }
+        }
+      }
+    } by {
+      gain_is_mutual(shifts, holds, a, b)
+    }
+
+    @credit_each(entity, gains)
+  }
+}
+
+fn Pairs.credit_each(edit self, entity: Size, gains: [Gain]) {
+  proved require gains.all_distinct(gain => gain.partner)
+  proved require every gain in gains {
+    @candidate_of(entity, gain.partner) == gain.candidate
+      and @can_gain(entity, gain.partner, amount_for(gains, gain.partner))
   }
 
   claim @has_pairs_of(old self)
   claim every a: Size {
     every b: Size {
-      is_changed = entities.has(a) and entities.has(b) and not holds.has(a, b, way)
-      @has_gained(old self, a, b, if is_changed { change } else { 0 })
+      @has_gained(old self, a, b, gain_between(entity, gains, a, b))
     }
   }
 
-  if change == 0 { return }
-
-  for entity, _ in entities {
+  for at, gain in gains {
     invariant @has_pairs_of(old self)
     invariant every a: Size {
       every b: Size {
-        is_done = entities.has(a) and entities.has(b) and not _rest.has(min(a, b))
-        @has_gained(old self, a, b, if is_done and not holds.has(a, b, way) { change } else { 0 })
+        @has_gained(old self, a, b, gain_between(entity, gains[..at], a, b))
       }
     }
 
-    @add_support(@pairs_with(entity, entities, entity, way, holds), change)
+    prove amount_for(gains[..at], gain.partner) == 0
+    prove amount_for(gains[at + 1..], gain.partner) == 0
+    prove amount_for(gains, gain.partner) == gain.amount.units
+    @add_support([gain.candidate], gain.amount)
   }
 }
 
@@ -233,13 +277,12 @@ pub fn Pairs.bulk(self, entity: Size) -> Size {
   @partners[entity].size
 }
 
-// Returns the candidates that pair an entity with those of the others whose number is at least
-// `least`, where the way isn't held. Either side can be huge, so it goes through the smaller.
+// Returns the candidates that pair an entity with one of the others, where the way isn't held.
+// Either side can be huge, so it goes through the smaller.
 fn Pairs.pairs_with(
   self,
   entity: Size,
   others: Map<Size, Size>,
-  least: Size,
   way: Way,
   holds: Holds,
 ) -> List<Size> {
@@ -251,8 +294,7 @@ fn Pairs.pairs_with(
       if @candidate_of(a, b) is some(candidate) {
         result.has(candidate)
           == (not holds.has(a, b, way)
-            and ((a == entity and others.has(b) and b >= least)
-              or (b == entity and others.has(a) and a >= least)))
+            and ((a == entity and others.has(b)) or (b == entity and others.has(a))))
       }
     }
   }
@@ -268,14 +310,13 @@ fn Pairs.pairs_with(
         if @candidate_of(a, b) is some(candidate) {
           found.has(candidate)
             == (not holds.has(a, b, way)
-              and ((a == entity and others.has(b) and b >= least and not _rest.has(b))
-                or (b == entity and others.has(a) and a >= least and not _rest.has(a))))
+              and ((a == entity and others.has(b) and not _rest.has(b))
+                or (b == entity and others.has(a) and not _rest.has(a))))
         }
       }
     }
 
-    if other >= least
-        and others.has(other)
+    if others.has(other)
         and partners.get(other) is some(candidate)
         and not holds.has(entity, other, way) {
       found.push(candidate)
@@ -288,20 +329,24 @@ fn Pairs.pairs_with(
 fn Pairs.add_support(edit self, candidates: [Size], change: Score) {
   proved require candidates.all_distinct(candidate => candidate)
   proved require every candidate in candidates {
-    candidate < @queue.supports.size and has_room(@queue.supports[candidate], change)
+    candidate < @queue.supports.size and has_room(@queue.supports[candidate], change.units)
   }
 
   claim @has_pairs_of(old self)
   claim every a: Size {
     every b: Size {
       is_changed = @candidate_of(a, b) is some(candidate) and candidates.has(candidate)
-      @has_gained(old self, a, b, if is_changed { change } else { 0 })
+      @has_gained(old self, a, b, if is_changed { change.units } else { 0 })
     }
   }
 
   for at, candidate in candidates {
     invariant every other, support in old @queue.supports {
-      is_gain(support, @queue.supports[other], if candidates[..at].has(other) { change } else { 0 })
+      is_gain(
+        support,
+        @queue.supports[other],
+        if candidates[..at].has(other) { change.units } else { 0 },
+      )
     }
 
     if @queue.supports[candidate] is some(support) {
@@ -349,12 +394,18 @@ pub spec fn Pairs.is_only_between(self, candidate: Size, left: Size, right: Size
   }
 }
 
-pub spec fn Pairs.can_gain(self, a: Size, b: Size, gain: Score) -> Bool {
+// Gains are in a Score's units here.
+pub spec fn Pairs.can_gain(self, a: Size, b: Size, gain: Int) -> Bool {
   has_room(@support_of(a, b), gain)
 }
 
-spec fn has_room(support: Score?, gain: Score) -> Bool {
-  if support is some(amount) { 0 <= amount.units + gain.units <= max_support.units }
+spec fn has_room(support: Score?, gain: Int) -> Bool {
+  if support is some(amount) { 0 <= amount.units + gain <= max_support.units }
+}
+
+spec fn gain_between(entity: Size, gains: [Gain], a: Size, b: Size) -> Int {
+  if a != entity and b != entity { return 0 }
+  amount_for(gains, if a == entity { b } else { a })
 }
 
 // These compare the pairs with what they were before a change.
@@ -384,13 +435,13 @@ pub spec fn Pairs.differs_only_at(self, before: Pairs, left: Size, right: Size) 
   }
 }
 
-pub spec fn Pairs.has_gained(self, before: Pairs, a: Size, b: Size, gain: Score) -> Bool {
+pub spec fn Pairs.has_gained(self, before: Pairs, a: Size, b: Size, gain: Int) -> Bool {
   is_gain(before.support_of(a, b), @support_of(a, b), gain)
 }
 
-pub spec fn is_gain(before: Score?, after: Score?, gain: Score) -> Bool {
+pub spec fn is_gain(before: Score?, after: Score?, gain: Int) -> Bool {
   if before is some(support) {
-    after is some(now) and now.units == support.units + gain.units
+    after is some(now) and now.units == support.units + gain
   } else {
     after is none
   }

@@ -36,8 +36,11 @@ pub fn Queue.set_support(edit self, candidate: Size, support: Score?) {
   claim @threshold == old @threshold and @starting_scores == old @starting_scores
   claim @supports == (old @supports).with_item_at(candidate, support)
 
+  start = @starting_scores[candidate]
+  before = rank(candidate, start, @supports[candidate], @threshold)
+  after = rank(candidate, start, support, @threshold)
   @supports[candidate] = support
-  @ranks.set(candidate, rank(candidate, @starting_scores[candidate], support, @threshold))
+  if after != before { @ranks.set(candidate, after) }
 }
 
 // Returns the strongest candidate that meets the threshold, and its score, and drops its support.

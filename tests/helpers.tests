@@ -148,3 +148,28 @@ pub fn catalog_of_venues(edit rng: random.Rng) -> Catalog {
 
   catalog
 }
+
+// Makes copies of a paper that each cite most of a few works. Many pairs of copies are candidates,
+// and so are a few of the works.
+pub fn catalog_of_copies(edit rng: random.Rng) -> Catalog {
+  (copies, works, density) = (3 + rng.below(7), 2 + rng.below(5), 1 + rng.below(5))
+  var catalog = Catalog { records: List.filled_by(works, n => Record { id: "w{n}", kind: "w" }) }
+  for n in 0..copies {
+    catalog.records.push(Record { id: "p{n}", kind: "p" })
+    for work in 0..works {
+      if rng.below(4) == 0 { continue }
+      catalog.links.push(Link { from: "p{n}", relation: "r{work % 2}", to: "w{work}" })
+    }
+
+    for other in 0..n {
+      if rng.below(5) >= density { continue }
+      catalog.candidates.push(pair("p{other}", "p{n}", Score.units(1000 * rng.below(10))))
+    }
+  }
+
+  for _ in 0..rng.below(3) {
+    catalog.candidates.push(pair("w{rng.below(works)}", "w{rng.below(works)}", 0.5))
+  }
+
+  catalog
+}

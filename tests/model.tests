@@ -6,8 +6,8 @@ import reconcile {
   NearMiss, Options, Pair, Record, Score, resolve,
 }
 import ./helpers {
-  catalog_of_venues, catalog_with_hubs, failure, random_catalog, random_pairs, with_confirmed,
-  with_identifiers,
+  catalog_of_copies, catalog_of_venues, catalog_with_hubs, failure, random_catalog, random_pairs,
+  with_confirmed, with_identifiers,
 }
 
 type Model {
@@ -308,6 +308,12 @@ test "and in most such catalogs, the minimum overlap changes the answer" {
   }
 
   expect changed > 100
+}
+
+test "so do copies of a paper, where one merge changes many neighbors' support" (seed: u64) {
+  var rng = random.new(seed)
+  _ = compare(catalog_of_copies(edit rng), edit rng)
+  _ = compare_at(catalog_of_copies(edit rng), demanding_options(edit rng))
 }
 
 test "so do catalogs with confirmed pairs" (seed: u64) {
