@@ -43,6 +43,37 @@ fn Partners.set(edit self, partner: Size, tally: Tally) {
   while @by_shared.last() is some(partners) and partners.is_empty() { _ = @by_shared.pop() }
 }
 
+// Adds support to an entity's end of its tally with each of the others. Either can be huge, so it
+// goes through the smaller.
+fn Partners.add_support(edit self, entity: Size, others: Map<Size, Size>, support: Score) {
+  spec before = old @tallies
+  proved require every other, _ in others { has_room(@tallies.get(other), 0, support) }
+  claim every other: Size {
+    is_sum(
+      before.get(other),
+      @tallies.get(other),
+      other != entity and others.has(other),
+      0,
+      support,
+    )
+  }
+
+  if @tallies.size <= others.size {
+    for other, edit tally in @tallies {
+      if other != entity and others.has(other) { tally.support += support }
+    }
+  } else {
+    for other, _ in others {
+      invariant every done: Size {
+        is_done = done != entity and others.has(done) and not _rest.has(done)
+        is_sum(before.get(done), @tallies.get(done), is_done, 0, support)
+      }
+
+      if other != entity and edit @tallies.get(other) is some(tally) { tally.support += support }
+    }
+  }
+}
+
 pub type Holds {
   by_side: Map<Side, Partners>,
   // Each pair's released ways, by its lower entity and then its higher one.
@@ -139,18 +170,15 @@ pub fn Holds.add_among(edit self, way: Way, entities: Map<Size, Size>, support: 
     invariant every other: Way {
       every a: Size {
         every b: Size {
-          is_done = other == way
-            and a != b
-            and entities.has(a)
-            and entities.has(b)
-            and not _rest.has(min(a, b))
-          is_sum(before.tally_of(a, b, other), @tally_of(a, b, other), is_done, 0, support)
+          is_done =
+            other == way and a != b and entities.has(a) and entities.has(b) and not _rest.has(a)
+          is_sum(before.tally_of(a, b, other), tally_in(@by_side, a, b, other), is_done, 0, support)
         }
       }
     }
 
-    side = Side { entity, way }
-    @add(side, @partners_among(side, entities).filter(partner => partner > entity), 0, support)
+    edit partners = @by_side.get(Side { entity, way }) else continue
+    partners.add_support(entity, entities, support)
   }
 }
 
@@ -188,6 +216,11 @@ pub fn Holds.partners_sharing(self, side: Side, least: Size) -> List<Size> {
   }
 
   found
+}
+
+// What `tally_of` gives, even while only one end of a tally has been changed.
+spec fn tally_in(by_side: Map<Side, Partners>, a: Size, b: Size, way: Way) -> Tally? {
+  (try by_side.get(Side { entity: a, way })).tallies.get(b)
 }
 
 // These compare the holds with what they were before a change.

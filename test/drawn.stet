@@ -43,9 +43,23 @@ fn papers_with_copies(edit rng: random.Rng) {
   compare(shape, Job { catalog }, Job { catalog, options: Options { link_weight: 0 } }, 10)
 }
 
+// Nor does it if most pairs fall short of the minimum overlap, though each is judged as well.
+fn copies_that_fall_short(edit rng: random.Rng) {
+  (copies, works) = (45 + rng.below(10), 25 + rng.below(10))
+  var catalog = copied_papers(40, copies, works)
+  catalog.links = catalog.links.filter(_ => rng.below(5) > 0)
+  compare(
+    "{copies} copies that share too few of {works} works",
+    Job { catalog, options: Options { min_overlap: 1 } },
+    Job { catalog, options: Options { link_weight: 0 } },
+    30,
+  )
+}
+
 fn main() {
   for seed in 0..(Env.args().first()?.to_int() else 4) {
     var rng = random.new(u64(seed))
     papers_with_copies(edit rng)
+    copies_that_fall_short(edit rng)
   }
 }
