@@ -1,7 +1,7 @@
 // Resolves catalogs that have millions of candidates, and checks each answer and its time.
 import random
 import reconcile { Catalog, Merge, Options, Resolution, Score, resolve }
-import ./shapes { Wrong, copied_papers }
+import ./shapes { Wrong, add_library, copied_papers, pair }
 
 // Each should take 10 seconds or less. This leaves room for a slow or busy machine.
 const time_limit = 30s
@@ -48,4 +48,34 @@ fn papers_with_copies() {
   _ = merge_copies("copies that each leave out a work", gapped)
 }
 
-fn main() { papers_with_copies() }
+fn journals_of_many_libraries() {
+  var catalog = Catalog { records: [] }
+  for library in 0..1000 {
+    add_library(edit catalog, library, List.filled_by(2000, n => n))
+  }
+
+  for a in 0..2000 {
+    for b in 0..2000 {
+      if a != b { pair(edit catalog, "j0-{a}", "j1-{b}", 0.1) }
+    }
+  }
+
+  options = Options { review_floor: 0.6 }
+  weak = timed("journals", catalog, options)
+  if weak.entities.size != 2000 or weak.near_misses.size + weak.blocked.size != 0 {
+    fail Wrong { shape: "journals" }
+  }
+
+  catalog.candidates[0].score = 0.9
+  strong = timed("journals with a blocked pair", catalog, options)
+  is_right = strong.entities.size == 2000
+    and strong.near_misses.is_empty()
+    and strong.blocked.map(entry => "{entry}")
+      == ["blocked: j0-0 = j1-1, scoring 0.9 from a start of 0.9, kept apart by j0-0 and j0-1"]
+  if not is_right { fail Wrong { shape: "journals with a blocked pair" } }
+}
+
+fn main() {
+  papers_with_copies()
+  journals_of_many_libraries()
+}

@@ -31,3 +31,10 @@ pub fn copied_papers(papers: Int, copies: Int, works: Int) -> Catalog {
 
   catalog
 }
+
+// Adds a library that lists these journals, by their numbers, and has no duplicates of its own.
+pub fn add_library(edit catalog: Catalog, library: Int, journals: [Int]) {
+  records = journals.map(n => Record { id: "j{library}-{n}", kind: "j", identifier: "{n}" })
+  catalog.distinct.push(records.map(record => record.id))
+  catalog.records.append(records)
+}
