@@ -2,7 +2,7 @@
 // no limit in seconds, so it holds on any machine. An argument sets how many of each kind to draw.
 import random
 import reconcile { Catalog, Options, Score, resolve }
-import ./shapes { Wrong, copied_papers }
+import ./shapes { Wrong, add_library, copied_papers, pair }
 
 data Job { catalog: Catalog, options: Options = Options {} }
 data TooSlow { shape: Text }
@@ -56,10 +56,34 @@ fn copies_that_fall_short(edit rng: random.Rng) {
   )
 }
 
+// A review floor adds little, however many sources are each a distinct list. They may all be in one
+// field, or in two that have no journal in common, and each lacks some of its field's.
+fn journals_of_many_libraries(edit rng: random.Rng, fields: Int) {
+  (libraries, journals, gaps) = (400 + rng.below(200), 600 + rng.below(200), rng.below(20))
+  var catalog = Catalog { records: [] }
+  for library in 0..libraries {
+    listed = List.filled_by(journals, n => library % fields * journals + n)
+    add_library(edit catalog, library, listed.filter(_ => library < 2 or rng.below(100) >= gaps))
+  }
+
+  // Within a field every pair is kept apart, so none is listed, even if it's above the floor.
+  most = if fields == 1 { 8000 } else { 6000 }
+  (firsts, seconds) = (copy catalog.distinct[0], copy catalog.distinct[1])
+  for left in firsts {
+    for right in seconds {
+      pair(edit catalog, left, right, Score.units(rng.below(most)))
+    }
+  }
+
+  shape = "{libraries} libraries in {fields.with_noun("field", "fields")} of {journals} journals"
+  compare(shape, Job { catalog, options: Options { review_floor: 0.6 } }, Job { catalog }, 6)
+}
+
 fn main() {
   for seed in 0..(Env.args().first()?.to_int() else 4) {
     var rng = random.new(u64(seed))
     papers_with_copies(edit rng)
     copies_that_fall_short(edit rng)
+    journals_of_many_libraries(edit rng, 1 + seed % 2)
   }
 }
