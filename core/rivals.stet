@@ -24,9 +24,10 @@ pub fn find(numbered: Numbered, partition: Partition) -> List<Two?> {
   var found = Map<Two, Two>()
   for mark, group in numbered.distinct {
     invariant every (left, right), (a, b) in found { partition.is_kept_apart_by(a, b, left, right) }
+    invariant every (a, b) in pairs { is_wanted(partners, a, b) or found.has((a, b)) }
     invariant every left: Size {
       every right: Size {
-        if is_wanted(partners, left, right) and not found.has((left, right)) {
+        if is_wanted(partners, left, right) {
           every earlier in 0..mark {
             not partition.spans(partition.distinct[earlier], left, right)
           }
@@ -37,33 +38,48 @@ pub fn find(numbered: Numbered, partition: Partition) -> List<Two?> {
     members = Map.of(group, record => (entity_of[record], record))
     prove every entity, record in members { group.has(record) and entity_of.get(record) == entity }
     prove every entity: Size { members.has(entity) == partition.has_one_of(entity, group) }
-    add_rivals(edit found, members, partners)
+    add_rivals(edit found, members, edit partners)
   }
 
   pairs.map(pair => found.get(pair))
 }
 
-// Notes the records of each wanted pair that lies among one list's members, unless it has some.
-fn add_rivals(edit found: Map<Two, Two>, members: Map<Size, Size>, partners: Map<Size, Set<Size>>) {
+// Notes the records of each wanted pair that lies among one list's members. That pair is then no
+// longer wanted, so later lists don't go through it again.
+fn add_rivals(
+  edit found: Map<Two, Two>,
+  members: Map<Size, Size>,
+  edit partners: Map<Size, Set<Size>>,
+) {
   claim every a: Size {
     every b: Size {
-      has_added(old found, found, members, a, b, is_wanted(partners, a, b))
+      is_due = is_wanted(old partners, a, b) and members.has(a) and members.has(b)
+      has_added(old found, found, members, a, b, is_due)
+        and is_wanted(partners, a, b) == (is_wanted(old partners, a, b) and not is_due)
     }
   }
 
   for left, record in members {
     invariant every a: Size {
       every b: Size {
-        has_added(old found, found, members, a, b, is_wanted(partners, a, b) and not _rest.has(a))
+        is_due =
+          is_wanted(old partners, a, b) and members.has(a) and members.has(b) and not _rest.has(a)
+        has_added(old found, found, members, a, b, is_due)
+          and is_wanted(partners, a, b) == (is_wanted(old partners, a, b) and not is_due)
       }
     }
 
-    wanted = partners.get(left) else continue
+    edit wanted = partners.get(left) else continue
 
     // Either side can be huge, so this goes through the smaller.
     fewer = if wanted.size <= members.size { wanted.keys() } else { members.keys() }
     spec before = found
+    spec was_wanted = wanted
     for at, right in fewer {
+      invariant every b: Size {
+        wanted.has(b) == (was_wanted.has(b) and not (members.has(b) and fewer[..at].has(b)))
+      }
+
       invariant every a: Size {
         every b: Size {
           has_added(
@@ -72,12 +88,12 @@ fn add_rivals(edit found: Map<Two, Two>, members: Map<Size, Size>, partners: Map
             members,
             a,
             b,
-            a == left and wanted.has(b) and fewer[..at].has(b),
+            a == left and was_wanted.has(b) and not wanted.has(b),
           )
         }
       }
 
-      if wanted.has(right) and members.get(right) is some(other) and not found.has((left, right)) {
+      if members.get(right) is some(other) and wanted.swap_remove(right) {
         found[(left, right)] = (record, other)
       }
     }
@@ -107,10 +123,7 @@ spec fn has_added(
   b: Size,
   is_due: Bool,
 ) -> Bool {
-  if is_due
-      and not before.has((a, b))
-      and members.get(a) is some(first)
-      and members.get(b) is some(second) {
+  if is_due and members.get(a) is some(first) and members.get(b) is some(second) {
     after.get((a, b)) == (first, second)
   } else {
     after.get((a, b)) == before.get((a, b))
