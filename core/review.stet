@@ -23,7 +23,7 @@ import ./numbered { Numbered }
 import ./pairs { is_same_pair }
 import ./partition { Partition }
 import ./progress { is_up_to_date }
-import ./rivals { are_rivals }
+import ./rivals
 import ./scoring { Stage }
 
 pub data Review { near_misses: List<NearMiss> = [], blocked: List<BlockedPair> = [] }
@@ -149,12 +149,39 @@ fn find_doubts(
   proved require end.is_sound()
   claim end.are_true(result, floor, threshold) and end.are_all(result, floor, threshold)
 
+  // The distinct lists can be long and many, so they're only searched for pairs that score enough.
+  var found = pairs_reaching(min(floor, threshold), numbered, partition, neighbors)
+  pairs = found.map(doubt => {
+    pair = numbered.candidates[doubt.candidate]
+    (partition.entity_of[pair.left], partition.entity_of[pair.right])
+  })
+
+  blocks = rivals.find(pairs, numbered.distinct, partition)
+  for at, edit doubt in found { doubt.kept_apart_by = blocks[at] }
+  prove every doubt in found { end.is_true(doubt) }
+
+  spec judged = found
+  found.retain(doubt => doubt.score >= if doubt.kept_apart_by is none { floor } else { threshold })
+  proof only_the_weak_are_dropped(end, judged, found, floor, threshold)
+  found
+}
+
+// Returns the pairs that score at least this much, as if nothing kept any of them apart.
+fn pairs_reaching(
+  least: Score,
+  numbered: Numbered,
+  partition: Partition,
+  neighbors: Neighbors,
+) -> List<Doubt> {
+  spec end = End { numbered, partition, neighbors }
+  proved require end.is_sound()
+  claim end.are_scored(result) and end.are_all(result, least, least)
+
   best = best_candidates(numbered, partition, neighbors)
-  blocks = rivals.find(numbered, partition)
   var found = List<Doubt>()
   spec var judged = List<Size>()
   for entity, partners in best {
-    invariant end.are_true(found, floor, threshold) and end.cover(found, judged, floor, threshold)
+    invariant end.are_scored(found) and end.cover(found, judged, least)
     invariant every a: Size {
       every b: Size {
         if filed(best, a, b) is some(at) { judged.has(at) == not _rest.has(a) }
@@ -164,7 +191,7 @@ fn find_doubts(
     spec earlier = judged
     joint = neighbors.joint_ties(entity, partners, partition.entity_of)
     for partner, candidate in partners {
-      invariant end.are_true(found, floor, threshold) and end.cover(found, judged, floor, threshold)
+      invariant end.are_scored(found) and end.cover(found, judged, least)
       invariant every a: Size {
         every b: Size {
           if filed(best, a, b) is some(at) {
@@ -179,39 +206,34 @@ fn find_doubts(
         end.left_of(candidate),
         end.right_of(candidate),
       )
-      doubt = judge(candidate, joint.get(partner) else [], blocks, numbered, partition, neighbors)
-      if doubt.score >= if doubt.kept_apart_by is none { floor } else { threshold } {
-        found.push(doubt)
-      }
+      doubt = judge(candidate, joint.get(partner) else [], numbered, partition, neighbors)
+      if doubt.score >= least { found.push(doubt) }
 
       spec judged = judged + [candidate]
     }
   }
 
-  proof best_ones_are_enough(end, best, found, judged, floor, threshold)
+  proof best_ones_are_enough(end, best, found, judged, least)
   found
 }
 
 fn judge(
   candidate: Size,
   joint: [Tie],
-  blocks: [(Size, Size)?],
   numbered: Numbered,
   partition: Partition,
   neighbors: Neighbors,
 ) -> Doubt {
   spec end = End { numbered, partition, neighbors }
-  proved require end.is_sound()
-    and end.is_best(candidate)
-    and are_rivals(blocks, numbered, partition)
+  proved require end.is_sound() and end.is_best(candidate)
   proved require neighbors.are_joint(joint, end.left_of(candidate), end.right_of(candidate))
-  claim result.candidate == candidate and end.is_true(result)
+  claim result.candidate == candidate and end.is_scored(result)
 
   pair = numbered.candidates[candidate]
   (left, right) = (partition.entity_of[pair.left], partition.entity_of[pair.right])
   ties = neighbors.supporting(left, right, joint)
   score = pair.score + total_support(ties)
-  Doubt { candidate, ties, score, kept_apart_by: blocks[candidate] }
+  Doubt { candidate, ties, score, kept_apart_by: none }
 }
 
 // Returns the best open candidate between each two entities, by the one that has fewer links and
@@ -266,7 +288,8 @@ fn open_candidates(numbered: Numbered, entity_of: [Size]) -> List<Size> {
 
   claim every at: Size { result.has(at) == is_open_at(numbered, entity_of, at) }
 
-  answers = rivals.find(numbered, Partition(numbered.kinds, numbered.distinct))
+  pairs = numbered.candidates.map(pair => (pair.left, pair.right))
+  answers = rivals.find(pairs, numbered.distinct, Partition(numbered.kinds, numbered.distinct))
   var open = List<Size>()
   for at, pair in numbered.candidates {
     invariant every other: Size {

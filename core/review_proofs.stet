@@ -116,11 +116,19 @@ spec fn End.has_best(self, best: Map<Size, Map<Size, Size>>) -> Bool {
     }
 }
 
+spec fn End.is_scored(self, doubt: Doubt) -> Bool {
+  @is_best(doubt.candidate)
+    and @neighbors.truly_support(doubt.ties, @left_of(doubt.candidate), @right_of(doubt.candidate))
+    and doubt.score.units == @score_of(doubt.candidate)
+}
+
+spec fn End.are_scored(self, doubts: [Doubt]) -> Bool {
+  doubts.all_distinct(doubt => doubt.candidate) and every doubt in doubts { @is_scored(doubt) }
+}
+
 spec fn End.is_true(self, doubt: Doubt) -> Bool {
   (left, right) = (@left_of(doubt.candidate), @right_of(doubt.candidate))
-  @is_best(doubt.candidate)
-    and @neighbors.truly_support(doubt.ties, left, right)
-    and doubt.score.units == @score_of(doubt.candidate)
+  @is_scored(doubt)
     and (doubt.kept_apart_by is not none) == @is_blocked(doubt.candidate)
     and if doubt.kept_apart_by is some((a, b)) { @partition.is_kept_apart_by(a, b, left, right) }
 }
@@ -142,10 +150,10 @@ spec fn End.are_all(self, doubts: [Doubt], floor: Score, threshold: Score) -> Bo
   }
 }
 
-// The doubts are of the candidates that have been judged, and of each that reaches its mark.
-spec fn End.cover(self, doubts: [Doubt], judged: [Size], floor: Score, threshold: Score) -> Bool {
+// The doubts are of the candidates that have been judged, and of each that scores enough.
+spec fn End.cover(self, doubts: [Doubt], judged: [Size], least: Score) -> Bool {
   (every doubt in doubts { judged.has(doubt.candidate) }) and every at in judged {
-    if @reaches(at, floor, threshold) {
+    if @score_of(at) >= least.units {
       any doubt in doubts { doubt.candidate == at }
     }
   }
@@ -201,25 +209,49 @@ proof fn best_ones_are_enough(
   best: Map<Size, Map<Size, Size>>,
   doubts: [Doubt],
   judged: [Size],
-  floor: Score,
-  threshold: Score,
+  least: Score,
 ) {
-  require end.has_best(best), end.cover(doubts, judged, floor, threshold)
+  require end.has_best(best), end.cover(doubts, judged, least)
   require every a: Size {
     every b: Size {
       if filed(best, a, b) is some(at) { judged.has(at) }
     }
   }
 
-  claim end.are_all(doubts, floor, threshold)
+  claim end.are_all(doubts, least, least)
 
   prove every at in 0..end.numbered.candidates.size {
-    if end.is_open(at) and end.reaches(at, floor, threshold) { end.has_pair(doubts, at) }
+    if end.is_open(at) and end.reaches(at, least, least) { end.has_pair(doubts, at) }
   } by {
     (left, right) = (end.left_of(at), end.right_of(at))
     if (filed(best, left, right) else filed(best, right, left)) is some(other) {
       same_entities(end, at, other)
-      prove end.is_as_good(other, at) and judged.has(other) and end.reaches(other, floor, threshold)
+      prove end.is_as_good(other, at) and judged.has(other) and end.reaches(other, least, least)
+    }
+  }
+}
+
+proof fn only_the_weak_are_dropped(
+  end: End,
+  judged: [Doubt],
+  kept: [Doubt],
+  floor: Score,
+  threshold: Score,
+) {
+  require end.are_all(judged, min(floor, threshold), min(floor, threshold))
+  require every doubt in judged {
+    end.is_true(doubt) and if end.reaches(doubt.candidate, floor, threshold) { kept.has(doubt) }
+  }
+
+  claim end.are_all(kept, floor, threshold)
+
+  prove every at in 0..end.numbered.candidates.size {
+    if end.is_open(at) and end.reaches(at, floor, threshold) { end.has_pair(kept, at) }
+  } by {
+    (left, right) = (end.left_of(at), end.right_of(at))
+    if judged.first_where(doubt => end.is_between(doubt.candidate, left, right)) is some(doubt) {
+      same_entities(end, at, doubt.candidate)
+      prove end.is_as_good(doubt.candidate, at) and kept.has(doubt)
     }
   }
 }

@@ -1,19 +1,16 @@
-// Finds the distinct records that keep each candidate's entities apart, in one pass over the lists.
+// Finds the distinct records that keep each pair of entities apart, in one pass over the lists.
 // Asking the partition about each pair would be slow where both entities are in many lists.
-import ./numbered { Numbered }
 import ./partition { Partition }
 
 // Two entities, or a record of each.
-type Two = (Size, Size)
+pub type Two = (Size, Size)
 
-// Returns what `Partition.kept_apart_by` would say of each candidate's entities.
-pub fn find(numbered: Numbered, partition: Partition) -> List<Two?> {
-  proved require numbered.is_in_range()
-  proved require partition.kinds == numbered.kinds and partition.distinct == numbered.distinct
-  claim are_rivals(result, numbered, partition)
+// Returns what `Partition.kept_apart_by` would say of each pair of entities.
+pub fn find(pairs: [Two], distinct: [List<Size>], partition: Partition) -> List<Two?> {
+  proved require partition.distinct == distinct
+  claim are_rivals(result, pairs, partition)
 
   entity_of = partition.entity_of
-  pairs = numbered.candidates.map(pair => (entity_of[pair.left], entity_of[pair.right]))
   var partners = Map<Size, Set<Size>>()
   for at, (left, right) in pairs {
     invariant every (a, b) in pairs[..at] { is_wanted(partners, a, b) }
@@ -22,7 +19,7 @@ pub fn find(numbered: Numbered, partition: Partition) -> List<Two?> {
   }
 
   var found = Map<Two, Two>()
-  for mark, group in numbered.distinct {
+  for mark, group in distinct {
     invariant every (left, right), (a, b) in found { partition.is_kept_apart_by(a, b, left, right) }
     invariant every (a, b) in pairs { is_wanted(partners, a, b) or found.has((a, b)) }
     invariant every left: Size {
@@ -100,14 +97,12 @@ fn add_rivals(
   }
 }
 
-pub spec fn are_rivals(rivals: [(Size, Size)?], numbered: Numbered, partition: Partition) -> Bool {
-  rivals.size == numbered.candidates.size and every at, pair in numbered.candidates {
-    partition.entity_of.get(pair.left) is some(left)
-      and partition.entity_of.get(pair.right) is some(right)
-      and match rivals[at] {
-        some((a, b)) => partition.is_kept_apart_by(a, b, left, right)
-        none => every group in partition.distinct { not partition.spans(group, left, right) }
-      }
+pub spec fn are_rivals(rivals: [Two?], pairs: [Two], partition: Partition) -> Bool {
+  rivals.size == pairs.size and every at, (left, right) in pairs {
+    match rivals[at] {
+      some((a, b)) => partition.is_kept_apart_by(a, b, left, right)
+      none => every group in partition.distinct { not partition.spans(group, left, right) }
+    }
   }
 }
 
