@@ -1,7 +1,7 @@
 // Resolves catalogs that have millions of candidates, and checks each answer and its time.
 import random
 import reconcile { Catalog, Merge, Options, Resolution, Score, resolve }
-import ./shapes { Wrong, add_library, copied_papers, pair }
+import ./shapes { Wrong, add_library, add_publishers, copied_papers, pair, pair_publishers }
 
 // Each should take 10 seconds or less. This leaves room for a slow or busy machine.
 const time_limit = 30s
@@ -75,7 +75,27 @@ fn journals_of_many_libraries() {
   if not is_right { fail Wrong { shape: "journals with a blocked pair" } }
 }
 
+fn publishers_of_two_libraries() {
+  var catalog = Catalog { records: [] }
+  issuers = List.filled_by(1_000_000, n => n % 1000)
+  for library in ["x", "y"] { add_publishers(edit catalog, library, 1000, issuers) }
+  pair_publishers(edit catalog, "x", "y", 1000)
+
+  resolution = timed("publishers", catalog)
+  merges = resolution.merges
+  is_right = resolution.entities.size == 1_001_000
+    and merges.size == 1_001_000
+    and merges[..1_000_000].all(merge => merge.identifier is not none)
+    and merges[1_000_000..].all(merge => {
+      n = merge.index - 1_000_000
+      is_merge(merge, "px{n}", "py{n}", 250.5) and merge.evidence.size == 1000
+    })
+
+  if not is_right { fail Wrong { shape: "publishers" } }
+}
+
 fn main() {
   papers_with_copies()
   journals_of_many_libraries()
+  publishers_of_two_libraries()
 }

@@ -38,3 +38,22 @@ pub fn add_library(edit catalog: Catalog, library: Int, journals: [Int]) {
   catalog.distinct.push(records.map(record => record.id))
   catalog.records.append(records)
 }
+
+// Adds a library's own record of each publisher, and of each book. Books have their numbers as
+// identifiers, and `issuers` has the publisher of each.
+pub fn add_publishers(edit catalog: Catalog, library: Str, publishers: Int, issuers: [Int]) {
+  for n in 0..publishers { add(edit catalog, ["p{library}{n}"]) }
+  for n, issuer in issuers {
+    catalog.records.push(Record { id: "b{library}{n}", kind: "b", identifier: "{n}" })
+    link(edit catalog, "p{library}{issuer}", "issued", "b{library}{n}")
+  }
+}
+
+// Each publisher of one library is a candidate with all of another's, and likeliest with its copy.
+pub fn pair_publishers(edit catalog: Catalog, first: Str, second: Str, publishers: Int) {
+  for a in 0..publishers {
+    for b in 0..publishers {
+      pair(edit catalog, "p{first}{a}", "p{second}{b}", if a == b { 0.5 } else { 0.1 })
+    }
+  }
+}
