@@ -1,8 +1,10 @@
 // Draws dense catalogs, and times each against a plainer one that has the same entities. That needs
 // no limit in seconds, so it holds on any machine. An argument sets how many of each kind to draw.
 import random
-import reconcile { Catalog, Options, Score, resolve }
-import ./shapes { Wrong, add_library, copied_papers, pair }
+import reconcile { Catalog, Options, Pair, Score, resolve }
+import ./shapes {
+  Wrong, add, add_library, add_publishers, copied_papers, link, pair, pair_publishers,
+}
 
 data Job { catalog: Catalog, options: Options = Options {} }
 data TooSlow { shape: Text }
@@ -79,11 +81,37 @@ fn journals_of_many_libraries(edit rng: random.Rng, fields: Int) {
   compare(shape, Job { catalog, options: Options { review_floor: 0.6 } }, Job { catalog }, 6)
 }
 
+// Finding each publisher's copies among all the others doesn't take much longer than being told
+// them. The publishers differ in size, and all are in one city.
+fn publishers_of_some_libraries(edit rng: random.Rng, libraries: [Str]) {
+  (publishers, books) = (500 + rng.below(100), 100 + rng.below(100))
+  var issuers = List<Int>(), catalog = Catalog { records: [] }, confirmed = List<Pair>()
+  for n in 0..publishers { issuers.grow_by(books / 2 + rng.below(books), n) }
+  rng.shuffle(edit issuers)
+  add(edit catalog, ["c"])
+  for at, library in libraries {
+    add_publishers(edit catalog, library, publishers, issuers)
+    for n in 0..publishers { link(edit catalog, "p{library}{n}", "in", "c") }
+    if at == 0 { continue }
+
+    other = libraries[rng.below(at)]
+    pair_publishers(edit catalog, other, library, publishers)
+    confirmed += List.filled_by(publishers, n => Pair {
+      left: "p{other}{n}",
+      right: "p{library}{n}",
+    })
+  }
+
+  shape = "{libraries.size} libraries of {publishers} publishers with about {books} books each"
+  compare(shape, Job { catalog }, Job { catalog: Catalog { ..catalog, confirmed } }, 6)
+}
+
 fn main() {
   for seed in 0..(Env.args().first()?.to_int() else 4) {
     var rng = random.new(u64(seed))
     papers_with_copies(edit rng)
     copies_that_fall_short(edit rng)
     journals_of_many_libraries(edit rng, 1 + seed % 2)
+    publishers_of_some_libraries(edit rng, ["x", "y", "z"].first_items(2 + seed % 2))
   }
 }
