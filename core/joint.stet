@@ -49,6 +49,29 @@ pub fn Neighbors.joint_ties(
   joint
 }
 
+// Whether `joint_ties` would take fewer steps than calling `shared` for each partner. It may take
+// far more, if the entity is huge or its neighbors are common. This stops as soon as it can tell.
+pub fn Neighbors.is_quicker_jointly(
+  self,
+  entity: Size,
+  partners: Map<Size, Size>,
+  entity_of: [Size],
+) -> Bool {
+  proved require entity_of == @entity_of and entity < entity_of.size
+  proved require every partner, _ in partners { partner < entity_of.size }
+
+  if partners.size < 2 { return false }
+
+  var spare: i128 = partners.keys().sum(partner => i128(@bulk(@less_linked(entity, partner))))
+  for arm in @arms[entity] {
+    members = @circles.by_tie.get(tie_of(@links, entity_of, arm))?.members.size else 0
+    spare -= 1 + min(members, partners.size)
+    if spare <= 0 { return false }
+  }
+
+  true
+}
+
 fn add_tie(
   edit joint: Map<Size, List<Tie>>,
   tie: Tie,

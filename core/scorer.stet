@@ -143,6 +143,14 @@ pub fn Scorer.absorb(edit self, kept: Size, absorbed: Size, partition: Partition
 
   displaced = @pairs.remove_entity(absorbed)
   @neighbors.absorb(kept, absorbed, partition.entity_of, edit @pairs)
+
+  // The kept entity may gain many large partners at once, and `place` would go through the links of
+  // each.
+  gained = @large_partners(kept, displaced, partition)
+  if @neighbors.is_quicker_jointly(kept, gained, partition.entity_of) {
+    @pair_jointly(kept, gained, partition)
+  }
+
   for at, candidate in displaced {
     invariant every other in 0..@candidates.size {
       @represents(other) or any waiting in displaced[at..] {
@@ -188,31 +196,33 @@ fn Scorer.place(edit self, candidate: Size, partition: Partition) {
 // make many such entities at once, and `place` would go through their links for each partner.
 fn Scorer.place_large(edit self, partition: Partition) {
   proved require @neighbors.entity_of == partition.entity_of
-  claim @has_setup_of(old self) and identical(@neighbors, old @neighbors)
-  claim every a: Size {
-    every b: Size { @pairs.is_closed(a, b) == (old @pairs).is_closed(a, b) }
-  }
+  claim @only_adds_pairs(old self)
 
   for entity, partners in @large_pairs(partition) {
-    invariant @has_setup_of(old self) and identical(@neighbors, old @neighbors)
-    invariant every a: Size {
-      every b: Size { @pairs.is_closed(a, b) == (old @pairs).is_closed(a, b) }
-    }
+    invariant @only_adds_pairs(old self)
 
-    joint = @neighbors.joint_ties(entity, partners, partition.entity_of)
-    for partner, candidate in partners {
-      invariant @has_setup_of(old self) and identical(@neighbors, old @neighbors)
-      invariant every a: Size {
-        every b: Size { @pairs.is_closed(a, b) == (old @pairs).is_closed(a, b) }
-      }
+    @pair_jointly(entity, partners, partition)
+  }
+}
 
-      if @pairs.has(entity, partner) { continue }
+// Makes a pair of an entity and each of these partners, in one pass through its own links.
+fn Scorer.pair_jointly(edit self, entity: Size, partners: Map<Size, Size>, partition: Partition) {
+  proved require @neighbors.entity_of == partition.entity_of and @lie_with(entity, partners)
+  claim @only_adds_pairs(old self)
+  claim every other in 0..@candidates.size {
+    if (old self).represents(other) { @represents(other) }
+  }
 
-      prove @neighbors.are_joint(ties_with(joint, partner), entity, partner)
-      support = @neighbors.running_support(entity, partner, joint.get(partner) else [])
-      prove @neighbors.circles.support_between(partner, entity) == support.units
-      @pairs.add(candidate, entity, partner, support)
-    }
+  joint = @neighbors.joint_ties(entity, partners, partition.entity_of)
+  for partner, candidate in partners {
+    invariant @only_adds_pairs(old self)
+
+    if @pairs.has(entity, partner) { continue }
+
+    prove @neighbors.are_joint(ties_with(joint, partner), entity, partner)
+    support = @neighbors.running_support(entity, partner, joint.get(partner) else [])
+    prove @neighbors.circles.support_between(partner, entity) == support.units
+    @pairs.add(candidate, entity, partner, support)
   }
 }
 
@@ -235,6 +245,37 @@ fn Scorer.large_pairs(self, partition: Partition) -> Map<Size, Map<Size, Size>> 
   large
 }
 
+// Returns one of these candidates for each entity that they would newly pair with this one, if both
+// have many links.
+fn Scorer.large_partners(
+  self,
+  entity: Size,
+  candidates: [Size],
+  partition: Partition,
+) -> Map<Size, Size> {
+  proved require @neighbors.entity_of == partition.entity_of and entity < partition.entity_of.size
+  proved require every candidate in candidates { candidate < @candidates.size }
+  claim @lie_with(entity, result)
+
+  var partners = Map<Size, Size>()
+  if @neighbors.bulk(entity) <= few_links { return partners }
+
+  for candidate in candidates {
+    invariant @lie_with(entity, partners)
+
+    pair = @candidates[candidate]
+    (left, right) = (partition.entity_of[pair.left], partition.entity_of[pair.right])
+    if (left == entity) == (right == entity) { continue }
+
+    partner = if left == entity { right } else { left }
+    if @neighbors.bulk(partner) > few_links and not @pairs.has(entity, partner) {
+      partners[partner] = candidate
+    }
+  }
+
+  partners
+}
+
 // How much work it is to absorb this entity.
 pub fn Scorer.bulk(self, entity: Size, partition: Partition) -> Int {
   proved require @neighbors.entity_of == partition.entity_of and entity < partition.entity_of.size
@@ -253,12 +294,14 @@ pub spec fn Scorer.right_of(self, candidate: Size) -> Size {
 
 // Whether each candidate here lies between the two entities that it's filed under.
 spec fn Scorer.lie_between(self, filed: Map<Size, Map<Size, Size>>) -> Bool {
-  every entity, partners in filed {
-    entity < @neighbors.entity_of.size and every partner, candidate in partners {
-      candidate < @candidates.size
-        and entity != partner
-        and is_same_pair(entity, partner, @left_of(candidate), @right_of(candidate))
-    }
+  every entity, partners in filed { @lie_with(entity, partners) }
+}
+
+spec fn Scorer.lie_with(self, entity: Size, partners: Map<Size, Size>) -> Bool {
+  entity < @neighbors.entity_of.size and every partner, candidate in partners {
+    candidate < @candidates.size
+      and entity != partner
+      and is_same_pair(entity, partner, @left_of(candidate), @right_of(candidate))
   }
 }
 
@@ -289,6 +332,18 @@ pub spec fn Scorer.is_strongest(self, candidate: Size) -> Bool {
     if @is_open(other) {
       @score_of(other) < @score_of(candidate)
         or (@score_of(other) == @score_of(candidate) and other >= candidate)
+    }
+  }
+}
+
+// Nothing has changed, except that there may be more open pairs.
+spec fn Scorer.only_adds_pairs(self, before: Scorer) -> Bool {
+  @has_setup_of(before) and identical(@neighbors, before.neighbors) and every a: Size {
+    every b: Size {
+      @pairs.is_closed(a, b) == before.pairs.is_closed(a, b)
+        and if before.pairs.candidate_of(a, b) is some(candidate) {
+          @pairs.candidate_of(a, b) == candidate
+        }
     }
   }
 }

@@ -6,8 +6,8 @@ import reconcile {
   NearMiss, Options, Pair, Record, Score, resolve,
 }
 import ./helpers {
-  catalog_of_copies, catalog_of_venues, catalog_with_hubs, failure, random_catalog, random_pairs,
-  with_confirmed, with_identifiers,
+  catalog_of_copies, catalog_of_publishers, catalog_of_venues, catalog_with_hubs, failure,
+  random_catalog, random_pairs, with_confirmed, with_identifiers,
 }
 
 type Model {
@@ -362,6 +362,19 @@ test "so do entities that confirmed pairs have given many links each" {
     catalog.candidates.truncate(20)
     supported += compare_at(catalog, Options { threshold: 1.2 })
       .count(merge => merge.evidence.size > 0)
+  }
+
+  expect supported > 10
+}
+
+test "so do large publishers, each of which gains new partners when it merges" {
+  set_time_limit(120s)
+  var supported = 0
+  for seed in 0..10 {
+    var rng = random.new(u64(seed))
+    options = Options { link_weight: 0.05, min_overlap: Score.units(500 * rng.below(4)) }
+    supported += compare_at(catalog_of_publishers(edit rng), options)
+      .count(merge => { merge.candidate.score < 1 and merge.evidence.size > 0 })
   }
 
   expect supported > 10
