@@ -336,6 +336,10 @@ pub proof fn support_is_bounded(circles: Circles, tie: Tie) {
   claim circles.by_tie.size < 1 << 48
 }
 
+pub proof fn support_is_mutual(circles: Circles, a: Size, b: Size) {
+  claim circles.support_between(a, b) == circles.support_between(b, a)
+}
+
 // How a change to one circle changes what any two entities share, if the same ways stay held.
 proof fn one_circle_changes(before: Circles, by_tie: Map<Tie, Circle>, holds: Holds, tie: Tie) {
   spec was = before.by_tie[tie]

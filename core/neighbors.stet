@@ -274,6 +274,7 @@ pub fn Neighbors.absorb(
       }
     }
 
+    // This is why it's enough to settle the changed circles afterward.
     invariant every tie: Tie { @circles.is_settled(tie) or changed.has(tie) }
 
     tie = tie_of(@links, entity_of, arm)

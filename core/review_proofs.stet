@@ -251,7 +251,6 @@ proof fn only_the_weak_are_dropped(
     (left, right) = (end.left_of(at), end.right_of(at))
     if judged.first_where(doubt => end.is_between(doubt.candidate, left, right)) is some(doubt) {
       same_entities(end, at, doubt.candidate)
-      prove end.is_as_good(doubt.candidate, at) and kept.has(doubt)
     }
   }
 }

@@ -1,5 +1,6 @@
 // Keeps a running score for every pair. That's its true score, or more if it falls short in a way
 // that isn't held yet.
+import ./circles { support_is_mutual }
 import ./holds { Way }
 import ./input { Options, Score }
 import ./neighbors { Neighbors, is_joined, ties_with, total_support }
@@ -128,8 +129,7 @@ pub fn Scorer.put_back(edit self, left: Size, right: Size, support: Score, ways:
   }
 
   left_over = @neighbors.hold_short_ways(left, right, ways, support)
-  prove @neighbors.circles.support_between(right, left)
-    == @neighbors.circles.support_between(left, right)
+  proof support_is_mutual(@neighbors.circles, left, right)
   @pairs.reopen(left, right, left_over)
   prove @pairs.support_of(right, left) == left_over
 }
@@ -198,11 +198,7 @@ fn Scorer.place_large(edit self, partition: Partition) {
   proved require @neighbors.entity_of == partition.entity_of
   claim @only_adds_pairs(old self)
 
-  for entity, partners in @large_pairs(partition) {
-    invariant @only_adds_pairs(old self)
-
-    @pair_jointly(entity, partners, partition)
-  }
+  for entity, partners in @large_pairs(partition) { @pair_jointly(entity, partners, partition) }
 }
 
 // Makes a pair of an entity and each of these partners, in one pass through its own links.
@@ -261,8 +257,6 @@ fn Scorer.large_partners(
   if @neighbors.bulk(entity) <= few_links { return partners }
 
   for candidate in candidates {
-    invariant @lie_with(entity, partners)
-
     pair = @candidates[candidate]
     (left, right) = (partition.entity_of[pair.left], partition.entity_of[pair.right])
     if (left == entity) == (right == entity) { continue }

@@ -76,7 +76,6 @@ pub fn Totals.gains(
   }
 
   for at, position in positions {
-    invariant @amounts.size == old @amounts.size and are_noted(@amounts, @touched)
     invariant every amount in @amounts { -10_000 * at <= amount.units <= 10_000 * at }
     invariant every other, _ in partners {
       (@amounts.get(other)?.units else 0)
@@ -213,8 +212,4 @@ proof fn positions_are_enough(positions: [Size], shifts: [Shift], holds: Holds, 
 
 pub proof fn gain_is_mutual(shifts: [Shift], holds: Holds, a: Size, b: Size) {
   claim total_gain(shifts, holds, a, b) == total_gain(shifts, holds, b, a)
-
-  prove every shift in shifts { shift.gain(holds, a, b) == shift.gain(holds, b, a) } by {
-    prove holds.tally_of(a, b, shift.way) == holds.tally_of(b, a, shift.way)
-  }
 }

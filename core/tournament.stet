@@ -26,8 +26,6 @@ pub fn Tournament.set(edit self, place: Size, rank: Rank?) {
   @nodes[@size + place] = rank
   var node = (@size + place) / 2
   while node > 0 {
-    invariant 0 <= node < @size and @nodes.size == 2 * @size
-    invariant @nodes[@size..] == (old @nodes)[@size..].with_item_at(place, rank)
     invariant every other in 1..@size { other == node or is_decided(@nodes, other) }
     decreases node
 
@@ -77,10 +75,7 @@ proof fn first_is_least(tournament: Tournament, node: Int) {
 
   decreases node
 
-  if node > 1 {
-    first_is_least(tournament, node / 2)
-    prove is_decided(nodes, node / 2)
-  }
+  if node > 1 { first_is_least(tournament, node / 2) }
 }
 
 proof fn has_a_place(tournament: Tournament, node: Int) {
@@ -93,10 +88,7 @@ proof fn has_a_place(tournament: Tournament, node: Int) {
   decreases nodes.size - node
 
   if node < tournament.size {
-    prove is_decided(nodes, node)
     has_a_place(tournament, 2 * node)
     has_a_place(tournament, 2 * node + 1)
-  } else {
-    prove tournament.rank_at(node - tournament.size) == nodes[node]
   }
 }
