@@ -174,14 +174,14 @@ pub fn catalog_of_copies(edit rng: random.Rng) -> Catalog {
   catalog
 }
 
-// Makes publishers of 40 books each, some of them joint ones. The first is sure to take in the
-// second, which is a candidate with all the others.
+// Makes publishers that have dozens of books each, a few of them joint ones. The first is the
+// largest, and is sure to take in the second, which is a candidate with all the others.
 pub fn catalog_of_publishers(edit rng: random.Rng) -> Catalog {
-  var catalog = Catalog { records: List.filled_by(200, n => Record { id: "b{n}", kind: "b" }) }
-  for n in 0..7 {
+  var catalog = Catalog { records: List.filled_by(400, n => Record { id: "b{n}", kind: "b" }) }
+  for n in 0..14 {
     catalog.records.push(Record { id: "p{n}", kind: "p" })
-    for _ in 0..40 {
-      catalog.links.push(Link { from: "p{n}", relation: "issued", to: "b{rng.below(200)}" })
+    for _ in 0..if n == 0 { 55 } else { 35 } {
+      catalog.links.push(Link { from: "p{n}", relation: "issued", to: "b{rng.below(400)}" })
     }
 
     score = if n == 0 { Score(1) } else { Score.units(1000 * rng.below(6)) }

@@ -372,7 +372,7 @@ test "so do large publishers, each of which gains new partners when it merges" {
   var supported = 0
   for seed in 0..10 {
     var rng = random.new(u64(seed))
-    options = Options { link_weight: 0.05, min_overlap: Score.units(500 * rng.below(4)) }
+    options = Options { link_weight: 0.1, min_overlap: Score.units(500 * rng.below(4)) }
     supported += compare_at(catalog_of_publishers(edit rng), options)
       .count(merge => { merge.candidate.score < 1 and merge.evidence.size > 0 })
   }
