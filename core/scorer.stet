@@ -9,7 +9,7 @@ import ./pairs { Pairs, is_same_pair }
 import ./partition { Partition }
 
 // Up to this many links, it's quicker to go through them again for each of an entity's pairs.
-const few_links = 32
+const few_links = 8
 
 pub type Scorer {
   pub readonly candidates: List<Candidate>,
