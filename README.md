@@ -271,8 +271,8 @@ The claims are on the functions in reconcile.stet. core/scoring.stet defines a s
 core/audit.stet a sound account, core/confirmation.stet the confirmed merges,
 core/identification.stet the identifiers' merges, core/doubts.stet the review, and
 core/explanation.stet an explanation. The proofs take Stet's own libraries as given. None of these
-rules relies on a check at run time. `stet add` still reports a `panic` and some loops that may not
-end, because it doesn't read the claims that rule those out.
+rules relies on a check at run time. `stet add` still reports some loops that may not end, because
+it doesn't read the claims that rule those out.
 
 **Only tested,** on examples and random catalogs, mostly against a slow, plain model:
 - that `explain` returns no other merges
@@ -298,15 +298,28 @@ or not the pair is listed.
 200,000 records with one identifier, or 200,000 pairs that each have their own, took no longer than
 that chain of confirmed pairs. Nor did 200,000 with one identifier in two long distinct lists.
 
+test/dense.stet has three catalogs with millions of candidates, and test/drawn.stet draws others of
+their kinds. Both check the time as well as the answer.
+- 1,000 papers of 50 copies each, which cite the same 30 works, with every two copies a candidate,
+  took 5 seconds. With the whole catalog shuffled they took 18, and 8 of those with no link weight.
+  Each merge scores the remaining pairs of copies again, so the time for a paper grows with the cube
+  of its copies.
+- 1,000 libraries of the same 2,000 journals, each a distinct list, with 4 million candidates, took
+  3 seconds with a review floor, and 2 without.
+- Two libraries of 1,000 publishers with 1,000 books each, and each publisher a candidate with all
+  of the other's, took 4 seconds. It's slower if such pairs arise one at a time: 1,000 publishers of
+  that size, which each took in an imprint that resembled each earlier one, took 8.
+
 Six shapes take much longer than their size suggests. The first three need many candidates for a
 record.
 - Judging a pair that's about to merge goes through the links of its smaller entity. With 800
   publishers, and every two a candidate with one joint book, so that all turn out to fall short of
-  the minimum overlap, that took 70 seconds.
+  the minimum overlap, that took 50 seconds. Such pairs also cost more at each later merge: papers
+  of 50 copies, as above, took 17 seconds when most pairs fell short.
 - Whenever a merge changes a neighbor's support, every pair that shares it is scored again. If
   merges keep moving it up and down, the time is merges × pairs. With 501 papers in one venue, every
   two a candidate, and 32,000 spellings of the venue that each brought a duplicate paper, that took
-  100 seconds. With 500 papers the support rounds to the same value throughout, and it took 0.1.
+  65 seconds. With 500 papers the support rounds to the same value throughout, and it took 0.1.
 - If a chain of merges keeps tipping many pairs' overlaps back and forth, each time just before
   those pairs would merge, the time is merges × pairs again. With 20,000 merges and 1,000 pairs,
   that took 3 seconds.

@@ -237,6 +237,7 @@ pub fn Pairs.credit_all(edit self, shifts: [Shift], holds: Holds) {
   }
 }
 
+// Changes the support of an entity's pair with each of these partners, by its own amount.
 fn Pairs.credit_each(edit self, entity: Size, gains: [Gain]) {
   proved require gains.all_distinct(gain => gain.partner)
   proved require every gain in gains {
