@@ -54,4 +54,5 @@ None.
   direction mark in your text as its code, such as `\u{a}`. The fields themselves keep your
   spelling.
 - Any threshold or review floor is accepted, and so is a weight for a relation that no link has.
-- The two contrived shapes that the minimum overlap made slow may stay slow.
+- The six slow shapes that README.md lists may stay slow, and so may a review in which very many
+  pairs each share hundreds of neighbors.
