@@ -1,6 +1,6 @@
 import random
 import reconcile {
-  Candidate, Catalog, InputError, Link, Merge, Pair, Record, Resolution, Score, resolve,
+  Candidate, Catalog, InputError, Link, Merge, Options, Pair, Record, Resolution, Score, resolve,
 }
 
 // Makes a record of each word. Its first letter is its kind.
@@ -26,8 +26,8 @@ pub fn pairs(text: Str) -> List<Pair> {
   })
 }
 
-pub fn failure(catalog: Catalog) -> InputError? {
-  _ = resolve(catalog) catch error { return error }
+pub fn failure(catalog: Catalog, options: Options = Options {}) -> InputError? {
+  _ = resolve(catalog, options) catch error { return error }
   none
 }
 

@@ -88,6 +88,20 @@ test "an identifier that's only white space joins nothing" {
   expect resolve(Catalog { records: books([blank, blank, blank]) }).merges.is_empty()
 }
 
+test "an identifier that's only a zero-width space joins nothing" {
+  identifier: Text = each("\u{200c}", "\u{200d}", "\u{2060}", "\u{feff}")
+  expect resolve(two_books(identifier)).merges.is_empty()
+}
+
+test "a direction mark or a soft hyphen isn't blank" {
+  expect lines(resolve(two_books("\u{200e}")).merges) == [`#0 b1 = b2, same identifier \u{200e}`]
+  expect groups(resolve(two_books("\u{ad}"))) == "b1+b2"
+}
+
+fn two_books(identifier: Text) -> Catalog {
+  Catalog { records: ["b1", "b2"].map(id => Record { id, kind: "b", identifier }) }
+}
+
 test "records with blank identifiers are scored and reviewed like any others" {
   records = books([" ", " "])
   weak =

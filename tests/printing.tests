@@ -1,6 +1,6 @@
 // Whatever text a catalog has, a reader can trust the lines that are printed about it.
 import reconcile { Catalog, InputError, Link, Options, Pair, Record, resolve }
-import ./helpers { pair }
+import ./helpers { failure, pair, records }
 
 fn is_safe_line(line: Str) -> Bool { line.char_list().all(c => not c.is_unsafe_to_print()) }
 
@@ -38,8 +38,8 @@ test "a confirmed merge prints as one safe line" (name: Text) {
 }
 
 test "so does an identifier's merge, whatever the identifier is" (name: Text, identifier: Text) {
-  records = ["l{name}", "r{name}"].map(id => Record { id, kind: "k", identifier })
-  merges = resolve(Catalog { records }).merges
+  both = ["l{name}", "r{name}"].map(id => Record { id, kind: "k", identifier })
+  merges = resolve(Catalog { records: both }).merges
   expect merges.size == if identifier.is_blank() { 0 } else { 1 }
   expect merges.all(merge => is_safe_line("{merge}") and merge.identifier == identifier)
 }
@@ -67,3 +67,18 @@ test "a pair to review prints as safely as a merge" (name: Text, relation: Text)
 }
 
 test "an error prints as one safe line" (error: InputError) { expect is_safe_line("{error}") }
+
+fn message(catalog: Catalog, options: Options = Options {}) -> Text? {
+  failure(catalog, options).map(error => "{error}")
+}
+
+test "an error's message says what's wrong with the input" {
+  catalog = Catalog { records: records("p1 p2") }
+  expect message(Catalog { records: records("p1 p1") }) == `two records have the id "p1"`
+  expect message(Catalog { ..catalog, distinct: [["p1", "p1"]] })
+    == `"p1" is declared distinct from itself`
+  expect message(Catalog { ..catalog, candidates: [pair("p1", "p2", 1.0001)] })
+    == `the score of "p1" and "p2" is 1.0001, which isn't from 0 to 1`
+  expect message(catalog, Options { link_weight: -0.0001 })
+    == "the weight -0.0001 isn't from 0 to 1"
+}

@@ -1,5 +1,5 @@
-import reconcile { Catalog, Options, Pair, Resolution, Score, resolve }
-import ./helpers { groups, links, pair, pairs, records, scored }
+import reconcile { Catalog, Link, Options, Pair, Record, Resolution, Score, resolve }
+import ./helpers { failure, groups, lines, links, pair, pairs, records, scored, steps }
 
 fn reviewed(catalog: Catalog, floor: Score = 0.6) -> Resolution {
   resolve(catalog, Options { review_floor: floor })
@@ -134,4 +134,67 @@ test "a blocked pair names the records of the earliest list, the left entity's f
 
   expect groups(resolution) == "pa+pb pc+pd pe"
   expect blocked(resolution) == "pa+pc@0.85 by pa,pd"
+}
+
+test "confirming a blocked pair blocks the merge that was in its way, and both can't be confirmed" {
+  var catalog = Catalog {
+    records: records("px py pz"),
+    candidates: [pair("px", "py", 0.9), pair("px", "pz", 0.85)],
+    distinct: [["py", "pz"]],
+  }
+
+  expect steps(reviewed(catalog)) == "px+py@0.9"
+  expect blocked(reviewed(catalog)) == "px+pz@0.85 by py,pz"
+
+  catalog.confirmed = pairs("px pz")
+  resolution = reviewed(catalog)
+  expect lines(resolution.merges) == ["#0 px = pz, confirmed"] and resolution.near_misses.is_empty()
+  expect resolution.blocked.map(entry => "{entry}")
+    == ["blocked: px = py, scoring 0.9 from a start of 0.9, kept apart by pz and py"]
+
+  catalog.confirmed = pairs("px pz, px py")
+  expect failure(catalog).map(error => "{error}")
+    == `confirming "px" and "py" would join "pz" and "py", which are distinct`
+}
+
+// Each library has the same book, and its own record of the publisher.
+fn libraries(count: Int) -> Catalog {
+  var catalog = Catalog { records: [] }
+  for n in 1..=count {
+    catalog.records.push(Record { id: "b{n}", kind: "b", identifier: "X" })
+    catalog.records.push(Record { id: "p{n}", kind: "p" })
+    catalog.links.push(Link { from: "p{n}", relation: "issued", to: "b{n}" })
+    for other in 1..n { catalog.candidates.push(pair("p{other}", "p{n}", 0.6)) }
+  }
+
+  catalog
+}
+
+test "two sources that agree on a book merge its publishers, but more leave only near misses" {
+  expect steps(reviewed(libraries(2))) == "b1+b2@1 p1+p2@0.85"
+
+  (count, pair_count, score) = each((3, 3, Score(0.725)), (10, 45, Score(0.6277)))
+  resolution = reviewed(libraries(count))
+  expect resolution.entities.count(entity => entity.kind == "p") == count
+  expect resolution.near_misses.map(miss => miss.score) == List.filled(pair_count, score)
+}
+
+// Two publishers issued each of two books, which are a candidate with this score.
+fn two_joint_books(score: Score) -> Catalog {
+  Catalog {
+    records: records("p1 p2 p3 p4 b1 b2"),
+    links: links("p1 issued b1, p2 issued b1, p3 issued b2, p4 issued b2"),
+    candidates: [pair("p1", "p2", 0.6), pair("b1", "b2", score)],
+  }
+}
+
+test "a merge stands, and isn't listed, though its evidence weakens afterward" {
+  resolution = reviewed(two_joint_books(0.8))
+  expect steps(resolution) == "p1+p2@0.85 b1+b2@0.8"
+  expect resolution.near_misses.is_empty() and resolution.blocked.is_empty()
+}
+
+test "a pair whose evidence weakens before its turn is only a near miss" {
+  resolution = reviewed(two_joint_books(0.9))
+  expect steps(resolution) == "b1+b2@0.9" and near_misses(resolution) == "p1+p2@0.6833"
 }

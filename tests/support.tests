@@ -103,6 +103,21 @@ test "one neighbor counts once for each relation and direction that ties it to b
   expect support("p1 in v1, p1 in v2, p1 cites v1, p1 cites v2, v1 has p1, v2 has p1") == 0.75
 }
 
+test "a mutual relation with half the weight gives evidence in each direction" {
+  ends: List<(Text, Text)> = [("a1", "a3"), ("a3", "a1"), ("a2", "a3"), ("a3", "a2")]
+  catalog = Catalog {
+    records: records("a1 a2 a3"),
+    links: ends.map(((from, to)) => Link { from, relation: "married to", to }),
+    candidates: [pair("a1", "a2", 0.55)],
+  }
+
+  resolution =
+    resolve(catalog, Options { relation_weights: Map.of_pairs([("married to", Score(0.125))]) })
+  expect steps(resolution) == "a1+a2@0.8"
+  expect resolution.merges[0].evidence.map(item => (item.direction, item.support))
+    == [(:outgoing, 0.125), (:incoming, 0.125)]
+}
+
 // Each of the two venues has a thousand papers of its own.
 fn two_busy_venues() -> Catalog {
   var catalog = Catalog { records: records("v1 v2") }
