@@ -15,6 +15,9 @@ data Edge { merge: Size, record: Size }
 // A tree's root has no edge up.
 data Node { depth: Size, up: Edge? }
 
+// Each leads from a record to one above it in its tree.
+type Shortcuts = Map<Size, Size>
+
 pub type Forest {
   nodes: List<Node>,
   // The root of each record's tree.
@@ -124,7 +127,7 @@ pub fn Forest.trace(self, ids: Set<Text>, merges: [Merge], left: Str, right: Str
 
   // The edges that are in the chain are skipped from then on, or long paths would be walked again
   // for each piece of evidence.
-  var shortcuts = Map<Size, Size>()
+  var shortcuts = Shortcuts()
   spec var traced = Traced { merges: [], groups: List.filled_by(ids.size, record => Size(record)) }
   while pending.pop() is some((first, second)) {
     invariant @lead_up(shortcuts) and @has_walked(shortcuts, chain)
@@ -213,7 +216,7 @@ fn premises(merge: Merge) -> List<(Str, Str)> {
 // Follows the shortcuts from a record to their end, and points each of them straight at it.
 fn Forest.skip(
   self,
-  edit shortcuts: Map<Size, Size>,
+  edit shortcuts: Shortcuts,
   record: Size,
   groups: ProofOnly<List<Size>>,
 ) -> Size {
@@ -359,7 +362,7 @@ spec fn Forest.is_above(self, upper: Size, lower: Size) -> Bool {
     and @nodes[upper].depth < @nodes[lower].depth
 }
 
-spec fn Forest.lead_up(self, shortcuts: Map<Size, Size>) -> Bool {
+spec fn Forest.lead_up(self, shortcuts: Shortcuts) -> Bool {
   every lower, upper in shortcuts { @is_above(upper, lower) }
 }
 
@@ -423,12 +426,12 @@ spec fn has_pair(pairs: [(Str, Str)], a: Text, b: Text) -> Bool {
   any (first, second) in pairs { first == a and second == b }
 }
 
-spec fn stay_within(shortcuts: Map<Size, Size>, groups: [Size]) -> Bool {
+spec fn stay_within(shortcuts: Shortcuts, groups: [Size]) -> Bool {
   every lower, upper in shortcuts { groups.get(lower) == groups.get(upper) }
 }
 
 // Each merge is in the chain once, as the edge up from a record that's skipped from then on.
-spec fn Forest.has_walked(self, shortcuts: Map<Size, Size>, chain: [Size]) -> Bool {
+spec fn Forest.has_walked(self, shortcuts: Shortcuts, chain: [Size]) -> Bool {
   chain.all_distinct(index => index) and every index in chain {
     any record, node in @nodes { node.up?.merge == index and shortcuts.has(record) }
   }

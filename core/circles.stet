@@ -6,6 +6,7 @@ part overlap
 import ./account { Direction }
 import ./holds { Holds, Side, Tally, Way }
 import ./input { Score }
+import ./numbered { LinkByEntity }
 import ./pairs { Pairs, is_same_pair }
 import ./shifts { Shift, are_in_range, total_gain }
 import ./sums { matched_sums }
@@ -37,7 +38,7 @@ pub fn Tie.way(self) -> Way { Way { relation: @relation, direction: @direction }
 // The entities that have the same tie. The neighbor itself is never one of them.
 pub data Circle {
   // Each entity, with its earliest link that makes the tie.
-  members: Map<Size, Size> = Map(),
+  members: LinkByEntity = Map(),
   // What each pair of members has been credited with.
   support: Score = 0,
 }

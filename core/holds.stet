@@ -2,6 +2,7 @@
 // "held": it adds nothing to the pair's score until it's released.
 import ./account { Direction }
 import ./input { Score }
+import ./numbered { LinkByEntity }
 import ./queue { max_support }
 
 // A way of being linked, such as "published".
@@ -45,7 +46,7 @@ fn Partners.set(edit self, partner: Size, tally: Tally) {
 
 // Adds support to an entity's end of its tally with each of the others. Either can be huge, so it
 // goes through the smaller.
-fn Partners.add_support(edit self, entity: Size, others: Map<Size, Size>, support: Score) {
+fn Partners.add_support(edit self, entity: Size, others: LinkByEntity, support: Score) {
   spec before = old @tallies
   proved require every other, _ in others { has_room(@tallies.get(other), 0, support) }
   claim every other: Size {
@@ -149,7 +150,7 @@ pub fn Holds.add(edit self, side: Side, partners: [Size], shared: Int, support: 
 }
 
 // Adds support to each tally in this way that lies among these entities.
-pub fn Holds.add_among(edit self, way: Way, entities: Map<Size, Size>, support: Score) {
+pub fn Holds.add_among(edit self, way: Way, entities: LinkByEntity, support: Score) {
   spec before = old self
   proved require every a, _ in entities {
     every b, _ in entities { has_room(@tally_of(a, b, way), 0, support) }
@@ -184,7 +185,7 @@ pub fn Holds.add_among(edit self, way: Way, entities: Map<Size, Size>, support: 
 
 // Returns those of the others that have a tally with this side. Either can be huge, so it goes
 // through the smaller.
-pub fn Holds.partners_among(self, side: Side, others: Map<Size, Size>) -> List<Size> {
+pub fn Holds.partners_among(self, side: Side, others: LinkByEntity) -> List<Size> {
   claim result.all_distinct(partner => partner)
   claim every other: Size {
     result.has(other) == (others.has(other) and @tally_of(side.entity, other, side.way) is not none)

@@ -7,7 +7,7 @@ part of neighbors
 pub fn Neighbors.joint_ties(
   self,
   entity: Size,
-  partners: Map<Size, Size>,
+  partners: CandidateByEntity,
   entity_of: [Size],
 ) -> Map<Size, List<Tie>> {
   proved require entity_of == @entity_of and entity < entity_of.size
@@ -54,7 +54,7 @@ pub fn Neighbors.joint_ties(
 pub fn Neighbors.is_quicker_jointly(
   self,
   entity: Size,
-  partners: Map<Size, Size>,
+  partners: CandidateByEntity,
   entity_of: [Size],
 ) -> Bool {
   proved require entity_of == @entity_of and entity < entity_of.size
@@ -75,8 +75,8 @@ pub fn Neighbors.is_quicker_jointly(
 fn add_tie(
   edit joint: Map<Size, List<Tie>>,
   tie: Tie,
-  members: Map<Size, Size>,
-  partners: Map<Size, Size>,
+  members: LinkByEntity,
+  partners: CandidateByEntity,
 ) {
   claim every other: Size {
     was = ties_with(old joint, other)

@@ -9,7 +9,7 @@ import ./circles {
 }
 import ./holds { Way }
 import ./input { Score }
-import ./numbered { Link }
+import ./numbered { CandidateByEntity, Link, LinkByEntity }
 import ./pairs { Pairs }
 import ./sums { matched_sums }
 

@@ -8,6 +8,11 @@ import ./input {
 pub data Link { from: Size, relation: Size, to: Size }
 pub data Candidate { left: Size, right: Size, score: Score }
 
+// Entities, records, links and candidates all go by numbers, so these say which a map leads to.
+pub type LinkByEntity = Map<Size, Size>
+pub type CandidateByEntity = Map<Size, Size>
+pub type RecordByEntity = Map<Size, Size>
+
 pub data Numbered {
   // A record's number is its position in this set, and so is a relation's in the next.
   ids: Set<Text>,

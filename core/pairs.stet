@@ -4,6 +4,7 @@
 // for the pair, and the pair goes by that candidate's number.
 import ./holds { Holds, Way }
 import ./input { Score }
+import ./numbered { CandidateByEntity, LinkByEntity }
 import ./queue { Queue, is_in_bounds, max_support }
 import ./shifts {
   Gain, Shift, Totals, amount_for, are_in_range, are_of, by_member, gain_is_mutual, total_gain,
@@ -11,7 +12,7 @@ import ./shifts {
 
 pub type Pairs {
   // For each entity, the entities that it's paired with, and the candidate for each.
-  pub readonly partners: List<Map<Size, Size>>,
+  pub readonly partners: List<CandidateByEntity>,
   pub readonly queue: Queue,
   // The two entities that each candidate was last put between.
   pub readonly ends: ProofOnly<List<(Size, Size)>>,
@@ -42,7 +43,7 @@ pub fn Pairs.new(record_count: Size, take starting_scores: List<Score>, threshol
   }
 
   Pairs {
-    partners: List.filled(record_count, Map<Size, Size>()),
+    partners: List.filled(record_count, CandidateByEntity()),
     ends: proof_only(starting_scores.map(_ => (Size(0), Size(0)))),
     queue: Queue(starting_scores, threshold),
     totals: Totals(record_count),
@@ -167,7 +168,7 @@ pub fn Pairs.credit_one(edit self, left: Size, right: Size, change: Score) {
 pub fn Pairs.credit(
   edit self,
   entity: Size,
-  others: Map<Size, Size>,
+  others: LinkByEntity,
   change: Score,
   way: Way,
   holds: Holds,
@@ -283,7 +284,7 @@ pub fn Pairs.bulk(self, entity: Size) -> Size {
 fn Pairs.pairs_with(
   self,
   entity: Size,
-  others: Map<Size, Size>,
+  others: LinkByEntity,
   way: Way,
   holds: Holds,
 ) -> List<Size> {

@@ -1,5 +1,8 @@
 // Keeps track of which records are together, and refuses to join any that have to stay apart.
 
+// The keys are positions among the distinct lists.
+type RecordByList = Map<Size, Size>
+
 // An entity goes by the number of one of its records.
 pub type Partition {
   pub readonly kinds: List<Size>,
@@ -9,7 +12,7 @@ pub type Partition {
   // The records of each entity. One that was absorbed has none.
   members: List<List<Size>>,
   // For each entity, the lists of distinct records that it has a record from, and that record.
-  marks: List<Map<Size, Size>>,
+  marks: List<RecordByList>,
 }
   claim @entity_of.size == @kinds.size and @members.size == @kinds.size
   claim @marks.size == @kinds.size
@@ -45,7 +48,7 @@ pub fn Partition.new(kinds: [Size], distinct: [List<Size>]) -> Partition {
   claim result.kinds == kinds and result.distinct == distinct
   claim every record, entity in result.entity_of { entity == record }
 
-  var marks = List.filled(kinds.size, Map<Size, Size>())
+  var marks = List.filled(kinds.size, RecordByList())
   for mark, group in distinct {
     invariant every done in 0..mark {
       every record in distinct[done] { marks[record].has(done) }
@@ -103,7 +106,7 @@ pub fn Partition.join(edit self, kept: Size, absorbed: Size) {
   add_marks(edit @marks[kept], marks)
 }
 
-fn add_marks(edit marks: Map<Size, Size>, added: Map<Size, Size>) {
+fn add_marks(edit marks: RecordByList, added: RecordByList) {
   claim every mark: Size {
     marks.get(mark) == if added.has(mark) { added.get(mark) } else { (old marks).get(mark) }
   }

@@ -19,7 +19,7 @@ import ./holds { Way }
 import ./input { Candidate, Catalog, Options, Pair, Score }
 import ./mirror { follows, is_in, mirrors, whole_support }
 import ./neighbors { Neighbors, Shared, ties_with, total_support }
-import ./numbered { Numbered }
+import ./numbered { CandidateByEntity, Numbered }
 import ./pairs { is_same_pair }
 import ./partition { Partition }
 import ./progress { is_up_to_date }
@@ -242,14 +242,14 @@ fn best_candidates(
   numbered: Numbered,
   partition: Partition,
   neighbors: Neighbors,
-) -> Map<Size, Map<Size, Size>> {
+) -> Map<Size, CandidateByEntity> {
   spec end = End { numbered, partition, neighbors }
   proved require end.is_sound()
   claim end.has_best(result)
 
   open = open_candidates(numbered, partition.entity_of)
   prove every at: Size { open.has(at) == end.is_open(at) }
-  var best = Map<Size, Map<Size, Size>>()
+  var best = Map<Size, CandidateByEntity>()
   for done, at in open {
     invariant end.has_filed(best, open[..done])
 

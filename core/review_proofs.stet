@@ -72,12 +72,12 @@ spec fn End.is_filed(self, a: Size, b: Size) -> Bool {
   first < second or (first == second and a < b)
 }
 
-spec fn filed(best: Map<Size, Map<Size, Size>>, entity: Size, partner: Size) -> Size? {
+spec fn filed(best: Map<Size, CandidateByEntity>, entity: Size, partner: Size) -> Size? {
   if best.get(entity) is some(partners) { partners.get(partner) } else { none }
 }
 
 // Each of these candidates' pairs is filed once, with one that's at least as good.
-spec fn End.has_filed(self, best: Map<Size, Map<Size, Size>>, candidates: [Size]) -> Bool {
+spec fn End.has_filed(self, best: Map<Size, CandidateByEntity>, candidates: [Size]) -> Bool {
   (every entity, _ in best { entity < @numbered.kinds.size })
     and (every a: Size {
       every b: Size {
@@ -99,7 +99,7 @@ spec fn End.has_filed(self, best: Map<Size, Map<Size, Size>>, candidates: [Size]
 }
 
 // Each pair with an open candidate is filed once, with its best one.
-spec fn End.has_best(self, best: Map<Size, Map<Size, Size>>) -> Bool {
+spec fn End.has_best(self, best: Map<Size, CandidateByEntity>) -> Bool {
   (every entity, _ in best { entity < @numbered.kinds.size })
     and (every a: Size {
       every b: Size {
@@ -206,7 +206,7 @@ proof fn same_entities(end: End, at: Size, other: Size) {
 // A pair that reaches its mark by any candidate does so by its best one.
 proof fn best_ones_are_enough(
   end: End,
-  best: Map<Size, Map<Size, Size>>,
+  best: Map<Size, CandidateByEntity>,
   doubts: [Doubt],
   judged: [Size],
   least: Score,

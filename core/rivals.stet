@@ -1,5 +1,6 @@
 // Finds the distinct records that keep each pair of entities apart, in one pass over the lists.
 // Asking the partition about each pair would be slow where both entities are in many lists.
+import ./numbered { RecordByEntity }
 import ./partition { Partition }
 
 // Two entities, or a record of each.
@@ -45,7 +46,7 @@ pub fn find(pairs: [Two], distinct: [List<Size>], partition: Partition) -> List<
 // longer wanted, so later lists don't go through it again.
 fn add_rivals(
   edit found: Map<Two, Two>,
-  members: Map<Size, Size>,
+  members: RecordByEntity,
   edit partners: Map<Size, Set<Size>>,
 ) {
   claim every a: Size {
@@ -113,7 +114,7 @@ spec fn is_wanted(partners: Map<Size, Set<Size>>, left: Size, right: Size) -> Bo
 spec fn has_added(
   before: Map<Two, Two>,
   after: Map<Two, Two>,
-  members: Map<Size, Size>,
+  members: RecordByEntity,
   a: Size,
   b: Size,
   is_due: Bool,

@@ -4,7 +4,7 @@ import ./circles { support_is_mutual }
 import ./holds { Way }
 import ./input { Options, Score }
 import ./neighbors { Neighbors, is_joined, ties_with, total_support }
-import ./numbered { Candidate, Numbered }
+import ./numbered { Candidate, CandidateByEntity, Numbered }
 import ./pairs { Pairs, is_same_pair }
 import ./partition { Partition }
 
@@ -202,7 +202,7 @@ fn Scorer.place_large(edit self, partition: Partition) {
 }
 
 // Makes a pair of an entity and each of these partners, in one pass through its own links.
-fn Scorer.pair_jointly(edit self, entity: Size, partners: Map<Size, Size>, partition: Partition) {
+fn Scorer.pair_jointly(edit self, entity: Size, partners: CandidateByEntity, partition: Partition) {
   proved require @neighbors.entity_of == partition.entity_of and @lie_with(entity, partners)
   claim @only_adds_pairs(old self)
   claim every other in 0..@candidates.size {
@@ -223,11 +223,11 @@ fn Scorer.pair_jointly(edit self, entity: Size, partners: Map<Size, Size>, parti
 }
 
 // Returns a candidate for each such pair, by the entity that has fewer links and then the other.
-fn Scorer.large_pairs(self, partition: Partition) -> Map<Size, Map<Size, Size>> {
+fn Scorer.large_pairs(self, partition: Partition) -> Map<Size, CandidateByEntity> {
   proved require @neighbors.entity_of == partition.entity_of
   claim @lie_between(result)
 
-  var large = Map<Size, Map<Size, Size>>()
+  var large = Map<Size, CandidateByEntity>()
   for candidate, pair in @candidates {
     invariant @lie_between(large)
 
@@ -248,12 +248,12 @@ fn Scorer.large_partners(
   entity: Size,
   candidates: [Size],
   partition: Partition,
-) -> Map<Size, Size> {
+) -> CandidateByEntity {
   proved require @neighbors.entity_of == partition.entity_of and entity < partition.entity_of.size
   proved require every candidate in candidates { candidate < @candidates.size }
   claim @lie_with(entity, result)
 
-  var partners = Map<Size, Size>()
+  var partners = CandidateByEntity()
   if @neighbors.bulk(entity) <= few_links { return partners }
 
   for candidate in candidates {
@@ -287,11 +287,11 @@ pub spec fn Scorer.right_of(self, candidate: Size) -> Size {
 }
 
 // Whether each candidate here lies between the two entities that it's filed under.
-spec fn Scorer.lie_between(self, filed: Map<Size, Map<Size, Size>>) -> Bool {
+spec fn Scorer.lie_between(self, filed: Map<Size, CandidateByEntity>) -> Bool {
   every entity, partners in filed { @lie_with(entity, partners) }
 }
 
-spec fn Scorer.lie_with(self, entity: Size, partners: Map<Size, Size>) -> Bool {
+spec fn Scorer.lie_with(self, entity: Size, partners: CandidateByEntity) -> Bool {
   entity < @neighbors.entity_of.size and every partner, candidate in partners {
     candidate < @candidates.size
       and entity != partner

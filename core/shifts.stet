@@ -2,11 +2,12 @@
 // A pair may share dozens of those, and this lets it be scored again just once.
 import ./holds { Holds, Side, Way }
 import ./input { Score }
+import ./numbered { CandidateByEntity, LinkByEntity }
 import ./queue { max_support }
 import ./sums { matched_sums }
 
 // A change in what a neighbor adds to each pair of the entities that are linked to it in one way.
-pub data Shift { members: Map<Size, Size>, way: Way, change: Score }
+pub data Shift { members: LinkByEntity, way: Way, change: Score }
 
 // What several shifts add to an entity's pair with this partner, which goes by this candidate.
 pub data Gain { partner: Size, candidate: Size, amount: Score }
@@ -22,7 +23,7 @@ pub fn Totals.new(entity_count: Size) -> Totals {
 }
 
 // Returns the positions of the shifts that each entity is in, unless it has no partners.
-pub fn by_member(shifts: [Shift], partners: [Map<Size, Size>]) -> Map<Size, List<Size>> {
+pub fn by_member(shifts: [Shift], partners: [CandidateByEntity]) -> Map<Size, List<Size>> {
   proved require are_in_range(shifts, partners.size)
   claim every entity, _ in result { entity < partners.size and not partners[entity].is_empty() }
   claim every entity, own in partners {
@@ -62,7 +63,7 @@ pub fn by_member(shifts: [Shift], partners: [Map<Size, Size>]) -> Map<Size, List
 pub fn Totals.gains(
   edit self,
   entity: Size,
-  partners: Map<Size, Size>,
+  partners: CandidateByEntity,
   positions: [Size],
   shifts: [Shift],
   holds: Holds,
@@ -119,7 +120,7 @@ fn add_shift(
   edit touched: List<Size>,
   shift: Shift,
   entity: Size,
-  partners: Map<Size, Size>,
+  partners: CandidateByEntity,
   holds: Holds,
 ) {
   proved require shift.is_in_range(amounts.size) and shift.members.has(entity)
