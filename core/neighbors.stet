@@ -1,7 +1,7 @@
 // Finds the neighbors that two entities share, and keeps each pair's support up to date as entities
 // merge. A merge only touches the absorbed entity's links, and the pairs whose support changes.
 
-part joint
+part batches
 
 import ./account { Direction }
 import ./circles {
@@ -16,7 +16,7 @@ import ./sums { matched_sums }
 // A link, as seen from one of its ends.
 pub data Arm { link: Size, direction: Direction }
 
-// A tie that two entities share, with a link from each that shows it.
+// A piece of evidence in numbers: a tie that two entities share, and a link of each that shows it.
 pub data Shared {
   left_link: Size,
   right_link: Size,
@@ -85,9 +85,14 @@ pub fn Neighbors.new(
   Neighbors { links, entity_of: proof_only(entity_of), arms, circles }
 }
 
-// Returns the ties that support a pair in the ways that aren't held, in the order of the left
-// entity's links.
-pub fn Neighbors.shared(self, left: Size, right: Size, entity_of: [Size]) -> List<Shared> {
+// Returns the ties that add to a pair's running score, in the order of the left entity's links. It
+// leaves out the ways that are held, but doesn't judge the overlap in the others.
+pub fn Neighbors.running_evidence(
+  self,
+  left: Size,
+  right: Size,
+  entity_of: [Size],
+) -> List<Shared> {
   proved require entity_of == @entity_of and left < entity_of.size and right < entity_of.size
   claim every item in result { @shows(item, left, right) }
   claim result.all_distinct(item => (item.left_link, item.direction))

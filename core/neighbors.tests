@@ -8,7 +8,7 @@ fn three_publishers(min_overlap: Score) -> Neighbors {
 fn entities() -> List<Size> { [0, 1, 2, 3, 4, 5, 6] }
 
 fn joint_with_0(neighbors: Neighbors, partners: [Size]) -> Map<Size, List<Tie>> {
-  neighbors.joint_ties(0, Map.of(partners, partner => (partner, Size(0))), entities())
+  neighbors.joint_ties_by_partner(0, Map.of(partners, partner => (partner, Size(0))), entities())
 }
 
 test "each partner gets each joint tie once, and other entities get none" {
@@ -23,7 +23,7 @@ test "joint ties support a pair in the order of its left links, if they're enoug
   (min_overlap, count) = each((Score(0.5), 1), (Score(0.5001), 0))
   neighbors = three_publishers(min_overlap)
   joint = joint_with_0(neighbors, [1, 2])
-  expect neighbors.supporting(1, 0, joint[1]).map(tie => (tie.left_link, tie.support))
+  expect neighbors.true_evidence(1, 0, joint[1]).map(tie => (tie.left_link, tie.support))
     == [(0, 0.25), (1, 0.125)]
-  expect neighbors.supporting(0, 2, joint[2]).size == count
+  expect neighbors.true_evidence(0, 2, joint[2]).size == count
 }

@@ -49,7 +49,7 @@ pub fn Circles.needed(self, a: Size, b: Size, way: Way) -> Size {
 }
 
 // Returns the ties that both entities have in this way, however little they add.
-fn Circles.joint_ties(self, a: Size, b: Size, way: Way) -> List<Tie> {
+fn Circles.joint_ties_in_way(self, a: Size, b: Size, way: Way) -> List<Tie> {
   proved require @are_mutual()
   claim result.size == @shared_count(a, b, way)
   claim every tie in result { @by_tie.has(tie) }
@@ -105,7 +105,7 @@ fn Circles.tally(self, a: Size, b: Size, way: Way) -> Tally {
   if @holds.tally_of(a, b, way) is some(tally) { return tally }
 
   proof support_is_bounded(self, tie_in(way, a))
-  ties = @joint_ties(a, b, way)
+  ties = @joint_ties_in_way(a, b, way)
   Tally { shared: ties.size, support: ties.sum(tie => @by_tie[tie].support), is_held: false }
 }
 

@@ -189,7 +189,7 @@ fn pairs_reaching(
     }
 
     spec earlier = judged
-    joint = neighbors.joint_ties(entity, partners, partition.entity_of)
+    joint = neighbors.joint_ties_by_partner(entity, partners, partition.entity_of)
     for partner, candidate in partners {
       invariant end.are_scored(found) and end.cover(found, judged, least)
       invariant every a: Size {
@@ -231,7 +231,7 @@ fn judge(
 
   pair = numbered.candidates[candidate]
   (left, right) = (partition.entity_of[pair.left], partition.entity_of[pair.right])
-  ties = neighbors.supporting(left, right, joint)
+  ties = neighbors.true_evidence(left, right, joint)
   score = pair.score + total_support(ties)
   Doubt { candidate, ties, score, kept_apart_by: none }
 }

@@ -147,7 +147,7 @@ pub fn Scorer.absorb(edit self, kept: Size, absorbed: Size, partition: Partition
   // The kept entity may gain many large partners at once, and `place` would go through the links of
   // each.
   gained = @large_partners(kept, displaced, partition)
-  if @neighbors.is_quicker_jointly(kept, gained, partition.entity_of) {
+  if @neighbors.is_quicker_as_batch(kept, gained, partition.entity_of) {
     @pair_jointly(kept, gained, partition)
   }
 
@@ -187,7 +187,7 @@ fn Scorer.place(edit self, candidate: Size, partition: Partition) {
       candidate,
       left,
       right,
-      total_support(@neighbors.shared(left, right, partition.entity_of)),
+      total_support(@neighbors.running_evidence(left, right, partition.entity_of)),
     )
   }
 }
@@ -209,7 +209,7 @@ fn Scorer.pair_jointly(edit self, entity: Size, partners: CandidateByEntity, par
     if (old self).represents(other) { @represents(other) }
   }
 
-  joint = @neighbors.joint_ties(entity, partners, partition.entity_of)
+  joint = @neighbors.joint_ties_by_partner(entity, partners, partition.entity_of)
   for partner, candidate in partners {
     invariant @only_adds_pairs(old self)
 

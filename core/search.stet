@@ -79,7 +79,7 @@ pub fn run(
       continue
     }
 
-    ties = scorer.neighbors.shared(left, right, partition.entity_of)
+    ties = scorer.neighbors.running_evidence(left, right, partition.entity_of)
     if scorer.neighbors.circles.any_overrate(scorer.neighbors.ways_behind(ties), left, right) {
       // Ways that add nothing yet are held too, or each could bring the pair back for another look.
       scorer.put_back(left, right, support, scorer.neighbors.ways_of(left, right))

@@ -1,10 +1,11 @@
-// Scores an entity against all of its partners at once, without their running scores.
+// Scores a batch: one entity against many partners, in one pass through its links. That pass finds
+// each pair's joint ties. The scorer takes a running score from those, and the review a true one.
 
 part of neighbors
 
 // Returns the ties that an entity shares with each of these partners, however little they add. It
 // goes through the entity's links once, and through the smaller of each circle and the partners.
-pub fn Neighbors.joint_ties(
+pub fn Neighbors.joint_ties_by_partner(
   self,
   entity: Size,
   partners: CandidateByEntity,
@@ -49,9 +50,10 @@ pub fn Neighbors.joint_ties(
   joint
 }
 
-// Whether `joint_ties` would take fewer steps than calling `shared` for each partner. It may take
-// far more, if the entity is huge or its neighbors are common. This stops as soon as it can tell.
-pub fn Neighbors.is_quicker_jointly(
+// Whether `joint_ties_by_partner` would take fewer steps than `running_evidence` for each partner.
+// It may take far more, if the entity is huge or its neighbors are common. This stops as soon as it
+// can tell.
+pub fn Neighbors.is_quicker_as_batch(
   self,
   entity: Size,
   partners: CandidateByEntity,
@@ -96,7 +98,7 @@ fn add_tie(
   }
 }
 
-// Given all of a pair's joint ties, returns what they add in the ways that aren't held.
+// Given all of a pair's joint ties, returns what they add to its running score.
 pub fn Neighbors.running_support(self, left: Size, right: Size, joint: [Tie]) -> Score {
   proved require @are_joint(joint, left, right)
   claim result.units == @circles.support_between(left, right)
@@ -126,9 +128,9 @@ pub fn Neighbors.running_support(self, left: Size, right: Size, joint: [Tie]) ->
   total
 }
 
-// Given all of a pair's joint ties, returns those that support it, in the order of the left
-// entity's links.
-pub fn Neighbors.supporting(self, left: Size, right: Size, joint: [Tie]) -> List<Shared> {
+// Given all of a pair's joint ties, returns those that add to its true score, in the order of the
+// left entity's links. It judges the overlap in every way, and takes no notice of holds.
+pub fn Neighbors.true_evidence(self, left: Size, right: Size, joint: [Tie]) -> List<Shared> {
   proved require @are_joint(joint, left, right)
   claim @truly_support(result, left, right)
 
