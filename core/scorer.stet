@@ -1,5 +1,14 @@
 // Keeps a running score for every pair. That's its true score, or more if it falls short in a way
 // that isn't held yet.
+//
+// A pair is scored from its links at three times:
+// - When two entities become a pair, to find its running score (placing.stet). From then on each
+//   merge adds its changes to that score (circles.stet).
+// - When the pair is about to merge, to judge its overlaps and list its evidence (search.stet).
+// - In the review, which finds a true score for each pair that's left (review.stet).
+
+part placing
+
 import ./circles { support_is_mutual }
 import ./holds { Way }
 import ./input { Options, Score }
@@ -7,9 +16,6 @@ import ./neighbors { Neighbors, is_joined, ties_with, total_support }
 import ./numbered { Candidate, CandidateByEntity, Numbered }
 import ./pairs { Pairs, is_same_pair }
 import ./partition { Partition }
-
-// Up to this many links, it's quicker to go through them again for each of an entity's pairs.
-const few_links = 8
 
 pub type Scorer {
   pub readonly candidates: List<Candidate>,
@@ -52,13 +58,7 @@ pub fn Scorer.new(numbered: Numbered, options: Options, partition: Partition) ->
     pairs: Pairs(numbered.kinds.size, starting_scores, options.threshold),
   }
 
-  scorer.place_large(partition)
-  for candidate in 0..numbered.candidates.size {
-    invariant every done in 0..candidate { scorer.represents(done) }
-
-    scorer.place(candidate, partition)
-  }
-
+  scorer.place_all(partition)
   scorer
 }
 
@@ -143,131 +143,7 @@ pub fn Scorer.absorb(edit self, kept: Size, absorbed: Size, partition: Partition
 
   displaced = @pairs.remove_entity(absorbed)
   @neighbors.absorb(kept, absorbed, partition.entity_of, edit @pairs)
-
-  // The kept entity may gain many large partners at once, and `place` would go through the links of
-  // each.
-  gained = @large_partners(kept, displaced, partition)
-  if @neighbors.is_quicker_as_batch(kept, gained, partition.entity_of) {
-    @pair_jointly(kept, gained, partition)
-  }
-
-  for at, candidate in displaced {
-    invariant every other in 0..@candidates.size {
-      @represents(other) or any waiting in displaced[at..] {
-        @pairs.is_as_good(waiting, other)
-          and is_same_pair(@left_of(waiting), @right_of(waiting), @left_of(other), @right_of(other))
-      }
-    }
-
-    @place(candidate, partition)
-  }
-}
-
-// Puts a candidate between the entities that its records are now in.
-fn Scorer.place(edit self, candidate: Size, partition: Partition) {
-  proved require @neighbors.entity_of == partition.entity_of and candidate < @candidates.size
-  claim @has_setup_of(old self) and identical(@neighbors, old @neighbors)
-  claim @represents(candidate)
-  claim every other in 0..@candidates.size {
-    if (old self).represents(other) { @represents(other) }
-  }
-
-  claim every a: Size {
-    every b: Size { @pairs.is_closed(a, b) == (old @pairs).is_closed(a, b) }
-  }
-
-  left = partition.entity_of[@candidates[candidate].left]
-  right = partition.entity_of[@candidates[candidate].right]
-  if left == right { return }
-
-  if @pairs.has(left, right) {
-    @pairs.contest(candidate, left, right)
-  } else {
-    @pairs.add(
-      candidate,
-      left,
-      right,
-      total_support(@neighbors.running_evidence(left, right, partition.entity_of)),
-    )
-  }
-}
-
-// Makes a pair of each two entities that have a candidate, and many links each. Confirmed pairs can
-// make many such entities at once, and `place` would go through their links for each partner.
-fn Scorer.place_large(edit self, partition: Partition) {
-  proved require @neighbors.entity_of == partition.entity_of
-  claim @only_adds_pairs(old self)
-
-  for entity, partners in @large_pairs(partition) { @pair_jointly(entity, partners, partition) }
-}
-
-// Makes a pair of an entity and each of these partners, in one pass through its own links.
-fn Scorer.pair_jointly(edit self, entity: Size, partners: CandidateByEntity, partition: Partition) {
-  proved require @neighbors.entity_of == partition.entity_of and @lie_with(entity, partners)
-  claim @only_adds_pairs(old self)
-  claim every other in 0..@candidates.size {
-    if (old self).represents(other) { @represents(other) }
-  }
-
-  joint = @neighbors.joint_ties_by_partner(entity, partners, partition.entity_of)
-  for partner, candidate in partners {
-    invariant @only_adds_pairs(old self)
-
-    if @pairs.has(entity, partner) { continue }
-
-    prove @neighbors.are_joint(ties_with(joint, partner), entity, partner)
-    support = @neighbors.running_support(entity, partner, joint.get(partner) else [])
-    prove @neighbors.circles.support_between(partner, entity) == support.units
-    @pairs.add(candidate, entity, partner, support)
-  }
-}
-
-// Returns a candidate for each such pair, by the entity that has fewer links and then the other.
-fn Scorer.large_pairs(self, partition: Partition) -> Map<Size, CandidateByEntity> {
-  proved require @neighbors.entity_of == partition.entity_of
-  claim @lie_between(result)
-
-  var large = Map<Size, CandidateByEntity>()
-  for candidate, pair in @candidates {
-    invariant @lie_between(large)
-
-    (left, right) = (partition.entity_of[pair.left], partition.entity_of[pair.right])
-    entity = @neighbors.less_linked(left, right)
-    if left == right or @neighbors.bulk(entity) <= few_links { continue }
-
-    large.get_or_insert(entity, Map())[if entity == left { right } else { left }] = candidate
-  }
-
-  large
-}
-
-// Returns one of these candidates for each entity that they would newly pair with this one, if both
-// have many links.
-fn Scorer.large_partners(
-  self,
-  entity: Size,
-  candidates: [Size],
-  partition: Partition,
-) -> CandidateByEntity {
-  proved require @neighbors.entity_of == partition.entity_of and entity < partition.entity_of.size
-  proved require every candidate in candidates { candidate < @candidates.size }
-  claim @lie_with(entity, result)
-
-  var partners = CandidateByEntity()
-  if @neighbors.bulk(entity) <= few_links { return partners }
-
-  for candidate in candidates {
-    pair = @candidates[candidate]
-    (left, right) = (partition.entity_of[pair.left], partition.entity_of[pair.right])
-    if (left == entity) == (right == entity) { continue }
-
-    partner = if left == entity { right } else { left }
-    if @neighbors.bulk(partner) > few_links and not @pairs.has(entity, partner) {
-      partners[partner] = candidate
-    }
-  }
-
-  partners
+  @place_displaced(kept, displaced, partition)
 }
 
 // How much work it is to absorb this entity.
@@ -284,19 +160,6 @@ pub spec fn Scorer.left_of(self, candidate: Size) -> Size {
 
 pub spec fn Scorer.right_of(self, candidate: Size) -> Size {
   @neighbors.entity_of.get(@candidates.get(candidate)?.right else 0) else 0
-}
-
-// Whether each candidate here lies between the two entities that it's filed under.
-spec fn Scorer.lie_between(self, filed: Map<Size, CandidateByEntity>) -> Bool {
-  every entity, partners in filed { @lie_with(entity, partners) }
-}
-
-spec fn Scorer.lie_with(self, entity: Size, partners: CandidateByEntity) -> Bool {
-  entity < @neighbors.entity_of.size and every partner, candidate in partners {
-    candidate < @candidates.size
-      and entity != partner
-      and is_same_pair(entity, partner, @left_of(candidate), @right_of(candidate))
-  }
 }
 
 // The running score, in a Score's units.
@@ -326,18 +189,6 @@ pub spec fn Scorer.is_strongest(self, candidate: Size) -> Bool {
     if @is_open(other) {
       @score_of(other) < @score_of(candidate)
         or (@score_of(other) == @score_of(candidate) and other >= candidate)
-    }
-  }
-}
-
-// Nothing has changed, except that there may be more open pairs.
-spec fn Scorer.only_adds_pairs(self, before: Scorer) -> Bool {
-  @has_setup_of(before) and identical(@neighbors, before.neighbors) and every a: Size {
-    every b: Size {
-      @pairs.is_closed(a, b) == before.pairs.is_closed(a, b)
-        and if before.pairs.candidate_of(a, b) is some(candidate) {
-          @pairs.candidate_of(a, b) == candidate
-        }
     }
   }
 }
