@@ -3,6 +3,55 @@
 
 part of neighbors
 
+// For each entity, the partners to score it against, and a candidate for each.
+pub type Batches = Map<Size, CandidateByEntity>
+
+// Returns the best of the chosen candidates between each two entities. Each pair is in the batch of
+// the entity that has fewer links.
+pub fn Neighbors.batches_of(
+  self,
+  chosen: [Size],
+  candidates: [Candidate],
+  entity_of: [Size],
+) -> Batches {
+  spec filing = Filing { neighbors: self, candidates }
+  proved require entity_of == @entity_of
+  proved require every at in chosen {
+    candidates.get(at) is some(pair)
+      and max(pair.left, pair.right) < entity_of.size
+      and entity_of[pair.left] != entity_of[pair.right]
+  }
+
+  claim filing.has_filed(result, chosen)
+
+  var batches = Batches()
+  for done, at in chosen {
+    invariant filing.has_filed(batches, chosen[..done])
+
+    pair = candidates[at]
+    (left, right) = (entity_of[pair.left], entity_of[pair.right])
+    entity = @less_linked(min(left, right), max(left, right))
+    partner = if entity == left { right } else { left }
+    prove @files_under(entity, partner) and filing.is_between(at, entity, partner)
+    spec before = batches
+    edit partners = batches.get_or_insert(entity, Map())
+    if partners.get(partner) is some(rival) {
+      prove filed(before, entity, partner) == rival
+      if not beats(at, pair.score, rival, candidates[rival].score) { continue }
+    }
+
+    partners[partner] = at
+    prove every a: Size {
+      every b: Size {
+        filed(batches, a, b)
+          == if a == entity and b == partner { some(at) } else { filed(before, a, b) }
+      }
+    }
+  }
+
+  batches
+}
+
 // Returns the ties that an entity shares with each of these partners, however little they add. It
 // goes through the entity's links once, and through the smaller of each circle and the partners.
 pub fn Neighbors.joint_ties_by_partner(
@@ -181,6 +230,62 @@ pub fn Neighbors.true_evidence(self, left: Size, right: Size, joint: [Tie]) -> L
   proof joint_ties_add_up(self, joint, left, right)
   found.sort_by(item => item.left_link)
   found
+}
+
+pub spec fn filed(batches: Batches, entity: Size, partner: Size) -> Size? {
+  if batches.get(entity) is some(partners) { partners.get(partner) } else { none }
+}
+
+// Whether a pair belongs in the batch of its first entity.
+pub spec fn Neighbors.files_under(self, a: Size, b: Size) -> Bool {
+  (first, second) = (@link_count(a), @link_count(b))
+  first < second or (first == second and a < b)
+}
+
+// The candidates, and the entities that they lie between.
+pub spec data Filing { neighbors: Neighbors, candidates: List<Candidate> }
+
+// Each of these candidates' pairs is filed once, with one of them that's at least as good.
+pub spec fn Filing.has_filed(self, batches: Batches, chosen: [Size]) -> Bool {
+  (every entity, _ in batches { entity < @neighbors.entity_of.size })
+    and (every a: Size {
+      every b: Size {
+        if filed(batches, a, b) is some(at) {
+          at < @candidates.size
+            and chosen.has(at)
+            and @is_between(at, a, b)
+            and @neighbors.files_under(a, b)
+        }
+      }
+    })
+    and every at in chosen {
+      (left, right) = (@left_of(at), @right_of(at))
+      best = if @neighbors.files_under(left, right) {
+        filed(batches, left, right)
+      } else {
+        filed(batches, right, left)
+      }
+
+      best is some(other) and @is_as_good(other, at)
+    }
+}
+
+spec fn Filing.left_of(self, at: Size) -> Size {
+  @neighbors.entity_of.get(@candidates.get(at)?.left else 0) else 0
+}
+
+spec fn Filing.right_of(self, at: Size) -> Size {
+  @neighbors.entity_of.get(@candidates.get(at)?.right else 0) else 0
+}
+
+spec fn Filing.is_between(self, at: Size, a: Size, b: Size) -> Bool {
+  is_same_pair(a, b, @left_of(at), @right_of(at))
+}
+
+spec fn Filing.is_as_good(self, at: Size, other: Size) -> Bool {
+  start = @candidates.get(at)?.score.units else 0
+  other_start = @candidates.get(other)?.score.units else 0
+  start > other_start or (start == other_start and at <= other)
 }
 
 pub spec fn ties_with(joint: Map<Size, List<Tie>>, partner: Size) -> [Tie] {

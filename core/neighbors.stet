@@ -9,8 +9,8 @@ import ./circles {
 }
 import ./holds { Way }
 import ./input { Score }
-import ./numbered { CandidateByEntity, Link, LinkByEntity }
-import ./pairs { Pairs }
+import ./numbered { Candidate, CandidateByEntity, Link, LinkByEntity }
+import ./pairs { Pairs, beats, is_same_pair }
 import ./sums { matched_sums }
 
 // A link, as seen from one of its ends.
@@ -406,7 +406,7 @@ pub spec fn is_joined(before: [Size], after: [Size], kept: Size, absorbed: Size)
     }
 }
 
-pub spec fn Neighbors.link_count(self, entity: Size) -> Int { @arms.get(entity)?.size else 0 }
+spec fn Neighbors.link_count(self, entity: Size) -> Int { @arms.get(entity)?.size else 0 }
 
 pub spec fn Neighbors.tie_behind(self, item: Shared) -> Tie {
   tie_made(@links, @entity_of, Arm { link: item.left_link, direction: item.direction })

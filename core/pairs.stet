@@ -72,6 +72,11 @@ pub fn Pairs.add(edit self, candidate: Size, left: Size, right: Size, support: S
   @ends = proof_only(@ends.with_item_at(candidate, (left, right)))
 }
 
+// The higher score wins, and the earlier candidate wins a tie.
+pub fn beats(candidate: Size, score: Score, rival: Size, rival_score: Score) -> Bool {
+  score > rival_score or (score == rival_score and candidate < rival)
+}
+
 // Lets a candidate stand for a pair, if it's better than the one that does.
 pub fn Pairs.contest(edit self, candidate: Size, left: Size, right: Size) {
   proved require candidate < @queue.supports.size and @candidate_of(left, right) is not none
@@ -82,8 +87,8 @@ pub fn Pairs.contest(edit self, candidate: Size, left: Size, right: Size) {
     and @candidate_of(left, right) == if @is_as_good(rival, candidate) { rival } else { candidate }
 
   rival = @partners[left][right]
-  (score, rival_score) = (@queue.starting_scores[candidate], @queue.starting_scores[rival])
-  if rival_score > score or (rival_score == score and rival <= candidate) { return }
+  starts = @queue.starting_scores
+  if not beats(candidate, starts[candidate], rival, starts[rival]) { return }
 
   @queue.set_support(candidate, @queue.supports[rival])
   @queue.set_support(rival, none)

@@ -19,7 +19,13 @@ fn Scorer.place_all(edit self, partition: Partition) {
   claim @has_setup_of(old self) and identical(@neighbors, old @neighbors) and @represents_all()
   claim @has_closed_pairs_of(old self)
 
-  for entity, partners in @starting_batches(partition) {
+  batches = @neighbors.batches_of(@large_candidates(partition), @candidates, partition.entity_of)
+  prove every entity, partners in batches {
+    every partner, candidate in partners { filed(batches, entity, partner) == candidate }
+  }
+
+  prove every entity, partners in batches { @lie_with(entity, partners) }
+  for entity, partners in batches {
     invariant @only_adds_pairs(old self)
 
     @place_batch(entity, partners, partition)
@@ -98,21 +104,15 @@ fn Scorer.place_batch(edit self, entity: Size, partners: CandidateByEntity, part
   }
 }
 
-// Returns a candidate for each pair of large entities, by the one that has fewer links and then the
-// other.
-fn Scorer.starting_batches(self, partition: Partition) -> Map<Size, CandidateByEntity> {
+// Returns the candidates that lie between two large entities.
+fn Scorer.large_candidates(self, partition: Partition) -> List<Size> {
   proved require @neighbors.entity_of == partition.entity_of
-  claim @lie_between(result)
+  claim every at in result { at < @candidates.size and @left_of(at) != @right_of(at) }
 
-  var large = Map<Size, CandidateByEntity>()
-  for candidate, pair in @candidates {
-    invariant @lie_between(large)
-
+  var large = List<Size>()
+  for at, pair in @candidates {
     (left, right) = (partition.entity_of[pair.left], partition.entity_of[pair.right])
-    entity = @neighbors.less_linked(left, right)
-    if left == right or not @is_large(entity) { continue }
-
-    large.get_or_insert(entity, Map())[if entity == left { right } else { left }] = candidate
+    if left != right and @is_large(left) and @is_large(right) { large.push(at) }
   }
 
   large
@@ -151,11 +151,7 @@ fn Scorer.is_large(self, entity: Size) -> Bool {
   @neighbors.bulk(entity) > few_links
 }
 
-// Whether each candidate here lies between the two entities that it's filed under.
-spec fn Scorer.lie_between(self, filed: Map<Size, CandidateByEntity>) -> Bool {
-  every entity, partners in filed { @lie_with(entity, partners) }
-}
-
+// Whether each candidate here lies between the entity and its partner.
 spec fn Scorer.lie_with(self, entity: Size, partners: CandidateByEntity) -> Bool {
   entity < @neighbors.entity_of.size and every partner, candidate in partners {
     candidate < @candidates.size

@@ -18,9 +18,9 @@ import ./history { History }
 import ./holds { Way }
 import ./input { Candidate, Catalog, Options, Pair, Score }
 import ./mirror { follows, is_in, mirrors, whole_support }
-import ./neighbors { Neighbors, Shared, ties_with, total_support }
-import ./numbered { CandidateByEntity, Numbered }
-import ./pairs { is_same_pair }
+import ./neighbors { Batches, Filing, Neighbors, Shared, filed, ties_with, total_support }
+import ./numbered { Numbered }
+import ./pairs { beats, is_same_pair }
 import ./partition { Partition }
 import ./progress { is_up_to_date }
 import ./rivals
@@ -132,9 +132,7 @@ fn ranked(found: [Doubt], is_blocked: Bool) -> List<Doubt> {
   claim is_ranked(result) and is_selection(result, found, is_blocked)
 
   var chosen = found.filter(doubt => (doubt.kept_apart_by is not none) == is_blocked)
-  chosen.sort_with(
-    (a, b) => a.score > b.score or (a.score == b.score and a.candidate < b.candidate)
-  )
+  chosen.sort_with((a, b) => beats(a.candidate, a.score, b.candidate, b.score))
   chosen
 }
 
@@ -177,7 +175,9 @@ fn pairs_reaching(
   proved require end.is_sound()
   claim end.are_scored(result) and end.are_all(result, least, least)
 
-  best = best_candidates(numbered, partition, neighbors)
+  open = open_candidates(numbered, partition.entity_of)
+  best = neighbors.batches_of(open, numbered.candidates, partition.entity_of)
+  proof best_ones_are_filed(end, best, open)
   var found = List<Doubt>()
   spec var judged = List<Size>()
   for entity, partners in best {
@@ -234,48 +234,6 @@ fn judge(
   ties = neighbors.true_evidence(left, right, joint)
   score = pair.score + total_support(ties)
   Doubt { candidate, ties, score, kept_apart_by: none }
-}
-
-// Returns the best open candidate between each two entities, by the one that has fewer links and
-// then the other.
-fn best_candidates(
-  numbered: Numbered,
-  partition: Partition,
-  neighbors: Neighbors,
-) -> Map<Size, CandidateByEntity> {
-  spec end = End { numbered, partition, neighbors }
-  proved require end.is_sound()
-  claim end.has_best(result)
-
-  open = open_candidates(numbered, partition.entity_of)
-  prove every at: Size { open.has(at) == end.is_open(at) }
-  var best = Map<Size, CandidateByEntity>()
-  for done, at in open {
-    invariant end.has_filed(best, open[..done])
-
-    pair = numbered.candidates[at]
-    (left, right) = (partition.entity_of[pair.left], partition.entity_of[pair.right])
-    entity = neighbors.less_linked(min(left, right), max(left, right))
-    partner = if entity == left { right } else { left }
-    prove end.is_open(at) and end.is_filed(entity, partner) and end.is_between(at, entity, partner)
-    spec before = best
-    edit partners = best.get_or_insert(entity, Map())
-    if partners.get(partner) is some(rival) {
-      prove filed(before, entity, partner) == rival
-      rival_score = numbered.candidates[rival].score
-      if rival_score > pair.score or (rival_score == pair.score and rival <= at) { continue }
-    }
-
-    partners[partner] = at
-    prove every a: Size {
-      every b: Size {
-        filed(best, a, b)
-          == if a == entity and b == partner { some(at) } else { filed(before, a, b) }
-      }
-    }
-  }
-
-  best
 }
 
 // Returns the candidates that lie between two entities of one kind, unless their own two records

@@ -66,45 +66,13 @@ spec fn End.reaches(self, at: Size, floor: Score, threshold: Score) -> Bool {
   @score_of(at) >= if @is_blocked(at) { threshold.units } else { floor.units }
 }
 
-// Which of two entities their pair is filed under.
-spec fn End.is_filed(self, a: Size, b: Size) -> Bool {
-  (first, second) = (@neighbors.link_count(a), @neighbors.link_count(b))
-  first < second or (first == second and a < b)
-}
-
-spec fn filed(best: Map<Size, CandidateByEntity>, entity: Size, partner: Size) -> Size? {
-  if best.get(entity) is some(partners) { partners.get(partner) } else { none }
-}
-
-// Each of these candidates' pairs is filed once, with one that's at least as good.
-spec fn End.has_filed(self, best: Map<Size, CandidateByEntity>, candidates: [Size]) -> Bool {
-  (every entity, _ in best { entity < @numbered.kinds.size })
-    and (every a: Size {
-      every b: Size {
-        if filed(best, a, b) is some(at) {
-          @is_open(at) and @is_between(at, a, b) and @is_filed(a, b)
-        }
-      }
-    })
-    and every at in candidates {
-      (left, right) = (@left_of(at), @right_of(at))
-      chosen = if @is_filed(left, right) {
-        filed(best, left, right)
-      } else {
-        filed(best, right, left)
-      }
-
-      chosen is some(other) and @is_as_good(other, at)
-    }
-}
-
 // Each pair with an open candidate is filed once, with its best one.
-spec fn End.has_best(self, best: Map<Size, CandidateByEntity>) -> Bool {
+spec fn End.has_best(self, best: Batches) -> Bool {
   (every entity, _ in best { entity < @numbered.kinds.size })
     and (every a: Size {
       every b: Size {
         if filed(best, a, b) is some(at) {
-          @is_best(at) and @is_between(at, a, b) and @is_filed(a, b)
+          @is_best(at) and @is_between(at, a, b) and @neighbors.files_under(a, b)
         }
       }
     })
@@ -190,6 +158,15 @@ spec fn is_ranked(doubts: [Doubt]) -> Bool {
   }
 }
 
+proof fn best_ones_are_filed(end: End, best: Batches, open: [Size]) {
+  spec filing = Filing { neighbors: end.neighbors, candidates: end.numbered.candidates }
+
+  require end.is_sound(), filing.has_filed(best, open)
+  require every at: Size { open.has(at) == end.is_open(at) }
+
+  claim end.has_best(best)
+}
+
 // Two candidates between the same entities only differ in their starting scores.
 proof fn same_entities(end: End, at: Size, other: Size) {
   require end.is_between(other, end.left_of(at), end.right_of(at))
@@ -206,7 +183,7 @@ proof fn same_entities(end: End, at: Size, other: Size) {
 // A pair that reaches its mark by any candidate does so by its best one.
 proof fn best_ones_are_enough(
   end: End,
-  best: Map<Size, CandidateByEntity>,
+  best: Batches,
   doubts: [Doubt],
   judged: [Size],
   least: Score,

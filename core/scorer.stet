@@ -12,7 +12,7 @@ part placing
 import ./circles { support_is_mutual }
 import ./holds { Way }
 import ./input { Options, Score }
-import ./neighbors { Neighbors, is_joined, ties_with, total_support }
+import ./neighbors { Neighbors, filed, is_joined, ties_with, total_support }
 import ./numbered { Candidate, CandidateByEntity, Numbered }
 import ./pairs { Pairs, is_same_pair }
 import ./partition { Partition }
