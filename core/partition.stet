@@ -173,26 +173,42 @@ pub spec fn Partition.clashes(self, a: Size, b: Size) -> Bool {
   @kinds.get(a) != @kinds.get(b) or any group in @distinct { @spans(group, a, b) }
 }
 
-// Whether a is in the left entity and b in the right one, and the earliest list to span them has
-// both.
 pub spec fn Partition.is_kept_apart_by(self, a: Size, b: Size, left: Size, right: Size) -> Bool {
-  @entity_of.get(a) == left and @entity_of.get(b) == right and any mark, group in @distinct {
-    group.has(a)
-      and group.has(b)
-      and every earlier in 0..mark { not @spans(@distinct[earlier], left, right) }
-  }
+  keep_apart(a, b, left, right, @distinct, @entity_of)
 }
 
 pub spec fn Partition.spans(self, group: [Size], a: Size, b: Size) -> Bool {
-  @has_one_of(a, group) and @has_one_of(b, group)
+  has_both(a, b, group, @entity_of)
 }
 
 pub spec fn Partition.is_listed(self, entity: Size, mark: Size) -> Bool {
-  mark < @distinct.size and @has_one_of(entity, @distinct[mark])
-}
-
-pub spec fn Partition.has_one_of(self, entity: Size, records: [Size]) -> Bool {
-  any record in records { @entity_of.get(record) == entity }
+  mark < @distinct.size and has_one_of(entity, @distinct[mark], @entity_of)
 }
 
 pub spec fn Partition.count_entities(self) -> Int { @members.count(records => records.size > 0) }
+
+// Whether a is in the left entity and b in the right one, and the earliest list to span them has
+// both.
+pub spec fn keep_apart(
+  a: Size,
+  b: Size,
+  left: Size,
+  right: Size,
+  distinct: [List<Size>],
+  entity_of: [Size],
+) -> Bool {
+  entity_of.get(a) == left and entity_of.get(b) == right and any mark, group in distinct {
+    group.has(a)
+      and group.has(b)
+      and every earlier in 0..mark { not has_both(left, right, distinct[earlier], entity_of) }
+  }
+}
+
+// Whether these records include one of each entity.
+pub spec fn has_both(a: Size, b: Size, records: [Size], entity_of: [Size]) -> Bool {
+  has_one_of(a, records, entity_of) and has_one_of(b, records, entity_of)
+}
+
+pub spec fn has_one_of(entity: Size, records: [Size], entity_of: [Size]) -> Bool {
+  any record in records { entity_of.get(record) == entity }
+}

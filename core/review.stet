@@ -154,7 +154,7 @@ fn find_doubts(
     (partition.entity_of[pair.left], partition.entity_of[pair.right])
   })
 
-  blocks = rivals.find(pairs, numbered.distinct, partition)
+  blocks = rivals.find(pairs, numbered.distinct, partition.entity_of)
   for at, edit doubt in found { doubt.kept_apart_by = blocks[at] }
   prove every doubt in found { end.is_true(doubt) }
 
@@ -240,14 +240,11 @@ fn judge(
 // are in one distinct list.
 fn open_candidates(numbered: Numbered, entity_of: [Size]) -> List<Size> {
   proved require numbered.is_in_range() and entity_of.size == numbered.kinds.size
-  proved require every group in numbered.distinct {
-    every record in group { record < numbered.kinds.size }
-  }
-
+  proved require rivals.are_in_range(numbered.distinct, numbered.kinds.size)
   claim every at: Size { result.has(at) == is_open_at(numbered, entity_of, at) }
 
   pairs = numbered.candidates.map(pair => (pair.left, pair.right))
-  answers = rivals.find(pairs, numbered.distinct, Partition(numbered.kinds, numbered.distinct))
+  is_declared = rivals.are_declared(pairs, numbered.distinct, numbered.kinds.size)
   var open = List<Size>()
   for at, pair in numbered.candidates {
     invariant every other: Size {
@@ -255,12 +252,9 @@ fn open_candidates(numbered: Numbered, entity_of: [Size]) -> List<Size> {
     }
 
     (left, right) = (pair.left, pair.right)
-
-    // Before any merge, a list keeps two records apart just when it has both.
-    prove (answers[at] is not none) == is_answered(numbered, left, right)
     if entity_of[left] != entity_of[right]
         and numbered.kinds[left] == numbered.kinds[right]
-        and answers[at] is none {
+        and not is_declared[at] {
       open.push(at)
     }
   }

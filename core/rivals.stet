@@ -1,17 +1,28 @@
 // Finds the distinct records that keep each pair of entities apart, in one pass over the lists.
 // Asking the partition about each pair would be slow where both entities are in many lists.
 import ./numbered { RecordByEntity }
-import ./partition { Partition }
+import ./partition { has_both, has_one_of, keep_apart }
 
 // Two entities, or a record of each.
 pub type Two = (Size, Size)
 
-// Returns what `Partition.kept_apart_by` would say of each pair of entities.
-pub fn find(pairs: [Two], distinct: [List<Size>], partition: Partition) -> List<Two?> {
-  proved require partition.distinct == distinct
-  claim are_rivals(result, pairs, partition)
+// Returns whether some distinct list has both records of each pair.
+pub fn are_declared(pairs: [Two], distinct: [List<Size>], record_count: Size) -> List<Bool> {
+  proved require are_in_range(distinct, record_count) and record_count <= Size.max_items()
+  claim result.size == pairs.size and every at, (left, right) in pairs {
+    result[at] == any group in distinct { group.has(left) and group.has(right) }
+  }
 
-  entity_of = partition.entity_of
+  // While each record is an entity of its own, a list keeps two apart just when it has both.
+  alone = List.filled_by(record_count, record => Size(record))
+  find(pairs, distinct, alone).map(records => records is not none)
+}
+
+// Returns what `Partition.kept_apart_by` would say of each pair of entities.
+pub fn find(pairs: [Two], distinct: [List<Size>], entity_of: [Size]) -> List<Two?> {
+  proved require are_in_range(distinct, entity_of.size)
+  claim are_rivals(result, pairs, distinct, entity_of)
+
   var partners = Map<Size, Set<Size>>()
   for at, (left, right) in pairs {
     invariant every (a, b) in pairs[..at] { is_wanted(partners, a, b) }
@@ -21,21 +32,22 @@ pub fn find(pairs: [Two], distinct: [List<Size>], partition: Partition) -> List<
 
   var found = Map<Two, Two>()
   for mark, group in distinct {
-    invariant every (left, right), (a, b) in found { partition.is_kept_apart_by(a, b, left, right) }
+    invariant every (left, right), (a, b) in found {
+      keep_apart(a, b, left, right, distinct, entity_of)
+    }
+
     invariant every (a, b) in pairs { is_wanted(partners, a, b) or found.has((a, b)) }
     invariant every left: Size {
       every right: Size {
         if is_wanted(partners, left, right) {
-          every earlier in 0..mark {
-            not partition.spans(partition.distinct[earlier], left, right)
-          }
+          every earlier in 0..mark { not has_both(left, right, distinct[earlier], entity_of) }
         }
       }
     }
 
     members = Map.of(group, record => (entity_of[record], record))
     prove every entity, record in members { group.has(record) and entity_of.get(record) == entity }
-    prove every entity: Size { members.has(entity) == partition.has_one_of(entity, group) }
+    prove every entity: Size { members.has(entity) == has_one_of(entity, group, entity_of) }
     add_rivals(edit found, members, edit partners)
   }
 
@@ -98,12 +110,23 @@ fn add_rivals(
   }
 }
 
-pub spec fn are_rivals(rivals: [Two?], pairs: [Two], partition: Partition) -> Bool {
+pub spec fn are_rivals(
+  rivals: [Two?],
+  pairs: [Two],
+  distinct: [List<Size>],
+  entity_of: [Size],
+) -> Bool {
   rivals.size == pairs.size and every at, (left, right) in pairs {
     match rivals[at] {
-      some((a, b)) => partition.is_kept_apart_by(a, b, left, right)
-      none => every group in partition.distinct { not partition.spans(group, left, right) }
+      some((a, b)) => keep_apart(a, b, left, right, distinct, entity_of)
+      none => every group in distinct { not has_both(left, right, group, entity_of) }
     }
+  }
+}
+
+pub spec fn are_in_range(distinct: [List<Size>], record_count: Int) -> Bool {
+  every group in distinct {
+    every record in group { record < record_count }
   }
 }
 
