@@ -28,8 +28,12 @@ import ./scoring { Stage }
 
 pub data Review { near_misses: List<NearMiss> = [], blocked: List<BlockedPair> = [] }
 
-// A pair that belongs in the review, with the position of its best candidate.
-data Doubt { candidate: Size, ties: List<Shared>, score: Score, kept_apart_by: (Size, Size)? }
+// Two final entities, with the position of their best candidate, and their true score.
+data Scored { candidate: Size, ties: List<Shared>, score: Score }
+
+// A pair that belongs in the review. It's blocked if two distinct records keep it apart, and is
+// otherwise a near miss.
+data Doubt { pair: Scored, kept_apart_by: (Size, Size)? }
 
 // This takes the history and the neighbors, so that they're freed before the result is built.
 pub fn gather(
@@ -50,92 +54,37 @@ pub fn gather(
   floor = review_floor else return Review {}
   spec end = End { numbered, partition, neighbors }
   found = find_doubts(numbered, floor, options.threshold, partition, neighbors)
-  (allowed, refused) = (ranked(found, false), ranked(found, true))
-  proof is_one_list(end, found, allowed, false, floor, options.threshold)
-  proof is_one_list(end, found, refused, true, floor, options.threshold)
-
   var review = Review {}
-  for at, doubt in allowed {
-    invariant review.near_misses.size == at
-    invariant every done, miss in review.near_misses {
-      catalog.candidates.get(allowed[done].candidate) == miss.candidate
-        and has_true_score(miss.candidate, miss.evidence, miss.score, stage)
-    }
+  for at, doubt in found {
+    invariant are_near_misses_of(review.near_misses, only(found[..at], false), stage)
+    invariant are_blocked_of(review.blocked, only(found[..at], true), stage)
 
+    pair = doubt.pair
+    (candidate, score) = (catalog.candidates[pair.candidate], pair.score)
     proof links_meet(
       neighbors,
       history,
-      end.left_of(doubt.candidate),
-      end.right_of(doubt.candidate),
-      doubt.ties,
+      end.left_of(pair.candidate),
+      end.right_of(pair.candidate),
+      pair.ties,
     )
-    items = evidence.from_ties(doubt.ties, catalog, numbered, history)
-    proof same_score(end, stage, history, doubt, items)
-    review.near_misses.push(NearMiss {
-      candidate: catalog.candidates[doubt.candidate],
-      evidence: items,
-      score: doubt.score,
-    })
-  }
-
-  proof same_list(end, stage, allowed, review.near_misses.map(miss => miss.candidate), false, floor)
-  for at, doubt in refused {
-    invariant review.blocked.size == at
-    invariant every done, pair in review.blocked {
-      catalog.candidates.get(refused[done].candidate) == pair.candidate
-        and has_true_score(pair.candidate, pair.evidence, pair.score, stage)
-        and stage.is_kept_apart_by(pair.kept_apart_by, pair.candidate.left, pair.candidate.right)
+    items = evidence.from_ties(pair.ties, catalog, numbered, history)
+    proof same_score(end, stage, history, pair, items)
+    if doubt.kept_apart_by is some((left, right)) {
+      spec ids = Pair { left: candidate.left, right: candidate.right }
+      proof same_rivals(partition, numbered, stage, ids, left, right)
+      kept_apart_by = Pair { left: catalog.records[left].id, right: catalog.records[right].id }
+      review.blocked.push(BlockedPair { candidate, evidence: items, score, kept_apart_by })
+    } else {
+      review.near_misses.push(NearMiss { candidate, evidence: items, score })
     }
-
-    proof links_meet(
-      neighbors,
-      history,
-      end.left_of(doubt.candidate),
-      end.right_of(doubt.candidate),
-      doubt.ties,
-    )
-    items = evidence.from_ties(doubt.ties, catalog, numbered, history)
-    proof same_score(end, stage, history, doubt, items)
-    candidate = catalog.candidates[doubt.candidate]
-    (left, right) = doubt.kept_apart_by else never
-    proof same_rivals(
-      partition,
-      numbered,
-      stage,
-      Pair { left: candidate.left, right: candidate.right },
-      left,
-      right,
-    )
-    kept_apart_by = Pair { left: catalog.records[left].id, right: catalog.records[right].id }
-    review.blocked.push(BlockedPair {
-      candidate,
-      evidence: items,
-      score: doubt.score,
-      kept_apart_by,
-    })
   }
 
-  proof same_list(
-    end,
-    stage,
-    refused,
-    review.blocked.map(pair => pair.candidate),
-    true,
-    options.threshold,
-  )
+  proof both_lists_are_right(end, stage, found, review, floor)
   review
 }
 
-// Returns the doubts that are blocked, or those that aren't, with the strongest first.
-fn ranked(found: [Doubt], is_blocked: Bool) -> List<Doubt> {
-  proved require found.all_distinct(doubt => doubt.candidate)
-  claim is_ranked(result) and is_selection(result, found, is_blocked)
-
-  var chosen = found.filter(doubt => (doubt.kept_apart_by is not none) == is_blocked)
-  chosen.sort_with((a, b) => beats(a.candidate, a.score, b.candidate, b.score))
-  chosen
-}
-
+// Returns the pairs that belong in either list, with the strongest first.
 fn find_doubts(
   numbered: Numbered,
   floor: Score,
@@ -145,32 +94,41 @@ fn find_doubts(
 ) -> List<Doubt> {
   spec end = End { numbered, partition, neighbors }
   proved require end.is_sound()
-  claim end.are_true(result, floor, threshold) and end.are_all(result, floor, threshold)
+  claim end.are_true(result, floor, threshold) and end.are_all(pairs_of(result), floor, threshold)
+  claim is_ranked(result)
 
   // The distinct lists can be long and many, so they're only searched for pairs that score enough.
-  var found = pairs_reaching(min(floor, threshold), numbered, partition, neighbors)
-  pairs = found.map(doubt => {
-    pair = numbered.candidates[doubt.candidate]
-    (partition.entity_of[pair.left], partition.entity_of[pair.right])
+  scored = pairs_reaching(min(floor, threshold), numbered, partition, neighbors)
+  entities = scored.map(pair => {
+    ends = numbered.candidates[pair.candidate]
+    (partition.entity_of[ends.left], partition.entity_of[ends.right])
   })
 
-  blocks = rivals.find(pairs, numbered.distinct, partition.entity_of)
-  for at, edit doubt in found { doubt.kept_apart_by = blocks[at] }
-  prove every doubt in found { end.is_true(doubt) }
+  blocks = rivals.find(entities, numbered.distinct, partition.entity_of)
+  spec judged = scored
+  var found = List<Doubt>()
+  for at, pair in take scored {
+    invariant end.are_true(found, floor, threshold)
+    invariant end.keep_the_strong(found, judged[..at], floor, threshold)
 
-  spec judged = found
-  found.retain(doubt => doubt.score >= if doubt.kept_apart_by is none { floor } else { threshold })
+    doubt = Doubt { pair, kept_apart_by: blocks[at] }
+    prove end.is_true(doubt)
+    least = if doubt.kept_apart_by is none { floor } else { threshold }
+    if doubt.pair.score >= least { found.push(doubt) }
+  }
+
+  found.sort_with((a, b) => beats(a.pair.candidate, a.pair.score, b.pair.candidate, b.pair.score))
   proof only_the_weak_are_dropped(end, judged, found, floor, threshold)
   found
 }
 
-// Returns the pairs that score at least this much, as if nothing kept any of them apart.
+// Returns the pairs that score at least this much, whether or not anything keeps them apart.
 fn pairs_reaching(
   least: Score,
   numbered: Numbered,
   partition: Partition,
   neighbors: Neighbors,
-) -> List<Doubt> {
+) -> List<Scored> {
   spec end = End { numbered, partition, neighbors }
   proved require end.is_sound()
   claim end.are_scored(result) and end.are_all(result, least, least)
@@ -178,7 +136,7 @@ fn pairs_reaching(
   open = open_candidates(numbered, partition.entity_of)
   best = neighbors.batches_of(open, numbered.candidates, partition.entity_of)
   proof best_ones_are_filed(end, best, open)
-  var found = List<Doubt>()
+  var found = List<Scored>()
   spec var judged = List<Size>()
   for entity, partners in best {
     invariant end.are_scored(found) and end.cover(found, judged, least)
@@ -206,8 +164,8 @@ fn pairs_reaching(
         end.left_of(candidate),
         end.right_of(candidate),
       )
-      doubt = judge(candidate, joint.get(partner) else [], numbered, partition, neighbors)
-      if doubt.score >= least { found.push(doubt) }
+      pair = judge(candidate, joint.get(partner) else [], numbered, partition, neighbors)
+      if pair.score >= least { found.push(pair) }
 
       spec judged = judged + [candidate]
     }
@@ -223,7 +181,7 @@ fn judge(
   numbered: Numbered,
   partition: Partition,
   neighbors: Neighbors,
-) -> Doubt {
+) -> Scored {
   spec end = End { numbered, partition, neighbors }
   proved require end.is_sound() and end.is_best(candidate)
   proved require neighbors.are_joint(joint, end.left_of(candidate), end.right_of(candidate))
@@ -233,7 +191,7 @@ fn judge(
   (left, right) = (partition.entity_of[pair.left], partition.entity_of[pair.right])
   ties = neighbors.true_evidence(left, right, joint)
   score = pair.score + total_support(ties)
-  Doubt { candidate, ties, score, kept_apart_by: none }
+  Scored { candidate, ties, score }
 }
 
 // Returns the candidates that lie between two entities of one kind, unless their own two records

@@ -84,66 +84,81 @@ spec fn End.has_best(self, best: Batches) -> Bool {
     }
 }
 
-spec fn End.is_scored(self, doubt: Doubt) -> Bool {
-  @is_best(doubt.candidate)
-    and @neighbors.truly_support(doubt.ties, @left_of(doubt.candidate), @right_of(doubt.candidate))
-    and doubt.score.units == @score_of(doubt.candidate)
+spec fn End.is_scored(self, pair: Scored) -> Bool {
+  @is_best(pair.candidate)
+    and @neighbors.truly_support(pair.ties, @left_of(pair.candidate), @right_of(pair.candidate))
+    and pair.score.units == @score_of(pair.candidate)
 }
 
-spec fn End.are_scored(self, doubts: [Doubt]) -> Bool {
-  doubts.all_distinct(doubt => doubt.candidate) and every doubt in doubts { @is_scored(doubt) }
+spec fn End.are_scored(self, pairs: [Scored]) -> Bool {
+  pairs.all_distinct(pair => pair.candidate) and every pair in pairs { @is_scored(pair) }
 }
 
 spec fn End.is_true(self, doubt: Doubt) -> Bool {
-  (left, right) = (@left_of(doubt.candidate), @right_of(doubt.candidate))
-  @is_scored(doubt)
-    and (doubt.kept_apart_by is not none) == @is_blocked(doubt.candidate)
+  (left, right) = (@left_of(doubt.pair.candidate), @right_of(doubt.pair.candidate))
+  @is_scored(doubt.pair)
+    and (doubt.kept_apart_by is not none) == @is_blocked(doubt.pair.candidate)
     and if doubt.kept_apart_by is some((a, b)) { @partition.is_kept_apart_by(a, b, left, right) }
 }
 
-// Each doubt is true and reaches its mark, and no two have the same candidate.
+// Each doubt is true and scores enough for its list, and no two have the same candidate.
 spec fn End.are_true(self, doubts: [Doubt], floor: Score, threshold: Score) -> Bool {
-  doubts.all_distinct(doubt => doubt.candidate) and every doubt in doubts {
-    @is_true(doubt) and @reaches(doubt.candidate, floor, threshold)
+  doubts.all_distinct(doubt => doubt.pair.candidate) and every doubt in doubts {
+    @is_true(doubt) and @reaches(doubt.pair.candidate, floor, threshold)
   }
 }
 
-spec fn End.has_pair(self, doubts: [Doubt], at: Size) -> Bool {
-  any doubt in doubts { @is_between(doubt.candidate, @left_of(at), @right_of(at)) }
+spec fn pairs_of(doubts: [Doubt]) -> [Scored] { doubts.map(doubt => doubt.pair) }
+
+spec fn End.has_pair(self, pairs: [Scored], at: Size) -> Bool {
+  any pair in pairs { @is_between(pair.candidate, @left_of(at), @right_of(at)) }
 }
 
-spec fn End.are_all(self, doubts: [Doubt], floor: Score, threshold: Score) -> Bool {
+spec fn End.are_all(self, pairs: [Scored], floor: Score, threshold: Score) -> Bool {
   every at in 0..@numbered.candidates.size {
-    if @is_open(at) and @reaches(at, floor, threshold) { @has_pair(doubts, at) }
+    if @is_open(at) and @reaches(at, floor, threshold) { @has_pair(pairs, at) }
   }
 }
 
-// The doubts are of the candidates that have been judged, and of each that scores enough.
-spec fn End.cover(self, doubts: [Doubt], judged: [Size], least: Score) -> Bool {
-  (every doubt in doubts { judged.has(doubt.candidate) }) and every at in judged {
+// The pairs are of the candidates that have been judged, and of each that scores enough.
+spec fn End.cover(self, pairs: [Scored], judged: [Size], least: Score) -> Bool {
+  (every pair in pairs { judged.has(pair.candidate) }) and every at in judged {
     if @score_of(at) >= least.units {
-      any doubt in doubts { doubt.candidate == at }
+      any pair in pairs { pair.candidate == at }
     }
   }
 }
 
-spec fn is_selection(chosen: [Doubt], doubts: [Doubt], is_blocked: Bool) -> Bool {
-  (every doubt in chosen {
-    doubts.has(doubt) and (doubt.kept_apart_by is not none) == is_blocked
-  })
-    and every doubt in doubts {
-      if (doubt.kept_apart_by is not none) == is_blocked { chosen.has(doubt) }
+// The doubts are of these pairs, and of each that scores enough for its list.
+spec fn End.keep_the_strong(
+  self,
+  doubts: [Doubt],
+  pairs: [Scored],
+  floor: Score,
+  threshold: Score,
+) -> Bool {
+  (every doubt in doubts { pairs.has(doubt.pair) }) and every pair in pairs {
+    if @reaches(pair.candidate, floor, threshold) {
+      any doubt in doubts { doubt.pair == pair }
     }
+  }
+}
+
+// The doubts that are blocked, or those that aren't.
+spec fn only(doubts: [Doubt], is_blocked: Bool) -> [Doubt] {
+  doubts.filter(doubt => (doubt.kept_apart_by is not none) == is_blocked)
 }
 
 // These are just the doubts of one list, in its order.
 spec fn End.is_list(self, doubts: [Doubt], is_blocked: Bool, least: Score) -> Bool {
   (every doubt in doubts {
-    @is_true(doubt) and @is_blocked(doubt.candidate) == is_blocked and doubt.score >= least
+    @is_true(doubt)
+      and @is_blocked(doubt.pair.candidate) == is_blocked
+      and doubt.pair.score >= least
   })
     and (every at in 0..@numbered.candidates.size {
       if @is_open(at) and @is_blocked(at) == is_blocked and @score_of(at) >= least.units {
-        @has_pair(doubts, at)
+        @has_pair(pairs_of(doubts), at)
       }
     })
     and is_ranked(doubts)
@@ -152,9 +167,25 @@ spec fn End.is_list(self, doubts: [Doubt], is_blocked: Bool, least: Score) -> Bo
 spec fn is_ranked(doubts: [Doubt]) -> Bool {
   every b in 0..doubts.size {
     every a in 0..b {
-      doubts[a].score > doubts[b].score
-        or (doubts[a].score == doubts[b].score and doubts[a].candidate < doubts[b].candidate)
+      (first, second) = (doubts[a].pair, doubts[b].pair)
+      first.score > second.score
+        or (first.score == second.score and first.candidate < second.candidate)
     }
+  }
+}
+
+spec fn are_near_misses_of(listed: [NearMiss], doubts: [Doubt], stage: Stage) -> Bool {
+  listed.size == doubts.size and every at, miss in listed {
+    stage.catalog.candidates.get(doubts[at].pair.candidate) == miss.candidate
+      and has_true_score(miss.candidate, miss.evidence, miss.score, stage)
+  }
+}
+
+spec fn are_blocked_of(listed: [BlockedPair], doubts: [Doubt], stage: Stage) -> Bool {
+  listed.size == doubts.size and every at, pair in listed {
+    stage.catalog.candidates.get(doubts[at].pair.candidate) == pair.candidate
+      and has_true_score(pair.candidate, pair.evidence, pair.score, stage)
+      and stage.is_kept_apart_by(pair.kept_apart_by, pair.candidate.left, pair.candidate.right)
   }
 }
 
@@ -180,25 +211,25 @@ proof fn same_entities(end: End, at: Size, other: Size) {
   }
 }
 
-// A pair that reaches its mark by any candidate does so by its best one.
+// A pair that scores enough by any candidate does so by its best one.
 proof fn best_ones_are_enough(
   end: End,
   best: Batches,
-  doubts: [Doubt],
+  pairs: [Scored],
   judged: [Size],
   least: Score,
 ) {
-  require end.has_best(best), end.cover(doubts, judged, least)
+  require end.has_best(best), end.cover(pairs, judged, least)
   require every a: Size {
     every b: Size {
       if filed(best, a, b) is some(at) { judged.has(at) }
     }
   }
 
-  claim end.are_all(doubts, least, least)
+  claim end.are_all(pairs, least, least)
 
   prove every at in 0..end.numbered.candidates.size {
-    if end.is_open(at) and end.reaches(at, least, least) { end.has_pair(doubts, at) }
+    if end.is_open(at) and end.reaches(at, least, least) { end.has_pair(pairs, at) }
   } by {
     (left, right) = (end.left_of(at), end.right_of(at))
     if (filed(best, left, right) else filed(best, right, left)) is some(other) {
@@ -210,42 +241,79 @@ proof fn best_ones_are_enough(
 
 proof fn only_the_weak_are_dropped(
   end: End,
-  judged: [Doubt],
+  judged: [Scored],
   kept: [Doubt],
   floor: Score,
   threshold: Score,
 ) {
   require end.are_all(judged, min(floor, threshold), min(floor, threshold))
-  require every doubt in judged {
-    end.is_true(doubt) and if end.reaches(doubt.candidate, floor, threshold) { kept.has(doubt) }
-  }
-
-  claim end.are_all(kept, floor, threshold)
+  require end.are_scored(judged), end.keep_the_strong(kept, judged, floor, threshold)
+  claim end.are_all(pairs_of(kept), floor, threshold)
 
   prove every at in 0..end.numbered.candidates.size {
-    if end.is_open(at) and end.reaches(at, floor, threshold) { end.has_pair(kept, at) }
+    if end.is_open(at) and end.reaches(at, floor, threshold) { end.has_pair(pairs_of(kept), at) }
   } by {
     (left, right) = (end.left_of(at), end.right_of(at))
-    if judged.first_where(doubt => end.is_between(doubt.candidate, left, right)) is some(doubt) {
-      same_entities(end, at, doubt.candidate)
+    if judged.first_where(pair => end.is_between(pair.candidate, left, right)) is some(pair) {
+      same_entities(end, at, pair.candidate)
     }
   }
 }
 
-proof fn is_one_list(
-  end: End,
-  doubts: [Doubt],
-  chosen: [Doubt],
-  is_blocked: Bool,
-  floor: Score,
-  threshold: Score,
-) {
+proof fn is_one_list(end: End, doubts: [Doubt], is_blocked: Bool, floor: Score, threshold: Score) {
   spec least = if is_blocked { threshold } else { floor }
 
-  require end.are_true(doubts, floor, threshold), end.are_all(doubts, floor, threshold)
-  require is_ranked(chosen), is_selection(chosen, doubts, is_blocked)
+  require end.are_true(doubts, floor, threshold), end.are_all(pairs_of(doubts), floor, threshold)
+  require is_ranked(doubts)
 
-  claim end.is_list(chosen, is_blocked, least)
+  claim end.is_list(only(doubts, is_blocked), is_blocked, least)
+
+  only_keeps_the_order(doubts, is_blocked)
+  prove every at in 0..end.numbered.candidates.size {
+    if end.is_open(at) and end.is_blocked(at) == is_blocked and end.score_of(at) >= least.units {
+      end.has_pair(pairs_of(only(doubts, is_blocked)), at)
+    }
+  } by {
+    (left, right) = (end.left_of(at), end.right_of(at))
+    prove end.has_pair(pairs_of(doubts), at)
+    if doubts.first_where(doubt => end.is_between(doubt.pair.candidate, left, right))
+        is some(doubt) {
+      same_entities(end, at, doubt.pair.candidate)
+      prove only(doubts, is_blocked).has(doubt)
+    }
+  }
+}
+
+proof fn only_keeps_the_order(doubts: [Doubt], is_blocked: Bool) {
+  require is_ranked(doubts)
+  claim is_ranked(only(doubts, is_blocked))
+
+  if doubts.size > 0 { only_keeps_the_order(doubts[..doubts.size - 1], is_blocked) }
+}
+
+proof fn both_lists_are_right(
+  end: End,
+  stage: Stage,
+  doubts: [Doubt],
+  review: Review,
+  floor: Score,
+) {
+  spec threshold = stage.options.threshold
+
+  require end.stands_for(stage), is_ranked(doubts)
+  require end.are_true(doubts, floor, threshold), end.are_all(pairs_of(doubts), floor, threshold)
+  require are_near_misses_of(review.near_misses, only(doubts, false), stage)
+  require are_blocked_of(review.blocked, only(doubts, true), stage)
+
+  claim are_the_near_misses(review.near_misses, floor, stage)
+  claim are_the_blocked(review.blocked, stage)
+
+  is_one_list(end, doubts, false, floor, threshold)
+  is_one_list(end, doubts, true, floor, threshold)
+  near_misses = review.near_misses.map(miss => miss.candidate)
+  same_list(end, stage, only(doubts, false), near_misses, false, floor)
+  blocked = review.blocked.map(pair => pair.candidate)
+  same_list(end, stage, only(doubts, true), blocked, true, threshold)
 }
 
 proof fn same_candidate(end: End, stage: Stage, at: Size) {
@@ -307,7 +375,7 @@ proof fn same_list(
 
   require end.stands_for(stage), end.is_list(doubts, is_blocked, least)
   require listed.size == doubts.size,
-    every at, doubt in doubts { pairs.get(doubt.candidate) == listed[at] }
+    every at, doubt in doubts { pairs.get(doubt.pair.candidate) == listed[at] }
 
   claim lists_just(listed, is_blocked, least, stage)
 
@@ -315,11 +383,11 @@ proof fn same_list(
     pairs.has(pair)
       and belongs(pair, is_blocked, least, stage)
       and is_best(pair, stage)
-      and position(pair, stage) == doubts[at].candidate
-      and stage.score_of(pair) == doubts[at].score.units
+      and position(pair, stage) == doubts[at].pair.candidate
+      and stage.score_of(pair) == doubts[at].pair.score.units
   } by {
-    same_candidate(end, stage, doubts[at].candidate)
-    same_best(end, stage, doubts[at].candidate)
+    same_candidate(end, stage, doubts[at].pair.candidate)
+    same_best(end, stage, doubts[at].pair.candidate)
   }
 
   prove every at, pair in pairs {
@@ -331,19 +399,19 @@ proof fn same_list(
   }
 }
 
-proof fn same_score(end: End, stage: Stage, history: History, doubt: Doubt, items: [Evidence]) {
-  spec pair = stage.catalog.candidates[doubt.candidate]
+proof fn same_score(end: End, stage: Stage, history: History, pair: Scored, items: [Evidence]) {
+  spec candidate = stage.catalog.candidates[pair.candidate]
 
-  require end.stands_for(stage), end.is_true(doubt), remembers(history, stage.merges, end.numbered)
-  require describes(items, doubt.ties, stage.catalog)
+  require end.stands_for(stage), end.is_scored(pair), remembers(history, stage.merges, end.numbered)
+  require describes(items, pair.ties, stage.catalog)
   require every at, item in items {
-    has_joining_merge(item, doubt.ties[at], end.numbered.links, history)
+    has_joining_merge(item, pair.ties[at], end.numbered.links, history)
   }
 
-  claim has_true_score(pair, items, doubt.score, stage)
+  claim has_true_score(candidate, items, pair.score, stage)
 
-  (left, right) = (end.left_of(doubt.candidate), end.right_of(doubt.candidate))
-  same_candidate(end, stage, doubt.candidate)
-  ties_are_true(end.neighbors, stage, pair, left, right, doubt.ties, items)
-  earlier_merges_are_right(history, end.numbered, stage, doubt.ties, items)
+  (left, right) = (end.left_of(pair.candidate), end.right_of(pair.candidate))
+  same_candidate(end, stage, pair.candidate)
+  ties_are_true(end.neighbors, stage, candidate, left, right, pair.ties, items)
+  earlier_merges_are_right(history, end.numbered, stage, pair.ties, items)
 }
