@@ -25,6 +25,10 @@ pub data Shared {
   support: Score,
 }
 
+// Whether a pair's running score is its true one. If it stands, this has its evidence. If it's too
+// high, this has the ways to look at, and the pair falls short in at least one.
+pub type Verdict = stands(List<Shared>) | too_high(Set<Way>)
+
 pub type Neighbors {
   pub readonly links: List<Link>,
   // The entity of each record, as of the last merge.
@@ -159,7 +163,31 @@ pub fn Neighbors.running_evidence(
   found
 }
 
-pub fn Neighbors.ways_behind(self, ties: [Shared]) -> Set<Way> {
+// Judges a pair by the minimum overlap, in each way that adds to its running score.
+pub fn Neighbors.judge_overlap(self, left: Size, right: Size, entity_of: [Size]) -> Verdict {
+  proved require entity_of == @entity_of and left < entity_of.size and right < entity_of.size
+  claim match result {
+    :stands(ties) => @truly_support(ties, left, right)
+      and @circles.true_support(left, right) == @circles.support_between(left, right)
+    :too_high(ways) => any way in ways { @circles.overrates(left, right, way) }
+  }
+
+  // A way that has fallen short before is quick to judge again, so those go first.
+  released = @circles.holds.released_ways(left, right)
+  proof circles_are_mutual(self)
+  if @circles.any_overrate(released, left, right) { return :too_high(released) }
+
+  ties = @running_evidence(left, right, entity_of)
+  if @circles.any_overrate(@ways_behind(ties), left, right) {
+    // Ways that add nothing yet are held too, or each could bring the pair back for another look.
+    return :too_high(@ways_of(left, right))
+  }
+
+  proof score_is_true(self, ties, left, right)
+  :stands(ties)
+}
+
+fn Neighbors.ways_behind(self, ties: [Shared]) -> Set<Way> {
   proved require every item in ties { item.left_link < @links.size }
   claim every item in ties { result.has(@tie_behind(item).way()) }
 
@@ -167,7 +195,7 @@ pub fn Neighbors.ways_behind(self, ties: [Shared]) -> Set<Way> {
 }
 
 // Returns at least the ways in which both entities are linked to anything.
-pub fn Neighbors.ways_of(self, left: Size, right: Size) -> Set<Way> {
+fn Neighbors.ways_of(self, left: Size, right: Size) -> Set<Way> {
   proved require left < @entity_of.size and right < @entity_of.size
   claim every way: Way {
     if @circles.support_in(left, right, way) > 0 { result.has(way) }
@@ -424,7 +452,7 @@ pub spec fn Neighbors.shows(self, item: Shared, left: Size, right: Size) -> Bool
 }
 
 // Whether there's an item for each tie that supports the pair in a way that isn't held.
-pub spec fn Neighbors.has_all_shared(self, ties: [Shared], left: Size, right: Size) -> Bool {
+spec fn Neighbors.has_all_shared(self, ties: [Shared], left: Size, right: Size) -> Bool {
   every tie, circle in @circles.by_tie {
     if circle.support_between(left, right) > 0 and not @circles.holds.has(left, right, tie.way()) {
       any item in ties { @tie_behind(item) == tie }
@@ -433,7 +461,7 @@ pub spec fn Neighbors.has_all_shared(self, ties: [Shared], left: Size, right: Si
 }
 
 // A running score is the true one, if none of the ways that it comes from overrates the pair.
-pub proof fn score_is_true(neighbors: Neighbors, ties: [Shared], left: Size, right: Size) {
+proof fn score_is_true(neighbors: Neighbors, ties: [Shared], left: Size, right: Size) {
   spec circles = neighbors.circles
 
   require neighbors.has_all_shared(ties, left, right)
@@ -456,7 +484,7 @@ pub proof fn score_is_true(neighbors: Neighbors, ties: [Shared], left: Size, rig
   }
 }
 
-pub proof fn circles_are_mutual(neighbors: Neighbors) { claim neighbors.circles.are_mutual() }
+proof fn circles_are_mutual(neighbors: Neighbors) { claim neighbors.circles.are_mutual() }
 
 spec fn arm_on(item: Shared, is_left: Bool) -> Arm {
   Arm { link: if is_left { item.left_link } else { item.right_link }, direction: item.direction }

@@ -4,7 +4,7 @@
 // A pair is scored from its links at three times:
 // - When two entities become a pair, to find its running score (placing.stet). From then on each
 //   merge adds its changes to that score (circles.stet).
-// - When the pair is about to merge, to judge its overlaps and list its evidence (search.stet).
+// - When the pair is about to merge, to judge its overlaps and list its evidence (`judge_overlap`).
 // - In the review, which finds a true score for each pair that's left (review.stet).
 
 part placing

@@ -8,7 +8,7 @@ import ./history { History }
 import ./identification { identifiers_follow_confirmed, unscored_merges }
 import ./input { Catalog, Options }
 import ./mirror { follows }
-import ./neighbors { Neighbors, circles_are_mutual, score_is_true }
+import ./neighbors { Neighbors }
 import ./numbered { Numbered }
 import ./partition { Partition }
 import ./progress { Progress, is_up_to_date }
@@ -70,23 +70,14 @@ pub fn run(
     prove scorer.pairs.queue.backlog() < scored.pairs.queue.backlog()
     if not partition.can_join(kept, absorbed) { continue }
 
-    // A way that has fallen short before is quick to judge again, so those go first.
-    support = score - numbered.candidates[candidate].score
-    released = scorer.neighbors.circles.holds.released_ways(left, right)
-    proof circles_are_mutual(scorer.neighbors)
-    if scorer.neighbors.circles.any_overrate(released, left, right) {
-      scorer.put_back(left, right, support, released)
-      continue
+    ties = match scorer.neighbors.judge_overlap(left, right, partition.entity_of) {
+      :stands(found) => found
+      :too_high(ways) => {
+        scorer.put_back(left, right, score - numbered.candidates[candidate].score, ways)
+        continue
+      }
     }
 
-    ties = scorer.neighbors.running_evidence(left, right, partition.entity_of)
-    if scorer.neighbors.circles.any_overrate(scorer.neighbors.ways_behind(ties), left, right) {
-      // Ways that add nothing yet are held too, or each could bring the pair back for another look.
-      scorer.put_back(left, right, support, scorer.neighbors.ways_of(left, right))
-      continue
-    }
-
-    proof score_is_true(scorer.neighbors, ties, left, right)
     proof links_meet(scorer.neighbors, history, left, right, ties)
     merge = Merge {
       index: merges.size,
