@@ -19,9 +19,10 @@ import ./core/harm
 import ./core/identifiers
 import ./core/input
 import ./core/numbered { Numbered }
+import ./core/progress { Progress }
 import ./core/review { Review }
 import ./core/scoring { Stage }
-import ./core/search { Outcome }
+import ./core/search
 
 pub type Score = input.Score
 pub type Record = input.Record
@@ -104,27 +105,18 @@ pub fn resolve(catalog: Catalog, options: Options = Options {}) -> Resolution fa
 
   input.check_options(options)
   numbered = Numbered(catalog)
-  Outcome { merges, partition, history, neighbors } = search.run(
-    catalog,
-    numbered,
-    input.without_floor(options),
-    identifiers.join_all(catalog, numbered, confirmed.join_all(catalog, numbered)),
-  )
+  var progress = Progress(numbered)
+  confirmed.join_all(catalog, numbered, edit progress)
+  identifiers.join_all(catalog, numbered, edit progress)
+  neighbors = search.run(catalog, numbered, input.without_floor(options), edit progress)
+  Review { near_misses, blocked } = review.gather(catalog, numbered, options, progress, neighbors)
+
+  Progress { merges, partition, .. } = take progress
   proof harm.confirmed_pairs_are_joined(merges, catalog, rules)
   proof harm.identifiers_are_kept(merges, catalog, rules)
   proof harm.no_sure_pair_is_missed(merges, catalog, rules)
   proof harm.crowds_are_discounted(merges, catalog, rules)
   proof harm.overlap_is_needed(merges, catalog, rules)
-  Review { near_misses, blocked } = review.gather(
-    catalog,
-    numbered,
-    input.without_floor(options),
-    options.review_floor,
-    partition,
-    history,
-    neighbors,
-    proof_only(merges),
-  )
   entity_by_record = entities.renumber(partition.entity_of)
   forest = Forest(numbered.ids, merges)
   proof explanation.sound_account_builds_up(merges, catalog, rules)

@@ -3,28 +3,23 @@
 import ./account { Merge }
 import ./choice { same_clashes, same_rivals }
 import ./confirmation { has_fault, is_refused, merges_of, refuses_none, stage_before }
-import ./history { History }
 import ./input { Candidate, Catalog, InputError, Pair }
 import ./numbered { Numbered }
-import ./partition { Partition }
-import ./progress { Progress, is_up_to_date }
+import ./progress { Progress }
 
-pub fn join_all(catalog: Catalog, numbered: Numbered) -> Progress {
+pub fn join_all(catalog: Catalog, numbered: Numbered, edit progress: Progress) {
   proved require numbered.stands_for(catalog)
+  proved require progress.merges.is_empty() and progress.is_up_to_date(numbered)
   claim succeeds == refuses_none(catalog)
   claim if fails InputError(error) { has_fault(catalog, error) }
-  claim if succeeds { result.merges == merges_of(catalog.confirmed) }
-  claim if succeeds {
-    is_up_to_date(result.merges, result.partition, result.history, numbered)
-  }
+  claim if succeeds { progress.merges == merges_of(catalog.confirmed) }
+  claim if succeeds { progress.is_up_to_date(numbered) }
 
-  start = Partition(numbered.kinds, numbered.distinct)
-  var progress = Progress { merges: [], history: History(start.entity_of), partition: start }
   for at, pair in catalog.confirmed {
     invariant progress.merges == merges_of(catalog.confirmed[..at])
 
     // Each merge so far is in the partition and the history too.
-    invariant is_up_to_date(progress.merges, progress.partition, progress.history, numbered)
+    invariant progress.is_up_to_date(numbered)
     invariant every earlier in 0..at { not is_refused(catalog, earlier) }
 
     spec stage = stage_before(catalog, at)
@@ -52,8 +47,6 @@ pub fn join_all(catalog: Catalog, numbered: Numbered) -> Progress {
       is_confirmed: true,
     }
 
-    progress.add(merge, first, second, numbered)
+    progress.add_unscored(merge, first, second, numbered)
   }
-
-  progress
 }

@@ -11,20 +11,19 @@ import ./identification {
 import ./input { Candidate, Catalog, Record }
 import ./numbered { Numbered }
 import ./partition { Partition }
-import ./progress { Progress, is_up_to_date, keeps_together }
+import ./progress { Progress, keeps_together }
 
 // Joins each record to the first one with its identifier that it's allowed to join.
-pub fn join_all(catalog: Catalog, numbered: Numbered, take start: Progress) -> Progress {
+pub fn join_all(catalog: Catalog, numbered: Numbered, edit progress: Progress) {
   proved require numbered.stands_for(catalog) and catalog.is_well_formed()
-  proved require start.merges == merges_of(catalog.confirmed)
-  proved require is_up_to_date(start.merges, start.partition, start.history, numbered)
-  claim result.merges == unscored_merges(catalog)
-  claim is_up_to_date(result.merges, result.partition, result.history, numbered)
+  proved require progress.merges == merges_of(catalog.confirmed)
+  proved require progress.is_up_to_date(numbered)
+  claim progress.merges == unscored_merges(catalog) and progress.is_up_to_date(numbered)
 
-  var progress = start, holders_of = Map<(Str, Size), Holders>()
+  var holders_of = Map<(Str, Size), Holders>()
   for at, record in catalog.records {
     invariant progress.merges == merges_through(catalog, at)
-    invariant is_up_to_date(progress.merges, progress.partition, progress.history, numbered)
+    invariant progress.is_up_to_date(numbered)
     invariant every key, holders in holders_of {
       stand_for(holders, key, at, catalog.records, progress.partition)
     }
@@ -54,15 +53,13 @@ pub fn join_all(catalog: Catalog, numbered: Numbered, take start: Progress) -> P
       identifier,
     }
 
-    progress.add(merge, first, at, numbered)
+    progress.add_unscored(merge, first, at, numbered)
     prove every other, kept in holders_of {
       stand_for(kept, other, at + 1, catalog.records, progress.partition)
     } by {
       still_stand_for(kept, other, at, catalog.records, partition, progress.partition)
     }
   }
-
-  progress
 }
 
 // The holders are in order, and are among the first so many records that have this identifier and

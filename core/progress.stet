@@ -1,34 +1,77 @@
-// Keeps the merges that are made before anything is scored.
+// Keeps the state of the merging, which the confirmed pairs, the identifiers and the search each
+// add to in turn.
 import ./account { Merge }
 import ./audit { adds_up_to, one_more_merge }
 import ./evidence { remembers }
 import ./history { History }
+import ./neighbors { is_joined }
 import ./numbered { Numbered }
+import ./pairs { is_same_pair }
 import ./partition { Partition }
 
 // The merges so far, and what they add up to.
 pub data Progress { merges: List<Merge>, partition: Partition, history: History }
 
-// Makes a merge whose candidate is the records with these two numbers.
-pub fn Progress.add(edit self, take merge: Merge, first: Size, second: Size, numbered: Numbered) {
-  proved require is_up_to_date(@merges, @partition, @history, numbered)
+// Each record starts as an entity of its own.
+pub fn Progress.new(numbered: Numbered) -> Progress {
+  proved require numbered.ids.size == numbered.kinds.size
+  proved require every group in numbered.distinct {
+    every record in group { record < numbered.kinds.size }
+  }
+
+  claim result.merges.is_empty() and result.is_up_to_date(numbered)
+
+  partition = Partition(numbered.kinds, numbered.distinct)
+  Progress { merges: [], history: History(partition.entity_of), partition }
+}
+
+// Makes a merge whose candidate lies between these two entities.
+pub fn Progress.add(edit self, take merge: Merge, kept: Size, absorbed: Size, numbered: Numbered) {
+  spec before = old @partition
+  proved require @is_up_to_date(numbered)
+  proved require numbered.ids.position(merge.candidate.left) is some(first)
+    and numbered.ids.position(merge.candidate.right) is some(second)
+    and is_same_pair(kept, absorbed, @partition.entity_of[first], @partition.entity_of[second])
+  proved require kept != absorbed and not @partition.clashes(kept, absorbed)
+  claim @merges == old @merges + [old merge] and @is_up_to_date(numbered)
+  claim is_joined(before.entity_of, @partition.entity_of, kept, absorbed)
+  claim @partition.count_entities() < before.count_entities()
+  claim every a: Size {
+    every b: Size {
+      if a != absorbed and b != absorbed and before.clashes(a, b) { @partition.clashes(a, b) }
+    }
+  }
+
+  @partition.join(kept, absorbed)
+  @history.add(kept, absorbed, @merges.size, @partition.entity_of)
+  proof one_more_merge(
+    @merges, merge, numbered.ids, before.entity_of, @partition.entity_of, kept, absorbed,
+  )
+  @merges.push(merge)
+}
+
+// Makes a merge whose candidate is the records with these two numbers. Nothing has been scored yet,
+// so the partition alone says which entity is the larger.
+pub fn Progress.add_unscored(
+  edit self,
+  take merge: Merge,
+  first: Size,
+  second: Size,
+  numbered: Numbered,
+) {
+  proved require @is_up_to_date(numbered)
   proved require numbered.ids.position(merge.candidate.left) == first
     and numbered.ids.position(merge.candidate.right) == second
   proved require @partition.entity_of[first] != @partition.entity_of[second]
     and not @partition.clashes(@partition.entity_of[first], @partition.entity_of[second])
-  claim @merges == old @merges + [old merge]
-  claim is_up_to_date(@merges, @partition, @history, numbered)
+  claim @merges == old @merges + [old merge] and @is_up_to_date(numbered)
   claim keeps_together(old @partition, @partition)
   claim @partition.entity_of[first] == @partition.entity_of[second]
 
   (left, right) = (@partition.entity_of[first], @partition.entity_of[second])
   is_left_larger = @partition.bulk(left) >= @partition.bulk(right)
   (kept, absorbed) = if is_left_larger { (left, right) } else { (right, left) }
-  spec before = @partition.entity_of
-  @partition.join(kept, absorbed)
-  @history.add(kept, absorbed, @merges.size, @partition.entity_of)
-  proof one_more_merge(@merges, merge, numbered.ids, before, @partition.entity_of, kept, absorbed)
-  @merges.push(merge)
+  @add(merge, kept, absorbed, numbered)
 }
 
 // Whether the records that were together before still are.
@@ -43,15 +86,10 @@ pub spec fn keeps_together(before: Partition, after: Partition) -> Bool {
 }
 
 // Whether the partition and the history are of this input, and have been told of each merge.
-pub spec fn is_up_to_date(
-  merges: [Merge],
-  partition: Partition,
-  history: History,
-  numbered: Numbered,
-) -> Bool {
-  partition.kinds == numbered.kinds
-    and partition.distinct == numbered.distinct
-    and adds_up_to(merges, numbered.ids, partition.entity_of)
-    and history.latest() == partition.entity_of
-    and remembers(history, merges, numbered)
+pub spec fn Progress.is_up_to_date(self, numbered: Numbered) -> Bool {
+  @partition.kinds == numbered.kinds
+    and @partition.distinct == numbered.distinct
+    and adds_up_to(@merges, numbered.ids, @partition.entity_of)
+    and @history.latest() == @partition.entity_of
+    and remembers(@history, @merges, numbered)
 }

@@ -16,13 +16,13 @@ import ./evidence {
 }
 import ./history { History }
 import ./holds { Way }
-import ./input { Candidate, Catalog, Options, Pair, Score }
+import ./input { Candidate, Catalog, Options, Pair, Score, without_floor }
 import ./mirror { follows, is_in, mirrors, whole_support }
 import ./neighbors { Batches, Filing, Neighbors, Shared, filed, ties_with, total_support }
 import ./numbered { Numbered }
 import ./pairs { beats, is_same_pair }
 import ./partition { Partition }
-import ./progress { is_up_to_date }
+import ./progress { Progress }
 import ./rivals
 import ./scoring { Stage }
 
@@ -35,23 +35,22 @@ data Scored { candidate: Size, ties: List<Shared>, score: Score }
 // otherwise a near miss.
 data Doubt { pair: Scored, kept_apart_by: (Size, Size)? }
 
-// This takes the history and the neighbors, so that they're freed before the result is built.
+// This takes the neighbors, so that they're freed before the result is built.
 pub fn gather(
   catalog: Catalog,
   numbered: Numbered,
   options: Options,
-  review_floor: Score?,
-  partition: Partition,
-  take history: History,
+  progress: Progress,
   take neighbors: Neighbors,
-  merges: ProofOnly<List<Merge>>,
 ) -> Review {
-  spec stage = Stage { catalog, options, merges }
-  proved require catalog.is_well_formed() and is_up_to_date(merges, partition, history, numbered)
-  proved require follows(neighbors, numbered, stage) and neighbors.entity_of == partition.entity_of
-  claim doubts.are_the_lists(result.near_misses, result.blocked, review_floor, stage)
+  spec stage = Stage { catalog, options: without_floor(options), merges: progress.merges }
+  proved require catalog.is_well_formed() and progress.is_up_to_date(numbered)
+  proved require follows(neighbors, numbered, stage)
+  proved require neighbors.entity_of == progress.partition.entity_of
+  claim doubts.are_the_lists(result.near_misses, result.blocked, options.review_floor, stage)
 
-  floor = review_floor else return Review {}
+  floor = options.review_floor else return Review {}
+  Progress { partition, history, .. } = progress
   spec end = End { numbered, partition, neighbors }
   found = find_doubts(numbered, floor, options.threshold, partition, neighbors)
   var review = Review {}

@@ -1,62 +1,54 @@
 // Merges the strongest pair, again and again, until none qualifies.
 import ./account { Merge }
-import ./audit { is_finished, is_sound_account, is_strongest, one_more_merge, one_more_sound_merge }
+import ./audit { is_finished, is_sound_account, is_strongest, one_more_sound_merge }
 import ./choice { closes_only_clashes, is_in_step, none_is_overlooked, one_candidate }
 import ./confirmation { merges_join_their_pairs }
-import ./evidence { earlier_merges_are_right, links_meet, remembers, ties_are_true }
-import ./history { History }
+import ./evidence { earlier_merges_are_right, links_meet, ties_are_true }
 import ./identification { identifiers_follow_confirmed, unscored_merges }
 import ./input { Catalog, Options }
 import ./mirror { follows }
 import ./neighbors { Neighbors }
 import ./numbered { Numbered }
-import ./partition { Partition }
-import ./progress { Progress, is_up_to_date }
+import ./progress { Progress }
 import ./scorer { Scorer }
 import ./scoring { Stage }
 
-pub data Outcome {
-  merges: List<Merge>,
-  partition: Partition,
-  history: History,
-  neighbors: Neighbors,
-}
-
+// Returns the final entities' neighbors, which the review needs.
 pub fn run(
   catalog: Catalog,
   numbered: Numbered,
   options: Options,
-  take start: Progress,
-) -> Outcome {
+  edit progress: Progress,
+) -> Neighbors {
   proved require numbered.stands_for(catalog)
     and catalog.is_well_formed()
     and options.is_well_formed()
-  proved require start.merges == unscored_merges(catalog)
-  proved require is_up_to_date(start.merges, start.partition, start.history, numbered)
-  claim is_up_to_date(result.merges, result.partition, result.history, numbered)
-  claim follows(result.neighbors, numbered, Stage { catalog, options, merges: result.merges })
-  claim result.neighbors.entity_of == result.partition.entity_of
-  claim is_sound_account(result.merges, catalog, options)
-  claim is_finished(result.merges, catalog, options)
+  proved require progress.merges == unscored_merges(catalog) and progress.is_up_to_date(numbered)
+  claim progress.is_up_to_date(numbered)
+  claim follows(result, numbered, Stage { catalog, options, merges: progress.merges })
+  claim result.entity_of == progress.partition.entity_of
+  claim is_sound_account(progress.merges, catalog, options)
+  claim is_finished(progress.merges, catalog, options)
 
-  var merges = take start.merges, partition = take start.partition, history = take start.history
-  var scorer = Scorer(numbered, options, partition)
+  var scorer = Scorer(numbered, options, progress.partition)
   proof merges_join_their_pairs(catalog.confirmed)
   proof identifiers_follow_confirmed(catalog, catalog.records.size)
   loop {
-    invariant is_in_step(scorer, partition, numbered, Stage { catalog, options, merges })
+    spec stage = Stage { catalog, options, merges: progress.merges }
+
+    invariant progress.is_up_to_date(numbered)
+    invariant is_in_step(scorer, progress.partition, numbered, stage)
 
     // Every candidate has a pair, and only pairs that can never merge have been given up on.
-    invariant scorer.represents_all() and closes_only_clashes(scorer, partition)
+    invariant scorer.represents_all() and closes_only_clashes(scorer, progress.partition)
 
     // Each merge so far was justified, and was the strongest.
-    invariant is_sound_account(merges, catalog, options)
-    invariant history.latest() == partition.entity_of and remembers(history, merges, numbered)
+    invariant is_sound_account(progress.merges, catalog, options)
 
     // Each pass merges two entities, gives up on a pair or lowers its running score.
-    decreases (partition.count_entities(), scorer.pairs.queue.backlog())
+    decreases (progress.partition.count_entities(), scorer.pairs.queue.backlog())
 
-    spec stage = Stage { catalog, options, merges }
+    partition = progress.partition
     spec scored = scorer
     proof none_is_overlooked(scorer, partition, numbered, stage)
     (candidate, score) = scorer.pop_strongest() else break
@@ -78,30 +70,23 @@ pub fn run(
       }
     }
 
-    proof links_meet(scorer.neighbors, history, left, right, ties)
+    proof links_meet(scorer.neighbors, progress.history, left, right, ties)
     merge = Merge {
-      index: merges.size,
+      index: progress.merges.size,
       candidate: catalog.candidates[candidate],
-      evidence: evidence.from_ties(ties, catalog, numbered, history),
+      evidence: evidence.from_ties(ties, catalog, numbered, progress.history),
       score,
     }
 
     proof one_candidate(scored, partition, numbered, stage, candidate)
     proof ties_are_true(scorer.neighbors, stage, merge.candidate, left, right, ties, merge.evidence)
-    proof earlier_merges_are_right(history, numbered, stage, ties, merge.evidence)
+    proof earlier_merges_are_right(progress.history, numbered, stage, ties, merge.evidence)
     prove is_strongest(merge.candidate, stage)
 
-    spec before = partition.entity_of
-    spec made = merge
-    partition.join(kept, absorbed)
-    history.add(kept, absorbed, merges.size, partition.entity_of)
-    merges.push(merge)
-    scorer.absorb(kept, absorbed, partition)
-    proof one_more_merge(
-      stage.merges, made, numbered.ids, before, partition.entity_of, kept, absorbed,
-    )
-    proof one_more_sound_merge(stage.merges, made, catalog, options)
+    proof one_more_sound_merge(stage.merges, merge, catalog, options)
+    progress.add(merge, kept, absorbed, numbered)
+    scorer.absorb(kept, absorbed, progress.partition)
   }
 
-  Outcome { merges, partition, history, neighbors: scorer.neighbors }
+  scorer.neighbors
 }
