@@ -267,10 +267,8 @@ blank and that both its records really have, and no other merge names one.
   lead to one neighbor. It needn't have those that only changed a count, even if they decided a
   merge.
 
-The claims are on the functions in reconcile.stet. core/scoring.stet defines a score for them,
-core/audit.stet a sound account, core/confirmation.stet the confirmed merges,
-core/identification.stet the identifiers' merges, core/doubts.stet the review, and
-core/explanation.stet an explanation. The proofs take Stet's own libraries as given. None of these
+The claims are on the functions in reconcile.stet, and the files in core/ that end in `_rules` define
+their terms. The proofs take Stet's own libraries as given. None of these
 rules relies on a check at run time. `stet add` still reports some loops that may not end, because
 it doesn't read the claims that rule those out.
 

@@ -8,20 +8,20 @@ must terminate
 must be proved
 
 import ./core/account
-import ./core/audit
-import ./core/chain { Forest }
-import ./core/confirmation
+import ./core/account_rules
 import ./core/confirmed
-import ./core/doubts
+import ./core/confirmed_rules
 import ./core/entities
-import ./core/explanation
-import ./core/harm
+import ./core/explain { Forest }
+import ./core/explain_rules
+import ./core/harm_rules
 import ./core/identifiers
 import ./core/input
 import ./core/numbered { Numbered }
 import ./core/progress { Progress }
 import ./core/review { Review }
-import ./core/scoring { Stage }
+import ./core/review_rules
+import ./core/score_rules { Stage }
 import ./core/search
 
 pub type Score = input.Score
@@ -58,7 +58,7 @@ pub type Resolution {
   claim @entity_by_record.size == @ids.size and @forest.roots.size == @ids.size
   // `explain` finds a path between any two records of one entity, and for all that it rests on.
   claim @forest.can_trace(@ids, @merges) and @forest.is_made_of(@ids, @merges)
-  claim explanation.builds_up(@merges)
+  claim explain_rules.builds_up(@merges)
   claim every a in 0..@ids.size {
     every b in 0..@ids.size {
       if @entity_by_record[a] == @entity_by_record[b] { @forest.roots[a] == @forest.roots[b] }
@@ -75,9 +75,11 @@ pub fn resolve(catalog: Catalog, options: Options = Options {}) -> Resolution fa
   claim succeeds
     == (catalog.is_well_formed()
       and options.is_well_formed()
-      and confirmation.refuses_none(catalog))
+      and confirmed_rules.refuses_none(catalog))
   claim if fails InputError(error) {
-    catalog.has_fault(error) or options.has_fault(error) or confirmation.has_fault(catalog, error)
+    catalog.has_fault(error)
+      or options.has_fault(error)
+      or confirmed_rules.has_fault(catalog, error)
   }
 
   claim if succeeds { result.partitions(catalog.records) }
@@ -88,15 +90,24 @@ pub fn resolve(catalog: Catalog, options: Options = Options {}) -> Resolution fa
   claim if succeeds { result.keeps_links(catalog.links) }
   claim if succeeds { entities.are_combined(result.links) }
   claim if succeeds { result.follows_from_merges(catalog.records) }
-  claim if succeeds { audit.is_sound_account(result.merges, catalog, rules) }
-  claim if succeeds { audit.is_finished(result.merges, catalog, rules) }
-  claim if succeeds { harm.misses_no_sure_pair(result.merges, catalog, rules) }
-  claim if succeeds { harm.misses_no_identifier(result.merges, catalog, rules) }
-  claim if succeeds { harm.invents_no_identifier(result.merges, catalog) }
-  claim if succeeds { harm.discounts_crowds(result.merges, catalog, rules) }
-  claim if succeeds { harm.needs_overlap(result.merges, catalog, rules) }
   claim if succeeds {
-    doubts.are_the_lists(result.near_misses, result.blocked, options.review_floor, Stage {
+    account_rules.is_sound_account(result.merges, catalog, rules)
+  }
+
+  claim if succeeds { account_rules.is_finished(result.merges, catalog, rules) }
+  claim if succeeds {
+    harm_rules.misses_no_sure_pair(result.merges, catalog, rules)
+  }
+
+  claim if succeeds {
+    harm_rules.misses_no_identifier(result.merges, catalog, rules)
+  }
+
+  claim if succeeds { harm_rules.invents_no_identifier(result.merges, catalog) }
+  claim if succeeds { harm_rules.discounts_crowds(result.merges, catalog, rules) }
+  claim if succeeds { harm_rules.needs_overlap(result.merges, catalog, rules) }
+  claim if succeeds {
+    review_rules.are_the_lists(result.near_misses, result.blocked, options.review_floor, Stage {
       catalog,
       options: rules,
       merges: result.merges,
@@ -112,16 +123,16 @@ pub fn resolve(catalog: Catalog, options: Options = Options {}) -> Resolution fa
   Review { near_misses, blocked } = review.gather(catalog, numbered, options, progress, neighbors)
 
   Progress { merges, partition, .. } = take progress
-  proof harm.confirmed_pairs_are_joined(merges, catalog, rules)
-  proof harm.identifiers_are_kept(merges, catalog, rules)
-  proof harm.no_sure_pair_is_missed(merges, catalog, rules)
-  proof harm.crowds_are_discounted(merges, catalog, rules)
-  proof harm.overlap_is_needed(merges, catalog, rules)
+  proof harm_rules.confirmed_pairs_are_joined(merges, catalog, rules)
+  proof harm_rules.identifiers_are_kept(merges, catalog, rules)
+  proof harm_rules.no_sure_pair_is_missed(merges, catalog, rules)
+  proof harm_rules.crowds_are_discounted(merges, catalog, rules)
+  proof harm_rules.overlap_is_needed(merges, catalog, rules)
   entity_by_record = entities.renumber(partition.entity_of)
   forest = Forest(numbered.ids, merges)
-  proof explanation.sound_account_builds_up(merges, catalog, rules)
-  proof chain.account_is_traceable(forest, numbered.ids, merges, catalog, rules)
-  proof chain.joined_records_share_a_root(forest, numbered.ids, merges)
+  proof explain_rules.sound_account_builds_up(merges, catalog, rules)
+  proof explain.account_is_traceable(forest, numbered.ids, merges, catalog, rules)
+  proof explain.joined_records_share_a_root(forest, numbered.ids, merges)
   prove every a in 0..numbered.ids.size {
     every b in 0..numbered.ids.size {
       if entity_by_record[a] == entity_by_record[b] { forest.roots[a] == forest.roots[b] }
@@ -156,7 +167,7 @@ pub fn Resolution.explain(self, left: Str, right: Str) -> List<Merge>? {
   claim terminates
   claim (result is not none)
     == (@entity_of(left) is not none and @entity_of(left) == @entity_of(right))
-  claim if result is some(merges) { explanation.explains(merges, @merges, left, right) }
+  claim if result is some(merges) { explain_rules.explains(merges, @merges, left, right) }
 
   if try @entity_of(left) != try @entity_of(right) { return none }
 

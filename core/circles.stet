@@ -9,7 +9,7 @@ import ./input { Score }
 import ./numbered { LinkByEntity }
 import ./pairs { Pairs, is_same_pair }
 import ./shifts { Shift, are_in_range, total_gain }
-import ./sums { matched_sums }
+import ./sum_proofs { matched_sums }
 
 // What a neighbor adds to a pair's score, if `shared_by` entities are linked to it in the same way.
 // Rounding down also saves work: the answer seldom changes for a common neighbor, unless its count

@@ -1,11 +1,11 @@
 // Joins the pairs that a caller has confirmed. That's done before anything is scored, so no order
 // of theirs can make the search score a pair again and again.
 import ./account { Merge }
-import ./choice { same_clashes, same_rivals }
-import ./confirmation { has_fault, is_refused, merges_of, refuses_none, stage_before }
+import ./confirmed_rules { has_fault, is_refused, merges_of, refuses_none, stage_before }
 import ./input { Candidate, Catalog, InputError, Pair }
 import ./numbered { Numbered }
 import ./progress { Progress }
+import ./search_proofs { same_clashes, same_rivals }
 
 pub fn join_all(catalog: Catalog, numbered: Numbered, edit progress: Progress) {
   proved require numbered.stands_for(catalog)

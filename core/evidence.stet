@@ -1,12 +1,14 @@
 // Turns the ties that two entities share into evidence that a caller can read.
 import ./account { Direction, Evidence, Merge }
-import ./audit { adds_up_to, is_true_evidence, is_true_item, names_earlier_merge }
+import ./account_rules { adds_up_to, is_true_evidence, is_true_item, names_earlier_merge }
 import ./history { History }
 import ./input { Candidate, Catalog }
-import ./mirror { counted_link, is_in, mirrors, one_end, same_tie, same_verdict, weighed_circle }
 import ./neighbors { Arm, Neighbors, Shared, makes, reversed }
+import ./neighbors_proofs {
+  counted_link, is_in, mirrors, one_end, same_tie, same_verdict, weighed_circle,
+}
 import ./numbered { Numbered }
-import ./scoring { Stage }
+import ./score_rules { Stage }
 
 pub fn from_ties(
   ties: [Shared],

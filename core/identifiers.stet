@@ -1,17 +1,17 @@
 // Joins the records that have the same identifier. Like the confirmed pairs, that's done before
 // anything is scored.
 import ./account { Merge }
-import ./audit { adds_up_to }
-import ./choice { same_clashes }
-import ./confirmation { merges_of }
+import ./account_rules { adds_up_to }
+import ./confirmed_rules { merges_of }
 import ./holders { Holders, is_placed, share_a_list }
-import ./identification {
+import ./identifiers_rules {
   merges_through, none_is_left_over, partner_of, should_join, stage_before, unscored_merges,
 }
 import ./input { Candidate, Catalog, Record }
 import ./numbered { Numbered }
 import ./partition { Partition }
 import ./progress { Progress, keeps_together }
+import ./search_proofs { same_clashes }
 
 // Joins each record to the first one with its identifier that it's allowed to join.
 pub fn join_all(catalog: Catalog, numbered: Numbered, edit progress: Progress) {

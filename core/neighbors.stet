@@ -11,7 +11,7 @@ import ./holds { Way }
 import ./input { Score }
 import ./numbered { Candidate, CandidateByEntity, Link, LinkByEntity }
 import ./pairs { Pairs, beats, is_same_pair }
-import ./sums { matched_sums }
+import ./sum_proofs { matched_sums }
 
 // A link, as seen from one of its ends.
 pub data Arm { link: Size, direction: Direction }

@@ -1,7 +1,7 @@
 // Keeps the state of the merging, which the confirmed pairs, the identifiers and the search each
 // add to in turn.
 import ./account { Merge }
-import ./audit { adds_up_to, one_more_merge }
+import ./account_rules { adds_up_to, one_more_merge }
 import ./evidence { remembers }
 import ./history { History }
 import ./neighbors { is_joined }

@@ -4,27 +4,27 @@
 part review_proofs
 
 import ./account { BlockedPair, Evidence, Merge, NearMiss }
-import ./audit { has_true_score }
-import ./choice { same_clashes, same_rivals }
+import ./account_rules { has_true_score }
 import ./circles { Tie }
-import ./doubts {
-  are_the_blocked, are_the_near_misses, belongs, have_same_entities, is_best, is_open, lists_just,
-  outranks, position,
-}
 import ./evidence {
   describes, earlier_merges_are_right, has_joining_merge, links_meet, remembers, ties_are_true,
 }
 import ./history { History }
 import ./holds { Way }
 import ./input { Candidate, Catalog, Options, Pair, Score, without_floor }
-import ./mirror { follows, is_in, mirrors, whole_support }
 import ./neighbors { Batches, Filing, Neighbors, Shared, filed, ties_with, total_support }
+import ./neighbors_proofs { follows, is_in, mirrors, whole_support }
 import ./numbered { Numbered }
 import ./pairs { beats, is_same_pair }
 import ./partition { Partition }
 import ./progress { Progress }
+import ./review_rules {
+  are_the_blocked, are_the_near_misses, belongs, have_same_entities, is_best, is_open, lists_just,
+  outranks, position,
+}
 import ./rivals
-import ./scoring { Stage }
+import ./score_rules { Stage }
+import ./search_proofs { same_clashes, same_rivals }
 
 pub data Review { near_misses: List<NearMiss> = [], blocked: List<BlockedPair> = [] }
 
@@ -47,7 +47,7 @@ pub fn gather(
   proved require catalog.is_well_formed() and progress.is_up_to_date(numbered)
   proved require follows(neighbors, numbered, stage)
   proved require neighbors.entity_of == progress.partition.entity_of
-  claim doubts.are_the_lists(result.near_misses, result.blocked, options.review_floor, stage)
+  claim review_rules.are_the_lists(result.near_misses, result.blocked, options.review_floor, stage)
 
   floor = options.review_floor else return Review {}
   Progress { partition, history, .. } = progress

@@ -1,4 +1,4 @@
-// Proves that what the review finds in numbers is what doubts.stet asks for.
+// Proves that what the review finds in numbers is what review_rules.stet asks for.
 
 part of review
 

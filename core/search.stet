@@ -1,17 +1,17 @@
 // Merges the strongest pair, again and again, until none qualifies.
 import ./account { Merge }
-import ./audit { is_finished, is_sound_account, is_strongest, one_more_sound_merge }
-import ./choice { closes_only_clashes, is_in_step, none_is_overlooked, one_candidate }
-import ./confirmation { merges_join_their_pairs }
+import ./account_rules { is_finished, is_sound_account, is_strongest, one_more_sound_merge }
+import ./confirmed_rules { merges_join_their_pairs }
 import ./evidence { earlier_merges_are_right, links_meet, ties_are_true }
-import ./identification { identifiers_follow_confirmed, unscored_merges }
+import ./identifiers_rules { identifiers_follow_confirmed, unscored_merges }
 import ./input { Catalog, Options }
-import ./mirror { follows }
 import ./neighbors { Neighbors }
+import ./neighbors_proofs { follows }
 import ./numbered { Numbered }
 import ./progress { Progress }
+import ./score_rules { Stage }
 import ./scorer { Scorer }
-import ./scoring { Stage }
+import ./search_proofs { closes_only_clashes, is_in_step, none_is_overlooked, one_candidate }
 
 // Returns the final entities' neighbors, which the review needs.
 pub fn run(

@@ -4,7 +4,7 @@ import ./holds { Holds, Side, Way }
 import ./input { Score }
 import ./numbered { CandidateByEntity, LinkByEntity }
 import ./queue { max_support }
-import ./sums { matched_sums }
+import ./sum_proofs { matched_sums }
 
 // A change in what a neighbor adds to each pair of the entities that are linked to it in one way.
 pub data Shift { members: LinkByEntity, way: Way, change: Score }

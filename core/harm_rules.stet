@@ -1,12 +1,12 @@
-// Things that a user would never want, whatever the formula for a score is. They're worded
-// without it, so a slip in scoring.stet that the search shared would still break one of them.
+// Things that a user would never want, whatever the formula for a score is. They're worded without
+// it, so a slip in score_rules.stet that the search shared would still break one of them.
 import ./account { Direction, Evidence, Merge, joining_is_an_equivalence, joins }
-import ./audit { is_finished, is_sound_account, is_true_item }
-import ./confirmation { merges_join_their_pairs, merges_of }
-import ./explanation { more_merges_join_more }
-import ./identification { identifiers_follow_confirmed, none_is_left_over, unscored_merges }
+import ./account_rules { is_finished, is_sound_account, is_true_item }
+import ./confirmed_rules { merges_join_their_pairs, merges_of }
+import ./explain_rules { more_merges_join_more }
+import ./identifiers_rules { identifiers_follow_confirmed, none_is_left_over, unscored_merges }
 import ./input { Candidate, Catalog, Link, Options }
-import ./scoring { Stage, far, near }
+import ./score_rules { Stage, far, near }
 
 // Links never hold a pair back. One that meets the threshold by its starting score ends up
 // together, unless that would join different kinds or distinct records.

@@ -1,8 +1,8 @@
 // Says what makes an explanation complete. None of this runs.
 import ./account { Evidence, Merge, joining_is_an_equivalence, joins }
-import ./audit { is_sound_account, is_true_item }
+import ./account_rules { is_sound_account, is_true_item }
 import ./input { Catalog, Options }
-import ./scoring { Stage, far, near }
+import ./score_rules { Stage, far, near }
 
 // The chain is part of the account, joins the two records, and needs no other merge to make the
 // links in its evidence meet.

@@ -1,8 +1,8 @@
 // Says what belongs in the lists of near misses and blocked pairs. None of this runs.
 import ./account { BlockedPair, NearMiss }
-import ./audit { has_true_score }
+import ./account_rules { has_true_score }
 import ./input { Candidate, Score }
-import ./scoring { Stage }
+import ./score_rules { Stage }
 
 pub spec fn are_the_lists(
   near_misses: [NearMiss],

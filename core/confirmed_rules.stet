@@ -1,7 +1,7 @@
 // Says what the confirmed pairs amount to, and when they're refused. None of this runs.
 import ./account { Merge, joining_is_an_equivalence, joins }
 import ./input { Candidate, Catalog, InputError, Options, Pair }
-import ./scoring { Stage }
+import ./score_rules { Stage }
 
 // There's a merge for each pair, in order, unless the ones before it have joined it already.
 pub spec fn merges_of(pairs: [Pair]) -> [Merge] {

@@ -1,8 +1,8 @@
 // Says what the records' identifiers amount to. None of this runs.
 import ./account { Merge, joining_is_an_equivalence, joins }
-import ./confirmation { merges_join_their_pairs, merges_of }
+import ./confirmed_rules { merges_join_their_pairs, merges_of }
 import ./input { Candidate, Catalog, Options, Record, has_unique_ids }
-import ./scoring { Stage }
+import ./score_rules { Stage }
 
 pub spec fn share_identifier(a: Record, b: Record) -> Bool {
   a.identifier is some(identifier) and not identifier.is_blank() and b.identifier == identifier

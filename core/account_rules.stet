@@ -1,9 +1,9 @@
 // Says what makes an account sound. None of this runs.
 import ./account { Evidence, Merge, joins }
-import ./confirmation { merges_of }
-import ./identification { names_true_identifier, unscored_merges }
+import ./confirmed_rules { merges_of }
+import ./identifiers_rules { names_true_identifier, unscored_merges }
 import ./input { Candidate, Catalog, Options, Pair, Score }
-import ./scoring { Stage, far, near }
+import ./score_rules { Stage, far, near }
 
 // The confirmed merges come first, and then those that identifiers made. Each other one is
 // justified by the catalog and the merges before it, and was the strongest one then.

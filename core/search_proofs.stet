@@ -1,12 +1,13 @@
-// Proves that what the scorer and the partition say about each candidate is what scoring.stet does.
-import ./audit { adds_up_to }
+// Proves that what the scorer and the partition say about each candidate is what score_rules.stet
+// does.
+import ./account_rules { adds_up_to }
 import ./circles { holds_fall_short }
 import ./input { Pair }
-import ./mirror { following_mirrors, follows, is_in, mirrors, whole_support }
+import ./neighbors_proofs { following_mirrors, follows, is_in, mirrors, whole_support }
 import ./numbered { Numbered }
 import ./partition { Partition }
+import ./score_rules { Stage }
 import ./scorer { Scorer }
-import ./scoring { Stage }
 
 // What the search keeps true between merges.
 pub spec fn is_in_step(

@@ -1,13 +1,13 @@
-// Proves that the circles, which the search keeps in numbers, say what scoring.stet does.
+// Proves that the circles, which the search keeps in numbers, say what score_rules.stet does.
 import ./account { Direction }
-import ./audit { adds_up_to }
+import ./account_rules { adds_up_to }
 import ./circles { Circle, Tie, is_joint, tie_to }
 import ./holds { Side }
 import ./input { Candidate }
 import ./neighbors { Arm, Neighbors, is_between_entities, makes, owner, reversed, tie_made }
 import ./numbered { Numbered }
-import ./scoring { Stage, near }
-import ./sums { matched_sums }
+import ./score_rules { Stage, near }
+import ./sum_proofs { matched_sums }
 
 // The neighbors' links are the catalog's, and their entities are what the merges add up to.
 pub spec fn mirrors(neighbors: Neighbors, stage: Stage) -> Bool {

@@ -3,11 +3,11 @@
 // Each merge's candidate connects two records that weren't yet connected, so the candidates form a
 // tree over each entity, and there's exactly one path of merges between any two of its records.
 import ./account { Evidence, Merge, joins }
-import ./audit { adds_up_to, is_sound_account, is_true_item, one_more_merge }
-import ./explanation { builds_up, closed_chain_explains, explains, more_merges_join_more }
+import ./account_rules { adds_up_to, is_sound_account, is_true_item, one_more_merge }
+import ./explain_rules { builds_up, closed_chain_explains, explains, more_merges_join_more }
 import ./input { Catalog, Options }
 import ./pairs { is_same_pair }
-import ./scoring { Stage, far, near }
+import ./score_rules { Stage, far, near }
 
 // A merge, and the record that it leads to.
 data Edge { merge: Size, record: Size }
