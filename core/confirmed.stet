@@ -5,7 +5,7 @@ import ./confirmed_rules { has_fault, is_refused, merges_of, refuses_none, stage
 import ./input { Candidate, Catalog, InputError, Pair }
 import ./numbered { Numbered }
 import ./progress { Progress }
-import ./search_proofs { same_clashes, same_rivals }
+import ./search_proofs { same_blockers, same_clashes }
 
 pub fn join_all(catalog: Catalog, numbered: Numbered, edit progress: Progress) {
   proved require numbered.stands_for(catalog)
@@ -34,7 +34,7 @@ pub fn join_all(catalog: Catalog, numbered: Numbered, edit progress: Progress) {
     }
 
     if partition.kept_apart_by(left, right) is some((a, b)) {
-      proof same_rivals(partition, numbered, stage, pair, a, b)
+      proof same_blockers(partition, numbered, stage, pair, a, b)
       records = Pair { left: catalog.records[a].id, right: catalog.records[b].id }
       fail InputError.joins_distinct(pair, records)
     }

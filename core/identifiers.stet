@@ -2,8 +2,8 @@
 // anything is scored.
 import ./account { Merge }
 import ./account_rules { adds_up_to }
+import ./anchors { Anchors, is_placed, share_a_list }
 import ./confirmed_rules { merges_of }
-import ./holders { Holders, is_placed, share_a_list }
 import ./identifiers_rules {
   merges_through, none_is_left_over, partner_of, should_join, stage_before, unscored_merges,
 }
@@ -20,17 +20,17 @@ pub fn join_all(catalog: Catalog, numbered: Numbered, edit progress: Progress) {
   proved require progress.is_up_to_date(numbered)
   claim progress.merges == unscored_merges(catalog) and progress.is_up_to_date(numbered)
 
-  var holders_of = Map<(Str, Size), Holders>()
+  var anchors_of = Map<(Str, Size), Anchors>()
   for at, record in catalog.records {
     invariant progress.merges == merges_through(catalog, at)
     invariant progress.is_up_to_date(numbered)
-    invariant every key, holders in holders_of {
-      stand_for(holders, key, at, catalog.records, progress.partition)
+    invariant every key, anchors in anchors_of {
+      stand_for(anchors, key, at, catalog.records, progress.partition)
     }
 
     invariant every earlier in 0..at {
       if catalog.records[earlier].identifier is some(identifier) and not identifier.is_blank() {
-        holders_of.has((identifier, numbered.kinds[earlier]))
+        anchors_of.has((identifier, numbered.kinds[earlier]))
       }
     }
 
@@ -38,12 +38,12 @@ pub fn join_all(catalog: Catalog, numbered: Numbered, edit progress: Progress) {
     if identifier.is_blank() { continue }
 
     key: (Str, Size) = (identifier, numbered.kinds[at])
-    edit holders = holders_of.get_or_insert(key, Holders())
-    spec before = holders
+    edit anchors = anchors_of.get_or_insert(key, Anchors())
+    spec before = anchors
     spec partition = progress.partition
     prove stand_for(before, key, at, catalog.records, partition)
-    found = holders.place(at, progress.partition)
-    proof partner_is_found(catalog, numbered, partition, key, at, found, before, holders)
+    found = anchors.place(at, progress.partition)
+    proof partner_is_found(catalog, numbered, partition, key, at, found, before, anchors)
     first = found else continue
     merge = Merge {
       index: progress.merges.size,
@@ -54,7 +54,7 @@ pub fn join_all(catalog: Catalog, numbered: Numbered, edit progress: Progress) {
     }
 
     progress.add_unscored(merge, first, at, numbered)
-    prove every other, kept in holders_of {
+    prove every other, kept in anchors_of {
       stand_for(kept, other, at + 1, catalog.records, progress.partition)
     } by {
       still_stand_for(kept, other, at, catalog.records, partition, progress.partition)
@@ -62,26 +62,26 @@ pub fn join_all(catalog: Catalog, numbered: Numbered, edit progress: Progress) {
   }
 }
 
-// The holders are in order, and are among the first so many records that have this identifier and
-// kind. Each of those is together with a holder that's no later.
+// The anchors are in order, and are among the first so many records that have this identifier and
+// kind. Each of those is together with an anchor that's no later.
 spec fn stand_for(
-  holders: Holders,
+  anchors: Anchors,
   key: (Str, Size),
   count: Int,
   records: [Record],
   partition: Partition,
 ) -> Bool {
-  holders.fits(partition)
-    and (every holder in holders.records {
-      holder < count and has_key(holder, key, records, partition)
+  anchors.fits(partition)
+    and (every anchor in anchors.records {
+      anchor < count and has_key(anchor, key, records, partition)
     })
-    and (every b in 0..holders.records.size {
-      every a in 0..b { holders.records[a] < holders.records[b] }
+    and (every b in 0..anchors.records.size {
+      every a in 0..b { anchors.records[a] < anchors.records[b] }
     })
     and every at in 0..count {
       if has_key(at, key, records, partition) {
-        any holder in holders.records {
-          holder <= at and partition.entity_of.get(holder) == partition.entity_of.get(at)
+        any anchor in anchors.records {
+          anchor <= at and partition.entity_of.get(anchor) == partition.entity_of.get(at)
         }
       }
     }
@@ -94,7 +94,7 @@ spec fn has_key(at: Int, key: (Str, Size), records: [Record], partition: Partiti
     and partition.kinds.get(at) == key.1
 }
 
-// The holders are enough to find a record's partner among all the records before it.
+// The anchors are enough to find a record's partner among all the records before it.
 proof fn partner_is_found(
   catalog: Catalog,
   numbered: Numbered,
@@ -102,8 +102,8 @@ proof fn partner_is_found(
   key: (Str, Size),
   at: Size,
   found: Size?,
-  before: Holders,
-  after: Holders,
+  before: Anchors,
+  after: Anchors,
 ) {
   spec records = catalog.records
   spec stage = stage_before(catalog, at)
@@ -130,7 +130,7 @@ proof fn partner_is_found(
   if found is some(first) {
     prove every a in 0..first { not is_open(a, at, key, records, partition) }
   } else {
-    // A record that's together with a holder has no partner, since that holder has none left.
+    // A record that's together with an anchor has no partner, since that anchor has none left.
     none_is_left_over(catalog, at)
     prove every a in 0..at { not is_open(a, at, key, records, partition) }
   }
@@ -150,17 +150,17 @@ spec fn is_open(
 }
 
 proof fn still_stand_for(
-  holders: Holders,
+  anchors: Anchors,
   key: (Str, Size),
   at: Size,
   records: [Record],
   before: Partition,
   after: Partition,
 ) {
-  require stand_for(holders, key, at, records, before), keeps_together(before, after)
+  require stand_for(anchors, key, at, records, before), keeps_together(before, after)
   require if has_key(at, key, records, before) {
-    any holder in holders.records { after.entity_of.get(holder) == after.entity_of.get(at) }
+    any anchor in anchors.records { after.entity_of.get(anchor) == after.entity_of.get(at) }
   }
 
-  claim stand_for(holders, key, at + 1, records, after)
+  claim stand_for(anchors, key, at + 1, records, after)
 }

@@ -12,22 +12,22 @@ pub type Partition {
   // The records of each entity. One that was absorbed has none.
   members: List<List<Size>>,
   // For each entity, the lists of distinct records that it has a record from, and that record.
-  marks: List<RecordByList>,
+  listings: List<RecordByList>,
 }
   claim @entity_of.size == @kinds.size and @members.size == @kinds.size
-  claim @marks.size == @kinds.size
+  claim @listings.size == @kinds.size
   claim every record, entity in @entity_of { entity < @kinds.size and @members[entity].has(record) }
   claim every entity, records in @members {
     every record in records { record < @kinds.size and @entity_of[record] == entity }
   }
-  claim every mark, group in @distinct {
+  claim every list, group in @distinct {
     every record in group {
-      record < @kinds.size and @marks[@entity_of[record]].has(mark)
+      record < @kinds.size and @listings[@entity_of[record]].has(list)
     }
   }
-  claim every entity, marks in @marks {
-    every mark, record in marks {
-      mark < @distinct.size and @distinct[mark].has(record) and @entity_of.get(record) == entity
+  claim every entity, listings in @listings {
+    every list, record in listings {
+      list < @distinct.size and @distinct[list].has(record) and @entity_of.get(record) == entity
     }
   }
   // Records of different kinds are never together.
@@ -48,19 +48,19 @@ pub fn Partition.new(kinds: [Size], distinct: [List<Size>]) -> Partition {
   claim result.kinds == kinds and result.distinct == distinct
   claim every record, entity in result.entity_of { entity == record }
 
-  var marks = List.filled(kinds.size, RecordByList())
-  for mark, group in distinct {
-    invariant every done in 0..mark {
-      every record in distinct[done] { marks[record].has(done) }
+  var listings = List.filled(kinds.size, RecordByList())
+  for list, group in distinct {
+    invariant every done in 0..list {
+      every record in distinct[done] { listings[record].has(done) }
     }
 
-    invariant every record, own in marks {
-      every other, marked in own {
-        marked == record and other < distinct.size and distinct[other].has(record)
+    invariant every record, own in listings {
+      every other, listed in own {
+        listed == record and other < distinct.size and distinct[other].has(record)
       }
     }
 
-    for record in group { marks[record][mark] = record }
+    for record in group { listings[record][list] = record }
   }
 
   Partition {
@@ -68,7 +68,7 @@ pub fn Partition.new(kinds: [Size], distinct: [List<Size>]) -> Partition {
     distinct: proof_only(distinct),
     entity_of: List.filled_by(kinds.size, record => record),
     members: List.filled_by(kinds.size, record => [record]),
-    marks,
+    listings,
   }
 }
 
@@ -79,7 +79,7 @@ pub fn Partition.can_join(self, kept: Size, absorbed: Size) -> Bool {
 
   kept != absorbed
     and @kinds[kept] == @kinds[absorbed]
-    and not @marks[absorbed].any((mark, _) => @marks[kept].has(mark))
+    and not @listings[absorbed].any((list, _) => @listings[kept].has(list))
 }
 
 // Moves the records of one entity into another.
@@ -102,16 +102,16 @@ pub fn Partition.join(edit self, kept: Size, absorbed: Size) {
   for record in moved { @entity_of[record] = kept }
   @members[kept].extend(moved)
 
-  marks = replace(edit @marks[absorbed], Map())
-  add_marks(edit @marks[kept], marks)
+  listings = replace(edit @listings[absorbed], Map())
+  add_listings(edit @listings[kept], listings)
 }
 
-fn add_marks(edit marks: RecordByList, added: RecordByList) {
-  claim every mark: Size {
-    marks.get(mark) == if added.has(mark) { added.get(mark) } else { (old marks).get(mark) }
+fn add_listings(edit listings: RecordByList, added: RecordByList) {
+  claim every list: Size {
+    listings.get(list) == if added.has(list) { added.get(list) } else { (old listings).get(list) }
   }
 
-  for mark, record in added { marks[mark] = record }
+  for list, record in added { listings[list] = record }
 }
 
 // Returns a record of each entity, from the earliest distinct list that has both. One entity can be
@@ -123,12 +123,12 @@ pub fn Partition.kept_apart_by(self, left: Size, right: Size) -> (Size, Size)? {
     none => every group in @distinct { not @spans(group, left, right) }
   }
 
-  ours = @marks[left]
-  theirs = @marks[right]
+  ours = @listings[left]
+  theirs = @listings[right]
   fewer = if ours.size <= theirs.size { ours } else { theirs }
-  both = fewer.keys().filter(mark => ours.has(mark) and theirs.has(mark))
-  prove every mark, group in @distinct {
-    if @spans(group, left, right) { both.has(mark) }
+  both = fewer.keys().filter(list => ours.has(list) and theirs.has(list))
+  prove every list, group in @distinct {
+    if @spans(group, left, right) { both.has(list) }
   }
 
   earliest = try both.min()
@@ -138,34 +138,34 @@ pub fn Partition.kept_apart_by(self, left: Size, right: Size) -> (Size, Size)? {
 
 // Returns any distinct list that has a record of both entities. Unlike `kept_apart_by`, this stops
 // at the first that it finds.
-pub fn Partition.shared_mark(self, a: Size, b: Size) -> Size? {
+pub fn Partition.shared_list(self, a: Size, b: Size) -> Size? {
   proved require a < @kinds.size and b < @kinds.size
   claim match result {
-    some(mark) => @is_listed(a, mark) and @is_listed(b, mark)
+    some(list) => @is_listed(a, list) and @is_listed(b, list)
     none => every group in @distinct { not @spans(group, a, b) }
   }
 
-  (fewer, more) = if @marks[a].size <= @marks[b].size { (a, b) } else { (b, a) }
-  for mark, _ in @marks[fewer] {
-    if @has_mark(more, mark) { return mark }
+  (fewer, more) = if @listings[a].size <= @listings[b].size { (a, b) } else { (b, a) }
+  for list, _ in @listings[fewer] {
+    if @is_in_list(more, list) { return list }
   }
 
   none
 }
 
 // Whether this distinct list has a record of the entity.
-pub fn Partition.has_mark(self, entity: Size, mark: Size) -> Bool {
+pub fn Partition.is_in_list(self, entity: Size, list: Size) -> Bool {
   proved require entity < @kinds.size
-  claim result == @is_listed(entity, mark)
+  claim result == @is_listed(entity, list)
 
-  @marks[entity].has(mark)
+  @listings[entity].has(list)
 }
 
 // How much work it is to absorb this entity.
 pub fn Partition.bulk(self, entity: Size) -> Int {
   proved require entity < @kinds.size
 
-  @members[entity].size + @marks[entity].size
+  @members[entity].size + @listings[entity].size
 }
 
 // Whether two entities are of different kinds, or have records that were declared distinct.
@@ -181,8 +181,8 @@ pub spec fn Partition.spans(self, group: [Size], a: Size, b: Size) -> Bool {
   has_both(a, b, group, @entity_of)
 }
 
-pub spec fn Partition.is_listed(self, entity: Size, mark: Size) -> Bool {
-  mark < @distinct.size and has_one_of(entity, @distinct[mark], @entity_of)
+pub spec fn Partition.is_listed(self, entity: Size, list: Size) -> Bool {
+  list < @distinct.size and has_one_of(entity, @distinct[list], @entity_of)
 }
 
 pub spec fn Partition.count_entities(self) -> Int { @members.count(records => records.size > 0) }
@@ -197,10 +197,10 @@ pub spec fn keep_apart(
   distinct: [List<Size>],
   entity_of: [Size],
 ) -> Bool {
-  entity_of.get(a) == left and entity_of.get(b) == right and any mark, group in distinct {
+  entity_of.get(a) == left and entity_of.get(b) == right and any list, group in distinct {
     group.has(a)
       and group.has(b)
-      and every earlier in 0..mark { not has_both(left, right, distinct[earlier], entity_of) }
+      and every earlier in 0..list { not has_both(left, right, distinct[earlier], entity_of) }
   }
 }
 

@@ -5,6 +5,7 @@ part review_proofs
 
 import ./account { BlockedPair, Evidence, Merge, NearMiss }
 import ./account_rules { has_true_score }
+import ./blockers
 import ./circles { Tie }
 import ./evidence {
   describes, earlier_merges_are_right, has_joining_merge, links_meet, remembers, ties_are_true,
@@ -22,9 +23,8 @@ import ./review_rules {
   are_the_blocked, are_the_near_misses, belongs, have_same_entities, is_best, is_open, lists_just,
   outranks, position,
 }
-import ./rivals
 import ./score_rules { Stage }
-import ./search_proofs { same_clashes, same_rivals }
+import ./search_proofs { same_blockers, same_clashes }
 
 pub data Review { near_misses: List<NearMiss> = [], blocked: List<BlockedPair> = [] }
 
@@ -33,7 +33,7 @@ data Scored { candidate: Size, ties: List<Shared>, score: Score }
 
 // A pair that belongs in the review. It's blocked if two distinct records keep it apart, and is
 // otherwise a near miss.
-data Doubt { pair: Scored, kept_apart_by: (Size, Size)? }
+data Doubt { pair: Scored, kept_apart_by: blockers.Two? }
 
 // This takes the neighbors, so that they're freed before the result is built.
 pub fn gather(
@@ -71,7 +71,7 @@ pub fn gather(
     proof same_score(end, stage, history, pair, items)
     if doubt.kept_apart_by is some((left, right)) {
       spec ids = Pair { left: candidate.left, right: candidate.right }
-      proof same_rivals(partition, numbered, stage, ids, left, right)
+      proof same_blockers(partition, numbered, stage, ids, left, right)
       kept_apart_by = Pair { left: catalog.records[left].id, right: catalog.records[right].id }
       review.blocked.push(BlockedPair { candidate, evidence: items, score, kept_apart_by })
     } else {
@@ -103,14 +103,14 @@ fn find_doubts(
     (partition.entity_of[ends.left], partition.entity_of[ends.right])
   })
 
-  blocks = rivals.find(entities, numbered.distinct, partition.entity_of)
+  kept_apart_by = blockers.find(entities, numbered.distinct, partition.entity_of)
   spec judged = scored
   var found = List<Doubt>()
   for at, pair in take scored {
     invariant end.are_true(found, floor, threshold)
     invariant end.keep_the_strong(found, judged[..at], floor, threshold)
 
-    doubt = Doubt { pair, kept_apart_by: blocks[at] }
+    doubt = Doubt { pair, kept_apart_by: kept_apart_by[at] }
     prove end.is_true(doubt)
     least = if doubt.kept_apart_by is none { floor } else { threshold }
     if doubt.pair.score >= least { found.push(doubt) }
@@ -197,11 +197,11 @@ fn judge(
 // are in one distinct list.
 fn open_candidates(numbered: Numbered, entity_of: [Size]) -> List<Size> {
   proved require numbered.is_in_range() and entity_of.size == numbered.kinds.size
-  proved require rivals.are_in_range(numbered.distinct, numbered.kinds.size)
+  proved require blockers.are_in_range(numbered.distinct, numbered.kinds.size)
   claim every at: Size { result.has(at) == is_open_at(numbered, entity_of, at) }
 
   pairs = numbered.candidates.map(pair => (pair.left, pair.right))
-  is_declared = rivals.are_declared(pairs, numbered.distinct, numbered.kinds.size)
+  is_declared = blockers.are_declared(pairs, numbered.distinct, numbered.kinds.size)
   var open = List<Size>()
   for at, pair in numbered.candidates {
     invariant every other: Size {

@@ -78,7 +78,7 @@ pub proof fn same_clashes(
 }
 
 // The records that the partition says keep two entities apart are the ones that the catalog does.
-pub proof fn same_rivals(
+pub proof fn same_blockers(
   partition: Partition,
   numbered: Numbered,
   stage: Stage,

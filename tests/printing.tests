@@ -45,22 +45,22 @@ test "so does an identifier's merge, whatever the identifier is" (name: Text, id
 }
 
 test "a pair to review prints as safely as a merge" (name: Text, relation: Text) {
-  (left, right, rival, book) = ("l{name}", "r{name}", "x{name}", "b{name}")
+  (left, right, blocker, book) = ("l{name}", "r{name}", "x{name}", "b{name}")
   catalog = Catalog {
-    records: [left, right, rival, book].map(id => Record { id, kind: "k" }),
+    records: [left, right, blocker, book].map(id => Record { id, kind: "k" }),
     links: [left, right].map(from => Link { from, relation, to: book }),
     candidates: [pair(left, right, 0.5)],
   }
 
-  rivaled = Catalog {
+  kept_apart = Catalog {
     ..catalog,
-    distinct: [[rival, right]],
-    confirmed: [Pair { left, right: rival }],
+    distinct: [[blocker, right]],
+    confirmed: [Pair { left, right: blocker }],
   }
 
   for printed in [
     "{resolve(catalog, Options { review_floor: 0 }).near_misses[0]}",
-    "{resolve(rivaled, Options { threshold: 0, review_floor: 0 }).blocked[0]}",
+    "{resolve(kept_apart, Options { threshold: 0, review_floor: 0 }).blocked[0]}",
   ] {
     expect printed.split('\n').count() == 2 and printed.split('\n').all(line => is_safe_line(line))
   }

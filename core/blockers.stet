@@ -1,5 +1,6 @@
-// Finds the distinct records that keep each pair of entities apart, in one pass over the lists.
-// Asking the partition about each pair would be slow where both entities are in many lists.
+// Finds each pair's blockers, which are the two distinct records that keep its entities apart. It
+// takes one pass over the lists, since asking the partition about each pair would be slow where
+// both entities are in many lists.
 import ./numbered { RecordByEntity }
 import ./partition { has_both, has_one_of, keep_apart }
 
@@ -21,7 +22,7 @@ pub fn are_declared(pairs: [Two], distinct: [List<Size>], record_count: Size) ->
 // Returns what `Partition.kept_apart_by` would say of each pair of entities.
 pub fn find(pairs: [Two], distinct: [List<Size>], entity_of: [Size]) -> List<Two?> {
   proved require are_in_range(distinct, entity_of.size)
-  claim are_rivals(result, pairs, distinct, entity_of)
+  claim are_blockers(result, pairs, distinct, entity_of)
 
   var partners = Map<Size, Set<Size>>()
   for at, (left, right) in pairs {
@@ -31,7 +32,7 @@ pub fn find(pairs: [Two], distinct: [List<Size>], entity_of: [Size]) -> List<Two
   }
 
   var found = Map<Two, Two>()
-  for mark, group in distinct {
+  for list, group in distinct {
     invariant every (left, right), (a, b) in found {
       keep_apart(a, b, left, right, distinct, entity_of)
     }
@@ -40,7 +41,7 @@ pub fn find(pairs: [Two], distinct: [List<Size>], entity_of: [Size]) -> List<Two
     invariant every left: Size {
       every right: Size {
         if is_wanted(partners, left, right) {
-          every earlier in 0..mark { not has_both(left, right, distinct[earlier], entity_of) }
+          every earlier in 0..list { not has_both(left, right, distinct[earlier], entity_of) }
         }
       }
     }
@@ -48,7 +49,7 @@ pub fn find(pairs: [Two], distinct: [List<Size>], entity_of: [Size]) -> List<Two
     members = Map.of(group, record => (entity_of[record], record))
     prove every entity, record in members { group.has(record) and entity_of.get(record) == entity }
     prove every entity: Size { members.has(entity) == has_one_of(entity, group, entity_of) }
-    add_rivals(edit found, members, edit partners)
+    add_blockers(edit found, members, edit partners)
   }
 
   pairs.map(pair => found.get(pair))
@@ -56,7 +57,7 @@ pub fn find(pairs: [Two], distinct: [List<Size>], entity_of: [Size]) -> List<Two
 
 // Notes the records of each wanted pair that lies among one list's members. That pair is then no
 // longer wanted, so later lists don't go through it again.
-fn add_rivals(
+fn add_blockers(
   edit found: Map<Two, Two>,
   members: RecordByEntity,
   edit partners: Map<Size, Set<Size>>,
@@ -110,14 +111,14 @@ fn add_rivals(
   }
 }
 
-pub spec fn are_rivals(
-  rivals: [Two?],
+pub spec fn are_blockers(
+  blockers: [Two?],
   pairs: [Two],
   distinct: [List<Size>],
   entity_of: [Size],
 ) -> Bool {
-  rivals.size == pairs.size and every at, (left, right) in pairs {
-    match rivals[at] {
+  blockers.size == pairs.size and every at, (left, right) in pairs {
+    match blockers[at] {
       some((a, b)) => keep_apart(a, b, left, right, distinct, entity_of)
       none => every group in distinct { not has_both(left, right, group, entity_of) }
     }
