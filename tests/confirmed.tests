@@ -1,27 +1,23 @@
 import reconcile { Catalog, InputError, Options, Pair, resolve }
-import ./helpers { failure, groups, lines, links, pair, pairs, records, steps }
+import ./helpers { failure, groups, lines, links, pair, pairs, records, steps, two_venues }
 
-fn two_venues() -> Catalog {
-  Catalog {
-    records: records("p1 p2 V1 V2"),
-    links: links("p1 in V1, p2 in V2"),
-    candidates: [pair("V1", "V2", 0.6)],
-    confirmed: pairs("p1 p2"),
-  }
+fn with_confirmed_papers() -> Catalog {
+  Catalog { ..two_venues(papers: none), confirmed: pairs("p1 p2") }
 }
 
 test "a confirmed pair is a merge that later evidence and explanations rest on" {
-  resolution = resolve(two_venues())
+  resolution = resolve(with_confirmed_papers())
   expect lines(resolution.merges) == [
     "#0 p1 = p2, confirmed",
-    "#1 V1 = V2, scoring 0.85 from a start of 0.6\n  +0.25 p1 in V1, and p2 in V2 (see #0)",
+    "#1 v1 = v2, scoring 0.85 from a start of 0.6\n  +0.25 p1 in v1, and p2 in v2 (see #0)",
   ]
   expect resolution.merges.map(merge => merge.is_confirmed) == [true, false]
-  expect resolution.explain("V1", "V2") == resolution.merges
+  expect resolution.explain("v1", "v2") == resolution.merges
 }
 
 test "a confirmed pair is joined whatever the threshold, and no other is" {
-  expect lines(resolve(two_venues(), Options { threshold: 2 }).merges) == ["#0 p1 = p2, confirmed"]
+  expect lines(resolve(with_confirmed_papers(), Options { threshold: 2 }).merges)
+    == ["#0 p1 = p2, confirmed"]
 }
 
 test "a confirmed pair goes before the strongest candidate, and can rule it out" {

@@ -3,9 +3,13 @@ import reconcile {
   Candidate, Catalog, InputError, Link, Merge, Options, Pair, Record, Resolution, Score, resolve,
 }
 
-// Makes a record of each word. Its first letter is its kind.
-pub fn records(ids: Str) -> List<Record> {
-  ids.words().map(id => Record { id, kind: id.first_bytes(1) })
+// Reads records such as "p1 p2:X v1". An id's first letter is its kind, and its identifier comes
+// after a colon. Those that have no colon get the identifier that's given here.
+pub fn records(text: Str, identifier: Text? = none) -> List<Record> {
+  text.words().map(word => {
+    (id, own) = word.cut(':')
+    Record { id, kind: id.first_bytes(1), identifier: if own is none { identifier } else { own } }
+  })
 }
 
 // Reads links such as "p1 in v1, p1 cites p2".
@@ -24,6 +28,18 @@ pub fn pairs(text: Str) -> List<Pair> {
     [left, right] = part.words().list() else panic("a pair is two words")
     Pair { left, right }
   })
+}
+
+// Each of two venues has one of two papers. These are the starting scores of the two pairs.
+pub fn two_venues(venues: Score = 0.6, papers: Score? = 0.9) -> Catalog {
+  var catalog = Catalog {
+    records: records("p1 p2 v1 v2"),
+    links: links("p1 in v1, p2 in v2"),
+    candidates: [pair("v1", "v2", venues)],
+  }
+
+  if papers is some(score) { catalog.candidates.push(pair("p1", "p2", score)) }
+  catalog
 }
 
 pub fn failure(catalog: Catalog, options: Options = Options {}) -> InputError? {

@@ -1,5 +1,5 @@
 import reconcile { Catalog, Link, Options, Pair, Record, Resolution, Score, resolve }
-import ./helpers { failure, groups, lines, links, pair, pairs, records, scored, steps }
+import ./helpers { failure, groups, lines, links, pair, pairs, records, scored, steps, two_venues }
 
 fn reviewed(catalog: Catalog, floor: Score = 0.6) -> Resolution {
   resolve(catalog, Options { review_floor: floor })
@@ -20,30 +20,22 @@ fn blocked(resolution: Resolution) -> Text {
     .join(" ")
 }
 
-fn two_venues() -> Catalog {
-  Catalog {
-    records: records("p1 p2 V1 V2"),
-    links: links("p1 in V1, p2 in V2"),
-    candidates: [pair("p1", "p2", 0.9), pair("V1", "V2", 0.5)],
-  }
-}
-
 test "a pair that ends at the floor is a near miss, with its evidence" {
-  resolution = reviewed(two_venues(), 0.75)
-  expect groups(resolution) == "p1+p2 V1 V2"
+  resolution = reviewed(two_venues(0.5), 0.75)
+  expect groups(resolution) == "p1+p2 v1 v2"
   expect resolution.near_misses.map(miss => "{miss}") == [
-    "near miss: V1 = V2, scoring 0.75 from a start of 0.5\n  +0.25 p1 in V1, and p2 in V2 (see #0)",
+    "near miss: v1 = v2, scoring 0.75 from a start of 0.5\n  +0.25 p1 in v1, and p2 in v2 (see #0)",
   ]
 }
 
 test "there's nothing to review below the floor, or without one" {
-  resolution = each(reviewed(two_venues(), 0.7501), resolve(two_venues()))
+  resolution = each(reviewed(two_venues(0.5), 0.7501), resolve(two_venues(0.5)))
   expect resolution.near_misses.is_empty() and resolution.blocked.is_empty()
 }
 
 test "any floor is accepted, however far it is from the scores" {
-  (units, expected) = each((Int.min_value(), "V1+V2@0.75"), (Int.max_value(), ""))
-  expect near_misses(reviewed(two_venues(), Score.units(units))) == expected
+  (units, expected) = each((Int.min_value(), "v1+v2@0.75"), (Int.max_value(), ""))
+  expect near_misses(reviewed(two_venues(0.5), Score.units(units))) == expected
 }
 
 fn many_doubts() -> Catalog {

@@ -1,13 +1,5 @@
 import reconcile { Catalog, Evidence, InputError, Link, Options, Record, Score, resolve }
-import ./helpers { groups, links, pair, records, steps }
-
-fn two_papers() -> Catalog {
-  Catalog {
-    records: records("p1 p2 v1 v2"),
-    links: links("p1 in v1, p2 in v2"),
-    candidates: [pair("v1", "v2", 0.6), pair("p1", "p2", 0.9)],
-  }
-}
+import ./helpers { groups, links, pair, records, steps, two_venues }
 
 // What the links add to the score of v1 and v2, where nothing else merges.
 fn support(text: Str, options: Options = Options {}) -> Score {
@@ -21,7 +13,7 @@ fn support(text: Str, options: Options = Options {}) -> Score {
 }
 
 test "merging two papers reveals that their venues are the same" {
-  resolution = resolve(two_papers())
+  resolution = resolve(two_venues())
   expect steps(resolution) == "p1+p2@0.9 v1+v2@0.85"
   expect resolution.merges[1].evidence == [
     Evidence {
@@ -37,15 +29,15 @@ test "merging two papers reveals that their venues are the same" {
 
 test "two pairs can't each be the other's evidence" {
   candidates = [pair("v1", "v2", 0.7), pair("p1", "p2", 0.7)]
-  expect groups(resolve(Catalog { ..two_papers(), candidates })) == "p1 p2 v1 v2"
+  expect groups(resolve(Catalog { ..two_venues(), candidates })) == "p1 p2 v1 v2"
 }
 
 test "papers that are kept apart don't support their venues" {
-  expect groups(resolve(Catalog { ..two_papers(), distinct: [["p1", "p2"]] })) == "p1 p2 v1 v2"
+  expect groups(resolve(Catalog { ..two_venues(), distinct: [["p1", "p2"]] })) == "p1 p2 v1 v2"
 }
 
 test "no amount of evidence joins distinct records" {
-  catalog = Catalog { ..two_papers(), distinct: [["v1", "v2"]] }
+  catalog = Catalog { ..two_venues(), distinct: [["v1", "v2"]] }
   expect groups(resolve(catalog, Options { link_weight: 1 })) == "p1+p2 v1 v2"
 }
 
@@ -148,5 +140,5 @@ test "a weight is from 0 to 1" {
     Options { relation_weights: Map.of_pairs([("unused", weight)]) },
   )
 
-  expect resolve(two_papers(), options) fails InputError.weight_out_of_range(_)
+  expect resolve(two_venues(), options) fails InputError.weight_out_of_range(_)
 }
