@@ -133,11 +133,6 @@ test "a candidate that an identifier has joined is no near miss" {
   expect resolution.near_misses.map(miss => scored(miss.candidate, miss.score)) == ["pb+pc@0.65"]
 }
 
-test "a line break in an identifier prints as its code, and is kept in the field" {
-  merges = resolve(Catalog { records: records("pa pb", "X\nY") }).merges
-  expect lines(merges) == [`#0 pa = pb, same identifier X\u{a}Y`] and merges[0].identifier == "X\nY"
-}
-
 test "an identifier never joins different kinds, but still joins the records of each" {
   resolution = resolve(Catalog { records: records("v1:X pa:X pb:X v2:X") })
   expect lines(resolution.merges)

@@ -1,4 +1,4 @@
-import reconcile { Catalog, Entity, InputError, Options, Score, resolve }
+import reconcile { Catalog, Entity, Options, Score, resolve }
 import ./helpers { groups, pair, records, steps }
 
 test "an empty catalog resolves to nothing" {
@@ -91,14 +91,4 @@ test "a refused pair doesn't stop weaker ones" {
   }
 
   expect groups(resolve(catalog)) == "p1 p2 p3+p4"
-}
-
-test "a bad catalog is refused with a message that names the record" {
-  catalog = Catalog { records: records("p1"), candidates: [pair("p1", "p2", 1)] }
-  expect resolve(catalog) fails InputError.unknown_id("p2")
-  expect "{InputError.unknown_id("p2")}" == `no record has the id "p2"`
-}
-
-test "a message shows a stray carriage return in an id" {
-  expect "{InputError.unknown_id("p2\r")}" == `no record has the id "p2\u{d}"`
 }

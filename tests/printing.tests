@@ -1,6 +1,40 @@
-// Whatever text a catalog has, a reader can trust the lines that are printed about it.
+// How merges, pairs to review and errors are printed. Whatever text a catalog has, a reader can
+// trust those lines.
 import reconcile { Catalog, InputError, Link, Options, Pair, Record, resolve }
-import ./helpers { failure, pair, records }
+import ./helpers { failure, lines, links, pair, records }
+
+test "a merge prints with its evidence" {
+  resolution = resolve(Catalog {
+    records: records("p1 p2 p3 v1 v2 v3"),
+    links: links("p1 in v1, p2 in v2, p3 in v1, p3 in v2, p3 in v3"),
+    candidates: [pair("p1", "p2", 1), pair("v2", "v1", 0.5)],
+  })
+
+  expect "{resolution.merges[0]}" == "#0 p1 = p2, scoring 1 from a start of 1"
+  expect "{resolution.merges[1]}" == """
+    #1 v2 = v1, scoring 0.875 from a start of 0.5
+      +0.25 p2 in v2, and p1 in v1 (see #0)
+      +0.125 p3 in v2, and p3 in v1 (shared by 3)
+    """
+}
+
+test "a line break in an id can't pass for a line of evidence" {
+  id = "p2, scoring 1 from a start of 0.75\n  +0.25 p1 in v1, and p2 in v1"
+  resolution = resolve(Catalog {
+    records: [Record { id: "p1", kind: "p" }, Record { id, kind: "p" }],
+    candidates: [pair("p1", id, 0.8)],
+  })
+
+  expect "{resolution.merges[0]}".lines() == [
+    `#0 p1 = p2, scoring 1 from a start of 0.75\u{a}  +0.25 p1 in v1, and p2 in v1`
+      + ", scoring 0.8 from a start of 0.8",
+  ]
+}
+
+test "a line break in an identifier prints as its code, and is kept in the field" {
+  merges = resolve(Catalog { records: records("pa pb", "X\nY") }).merges
+  expect lines(merges) == [`#0 pa = pb, same identifier X\u{a}Y`] and merges[0].identifier == "X\nY"
+}
 
 fn is_safe_line(line: Str) -> Bool { line.char_list().all(c => not c.is_unsafe_to_print()) }
 
@@ -67,6 +101,16 @@ test "a pair to review prints as safely as a merge" (name: Text, relation: Text)
 }
 
 test "an error prints as one safe line" (error: InputError) { expect is_safe_line("{error}") }
+
+test "a bad catalog is refused with a message that names the record" {
+  catalog = Catalog { records: records("p1"), candidates: [pair("p1", "p2", 1)] }
+  expect resolve(catalog) fails InputError.unknown_id("p2")
+  expect "{InputError.unknown_id("p2")}" == `no record has the id "p2"`
+}
+
+test "a message shows a stray carriage return in an id" {
+  expect "{InputError.unknown_id("p2\r")}" == `no record has the id "p2\u{d}"`
+}
 
 fn message(catalog: Catalog, options: Options = Options {}) -> Text? {
   failure(catalog, options).map(error => "{error}")

@@ -27,6 +27,21 @@ test "merging two papers reveals that their venues are the same" {
   ]
 }
 
+test "evidence names the merge that first joined its neighbors, and not a later one" {
+  resolution = resolve(Catalog {
+    records: records("p1 p2 p3 p4 v1 v2"),
+    links: links("p1 in v1, p3 in v2"),
+    candidates: [
+      pair("p1", "p2", 1),
+      pair("p2", "p3", 0.95),
+      pair("p3", "p4", 0.9),
+      pair("v1", "v2", 0.6),
+    ],
+  })
+
+  expect resolution.merges[3].evidence.map(evidence => evidence.earlier_merge) == [some(1)]
+}
+
 test "two pairs can't each be the other's evidence" {
   candidates = [pair("v1", "v2", 0.7), pair("p1", "p2", 0.7)]
   expect groups(resolve(Catalog { ..two_venues(), candidates })) == "p1 p2 v1 v2"
