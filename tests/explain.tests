@@ -41,7 +41,6 @@ test "an explanation shows how a link came to belong to the merged entity" {
   expect chain(resolution, "p2", "p3") == [0, 1]
 }
 
-// NOTES.md asks the owner about this.
 test "an explanation leaves out a merge that made a neighbor rarer, even if that was decisive" {
   catalog = Catalog {
     records: records("b1 p1 p2 p3 p4"),
@@ -112,7 +111,7 @@ test "an explanation stands alone, and needs every merge that it has" (seed: u64
   }
 }
 
-test "so does a long one" {
+test "a long explanation stands alone, and needs every merge that it has" {
   set_time_limit(120s)
   var longest = 0
   for seed in 0..5 {

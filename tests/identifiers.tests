@@ -11,7 +11,7 @@ test "records with the same identifier are joined, whatever the threshold" {
   expect groups(resolution) == "pa+pb pc"
 }
 
-test "their merge names the identifier, scores 1, has no evidence and isn't confirmed" {
+test "an identifier's merge names it, scores 1, has no evidence and isn't confirmed" {
   [merge] = resolve(Catalog {
     records: records("pa:X pb:X pc"),
     links: links("pa cites pc, pb cites pc"),
@@ -54,7 +54,7 @@ test "later evidence and explanations rest on an identifier's merge" {
   expect resolution.explain("v1", "v2") == resolution.merges
 }
 
-test "so does a near miss" {
+test "a near miss can rest on an identifier's merge" {
   resolution = resolve(with_identified_papers(0.5), Options { review_floor: 0.7 })
   expect lines(resolution.merges) == ["#0 p1 = p2, same identifier X"]
   expect resolution.near_misses.map(miss => scored(miss.candidate, miss.score)) == ["v1+v2@0.75"]
@@ -107,7 +107,7 @@ test "any catalog gets the same answer as it would without its blank identifiers
   expect given.near_misses == expected.near_misses and given.blocked == expected.blocked
 }
 
-test "any other identifier keeps its white space" {
+test "an identifier that isn't blank keeps its white space" {
   resolution = resolve(Catalog { records: records("pa pb:X pc", " X") })
   expect lines(resolution.merges) == ["#0 pa = pc, same identifier  X"]
   expect resolution.merges[0].identifier == " X" and groups(resolution) == "pa+pc pb"
@@ -139,7 +139,7 @@ test "an identifier never joins different kinds, but still joins the records of 
     == ["#0 pa = pb, same identifier X", "#1 v1 = v2, same identifier X"]
 }
 
-test "nor does it join distinct records, and each goes to the first that it's allowed to join" {
+test "an identifier never joins distinct records, and each goes to the first that it may join" {
   resolution = resolve(Catalog {
     records: records("pa:X pb:X pc:X pd:X"),
     distinct: [["pa", "pb"], ["pc", "pd"]],
@@ -149,7 +149,7 @@ test "nor does it join distinct records, and each goes to the first that it's al
     == ["#0 pa = pc, same identifier X", "#1 pb = pd, same identifier X"]
 }
 
-test "nor through confirmed pairs and other identifiers, and such a candidate is blocked" {
+test "an identifier never joins distinct records through others, and such a candidate is blocked" {
   catalog = Catalog {
     records: records("pa:X pb:X pc:Y pd:Y"),
     candidates: [pair("pc", "pd", 0.9)],
@@ -171,7 +171,7 @@ test "a wrong identifier is overruled by removing it, or by a list with each oth
   expect lines(resolve(catalog).merges) == ["#0 pb = pc, same identifier X"]
 }
 
-test "a list with only one of them leaves the choice to the catalog's order, and lists nothing" {
+test "one distinct pair leaves a wrong identifier to the catalog's order, and lists nothing" {
   catalog = Catalog { records: records("pw:X pb:X pc:X"), distinct: [["pw", "pb"]] }
   resolution = resolve(catalog, Options { review_floor: 0 })
   expect lines(resolution.merges) == ["#0 pw = pc, same identifier X"]

@@ -262,12 +262,12 @@ fn compare_at(catalog: Catalog, options: Options) -> List<Merge> {
   model.merges
 }
 
-test "any small catalog resolves as it does in the model" (seed: u64) {
+test "small catalogs match the model" (seed: u64) {
   var rng = random.new(seed)
   _ = compare(random_catalog(edit rng, 10), edit rng)
 }
 
-test "larger catalogs do too, and many of their merges rest on evidence" {
+test "larger catalogs match the model, and many of their merges rest on evidence" {
   set_time_limit(120s)
   var supported = 0
   for seed in 0..200 {
@@ -279,7 +279,7 @@ test "larger catalogs do too, and many of their merges rest on evidence" {
   expect supported > 300
 }
 
-test "so do catalogs of 150 records, some of which are very common" {
+test "catalogs of 150 records, some of which are very common, match the model" {
   set_time_limit(120s)
   var crowded = 0
   for seed in 0..6 {
@@ -291,12 +291,12 @@ test "so do catalogs of 150 records, some of which are very common" {
   expect crowded > 10
 }
 
-test "so do venues with many papers, whose overlaps rise and fall as they merge" (seed: u64) {
+test "venues whose overlaps rise and fall as their papers merge match the model" (seed: u64) {
   var rng = random.new(seed)
   _ = compare_at(catalog_of_venues(edit rng), demanding_options(edit rng))
 }
 
-test "and in most such catalogs, the minimum overlap changes the answer" {
+test "venues match the model with and without a minimum overlap, which changes most answers" {
   set_time_limit(120s)
   var changed = 0
   for seed in 0..200 {
@@ -310,13 +310,13 @@ test "and in most such catalogs, the minimum overlap changes the answer" {
   expect changed > 100
 }
 
-test "so do copies of a paper, where one merge changes many neighbors' support" (seed: u64) {
+test "copies, where one merge changes many neighbors' support, match the model" (seed: u64) {
   var rng = random.new(seed)
   _ = compare(catalog_of_copies(edit rng), edit rng)
   _ = compare_at(catalog_of_copies(edit rng), demanding_options(edit rng))
 }
 
-test "so do catalogs with confirmed pairs" (seed: u64) {
+test "catalogs with confirmed pairs match the model" (seed: u64) {
   var rng = random.new(seed)
   _ = compare(with_confirmed(edit rng, random_catalog(edit rng, 14)), edit rng)
   _ = compare_at(with_confirmed(edit rng, catalog_of_venues(edit rng)), demanding_options(edit rng))
@@ -333,7 +333,7 @@ test "confirmed pairs are refused just when the model refuses them, with its err
   expect failure(catalog) is none
 }
 
-test "so do catalogs with many distinct lists, in which many pairs are blocked" {
+test "catalogs with many distinct lists and blocked pairs match the model" {
   set_time_limit(120s)
   var blocked = 0
   for seed in 0..100 {
@@ -350,7 +350,7 @@ test "so do catalogs with many distinct lists, in which many pairs are blocked" 
   expect blocked > 100
 }
 
-test "so do entities that confirmed pairs have given many links each" {
+test "entities that confirmed pairs have given many links each match the model" {
   set_time_limit(120s)
   var supported = 0
   for seed in 0..10 {
@@ -367,7 +367,7 @@ test "so do entities that confirmed pairs have given many links each" {
   expect supported > 10
 }
 
-test "so do large publishers, each of which gains new partners when it merges" {
+test "large publishers that gain new partners when they merge match the model" {
   set_time_limit(120s)
   var supported = 0
   for seed in 0..10 {
@@ -380,7 +380,7 @@ test "so do large publishers, each of which gains new partners when it merges" {
   expect supported > 10
 }
 
-test "so do catalogs with identifiers, alone or after confirmed pairs" (seed: u64) {
+test "catalogs with identifiers, alone or after confirmed pairs, match the model" (seed: u64) {
   var rng = random.new(seed)
   catalog = with_identifiers(edit rng, random_catalog(edit rng, 14))
   _ = compare(catalog, edit rng)
@@ -389,7 +389,7 @@ test "so do catalogs with identifiers, alone or after confirmed pairs" (seed: u6
   _ = compare_at(venues, demanding_options(edit rng))
 }
 
-test "so do records of two identifiers that long and short distinct lists keep apart" {
+test "records of two identifiers that long and short distinct lists keep apart match the model" {
   set_time_limit(120s)
   var diverted = 0
   for seed in 0..400 {

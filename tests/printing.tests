@@ -71,7 +71,7 @@ test "a confirmed merge prints as one safe line" (name: Text) {
   expect is_safe_line("{resolve(catalog).merges[0]}")
 }
 
-test "so does an identifier's merge, whatever the identifier is" (name: Text, identifier: Text) {
+test "an identifier's merge prints as one safe line" (name: Text, identifier: Text) {
   both = ["l{name}", "r{name}"].map(id => Record { id, kind: "k", identifier })
   merges = resolve(Catalog { records: both }).merges
   expect merges.size == if identifier.is_blank() { 0 } else { 1 }
