@@ -1,5 +1,7 @@
+type Overlap = Score where 0 <= it <= 1
+
 // Entities 0 and 1 each have the neighbors 4 and 5, and 2 has 5 and 6. The last link is a repeat.
-fn three_publishers(min_overlap: Score) -> Neighbors {
+fn three_publishers(min_overlap: Overlap) -> Neighbors {
   ends: List<(Size, Size)> = [(1, 4), (1, 5), (0, 5), (0, 4), (2, 5), (2, 6), (0, 4)]
   links = ends.map(((from, to)) => Link { from, relation: 0, to })
   Neighbors(entities(), links, [0.25], min_overlap)
