@@ -1,28 +1,25 @@
 // Draws dense catalogs, and times each against a plainer one that has the same entities. That needs
 // no limit in seconds, so it holds on any machine. An argument sets how many of each kind to draw.
 import random
-import reconcile { Catalog, Options, Pair, Score, resolve }
-import ./shapes {
-  Wrong, add, add_library, add_publishers, copied_papers, link, pair, pair_publishers,
-}
+import reconcile { Catalog, Options, Pair, Score }
+import ./shapes { add, add_library, add_publishers, copied_papers, link, pair, pair_publishers }
+import ./trials { Trial }
 
 data Job { catalog: Catalog, options: Options = Options {} }
-data TooSlow { shape: Text }
 
 // A busy machine can spoil one timing, so this tries three times.
 fn compare(shape: Str, job: Job, plain: Job, most_times: Int) {
-  for _ in 0..3 {
-    start = Clock.monotonic()
-    expected = resolve(plain.catalog, plain.options)
-    middle = Clock.monotonic()
-    resolution = resolve(job.catalog, job.options)
-    (plain_time, time) = (middle - start, Clock.monotonic() - middle)
-    Console.print("{shape}: {time}, against {plain_time}")
-    if resolution.entities != expected.entities { fail Wrong { shape } }
-    if time <= plain_time * most_times { return }
-  }
+  for tries_left in reverse 0..3 {
+    expected = Trial("{shape}, made plain", plain.catalog, plain.options)
+    trial = Trial(shape, job.catalog, job.options)
+    trial.check(answer => answer.entities == expected.resolution.entities)
+    trial.check_time(expected.time * most_times) catch error {
+      if tries_left == 0 { fail error }
+      continue
+    }
 
-  fail TooSlow { shape }
+    return
+  }
 }
 
 // Weighing the links that many copies share doesn't take much longer than ignoring them.

@@ -1,11 +1,12 @@
 // Resolves large catalogs, in the shapes that would make a careless search take quadratic time, and
 // checks each answer. An argument sets the number of duplicates in each.
-import reconcile { Catalog, Options, Pair, Record, Resolution, Score, resolve }
-import ./shapes { Wrong, add, link, pair }
+import reconcile { Catalog, Options, Pair, Record, Score }
+import ./shapes { add, link, pair }
+import ./trials { Trial }
 
 // Two libraries list the same books. Only the books show which authors and publishers match, and
 // each author has an equally likely false match.
-fn two_libraries(count: Int) -> Bool {
+fn two_libraries(count: Int) {
   (authors, publishers) = (count / 4, count / 100)
   var catalog = Catalog { records: [] }
   add(edit catalog, ["language"])
@@ -28,13 +29,13 @@ fn two_libraries(count: Int) -> Bool {
     pair(edit catalog, "ax{n}", "ay{n}", 0.4)
   }
 
-  resolution = timed("two libraries", catalog)
-  resolution.entities.size == count + authors + publishers + 1
-    and resolution.links.size == 3 * count
+  reviewed("two libraries", catalog).check(answer => {
+    answer.entities.size == count + authors + publishers + 1 and answer.links.size == 3 * count
+  })
 }
 
 // Each merge reveals the next one.
-fn cascade(count: Int) -> Bool {
+fn cascade(count: Int) {
   var catalog = Catalog { records: [] }
   for n in 0..count {
     add(edit catalog, ["px{n}", "py{n}"])
@@ -43,11 +44,12 @@ fn cascade(count: Int) -> Bool {
     for side in ["x", "y"] { link(edit catalog, "p{side}{n}", "cites", "p{side}{n - 1}") }
   }
 
-  timed("cascade", catalog).explain("px{count - 1}", "py{count - 1}")?.size == count
+  reviewed("cascade", catalog)
+    .check(answer => answer.explain("px{count - 1}", "py{count - 1}")?.size == count)
 }
 
 // One venue has many spellings in a long chain, and each of its papers rests on all of that chain.
-fn one_huge_entity(count: Int) -> Bool {
+fn one_huge_entity(count: Int) {
   var catalog = Catalog { records: [] }
   add(edit catalog, ["ax", "ay"])
   pair(edit catalog, "ax", "ay", 0)
@@ -62,12 +64,13 @@ fn one_huge_entity(count: Int) -> Bool {
 
   // The two authors gain a little support with every paper, and only qualify after 9,000.
   options = Options { threshold: 0.9, relation_weights: Map.of_pairs([("by", Score(0.0001))]) }
-  resolution = timed("one huge entity", catalog, options)
-  resolution.entities.size == count + 2 and resolution.explain("ax", "ay") is not none
+  reviewed("one huge entity", catalog, options).check(answer => {
+    answer.entities.size == count + 2 and answer.explain("ax", "ay") is not none
+  })
 }
 
 // Two distinct entities each take in many records, all of which resemble the other one too.
-fn two_rivals(count: Int) -> Bool {
+fn two_distinct_entities(count: Int) {
   var catalog = Catalog { records: [], distinct: [["px", "py"]] }
   add(edit catalog, ["px", "py"])
   for n in 0..count {
@@ -79,11 +82,11 @@ fn two_rivals(count: Int) -> Bool {
     pair(edit catalog, "p{n}", other, 0.6)
   }
 
-  timed("two rivals", catalog).entities.size == count + 2
+  reviewed("two distinct entities", catalog).check(answer => answer.entities.size == count + 2)
 }
 
 // Neither library has duplicates of its own, so a chain of candidates breaks into pairs.
-fn long_distinct_lists(count: Int) -> Bool {
+fn long_distinct_lists(count: Int) {
   lists = ["x", "y"].map(side => List.filled_by(count, n => "b{side}{n}"))
   var catalog = Catalog { records: [], distinct: lists }
   for ids in lists { add(edit catalog, ids) }
@@ -92,11 +95,11 @@ fn long_distinct_lists(count: Int) -> Bool {
     pair(edit catalog, "bx{n}", "by{(n + 1) % count}", 0.9)
   }
 
-  timed("long distinct lists", catalog).entities.size == count
+  reviewed("long distinct lists", catalog).check(answer => answer.entities.size == count)
 }
 
 // Every two of these records are a candidate, and they all share three neighbors.
-fn every_pair(count: Int) -> Bool {
+fn every_pair(count: Int) {
   var catalog = Catalog { records: [] }
   add(edit catalog, ["a0", "a1", "a2"])
   for n in 0..(2 * count).isqrt() {
@@ -105,7 +108,7 @@ fn every_pair(count: Int) -> Bool {
     for other in 0..n { pair(edit catalog, "p{other}", "p{n}", 0.9) }
   }
 
-  timed("every pair", catalog).entities.size == 4
+  reviewed("every pair", catalog).check(answer => answer.entities.size == 4)
 }
 
 fn add_book(edit catalog: Catalog, book: Str, publishers: [Text]) {
@@ -114,7 +117,7 @@ fn add_book(edit catalog: Catalog, book: Str, publishers: [Text]) {
 }
 
 // One publisher is a candidate with many small ones, and gains a book with each merge.
-fn growing_publisher(count: Int) -> Bool {
+fn growing_publisher(count: Int) {
   var catalog = Catalog { records: [] }
   add(edit catalog, ["p"])
   for n in 0..count {
@@ -124,12 +127,12 @@ fn growing_publisher(count: Int) -> Bool {
     pair(edit catalog, "p", "p{n}", 0.6)
   }
 
-  timed("growing publisher", catalog).merges.size == count
+  reviewed("growing publisher", catalog).check(answer => answer.merges.size == count)
 }
 
 // One publisher has a joint book with each of many small ones, which is too few. It then gains and
 // loses books by turns, and at last each small one's duplicates make its joint book enough.
-fn many_partners(count: Int) -> Bool {
+fn many_partners(count: Int) {
   var catalog = Catalog { records: [] }
   add(edit catalog, ["p"])
   for n in 0..count {
@@ -143,11 +146,11 @@ fn many_partners(count: Int) -> Bool {
     pair(edit catalog, "b{n}-0", "b{n}-1", 0.8)
   }
 
-  timed("many partners", catalog).merges.size == 4 * count - 1
+  reviewed("many partners", catalog).check(answer => answer.merges.size == 4 * count - 1)
 }
 
 // Two large publishers stay one joint book short while their books merge, until the last merge.
-fn almost_enough(count: Int) -> Bool {
+fn almost_enough(count: Int) {
   var catalog = Catalog { records: [] }
   add(edit catalog, ["px", "py"])
   pair(edit catalog, "px", "py", 0)
@@ -165,12 +168,13 @@ fn almost_enough(count: Int) -> Bool {
   }
 
   pair(edit catalog, "bx{count}", "by{count}", 0.8)
-  resolution = timed("almost enough", catalog)
-  resolution.merges.size == count + 1 and resolution.merges[count].evidence.size == count
+  reviewed("almost enough", catalog).check(answer => {
+    answer.merges.size == count + 1 and answer.merges[count].evidence.size == count
+  })
 }
 
 // Two large publishers fall short in very many ways, each of which a merge brings to light.
-fn many_relations(count: Int) -> Bool {
+fn many_relations(count: Int) {
   var catalog = Catalog { records: [] }
   add(edit catalog, ["px", "py"])
   pair(edit catalog, "px", "py", 0.7)
@@ -185,12 +189,12 @@ fn many_relations(count: Int) -> Bool {
     pair(edit catalog, "bx{n}-0", "by{n}-0", 0.9)
   }
 
-  timed("many relations", catalog).merges.size == count / 2
+  reviewed("many relations", catalog).check(answer => answer.merges.size == count / 2)
 }
 
 // Two large publishers share one of their few cities. Each merge tips that overlap the other way,
 // and reveals the next one just in time to keep them apart.
-fn seesaw(count: Int) -> Bool {
+fn seesaw(count: Int) {
   var catalog = Catalog { records: [] }
   add(edit catalog, ["px", "py", "c"])
   pair(edit catalog, "px", "py", 0.6)
@@ -212,13 +216,14 @@ fn seesaw(count: Int) -> Bool {
     pair(edit catalog, "cx0", "c{n}", 0.75)
   }
 
-  merges = timed("seesaw", catalog).merges
-  merges.size == 2 * count + 1 and merges[2 * count].candidate.right == "py"
+  reviewed("seesaw", catalog).check(answer => {
+    answer.merges.size == 2 * count + 1 and answer.merges[2 * count].candidate.right == "py"
+  })
 }
 
 // One venue's spellings are confirmed in a chain, with the large entity on the left or the right.
 // Each spelling has a paper, and is a near miss with one other venue.
-fn confirmed_chain(count: Int, is_reversed: Bool) -> Bool {
+fn confirmed_chain(count: Int, is_reversed: Bool) {
   var catalog = Catalog { records: [] }
   add(edit catalog, ["vx", "v{count}"])
   for n in 0..count {
@@ -229,8 +234,10 @@ fn confirmed_chain(count: Int, is_reversed: Bool) -> Bool {
     catalog.confirmed.push(Pair { left: "v{left}", right: "v{right}" })
   }
 
-  resolution = timed("confirmed chain", catalog)
-  resolution.explain("v0", "v{count}")?.size == count and resolution.near_misses.size == 1
+  shape = if is_reversed { "reversed confirmed chain" } else { "confirmed chain" }
+  reviewed(shape, catalog).check(answer => {
+    answer.explain("v0", "v{count}")?.size == count and answer.near_misses.size == 1
+  })
 }
 
 // Two libraries list the same books, which have this many identifiers between them.
@@ -245,27 +252,32 @@ fn identified_books(count: Int, identifiers: Int) -> Catalog {
   catalog
 }
 
-fn own_identifiers(count: Int) -> Bool {
-  merges = timed("own identifiers", identified_books(count, count)).merges
-  merges.size == count and merges.all(merge => merge.candidate.left == "bx{merge.index}")
+fn own_identifiers(count: Int) {
+  reviewed("own identifiers", identified_books(count, count)).check(answer => {
+    answer.merges.size == count
+      and answer.merges.all(merge => merge.candidate.left == "bx{merge.index}")
+  })
 }
 
-fn one_identifier(count: Int) -> Bool {
-  resolution = timed("one identifier", identified_books(count / 2, 1))
-  resolution.entities.size == 1 and resolution.merges.all(merge => merge.candidate.left == "bx0")
+fn one_identifier(count: Int) {
+  reviewed("one identifier", identified_books(count / 2, 1)).check(answer => {
+    answer.entities.size == 1 and answer.merges.all(merge => merge.candidate.left == "bx0")
+  })
 }
 
 // Every book has the same stand-in for an identifier, but neither library has duplicates of its
 // own.
-fn one_identifier_in_long_lists(count: Int) -> Bool {
+fn one_identifier_in_long_lists(count: Int) {
   var catalog = identified_books(count / 2, 1)
   catalog.distinct = ["x", "y"].map(side => List.filled_by(count / 2, n => "b{side}{n}"))
-  merges = timed("one identifier in long lists", catalog).merges
-  merges.size == count / 2 and merges.all(merge => merge.candidate.left == "bx{merge.index}")
+  reviewed("one identifier in long lists", catalog).check(answer => {
+    answer.merges.size == count / 2
+      and answer.merges.all(merge => merge.candidate.left == "bx{merge.index}")
+  })
 }
 
 // Or each book is only distinct from its copy, and each library's books may be confirmed as one.
-fn one_identifier_in_short_lists(count: Int, is_confirmed: Bool) -> Bool {
+fn one_identifier_in_short_lists(count: Int, is_confirmed: Bool) {
   var catalog = identified_books(count / 2, 1)
   for n in 0..count / 2 {
     catalog.distinct.push(["bx{n}", "by{n}"])
@@ -275,13 +287,20 @@ fn one_identifier_in_short_lists(count: Int, is_confirmed: Bool) -> Bool {
     }
   }
 
-  timed("one identifier in short lists", catalog).entities.size == 2
+  shape = if is_confirmed {
+    "one identifier in short lists, confirmed"
+  } else {
+    "one identifier in short lists"
+  }
+
+  reviewed(shape, catalog).check(answer => answer.entities.size == 2)
 }
 
-fn one_identifier_of_many_kinds(count: Int) -> Bool {
+fn one_identifier_of_many_kinds(count: Int) {
   var catalog = identified_books(count / 2, 1)
   for at, edit record in catalog.records { record.kind = "k{at % (count / 2)}" }
-  timed("one identifier of many kinds", catalog).entities.size == count / 2
+  reviewed("one identifier of many kinds", catalog)
+    .check(answer => answer.entities.size == count / 2)
 }
 
 // One publisher has a joint book with each of many small ones.
@@ -301,25 +320,30 @@ fn publisher_and_presses(count: Int, score: Score) -> Catalog {
   catalog
 }
 
-fn many_near_misses(count: Int) -> Bool {
-  misses = timed("many near misses", publisher_and_presses(count, 0.5)).near_misses
-  misses.size == count and misses.all(miss => miss.score == 0.75 and miss.evidence.size == 1)
+fn many_near_misses(count: Int) {
+  reviewed("many near misses", publisher_and_presses(count, 0.5)).check(answer => {
+    answer.near_misses.size == count
+      and answer.near_misses.all(miss => miss.score == 0.75 and miss.evidence.size == 1)
+  })
 }
 
 // The publisher's other name is distinct from each small one, by one long list or many short ones.
-fn many_blocked(count: Int, is_one_list: Bool) -> Bool {
+fn many_blocked(count: Int, is_one_list: Bool) {
   var catalog = publisher_and_presses(count, 0.6)
   add(edit catalog, ["px"])
   catalog.confirmed.push(Pair { left: "p", right: "px" })
   presses = List.filled_by(count, n => "p{n}")
   catalog.distinct = if is_one_list { [presses + ["px"]] } else { presses.map(id => [id, "px"]) }
-  blocked = timed("many blocked", catalog).blocked
-  blocked.size == count and blocked.all(entry => entry.score == 0.85 and entry.evidence.size == 1)
+  shape = if is_one_list { "many blocked by one list" } else { "many blocked by short lists" }
+  reviewed(shape, catalog).check(answer => {
+    answer.blocked.size == count
+      and answer.blocked.all(entry => entry.score == 0.85 and entry.evidence.size == 1)
+  })
 }
 
 // Publishers take in many imprints, each with a book. Every two of them have a joint book too,
 // which is too few, and are a near miss.
-fn grown_publishers(count: Int, is_confirmed: Bool) -> Bool {
+fn grown_publishers(count: Int, is_confirmed: Bool) {
   var catalog = Catalog { records: [] }
   publishers = count.isqrt()
   for n in 0..publishers {
@@ -339,12 +363,15 @@ fn grown_publishers(count: Int, is_confirmed: Bool) -> Bool {
     }
   }
 
-  misses = timed("grown publishers", catalog).near_misses
-  misses.size == publishers * (publishers - 1) / 2 and misses.all(miss => miss.score == 0.5)
+  shape = if is_confirmed { "confirmed grown publishers" } else { "grown publishers" }
+  reviewed(shape, catalog).check(answer => {
+    answer.near_misses.size == publishers * (publishers - 1) / 2
+      and answer.near_misses.all(miss => miss.score == 0.5)
+  })
 }
 
 // Two records that are each in very many distinct lists are a candidate very many times.
-fn repeated_candidate(count: Int) -> Bool {
+fn repeated_candidate(count: Int) {
   var catalog = Catalog { records: [] }
   add(edit catalog, ["px", "py"])
   for n in 0..count {
@@ -353,11 +380,11 @@ fn repeated_candidate(count: Int) -> Bool {
     pair(edit catalog, "px", "py", 0.7)
   }
 
-  timed("repeated candidate", catalog).near_misses.size == 1
+  reviewed("repeated candidate", catalog).check(answer => answer.near_misses.size == 1)
 }
 
 // Every two of these records are a candidate, and a reviewer has answered no to each.
-fn all_answered(count: Int) -> Bool {
+fn all_answered(count: Int) {
   var catalog = Catalog { records: [] }
   for n in 0..(2 * count).isqrt() {
     add(edit catalog, ["p{n}"])
@@ -367,54 +394,47 @@ fn all_answered(count: Int) -> Bool {
     }
   }
 
-  timed("all answered", catalog).near_misses.is_empty()
+  reviewed("all answered", catalog).check(answer => answer.near_misses.is_empty())
 }
 
 // Resolves a catalog without a review floor, and then with one that lets every near miss through.
-fn timed(shape: Str, catalog: Catalog, options: Options = Options {}) -> Resolution {
-  start = Clock.monotonic()
-  plain = resolve(catalog, options)
-  middle = Clock.monotonic()
-  resolution = resolve(catalog, Options { ..options, review_floor: 0 })
-  end = Clock.monotonic()
-  if resolution.merges != plain.merges
-      or resolution.entities != plain.entities
-      or resolution.links != plain.links {
-    fail Wrong { shape }
-  }
+fn reviewed(shape: Str, catalog: Catalog, options: Options = Options {}) -> Trial {
+  plain = Trial(shape, catalog, options).resolution
+  trial = Trial("{shape}, with a floor", catalog, Options { ..options, review_floor: 0 })
+  trial.check(answer => {
+    answer.merges == plain.merges
+      and answer.entities == plain.entities
+      and answer.links == plain.links
+  })
 
-  listed = resolution.near_misses.size + resolution.blocked.size
-  sizes = "{catalog.records.size} records, {catalog.links.size} links, {catalog.candidates.size} candidates"
-  Console.print("{shape}: {sizes}, {resolution.merges.size} merges in {middle - start}")
-  Console.print("  with {listed} pairs to review in {end - middle}")
-  resolution
+  trial
 }
 
 fn main() {
   count = Env.args().first()?.to_int() else 20_000
-  if not two_libraries(count) { fail Wrong { shape: "two libraries" } }
-  if not cascade(count) { fail Wrong { shape: "cascade" } }
-  if not one_huge_entity(count) { fail Wrong { shape: "one huge entity" } }
-  if not two_rivals(count) { fail Wrong { shape: "two rivals" } }
-  if not long_distinct_lists(count) { fail Wrong { shape: "long distinct lists" } }
-  if not every_pair(count) { fail Wrong { shape: "every pair" } }
-  if not growing_publisher(count) { fail Wrong { shape: "growing publisher" } }
-  if not many_partners(count) { fail Wrong { shape: "many partners" } }
-  if not almost_enough(count) { fail Wrong { shape: "almost enough" } }
-  if not many_relations(count) { fail Wrong { shape: "many relations" } }
-  if not seesaw(count) { fail Wrong { shape: "seesaw" } }
+  two_libraries(count)
+  cascade(count)
+  one_huge_entity(count)
+  two_distinct_entities(count)
+  long_distinct_lists(count)
+  every_pair(count)
+  growing_publisher(count)
+  many_partners(count)
+  almost_enough(count)
+  many_relations(count)
+  seesaw(count)
   for flag in [false, true] {
-    if not confirmed_chain(count, flag) { fail Wrong { shape: "confirmed chain" } }
-    if not many_blocked(count, flag) { fail Wrong { shape: "many blocked" } }
-    if not grown_publishers(count, flag) { fail Wrong { shape: "grown publishers" } }
-    if not one_identifier_in_short_lists(count, flag) { fail Wrong { shape: "short lists" } }
+    confirmed_chain(count, flag)
+    many_blocked(count, flag)
+    grown_publishers(count, flag)
+    one_identifier_in_short_lists(count, flag)
   }
 
-  if not own_identifiers(count) { fail Wrong { shape: "own identifiers" } }
-  if not one_identifier(count) { fail Wrong { shape: "one identifier" } }
-  if not one_identifier_in_long_lists(count) { fail Wrong { shape: "long lists" } }
-  if not one_identifier_of_many_kinds(count) { fail Wrong { shape: "many kinds" } }
-  if not many_near_misses(count) { fail Wrong { shape: "many near misses" } }
-  if not repeated_candidate(count) { fail Wrong { shape: "repeated candidate" } }
-  if not all_answered(count) { fail Wrong { shape: "all answered" } }
+  own_identifiers(count)
+  one_identifier(count)
+  one_identifier_in_long_lists(count)
+  one_identifier_of_many_kinds(count)
+  many_near_misses(count)
+  repeated_candidate(count)
+  all_answered(count)
 }

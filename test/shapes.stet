@@ -1,8 +1,6 @@
 // Builds the catalogs that the scripts here share.
 import reconcile { Candidate, Catalog, Link, Record, Score }
 
-pub data Wrong { shape: Text }
-
 // An id's first letter is its kind.
 pub fn add(edit catalog: Catalog, ids: [Text]) {
   for id in ids { catalog.records.push(Record { id, kind: id.first_bytes(1) }) }
