@@ -34,12 +34,10 @@ None.
 - A merge is never undone, even if its evidence later weakens.
 - A candidate between different kinds, between distinct records or from a record to itself isn't an
   error. It's never merged, and the account doesn't mention it.
-- Links that say the same thing don't add up.
+- Several candidates between two entities don't add up, and nor do links that say the same thing.
 - A link within one entity survives as a loop, and is no evidence.
-- A neighbor whose support rounds down to 0 is left out of the evidence. At the default weight,
-  that's one that more than 2,501 entities share.
-- Entities are in the order of their first records, links in the order of their first originals, and
-  evidence in the order of the left entity's links.
+- Entities are in the order of their first records, and each has its records in the catalog's order.
+  Links are in the order of their first originals, and evidence in that of the left entity's links.
 - Ids, kinds and relations are compared exactly as they're spelled.
 - The zero-width spaces that a blank identifier may have are U+200B to U+200D, U+2060 and U+FEFF.
   Other invisible characters, such as direction marks and soft hyphens, aren't white space.

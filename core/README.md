@@ -13,9 +13,9 @@ runs, and a rule never shares code with what it checks. All the other files run.
 | Build the entities and their links | entities | | ../reconcile.stet |
 | Answer `explain` | explain | | explain_rules |
 
-The three steps that merge all add to one `Progress` (progress). That has the merges (account), which
-records are together (partition), and when they came together (history). Text is made safe to print
-in printing.
+The three steps that merge all add to one `Progress` (progress). That has the merges (account),
+which records are together (partition), and when they came together (history). Text is made safe to
+print in printing.
 
 The top of scorer.stet says when a pair is scored, and by which route. The scorer rests on:
 - placing, which gives a new pair its first score
