@@ -1,7 +1,9 @@
 // Joins the pairs that a caller has confirmed. That's done before anything is scored, so no order
 // of theirs can make the search score a pair again and again.
 import ./account { Merge }
-import ./confirmed_rules { has_fault, is_refused, merges_of, refuses_none, stage_before }
+import ./confirmed_rules {
+  has_fault, is_refused, merges_of, names_clash, refuses_none, stage_before,
+}
 import ./input { Candidate, Catalog, InputError, Pair }
 import ./numbered { Numbered }
 import ./progress { Progress }
@@ -30,15 +32,21 @@ pub fn join_all(catalog: Catalog, numbered: Numbered, edit progress: Progress) {
     if left == right { continue }
 
     if numbered.kinds[first] != numbered.kinds[second] {
-      fail InputError.joins_kinds(pair, catalog.records[first].kind, catalog.records[second].kind)
+      error =
+        InputError.joins_kinds(pair, catalog.records[first].kind, catalog.records[second].kind)
+      prove is_refused(catalog, at) and names_clash(error, pair, stage)
+      fail error
     }
 
     if partition.kept_apart_by(left, right) is some((a, b)) {
       proof same_blockers(partition, numbered, stage, pair, a, b)
       records = Pair { left: catalog.records[a].id, right: catalog.records[b].id }
-      fail InputError.joins_distinct(pair, records)
+      error = InputError.joins_distinct(pair, records)
+      prove is_refused(catalog, at) and names_clash(error, pair, stage)
+      fail error
     }
 
+    prove not is_refused(catalog, at)
     merge = Merge {
       index: progress.merges.size,
       candidate: Candidate { left: pair.left, right: pair.right, score: 1 },

@@ -143,6 +143,24 @@ pub fn Scorer.absorb(edit self, kept: Size, absorbed: Size, partition: Partition
 
   displaced = @pairs.remove_entity(absorbed)
   @neighbors.absorb(kept, absorbed, partition.entity_of, edit @pairs)
+
+  // A candidate whose pair was removed is no better than the one that stood for that pair.
+  prove @represents_all_but(displaced) by {
+    prove every other in 0..@candidates.size {
+      best = (old @pairs).candidate_of((old self).left_of(other), (old self).right_of(other))
+      @represents(other)
+        or (best is some(candidate)
+          and displaced.has(candidate)
+          and @pairs.is_as_good(candidate, other)
+          and is_same_pair(
+            @left_of(candidate),
+            @right_of(candidate),
+            @left_of(other),
+            @right_of(other),
+          ))
+    }
+  }
+
   @place_displaced(kept, displaced, partition)
 }
 
