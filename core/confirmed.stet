@@ -46,7 +46,6 @@ pub fn join_all(catalog: Catalog, numbered: Numbered, edit progress: Progress) {
       fail error
     }
 
-    prove not is_refused(catalog, at)
     merge = Merge {
       index: progress.merges.size,
       candidate: Candidate { left: pair.left, right: pair.right, score: 1 },

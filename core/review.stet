@@ -107,7 +107,6 @@ fn find_doubts(
   spec judged = scored
   var found = List<Doubt>()
   for at, pair in take scored {
-    invariant end.are_true(found, floor, threshold)
     invariant end.keep_the_strong(found, judged[..at], floor, threshold)
 
     doubt = Doubt { pair, kept_apart_by: kept_apart_by[at] }

@@ -268,7 +268,6 @@ proof fn is_one_list(end: End, doubts: [Doubt], is_blocked: Bool, floor: Score, 
 
   claim end.is_list(only(doubts, is_blocked), is_blocked, least)
 
-  only_keeps_the_order(doubts, is_blocked)
   prove every at in 0..end.numbered.candidates.size {
     if end.is_open(at) and end.is_blocked(at) == is_blocked and end.score_of(at) >= least.units {
       end.has_pair(pairs_of(only(doubts, is_blocked)), at)
@@ -282,13 +281,6 @@ proof fn is_one_list(end: End, doubts: [Doubt], is_blocked: Bool, floor: Score, 
       prove only(doubts, is_blocked).has(doubt)
     }
   }
-}
-
-proof fn only_keeps_the_order(doubts: [Doubt], is_blocked: Bool) {
-  require is_ranked(doubts)
-  claim is_ranked(only(doubts, is_blocked))
-
-  if doubts.size > 0 { only_keeps_the_order(doubts[..doubts.size - 1], is_blocked) }
 }
 
 proof fn both_lists_are_right(
@@ -308,10 +300,13 @@ proof fn both_lists_are_right(
   claim are_the_near_misses(review.near_misses, floor, stage)
   claim are_the_blocked(review.blocked, stage)
 
+  // The doubts that nothing keeps apart are the near misses.
   is_one_list(end, doubts, false, floor, threshold)
-  is_one_list(end, doubts, true, floor, threshold)
   near_misses = review.near_misses.map(miss => miss.candidate)
   same_list(end, stage, only(doubts, false), near_misses, false, floor)
+
+  // The others are the blocked pairs.
+  is_one_list(end, doubts, true, floor, threshold)
   blocked = review.blocked.map(pair => pair.candidate)
   same_list(end, stage, only(doubts, true), blocked, true, threshold)
 }

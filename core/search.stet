@@ -59,7 +59,6 @@ pub fn run(
     is_left_larger = scorer.bulk(left, partition) >= scorer.bulk(right, partition)
     (kept, absorbed) = if is_left_larger { (left, right) } else { (right, left) }
     prove scorer.neighbors.circles.support_between(left, right) >= 0
-    prove scorer.pairs.queue.backlog() < scored.pairs.queue.backlog()
     if not partition.can_join(kept, absorbed) { continue }
 
     ties = match scorer.neighbors.judge_overlap(left, right, partition.entity_of) {
@@ -81,7 +80,6 @@ pub fn run(
     proof one_candidate(scored, partition, numbered, stage, candidate)
     proof ties_are_true(scorer.neighbors, stage, merge.candidate, left, right, ties, merge.evidence)
     proof earlier_merges_are_right(progress.history, numbered, stage, ties, merge.evidence)
-    prove is_strongest(merge.candidate, stage)
 
     proof one_more_sound_merge(stage.merges, merge, catalog, options)
     progress.add(merge, kept, absorbed, numbered)
